@@ -1,0 +1,19 @@
+# Notes
+
+## Open questions
+- **Which two trackers?** SPEC.md names neither, so the command speaks a small JSON API of its own
+  choosing. A real tracker needs src/source.stet or src/target.stet adapted to it.
+- **How late can the new tracker act on a request?** It isn't assumed to recognize a repeated
+  request. So after a lost reply the command looks for what it sent, and sends it again only if it's
+  still missing after a settling time, which the team sets. A tracker that acts later than that can
+  end up with two copies.
+
+## Rules that must always hold
+1. Each old ticket becomes exactly one new ticket, even if a reply is lost or the command is killed
+   and run again.
+2. Each comment is copied once, and comments keep their order.
+3. A mention is rewritten only once, so it never points at the wrong ticket.
+4. A mention with no known target is marked as an old number, and is listed.
+5. Quoted code, and all other text that isn't a mention, is left as it was written.
+6. Nobody's status or name is guessed: each comes from the team's table.
+7. The old tracker is never changed, and a rerun doesn't undo people's edits in the new one.
