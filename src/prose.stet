@@ -1,0 +1,54 @@
+// A text from the old tracker, cut at its mentions. Rewriting one gives a plain Text, which is
+// never cut again, so a new number can't be taken for an old one.
+import ./mentions { Span }
+import ./numbers { Number, Numbers }
+
+// A mention holds its digits, without the #. They may be too many for any ticket's number.
+type Piece = kept(Text) | mention(Text)
+
+pub type Prose { pieces: List<Piece> }
+
+pub fn Prose.of(text: Str) -> Prose { cut(text, mentions.find(text)) }
+
+fn cut(text: Str, mentioned: [Span]) -> Prose {
+  var pieces = List<Piece>(), done = 0
+  for digits in mentioned {
+    pieces.push(:kept(text[done..digits.start - 1]))
+    pieces.push(:mention(text[digits.start..digits.end]))
+    done = digits.end
+  }
+
+  pieces.push(:kept(text[done..]))
+  Prose { pieces }
+}
+
+fn new_number(digits: Str, numbers: Numbers) -> Number? {
+  numbers.get(try Number.of(try digits.to_int()))
+}
+
+// The mark of an old number has no #, so the new tracker can't link it to a ticket of its own.
+pub fn Prose.rewritten(self, numbers: Numbers) -> Text {
+  var text = ""
+  for piece in @pieces {
+    match piece {
+      :kept(kept) => text.add(kept)
+      :mention(digits) => if new_number(digits, numbers) is some(number) {
+        text.add("#{number}")
+      } else {
+        text.add("old no. {digits}")
+      }
+    }
+  }
+
+  text
+}
+
+// Returns the digits of each mention that `rewritten` marks as an old number.
+pub fn Prose.unresolved(self, numbers: Numbers) -> List<Text> {
+  var unknown = List<Text>()
+  for piece in @pieces {
+    if piece is :mention(digits) and new_number(digits, numbers) is none { unknown.push(digits) }
+  }
+
+  unknown
+}

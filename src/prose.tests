@@ -1,0 +1,23 @@
+// Each new number is also an old one, so rewriting a mention twice would show.
+fn circle() -> Numbers {
+  var numbers = Numbers.new()
+  numbers.add(1, 2)
+  numbers.add(2, 3)
+  numbers.add(3, 1)
+  numbers
+}
+
+test "a mention is rewritten once" {
+  expect Prose.of("#1, #2 and #3; #1 again").rewritten(circle()) == "#2, #3 and #1; #2 again"
+}
+
+test "a mention with no known target is marked and listed" {
+  prose = Prose.of("é #12 #1 #99999999999999999999")
+  expect prose.rewritten(circle()) == "é old no. 12 #2 old no. 99999999999999999999"
+  expect prose.unresolved(circle()) == ["12", "99999999999999999999"]
+}
+
+test "a text with no # is left alone" (text: Text) {
+  plain = text.replace("#", "")
+  expect Prose.of(plain).rewritten(circle()) == plain
+}
