@@ -1,13 +1,33 @@
-// Finds the mentions of tickets, such as #12, in a text.
+// Finds the mentions of tickets, such as #12, in a Markdown text. Those in quoted code or in an
+// address don't count.
 
 // The bytes from `start` up to `end`.
 pub data Span { start: Size, end: Size }
 
 // Returns where the digits of each mention are, in order.
-pub fn find(text: Str) -> List<Span> {
-  var found = List<Span>()
-  for at, byte in text.bytes {
-    if byte == '#' and mention_at(text, at) is some(digits) { found.push(digits) }
+pub fn find(text: Str) -> List<Span> { find_in(text, [Span { start: 0, end: text.size }]) }
+
+// A code span or an address ends with its block, but an HTML element can run on into later ones.
+fn find_in(text: Str, blocks: [Span]) -> List<Span> {
+  lower = text.lower_ascii()
+  elements = ["pre", "code"].map(name => Element.named(name, lower))
+  var found = List<Span>(), at: Size = 0
+  for block in blocks {
+    bytes = lower.bytes[..block.end]
+    last_runs = last_backtick_runs(bytes, block.start)
+    at = max(at, block.start)
+    while at < block.end {
+      if bytes[at] == '#' and mention_at(bytes, at) is some(digits) { found.push(digits) }
+      rest = bytes[at..]
+      at = match rest {
+        ['\\', '\\' | '`' | '#' | '<', ..] => at + 2
+        ['`', ..] => code_span_end(bytes, at, last_runs)
+        ['<', ..] => elements.filter_map(element => element.end(lower, at)).first() else at + 1
+        [':', '/', '/', ..] | [']', '(', ..] => address_end(bytes, at + 2)
+        ['=', '"' | '\'', '#', ..] => at + 3  // as in href="#12" or color="#333"
+        else => at + 1
+      }
+    }
   }
 
   found
@@ -33,4 +53,64 @@ fn mention_at(text: [u8], hash: Size) -> Span? {
   }
 
   Span { start, end }
+}
+
+// Returns where the last run of backticks of each length starts. That saves searching the rest of a
+// block for each run that's never closed.
+fn last_backtick_runs(text: [u8], from: Size) -> Map<Int, Size> {
+  var starts = Map<Int, Size>(), at = from
+  while text[at..].find('`') is some(distance) {
+    start = at + distance
+    at = text.skip(start, "`")
+    starts[at - start] = start
+  }
+
+  starts
+}
+
+// A code span is closed by as many backticks as opened it. If it isn't, they're ordinary text.
+fn code_span_end(text: [u8], start: Size, last_runs: Map<Int, Size>) -> Size {
+  var at = text.skip(start, "`")
+  length = at - start
+  if not (last_runs.get(length) is some(last) and last >= at) { return at }
+  loop {
+    run = at + text[at..].find_or_end('`')
+    at = text.skip(run, "`")
+    if at - run == length { return at }
+  }
+}
+
+// An HTML element that quotes code.
+type Element { opening: Text, closing: Text, closings: List<Size> }
+
+fn Element.named(name: Str, text: [u8]) -> Element {
+  closing = "</{name}>"
+  var closings = List<Size>()
+  for at, byte in text {
+    if byte == '<' and text[at..].starts_with(closing) { closings.push(at) }
+  }
+
+  Element { opening: "<{name}", closing, closings }
+}
+
+// Returns where the element ends, if it opens at `start` and is closed.
+fn Element.end(self, text: [u8], start: Size) -> Size? {
+  after_name = try (try text[start..].strip_prefix(@opening)).first()
+  if after_name != '>' and not after_name.is_space() { return none }
+  (try @closings.get(@closings.partition_point(at => at < start))) + @closing.size
+}
+
+// Returns where a web address or a link's destination ends. A # in one names a part of a page.
+fn address_end(text: [u8], start: Size) -> Size {
+  var depth = 0
+  for at in start..text.size {
+    match text[at] {
+      '(' => depth += 1
+      ')' if depth > 0 => depth -= 1
+      ')' | ']' | '<' | '>' | '"' | '`' | '|' | ' ' | '\t' | '\r' | '\n' => return at
+      else => {}
+    }
+  }
+
+  text.size
 }

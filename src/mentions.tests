@@ -12,3 +12,31 @@ test "what only looks like a mention isn't one" {
   text = each("", "#", "# 1", "#0", "#012", "#12ab", "#12_ab", "team/repo#12", "a_#12", "&#12;")
   expect mentioned(text) == ""
 }
+
+test "a code span hides its mentions" {
+  expect mentioned("#1 `#2` #3") == "1 3"
+  expect mentioned("``a ` #1`` #2 `#3`") == "2"
+  expect mentioned("`one\n#1 two` #2") == "2"
+  expect mentioned("`#1\\` #2") == "2"
+}
+
+test "backticks that are escaped or never closed hide nothing" {
+  expect mentioned("a ` #1") == "1"
+  expect mentioned("a `` #1 ` #2") == "1 2"
+  expect mentioned("\\` #1 ` #2") == "1 2"
+  expect mentioned("\\\\` #1 ` #2") == "2"
+  expect mentioned("\\#1 \\\\#2") == "2"
+}
+
+test "HTML's code and pre hide their mentions" {
+  expect mentioned("<code>#1</code> #2 <PRE lang=c>#3\n\n#4</PRE> #5") == "2 5"
+  expect mentioned("the <code> tag, #1") == "1"
+  expect mentioned("<prefix> #1 </pre>") == "1"
+  expect mentioned("`<code>` #1 `</code>`") == "1"
+}
+
+test "a # in an address isn't a mention" {
+  expect mentioned("https://example.com/#1 #2 (https://example.com/a_(b)#3)#4") == "2 4"
+  expect mentioned("[see #1](#2), #3") == "1 3"
+  expect mentioned(`<font color="#333">#4</font>`) == "4"
+}
