@@ -1,18 +1,19 @@
 // Finds the mentions of tickets, such as #12, in a Markdown text. Those in quoted code or in an
 // address don't count.
-
-// The bytes from `start` up to `end`.
-pub data Span { start: Size, end: Size }
+import ./blocks { Span }
 
 // Returns where the digits of each mention are, in order.
-pub fn find(text: Str) -> List<Span> { find_in(text, [Span { start: 0, end: text.size }]) }
+pub fn in_body(text: Str) -> List<Span> { find_in(text, blocks.outside_code(text)) }
+
+// A title can have code spans, but it isn't a block of code however it starts.
+pub fn in_title(text: Str) -> List<Span> { find_in(text, [Span { start: 0, end: text.size }]) }
 
 // A code span or an address ends with its block, but an HTML element can run on into later ones.
-fn find_in(text: Str, blocks: [Span]) -> List<Span> {
+fn find_in(text: Str, prose_blocks: [Span]) -> List<Span> {
   lower = text.lower_ascii()
   elements = ["pre", "code"].map(name => Element.named(name, lower))
   var found = List<Span>(), at: Size = 0
-  for block in blocks {
+  for block in prose_blocks {
     bytes = lower.bytes[..block.end]
     last_runs = last_backtick_runs(bytes, block.start)
     at = max(at, block.start)

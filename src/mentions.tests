@@ -1,4 +1,6 @@
-fn mentioned(text: Str) -> Text { find(text).map(span => text[span.start..span.end]).join(" ") }
+fn mentioned(text: Str) -> Text {
+  in_body(text).map(span => text[span.start..span.end]).join(" ")
+}
 
 test "a mention is a # and a number, standing alone" {
   expect mentioned("#1") == "1"
@@ -39,4 +41,14 @@ test "a # in an address isn't a mention" {
   expect mentioned("https://example.com/#1 #2 (https://example.com/a_(b)#3)#4") == "2 4"
   expect mentioned("[see #1](#2), #3") == "1 3"
   expect mentioned(`<font color="#333">#4</font>`) == "4"
+}
+
+test "a block of code hides its mentions, and a code span ends with its paragraph" {
+  expect mentioned("#1\n```\n#2\n```\n#3\n\n    #4") == "1 3"
+  expect mentioned("a ` #1\n\n#2 ` b") == "1 2"
+  expect mentioned("- a ` #1\n- #2 ` b") == "1 2"
+}
+
+test "a title is never a block of code" {
+  expect in_title("    #1 `#2`") == [Span { start: 5, end: 6 }]
 }

@@ -1,6 +1,7 @@
 // A text from the old tracker, cut at its mentions. Rewriting one gives a plain Text, which is
 // never cut again, so a new number can't be taken for an old one.
-import ./mentions { Span }
+import ./blocks { Span }
+import ./mentions
 import ./numbers { Number, Numbers }
 
 // A mention holds its digits, without the #. They may be too many for any ticket's number.
@@ -8,7 +9,8 @@ type Piece = kept(Text) | mention(Text)
 
 pub type Prose { pieces: List<Piece> }
 
-pub fn Prose.of(text: Str) -> Prose { cut(text, mentions.find(text)) }
+pub fn Prose.of_title(text: Str) -> Prose { cut(text, mentions.in_title(text)) }
+pub fn Prose.of_body(text: Str) -> Prose { cut(text, mentions.in_body(text)) }
 
 fn cut(text: Str, mentioned: [Span]) -> Prose {
   var pieces = List<Piece>(), done = 0

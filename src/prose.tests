@@ -8,16 +8,16 @@ fn circle() -> Numbers {
 }
 
 test "a mention is rewritten once" {
-  expect Prose.of("#1, #2 and #3; #1 again").rewritten(circle()) == "#2, #3 and #1; #2 again"
+  expect Prose.of_body("#1, #2 and #3; #1 again").rewritten(circle()) == "#2, #3 and #1; #2 again"
 }
 
 test "a mention with no known target is marked and listed" {
-  prose = Prose.of("é #12 #1 #99999999999999999999")
+  prose = Prose.of_body("é #12 #1 #99999999999999999999")
   expect prose.rewritten(circle()) == "é old no. 12 #2 old no. 99999999999999999999"
   expect prose.unresolved(circle()) == ["12", "99999999999999999999"]
 }
 
 test "a text with no # is left alone" (text: Text) {
   plain = text.replace("#", "")
-  expect Prose.of(plain).rewritten(circle()) == plain
+  expect Prose.of_body(plain).rewritten(circle()) == plain
 }
