@@ -1,0 +1,35 @@
+// What the two trackers' APIs have in common.
+import error
+import json { Json }
+import system
+import web
+
+// Adds the waits and retries. The client repeats a POST only if it certainly wasn't carried out.
+pub fn patient(take client: web.Client) -> web.Client {
+  retry = web.Retry {
+    max_attempts: 6,
+    statuses: [429, 500, 502, 503, 504],
+    first_delay: 500ms,
+    max_delay: 10s,
+    time_limit: 1h,  // A rate limit's Retry-After can ask for a long wait.
+  }
+
+  web.Client { ..client, timeout: 30s, retry }
+}
+
+data Page<T> { items: List<T>, next: Text? }
+Page<T: Json> is Json
+
+// Returns the items on every page of a list.
+pub fn list<T: Json + Owned>(client: web.Client, path: Url) -> List<T> {
+  var items = List<T>(), cursors = Set<Text>(), address: Url = path
+  loop {
+    response = client.request(address, web.Request { max_body: system.no_limit })
+    Page { items: more, next } = response.parse_json<Page<T>>()
+    items.append(more)
+    cursor = next else return items
+    if cursors.has(cursor) { fail error.other("its pages go round in a circle") }
+    address = if path.contains("?") { "{path}&cursor={cursor}" } else { "{path}?cursor={cursor}" }
+    cursors.add(cursor)
+  }
+}

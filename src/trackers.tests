@@ -1,0 +1,51 @@
+// Fakes of the two trackers, as they behave on a good day. They have types of their own, so that a
+// slip in the program's JSON shows.
+import json { Json }
+import server/scenarios { FakeResponse, PeerRequest, Peers }
+
+pub data FakeComment is Json { id: Int = 0, author: Text = "ann", body: Text }
+
+pub data FakeTicket {
+  number: Int = 0,
+  title: Text = "Title",
+  body: Text = "",
+  status: Text = "open",
+  author: Text = "ann",
+  parent: Int? = none,
+  comments: List<FakeComment> = [],
+}
+
+pub FakeTicket is Json { skip comments }
+
+pub shared type Trackers { pub source: List<FakeTicket> = [] }
+
+pub Trackers is Peers {
+  fn respond(edit self, request: PeerRequest) -> FakeResponse {
+    if request.header("authorization") != "Bearer {request.peer}-token" {
+      return FakeResponse { status: 401 }
+    }
+
+    expect request.route[0] == "GET"  // The old tracker is never changed.
+    answer_read(@source, request)
+  }
+}
+
+fn answer_read(tickets: [FakeTicket], request: PeerRequest) -> FakeResponse {
+  match request.route {
+    ["GET", "tickets"] => page(tickets.map(ticket => json.encode(ticket)), request)
+    ["GET", "tickets", number, "comments"] => {
+      ticket = tickets.first_where(each => each.number == number.to_int())
+        else return FakeResponse { status: 404 }
+      page(ticket.comments.map(comment => json.encode(comment)), request)
+    }
+    else => FakeResponse { status: 404 }
+  }
+}
+
+// A page has two items, and its cursor needs escaping.
+fn page(items: [Text], request: PeerRequest) -> FakeResponse {
+  cursor = request.query.get("cursor") else "&0"
+  start = cursor.trim_prefix("&").to_int() else return FakeResponse { status: 400 }
+  next = if start + 2 < items.size { "\"&{start + 2}\"" } else { "null" }
+  FakeResponse { body: "\{\"items\":[{items[start..].first_items(2).join(",")}],\"next\":{next}\}" }
+}
