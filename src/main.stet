@@ -1,27 +1,44 @@
 // tracker-move FOLDER
 //
-// Moves tickets from the tracker at SOURCE_URL to another, as FOLDER/move.json says.
+// Moves tickets from the tracker at SOURCE_URL to the one at TARGET_URL, as FOLDER/move.json says.
 import cli
+import error
 import io
 import ./config
 import ./failure { Failure }
+import ./mover { Mover }
 import ./plan
+import ./report
 import ./source { Source }
+import ./target { Target }
 
 // Moves tickets from one issue tracker to another.
 data Options {
-  folder: cli.File,  // holds move.json
+  folder: cli.File,  // holds move.json, and gets the tables of results
 }
 
 Options is cli.Cli { folder as "FOLDER" }
 
-fn run(folder: Path) -> u8 {
-  (setup, old_tracker) = (config.load(folder), Source.from_env()) catch e {
-    fail Failure.bad_setup("{e}")
+fn set_up(folder: Path) -> (Source, Mover) {
+  setup = config.load(folder)
+  trackers = (Source.from_env(), Mover { new_tracker: Target.from_env(), setup })
+  if Env.get("SOURCE_URL") == Env.get("TARGET_URL") {
+    fail error.other("SOURCE_URL and TARGET_URL are the same")
   }
 
-  tickets = plan.translate(old_tracker.threads(), setup)
-  Console.print("Read {tickets.size.with_noun("ticket", "tickets")}.")
+  trackers
+}
+
+fn save_table(path: Path, csv: Str) {
+  io.save(path, csv) catch e { fail Failure.stopped("can't save a table: {e}") }
+}
+
+fn run(folder: Path) -> u8 {
+  (old_tracker, move) = set_up(folder) catch e { fail Failure.bad_setup("{e}") }
+  tickets = plan.translate(old_tracker.threads(), move.setup)
+  known = move.create_tickets(tickets)
+  save_table("{folder}/numbers.csv", report.numbers_table(known))
+  Console.print("Moved {tickets.size.with_noun("ticket", "tickets")}.")
   0
 }
 

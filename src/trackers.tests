@@ -7,6 +7,7 @@ pub data FakeComment is Json { id: Int = 0, author: Text = "ann", body: Text }
 
 pub data FakeTicket {
   number: Int = 0,
+  external_id: Text? = none,
   title: Text = "Title",
   body: Text = "",
   status: Text = "open",
@@ -17,7 +18,11 @@ pub data FakeTicket {
 
 pub FakeTicket is Json { skip comments }
 
-pub shared type Trackers { pub source: List<FakeTicket> = [] }
+pub shared type Trackers {
+  pub source: List<FakeTicket> = [],
+  pub target: List<FakeTicket> = [],
+  pub writes: Int = 0,
+}
 
 pub Trackers is Peers {
   fn respond(edit self, request: PeerRequest) -> FakeResponse {
@@ -25,8 +30,28 @@ pub Trackers is Peers {
       return FakeResponse { status: 401 }
     }
 
-    expect request.route[0] == "GET"  // The old tracker is never changed.
-    answer_read(@source, request)
+    if request.route[0] == "GET" {
+      return answer_read(if request.peer == "source" { @source } else { @target }, request)
+    }
+
+    expect request.peer == "target"  // The old tracker is never changed.
+    @writes += 1
+    answer_write(edit @target, request)
+  }
+}
+
+// The new tracker doesn't recognize a repeated request.
+fn answer_write(edit tickets: List<FakeTicket>, request: PeerRequest) -> FakeResponse {
+  if request.body.contains("REFUSED") { return FakeResponse { status: 422 } }
+  match request.route {
+    ["POST", "tickets"] => {
+      sent = json.try_decode<FakeTicket>(request.body) else return FakeResponse { status: 400 }
+      expect tickets.all(each => each.external_id != sent.external_id)  // None is copied twice.
+      ticket = FakeTicket { ..sent, number: (tickets.last()?.number else 0) + 1 }
+      tickets.push(ticket)
+      FakeResponse { status: 201, body: json.encode(ticket) }
+    }
+    else => FakeResponse { status: 404 }
   }
 }
 
