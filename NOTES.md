@@ -17,3 +17,9 @@
 5. Quoted code, and all other text that isn't a mention, is left as it was written.
 6. Nobody's status or name is guessed: each comes from the team's table.
 7. The old tracker is never changed, and a rerun doesn't undo people's edits in the new one.
+
+## Other rules
+- A creation that stays in doubt is sent at most four times in a run. Then the run stops.
+- A run stops if the new tracker has two copies of one ticket, or doesn't keep an external id.
+- A ticket or a comment that the old tracker lists twice is copied once.
+- SOURCE_URL and TARGET_URL can't be the same.

@@ -4,10 +4,16 @@ import settings
 
 type Name = Text where not it.is_empty(), "can't be empty"
 
+type Seconds = Int where it >= 0
+
 pub data Config is Json {
   name: Name,  // of the old tracker, which tells its copies from any other tracker's
   statuses: Map<Text, Text>,
   authors: Map<Text, Text>,
+  settle_seconds: Seconds = 60,
 }
+
+// The longest that the new tracker can take to act on a request, and to list what it made.
+pub fn Config.settle(self) -> Duration { Duration.from_seconds(@settle_seconds) }
 
 pub fn load(folder: Path) -> Config { settings.json_file<Config>("{folder}/move.json") }

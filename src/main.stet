@@ -7,6 +7,7 @@ import io
 import ./config
 import ./failure { Failure }
 import ./mover { Mover }
+import ./once
 import ./plan
 import ./report
 import ./source { Source }
@@ -29,15 +30,17 @@ fn set_up(folder: Path) -> (Source, Mover) {
   trackers
 }
 
-fn save_table(path: Path, csv: Str) {
-  io.save(path, csv) catch e { fail Failure.stopped("can't save a table: {e}") }
-}
-
 fn run(folder: Path) -> u8 {
   (old_tracker, move) = set_up(folder) catch e { fail Failure.bad_setup("{e}") }
+  _lock = io.lock("{folder}/", 0s) catch io.Error { reason: :busy, .. } {
+    fail Failure.stopped("another run is using this folder")
+  }
+
   tickets = plan.translate(old_tracker.threads(), move.setup)
+  once.begin_run(folder, move.setup.settle())
   known = move.create_tickets(tickets)
-  save_table("{folder}/numbers.csv", report.numbers_table(known))
+  io.save("{folder}/numbers.csv", report.numbers_table(known))
+  once.end_run(folder)
   Console.print("Moved {tickets.size.with_noun("ticket", "tickets")}.")
   0
 }
@@ -46,8 +49,10 @@ fn main() -> u8 {
   options = cli.read<Options>("tracker-move") catch e { return cli.report(e) }
   run(options.folder.path()) catch reason {
     (exit_code, message) = match reason {
-      :stopped(message) => (u8(1), message)
-      :bad_setup(message) => (u8(2), message)
+      Failure(:stopped(message)) => (u8(1), message)
+      Failure(:bad_setup(message)) => (u8(2), message)
+      io.Error(e) => (u8(1), "{e}")
+      error.Error(e) => (u8(1), "{e}")
     }
 
     io.print_error("tracker-move: {message}")

@@ -1,7 +1,8 @@
 // These tests run the real main against two fake trackers, on a simulated machine.
+import tasks
 import server/scenarios {
-  Behavior, CommandResult, Peers, peer_address, read_file, run_command, set_peer, set_peer_behavior,
-  write_file,
+  Behavior, CommandResult, FakeResponse, Peers, peer_address, read_file, run_command, set_peer,
+  set_peer_behavior, write_file,
 }
 import ./trackers { FakeComment, FakeTicket, Trackers }
 
@@ -135,4 +136,73 @@ test "a refused ticket stops the run, and the next run carries on" {
 test "two copies of one ticket are reported" {
   Peers.target = [4, 6].map(number => FakeTicket { number, external_id: "acme:1" })
   with_source(numbered([1]), () => expect_failure(1, "old ticket 1 has two copies, 4 and 6"))
+}
+
+// ## Lost replies and other failures
+
+test "a ticket whose reply is lost or useless is found, and isn't sent again" {
+  reply = each(
+    FakeResponse { status: 0 },
+    FakeResponse { status: 500 },
+    FakeResponse { status: 503, headers: [("retry-after", "1")] },
+    FakeResponse { status: 201, body: "<html>" },
+    FakeResponse { status: 201, delay_ms: 600_000 },
+  )
+  with_source(numbered([7, 8]), () => {
+    Peers.replies = [reply]
+    expect run_command("move").exit_code == 0
+    expect read_file("move/numbers.csv") == "old,new\n7,1\n8,2\n" and Peers.writes == 2
+  })
+}
+
+test "a ticket that never arrives is sent four times, a minute apart" {
+  with_source([FakeTicket { number: 1, title: "BROKEN" }], () => {
+    start = Clock.monotonic()
+    expect_failure(1, "can't copy old ticket 1: it failed 4 times: status 500")
+    expect Peers.writes == 4 and 4m <= Clock.monotonic() - start < 5m
+  })
+}
+
+test "a tracker that drops the external id stops the run" {
+  with_source(numbered([7, 8]), () => {
+    Peers.replies = [FakeResponse { status: 201, body: `{"number": 1}` }]
+    expect_failure(1, "didn't keep the external_id of number 1")
+    expect Peers.writes == 1
+  })
+}
+
+test "only a run after an unfinished one waits" {
+  with_source([FakeTicket { number: 1, title: "REFUSED" }], () => {
+    expect not run_command("move").stderr.contains("waiting")
+    Peers.source[0].title = "Accepted"
+    expect run_command("move").stderr.contains("waiting")
+    expect not run_command("move").stderr.contains("waiting")
+  })
+}
+
+fn with_sample(story: fn()) { with_source(numbered([2, 3]), story) }
+
+// The fakes check at each call that nothing is copied twice.
+fn expect_sample_is_moved() {
+  expect run_command("move").exit_code == 0
+  expect Peers.target.map(ticket => ticket.external_id else "") == ["acme:2", "acme:3"]
+  expect read_file("move/numbers.csv") == "old,new\n2,1\n3,2\n"
+}
+
+test "whatever fails, another run finishes the move" {
+  set_time_limit(120s)
+  with_sample(() => {
+    _ = simulate(() => run_command("move"))
+    expect_sample_is_moved()
+  })
+}
+
+test "two runs at once, against a flaky tracker, copy nothing twice" {
+  set_time_limit(120s)
+  with_sample(() => {
+    set_peer("target", :flaky(30))
+    _ = simulate(only: [], () => tasks.map_index(2, _ => run_command("move")))
+    set_peer("target", :ok)
+    expect_sample_is_moved()
+  })
 }

@@ -4,8 +4,9 @@ import ./config { Config }
 import ./external_id
 import ./failure { Failure }
 import ./numbers { Numbers }
+import ./once
 import ./plan
-import ./target { NewTicket, Target }
+import ./target { Creation, NewTicket, Target }
 
 pub data Mover { new_tracker: Target, setup: Config }
 
@@ -14,7 +15,8 @@ pub fn Mover.create_tickets(self, tickets: [plan.Ticket]) -> Numbers {
   var known = @earlier_copies() catch e { fail Failure.stopped("can't list the new tickets: {e}") }
   for ticket in tickets {
     if known.get(ticket.old_number) is not none { continue }
-    known.add(ticket.old_number, @new_tracker.create(@draft(ticket))) catch e {
+    creation = Creation.of_ticket(@draft(ticket))
+    known.add(ticket.old_number, once.create(@new_tracker, creation, @setup.settle())) catch e {
       fail Failure.stopped("can't copy old ticket {ticket.old_number}: {e}")
     }
   }

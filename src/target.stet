@@ -1,6 +1,8 @@
 // The new tracker. All that the move creates there has an external id, which says what it's a copy
 // of. So the tracker itself is the record of how far the move has come.
+import error
 import json { Json }
+import system
 import web
 import ./api
 import ./numbers { Number }
@@ -23,6 +25,36 @@ pub data Listed is Json { number: Number, external_id: Text? }
 
 pub fn Target.tickets(self) -> List<Listed> { api.list<Listed>(@client, "/tickets") }
 
-pub fn Target.create(self, ticket: NewTicket) -> Number {
-  @client.post_json<Listed>("/tickets", json.encode(ticket)).number
+// A request to add something to one of the tracker's lists.
+pub type Creation { list: Url, pub readonly external_id: Text, body: Text }
+
+pub fn Creation.of_ticket(ticket: NewTicket) -> Creation {
+  Creation { list: "/tickets", external_id: ticket.external_id, body: json.encode(ticket) }
+}
+
+pub type Outcome = created(Number) | in_doubt(LogLine)
+
+// Fails if the request was refused or couldn't be sent. Any 5xx leaves a doubt, even one that asks
+// for a retry, since a gateway may send it after passing the request on.
+pub fn Target.post(self, creation: Creation) -> Outcome {
+  call = web.Request { method: "POST", body: :json(creation.body), max_body: system.no_limit }
+  sent = @client.send(creation.list, call)
+  if sent.status() is some(status) and status >= 500 { return :in_doubt("status {status}") }
+  was_refused = sent.shows_not_done()
+  created = sent.require_success(call).parse_json<Listed>() catch e {
+    if was_refused { fail e }
+    return :in_doubt("{e}")
+  }
+
+  if created.external_id != creation.external_id {
+    fail error.other("the new tracker didn't keep the external_id of number {created.number}")
+  }
+
+  :created(created.number)
+}
+
+// Returns the number of what this request created, if it's there.
+pub fn Target.find(self, creation: Creation) -> Number? {
+  found = api.list<Listed>(@client, "{creation.list}?external_id={creation.external_id}")
+  found.first_where(listed => listed.external_id == creation.external_id)?.number
 }

@@ -22,6 +22,7 @@ pub shared type Trackers {
   pub source: List<FakeTicket> = [],
   pub target: List<FakeTicket> = [],
   pub writes: Int = 0,
+  pub replies: List<FakeResponse> = [],  // sent in place of the next writes' own replies
 }
 
 pub Trackers is Peers {
@@ -36,13 +37,15 @@ pub Trackers is Peers {
 
     expect request.peer == "target"  // The old tracker is never changed.
     @writes += 1
-    answer_write(edit @target, request)
+    reply = answer_write(edit @target, request)
+    if @replies.is_empty() { reply } else { @replies.remove(0) }
   }
 }
 
 // The new tracker doesn't recognize a repeated request.
 fn answer_write(edit tickets: List<FakeTicket>, request: PeerRequest) -> FakeResponse {
   if request.body.contains("REFUSED") { return FakeResponse { status: 422 } }
+  if request.body.contains("BROKEN") { return FakeResponse { status: 500 } }
   match request.route {
     ["POST", "tickets"] => {
       sent = json.try_decode<FakeTicket>(request.body) else return FakeResponse { status: 400 }
@@ -57,7 +60,10 @@ fn answer_write(edit tickets: List<FakeTicket>, request: PeerRequest) -> FakeRes
 
 fn answer_read(tickets: [FakeTicket], request: PeerRequest) -> FakeResponse {
   match request.route {
-    ["GET", "tickets"] => page(tickets.map(ticket => json.encode(ticket)), request)
+    ["GET", "tickets"] => {
+      wanted = tickets.filter(ticket => is_wanted(ticket.external_id, request))
+      page(wanted.map(ticket => json.encode(ticket)), request)
+    }
     ["GET", "tickets", number, "comments"] => {
       ticket = tickets.first_where(each => each.number == number.to_int())
         else return FakeResponse { status: 404 }
@@ -65,6 +71,10 @@ fn answer_read(tickets: [FakeTicket], request: PeerRequest) -> FakeResponse {
     }
     else => FakeResponse { status: 404 }
   }
+}
+
+fn is_wanted(external_id: Text?, request: PeerRequest) -> Bool {
+  request.query.get("external_id") is none or request.query.get("external_id") == external_id
 }
 
 // A page has two items, and its cursor needs escaping.
