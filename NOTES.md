@@ -16,7 +16,7 @@
 4. A mention with no known target is marked as an old number, and is listed.
 5. Quoted code, and all other text that isn't a mention, is left as it was written.
 6. Nobody's status or name is guessed: each comes from the team's table.
-7. The old tracker is never changed, and a rerun doesn't undo people's edits in the new one.
+7. The old tracker is never changed, and a rerun doesn't overwrite people's edits in the new one.
 
 ## Other rules
 - A creation that stays in doubt is sent at most four times in a run. Then the run stops.

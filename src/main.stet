@@ -39,10 +39,12 @@ fn run(folder: Path) -> u8 {
   tickets = plan.translate(old_tracker.threads(), move.setup)
   once.begin_run(folder, move.setup.settle())
   known = move.create_tickets(tickets)
+  conflicts = move.finish_tickets(tickets, known)
   io.save("{folder}/numbers.csv", report.numbers_table(known))
   once.end_run(folder)
   Console.print("Moved {tickets.size.with_noun("ticket", "tickets")}.")
-  0
+  for conflict in conflicts { io.print_error("tracker-move: left alone: {conflict}") }
+  if conflicts.is_empty() { 0 } else { 3 }
 }
 
 fn main() -> u8 {

@@ -138,6 +138,53 @@ test "two copies of one ticket are reported" {
   with_source(numbered([1]), () => expect_failure(1, "old ticket 1 has two copies, 4 and 6"))
 }
 
+// ## Mentions and parents
+
+// Old tickets 2 and 3 become 1 and 2, so a mention that's rewritten twice ends up wrong.
+fn with_sample(story: fn()) {
+  tickets = [
+    FakeTicket { number: 2, title: "Part of #3", body: "Unlike `#3` and #1", parent: 3 },
+    FakeTicket { number: 3, body: "Needs #2, and is #3", parent: 99 },
+  ]
+  with_source(tickets, story)
+}
+
+// The fakes check at each call that nothing is copied twice.
+fn expect_sample_is_moved() {
+  expect run_command("move").exit_code == 0
+  expect Peers.target.map(ticket => (ticket.title, ticket.body, ticket.parent)) == [
+    ("Part of #2", "Unlike `#3` and old no. 1", some(2)),
+    ("Title", "Needs #1, and is #2", none),
+  ]
+  expect read_file("move/numbers.csv") == "old,new\n2,1\n3,2\n"
+}
+
+test "tickets that mention each other are repaired, and a second run writes nothing" {
+  with_sample(() => {
+    expect_sample_is_moved()
+    writes = Peers.writes
+    expect_sample_is_moved()
+    expect Peers.writes == writes
+  })
+}
+
+test "a rerun leaves people's edits alone, and says so" {
+  with_sample(() => {
+    expect_sample_is_moved()
+    Peers.target[0].title = "Was part of #2"
+    Peers.target[0].parent = 7
+    Peers.target[1].body = "Needs nothing"
+    edited = copy Peers.target
+    outcome = run_command("move")
+    expect outcome.exit_code == 3 and Peers.target == edited
+    expect outcome.stderr.lines() == [
+      "tracker-move: left alone: old ticket 2, now 1: the title has changed, so check its mentions",
+      "tracker-move: left alone: old ticket 2, now 1: it has been given another parent",
+      "tracker-move: left alone: old ticket 3, now 2: the body has changed, so check its mentions",
+    ]
+  })
+}
+
 // ## Lost replies and other failures
 
 test "a ticket whose reply is lost or useless is found, and isn't sent again" {
@@ -178,15 +225,6 @@ test "only a run after an unfinished one waits" {
     expect run_command("move").stderr.contains("waiting")
     expect not run_command("move").stderr.contains("waiting")
   })
-}
-
-fn with_sample(story: fn()) { with_source(numbered([2, 3]), story) }
-
-// The fakes check at each call that nothing is copied twice.
-fn expect_sample_is_moved() {
-  expect run_command("move").exit_code == 0
-  expect Peers.target.map(ticket => ticket.external_id else "") == ["acme:2", "acme:3"]
-  expect read_file("move/numbers.csv") == "old,new\n2,1\n3,2\n"
 }
 
 test "whatever fails, another run finishes the move" {

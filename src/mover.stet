@@ -3,10 +3,11 @@
 import ./config { Config }
 import ./external_id
 import ./failure { Failure }
-import ./numbers { Numbers }
+import ./numbers { Number, Numbers }
 import ./once
 import ./plan
-import ./target { Creation, NewTicket, Target }
+import ./repair
+import ./target { Changes, Creation, NewTicket, Target }
 
 pub data Mover { new_tracker: Target, setup: Config }
 
@@ -35,14 +36,55 @@ fn Mover.earlier_copies(self) -> Numbers {
   known
 }
 
-// A ticket is created with all of its mentions marked as old numbers. Left as they were, they would
-// link to, and notify, whichever tickets have those numbers in the new tracker.
 fn Mover.draft(self, ticket: plan.Ticket) -> NewTicket {
   NewTicket {
     external_id: external_id.of_ticket(@setup.name, ticket.old_number),
-    title: ticket.title.rewritten(Numbers.new()),
-    body: ticket.body.rewritten(Numbers.new()),
+    title: ticket.title.draft(),
+    body: ticket.body.draft(),
     status: ticket.status,
     author: ticket.author,
   }
+}
+
+// Repairs each ticket's mentions and links it to its parent. Returns what had to be left alone.
+pub fn Mover.finish_tickets(self, tickets: [plan.Ticket], known: Numbers) -> List<Text> {
+  var conflicts = List<Text>()
+  for ticket in tickets {
+    number = known.get(ticket.old_number) else panic("every ticket has been created")
+    parts = @repair(ticket, number, known) catch e {
+      fail Failure.stopped("can't finish old ticket {ticket.old_number}, now {number}: {e}")
+    }
+
+    for part in parts {
+      conflicts.push("old ticket {ticket.old_number}, now {number}: {part}")
+    }
+  }
+
+  conflicts
+}
+
+fn Mover.repair(self, ticket: plan.Ticket, number: Number, known: Numbers) -> List<Text> {
+  new_parent = ticket.new_parent(known)
+  if new_parent is none and not ticket.title.has_mentions() and not ticket.body.has_mentions() {
+    return []
+  }
+
+  current = @new_tracker.ticket(number)
+  title = repair.of_text(ticket.title, current.title, known)
+  body = repair.of_text(ticket.body, current.body else "", known)
+  parent = repair.of_parent(new_parent, current.parent)
+  changes = Changes { title: title.new_value(), body: body.new_value(), parent: parent.new_value() }
+  if changes != Changes {} { @new_tracker.update(number, changes) }
+
+  var conflicts = List<Text>()
+  if title is :conflict {
+    conflicts.push("the title has changed, so check its mentions")
+  }
+
+  if body is :conflict {
+    conflicts.push("the body has changed, so check its mentions")
+  }
+
+  if parent is :conflict { conflicts.push("it has been given another parent") }
+  conflicts
 }

@@ -2,7 +2,7 @@
 import json
 import ./config { Config }
 import ./failure { Failure }
-import ./numbers { Number }
+import ./numbers { Number, Numbers }
 import ./prose { Prose }
 import ./source
 
@@ -17,6 +17,8 @@ pub data Ticket {
 }
 
 pub data Comment { old_id: Int, author: Text, body: Prose }
+
+pub fn Ticket.new_parent(self, known: Numbers) -> Number? { known.get(try @old_parent) }
 
 // Fails with all that the team's table lacks, so that it can be completed in one go.
 pub fn translate(threads: [source.Thread], config: Config) -> List<Ticket> {

@@ -45,6 +45,12 @@ pub fn Prose.rewritten(self, numbers: Numbers) -> Text {
   text
 }
 
+// A ticket is created with all of its mentions marked as old numbers. Left as they were, they would
+// link to, and notify, whichever tickets have those numbers in the new tracker.
+pub fn Prose.draft(self) -> Text { @rewritten(Numbers.new()) }
+
+pub fn Prose.has_mentions(self) -> Bool { @pieces.any(piece => piece is :mention(_)) }
+
 // Returns the digits of each mention that `rewritten` marks as an old number.
 pub fn Prose.unresolved(self, numbers: Numbers) -> List<Text> {
   var unknown = List<Text>()

@@ -58,3 +58,26 @@ pub fn Target.find(self, creation: Creation) -> Number? {
   found = api.list<Listed>(@client, "{creation.list}?external_id={creation.external_id}")
   found.first_where(listed => listed.external_id == creation.external_id)?.number
 }
+
+pub data Ticket is Json { title: Text, body: Text?, parent: Number? }
+
+pub fn Target.ticket(self, number: Number) -> Ticket {
+  call = web.Request { max_body: system.no_limit }
+  @client.request("/tickets/{number}", call).parse_json<Ticket>()
+}
+
+// A field that's none isn't sent, and stays as it is.
+pub data Changes is Json { title: Text? = none, body: Text? = none, parent: Number? = none }
+
+// Setting the same values twice does no harm, so the client may repeat this.
+pub fn Target.update(self, number: Number, changes: Changes) {
+  body = json.encode(changes)
+  call = web.Request {
+    method: "PATCH",
+    body: :json(body),
+    effect: :repeatable,
+    max_body: system.no_limit,
+  }
+
+  _ = @client.request("/tickets/{number}", call)
+}

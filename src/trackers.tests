@@ -18,6 +18,8 @@ pub data FakeTicket {
 
 pub FakeTicket is Json { skip comments }
 
+data FakeChanges is Json { title: Text?, body: Text?, parent: Int? }
+
 pub shared type Trackers {
   pub source: List<FakeTicket> = [],
   pub target: List<FakeTicket> = [],
@@ -54,6 +56,15 @@ fn answer_write(edit tickets: List<FakeTicket>, request: PeerRequest) -> FakeRes
       tickets.push(ticket)
       FakeResponse { status: 201, body: json.encode(ticket) }
     }
+    ["PATCH", "tickets", number] => {
+      sent = json.try_decode<FakeChanges>(request.body) else return FakeResponse { status: 400 }
+      edit ticket = tickets.first_where(each => each.number == number.to_int())
+        else return FakeResponse { status: 404 }
+      if sent.title is some(title) { ticket.title = title }
+      if sent.body is some(body) { ticket.body = body }
+      if sent.parent is some(parent) { ticket.parent = parent }
+      FakeResponse { status: 204 }
+    }
     else => FakeResponse { status: 404 }
   }
 }
@@ -63,6 +74,11 @@ fn answer_read(tickets: [FakeTicket], request: PeerRequest) -> FakeResponse {
     ["GET", "tickets"] => {
       wanted = tickets.filter(ticket => is_wanted(ticket.external_id, request))
       page(wanted.map(ticket => json.encode(ticket)), request)
+    }
+    ["GET", "tickets", number] => {
+      ticket = tickets.first_where(each => each.number == number.to_int())
+        else return FakeResponse { status: 404 }
+      FakeResponse { body: json.encode(ticket) }
     }
     ["GET", "tickets", number, "comments"] => {
       ticket = tickets.first_where(each => each.number == number.to_int())

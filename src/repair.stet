@@ -1,0 +1,31 @@
+// Decides what a ticket's copy still needs, once all of the new numbers are known.
+//
+// The new text always comes from the old tracker's. The copy's own text is only compared, to see
+// whether it's still the draft, so no rerun can rewrite a mention twice.
+import ./numbers { Number, Numbers }
+import ./prose { Prose }
+
+pub type Verdict<T: Copy> =
+  | keep
+  | set(T)
+  | conflict  // Somebody has changed the copy or the original, so the copy is left alone.
+
+pub fn Verdict.new_value(self) -> T? {
+  if self is :set(value) { value } else { none }
+}
+
+pub fn of_text(original: Prose, current: Str, known: Numbers) -> Verdict<Text> {
+  wanted = original.rewritten(known)
+  if wanted == original.draft() or is_same_text(current, wanted) { return :keep }
+  if is_same_text(current, original.draft()) { :set(wanted) } else { :conflict }
+}
+
+pub fn of_parent(wanted: Number?, current: Number?) -> Verdict<Number> {
+  parent = wanted else return :keep
+  if current is none { :set(parent) } else if current == parent { :keep } else { :conflict }
+}
+
+// Trackers commonly trim what they store, or change its line endings.
+pub fn is_same_text(a: Str, b: Str) -> Bool {
+  a.trim().replace("\r\n", "\n") == b.trim().replace("\r\n", "\n")
+}

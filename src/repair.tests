@@ -1,0 +1,22 @@
+fn verdict(original: Str, current: Str) -> Verdict<Text> {
+  var known = Numbers.new()
+  known.add(1, 2)
+  known.add(2, 3)
+  of_text(Prose.of_body(original), current, known)
+}
+
+test "only a draft is repaired" {
+  expect verdict("See #1", "See old no. 1") == :set("See #2")
+  expect verdict("See\r\n#1\r\n", "See\nold no. 1") == :set("See\r\n#2\r\n")
+  expect verdict("See #1", "See #2") == :keep
+  expect verdict("See #1", "See old no. 1, urgent") == :conflict
+  expect verdict("See #9", "Edited") == :keep
+}
+
+test of_parent {
+  none, none => :keep
+  none, 4    => :keep
+  3, none    => :set(3)
+  3, 3       => :keep
+  3, 4       => :conflict
+}
