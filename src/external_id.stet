@@ -4,6 +4,10 @@ import ./numbers { Number }
 
 pub fn of_ticket(tracker: Str, number: Number) -> Text { "{tracker}:{number}" }
 
+pub fn of_comment(tracker: Str, ticket: Number, comment: Number) -> Text {
+  "{of_ticket(tracker, ticket)}/{comment}"
+}
+
 // Returns the old number, if the id is that of one of this tracker's tickets.
 pub fn old_number(tracker: Str, id: Str) -> Number? {
   number = try Number.of(try (try id.cut_last(':').1).to_int())

@@ -52,7 +52,7 @@ test "every page is read, and a ticket that's listed twice counts once" {
 }
 
 test "all that the table lacks is listed before anything is copied" {
-  comments = [FakeComment { author: "cy", body: "" }]
+  comments = [FakeComment { number: 1, author: "cy", body: "" }]
   tickets = [
     FakeTicket { number: 1, status: "won't fix", author: "dee", comments },
     FakeTicket { number: 2, author: "dee" },
@@ -142,9 +142,14 @@ test "two copies of one ticket are reported" {
 
 // Old tickets 2 and 3 become 1 and 2, so a mention that's rewritten twice ends up wrong.
 fn with_sample(story: fn()) {
+  comments = [
+    FakeComment { number: 8, body: "+1" },
+    FakeComment { number: 5, author: "bob", body: "See #2 and #40" },
+    FakeComment { number: 9, body: "+1" },
+  ]
   tickets = [
     FakeTicket { number: 2, title: "Part of #3", body: "Unlike `#3` and #1", parent: 3 },
-    FakeTicket { number: 3, body: "Needs #2, and is #3", parent: 99 },
+    FakeTicket { number: 3, body: "Needs #2, and is #3", parent: 99, comments },
   ]
   with_source(tickets, story)
 }
@@ -156,6 +161,8 @@ fn expect_sample_is_moved() {
     ("Part of #2", "Unlike `#3` and old no. 1", some(2)),
     ("Title", "Needs #1, and is #2", none),
   ]
+  expect Peers.target[1].comments.map(comment => "{comment.author}: {comment.body}")
+    == ["ann.lee: +1", "robert: See #1 and old no. 40", "ann.lee: +1"]
   expect read_file("move/numbers.csv") == "old,new\n2,1\n3,2\n"
 }
 
@@ -182,6 +189,41 @@ test "a rerun leaves people's edits alone, and says so" {
       "tracker-move: left alone: old ticket 2, now 1: it has been given another parent",
       "tracker-move: left alone: old ticket 3, now 2: the body has changed, so check its mentions",
     ]
+  })
+}
+
+// ## Comments
+
+fn bodies(ticket: FakeTicket) -> List<Text> { ticket.comments.map(comment => comment.body) }
+
+test "a refused comment holds back the later ones" {
+  with_sample(() => {
+    Peers.source[1].comments[1].body = "REFUSED"
+    expect_failure(1, "can't finish old ticket 3, now 2: comment 5: ")
+    expect bodies(Peers.target[1]) == ["+1"]
+
+    Peers.target[1].comments.push(FakeComment { number: 2, body: "Hello from here" })
+    Peers.source[1].comments[1].body = "Accepted"
+    expect run_command("move").exit_code == 0
+    expect bodies(Peers.target[1]) == ["+1", "Hello from here", "Accepted", "+1"]
+  })
+}
+
+test "a comment is never sent out of order" {
+  with_sample(() => {
+    expect_sample_is_moved()
+    Peers.source[1].comments.insert(1, FakeComment { number: 20, body: "Early" })
+    Peers.source[1].comments.push(FakeComment { number: 21, body: "Late" })
+    expect_failure(3, "comment 20 is missing, and adding it would break the order")
+    expect bodies(Peers.target[1]) == ["+1", "See #1 and old no. 40", "+1", "Late"]
+  })
+}
+
+test "a comment whose mention has since got a target is reported" {
+  with_sample(() => {
+    expect_sample_is_moved()
+    Peers.source.push(FakeTicket { number: 40 })
+    expect_failure(3, "comment 5 has changed, so check its mentions")
   })
 }
 

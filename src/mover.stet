@@ -1,5 +1,6 @@
 // The passes that write to the new tracker. Each does only what's still missing there, so a run
 // carries on where the last one stopped.
+import error
 import ./config { Config }
 import ./external_id
 import ./failure { Failure }
@@ -7,7 +8,7 @@ import ./numbers { Number, Numbers }
 import ./once
 import ./plan
 import ./repair
-import ./target { Changes, Creation, NewTicket, Target }
+import ./target { Changes, Creation, NewComment, NewTicket, Target }
 
 pub data Mover { new_tracker: Target, setup: Config }
 
@@ -46,12 +47,13 @@ fn Mover.draft(self, ticket: plan.Ticket) -> NewTicket {
   }
 }
 
-// Repairs each ticket's mentions and links it to its parent. Returns what had to be left alone.
+// Repairs each ticket's mentions, links it to its parent and copies its comments. Returns what had
+// to be left alone.
 pub fn Mover.finish_tickets(self, tickets: [plan.Ticket], known: Numbers) -> List<Text> {
   var conflicts = List<Text>()
   for ticket in tickets {
     number = known.get(ticket.old_number) else panic("every ticket has been created")
-    parts = @repair(ticket, number, known) catch e {
+    parts = (@repair(ticket, number, known) + @copy_comments(ticket, number, known)) catch e {
       fail Failure.stopped("can't finish old ticket {ticket.old_number}, now {number}: {e}")
     }
 
@@ -86,5 +88,35 @@ fn Mover.repair(self, ticket: plan.Ticket, number: Number, known: Numbers) -> Li
   }
 
   if parent is :conflict { conflicts.push("it has been given another parent") }
+  conflicts
+}
+
+// Comments are sent once every number is known, so they never need repair. Each is confirmed before
+// the next is sent, which keeps their order.
+fn Mover.copy_comments(self, ticket: plan.Ticket, number: Number, known: Numbers) -> List<Text> {
+  if ticket.comments.is_empty() { return [] }
+  copies = @new_tracker.comment_bodies(number)
+  ids = ticket.comments.map(
+    comment => external_id.of_comment(@setup.name, ticket.old_number, comment.old_number)
+  )
+  first = repair.first_to_send(ids.map(id => copies.has(id)))
+
+  var conflicts = List<Text>()
+  for at, comment in ticket.comments {
+    body = comment.body.rewritten(known)
+    if at >= first {
+      new = NewComment { external_id: ids[at], author: comment.author, body }
+      _ = once.create(@new_tracker, Creation.of_comment(number, new), @setup.settle()) catch e {
+        fail error.other("comment {comment.old_number}: {e}")
+      }
+    } else if copies.get(ids[at]) is some(current) {
+      if comment.body.has_mentions() and not repair.is_same_text(current, body) {
+        conflicts.push("comment {comment.old_number} has changed, so check its mentions")
+      }
+    } else {
+      conflicts.push("comment {comment.old_number} is missing, and adding it would break the order")
+    }
+  }
+
   conflicts
 }

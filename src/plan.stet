@@ -16,7 +16,7 @@ pub data Ticket {
   comments: List<Comment>,
 }
 
-pub data Comment { old_id: Int, author: Text, body: Prose }
+pub data Comment { old_number: Number, author: Text, body: Prose }
 
 pub fn Ticket.new_parent(self, known: Numbers) -> Number? { known.get(try @old_parent) }
 
@@ -57,7 +57,7 @@ fn translate_thread(thread: source.Thread, config: Config) -> Ticket {
     author: config.authors[ticket.author],
     old_parent: ticket.parent,
     comments: thread.comments.map(comment => Comment {
-      old_id: comment.id,
+      old_number: comment.number,
       author: config.authors[comment.author],
       body: Prose.of_body(comment.body),
     }),

@@ -29,3 +29,9 @@ pub fn of_parent(wanted: Number?, current: Number?) -> Verdict<Number> {
 pub fn is_same_text(a: Str, b: Str) -> Bool {
   a.trim().replace("\r\n", "\n") == b.trim().replace("\r\n", "\n")
 }
+
+// Returns the position of the first comment to send. A comment can only be added at the end, so one
+// that's missing before a later one's copy can't be sent without breaking their order.
+pub fn first_to_send(has_copy: [Bool]) -> Size {
+  if has_copy.find_last_where(is_copied => is_copied) is some(last) { last + 1 } else { 0 }
+}

@@ -20,3 +20,10 @@ test of_parent {
   3, 3       => :keep
   3, 4       => :conflict
 }
+
+test "comments are sent from after the last one that has a copy" {
+  expect first_to_send([]) == 0
+  expect first_to_send([false, false]) == 0
+  expect first_to_send([true, false]) == 1
+  expect first_to_send([false, true, false]) == 2
+}

@@ -20,7 +20,7 @@ pub data Ticket is Json {
   parent: Number?,
 }
 
-pub data Comment is Json { id: Int, author: Text, body: Text }
+pub data Comment is Json { number: Number, author: Text, body: Text }
 pub data Thread { ticket: Ticket, comments: List<Comment> }
 
 // Returns every ticket with its comments, by rising number. Pages that shift while they're read can
@@ -47,7 +47,7 @@ fn Source.comments(self, number: Number) -> List<Comment> {
     fail Failure.stopped("can't list the comments on old ticket {number}: {e.operator_message()}")
   }
 
-  var seen = Set<Int>()
-  comments.retain(comment => seen.add(comment.id))
+  var seen = Set<Number>()
+  comments.retain(comment => seen.add(comment.number))
   comments
 }

@@ -21,6 +21,9 @@ pub data NewTicket is Json {
   author: Text,
 }
 
+pub data NewComment is Json { external_id: Text, author: Text, body: Text }
+
+// A ticket or a comment.
 pub data Listed is Json { number: Number, external_id: Text? }
 
 pub fn Target.tickets(self) -> List<Listed> { api.list<Listed>(@client, "/tickets") }
@@ -30,6 +33,11 @@ pub type Creation { list: Url, pub readonly external_id: Text, body: Text }
 
 pub fn Creation.of_ticket(ticket: NewTicket) -> Creation {
   Creation { list: "/tickets", external_id: ticket.external_id, body: json.encode(ticket) }
+}
+
+pub fn Creation.of_comment(ticket: Number, comment: NewComment) -> Creation {
+  list: Url = "/tickets/{ticket}/comments"
+  Creation { list, external_id: comment.external_id, body: json.encode(comment) }
 }
 
 pub type Outcome = created(Number) | in_doubt(LogLine)
@@ -57,6 +65,14 @@ pub fn Target.post(self, creation: Creation) -> Outcome {
 pub fn Target.find(self, creation: Creation) -> Number? {
   found = api.list<Listed>(@client, "{creation.list}?external_id={creation.external_id}")
   found.first_where(listed => listed.external_id == creation.external_id)?.number
+}
+
+data Comment is Json { external_id: Text?, body: Text }
+
+// Returns the bodies of a ticket's comments, by external id. People's own comments have none.
+pub fn Target.comment_bodies(self, ticket: Number) -> Map<Text, Text> {
+  comments = api.list<Comment>(@client, "/tickets/{ticket}/comments")
+  Map.of_pairs(comments.filter_map(comment => some((try comment.external_id, comment.body))))
 }
 
 pub data Ticket is Json { title: Text, body: Text?, parent: Number? }

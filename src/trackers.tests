@@ -3,7 +3,12 @@
 import json { Json }
 import server/scenarios { FakeResponse, PeerRequest, Peers }
 
-pub data FakeComment is Json { id: Int = 0, author: Text = "ann", body: Text }
+pub data FakeComment is Json {
+  number: Int = 0,
+  external_id: Text? = none,
+  author: Text = "ann",
+  body: Text,
+}
 
 pub data FakeTicket {
   number: Int = 0,
@@ -56,6 +61,15 @@ fn answer_write(edit tickets: List<FakeTicket>, request: PeerRequest) -> FakeRes
       tickets.push(ticket)
       FakeResponse { status: 201, body: json.encode(ticket) }
     }
+    ["POST", "tickets", number, "comments"] => {
+      sent = json.try_decode<FakeComment>(request.body) else return FakeResponse { status: 400 }
+      edit ticket = tickets.first_where(each => each.number == number.to_int())
+        else return FakeResponse { status: 404 }
+      expect ticket.comments.all(each => each.external_id != sent.external_id)
+      comment = FakeComment { ..sent, number: ticket.comments.size + 1 }
+      ticket.comments.push(comment)
+      FakeResponse { status: 201, body: json.encode(comment) }
+    }
     ["PATCH", "tickets", number] => {
       sent = json.try_decode<FakeChanges>(request.body) else return FakeResponse { status: 400 }
       edit ticket = tickets.first_where(each => each.number == number.to_int())
@@ -83,7 +97,8 @@ fn answer_read(tickets: [FakeTicket], request: PeerRequest) -> FakeResponse {
     ["GET", "tickets", number, "comments"] => {
       ticket = tickets.first_where(each => each.number == number.to_int())
         else return FakeResponse { status: 404 }
-      page(ticket.comments.map(comment => json.encode(comment)), request)
+      wanted = ticket.comments.filter(comment => is_wanted(comment.external_id, request))
+      page(wanted.map(comment => json.encode(comment)), request)
     }
     else => FakeResponse { status: 404 }
   }
