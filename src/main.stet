@@ -40,9 +40,14 @@ fn run(folder: Path) -> u8 {
   once.begin_run(folder, move.setup.settle())
   known = move.create_tickets(tickets)
   conflicts = move.finish_tickets(tickets, known)
+
+  unresolved = report.unresolved(tickets, known)
   io.save("{folder}/numbers.csv", report.numbers_table(known))
+  io.save("{folder}/unresolved.csv", report.unresolved_table(unresolved, known))
   once.end_run(folder)
-  Console.print("Moved {tickets.size.with_noun("ticket", "tickets")}.")
+
+  Console.print("Tickets moved: {tickets.size}, listed in numbers.csv")
+  Console.print("Unresolved references: {unresolved.size}, listed in unresolved.csv")
   for conflict in conflicts { io.print_error("tracker-move: left alone: {conflict}") }
   if conflicts.is_empty() { 0 } else { 3 }
 }

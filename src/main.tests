@@ -46,7 +46,12 @@ fn expect_failure(exit_code: Int, message: Str) {
 
 test "every page is read, and a ticket that's listed twice counts once" {
   with_source(numbered([5, 1, 9, 1, 3, 4]), () => {
-    expect run_command("move") == CommandResult { stdout: "Moved 5 tickets.\n" }
+    stdout = """
+      Tickets moved: 5, listed in numbers.csv
+      Unresolved references: 0, listed in unresolved.csv
+
+      """
+    expect run_command("move") == CommandResult { stdout }
     expect read_file("move/numbers.csv") == "old,new\n1,1\n3,2\n4,3\n5,4\n9,5\n"
   })
 }
@@ -164,6 +169,8 @@ fn expect_sample_is_moved() {
   expect Peers.target[1].comments.map(comment => "{comment.author}: {comment.body}")
     == ["ann.lee: +1", "robert: See #1 and old no. 40", "ann.lee: +1"]
   expect read_file("move/numbers.csv") == "old,new\n2,1\n3,2\n"
+  expect read_file("move/unresolved.csv")
+    == "old_ticket,new_ticket,place,reference\n2,1,body,1\n3,2,parent,99\n3,2,comment 5,40\n"
 }
 
 test "tickets that mention each other are repaired, and a second run writes nothing" {
@@ -284,5 +291,84 @@ test "two runs at once, against a flaky tracker, copy nothing twice" {
     _ = simulate(only: [], () => tasks.map_index(2, _ => run_command("move")))
     set_peer("target", :ok)
     expect_sample_is_moved()
+  })
+}
+
+// ## A model of the whole move
+
+// With so few numbers, tickets often mention each other, and old and new numbers overlap.
+type Small = Int where 1 <= it <= 5
+type Word = plain | mention(Small) | quoted(Small) | fenced(Small)
+type Words = List<Word> where it.size <= 4
+type Remarks = List<Words> where it.size <= 3
+type Sketch { title: Small?, body: Words, parent: Small?, comments: Remarks }
+
+fn Sketch.ticket(self, show: fn(Small) -> Text) -> FakeTicket {
+  var comments = List<FakeComment>()
+  for at, words in @comments {
+    comments.push(FakeComment { number: at + 1, body: spell(words, show) })
+  }
+
+  title = if @title is some(number) { "`#{number}` {show(number)}" } else { "Title" }
+  FakeTicket { title, body: spell(@body, show), comments }
+}
+
+fn spell(words: [Word], show: fn(Small) -> Text) -> Text {
+  words
+    .map(word => match word {
+      :plain => "wörd"
+      :mention(number) => show(number)
+      :quoted(number) => "x `#{number}`"
+      :fenced(number) => "\n```\n#{number}\n```\n"
+    })
+    .join(" ")
+}
+
+fn mentions_in(words: [Word]) -> List<Small> {
+  words.filter_map(word => if word is :mention(number) { some(number) } else { none })
+}
+
+// Returns each place in the ticket, with the numbers that it refers to.
+fn Sketch.references(self) -> List<(Text, List<Small>)> {
+  var places = List<(Text, List<Small>)>()
+  if @parent is some(number) { places.push(("parent", [number])) }
+  if @title is some(number) { places.push(("title", [number])) }
+  places.push(("body", mentions_in(@body)))
+  for at, words in @comments { places.push(("comment {at + 1}", mentions_in(words))) }
+  places
+}
+
+test "a move matches a simple model" (drawn: List<(Small, Sketch)>) {
+  set_time_limit(120s)
+  sketches = Map.of_pairs(drawn)
+  olds = sketches.keys().sorted()
+  news = Map.of(olds, number => (number, olds.count(other => other <= number)))
+
+  var tickets = List<FakeTicket>()
+  for number, sketch in sketches {
+    tickets.push(FakeTicket { ..sketch.ticket(other => "#{other}"), number, parent: sketch.parent })
+  }
+
+  with_source(tickets, () => {
+    expect run_command("move").exit_code == 0 and Peers.target.size == olds.size
+
+    var unresolved = "old_ticket,new_ticket,place,reference\n"
+    for number in olds {
+      sketch = sketches[number]
+      moved = Peers.target[news[number] - 1]
+      expected =
+        sketch.ticket(other => if news.has(other) { "#{news[other]}" } else { "old no. {other}" })
+      expect (moved.title, moved.body, bodies(moved))
+        == (expected.title, expected.body, bodies(expected))
+      expect moved.parent == if sketch.parent is some(parent) { news.get(parent) } else { none }
+      for (place, references) in sketch.references() {
+        for at, other in references {
+          if news.has(other) or references[..at].has(other) { continue }
+          unresolved.add("{number},{news[number]},{place},{other}\n")
+        }
+      }
+    }
+
+    expect read_file("move/unresolved.csv") == unresolved
   })
 }
