@@ -1,0 +1,6 @@
+{
+  "name": "acme",
+  "statuses": {"open": "todo", "fixed": "done"},
+  "authors": {"ann": "ann.lee", "bob": "robert"},
+  "settle_seconds": 1
+}
