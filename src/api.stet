@@ -22,6 +22,9 @@ Page<T: Json> is Json
 
 // Returns the items on every page of a list.
 pub fn list<T: Json + Owned>(client: web.Client, path: Url) -> List<T> {
+  claim before web.Client.request(_, _, call) { call.method == "GET" }
+  claim never uses web.Http except [web.Client.request]
+
   var items = List<T>(), cursors = Set<Text>(), address: Url = path
   loop {
     response = client.request(address, web.Request { max_body: system.no_limit })

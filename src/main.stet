@@ -13,6 +13,12 @@ import ./report
 import ./source { Source }
 import ./target { Target }
 
+// Nothing is created except by once.create, and never before an earlier run's requests have
+// settled.
+claim never uses Target.post except [once.create]
+claim before Target.tickets(_) { io.lock returned _ and once.begin_run returned _ }
+claim before once.create(_, _, _) { Target.tickets returned _ }
+
 // Moves tickets from one issue tracker to another.
 data Options {
   folder: cli.File,  // holds move.json, and gets the tables of results

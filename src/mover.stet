@@ -14,6 +14,11 @@ pub data Mover { new_tracker: Target, setup: Config }
 
 // Returns the number of every copy, including those that earlier runs made.
 pub fn Mover.create_tickets(self, tickets: [plan.Ticket]) -> Numbers {
+  // No ticket is left out.
+  claim if succeeds {
+    every ticket in tickets { result.get(ticket.old_number) is not none }
+  }
+
   var known = @earlier_copies() catch e { fail Failure.stopped("can't list the new tickets: {e}") }
   for ticket in tickets {
     if known.get(ticket.old_number) is not none { continue }

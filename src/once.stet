@@ -12,6 +12,28 @@ const max_attempts = 4
 
 // Returns the number of what was created. The caller has seen that it wasn't there before.
 pub fn create(tracker: Target, creation: Creation, settle: Duration) -> Number {
+  // Each sending is followed by a look after the settling time, and there's another sending only if
+  // that look found nothing.
+  claim before Target.post(_, _) { Target.post.calls.size == find_settled.calls.size }
+  claim before find_settled(_, sought, waited) {
+    Target.post.calls.size == find_settled.calls.size + 1
+      and sought.external_id == creation.external_id
+      and waited == settle
+  }
+
+  // Nothing is sent again once it's known to exist.
+  claim before Target.post(_, _) {
+    (every Target.post(_, _) returned outcome { outcome is :in_doubt(_) })
+      and (every Target.find(_, _) returned found { found is none })
+      and Target.find never failed
+  }
+
+  // It only returns a number that the tracker gave.
+  claim if succeeds {
+    (last Target.post returned :created(number) and number == result)
+      or (last Target.find returned some(number) and number == result)
+  }
+
   var attempt = 1
   loop {
     cause = match tracker.post(creation) {
@@ -29,12 +51,21 @@ pub fn create(tracker: Target, creation: Creation, settle: Duration) -> Number {
 }
 
 fn find_settled(tracker: Target, creation: Creation, settle: Duration) -> Number? {
+  claim before Target.find(_, _) { wait_out(settle) returned _ }
+  claim if succeeds {
+    any Target.find(_, sought) returned found {
+      found == result and sought.external_id == creation.external_id
+    }
+  }
+
   wait_out(settle)
   tracker.find(creation)
 }
 
 fn wait_out(settle: Duration) {
-  if tasks.sleep(settle) is not :woke { fail error.other("the wait was interrupted") }
+  claim if succeeds { Timer.sleep(settle) returned :woke }
+
+  if Timer.sleep(settle) is not :woke { fail error.other("the wait was interrupted") }
 }
 
 // A run that stops early may leave a request on its way. So a run keeps this file in the folder
@@ -43,6 +74,9 @@ fn marker(folder: Path) -> Path { "{folder}/unfinished" }
 
 // Call this before looking at what the new tracker has, with the folder locked.
 pub fn begin_run(folder: Path, settle: Duration) {
+  claim if succeeds { io.save returned _ }
+  claim if succeeds { io.exists returned false or wait_out(settle) returned _ }
+
   if io.exists(marker(folder)) {
     Log.line("the last run didn't finish, so waiting {settle} for its requests to settle")
     wait_out(settle)

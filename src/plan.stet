@@ -48,6 +48,14 @@ fn describe_missing(kind: Str, names: Set<Text>, entries: Map<Text, Text>) -> Li
 }
 
 fn translate_thread(thread: source.Thread, config: Config) -> Ticket {
+  claim config.statuses.get(thread.ticket.status) == result.status
+  claim config.authors.get(thread.ticket.author) == result.author
+  claim result.comments.size == thread.comments.size
+  claim every at, comment in thread.comments {
+    result.comments[at].old_number == comment.number
+      and config.authors.get(comment.author) == result.comments[at].author
+  }
+
   ticket = thread.ticket
   Ticket {
     old_number: ticket.number,

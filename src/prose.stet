@@ -9,12 +9,45 @@ type Piece = kept(Text) | mention(Text)
 
 pub type Prose { pieces: List<Piece> }
 
+spec fn as_written(piece: Piece) -> [u8] {
+  match piece {
+    :kept(text) => text.bytes
+    :mention(digits) => "#".bytes + digits.bytes
+  }
+}
+
+spec fn target_of(digits: Str, numbers: Numbers) -> Number? {
+  if digits.to_int() is some(number) and number >= 1 {
+    numbers.new_by_old.get(number)
+  } else {
+    none
+  }
+}
+
+spec fn as_moved(piece: Piece, numbers: Numbers) -> [u8] {
+  match piece {
+    :kept(text) => text.bytes
+    :mention(digits) => match target_of(digits, numbers) {
+      some(number) => "#{number}".bytes
+      none => "old no. ".bytes + digits.bytes
+    }
+  }
+}
+
 pub fn Prose.of_title(text: Str) -> Prose { cut(text, mentions.in_title(text)) }
 pub fn Prose.of_body(text: Str) -> Prose { cut(text, mentions.in_body(text)) }
 
 fn cut(text: Str, mentioned: [Span]) -> Prose {
+  require every digits in mentioned { text.get(digits.start - 1) == '#' }
+
+  // Cutting loses nothing, and adds nothing.
+  claim result.pieces.flat_map(piece => as_written(piece)) == text.bytes
+
   var pieces = List<Piece>(), done = 0
   for digits in mentioned {
+    invariant 0 <= done <= text.size
+    invariant pieces.flat_map(piece => as_written(piece)) == text.bytes[..done]
+
     pieces.push(:kept(text[done..digits.start - 1]))
     pieces.push(:mention(text[digits.start..digits.end]))
     done = digits.end
@@ -30,8 +63,13 @@ fn new_number(digits: Str, numbers: Numbers) -> Number? {
 
 // The mark of an old number has no #, so the new tracker can't link it to a ticket of its own.
 pub fn Prose.rewritten(self, numbers: Numbers) -> Text {
+  // Each mention is looked up once, by its old number, and all else is kept.
+  claim result.bytes == @pieces.flat_map(piece => as_moved(piece, numbers))
+
   var text = ""
-  for piece in @pieces {
+  for at, piece in @pieces {
+    invariant text.bytes == @pieces[..at].flat_map(each => as_moved(each, numbers))
+
     match piece {
       :kept(kept) => text.add(kept)
       :mention(digits) => if new_number(digits, numbers) is some(number) {
@@ -53,6 +91,10 @@ pub fn Prose.has_mentions(self) -> Bool { @pieces.any(piece => piece is :mention
 
 // Returns the digits of each mention that `rewritten` marks as an old number.
 pub fn Prose.unresolved(self, numbers: Numbers) -> List<Text> {
+  claim every piece in @pieces {
+    if piece is :mention(digits) { result.has(digits) == (target_of(digits, numbers) is none) }
+  }
+
   var unknown = List<Text>()
   for piece in @pieces {
     if piece is :mention(digits) and new_number(digits, numbers) is none { unknown.push(digits) }

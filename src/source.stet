@@ -26,6 +26,9 @@ pub data Thread { ticket: Ticket, comments: List<Comment> }
 // Returns every ticket with its comments, by rising number. Pages that shift while they're read can
 // list an item twice, so repeats are dropped.
 pub fn Source.threads(self) -> List<Thread> {
+  // The old tracker is never changed.
+  claim never uses web.Http except [api.list]
+
   var tickets = api.list<Ticket>(@client, "/tickets") catch e {
     fail Failure.stopped("can't list the old tickets: {e.operator_message()}")
   }

@@ -8,6 +8,7 @@ import ./api
 import ./numbers { Number }
 
 pub type Target { client: web.Client }
+  claim @client.headers.is_empty()  // An idempotency key would let the client repeat a POST.
 
 pub fn Target.from_env() -> Target {
   Target { client: api.patient(web.from_env(url: "TARGET_URL", bearer: "TARGET_TOKEN")) }
@@ -45,6 +46,13 @@ pub type Outcome = created(Number) | in_doubt(LogLine)
 // Fails if the request was refused or couldn't be sent. Any 5xx leaves a doubt, even one that asks
 // for a retry, since a gateway may send it after passing the request on.
 pub fn Target.post(self, creation: Creation) -> Outcome {
+  // The client's own retries only follow a try that wasn't sent, or that got a 429.
+  claim before web.Http.send(_, _, _) {
+    every web.Http.send(_, _, _) returned answer {
+      web.outcome_of(answer) is :not_sent(_) or web.outcome_of(answer).status() == 429
+    }
+  }
+
   call = web.Request { method: "POST", body: :json(creation.body), max_body: system.no_limit }
   sent = @client.send(creation.list, call)
   if sent.status() is some(status) and status >= 500 { return :in_doubt("status {status}") }
