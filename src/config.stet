@@ -13,7 +13,7 @@ pub data Config is Json {
   settle_seconds: Seconds = 60,
 }
 
-// The longest that the new tracker can take to act on a request, and to list what it made.
+// The longest that the new tracker can take to act on a request.
 pub fn Config.settle(self) -> Duration { Duration.from_seconds(@settle_seconds) }
 
 pub fn load(folder: Path) -> Config { settings.json_file<Config>("{folder}/move.json") }

@@ -129,7 +129,10 @@ test "the new tracker's own tickets, and those of another move, are left alone" 
 test "a refused ticket stops the run, and the next run carries on" {
   with_source(numbered([1, 2, 3]), () => {
     Peers.source[1].title = "REFUSED"
-    expect_failure(1, "can't copy old ticket 2")
+    expect_failure(
+      1,
+      `can't copy old ticket 2: the new tracker refused it with status 422: "too rude"`,
+    )
     expect Peers.target.size == 1
 
     Peers.source[1].title = "Accepted"
@@ -199,6 +202,17 @@ test "a rerun leaves people's edits alone, and says so" {
   })
 }
 
+test "a refused repair stops the run with the tracker's reason" {
+  with_sample(() => {
+    Peers.replies = [
+      FakeResponse { status: 0 },
+      FakeResponse { status: 0 },
+      FakeResponse { status: 409, body: "no such parent" },
+    ]
+    expect_failure(1, `now 1: the new tracker refused it with status 409: "no such parent"`)
+  })
+}
+
 // ## Comments
 
 fn bodies(ticket: FakeTicket) -> List<Text> { ticket.comments.map(comment => comment.body) }
@@ -256,6 +270,15 @@ test "a ticket that never arrives is sent four times, a minute apart" {
     start = Clock.monotonic()
     expect_failure(1, "can't copy old ticket 1: it failed 4 times: status 500")
     expect Peers.writes == 4 and 4m <= Clock.monotonic() - start < 5m
+  })
+}
+
+test "a rate limit is waited out" {
+  with_sample(() => {
+    Peers.rate_limited_write = each(1..=7)
+    start = Clock.monotonic()
+    expect_sample_is_moved()
+    expect Clock.monotonic() - start >= 15m
   })
 }
 

@@ -57,6 +57,7 @@ pub fn Target.post(self, creation: Creation) -> Outcome {
   sent = @client.send(creation.list, call)
   if sent.status() is some(status) and status >= 500 { return :in_doubt("status {status}") }
   was_refused = sent.shows_not_done()
+  if was_refused { report_refusal(sent) }
   created = sent.require_success(call).parse_json<Listed>() catch e {
     if was_refused { fail e }
     return :in_doubt("{e}")
@@ -67,6 +68,16 @@ pub fn Target.post(self, creation: Creation) -> Outcome {
   }
 
   :created(created.number)
+}
+
+// Fails with the start of the tracker's own words for a 4xx, since they say what to mend.
+fn report_refusal(sent: web.SendResult) {
+  if sent is :response(response) and 400 <= response.status <= 499 {
+    reason = json.quote(response.lossy_text().first_chars(300))
+    fail error.other(
+      "the new tracker refused it with status {response.status}: {system.unquoted_line(reason)}"
+    )
+  }
 }
 
 // Returns the number of what this request created, if it's there.
@@ -103,5 +114,7 @@ pub fn Target.update(self, number: Number, changes: Changes) {
     max_body: system.no_limit,
   }
 
-  _ = @client.request("/tickets/{number}", call)
+  sent = @client.send("/tickets/{number}", call)
+  report_refusal(sent)
+  _ = sent.require_success(call)
 }

@@ -29,6 +29,7 @@ pub shared type Trackers {
   pub source: List<FakeTicket> = [],
   pub target: List<FakeTicket> = [],
   pub writes: Int = 0,
+  pub rate_limited_write: Int? = none,
   pub replies: List<FakeResponse> = [],  // sent in place of the next writes' own replies
 }
 
@@ -44,6 +45,10 @@ pub Trackers is Peers {
 
     expect request.peer == "target"  // The old tracker is never changed.
     @writes += 1
+    if @writes == @rate_limited_write {
+      return FakeResponse { status: 429, headers: [("retry-after", "900")] }
+    }
+
     reply = answer_write(edit @target, request)
     if @replies.is_empty() { reply } else { @replies.remove(0) }
   }
@@ -51,7 +56,7 @@ pub Trackers is Peers {
 
 // The new tracker doesn't recognize a repeated request.
 fn answer_write(edit tickets: List<FakeTicket>, request: PeerRequest) -> FakeResponse {
-  if request.body.contains("REFUSED") { return FakeResponse { status: 422 } }
+  if request.body.contains("REFUSED") { return FakeResponse { status: 422, body: "too rude" } }
   if request.body.contains("BROKEN") { return FakeResponse { status: 500 } }
   match request.route {
     ["POST", "tickets"] => {
