@@ -21,3 +21,29 @@ test "a text with no # is left alone" (text: Text) {
   plain = text.replace("#", "")
   expect Prose.of_body(plain).rewritten(circle()) == plain
 }
+
+table Token | text: Str {
+  known     | "#1"
+  unknown   | "#7"
+  word      | "é"
+  letter    | "a"
+  space     | " "
+  indent    | "    "
+  newline   | "\n"
+  backtick  | "`"
+  fence     | "```"
+  backslash | "\\"
+  marker    | "> - "
+  italics   | "_"
+  address   | "://"
+  open_tag  | "<code>"
+  close_tag | "</code>"
+}
+
+// This reads the result as the new tracker would, without looking at how it was made.
+test "no old number is left where it would link to a new ticket" (tokens: List<Token>) {
+  prose = Prose.of_body(tokens.map(token => token.text).join(""))
+  moved = prose.rewritten(circle())
+  expect mentions.in_body(moved).all(span => moved[span.start..span.end] == "2")
+  expect mentions.in_body(prose.draft()).is_empty()
+}
