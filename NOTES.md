@@ -2,7 +2,7 @@
 
 ## Open questions
 - **Which two trackers?** SPEC.md names neither, so the command speaks a small JSON API of its own
-  choosing. A real tracker needs src/source.stet or src/target.stet adapted to it.
+  choosing (API.md). A real tracker needs src/source.stet or src/target.stet adapted to it.
 - **How late can the new tracker act on a request?** It isn't assumed to recognize a repeated
   request. So after a lost reply the command looks for what it sent, and sends it again only if it's
   still missing after a settling time, which the team sets. A tracker that acts later than that can
@@ -19,6 +19,24 @@
 7. The old tracker is never changed, and a rerun doesn't overwrite people's edits in the new one.
 
 ## Other rules
+- A mention is `#` and a number with no leading zero, with no ASCII letter or digit on either side.
+  `repo#12`, `&#12;`, `\#12`, `href="#12"` and a `#` in a web address or a link's destination aren't.
+  A color such as `#333` in plain prose can't be told from one.
+- Texts are Markdown. Quoted code is a code span, a fenced or indented block, or a closed `<code>`
+  or `<pre>`. A mention in a `>` quotation is rewritten.
+- Links to the old tracker's pages and `@name` mentions stay as they are. Dates, labels and
+  attachments aren't copied.
+- Tickets are created in the order of their old numbers. Until a ticket is repaired, all of its
+  mentions read as old numbers.
+- A ticket whose parent is unknown is copied without one.
+- A reference is listed once for each title, body or comment that makes it.
+- Anything that the new tracker refuses stops the run. Nothing is skipped.
+- A run after an unfinished one first waits for the settling time.
+- Each run reads the old tracker afresh, and copies its new tickets and comments, but not its edits.
+- A rerun brings back a copy or a parent link that somebody removed, except for a comment that would
+  then be out of order, which it reports.
+- A copy that differs only in its line endings, or in the spaces at its ends, counts as unedited.
+  An edit made in the instant between reading a copy and repairing it is overwritten.
 - A creation that stays in doubt is sent at most four times in a run. Then the run stops.
 - A run stops if the new tracker has two copies of one ticket, or doesn't keep an external id.
 - A ticket or a comment that the old tracker lists twice is copied once.
