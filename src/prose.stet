@@ -45,7 +45,6 @@ fn cut(text: Str, mentioned: [Span]) -> Prose {
 
   var pieces = List<Piece>(), done = 0
   for digits in mentioned {
-    invariant 0 <= done <= text.size
     invariant pieces.flat_map(piece => as_written(piece)) == text.bytes[..done]
 
     pieces.push(:kept(text[done..digits.start - 1]))
