@@ -38,10 +38,20 @@ pub fn Prose.of_title(text: Str) -> Prose { cut(text, mentions.in_title(text)) }
 pub fn Prose.of_body(text: Str) -> Prose { cut(text, mentions.in_body(text)) }
 
 fn cut(text: Str, mentioned: [Span]) -> Prose {
-  require every digits in mentioned { text.get(digits.start - 1) == '#' }
+  require every digits in mentioned {
+    1 <= digits.start <= digits.end <= text.size and text[digits.start - 1] == '#'
+  }
 
   // Cutting loses nothing, and adds nothing.
   claim result.pieces.flat_map(piece => as_written(piece)) == text.bytes
+
+  // Each mention that was found becomes one, and what's between them is kept.
+  claim result.pieces.size == 2 * mentioned.size + 1
+  claim every at in 0..=mentioned.size { result.pieces[2 * at] is :kept(_) }
+  claim every at, digits in mentioned {
+    result.pieces[2 * at + 1] is :mention(held)
+      and held.bytes == text.bytes[digits.start..digits.end]
+  }
 
   var pieces = List<Piece>(), done = 0
   for digits in mentioned {
