@@ -14,6 +14,11 @@ pub data Config is Json {
 }
 
 // The longest that the new tracker can take to act on a request.
-pub fn Config.settle(self) -> Duration { Duration.from_seconds(@settle_seconds) }
+pub fn Config.settle(self) -> Duration {
+  // It's the team's own time. Only one of over 30,000 years may be cut short.
+  claim result.seconds() == @settle_seconds or result.seconds() >= 1_000_000_000_000
+
+  Duration.from_seconds(@settle_seconds)
+}
 
 pub fn load(folder: Path) -> Config { settings.json_file<Config>("{folder}/move.json") }

@@ -2,7 +2,7 @@
 import tasks
 import server/scenarios {
   Behavior, CommandResult, FakeResponse, Peers, peer_address, read_file, run_command, set_peer,
-  set_peer_behavior, write_file,
+  set_peer_behavior, set_peer_deadline, write_file,
 }
 import ./trackers { FakeComment, FakeTicket, Trackers }
 
@@ -35,6 +35,13 @@ fn with_source(tickets: [FakeTicket], story: fn()) {
 }
 
 fn numbered(numbers: [Int]) -> List<FakeTicket> { numbers.map(number => FakeTicket { number }) }
+
+fn set_settle_seconds(seconds: Int) {
+  write_file(
+    "move/move.json",
+    move_json.replace(`"name"`, "\"settle_seconds\": {seconds}, \"name\""),
+  )
+}
 
 fn expect_failure(exit_code: Int, message: Str) {
   outcome = run_command("move")
@@ -253,6 +260,7 @@ test "a comment whose mention has since got a target is reported" {
 test "a ticket whose reply is lost or useless is found, and isn't sent again" {
   reply = each(
     FakeResponse { status: 0 },
+    FakeResponse { status: 408 },
     FakeResponse { status: 500 },
     FakeResponse { status: 503, headers: [("retry-after", "1")] },
     FakeResponse { status: 201, body: "<html>" },
@@ -265,11 +273,60 @@ test "a ticket whose reply is lost or useless is found, and isn't sent again" {
   })
 }
 
+test "a tracker that ignores the filter is searched for the right copy, on every page" {
+  with_sample(() => {
+    Peers.ignores_filter = true
+    lost = FakeResponse { status: 0 }
+    repaired = FakeResponse { status: 204 }
+    Peers.replies = [lost, lost, repaired, repaired, lost, lost, lost]
+    expect_sample_is_moved()
+    expect Peers.writes == 7
+  })
+}
+
+test "another ticket isn't taken for one that never arrived" {
+  Peers.ignores_filter = true
+  Peers.target = [
+    FakeTicket { number: 1 },
+    FakeTicket { number: 2, external_id: "acme:10" },
+    FakeTicket { number: 3, external_id: "ACME:1" },
+  ]
+  with_source([FakeTicket { number: 1, title: "BROKEN" }], () => {
+    expect_failure(1, "can't copy old ticket 1: it failed 4 times")
+  })
+}
+
+test "a copy is found whatever the old tracker is called" {
+  name = each("a&b=c", "a b+c", "a:1", "a/b?#", "%41é")
+  with_source(numbered([7]), () => {
+    write_file("move/move.json", move_json.replace("acme", name))
+    Peers.replies = [FakeResponse { status: 0 }]
+    expect run_command("move").exit_code == 0 and run_command("move").exit_code == 0
+    expect Peers.writes == 1 and Peers.target[0].external_id == "{name}:7"
+  })
+}
+
 test "a ticket that never arrives is sent four times, a minute apart" {
   with_source([FakeTicket { number: 1, title: "BROKEN" }], () => {
     start = Clock.monotonic()
     expect_failure(1, "can't copy old ticket 1: it failed 4 times: status 500")
     expect Peers.writes == 4 and 4m <= Clock.monotonic() - start < 5m
+  })
+}
+
+test "the settling time is the team's, for a ticket, a comment and the run after them" {
+  seconds = each(5, 3600)
+  ticket = each(
+    FakeTicket { number: 1, title: "BROKEN" },
+    FakeTicket { number: 1, comments: [FakeComment { number: 1, body: "BROKEN" }] },
+  )
+  with_source([ticket], () => {
+    set_settle_seconds(seconds)
+    for waits in [4, 5] {  // The second run also waits before it starts.
+      start = Clock.monotonic()
+      expect_failure(1, "it failed 4 times")
+      expect (Clock.monotonic() - start).seconds() == waits * seconds
+    }
   })
 }
 
@@ -312,6 +369,19 @@ test "two runs at once, against a flaky tracker, copy nothing twice" {
   with_sample(() => {
     set_peer("target", :flaky(30))
     _ = simulate(only: [], () => tasks.map_index(2, _ => run_command("move")))
+    set_peer("target", :ok)
+    expect_sample_is_moved()
+  })
+}
+
+test "a slow tracker that ignores the filter gets nothing twice" {
+  set_time_limit(120s)
+  Peers.ignores_filter = true
+  with_sample(() => {
+    set_settle_seconds(600)
+    set_peer_deadline("target", 600s)
+    set_peer("target", :flaky(30))
+    _ = simulate(only: [], () => run_command("move"))
     set_peer("target", :ok)
     expect_sample_is_moved()
   })

@@ -82,6 +82,18 @@ fn report_refusal(sent: web.SendResult) {
 
 // Returns the number of what this request created, if it's there.
 pub fn Target.find(self, creation: Creation) -> Number? {
+  // The tracker may ignore the filter, so only the external id says which item it is.
+  claim if succeeds {
+    any api.list<Listed>(_, _) returned items {
+      match result {
+        some(number) => any item in items {
+          item.number == number and item.external_id == creation.external_id
+        }
+        none => every item in items { item.external_id != creation.external_id }
+      }
+    }
+  }
+
   found = api.list<Listed>(@client, "{creation.list}?external_id={creation.external_id}")
   found.first_where(listed => listed.external_id == creation.external_id)?.number
 }

@@ -28,6 +28,7 @@ data FakeChanges is Json { title: Text?, body: Text?, parent: Int? }
 pub shared type Trackers {
   pub source: List<FakeTicket> = [],
   pub target: List<FakeTicket> = [],
+  pub ignores_filter: Bool = false,  // API.md lets a tracker ignore `?external_id=`.
   pub writes: Int = 0,
   pub rate_limited_write: Int? = none,
   pub replies: List<FakeResponse> = [],  // sent in place of the next writes' own replies
@@ -40,7 +41,8 @@ pub Trackers is Peers {
     }
 
     if request.route[0] == "GET" {
-      return answer_read(if request.peer == "source" { @source } else { @target }, request)
+      filter = if @ignores_filter { none } else { request.query.get("external_id") }
+      return answer_read(if request.peer == "source" { @source } else { @target }, request, filter)
     }
 
     expect request.peer == "target"  // The old tracker is never changed.
@@ -88,10 +90,10 @@ fn answer_write(edit tickets: List<FakeTicket>, request: PeerRequest) -> FakeRes
   }
 }
 
-fn answer_read(tickets: [FakeTicket], request: PeerRequest) -> FakeResponse {
+fn answer_read(tickets: [FakeTicket], request: PeerRequest, filter: Text?) -> FakeResponse {
   match request.route {
     ["GET", "tickets"] => {
-      wanted = tickets.filter(ticket => is_wanted(ticket.external_id, request))
+      wanted = tickets.filter(ticket => filter is none or ticket.external_id == filter)
       page(wanted.map(ticket => json.encode(ticket)), request)
     }
     ["GET", "tickets", number] => {
@@ -102,15 +104,11 @@ fn answer_read(tickets: [FakeTicket], request: PeerRequest) -> FakeResponse {
     ["GET", "tickets", number, "comments"] => {
       ticket = tickets.first_where(each => each.number == number.to_int())
         else return FakeResponse { status: 404 }
-      wanted = ticket.comments.filter(comment => is_wanted(comment.external_id, request))
+      wanted = ticket.comments.filter(comment => filter is none or comment.external_id == filter)
       page(wanted.map(comment => json.encode(comment)), request)
     }
     else => FakeResponse { status: 404 }
   }
-}
-
-fn is_wanted(external_id: Text?, request: PeerRequest) -> Bool {
-  request.query.get("external_id") is none or request.query.get("external_id") == external_id
 }
 
 // A page has two items, and its cursor needs escaping.
