@@ -63,6 +63,14 @@ test "every page is read, and a ticket that's listed twice counts once" {
   })
 }
 
+test "a comment that's listed twice is copied once, where it's first listed" {
+  comments = [7, 3, 3, 9, 7].map(number => FakeComment { number, body: "Remark {number}" })
+  with_source([FakeTicket { number: 1, comments }], () => {
+    expect run_command("move").exit_code == 0
+    expect bodies(Peers.target[0]) == ["Remark 7", "Remark 3", "Remark 9"]
+  })
+}
+
 test "all that the table lacks is listed before anything is copied" {
   comments = [FakeComment { number: 1, author: "cy", body: "" }]
   tickets = [
@@ -189,6 +197,17 @@ test "tickets that mention each other are repaired, and a second run writes noth
     writes = Peers.writes
     expect_sample_is_moved()
     expect Peers.writes == writes
+  })
+}
+
+test "what starts a block of code in a body or a comment doesn't in a title" {
+  start = each("    ", "~~~ ", "> ~~~ ")
+  text = "{start}#7"
+  comments = [FakeComment { number: 1, body: text }]
+  with_source([FakeTicket { number: 7, title: text, body: text, comments }], () => {
+    expect run_command("move").exit_code == 0
+    moved = Peers.target[0]
+    expect moved.title == "{start}#1" and moved.body == text and bodies(moved) == [text]
   })
 }
 
