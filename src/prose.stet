@@ -34,6 +34,13 @@ spec fn as_moved(piece: Piece, numbers: Numbers) -> [u8] {
   }
 }
 
+spec fn as_drafted(piece: Piece) -> [u8] {
+  match piece {
+    :kept(text) => text.bytes
+    :mention(digits) => "old no. ".bytes + digits.bytes
+  }
+}
+
 pub fn Prose.of_title(text: Str) -> Prose { cut(text, mentions.in_title(text)) }
 pub fn Prose.of_body(text: Str) -> Prose { cut(text, mentions.in_body(text)) }
 
@@ -94,9 +101,18 @@ pub fn Prose.rewritten(self, numbers: Numbers) -> Text {
 
 // A ticket is created with all of its mentions marked as old numbers. Left as they were, they would
 // link to, and notify, whichever tickets have those numbers in the new tracker.
-pub fn Prose.draft(self) -> Text { @rewritten(Numbers.new()) }
+pub fn Prose.draft(self) -> Text {
+  claim result.bytes == @pieces.flat_map(piece => as_drafted(piece))
 
-pub fn Prose.has_mentions(self) -> Bool { @pieces.any(piece => piece is :mention(_)) }
+  @rewritten(Numbers.new())
+}
+
+pub fn Prose.has_mentions(self) -> Bool {
+  // A text without any never needs repair.
+  claim result or every numbers: Numbers { @rewritten(numbers) == @draft() }
+
+  @pieces.any(piece => piece is :mention(_))
+}
 
 // Returns the digits of each mention that `rewritten` marks as an old number.
 pub fn Prose.unresolved(self, numbers: Numbers) -> List<Text> {

@@ -20,6 +20,13 @@ pub fn of_text(original: Prose, current: Str, known: Numbers) -> Verdict<Text> {
     text == original.rewritten(known) and is_same_text(current, original.draft())
   }
 
+  // A text whose mentions have targets is left alone in silence only if it's already right. A draft
+  // is repaired, and anything else is reported.
+  spec is_done = original.rewritten(known) == original.draft()
+    or is_same_text(current, original.rewritten(known))
+  claim (result is :keep) == is_done
+  claim (result is :set(_)) == (not is_done and is_same_text(current, original.draft()))
+
   wanted = original.rewritten(known)
   if wanted == original.draft() or is_same_text(current, wanted) { return :keep }
   if is_same_text(current, original.draft()) { :set(wanted) } else { :conflict }
@@ -27,14 +34,32 @@ pub fn of_text(original: Prose, current: Str, known: Numbers) -> Verdict<Text> {
 
 pub fn of_parent(wanted: Number?, current: Number?) -> Verdict<Number> {
   claim result.new_value() == if current is none { wanted } else { none }
+  claim (result is :conflict) == (wanted is not none and current is not none and current != wanted)
 
   parent = wanted else return :keep
   if current is none { :set(parent) } else if current == parent { :keep } else { :conflict }
 }
 
+// The characters other than ASCII's spaces, tabs and line breaks.
+spec fn visible(text: [u8]) -> [Int] { utf8_chars(text).filter(char => is_visible(char)) }
+spec fn is_visible(char: Int) -> Bool { char != 32 and not 9 <= char <= 13 }
+
 // Trackers commonly trim what they store, or change its line endings.
 pub fn is_same_text(a: Str, b: Str) -> Bool {
-  a.trim().replace("\r\n", "\n") == b.trim().replace("\r\n", "\n")
+  claim if a == b { result }
+
+  // An edit to anything that can be seen is never overlooked.
+  claim if result { visible(a) == visible(b) }
+
+  tidied(a) == tidied(b)
+}
+
+fn tidied(text: Str) -> Text {
+  claim visible(result) == visible(text)
+
+  proof utf8_chars_trimmed(text, char => is_visible(char))
+  proof utf8_chars_replaced(text.trim(), "\r\n", "\n", char => is_visible(char))
+  text.trim().replace("\r\n", "\n")
 }
 
 // Returns the position of the first comment to send. A comment can only be added at the end, so one

@@ -10,6 +10,7 @@ test "only a draft is repaired" {
   expect verdict("See\r\n#1\r\n", "See\nold no. 1") == :set("See\r\n#2\r\n")
   expect verdict("See #1", "See #2") == :keep
   expect verdict("See #1", "See old no. 1, urgent") == :conflict
+  expect verdict("See #1", "see old no. 1") == :conflict
   expect verdict("See #9", "Edited") == :keep
 }
 
@@ -26,4 +27,23 @@ test "comments are sent from after the last one that has a copy" {
   expect first_to_send([false, false]) == 0
   expect first_to_send([true, false]) == 1
   expect first_to_send([false, true, false]) == 2
+}
+
+test "a copy is unedited only if it differs in its line endings, or in the spaces at its ends" {
+  expect is_same_text("a\nb c", each("a\nb c", "a\r\nb c", " \ta\nb c\r\n\n"))
+  expect not is_same_text(
+    "a\nb c",
+    each(
+      "A\nb c",
+      "a b c",
+      "ab c",
+      "a\n\nb c",
+      "a \nb c",
+      "a\n b c",
+      "a\nb  c",
+      "a\nb c.",
+      "a\nb",
+      "",
+    ),
+  )
 }
