@@ -2,14 +2,66 @@
 // the team calls acme.
 import ./numbers { Number }
 
-pub fn of_ticket(tracker: Str, number: Number) -> Text { "{tracker}:{number}" }
+// The form that API.md gives. It can never change, since earlier runs' copies are known by it.
+pub spec fn ticket_id(tracker: Str, number: Int) -> [u8] {
+  tracker.bytes + [':'] + signed_decimal(number)
+}
+
+pub spec fn comment_id(tracker: Str, ticket: Int, comment: Int) -> [u8] {
+  ticket_id(tracker, ticket) + ['/'] + signed_decimal(comment)
+}
+
+pub fn of_ticket(tracker: Str, number: Number) -> Text {
+  claim result.bytes == ticket_id(tracker, number)
+
+  "{tracker}:{number}"
+}
 
 pub fn of_comment(tracker: Str, ticket: Number, comment: Number) -> Text {
+  claim result.bytes == comment_id(tracker, ticket, comment)
+
   "{of_ticket(tracker, ticket)}/{comment}"
+}
+
+// No two tickets share an id, and nor do two comments on a ticket.
+pub proof fn ids_differ(tracker: Str, a: Number, b: Number) {
+  claim if ticket_id(tracker, a) == ticket_id(tracker, b) { a == b }
+  claim every ticket: Number {
+    if comment_id(tracker, ticket, a) == comment_id(tracker, ticket, b) { a == b }
+  }
+
+  distinct_ints_print_differently(a, b)
+}
+
+proof fn reads_back(tracker: Str, number: Number, id: Str) {
+  claim if id.bytes == ticket_id(tracker, number) {
+    id.cut_last(':').1 is some(digits) and parsed_int(digits) == number
+  }
+
+  number_reads_back(number, 0)
+  int_reads_back(number, 0)
+  if id.bytes == ticket_id(tracker, number) {
+    prove id[tracker.size] == ':'
+    prove id.bytes[tracker.size + 1..] == signed_decimal(number)
+    prove id.find_last(':') == tracker.size
+  }
 }
 
 // Returns the old number, if the id is that of one of this tracker's tickets.
 pub fn old_number(tracker: Str, id: Str) -> Number? {
+  // Every ticket's id is recognized, and nothing else is.
+  claim every number: Number {
+    (result == number) == (id.bytes == ticket_id(tracker, number))
+  }
+
+  prove every number: Number {
+    if id.bytes == ticket_id(tracker, number) {
+      id.cut_last(':').1 is some(digits) and parsed_int(digits) == number
+    }
+  } by {
+    reads_back(tracker, number, id)
+  }
+
   number = try Number.of(try (try id.cut_last(':').1).to_int())
   if id == of_ticket(tracker, number) { number } else { none }
 }

@@ -2,13 +2,13 @@
 // carries on where the last one stopped.
 import error
 import ./config { Config }
-import ./external_id
+import ./external_id { ticket_id }
 import ./failure { Failure }
 import ./numbers { Number, Numbers }
 import ./once
 import ./plan
 import ./repair
-import ./target { Changes, Creation, NewComment, NewTicket, Target }
+import ./target { Changes, Creation, Listed, NewComment, NewTicket, Target }
 
 pub data Mover { new_tracker: Target, setup: Config }
 
@@ -19,10 +19,73 @@ pub fn Mover.create_tickets(self, tickets: [plan.Ticket]) -> Numbers {
     every ticket in tickets { result.get(ticket.old_number) is not none }
   }
 
-  var known = @earlier_copies() catch e { fail Failure.stopped("can't list the new tickets: {e}") }
+  // A ticket's number is that of its copy: one that was listed, or the one that was created for it.
+  claim if succeeds {
+    every old_number, number in result.new_by_old {
+      (any Target.tickets(_) returned listed { @lists_copy(listed, old_number, number) })
+        or (any once.create(_, creation, _) returned given {
+          creation.external_id().bytes == ticket_id(@setup.name, old_number) and given == number
+        })
+    }
+  }
+
+  // What's sent is a ticket's draft.
+  claim before once.create(_, creation, _) {
+    creation is :ticket(new) and any ticket in tickets {
+      new.external_id.bytes == ticket_id(@setup.name, ticket.old_number)
+        and new.title == ticket.title.draft()
+        and new.body == ticket.body.draft()
+        and new.status == ticket.status
+        and new.author == ticket.author
+    }
+  }
+
+  // A ticket that has a copy, from an earlier run or from this one, is never created again.
+  claim before once.create(_, creation, _) {
+    any Target.tickets(_) returned listed {
+      every item in listed { item.external_id != creation.external_id() }
+    }
+  }
+
+  claim before once.create(_, creation, _) {
+    once.create never failed and every once.create(_, earlier, _) returned _ {
+      earlier.external_id() != creation.external_id()
+    }
+  }
+
+  var known = @copies_in(@new_tracker.tickets()) catch e {
+    fail Failure.stopped("can't list the new tickets: {e}")
+  }
+
+  spec listed_copies = known
+
   for ticket in tickets {
+    invariant once.create never failed and every once.create(_, earlier, _) returned _ {
+      every old_number: Number {
+        if earlier.external_id().bytes == ticket_id(@setup.name, old_number) {
+          known.get(old_number) is not none
+        }
+      }
+    }
+
+    invariant every old_number: Number {
+      known.get(old_number) is not none or listed_copies.get(old_number) is none
+    }
+
     if known.get(ticket.old_number) is not none { continue }
-    creation = Creation.of_ticket(@draft(ticket))
+    prove every Target.tickets(_) returned listed {
+      every item in listed { not @lists_copy(listed, ticket.old_number, item.number) }
+    }
+
+    prove every other: Number {
+      if ticket_id(@setup.name, other) == ticket_id(@setup.name, ticket.old_number) {
+        other == ticket.old_number
+      }
+    } by {
+      external_id.ids_differ(@setup.name, other, ticket.old_number)
+    }
+
+    creation = Creation.ticket(@draft(ticket))
     known.add(ticket.old_number, once.create(@new_tracker, creation, @setup.settle())) catch e {
       fail Failure.stopped("can't copy old ticket {ticket.old_number}: {e}")
     }
@@ -31,9 +94,27 @@ pub fn Mover.create_tickets(self, tickets: [plan.Ticket]) -> Numbers {
   known
 }
 
-fn Mover.earlier_copies(self) -> Numbers {
+spec fn Mover.lists_copy(self, listed: [Listed], old_number: Number, number: Number) -> Bool {
+  any item in listed {
+    item.external_id is some(id)
+      and id.bytes == ticket_id(@setup.name, old_number)
+      and item.number == number
+  }
+}
+
+fn Mover.copies_in(self, tickets: [Listed]) -> Numbers {
+  claim if succeeds {
+    every old_number: Number, number: Number {
+      (result.get(old_number) == number) == @lists_copy(tickets, old_number, number)
+    }
+  }
+
   var known = Numbers.new()
-  for listed in @new_tracker.tickets() {
+  for at, listed in tickets {
+    invariant every old_number: Number, number: Number {
+      (known.get(old_number) == number) == @lists_copy(tickets[..at], old_number, number)
+    }
+
     id = listed.external_id else continue
     old_number = external_id.old_number(@setup.name, id) else continue
     known.add(old_number, listed.number)
@@ -111,7 +192,7 @@ fn Mover.copy_comments(self, ticket: plan.Ticket, number: Number, known: Numbers
     body = comment.body.rewritten(known)
     if at >= first {
       new = NewComment { external_id: ids[at], author: comment.author, body }
-      _ = once.create(@new_tracker, Creation.of_comment(number, new), @setup.settle()) catch e {
+      _ = once.create(@new_tracker, Creation.comment(number, new), @setup.settle()) catch e {
         fail error.other("comment {comment.old_number}: {e}")
       }
     } else if copies.get(ids[at]) is some(current) {

@@ -12,12 +12,16 @@ const max_attempts = 4
 
 // Returns the number of what was created. The caller has seen that it wasn't there before.
 pub fn create(tracker: Target, creation: Creation, settle: Duration) -> Number {
+  // It sends and looks for just what it was given.
+  claim before Target.post(_, sent) { sent == creation }
+  claim before Target.find(_, sought) { sought == creation }
+
   // Each sending is followed by a look after the settling time, and there's another sending only if
   // that look found nothing.
   claim before Target.post(_, _) { Target.post.calls.size == find_settled.calls.size }
   claim before find_settled(_, sought, waited) {
     Target.post.calls.size == find_settled.calls.size + 1
-      and sought.external_id == creation.external_id
+      and sought == creation
       and waited == settle
   }
 
@@ -43,7 +47,7 @@ pub fn create(tracker: Target, creation: Creation, settle: Duration) -> Number {
 
     // Usually it's only the reply that was lost, and then there's no need to wait.
     if tracker.find(creation) is some(number) { return number }
-    Log.line("{creation.external_id} wasn't confirmed ({cause}), so looking again in {settle}")
+    Log.line("{creation.external_id()} wasn't confirmed ({cause}), so looking again in {settle}")
     if find_settled(tracker, creation, settle) is some(number) { return number }
     if attempt == max_attempts { fail error.other("it failed {attempt} times: {cause}") }
     attempt += 1
@@ -53,9 +57,7 @@ pub fn create(tracker: Target, creation: Creation, settle: Duration) -> Number {
 fn find_settled(tracker: Target, creation: Creation, settle: Duration) -> Number? {
   claim before Target.find(_, _) { wait_out(settle) returned _ }
   claim if succeeds {
-    any Target.find(_, sought) returned found {
-      found == result and sought.external_id == creation.external_id
-    }
+    any Target.find(_, sought) returned found { found == result and sought == creation }
   }
 
   wait_out(settle)

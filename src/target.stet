@@ -30,15 +30,27 @@ pub data Listed is Json { number: Number, external_id: Text? }
 pub fn Target.tickets(self) -> List<Listed> { api.list<Listed>(@client, "/tickets") }
 
 // A request to add something to one of the tracker's lists.
-pub type Creation { list: Url, pub readonly external_id: Text, body: Text }
+pub type Creation = ticket(NewTicket) | comment(ticket: Number, NewComment)
 
-pub fn Creation.of_ticket(ticket: NewTicket) -> Creation {
-  Creation { list: "/tickets", external_id: ticket.external_id, body: json.encode(ticket) }
+pub fn Creation.external_id(self) -> Str {
+  match self {
+    :ticket(new) => new.external_id
+    :comment(_, new) => new.external_id
+  }
 }
 
-pub fn Creation.of_comment(ticket: Number, comment: NewComment) -> Creation {
-  list: Url = "/tickets/{ticket}/comments"
-  Creation { list, external_id: comment.external_id, body: json.encode(comment) }
+fn Creation.list(self) -> Url {
+  match self {
+    :ticket(_) => "/tickets"
+    :comment(ticket, _) => "/tickets/{ticket}/comments"
+  }
+}
+
+fn Creation.body(self) -> Text {
+  match self {
+    :ticket(new) => json.encode(new)
+    :comment(_, new) => json.encode(new)
+  }
 }
 
 pub type Outcome = created(Number) | in_doubt(LogLine)
@@ -53,8 +65,8 @@ pub fn Target.post(self, creation: Creation) -> Outcome {
     }
   }
 
-  call = web.Request { method: "POST", body: :json(creation.body), max_body: system.no_limit }
-  sent = @client.send(creation.list, call)
+  call = web.Request { method: "POST", body: :json(creation.body()), max_body: system.no_limit }
+  sent = @client.send(creation.list(), call)
   if sent.status() is some(status) and status >= 500 { return :in_doubt("status {status}") }
   was_refused = sent.shows_not_done()
   if was_refused { report_refusal(sent) }
@@ -63,7 +75,7 @@ pub fn Target.post(self, creation: Creation) -> Outcome {
     return :in_doubt("{e}")
   }
 
-  if created.external_id != creation.external_id {
+  if created.external_id != creation.external_id() {
     fail error.other("the new tracker didn't keep the external_id of number {created.number}")
   }
 
@@ -87,15 +99,15 @@ pub fn Target.find(self, creation: Creation) -> Number? {
     any api.list<Listed>(_, _) returned items {
       match result {
         some(number) => any item in items {
-          item.number == number and item.external_id == creation.external_id
+          item.number == number and item.external_id == creation.external_id()
         }
-        none => every item in items { item.external_id != creation.external_id }
+        none => every item in items { item.external_id != creation.external_id() }
       }
     }
   }
 
-  found = api.list<Listed>(@client, "{creation.list}?external_id={creation.external_id}")
-  found.first_where(listed => listed.external_id == creation.external_id)?.number
+  found = api.list<Listed>(@client, "{creation.list()}?external_id={creation.external_id()}")
+  found.first_where(listed => listed.external_id == creation.external_id())?.number
 }
 
 data Comment is Json { external_id: Text?, body: Text }
