@@ -2,7 +2,7 @@
 // carries on where the last one stopped.
 import error
 import ./config { Config }
-import ./external_id { ticket_id }
+import ./external_id { comment_id, ticket_id }
 import ./failure { Failure }
 import ./numbers { Number, Numbers }
 import ./once
@@ -177,18 +177,58 @@ fn Mover.repair(self, ticket: plan.Ticket, number: Number, known: Numbers) -> Li
   conflicts
 }
 
+spec fn Mover.has_copy(self, ticket: plan.Ticket, at: Int, copies: Map<Text, Text>) -> Bool {
+  0 <= at < ticket.comments.size and any id, _ in copies {
+    id.bytes == comment_id(@setup.name, ticket.old_number, ticket.comments[at].old_number)
+  }
+}
+
+// Whether the comment at `first` is the one after the last that has a copy.
+spec fn Mover.resumes_at(self, ticket: plan.Ticket, first: Int, copies: Map<Text, Text>) -> Bool {
+  (first == 0 or @has_copy(ticket, first - 1, copies))
+    and every at in first..ticket.comments.size { not @has_copy(ticket, at, copies) }
+}
+
 // Comments are sent once every number is known, so they never need repair. Each is confirmed before
 // the next is sent, which keeps their order.
 fn Mover.copy_comments(self, ticket: plan.Ticket, number: Number, known: Numbers) -> List<Text> {
+  // Sending starts after the last comment that has a copy, and goes on one by one, in order. Each
+  // is sent to its own ticket, rewritten once.
+  claim before once.create(_, creation, _) {
+    creation is :comment(to, new) and to == number and any at, comment in ticket.comments {
+      new.external_id.bytes == comment_id(@setup.name, ticket.old_number, comment.old_number)
+        and new.author == comment.author
+        and new.body == comment.body.rewritten(known)
+        and any Target.comment_bodies(_, asked) returned copies {
+          asked == number and @resumes_at(ticket, at - once.create.calls.size, copies)
+        }
+    }
+  }
+
+  // None is sent while an earlier one is in doubt, and none of them is left out.
+  claim before once.create(_, _, _) { once.create never failed }
+  claim if succeeds {
+    once.create never failed
+      and (ticket.comments.is_empty()
+        or any Target.comment_bodies(_, asked) returned copies {
+          asked == number
+            and @resumes_at(ticket, ticket.comments.size - once.create.calls.size, copies)
+        })
+  }
+
   if ticket.comments.is_empty() { return [] }
   copies = @new_tracker.comment_bodies(number)
   ids = ticket.comments.map(
     comment => external_id.of_comment(@setup.name, ticket.old_number, comment.old_number)
   )
   first = repair.first_to_send(ids.map(id => copies.has(id)))
+  prove every at, id in ids { copies.has(id) == @has_copy(ticket, at, copies) }
+  prove @resumes_at(ticket, first, copies)
 
   var conflicts = List<Text>()
   for at, comment in ticket.comments {
+    invariant once.create never failed and once.create.calls.size == max(at - first, 0)
+
     body = comment.body.rewritten(known)
     if at >= first {
       new = NewComment { external_id: ids[at], author: comment.author, body }

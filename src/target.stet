@@ -114,6 +114,15 @@ data Comment is Json { external_id: Text?, body: Text }
 
 // Returns the bodies of a ticket's comments, by external id. People's own comments have none.
 pub fn Target.comment_bodies(self, ticket: Number) -> Map<Text, Text> {
+  // No copy that's listed is overlooked, and none is made up.
+  claim if succeeds {
+    any api.list<Comment>(_, _) returned listed {
+      every id: Text {
+        result.has(id) == any comment in listed { comment.external_id == id }
+      }
+    }
+  }
+
   comments = api.list<Comment>(@client, "/tickets/{ticket}/comments")
   Map.of_pairs(comments.filter_map(comment => some((try comment.external_id, comment.body))))
 }
