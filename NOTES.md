@@ -36,7 +36,8 @@
 - A rerun brings back a copy or a parent link that somebody removed, except for a comment that would
   then be out of order, which it reports.
 - A copy that differs only in its line endings, or in the spaces at its ends, counts as unedited.
-  An edit made in the instant between reading a copy and repairing it is overwritten.
+  A copy is read again before each attempt to repair it, but an edit made between that reading and
+  the tracker's acting on the repair is overwritten.
 - A creation that stays in doubt is sent at most four times in a run. Then the run stops.
 - A run stops if the new tracker has two copies of one ticket, or doesn't keep an external id.
 - A ticket or a comment that the old tracker lists twice is copied once.

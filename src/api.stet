@@ -1,17 +1,26 @@
 // What the two trackers' APIs have in common.
+import backoff { Backoff }
 import error
 import json { Json }
 import system
 import web
 
+const max_attempts = 6
+const first_delay = 500ms
+const max_delay = 10s
+pub const max_wait = 1h  // A rate limit's Retry-After can ask for a long wait.
+
+// The same delays as the client's, for a caller that repeats a request itself.
+pub fn retries() -> Backoff { Backoff.new(max_attempts, first_delay, max_delay) }
+
 // Adds the waits and retries. The client repeats a POST only if it certainly wasn't carried out.
 pub fn patient(take client: web.Client) -> web.Client {
   retry = web.Retry {
-    max_attempts: 6,
+    max_attempts,
     statuses: [429, 500, 502, 503, 504],
-    first_delay: 500ms,
-    max_delay: 10s,
-    time_limit: 1h,  // A rate limit's Retry-After can ask for a long wait.
+    first_delay,
+    max_delay,
+    time_limit: max_wait,
   }
 
   web.Client { ..client, timeout: 30s, retry }

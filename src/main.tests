@@ -228,6 +228,40 @@ test "a rerun leaves people's edits alone, and says so" {
   })
 }
 
+test "an edit that's made while a repair waits for the rate limit is left alone" {
+  with_sample(() => {
+    Peers.rate_limited_write = 3
+    _ = tasks.all(
+      () => expect_failure(3, "old ticket 2, now 1: the title has changed"),
+      () => {
+        _ = tasks.sleep(5m)
+        Peers.target[0].title = "Edited"
+      },
+    )
+    expect (Peers.target[0].title, Peers.target[0].parent) == ("Edited", some(2))
+  })
+}
+
+test "a repair whose reply is lost or useless is finished in the same run" {
+  reply = each(
+    FakeResponse { status: 0 },
+    FakeResponse { status: 502 },
+    FakeResponse { status: 204, delay_ms: 600_000 },
+  )
+  with_sample(() => {
+    Peers.replies = [FakeResponse { status: 0 }, FakeResponse { status: 0 }, reply]
+    expect_sample_is_moved()
+  })
+}
+
+test "a repair that keeps failing is sent six times, and then the run stops" {
+  Peers.target = [FakeTicket { number: 1, external_id: "acme:7", body: "BROKEN old no. 7" }]
+  with_source([FakeTicket { number: 7, body: "BROKEN #7" }], () => {
+    expect_failure(1, "can't finish old ticket 7, now 1")
+    expect Peers.writes == 6
+  })
+}
+
 test "a refused repair stops the run with the tracker's reason" {
   with_sample(() => {
     Peers.replies = [

@@ -1,6 +1,7 @@
 // The passes that write to the new tracker. Each does only what's still missing there, so a run
 // carries on where the last one stopped.
 import error
+import ./api
 import ./config { Config }
 import ./external_id { comment_id, ticket_id }
 import ./failure { Failure }
@@ -152,29 +153,18 @@ pub fn Mover.finish_tickets(self, tickets: [plan.Ticket], known: Numbers) -> Lis
 }
 
 fn Mover.repair(self, ticket: plan.Ticket, number: Number, known: Numbers) -> List<Text> {
-  new_parent = ticket.new_parent(known)
-  if new_parent is none and not ticket.title.has_mentions() and not ticket.body.has_mentions() {
-    return []
+  has_mentions = ticket.title.has_mentions() or ticket.body.has_mentions()
+  if not has_mentions and ticket.new_parent(known) is none { return [] }
+
+  // The copy is read afresh for each attempt, so that an edit during a wait isn't overwritten.
+  var retries = api.retries()
+  loop {
+    needs = repair.of_ticket(ticket, @new_tracker.ticket(number), known)
+    changes = needs.changes()
+    if changes == Changes {} { return needs.conflicts() }
+    :try_again(e) = @new_tracker.update(number, changes) else return needs.conflicts()
+    if e.wait() > api.max_wait or not retries.wait(e.wait()) { fail e }
   }
-
-  current = @new_tracker.ticket(number)
-  title = repair.of_text(ticket.title, current.title, known)
-  body = repair.of_text(ticket.body, current.body else "", known)
-  parent = repair.of_parent(new_parent, current.parent)
-  changes = Changes { title: title.new_value(), body: body.new_value(), parent: parent.new_value() }
-  if changes != Changes {} { @new_tracker.update(number, changes) }
-
-  var conflicts = List<Text>()
-  if title is :conflict {
-    conflicts.push("the title has changed, so check its mentions")
-  }
-
-  if body is :conflict {
-    conflicts.push("the body has changed, so check its mentions")
-  }
-
-  if parent is :conflict { conflicts.push("it has been given another parent") }
-  conflicts
 }
 
 spec fn Mover.has_copy(self, ticket: plan.Ticket, at: Int, copies: Map<Text, Text>) -> Bool {

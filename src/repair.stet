@@ -3,7 +3,9 @@
 // The new text always comes from the old tracker's. The copy's own text is only compared, to see
 // whether it's still the draft, so no rerun can rewrite a mention twice.
 import ./numbers { Number, Numbers }
+import ./plan
 import ./prose { Prose }
+import ./target { Changes }
 
 pub type Verdict<T: Copy> =
   | keep
@@ -12,6 +14,34 @@ pub type Verdict<T: Copy> =
 
 pub fn Verdict.new_value(self) -> T? {
   if self is :set(value) { value } else { none }
+}
+
+pub data Needs { title: Verdict<Text>, body: Verdict<Text>, parent: Verdict<Number> }
+
+pub fn of_ticket(original: plan.Ticket, current: target.Ticket, known: Numbers) -> Needs {
+  Needs {
+    title: of_text(original.title, current.title, known),
+    body: of_text(original.body, current.body else "", known),
+    parent: of_parent(original.new_parent(known), current.parent),
+  }
+}
+
+pub fn Needs.changes(self) -> Changes {
+  Changes { title: @title.new_value(), body: @body.new_value(), parent: @parent.new_value() }
+}
+
+pub fn Needs.conflicts(self) -> List<Text> {
+  var conflicts = List<Text>()
+  if @title is :conflict {
+    conflicts.push("the title has changed, so check its mentions")
+  }
+
+  if @body is :conflict {
+    conflicts.push("the body has changed, so check its mentions")
+  }
+
+  if @parent is :conflict { conflicts.push("it has been given another parent") }
+  conflicts
 }
 
 pub fn of_text(original: Prose, current: Str, known: Numbers) -> Verdict<Text> {

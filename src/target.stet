@@ -137,8 +137,10 @@ pub fn Target.ticket(self, number: Number) -> Ticket {
 // A field that's none isn't sent, and stays as it is.
 pub data Changes is Json { title: Text? = none, body: Text? = none, parent: Number? = none }
 
-// Setting the same values twice does no harm, so the client may repeat this.
-pub fn Target.update(self, number: Number, changes: Changes) {
+pub type Update = done | try_again(error.Error)
+
+// The client doesn't wait and repeat this, since somebody may edit the ticket during the wait.
+pub fn Target.update(self, number: Number, changes: Changes) -> Update {
   body = json.encode(changes)
   call = web.Request {
     method: "PATCH",
@@ -147,7 +149,13 @@ pub fn Target.update(self, number: Number, changes: Changes) {
     max_body: system.no_limit,
   }
 
-  sent = @client.send("/tickets/{number}", call)
-  report_refusal(sent)
-  _ = sent.require_success(call)
+  sent = web.Client { ..@client, retry: none }.send("/tickets/{number}", call)
+  match web.verdict(call, sent) {
+    :done(_) => :done
+    :retry(e) | :busy(e) | :outcome_unknown(e) => :try_again(e)
+    :give_up(e, _) => {
+      report_refusal(sent)
+      fail e
+    }
+  }
 }
