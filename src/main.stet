@@ -4,6 +4,8 @@
 import cli
 import error
 import io
+import web
+import ./api
 import ./config
 import ./failure { Failure }
 import ./mover { Mover }
@@ -18,6 +20,37 @@ import ./target { Target }
 claim never uses Target.post except [once.create]
 claim before Target.tickets(_) { io.lock returned _ and once.begin_run returned _ }
 claim before once.create(_, _, _) { Target.tickets returned _ }
+
+// The claims in mover.stet cover all that's written to the new tracker.
+claim never uses web.Http except [api.list, Target.ticket, Target.post, Target.update]
+claim never uses once.create except [Mover.create_tickets, Mover.copy_comments]
+claim never uses Target.update except [Mover.repair]
+claim never uses Mover.repair except [Mover.finish_tickets]
+claim never uses Mover.copy_comments except [Mover.finish_tickets]
+
+// Every wait for a request to settle is as long as move.json says.
+claim before once.wait_out(settle) {
+  any config.load(_) returned setup { settle == setup.settle() }
+}
+
+// Each step works on all that the one before it gave.
+claim before plan.translate(threads, setup) {
+  (any Source.threads(_) returned found { found == threads })
+    and (any config.load(_) returned loaded { identical(loaded, setup) })
+}
+
+claim before Mover.create_tickets(_, tickets) {
+  any plan.translate(_, _) returned planned { planned == tickets }
+}
+
+claim before Mover.finish_tickets(_, tickets, known) {
+  any Mover.create_tickets(_, created) returned numbers {
+    created == tickets and identical(numbers, known)
+  }
+}
+
+// The next run only skips its wait if this one left no request in doubt.
+claim before once.end_run(_) { Mover.finish_tickets returned _ }
 
 // Moves tickets from one issue tracker to another.
 data Options {
@@ -37,6 +70,11 @@ fn set_up(folder: Path) -> (Source, Mover) {
 }
 
 fn run(folder: Path) -> u8 {
+  // It only reports a finished move after both passes.
+  claim if succeeds {
+    any Mover.finish_tickets(_, _, _) returned conflicts { (result == 0) == conflicts.is_empty() }
+  }
+
   (old_tracker, move) = set_up(folder) catch e { fail Failure.bad_setup("{e}") }
   _lock = io.lock("{folder}/", 0s) catch io.Error { reason: :busy, .. } {
     fail Failure.stopped("another run is using this folder")

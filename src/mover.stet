@@ -137,8 +137,31 @@ fn Mover.draft(self, ticket: plan.Ticket) -> NewTicket {
 // Repairs each ticket's mentions, links it to its parent and copies its comments. Returns what had
 // to be left alone.
 pub fn Mover.finish_tickets(self, tickets: [plan.Ticket], known: Numbers) -> List<Text> {
+  // Each ticket is finished once, on its own copy, and no failure is passed over.
+  claim before Mover.repair(_, ticket, number, numbers) {
+    tickets.get(Mover.repair.calls.size) == ticket
+      and known.get(ticket.old_number) == number
+      and identical(numbers, known)
+  }
+
+  claim before Mover.copy_comments(_, ticket, number, numbers) {
+    tickets.get(Mover.copy_comments.calls.size) == ticket
+      and known.get(ticket.old_number) == number
+      and identical(numbers, known)
+  }
+
+  claim if succeeds {
+    Mover.repair.calls.size == tickets.size
+      and Mover.copy_comments.calls.size == tickets.size
+      and Mover.repair never failed
+      and Mover.copy_comments never failed
+  }
+
   var conflicts = List<Text>()
-  for ticket in tickets {
+  for at, ticket in tickets {
+    invariant Mover.repair.calls.size == at and Mover.copy_comments.calls.size == at
+    invariant Mover.repair never failed and Mover.copy_comments never failed
+
     number = known.get(ticket.old_number) else panic("every ticket has been created")
     parts = (@repair(ticket, number, known) + @copy_comments(ticket, number, known)) catch e {
       fail Failure.stopped("can't finish old ticket {ticket.old_number}, now {number}: {e}")
@@ -153,12 +176,36 @@ pub fn Mover.finish_tickets(self, tickets: [plan.Ticket], known: Numbers) -> Lis
 }
 
 fn Mover.repair(self, ticket: plan.Ticket, number: Number, known: Numbers) -> List<Text> {
+  // What's sent is what `repair` chose for this copy, from a reading made for that attempt.
+  claim before Target.update(_, to, changes) {
+    to == number
+      and Target.ticket.calls.size == Target.update.calls.size + 1
+      and last Target.ticket(_, asked) returned current
+      and asked == number
+      and changes == repair.of_ticket(ticket, current, known).changes()
+  }
+
+  // Unless there's nothing to repair or link, what was chosen is confirmed, and what wasn't is
+  // reported.
+  claim if succeeds {
+    not (ticket.title.has_mentions()
+        or ticket.body.has_mentions()
+        or ticket.new_parent(known) is not none)
+      or (last Target.ticket(_, asked) returned current
+        and asked == number
+        and result == repair.of_ticket(ticket, current, known).conflicts()
+        and (repair.of_ticket(ticket, current, known).changes() == Changes {}
+          or last Target.update returned :done))
+  }
+
   has_mentions = ticket.title.has_mentions() or ticket.body.has_mentions()
   if not has_mentions and ticket.new_parent(known) is none { return [] }
 
   // The copy is read afresh for each attempt, so that an edit during a wait isn't overwritten.
   var retries = api.retries()
   loop {
+    invariant Target.ticket.calls.size == Target.update.calls.size
+
     needs = repair.of_ticket(ticket, @new_tracker.ticket(number), known)
     changes = needs.changes()
     if changes == Changes {} { return needs.conflicts() }

@@ -19,6 +19,17 @@ pub fn Verdict.new_value(self) -> T? {
 pub data Needs { title: Verdict<Text>, body: Verdict<Text>, parent: Verdict<Number> }
 
 pub fn of_ticket(original: plan.Ticket, current: target.Ticket, known: Numbers) -> Needs {
+  claim result.title == of_text(original.title, current.title, known)
+  claim result.body == of_text(original.body, current.body else "", known)
+
+  // A copy with no parent gets the copy of its original's, and no other copy gets one.
+  claim result.parent.new_value()
+    == if current.parent is none and original.old_parent is some(parent) {
+      known.new_by_old.get(parent)
+    } else {
+      none
+    }
+
   Needs {
     title: of_text(original.title, current.title, known),
     body: of_text(original.body, current.body else "", known),
@@ -27,10 +38,16 @@ pub fn of_ticket(original: plan.Ticket, current: target.Ticket, known: Numbers) 
 }
 
 pub fn Needs.changes(self) -> Changes {
+  claim every text: Text { (result.title == text) == (@title == :set(text)) }
+  claim every text: Text { (result.body == text) == (@body == :set(text)) }
+  claim every parent: Number { (result.parent == parent) == (@parent == :set(parent)) }
+
   Changes { title: @title.new_value(), body: @body.new_value(), parent: @parent.new_value() }
 }
 
 pub fn Needs.conflicts(self) -> List<Text> {
+  claim result.is_empty() == not (@title is :conflict or @body is :conflict or @parent is :conflict)
+
   var conflicts = List<Text>()
   if @title is :conflict {
     conflicts.push("the title has changed, so check its mentions")
