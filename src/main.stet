@@ -49,6 +49,12 @@ claim before Mover.finish_tickets(_, tickets, known) {
   }
 }
 
+claim before report.unresolved(tickets, known) {
+  any Mover.create_tickets(_, created) returned numbers {
+    created == tickets and identical(numbers, known)
+  }
+}
+
 // The next run only skips its wait if this one left no request in doubt.
 claim before once.end_run(_) { Mover.finish_tickets returned _ }
 

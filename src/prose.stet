@@ -114,8 +114,18 @@ pub fn Prose.has_mentions(self) -> Bool {
   @pieces.any(piece => piece is :mention(_))
 }
 
+// The digits of each mention with no known target.
+pub spec fn Prose.unknown(self, numbers: Numbers) -> [Text] {
+  @pieces.filter_map(piece => if piece is :mention(digits) and target_of(digits, numbers) is none {
+    some(digits)
+  } else {
+    none
+  })
+}
+
 // Returns the digits of each mention that `rewritten` marks as an old number.
 pub fn Prose.unresolved(self, numbers: Numbers) -> List<Text> {
+  claim result == @unknown(numbers)
   claim every piece in @pieces {
     if piece is :mention(digits) { result.has(digits) == (target_of(digits, numbers) is none) }
   }

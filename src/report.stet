@@ -16,8 +16,37 @@ pub fn numbers_table(known: Numbers) -> Text {
 // `reference` is the old number that `place`, in the ticket, refers to.
 pub data Unresolved { old_ticket: Number, place: Text, reference: Text }
 
+spec fn lists(rows: [Unresolved], old_ticket: Number, place: [u8], reference: [u8]) -> Bool {
+  any row in rows {
+    row.old_ticket == old_ticket and row.place.bytes == place and row.reference.bytes == reference
+  }
+}
+
 // Lists a reference once for each place that makes it.
 pub fn unresolved(tickets: [plan.Ticket], known: Numbers) -> List<Unresolved> {
+  // No reference with an unknown target is left out.
+  claim every ticket in tickets {
+    (if ticket.old_parent is some(parent) and not known.new_by_old.has(parent) {
+      lists(result, ticket.old_number, "parent", signed_decimal(parent))
+    })
+      and (every digits in ticket.title.unknown(known) {
+        lists(result, ticket.old_number, "title", digits)
+      })
+      and (every digits in ticket.body.unknown(known) {
+        lists(result, ticket.old_number, "body", digits)
+      })
+      and every comment in ticket.comments {
+        every digits in comment.body.unknown(known) {
+          lists(
+            result,
+            ticket.old_number,
+            "comment ".bytes + signed_decimal(comment.old_number),
+            digits,
+          )
+        }
+      }
+  }
+
   var rows = List<Unresolved>()
   for ticket in tickets {
     if ticket.old_parent is some(parent) and ticket.new_parent(known) is none {
@@ -40,6 +69,8 @@ pub fn unresolved(tickets: [plan.Ticket], known: Numbers) -> List<Unresolved> {
 }
 
 fn unresolved_in(text: Prose, old_ticket: Number, place: Str, known: Numbers) -> List<Unresolved> {
+  claim every digits in text.unknown(known) { lists(result, old_ticket, place, digits) }
+
   Set.of(text.unresolved(known))
     .keys()
     .map(reference => Unresolved { old_ticket, place, reference })
