@@ -41,4 +41,5 @@
 - A creation that stays in doubt is sent at most four times in a run. Then the run stops.
 - A run stops if the new tracker has two copies of one ticket, or doesn't keep an external id.
 - A ticket or a comment that the old tracker lists twice is copied once.
-- SOURCE_URL and TARGET_URL can't be the same.
+- SOURCE_URL and TARGET_URL can't be the same address, however it's spelled. Another name for the
+  same host isn't noticed.

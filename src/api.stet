@@ -26,6 +26,27 @@ pub fn patient(take client: web.Client) -> web.Client {
   web.Client { ..client, timeout: 30s, retry }
 }
 
+// Looks past the ways of spelling one URL. Two names for one host can't be told from two hosts.
+pub fn is_same_address(a: Str, b: Str) -> Bool { normalized(a) == normalized(b) }
+
+fn normalized(url: Str) -> Text {
+  parts = Url.raw_parts(url) else return url
+  scheme = (parts.scheme else "").lower_ascii()
+  host = (parts.host else "").lower_ascii()
+  port = parts.port else if scheme == "https" { 443 } else { 80 }
+  "{scheme}://{host.trim_suffix(".")}:{port}/{parts.path.trim_chars("/")}?{parts.query else ""}"
+}
+
+test is_same_address {
+  "https://a.example/api", "https://a.example/api/"              => true
+  "https://a.example", "HTTPS://A.example.:443/"                 => true
+  "http://localhost:80", "http://localhost"                      => true
+  "https://a.example/old", "https://a.example/new"               => false
+  "https://a.example/?project=1", "https://a.example/?project=2" => false
+  "https://a.example", "https://a.example:8443"                  => false
+  "https://a.example", "https://b.example"                       => false
+}
+
 data Page<T> { items: List<T>, next: Text? }
 Page<T: Json> is Json
 

@@ -68,7 +68,9 @@ Options is cli.Cli { folder as "FOLDER" }
 fn set_up(folder: Path) -> (Source, Mover) {
   setup = config.load(folder)
   trackers = (Source.from_env(), Mover { new_tracker: Target.from_env(), setup })
-  if Env.get("SOURCE_URL") == Env.get("TARGET_URL") {
+  if Env.get("SOURCE_URL") is some(from)
+      and Env.get("TARGET_URL") is some(to)
+      and api.is_same_address(from, to) {
     fail error.other("SOURCE_URL and TARGET_URL are the same")
   }
 

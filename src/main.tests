@@ -107,7 +107,7 @@ test "an old tracker that can't be read stops the run" {
 
 test "a tracker isn't moved into itself" {
   with_source(numbered([1]), () => {
-    outcome = run_command("TARGET_URL={peer_address("source")} move")
+    outcome = run_command("TARGET_URL={peer_address("source")}{each("", "/")} move")
     expect outcome.exit_code == 2 and outcome.stderr.contains("are the same")
   })
 }
