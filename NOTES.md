@@ -21,7 +21,10 @@
 ## Other rules
 - A mention is `#` and a number with no leading zero, with no ASCII letter or digit on either side.
   `repo#12`, `&#12;`, `\#12`, `href="#12"` and a `#` in a web address or a link's destination aren't.
+  An underscore between it and a letter doesn't separate them, so `a_#12` isn't one either.
   A color such as `#333` in plain prose can't be told from one.
+- A web address has `://` in it, starts with `www.` or is in angle brackets, as `<mailto:ann>` is.
+  `example.com/#12` can't be told from `Node.js/#12`, so it has a mention. So can a link's title.
 - Texts are Markdown. Quoted code is a code span, a fenced or indented block, or a closed `<code>`
   or `<pre>`. A mention in a `>` quotation is rewritten.
 - Links to the old tracker's pages and `@name` mentions stay as they are. Dates, labels and

@@ -1,6 +1,7 @@
 // Finds the mentions of tickets, such as #12, in a Markdown text. Those in quoted code or in an
 // address don't count.
 import ./blocks { Span }
+import ./links
 
 // Returns where the digits of each mention are, in order.
 pub fn in_body(text: Str) -> List<Span> { find_in(text, blocks.outside_code(text)) }
@@ -21,10 +22,15 @@ fn find_in(text: Str, prose_blocks: [Span]) -> List<Span> {
       if bytes[at] == '#' and mention_at(bytes, at) is some(digits) { found.push(digits) }
       rest = bytes[at..]
       at = match rest {
-        ['\\', '\\' | '`' | '#' | '<', ..] => at + 2
+        ['\\', '\\' | '`' | '#' | '<' | ']', ..] => at + 2
         ['`', ..] => code_span_end(bytes, at, last_runs)
-        ['<', ..] => elements.filter_map(element => element.end(lower, at)).first() else at + 1
-        [':', '/', '/', ..] | [']', '(', ..] => address_end(bytes, at + 2)
+        ['<', ..] => elements.filter_map(element => element.end(lower, at)).first()
+          else links.autolink_end(bytes, at)
+          else at + 1
+        [':', '/', '/', ..] => links.address_end(bytes, at + 2)
+        ['w', 'w', 'w', '.', next, ..] if starts_host(bytes[..at], next) =>
+          links.address_end(bytes, at)
+        [']', '(', ..] => links.inline_destination_end(bytes, at + 2) else at + 1
         ['=', '"' | '\'', '#', ..] => at + 3  // as in href="#12" or color="#333"
         else => at + 1
       }
@@ -38,13 +44,18 @@ const digit_set = ascii_set("0123456789")
 
 fn is_alphanumeric(byte: u8) -> Bool { byte.is_letter() or byte.is_digit() }
 
+// Whether a `www.` between these starts an address.
+fn starts_host(before: [u8], next: u8) -> Bool {
+  (is_alphanumeric(next) or next >= 0x80) and not before.last_items(1).any(is_alphanumeric)
+}
+
 // Returns the digits after the # at `hash`, if they make a mention. Those in `repo#12`, `&#12;`,
 // `#12ab` and `#012` don't. Underscores are looked past, since `_#12_` is a mention in italics.
 fn mention_at(text: [u8], hash: Size) -> Span? {
   start = hash + 1
   end = text.skip(start, digit_set)
   if end == start or text[start] == '0' { return none }
-  if text[..hash].ends_with("&") { return none }
+  if text[..hash].ends_with("&") and text.get(end) == ';' { return none }
   if text[..hash].last_where(byte => byte != '_') is some(before) and is_alphanumeric(before) {
     return none
   }
@@ -99,19 +110,4 @@ fn Element.end(self, text: [u8], start: Size) -> Size? {
   after_name = try (try text[start..].strip_prefix(@opening)).first()
   if after_name != '>' and not after_name.is_space() { return none }
   (try @closings.get(@closings.partition_point(at => at < start))) + @closing.size
-}
-
-// Returns where a web address or a link's destination ends. A # in one names a part of a page.
-fn address_end(text: [u8], start: Size) -> Size {
-  var depth = 0
-  for at in start..text.size {
-    match text[at] {
-      '(' => depth += 1
-      ')' if depth > 0 => depth -= 1
-      ')' | ']' | '<' | '>' | '"' | '`' | '|' | ' ' | '\t' | '\r' | '\n' => return at
-      else => {}
-    }
-  }
-
-  text.size
 }

@@ -6,6 +6,7 @@ test "a mention is a # and a number, standing alone" {
   expect mentioned("#1") == "1"
   expect mentioned("See #12, (#3) and #4.") == "12 3 4"
   expect mentioned("#1/#2, #3-#4, _#5_, **#6**, #7's") == "1 2 3 4 5 6 7"
+  expect mentioned("#1&#2") == "1 2"
   expect mentioned("见#12。") == "12"
   expect mentioned("#99999999999999999999999") == "99999999999999999999999"
 }
@@ -41,6 +42,35 @@ test "a # in an address isn't a mention" {
   expect mentioned("https://example.com/#1 #2 (https://example.com/a_(b)#3)#4") == "2 4"
   expect mentioned("[see #1](#2), #3") == "1 3"
   expect mentioned(`<font color="#333">#4</font>`) == "4"
+}
+
+test "an address may start with www., or have brackets in it" {
+  address = each(
+    "www.example.com/#2",
+    "(WWW.Example.com/page?at=#2)",
+    "www.école.fr/#2",
+    "http://[::1]/#2",
+    "https://example.com/?ids[]=#2",
+    "<mailto:ann@example.com?subject=#2>",
+    "[www.example.com/#2](#2)",
+  )
+  expect mentioned("#1 {address} #3") == "1 3"
+}
+
+test "an address ends at any space, and not every www. starts one" {
+  text =
+    each("www.a.b\u{a0}#1", "https://a.b\u{3000}#1", "awww.no/#1", "www.#1", "<see: #1>", "<a:#1>")
+  expect mentioned(text) == "1"
+}
+
+test "a link's destination isn't a mention, in any of its forms" {
+  destination = each(" /page/#2 ", "\n#2", "<a page/#2>", `/a\)/#2`, "/a(b)/#2", "/a|b]/#2")
+  title = each("", ` "see #3"`, " 'see #3'", " (see #3)")
+  expect mentioned("[#1]({destination}{title}) #4") == if title == "" { "1 4" } else { "1 3 4" }
+}
+
+test "what only starts like a link has no destination" {
+  expect mentioned(each("a[0](#1 fails)", "[a](#1", `[a\](#1)`, "[a](<#1)", `[a](#1 "b)`)) == "1"
 }
 
 test "a block of code hides its mentions, and a code span ends with its paragraph" {

@@ -70,6 +70,9 @@ def check_awkward_texts(folder):
         "<code> " * size,
         "_" * size + "#" * size,
         "](" * size,
+        "](<" * size,
+        "](a (" * size,
+        "<ab:" * size,
         "a\n\n" * size,
     ]
     source = Tracker(

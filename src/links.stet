@@ -1,0 +1,88 @@
+// Finds where the addresses in a Markdown text end. A # in one names a part of a page.
+//
+// Each function's text ends where its block does.
+
+const spaces = ascii_set(" \t\r\n")
+
+// Returns where a web address in plain prose ends, given a place inside it.
+pub fn address_end(text: [u8], start: Size) -> Size {
+  var depth = 0
+  for at in start..text.size {
+    match text[at] {
+      '(' | '[' => depth += 1
+      ')' | ']' if depth > 0 => depth -= 1
+      ')' | ']' | '<' | '>' | '"' | '`' | '|' => return at
+      else => if text.decode_char(at) is some((char, _)) and char.is_space() { return at }
+    }
+  }
+
+  text.size
+}
+
+const scheme_set = ascii_set_where(c => c is 'a'..='z' | 'A'..='Z' | '0'..='9' | '+' | '.' | '-')
+const autolink_stops = ascii_set("<> \t\r\n")
+
+// Returns where an address such as <mailto:ann> ends, if the < at `start` opens one.
+pub fn autolink_end(text: [u8], start: Size) -> Size? {
+  colon = text.skip(start + 1, scheme_set)
+  scheme = text[start + 1..colon]
+  if not (2 <= scheme.size <= 32 and scheme[0].is_letter() and text.get(colon) == ':') {
+    return none
+  }
+
+  end = colon + try text[colon..].find_in(autolink_stops)
+  if text[end] == '>' { end + 1 } else { none }
+}
+
+// Returns where the destination ends, if what follows a link's `](` is one, with any title and a
+// `)`.
+pub fn inline_destination_end(text: [u8], start: Size) -> Size? {
+  end = try destination_end(text, text.skip(start, spaces))
+  if text.get(text.skip(title_end(text, end) else end, spaces)) == ')' { end } else { none }
+}
+
+// CommonMark allows a limit, and without one a text of many links could take quadratic time.
+const max_nesting = 32
+
+fn destination_end(text: [u8], start: Size) -> Size? {
+  if text.get(start) == '<' {
+    end = try closing(text, start + 1, '>', unless: "<\r\n")
+    return end + 1
+  }
+
+  var at = start, depth = 0
+  while text.get(at) is some(byte) and byte > ' ' and not (byte == ')' and depth == 0) {
+    if byte == '(' { depth += 1 }
+    if byte == ')' { depth -= 1 }
+    if depth > max_nesting { return none }
+    at += if text[at..] is ['\\', '\\' | '(' | ')', ..] { 2 } else { 1 }
+  }
+
+  if depth == 0 { at } else { none }
+}
+
+// Returns where the title ends, if there's one after the destination that ends at `from`.
+fn title_end(text: [u8], from: Size) -> Size? {
+  start = text.skip(from, spaces)
+  if start == from { return none }
+  end = match try text.get(start) {
+    '"' => closing(text, start + 1, '"')
+    '\'' => closing(text, start + 1, '\'')
+    '(' => closing(text, start + 1, ')', unless: "(")
+    else => none
+  }
+
+  (try end) + 1
+}
+
+// Returns where the next `wanted` is, unless a byte of `unless` comes first. Escaped ones don't
+// count.
+fn closing(text: [u8], start: Size, wanted: u8, unless: [u8] = "") -> Size? {
+  var at = start
+  while text.get(at) is some(byte) and not unless.has(byte) {
+    if byte == wanted { return at }
+    at += if byte == '\\' and text.get(at + 1) is some(next) and next > ' ' { 2 } else { 1 }
+  }
+
+  none
+}
