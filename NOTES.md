@@ -24,7 +24,8 @@
   An underscore between it and a letter doesn't separate them, so `a_#12` isn't one either.
   A color such as `#333` in plain prose can't be told from one.
 - A web address has `://` in it, starts with `www.` or is in angle brackets, as `<mailto:ann>` is.
-  `example.com/#12` can't be told from `Node.js/#12`, so it has a mention. So can a link's title.
+  `example.com/#12` can't be told from `Node.js/#12`, so it has a mention. So can a link's title,
+  and the label of a definition such as `[#12]: /page`. `[^1]: #12` is a footnote, with a mention.
 - Texts are Markdown. Quoted code is a code span, a fenced or indented block, or a closed `<code>`
   or `<pre>`. A mention in a `>` quotation is rewritten.
 - Links to the old tracker's pages and `@name` mentions stay as they are. Dates, labels and

@@ -5,8 +5,12 @@
 // The bytes from `start` up to `end`.
 pub data Span { start: Size, end: Size }
 
-// Returns the paragraphs and headings, in order.
-pub fn outside_code(text: [u8]) -> List<Span> {
+pub data Layout {
+  blocks: List<Span> = [],   // the paragraphs and headings, in order
+  margins: List<Span> = [],  // the quote markers and indentation between a paragraph's lines
+}
+
+pub fn outside_code(text: [u8]) -> Layout {
   var reader = Reader {}, start: Size = 0
   while start < text.size {
     end = start + (text[start..].find_in(line_breaks) else text.size - start)
@@ -14,7 +18,7 @@ pub fn outside_code(text: [u8]) -> List<Span> {
     start = if text[end..].starts_with("\r\n") { end + 2 } else { end + 1 }
   }
 
-  reader.blocks
+  Layout { blocks: reader.blocks, margins: reader.margins }
 }
 
 const line_breaks = ascii_set("\r\n")
@@ -34,6 +38,7 @@ type Reader {
   quotes: List<Size> = [],  // where the quotes are in `containers`
   leaf: Leaf = :nothing,
   blocks: List<Span> = [],
+  margins: List<Span> = [],
 }
 
 fn Reader.add_line(edit self, take line: Line) {
@@ -59,6 +64,7 @@ fn Reader.add_line(edit self, take line: Line) {
   } else if @leaf is :paragraph {
     // A paragraph goes on even if this line leaves out its containers' markers.
     @blocks[@blocks.size - 1].end = line.text.size
+    if line.start < line.at { @margins.push(Span { start: line.start, end: line.at }) }
   } else {
     @start(depth, :paragraph)
     @blocks.push(line.span())
@@ -122,10 +128,10 @@ fn Reader.open_containers(edit self, entered: Size, edit line: Line) -> Size {
 
 // `text` ends where the line does. `at` is the next byte that isn't a space, `column` is its
 // column, and `indent` is how many columns before it no container has used.
-type Line { text: [u8], at: Size, column: Int = 0, indent: Int = 0 }
+type Line { text: [u8], start: Size, at: Size, column: Int = 0, indent: Int = 0 }
 
-fn Line.new(text: [u8], at: Size) -> Line {
-  var line = Line { text, at }
+fn Line.new(text: [u8], start: Size) -> Line {
+  var line = Line { text, start, at: start }
   line.pass(0)
   line
 }

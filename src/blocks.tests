@@ -1,4 +1,6 @@
-fn prose(text: Str) -> List<Str> { outside_code(text).map(span => text[span.start..span.end]) }
+fn prose(text: Str) -> List<Str> {
+  outside_code(text).blocks.map(span => text[span.start..span.end])
+}
 
 test "fenced code is left out" {
   expect prose("a\n```c\ncode\n\ncode\n```\nb") == ["a", "b"]
@@ -45,7 +47,7 @@ table Token | text: Str {
 test "the blocks are in order, and none is empty" (tokens: List<Token>) {
   text = tokens.map(token => token.text).join("")
   var done = 0
-  for span in outside_code(text) {
+  for span in outside_code(text).blocks {
     expect done <= span.start < span.end <= text.size
     done = span.end
   }

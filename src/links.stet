@@ -2,7 +2,7 @@
 //
 // Each function's text ends where its block does.
 
-const spaces = ascii_set(" \t\r\n")
+pub const spaces = ascii_set(" \t\r\n")
 
 // Returns where a web address in plain prose ends, given a place inside it.
 pub fn address_end(text: [u8], start: Size) -> Size {
@@ -39,6 +39,31 @@ pub fn autolink_end(text: [u8], start: Size) -> Size? {
 pub fn inline_destination_end(text: [u8], start: Size) -> Size? {
   end = try destination_end(text, text.skip(start, spaces))
   if text.get(text.skip(title_end(text, end) else end, spaces)) == ')' { end } else { none }
+}
+
+// A line such as `[label]: /page "Title"`, which gives a link's destination.
+pub data Definition { label_end: Size, destination_end: Size, end: Size }
+
+const blanks = ascii_set(" \t")
+
+// A label that starts with ^ is a footnote's, and what follows it is prose.
+pub fn definition_at(text: [u8], start: Size) -> Definition? {
+  if not text[start..].starts_with("[") or text[start..].starts_with("[^") { return none }
+  label_end = try closing(text, start + 1, ']', unless: "[")
+  if text.skip(start + 1, spaces) == label_end or text.get(label_end + 1) != ':' { return none }
+
+  from = text.skip(label_end + 2, spaces)
+  to = try destination_end(text, from)
+  if to == from { return none }
+  if title_end(text, to) is some(end) and ends_line(text, end) {
+    return Definition { label_end, destination_end: to, end }
+  }
+
+  if ends_line(text, to) { Definition { label_end, destination_end: to, end: to } } else { none }
+}
+
+fn ends_line(text: [u8], at: Size) -> Bool {
+  text[text.skip(at, blanks)..] is [] | ['\r' | '\n', ..]
 }
 
 // CommonMark allows a limit, and without one a text of many links could take quadratic time.

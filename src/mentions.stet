@@ -4,40 +4,72 @@ import ./blocks { Span }
 import ./links
 
 // Returns where the digits of each mention are, in order.
-pub fn in_body(text: Str) -> List<Span> { find_in(text, blocks.outside_code(text)) }
+pub fn in_body(text: Str) -> List<Span> {
+  layout = blocks.outside_code(text)
+  var lower = text.lower_ascii().into_bytes()
+  for margin in layout.margins {
+    for at in margin.start..margin.end { lower[at] = ' ' }
+  }
 
-// A title can have code spans, but it isn't a block of code however it starts.
-pub fn in_title(text: Str) -> List<Span> { find_in(text, [Span { start: 0, end: text.size }]) }
+  var finder = Finder.new(lower)
+  for block in layout.blocks { finder.read_block(block) }
+  finder.found
+}
 
-// A code span or an address ends with its block, but an HTML element can run on into later ones.
-fn find_in(text: Str, prose_blocks: [Span]) -> List<Span> {
+// A title can have code spans, but it isn't a block of code or a definition, however it starts.
+pub fn in_title(text: Str) -> List<Span> {
   lower = text.lower_ascii()
-  elements = ["pre", "code"].map(name => Element.named(name, lower))
-  var found = List<Span>(), at: Size = 0
-  for block in prose_blocks {
-    bytes = lower.bytes[..block.end]
-    last_runs = last_backtick_runs(bytes, block.start)
-    at = max(at, block.start)
-    while at < block.end {
-      if bytes[at] == '#' and mention_at(bytes, at) is some(digits) { found.push(digits) }
-      rest = bytes[at..]
-      at = match rest {
-        ['\\', '\\' | '`' | '#' | '<' | ']', ..] => at + 2
-        ['`', ..] => code_span_end(bytes, at, last_runs)
-        ['<', ..] => elements.filter_map(element => element.end(lower, at)).first()
-          else links.autolink_end(bytes, at)
-          else at + 1
-        [':', '/', '/', ..] => links.address_end(bytes, at + 2)
-        ['w', 'w', 'w', '.', next, ..] if starts_host(bytes[..at], next) =>
-          links.address_end(bytes, at)
-        [']', '(', ..] => links.inline_destination_end(bytes, at + 2) else at + 1
-        ['=', '"' | '\'', '#', ..] => at + 3  // as in href="#12" or color="#333"
-        else => at + 1
-      }
+  var finder = Finder.new(lower)
+  finder.read_prose(text.size)
+  finder.found
+}
+
+// `text` is in lower case, and has been read up to `at`.
+type Finder { text: [u8], elements: [Element; 2], at: Size = 0, found: List<Span> = [] }
+
+fn Finder.new(text: [u8]) -> Finder {
+  Finder { text, elements: [Element.named("pre", text), Element.named("code", text)] }
+}
+
+fn Finder.read_block(edit self, block: Span) {
+  text = @text[..block.end]
+  if @at <= block.start {
+    @at = block.start
+
+    // A label is rewritten as the links that use it are, so that they still find it.
+    while @at < block.end and links.definition_at(text, @at) is some(definition) {
+      @read_prose(definition.label_end)
+      @at = max(@at, definition.destination_end)
+      @read_prose(definition.end)
+      if @at > definition.end { break }
+      @at = text.skip(@at, links.spaces)
     }
   }
 
-  found
+  @read_prose(block.end)
+}
+
+// A code span or an address stops at `end`, but an HTML element can run on past it.
+fn Finder.read_prose(edit self, end: Size) {
+  if @at >= end { return }
+  text = @text[..end]
+  last_runs = last_backtick_runs(text, @at)
+  while @at < end {
+    at = @at
+    if text[at] == '#' and mention_at(text, at) is some(digits) { @found.push(digits) }
+    @at = match text[at..] {
+      ['\\', '\\' | '`' | '#' | '<' | ']', ..] => at + 2
+      ['`', ..] => code_span_end(text, at, last_runs)
+      ['<', ..] => @elements.filter_map(element => element.end(@text, at)).first()
+        else links.autolink_end(text, at)
+        else at + 1
+      [':', '/', '/', ..] => links.address_end(text, at + 2)
+      ['w', 'w', 'w', '.', next, ..] if starts_host(text[..at], next) => links.address_end(text, at)
+      [']', '(', ..] => links.inline_destination_end(text, at + 2) else at + 1
+      ['=', '"' | '\'', '#', ..] => at + 3  // as in href="#12" or color="#333"
+      else => at + 1
+    }
+  }
 }
 
 const digit_set = ascii_set("0123456789")

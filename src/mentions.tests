@@ -73,6 +73,28 @@ test "what only starts like a link has no destination" {
   expect mentioned(each("a[0](#1 fails)", "[a](#1", `[a\](#1)`, "[a](<#1)", `[a](#1 "b)`)) == "1"
 }
 
+test "a definition's destination isn't a mention, though its label and title can have one" {
+  expect mentioned("[x]: /page/#2") == ""
+  expect mentioned("[x]: #2\r\n  [#1]:\n  <a b/#2>\n  'see #3'\n[y]: /#2 (#4)\n#5") == "1 3 4 5"
+  expect mentioned("- > [x]:\n  > /page/#2\n  > [y]: #2") == ""
+  expect mentioned("[x]: #2\n\"no title\" #1") == "1"
+  expect mentioned("> [a](\n> /page/#2)") == ""
+}
+
+test "what only looks like a definition is prose" {
+  text = each(
+    "[bug]: #1 again",
+    "a\n[x]: #1",
+    "# [x]: #1",
+    "[^1]: #1",
+    "[ ]: #1",
+    "[x] : #1",
+    "[x]:\n\n#1",
+  )
+  expect mentioned(text) == "1"
+  expect in_title("[bug]: #1") == [Span { start: 8, end: 9 }]
+}
+
 test "a block of code hides its mentions, and a code span ends with its paragraph" {
   expect mentioned("#1\n```\n#2\n```\n#3\n\n    #4") == "1 3"
   expect mentioned("a ` #1\n\n#2 ` b") == "1 2"

@@ -73,6 +73,7 @@ def check_awkward_texts(folder):
         "](<" * size,
         "](a (" * size,
         "<ab:" * size,
+        "[a]: b\n" * size,
         "a\n\n" * size,
     ]
     source = Tracker(
