@@ -27,7 +27,10 @@
   `example.com/#12` can't be told from `Node.js/#12`, so it has a mention. So can a link's title,
   and the label of a definition such as `[#12]: /page`. `[^1]: #12` is a footnote, with a mention.
 - Texts are Markdown. Quoted code is a code span, a fenced or indented block, or a closed `<code>`
-  or `<pre>`. A mention in a `>` quotation is rewritten.
+  or `<pre>`. A mention in a `>` quotation or an HTML comment is rewritten.
+- Backticks and fences quote code inside other HTML too, such as `<details>`, even where CommonMark
+  wants a blank line first. A fence inside a closed `<pre>` or `<code>` ends with it, unless that
+  opens in the middle of a sentence.
 - Links to the old tracker's pages and `@name` mentions stay as they are. Dates, labels and
   attachments aren't copied.
 - Tickets are created in the order of their old numbers. Until a ticket is repaired, all of its

@@ -1,6 +1,7 @@
 // Tells a Markdown text's paragraphs and headings from its blocks of code, by CommonMark's rules.
 // Whether an indented line is code depends on the quotes and list items around it, so those are
-// followed too.
+// followed too. So are HTML's <pre>, <code> and comments, since a line in one can't open a fence.
+import ./html { CodeElements }
 
 // The bytes from `start` up to `end`.
 pub data Span { start: Size, end: Size }
@@ -10,8 +11,9 @@ pub data Layout {
   margins: List<Span> = [],  // the quote markers and indentation between a paragraph's lines
 }
 
-pub fn outside_code(text: [u8]) -> Layout {
-  var reader = Reader {}, start: Size = 0
+// The text has to be in lower case.
+pub fn outside_code(text: [u8], elements: CodeElements) -> Layout {
+  var reader = Reader { elements }, start: Size = 0
   while start < text.size {
     end = start + (text[start..].find_in(line_breaks) else text.size - start)
     reader.add_line(Line.new(text[..end], start))
@@ -31,9 +33,12 @@ const code_indent = 4
 // A list item holds how far its content is indented.
 type Container = quote | item(Int)
 type Fence { marker: u8, length: Int }
-type Leaf = nothing | empty_item | paragraph | fenced(Fence)
+type Leaf = nothing | empty_item | paragraph | comment | fenced(Fence)
 
 type Reader {
+  elements: read CodeElements,
+  element_end: Size = 0,     // of the latest <pre> or <code>
+  is_in_html: Bool = false,  // whether a line of the open paragraph starts with a tag
   containers: List<Container> = [],
   quotes: List<Size> = [],  // where the quotes are in `containers`
   leaf: Leaf = :nothing,
@@ -42,10 +47,17 @@ type Reader {
 }
 
 fn Reader.add_line(edit self, take line: Line) {
+  if line.start < @element_end { return @extend_block(line) }
+
   var depth = @enter_containers(edit line)
   if depth == @containers.size and @leaf is :fenced(fence) {
     if line.closes(fence) { @leaf = :nothing }
     return
+  }
+
+  if depth == @containers.size and @leaf is :comment {
+    if line.rest().contains("-->") { @leaf = :nothing }
+    return @extend_block(line)
   }
 
   is_underline = @is_in_paragraph(depth) and line.is_underline()
@@ -59,15 +71,57 @@ fn Reader.add_line(edit self, take line: Line) {
   } else if line.fence() is some(fence) {
     @start(depth, :fenced(fence))
   } else if line.is_heading() {
-    @start(depth, :nothing)
-    @blocks.push(line.span())
-  } else if @leaf is :paragraph {
-    // A paragraph goes on even if this line leaves out its containers' markers.
-    @blocks[@blocks.size - 1].end = line.text.size
-    if line.start < line.at { @margins.push(Span { start: line.start, end: line.at }) }
+    @start_block(depth, :nothing, line)
+  } else if @html_block(line) is some(leaf) {
+    @start_block(depth, leaf, line)
   } else {
-    @start(depth, :paragraph)
-    @blocks.push(line.span())
+    // A paragraph goes on even if this line leaves out its containers' markers.
+    if @leaf is :paragraph { @extend_block(line) } else { @start_block(depth, :paragraph, line) }
+    if line.starts_with_tag() { @is_in_html = true }
+  }
+}
+
+// A <pre> or a comment is a block of its own, unless it's part of other HTML. Returns what's open
+// after the line, if it starts such a block.
+fn Reader.html_block(self, line: Line) -> Leaf? {
+  if line.marker() != '<' or @is_in_html { return none }
+  if line.rest().starts_with("<!--") {
+    return if line.rest().contains("-->") { :nothing } else { :comment }
+  }
+
+  if html.opens(line.rest(), "pre") and @elements.closing(line.at) is not none {
+    :nothing
+  } else {
+    none
+  }
+}
+
+fn Reader.start_block(edit self, depth: Size, leaf: Leaf, line: Line) {
+  @start(depth, leaf)
+  @blocks.push(line.span())
+  @follow_elements(line)
+}
+
+fn Reader.extend_block(edit self, line: Line) {
+  @blocks[@blocks.size - 1].end = line.text.size
+  if line.start < line.at { @margins.push(Span { start: line.start, end: line.at }) }
+  @follow_elements(line)
+}
+
+// Notes how far the elements that open in this line run. A tag in the middle of a sentence, or
+// between backticks, may only be talked about, so it doesn't count.
+fn Reader.follow_elements(edit self, line: Line) {
+  rest = line.rest()
+  if @leaf is :comment or not (line.starts_with_tag() or rest.trim_end().ends_with(">")) { return }
+
+  first_backtick = rest.find_or_end('`')
+  last_backtick = rest.find_last('`') else 0
+  for offset, byte in rest {
+    at = line.at + offset
+    if byte != '<' or at < @element_end { continue }
+    if first_backtick < offset < last_backtick or rest[..offset].ends_with("\\") { continue }
+    closing = @elements.closing(at) else continue
+    if closing.is_sure or offset == 0 and html.opens(rest, "pre") { @element_end = closing.end }
   }
 }
 
@@ -80,6 +134,7 @@ fn Reader.start(edit self, depth: Size, leaf: Leaf) {
   @containers.truncate(depth)
   @quotes.truncate(@quotes.partition_point(at => at < depth))
   @leaf = leaf
+  @is_in_html = false
 }
 
 // Passes the markers of the open containers that the line continues, and returns how many it does.
@@ -214,6 +269,8 @@ fn Line.is_heading(self) -> Bool {
   level = @run_length('#')
   @marker() == '#' and level <= 6 and @has_space_after(level)
 }
+
+fn Line.starts_with_tag(self) -> Bool { @rest() is ['<', 'a'..='z' | '/', ..] }
 
 fn Line.is_underline(self) -> Bool {
   @marker() is some(marker) and marker is '=' | '-' and @ends_after(@run_length(marker))

@@ -1,5 +1,5 @@
 fn prose(text: Str) -> List<Str> {
-  outside_code(text).blocks.map(span => text[span.start..span.end])
+  outside_code(text, CodeElements.of(text)).blocks.map(span => text[span.start..span.end])
 }
 
 test "fenced code is left out" {
@@ -42,12 +42,15 @@ table Token | text: Str {
   numbered  | "1."
   fence     | "```"
   heading   | "# "
+  open_pre  | "<pre>"
+  close_pre | "</pre>"
+  comment   | "<!--"
 }
 
 test "the blocks are in order, and none is empty" (tokens: List<Token>) {
   text = tokens.map(token => token.text).join("")
   var done = 0
-  for span in outside_code(text).blocks {
+  for span in outside_code(text, CodeElements.of(text)).blocks {
     expect done <= span.start < span.end <= text.size
     done = span.end
   }

@@ -1,17 +1,19 @@
 // Finds the mentions of tickets, such as #12, in a Markdown text. Those in quoted code or in an
 // address don't count.
 import ./blocks { Span }
+import ./html { CodeElements }
 import ./links
 
 // Returns where the digits of each mention are, in order.
 pub fn in_body(text: Str) -> List<Span> {
-  layout = blocks.outside_code(text)
   var lower = text.lower_ascii().into_bytes()
+  elements = CodeElements.of(lower)
+  layout = blocks.outside_code(lower, elements)
   for margin in layout.margins {
     for at in margin.start..margin.end { lower[at] = ' ' }
   }
 
-  var finder = Finder.new(lower)
+  var finder = Finder { text: lower, elements }
   for block in layout.blocks { finder.read_block(block) }
   finder.found
 }
@@ -19,17 +21,13 @@ pub fn in_body(text: Str) -> List<Span> {
 // A title can have code spans, but it isn't a block of code or a definition, however it starts.
 pub fn in_title(text: Str) -> List<Span> {
   lower = text.lower_ascii()
-  var finder = Finder.new(lower)
+  var finder = Finder { text: lower, elements: CodeElements.of(lower) }
   finder.read_prose(text.size)
   finder.found
 }
 
 // `text` is in lower case, and has been read up to `at`.
-type Finder { text: [u8], elements: [Element; 2], at: Size = 0, found: List<Span> = [] }
-
-fn Finder.new(text: [u8]) -> Finder {
-  Finder { text, elements: [Element.named("pre", text), Element.named("code", text)] }
-}
+type Finder { text: [u8], elements: CodeElements, at: Size = 0, found: List<Span> = [] }
 
 fn Finder.read_block(edit self, block: Span) {
   text = @text[..block.end]
@@ -60,9 +58,7 @@ fn Finder.read_prose(edit self, end: Size) {
     @at = match text[at..] {
       ['\\', '\\' | '`' | '#' | '<' | ']', ..] => at + 2
       ['`', ..] => code_span_end(text, at, last_runs)
-      ['<', ..] => @elements.filter_map(element => element.end(@text, at)).first()
-        else links.autolink_end(text, at)
-        else at + 1
+      ['<', ..] => @elements.closing(at)?.end else links.autolink_end(text, at) else at + 1
       [':', '/', '/', ..] => links.address_end(text, at + 2)
       ['w', 'w', 'w', '.', next, ..] if starts_host(text[..at], next) => links.address_end(text, at)
       [']', '(', ..] => links.inline_destination_end(text, at + 2) else at + 1
@@ -122,24 +118,4 @@ fn code_span_end(text: [u8], start: Size, last_runs: Map<Int, Size>) -> Size {
     at = text.skip(run, "`")
     if at - run == length { return at }
   }
-}
-
-// An HTML element that quotes code.
-type Element { opening: Text, closing: Text, closings: List<Size> }
-
-fn Element.named(name: Str, text: [u8]) -> Element {
-  closing = "</{name}>"
-  var closings = List<Size>()
-  for at, byte in text {
-    if byte == '<' and text[at..].starts_with(closing) { closings.push(at) }
-  }
-
-  Element { opening: "<{name}", closing, closings }
-}
-
-// Returns where the element ends, if it opens at `start` and is closed.
-fn Element.end(self, text: [u8], start: Size) -> Size? {
-  after_name = try (try text[start..].strip_prefix(@opening)).first()
-  if after_name != '>' and not after_name.is_space() { return none }
-  (try @closings.get(@closings.partition_point(at => at < start))) + @closing.size
 }

@@ -38,6 +38,40 @@ test "HTML's code and pre hide their mentions" {
   expect mentioned("`<code>` #1 `</code>`") == "1"
 }
 
+test "nothing in a closed pre or code starts a block" {
+  (opening, closing) = each(
+    ("<pre>", "</pre>"),
+    ("<PRE lang=c>#1 <pre>", "</PRE>"),
+    ("<pre><code>", "</code></pre>"),
+    ("<code>", "</code>"),
+    ("<details><pre>#1", "</pre></details>"),
+    ("Run `it`: <pre>", "</pre>"),
+  )
+  inside = each("```", "~~~\n#1", "\n```\n\n    #1", "- a")
+  margin = each("", "> ")
+  lines = "a\n{opening}\n{inside}\n{closing} #2\n\n#3\n\n    #1".lines()
+  expect mentioned(lines.map(line => "{margin}{line}").join("\n")) == "2 3"
+}
+
+test "a tag that's only talked about doesn't hide the fence after it" {
+  sentence = each("It breaks on <pre>", "<code> is broken:", "<b>Note</b> `<pre>`", `See \<pre>`)
+  expect mentioned("{sentence}\n```\n<pre><code>#1</code></pre>\n#1\n```\n#2") == "2"
+  expect mentioned("<b>Note</b> `<pre>`\n```\n</pre>\n#1\n```\n#2") == "2"
+  expect mentioned("<pre>\n```\n#1\n```\n#2") == "2"
+}
+
+test "a pre or a comment is a block of its own, except in other HTML" {
+  block = each("<pre>a</pre>", "<!-- a -->", "<!--\n```\n\n-->")
+  expect mentioned("a ` #2\n{block}\n    #1\n[x]: /#1\n#3 `") == "2 3"
+  expect mentioned("<table>\n{each("<pre>a</pre>", "<!-- a -->")}\n    <td>#2") == "2"
+  expect mentioned("<!--\n\n    as in #2\n-->") == "2"
+}
+
+test "backticks quote code inside other HTML too, even with no blank line before them" {
+  expect mentioned("<details><summary>`#1` #2</summary>\n```\n#1\n\n#1\n```\n</details>\n#3")
+    == "2 3"
+}
+
 test "a # in an address isn't a mention" {
   expect mentioned("https://example.com/#1 #2 (https://example.com/a_(b)#3)#4") == "2 4"
   expect mentioned("[see #1](#2), #3") == "1 3"

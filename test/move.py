@@ -68,6 +68,8 @@ def check_awkward_texts(folder):
         "> " + "- " * size + "x" + "\n>" * size,
         "\\`` " * size,
         "<code> " * size,
+        "<pre>\n" * size + "</pre>",
+        "<code>" * size + "</code>",
         "_" * size + "#" * size,
         "](" * size,
         "](<" * size,
