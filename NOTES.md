@@ -26,6 +26,7 @@
 - A web address has `://` in it, starts with `www.` or is in angle brackets, as `<mailto:ann>` is.
   `example.com/#12` can't be told from `Node.js/#12`, so it has a mention. So can a link's title,
   and the label of a definition such as `[#12]: /page`. `[^1]: #12` is a footnote, with a mention.
+- In an HTML tag, only a quoted `alt` or `title` can have a mention.
 - Texts are Markdown. Quoted code is a code span, a fenced or indented block, or a closed `<code>`
   or `<pre>`. A mention in a `>` quotation or an HTML comment is rewritten.
 - Backticks and fences quote code inside other HTML too, such as `<details>`, even where CommonMark

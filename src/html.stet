@@ -1,4 +1,46 @@
 // Finds the HTML in a Markdown text, which has to be in lower case.
+import ./blocks { Span }
+import ./links { spaces }
+
+// ## Tags
+
+// `captions` are the quoted values of `alt` and `title`, which are the only prose in a tag.
+pub data Tag { end: Size, captions: List<Span> }
+
+const name_set = ascii_set_where(c => c is 'a'..='z' | '0'..='9' | '-')
+const attribute_set = ascii_set_where(c => c is 'a'..='z' | '0'..='9' | '-' | '_' | '.' | ':')
+const value_stops = ascii_set("\"'=<>` \t\r\n")
+
+// Returns the opening tag at `start`, if it's one by CommonMark's grammar.
+pub fn tag_at(text: [u8], start: Size) -> Tag? {
+  if text[start..] is not ['<', 'a'..='z', ..] { return none }
+  var at = text.skip(start + 1, name_set), captions = List<Span>()
+  loop {
+    next = text.skip(at, spaces)
+    match text[next..] {
+      ['>', ..] => return Tag { end: next + 1, captions }
+      ['/', '>', ..] => return Tag { end: next + 2, captions }
+      ['a'..='z' | '_' | ':', ..] if next > at => at = text.skip(next, attribute_set)
+      else => return none
+    }
+
+    name = text[next..at]
+    equals = text.skip(at, spaces)
+    if text.get(equals) != '=' { continue }
+
+    value = text.skip(equals + 1, spaces)
+    if text.get(value) is some(quote) and quote is '"' | '\'' {
+      end = value + 1 + try text[value + 1..].find(quote)
+      if name == "alt" or name == "title" { captions.push(Span { start: value + 1, end }) }
+      at = end + 1
+    } else {
+      at = value + try text[value..].find_in(value_stops)
+      if at == value { return none }
+    }
+  }
+}
+
+// ## Elements that quote code
 
 // Where a text's <pre> and <code> elements, which quote code, open and close.
 pub type CodeElements { kinds: [Element; 2] }

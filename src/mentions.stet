@@ -27,7 +27,13 @@ pub fn in_title(text: Str) -> List<Span> {
 }
 
 // `text` is in lower case, and has been read up to `at`.
-type Finder { text: [u8], elements: CodeElements, at: Size = 0, found: List<Span> = [] }
+type Finder {
+  text: [u8],
+  elements: CodeElements,
+  at: Size = 0,
+  is_in_comment: Bool = false,
+  found: List<Span> = [],
+}
 
 fn Finder.read_block(edit self, block: Span) {
   text = @text[..block.end]
@@ -58,9 +64,16 @@ fn Finder.read_prose(edit self, end: Size) {
     @at = match text[at..] {
       ['\\', '\\' | '`' | '#' | '<' | ']', ..] => at + 2
       ['`', ..] => code_span_end(text, at, last_runs)
-      ['<', ..] => @elements.closing(at)?.end else links.autolink_end(text, at) else at + 1
-      [':', '/', '/', ..] => links.address_end(text, at + 2)
-      ['w', 'w', 'w', '.', next, ..] if starts_host(text[..at], next) => links.address_end(text, at)
+      ['<', '!', '-', '-', ..] => {
+        @is_in_comment = true
+        at + 2
+      }
+      ['-', '-', '>', ..] => {
+        @is_in_comment = false
+        at + 3
+      }
+      ['<', ..] => @read_html(text, at) else links.autolink_end(text, at) else at + 1
+      [':' | 'w', ..] => address_end(text, at) else at + 1
       [']', '(', ..] => links.inline_destination_end(text, at + 2) else at + 1
       ['=', '"' | '\'', '#', ..] => at + 3  // as in href="#12" or color="#333"
       else => at + 1
@@ -68,14 +81,40 @@ fn Finder.read_prose(edit self, end: Size) {
   }
 }
 
+// Returns where the code element or the tag at `start` ends, if there is one.
+fn Finder.read_html(edit self, text: [u8], start: Size) -> Size? {
+  // A template's comment may name a tag that the text below it then uses.
+  if @elements.closing(start) is some(closing) and (closing.is_sure or not @is_in_comment) {
+    return closing.end
+  }
+
+  tag = try html.tag_at(text, start)
+  for caption in tag.captions {
+    var at = caption.start
+    while at < caption.end {
+      if text[at] == '#' and mention_at(text, at) is some(digits) { @found.push(digits) }
+      at = address_end(text[..caption.end], at) else at + 1
+    }
+  }
+
+  tag.end
+}
+
+// Returns where the web address ends, if what marks one is at `at`.
+fn address_end(text: [u8], at: Size) -> Size? {
+  is_address = match text[at..] {
+    [':', '/', '/', ..] => true
+    ['w', 'w', 'w', '.', next, ..] =>
+      (is_alphanumeric(next) or next >= 0x80) and not text[..at].last_items(1).any(is_alphanumeric)
+    else => false
+  }
+
+  if is_address { links.address_end(text, at) } else { none }
+}
+
 const digit_set = ascii_set("0123456789")
 
 fn is_alphanumeric(byte: u8) -> Bool { byte.is_letter() or byte.is_digit() }
-
-// Whether a `www.` between these starts an address.
-fn starts_host(before: [u8], next: u8) -> Bool {
-  (is_alphanumeric(next) or next >= 0x80) and not before.last_items(1).any(is_alphanumeric)
-}
 
 // Returns the digits after the # at `hash`, if they make a mention. Those in `repo#12`, `&#12;`,
 // `#12ab` and `#012` don't. Underscores are looked past, since `_#12_` is a mention in italics.

@@ -129,6 +129,26 @@ test "what only looks like a definition is prose" {
   expect in_title("[bug]: #1") == [Span { start: 8, end: 9 }]
 }
 
+test "the only prose in an HTML tag is its alt and its title" {
+  attribute = each(
+    `href="/page/#2"`,
+    "href = '/page/#2'",
+    "href=#2",
+    `style="color: #333" hidden`,
+    "\n  src=/#2\n    ",  // With less indentation, the > would start a quote.
+    `title="www.example.com/#2"`,
+    "id='`'",
+  )
+  expect mentioned("#1 <a {attribute}>#3</a> `#2`") == "1 3"
+  expect mentioned(`<img alt="#1 and #2" src="/#9" TITLE='see #3'/>`) == "1 2 3"
+  expect mentioned(each("a <b and #1> c", `<a href="/ #1>`, "<a x= #1", "1 <2 x=#1>")) == "1"
+}
+
+test "a tag that's named in a comment doesn't open an element" {
+  expect mentioned("<!-- Put logs in <pre> tags. -->\nLike #1:\n<pre>#2</pre>") == "1"
+  expect mentioned("<!-- <code>#2</code> -->\n<pre>#2 <pre></pre> #1") == "1"
+}
+
 test "a block of code hides its mentions, and a code span ends with its paragraph" {
   expect mentioned("#1\n```\n#2\n```\n#3\n\n    #4") == "1 3"
   expect mentioned("a ` #1\n\n#2 ` b") == "1 2"

@@ -75,6 +75,7 @@ def check_awkward_texts(folder):
         "](<" * size,
         "](a (" * size,
         "<ab:" * size,
+        "<a b='<a b=\"" + "' c='\" d=\"" * size,
         "[a]: b\n" * size,
         "a\n\n" * size,
     ]
