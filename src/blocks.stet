@@ -38,7 +38,7 @@ type Leaf = nothing | empty_item | paragraph | comment | fenced(Fence)
 type Reader {
   elements: read CodeElements,
   element_end: Size = 0,     // of the latest <pre> or <code>
-  is_in_html: Bool = false,  // whether a line of the open paragraph starts with a tag
+  is_in_html: Bool = false,  // whether a line of the open paragraph starts a block of HTML
   containers: List<Container> = [],
   quotes: List<Size> = [],  // where the quotes are in `containers`
   leaf: Leaf = :nothing,
@@ -77,7 +77,7 @@ fn Reader.add_line(edit self, take line: Line) {
   } else {
     // A paragraph goes on even if this line leaves out its containers' markers.
     if @leaf is :paragraph { @extend_block(line) } else { @start_block(depth, :paragraph, line) }
-    if line.starts_with_tag() { @is_in_html = true }
+    if html.starts_block(line.rest()) { @is_in_html = true }
   }
 }
 

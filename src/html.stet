@@ -40,6 +40,22 @@ pub fn tag_at(text: [u8], start: Size) -> Tag? {
   }
 }
 
+const block_names = """
+  address article aside base basefont blockquote body caption center col colgroup dd details dialog
+  dir div dl dt fieldset figcaption figure footer form frame frameset h1 h2 h3 h4 h5 h6 head header
+  hr html iframe legend li link main menu menuitem nav noframes ol optgroup option p param search
+  section summary table tbody td tfoot th thead title tr track ul
+  """
+
+// Whether a line starts a block of HTML, as `<table>` does, and a sentence in `<b>` doesn't.
+pub fn starts_block(line: [u8]) -> Bool {
+  if line is not ['<', 'a'..='z' | '/', ..] { return false }
+  start = if line[1] == '/' { 2 } else { 1 }
+  name = line[start..line.skip(start, name_set)]
+  block_names.words().any(each => each.bytes == name)
+    or tag_at(line, 0)?.end == line.trim_end().size
+}
+
 // ## Elements that quote code
 
 // Where a text's <pre> and <code> elements, which quote code, open and close.

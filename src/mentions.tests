@@ -62,6 +62,7 @@ test "a tag that's only talked about doesn't hide the fence after it" {
 
 test "a pre or a comment is a block of its own, except in other HTML" {
   block = each("<pre>a</pre>", "<!-- a -->", "<!--\n```\n\n-->")
+  expect mentioned("<b>a</b>\n{block}\n[x]: /#1") == ""
   expect mentioned("a ` #2\n{block}\n    #1\n[x]: /#1\n#3 `") == "2 3"
   expect mentioned("<table>\n{each("<pre>a</pre>", "<!-- a -->")}\n    <td>#2") == "2"
   expect mentioned("<!--\n\n    as in #2\n-->") == "2"

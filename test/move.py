@@ -68,6 +68,7 @@ def check_awkward_texts(folder):
         "> " + "- " * size + "x" + "\n>" * size,
         "\\`` " * size,
         "<code> " * size,
+        "<b>\n" * size,
         "<pre>\n" * size + "</pre>",
         "<code>" * size + "</code>",
         "_" * size + "#" * size,

@@ -1,0 +1,140 @@
+#!/usr/bin/env python3
+# Moves random texts with the built program, $PROGRAM, and compares what it rewrites with what
+# somebody else's CommonMark parser shows as prose. That's the one that comes with Go's sources.
+#
+# The texts leave out the cases where NOTES.md departs from CommonMark. Set SEED and TEXTS for others.
+import html.parser
+import itertools
+import json
+import os
+import pathlib
+import random
+import re
+import shutil
+import subprocess
+import sys
+import tempfile
+
+HERE = pathlib.Path(__file__).resolve().parent
+sys.dont_write_bytecode = True
+sys.path.insert(0, str(HERE.parent / "demo"))
+from trackers import Tracker, start_move
+
+COUNT = int(os.environ.get("TEXTS", 5000))
+rng = random.Random(int(os.environ.get("SEED", 1)))
+
+# Each § becomes a # and a number of its own, which no ticket has.
+MARGINS = [" ", "  ", "   ", "    ", "\t", ">", "> ", "- ", "* ", "1. ", "1) ", "-\t", "-     "]
+WORDS = [
+    "§", "§", "§", "a (§)", "**§**", "_§_", "§,§", "word", "é", "`", "``", "```", "\\`", "\\\\",
+    "`§`", "`` ` § ``", "<code>§</code>", "<CODE class=c>a §</CODE>", "a <b>§</b>", "a < b",
+    "https://example.com/§", "(https://example.com/a_(b)/§)", "www.example.com/?at=§",
+    "https://example.com/?ids[]=§", "<https://example.com/§>", "<mailto:ann?subject=§>",
+    "[§](/page/§)", "[a]( § )", "[a](<a b/§>)", "[a](/a(b)\\)/§ 'see §')", "![§](/§ (see §))",
+    "[a](\n/§)", "[a](§ b)", "[a\\](§)", "[a] (§)",
+    'a <a href="/§" title="see §">§</a>', "a <img src=/§ alt='§'>", "a <b\nid='/§'>", "a <b §>",
+]
+LINES = [
+    "", "", "", "```", "```", "````", "~~~", "``` c §", "~~~ `§`", "---", "a\n===", "* * *", "# §",
+    "[x]: /page/§", "[x]: §", "[x]: <a §> 'a'", "[x]:\n/§", "[x]: § a", "[x] : §", "<!-- § -->",
+]
+RAW_LINES = ["", "§", "```", "~~~", "    §", "` §", "- §", "> §"]
+
+
+def some(choices, most):
+    return rng.choices(choices, k=rng.randint(0, most))
+
+
+def part():
+    """Returns a few lines."""
+    roll = rng.random()
+    if roll < 0.06:
+        lines = ["<pre>", *some(RAW_LINES, 3), rng.choice(["a</pre>", "§</pre> §"])]
+    elif roll < 0.08:
+        lines = ["<!--", *some(["", "§", "~~~", "    §"], 3), "-->"]
+    else:
+        line = rng.choice(LINES) if roll < 0.5 else " ".join(some(WORDS, 4))
+        lines = ["".join(some(MARGINS, 2)) + each for each in line.split("\n")]
+        # Straight after a paragraph in a quote or a list, this parser takes an empty item, or one
+        # that isn't numbered 1, for more of the paragraph. Rust's parser doesn't, and nor do we.
+        if roll < 0.12:
+            return ["", "2) " + lines[0], *lines[1:]]
+        return ["", *lines] if not line and lines[0].strip("> \t") else lines
+    first, later = rng.choice([("", ""), ("> ", "> "), ("- ", "  ")])
+    return [first + lines[0]] + [later + line for line in lines[1:]]
+
+
+def random_text():
+    lines = [line for _ in range(rng.randint(1, 8)) for line in part()]
+    numbers = itertools.count(1_000_001)
+    return re.sub("§", lambda _: f"#{next(numbers)}", rng.choice(["\n", "\r\n"]).join(lines))
+
+
+class Prose(html.parser.HTMLParser):
+    """Collects the text of a page, but for its code, and the addresses that link to themselves."""
+
+    def __init__(self, page):
+        super().__init__()
+        self.parts, self.code_depth, self.address = [], 0, ""
+        self.feed(page)
+        self.close()
+
+    def handle_starttag(self, tag, attributes):
+        self.code_depth += tag in ("pre", "code")
+        self.address = dict(attributes).get("href") or ""
+        for name, value in attributes:
+            if name in ("alt", "title"):
+                self.handle_data(value)
+
+    def handle_endtag(self, tag):
+        self.code_depth = max(self.code_depth - (tag in ("pre", "code")), 0)
+        self.address = ""
+
+    def handle_data(self, text):
+        if self.code_depth == 0:
+            self.parts += [n for n in re.findall(r"#\d+", text) if not self.address.endswith(n)]
+
+    handle_comment = handle_data
+
+
+def render(texts, folder):
+    """Returns each text's HTML, or None if this machine lacks the parser."""
+    if not shutil.which("go"):
+        return None
+    root = subprocess.check_output(["go", "env", "GOROOT"], text=True).strip()
+    packages = pathlib.Path(root, "src/cmd/vendor")
+    if not (packages / "rsc.io/markdown").is_dir():
+        return None
+    for name in ("rsc.io/markdown", "golang.org/x/text"):
+        shutil.copytree(packages / name, folder / "src" / name)
+    settings = {"GO111MODULE": "off", "GOPATH": str(folder), "GOCACHE": str(folder / "cache")}
+    command = ["go", "run", HERE / "render.go"]
+    pages = subprocess.check_output(
+        command, input=json.dumps(texts), text=True, env={**os.environ, **settings}
+    )
+    return json.loads(pages)
+
+
+def check(folder):
+    texts = [random_text() for _ in range(COUNT)]
+    pages = render(texts, folder)
+    if pages is None:
+        return pathlib.Path(os.environ["SKIP_FILE"]).write_text("it needs Go's rsc.io/markdown")
+
+    common = {"title": "Title", "status": "open", "author": "ann"}
+    source = Tracker({**common, "number": at + 1, "body": text} for at, text in enumerate(texts))
+    target = Tracker()
+    assert start_move(os.environ["PROGRAM"], folder, source, target).wait() == 0
+
+    wrong = []
+    for text, page, ticket in zip(texts, pages, target.tickets, strict=True):
+        expected = text
+        for mention in Prose(page).parts:
+            expected = expected.replace(mention, f"old no. {mention[1:]}")
+        if ticket["body"] != expected:
+            wrong.append(f"expected {expected!r}\n     got {ticket['body']!r}")
+    assert not wrong, "\n".join([f"{len(wrong)} texts differ", *sorted(wrong, key=len)[:20]])
+
+
+with tempfile.TemporaryDirectory(dir=".") as temporary:
+    check(pathlib.Path(temporary).resolve())

@@ -1,0 +1,21 @@
+// Reads a JSON list of Markdown texts, and prints the list of their HTML. See markdown.py.
+package main
+
+import (
+	"encoding/json"
+	"os"
+
+	"rsc.io/markdown"
+)
+
+func main() {
+	var texts []string
+	if err := json.NewDecoder(os.Stdin).Decode(&texts); err != nil {
+		panic(err)
+	}
+	parser := markdown.Parser{AutoLinkText: true}
+	for i, text := range texts {
+		texts[i] = markdown.ToHTML(parser.Parse(text))
+	}
+	json.NewEncoder(os.Stdout).Encode(texts)
+}
