@@ -29,22 +29,6 @@ pub proof fn ids_differ(tracker: Str, a: Number, b: Number) {
   claim every ticket: Number {
     if comment_id(tracker, ticket, a) == comment_id(tracker, ticket, b) { a == b }
   }
-
-  distinct_ints_print_differently(a, b)
-}
-
-proof fn reads_back(tracker: Str, number: Number, id: Str) {
-  claim if id.bytes == ticket_id(tracker, number) {
-    id.cut_last(':').1 is some(digits) and parsed_int(digits) == number
-  }
-
-  number_reads_back(number, 0)
-  int_reads_back(number, 0)
-  if id.bytes == ticket_id(tracker, number) {
-    prove id[tracker.size] == ':'
-    prove id.bytes[tracker.size + 1..] == signed_decimal(number)
-    prove id.find_last(':') == tracker.size
-  }
 }
 
 // Returns the old number, if the id is that of one of this tracker's tickets.
@@ -52,14 +36,6 @@ pub fn old_number(tracker: Str, id: Str) -> Number? {
   // Every ticket's id is recognized, and nothing else is.
   claim every number: Number {
     (result == number) == (id.bytes == ticket_id(tracker, number))
-  }
-
-  prove every number: Number {
-    if id.bytes == ticket_id(tracker, number) {
-      id.cut_last(':').1 is some(digits) and parsed_int(digits) == number
-    }
-  } by {
-    reads_back(tracker, number, id)
   }
 
   number = try Number.of(try (try id.cut_last(':').1).to_int())

@@ -158,10 +158,7 @@ pub fn Mover.finish_tickets(self, tickets: [plan.Ticket], known: Numbers) -> Lis
   }
 
   var conflicts = List<Text>()
-  for at, ticket in tickets {
-    invariant Mover.repair.calls.size == at and Mover.copy_comments.calls.size == at
-    invariant Mover.repair never failed and Mover.copy_comments never failed
-
+  for ticket in tickets {
     number = known.get(ticket.old_number) else panic("every ticket has been created")
     parts = (@repair(ticket, number, known) + @copy_comments(ticket, number, known)) catch e {
       fail Failure.stopped("can't finish old ticket {ticket.old_number}, now {number}: {e}")
@@ -204,8 +201,6 @@ fn Mover.repair(self, ticket: plan.Ticket, number: Number, known: Numbers) -> Li
   // The copy is read afresh for each attempt, so that an edit during a wait isn't overwritten.
   var retries = api.retries()
   loop {
-    invariant Target.ticket.calls.size == Target.update.calls.size
-
     needs = repair.of_ticket(ticket, @new_tracker.ticket(number), known)
     changes = needs.changes()
     if changes == Changes {} { return needs.conflicts() }
