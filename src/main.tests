@@ -105,6 +105,11 @@ test "an old tracker that can't be read stops the run" {
   })
 }
 
+test "pages that go round in a circle stop the run" {
+  Peers.every_page = `{"items": [], "next": "again"}`
+  with_source([], () => expect_failure(1, "its pages go round in a circle"))
+}
+
 test "a tracker isn't moved into itself" {
   with_source(numbered([1]), () => {
     outcome = run_command("TARGET_URL={peer_address("source")}{each("", "/")} move")
@@ -197,6 +202,13 @@ test "tickets that mention each other are repaired, and a second run writes noth
     writes = Peers.writes
     expect_sample_is_moved()
     expect Peers.writes == writes
+  })
+}
+
+test "a ticket with no body has its title repaired" {
+  with_source([FakeTicket { number: 7, title: "Is #7" }], () => {
+    expect run_command("move").exit_code == 0
+    expect (Peers.target[0].title, Peers.target[0].body) == ("Is #1", "")
   })
 }
 
@@ -300,6 +312,17 @@ test "a comment is never sent out of order" {
   })
 }
 
+test "an edited comment is left alone, and is only reported if it has mentions" {
+  with_sample(() => {
+    expect_sample_is_moved()
+    Peers.target[1].comments[0].body = "Edited"
+    expect run_command("move").exit_code == 0
+    Peers.target[1].comments[1].body = "Edited"
+    expect_failure(3, "comment 5 has changed, so check its mentions")
+    expect bodies(Peers.target[1]) == ["Edited", "Edited", "+1"]
+  })
+}
+
 test "a comment whose mention has since got a target is reported" {
   with_sample(() => {
     expect_sample_is_moved()
@@ -389,6 +412,27 @@ test "a rate limit is waited out" {
     start = Clock.monotonic()
     expect_sample_is_moved()
     expect Clock.monotonic() - start >= 15m
+  })
+}
+
+test "a rate limit of over an hour stops the run, and the next one carries on" {
+  with_sample(() => {
+    Peers.rate_limited_write = each(1, 3, 6)  // a ticket, a repair and a comment
+    Peers.retry_after = 7200
+    start = Clock.monotonic()
+    expect run_command("move").exit_code == 1 and Clock.monotonic() - start < 1m
+    expect_sample_is_moved()
+  })
+}
+
+test "a tracker that gives two tickets one number stops the run" {
+  with_source(numbered([7, 8]), () => {
+    Peers.replies = ["acme:7", "acme:8"].map(id => FakeResponse {
+      status: 201,
+      body: "\{\"number\": 1, \"external_id\": \"{id}\"\}",
+    })
+
+    expect_failure(1, "gave the number 1 to both old tickets 7 and 8")
   })
 }
 

@@ -105,7 +105,9 @@ test "a link's destination isn't a mention, in any of its forms" {
 }
 
 test "what only starts like a link has no destination" {
-  expect mentioned(each("a[0](#1 fails)", "[a](#1", `[a\](#1)`, "[a](<#1)", `[a](#1 "b)`)) == "1"
+  expect mentioned(
+    each("a[0](#1 fails)", "[a](#1", `[a\](#1)`, "[a](<#1)", "[a]((#1 )", `[a](#1 "b)`)
+  ) == "1"
 }
 
 test "a definition's destination isn't a mention, though its label and title can have one" {

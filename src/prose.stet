@@ -41,8 +41,17 @@ spec fn as_drafted(piece: Piece) -> [u8] {
   }
 }
 
-pub fn Prose.of_title(text: Str) -> Prose { cut(text, mentions.in_title(text)) }
-pub fn Prose.of_body(text: Str) -> Prose { cut(text, mentions.in_body(text)) }
+pub fn Prose.of_title(text: Str) -> Prose {
+  claim result.pieces.flat_map(piece => as_written(piece)) == text.bytes
+
+  cut(text, mentions.in_title(text))
+}
+
+pub fn Prose.of_body(text: Str) -> Prose {
+  claim result.pieces.flat_map(piece => as_written(piece)) == text.bytes
+
+  cut(text, mentions.in_body(text))
+}
 
 fn cut(text: Str, mentioned: [Span]) -> Prose {
   require every digits in mentioned {

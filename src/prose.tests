@@ -38,6 +38,14 @@ table Token | text: Str {
   address   | "://"
   open_tag  | "<code>"
   close_tag | "</code>"
+  open_pre  | "<pre>"
+  close_pre | "</pre>"
+  comment   | "<!--"
+  label     | "[x]: "
+  link      | "]("
+  closer    | ")"
+  caption   | "<a title=\""
+  tag_end   | "\">"
 }
 
 // This reads the result as the new tracker would, without looking at how it was made.

@@ -31,6 +31,8 @@ pub shared type Trackers {
   pub ignores_filter: Bool = false,  // API.md lets a tracker ignore `?external_id=`.
   pub writes: Int = 0,
   pub rate_limited_write: Int? = none,
+  pub retry_after: Int = 900,
+  pub every_page: Text? = none,          // sent in place of every read's own reply
   pub replies: List<FakeResponse> = [],  // sent in place of the next writes' own replies
 }
 
@@ -41,6 +43,7 @@ pub Trackers is Peers {
     }
 
     if request.route[0] == "GET" {
+      if @every_page is some(body) { return FakeResponse { body } }
       filter = if @ignores_filter { none } else { request.query.get("external_id") }
       return answer_read(if request.peer == "source" { @source } else { @target }, request, filter)
     }
@@ -48,7 +51,7 @@ pub Trackers is Peers {
     expect request.peer == "target"  // The old tracker is never changed.
     @writes += 1
     if @writes == @rate_limited_write {
-      return FakeResponse { status: 429, headers: [("retry-after", "900")] }
+      return FakeResponse { status: 429, headers: [("retry-after", "{@retry_after}")] }
     }
 
     reply = answer_write(edit @target, request)
@@ -94,12 +97,12 @@ fn answer_read(tickets: [FakeTicket], request: PeerRequest, filter: Text?) -> Fa
   match request.route {
     ["GET", "tickets"] => {
       wanted = tickets.filter(ticket => filter is none or ticket.external_id == filter)
-      page(wanted.map(ticket => json.encode(ticket)), request)
+      page(wanted.map(shown), request)
     }
     ["GET", "tickets", number] => {
       ticket = tickets.first_where(each => each.number == number.to_int())
         else return FakeResponse { status: 404 }
-      FakeResponse { body: json.encode(ticket) }
+      FakeResponse { body: shown(ticket) }
     }
     ["GET", "tickets", number, "comments"] => {
       ticket = tickets.first_where(each => each.number == number.to_int())
@@ -110,6 +113,9 @@ fn answer_read(tickets: [FakeTicket], request: PeerRequest, filter: Text?) -> Fa
     else => FakeResponse { status: 404 }
   }
 }
+
+// API.md lets a ticket's body be null.
+fn shown(ticket: FakeTicket) -> Text { json.encode(ticket).replace(`"body":""`, `"body":null`) }
 
 // A page has two items, and its cursor needs escaping.
 fn page(items: [Text], request: PeerRequest) -> FakeResponse {
