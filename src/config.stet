@@ -16,7 +16,8 @@ pub data Config is Json {
 // The longest that the new tracker can take to act on a request.
 pub fn Config.settle(self) -> Duration {
   // It's the team's own time. Only one of over 30,000 years may be cut short.
-  claim result.seconds() == @settle_seconds or result.seconds() >= 1_000_000_000_000
+  claim result.seconds() == @settle_seconds
+    or 1_000_000_000_000 <= result.seconds() < @settle_seconds
 
   Duration.from_seconds(@settle_seconds)
 }

@@ -130,6 +130,9 @@ pub fn Target.comment_bodies(self, ticket: Number) -> Map<Text, Text> {
 pub data Ticket is Json { title: Text, body: Text?, parent: Number? }
 
 pub fn Target.ticket(self, number: Number) -> Ticket {
+  claim before web.Client.request(_, _, call) { call.method == "GET" }
+  claim never uses web.Http except [web.Client.request]
+
   call = web.Request { max_body: system.no_limit }
   @client.request("/tickets/{number}", call).parse_json<Ticket>()
 }

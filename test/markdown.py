@@ -2,7 +2,8 @@
 # Moves random texts with the built program, $PROGRAM, and compares what it rewrites with what
 # somebody else's CommonMark parser shows as prose. That's the one that comes with Go's sources.
 #
-# The texts leave out the cases where NOTES.md departs from CommonMark. Set SEED and TEXTS for others.
+# The texts leave out the cases where NOTES.md departs from CommonMark.
+# Set SEED and TEXTS to try other texts, or more.
 import html.parser
 import itertools
 import json
