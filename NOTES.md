@@ -6,7 +6,10 @@
 - **How late can the new tracker act on a request?** It isn't assumed to recognize a repeated
   request. So after a lost reply the command looks for what it sent, and sends it again only if it's
   still missing after a settling time, which the team sets. A tracker that acts later than that can
-  end up with two copies.
+  end up with two copies. The next run stops at a doubled ticket, but doesn't notice a doubled
+  comment.
+- **Whose Markdown?** Trackers differ, so texts are read as CommonMark, apart from what "Other
+  rules" says. Where the new tracker reads one differently, it may link a `#12` that was left alone.
 
 ## Rules that must always hold
 1. Each old ticket becomes exactly one new ticket, even if a reply is lost or the command is killed
@@ -20,9 +23,9 @@
 
 ## Other rules
 - A mention is `#` and a number with no leading zero, with no ASCII letter or digit on either side.
-  `repo#12`, `&#12;`, `\#12`, `href="#12"` and a `#` in a web address or a link's destination aren't.
-  An underscore between it and a letter doesn't separate them, so `a_#12` isn't one either.
-  A color such as `#333` in plain prose can't be told from one.
+  `repo#12`, `&#12;`, `\#12`, `href="#12"` (even outside a tag) and a `#` in a web address or a
+  link's destination aren't. An underscore between it and a letter doesn't separate them, so `a_#12`
+  isn't one either. A color such as `#333` in plain prose can't be told from one.
 - A web address has `://` in it, starts with `www.` or is in angle brackets, as `<mailto:ann>` is.
   `example.com/#12` can't be told from `Node.js/#12`, so it has a mention. So can a link's title,
   and the label of a definition such as `[#12]: /page`. `[^1]: #12` is a footnote, with a mention.
@@ -47,7 +50,8 @@
   A copy is read again before each attempt to repair it, but an edit made between that reading and
   the tracker's acting on the repair is overwritten.
 - A creation that stays in doubt is sent at most four times in a run. Then the run stops.
+- A run stops if a rate limit asks for a wait of over an hour, or a repair fails six times.
 - A run stops if the new tracker has two copies of one ticket, or doesn't keep an external id.
 - A ticket or a comment that the old tracker lists twice is copied once.
-- SOURCE_URL and TARGET_URL can't be the same address, however it's spelled. Another name for the
-  same host isn't noticed.
+- SOURCE_URL and TARGET_URL can't be the same address, even with a trailing slash, a default port or
+  a host in capitals. Another name for the same host isn't noticed.
