@@ -254,6 +254,23 @@ test "an edit that's made while a repair waits for the rate limit is left alone"
   })
 }
 
+test "a repair that the tracker acts on late doesn't undo an edit made after the move" {
+  with_source([FakeTicket { number: 7, title: "Is #7" }], () => {
+    Peers.late_write = 2
+    _ = tasks.all(
+      () => {
+        expect run_command("move").exit_code == 0
+        Peers.target[0].title = "Edited"
+      },
+      () => {
+        _ = tasks.sleep(59s)
+        Peers.catch_up()
+      },
+    )
+    expect Peers.target[0].title == "Edited"
+  })
+}
+
 test "a repair whose reply is lost or useless is finished in the same run" {
   reply = each(
     FakeResponse { status: 0 },

@@ -34,6 +34,12 @@ pub shared type Trackers {
   pub retry_after: Int = 900,
   pub every_page: Text? = none,          // sent in place of every read's own reply
   pub replies: List<FakeResponse> = [],  // sent in place of the next writes' own replies
+  pub late_write: Int? = none,           // gets a 502, and is held until `catch_up`
+  pub held: PeerRequest? = none,
+}
+
+pub fn Trackers.catch_up(edit self) {
+  if @held.take() is some(request) { _ = answer_write(edit @target, request) }
 }
 
 pub Trackers is Peers {
@@ -52,6 +58,11 @@ pub Trackers is Peers {
     @writes += 1
     if @writes == @rate_limited_write {
       return FakeResponse { status: 429, headers: [("retry-after", "{@retry_after}")] }
+    }
+
+    if @writes == @late_write {
+      @held = request
+      return FakeResponse { status: 502 }
     }
 
     reply = answer_write(edit @target, request)
