@@ -2,7 +2,7 @@
 import tasks
 import server/scenarios {
   Behavior, CommandResult, FakeResponse, Peers, peer_address, read_file, run_command, set_peer,
-  set_peer_behavior, set_peer_deadline, write_file,
+  set_peer_behavior, set_peer_deadline, wait, write_file,
 }
 import ./trackers { FakeComment, FakeTicket, Trackers }
 
@@ -485,6 +485,17 @@ test "two runs at once, against a flaky tracker, copy nothing twice" {
     _ = simulate(only: [], () => tasks.map_index(2, _ => run_command("move")))
     set_peer("target", :ok)
     expect_sample_is_moved()
+  })
+}
+
+test "once a run has finished, nothing that it sent is still on its way" {
+  set_time_limit(120s)
+  with_sample(() => {
+    if simulate(() => run_command("move")).exit_code == 0 {
+      writes = Peers.writes
+      wait(2m)
+      expect Peers.writes == writes
+    }
   })
 }
 

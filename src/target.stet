@@ -144,6 +144,15 @@ pub type Update = done | try_again(error.Error)
 
 // The client doesn't wait and repeat this, since somebody may edit the ticket during the wait.
 pub fn Target.update(self, number: Number, changes: Changes) -> Update {
+  // It's sent once, and can't be repeated on a new connection either.
+  claim web.Http.send.calls.size <= 1
+  claim before web.Client.send(_, _, call) { call.effect is :once }
+
+  // It only asks for another try if this one certainly wasn't carried out.
+  claim if succeeds and result is :try_again(_) {
+    every web.Http.send(_, _, _) returned answer { web.outcome_of(answer).denies_effect() }
+  }
+
   body = json.encode(changes)
   call = web.Request {
     method: "PATCH",
