@@ -49,6 +49,7 @@
 - A copy that differs only in its line endings, or in the spaces at its ends, counts as unedited.
   A copy is read again before each attempt to repair it, but an edit made between that reading and
   the tracker's acting on the repair is overwritten.
+- After a repair gets a 5xx or no reply, the run waits for the settling time before it goes on.
 - A creation that stays in doubt is sent at most four times in a run. Then the run stops.
 - A run stops if a rate limit asks for a wait of over an hour, or a repair fails six times.
 - A run stops if the new tracker has two copies of one ticket, or doesn't keep an external id.

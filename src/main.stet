@@ -24,7 +24,8 @@ claim before once.create(_, _, _) { Target.tickets returned _ }
 // The claims in mover.stet cover all that's written to the new tracker.
 claim never uses web.Http except [api.list, Target.ticket, Target.post, Target.update]
 claim never uses once.create except [Mover.create_tickets, Mover.copy_comments]
-claim never uses Target.update except [Mover.repair]
+claim never uses Target.update except [once.update]
+claim never uses once.update except [Mover.repair]
 claim never uses Mover.repair except [Mover.finish_tickets]
 claim never uses Mover.copy_comments except [Mover.finish_tickets]
 

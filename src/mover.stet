@@ -195,6 +195,9 @@ fn Mover.repair(self, ticket: plan.Ticket, number: Number, known: Numbers) -> Li
           or last Target.update returned :done))
   }
 
+  // No repair is left in doubt.
+  claim if succeeds { once.update never failed }
+
   has_mentions = ticket.title.has_mentions() or ticket.body.has_mentions()
   if not has_mentions and ticket.new_parent(known) is none { return [] }
 
@@ -204,7 +207,7 @@ fn Mover.repair(self, ticket: plan.Ticket, number: Number, known: Numbers) -> Li
     needs = repair.of_ticket(ticket, @new_tracker.ticket(number), known)
     changes = needs.changes()
     if changes == Changes {} { return needs.conflicts() }
-    :try_again(e) = @new_tracker.update(number, changes) else return needs.conflicts()
+    e = once.update(@new_tracker, number, changes, @setup.settle()) else return needs.conflicts()
     if e.wait() > api.max_wait or not retries.wait(e.wait()) { fail e }
   }
 }

@@ -1,4 +1,4 @@
-// Creates things exactly once in a tracker that can't recognize a repeated request.
+// Writes things exactly once to a tracker that can't recognize a repeated request.
 //
 // A request whose reply was lost may have been carried out, or may still be. The tracker is trusted
 // to act within its settling time or never, so what's missing after that is safe to send again.
@@ -6,7 +6,7 @@ import error
 import io
 import tasks
 import ./numbers { Number }
-import ./target { Creation, Target }
+import ./target { Changes, Creation, Target }
 
 const max_attempts = 4
 
@@ -62,6 +62,24 @@ fn find_settled(tracker: Target, creation: Creation, settle: Duration) -> Number
 
   wait_out(settle)
   tracker.find(creation)
+}
+
+// Sends the changes once, and returns the reason if they weren't confirmed. By then they can no
+// longer take effect, so they can't undo an edit that's made later.
+pub fn update(tracker: Target, number: Number, changes: Changes, settle: Duration) -> error.Error? {
+  claim if succeeds {
+    after Target.update(_, _, _) returned :in_doubt(_) { wait_out(settle) returned _ }
+  }
+
+  match tracker.update(number, changes) {
+    :done => none
+    :try_again(e) => e
+    :in_doubt(e) => {
+      Log.line("the repair of new ticket {number} wasn't confirmed, so looking again in {settle}")
+      wait_out(settle)
+      e
+    }
+  }
 }
 
 fn wait_out(settle: Duration) {

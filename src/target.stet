@@ -140,7 +140,7 @@ pub fn Target.ticket(self, number: Number) -> Ticket {
 // A field that's none isn't sent, and stays as it is.
 pub data Changes is Json { title: Text? = none, body: Text? = none, parent: Number? = none }
 
-pub type Update = done | try_again(error.Error)
+pub type Update = done | try_again(error.Error) | in_doubt(error.Error)
 
 // The client doesn't wait and repeat this, since somebody may edit the ticket during the wait.
 pub fn Target.update(self, number: Number, changes: Changes) -> Update {
@@ -148,23 +148,30 @@ pub fn Target.update(self, number: Number, changes: Changes) -> Update {
   claim web.Http.send.calls.size <= 1
   claim before web.Client.send(_, _, call) { call.effect is :once }
 
-  // It only asks for another try if this one certainly wasn't carried out.
+  // It only asks for another try if this one wasn't sent, or got a 429.
   claim if succeeds and result is :try_again(_) {
-    every web.Http.send(_, _, _) returned answer { web.outcome_of(answer).denies_effect() }
+    every web.Http.send(_, _, _) returned answer {
+      web.outcome_of(answer) is :not_sent(_) or web.outcome_of(answer).status() == 429
+    }
   }
 
   body = json.encode(changes)
   call = web.Request {
     method: "PATCH",
     body: :json(body),
-    effect: :repeatable,
+    effect: :once,
     max_body: system.no_limit,
   }
 
-  sent = web.Client { ..@client, retry: none }.send("/tickets/{number}", call)
+  sent = @client.send("/tickets/{number}", call)
+  was_not_done = sent is :not_sent(_) or sent.status() == 429
   match web.verdict(call, sent) {
     :done(_) => :done
-    :retry(e) | :busy(e) | :outcome_unknown(e) => :try_again(e)
+    :retry(e) | :busy(e) | :outcome_unknown(e) => if was_not_done {
+      :try_again(e)
+    } else {
+      :in_doubt(e)
+    }
     :give_up(e, _) => {
       report_refusal(sent)
       fail e
