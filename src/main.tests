@@ -461,6 +461,32 @@ test "a tracker that drops the external id stops the run" {
   })
 }
 
+// ## A tracker that doesn't keep its promises
+
+test "a ticket that's doubled by a late request is reported by the run that sent it" {
+  with_source(numbered([7]), () => {
+    Peers.late_write = 1
+    Peers.catches_up_at = 2
+    expect_failure(3, "old ticket 7, now 2: ticket 1 is a second copy, so remove it")
+    expect read_file("move/numbers.csv") == "old,new\n7,2\n"
+  })
+}
+
+test "a doubled comment is reported by every run, until one copy is removed" {
+  with_source([FakeTicket { number: 7, comments: [FakeComment { number: 4, body: "Hi" }] }], () => {
+    Peers.late_write = 2
+    Peers.catches_up_at = 3
+    for _ in 0..2 {
+      expect_failure(3, "now 1: comment 4 has 2 copies, so keep just one")
+    }
+
+    _ = Peers.target[0].comments.pop()
+    expect run_command("move").exit_code == 0
+  })
+}
+
+// ## Unfinished runs, and faults anywhere
+
 test "only a run after an unfinished one waits" {
   with_source([FakeTicket { number: 1, title: "REFUSED" }], () => {
     expect not run_command("move").stderr.contains("waiting")

@@ -36,10 +36,11 @@ pub shared type Trackers {
   pub replies: List<FakeResponse> = [],  // sent in place of the next writes' own replies
   pub late_write: Int? = none,           // gets a 502, and is held until `catch_up`
   pub held: PeerRequest? = none,
+  pub catches_up_at: Int? = none,  // the write that the held one is done just before
 }
 
 pub fn Trackers.catch_up(edit self) {
-  if @held.take() is some(request) { _ = answer_write(edit @target, request) }
+  if @held.take() is some(request) { _ = answer_write(edit @target, request, may_double: true) }
 }
 
 pub Trackers is Peers {
@@ -60,24 +61,30 @@ pub Trackers is Peers {
       return FakeResponse { status: 429, headers: [("retry-after", "{@retry_after}")] }
     }
 
+    if @writes == @catches_up_at { @catch_up() }
     if @writes == @late_write {
       @held = request
       return FakeResponse { status: 502 }
     }
 
-    reply = answer_write(edit @target, request)
+    reply = answer_write(edit @target, request, may_double: @catches_up_at is not none)
     if @replies.is_empty() { reply } else { @replies.remove(0) }
   }
 }
 
-// The new tracker doesn't recognize a repeated request.
-fn answer_write(edit tickets: List<FakeTicket>, request: PeerRequest) -> FakeResponse {
+// The new tracker doesn't recognize a repeated request. Nothing may be copied twice, unless a test
+// has made it act later than it promised.
+fn answer_write(
+  edit tickets: List<FakeTicket>,
+  request: PeerRequest,
+  may_double: Bool,
+) -> FakeResponse {
   if request.body.contains("REFUSED") { return FakeResponse { status: 422, body: "too rude" } }
   if request.body.contains("BROKEN") { return FakeResponse { status: 500 } }
   match request.route {
     ["POST", "tickets"] => {
       sent = json.try_decode<FakeTicket>(request.body) else return FakeResponse { status: 400 }
-      expect tickets.all(each => each.external_id != sent.external_id)  // None is copied twice.
+      expect may_double or tickets.all(each => each.external_id != sent.external_id)
       ticket = FakeTicket { ..sent, number: (tickets.last()?.number else 0) + 1 }
       tickets.push(ticket)
       FakeResponse { status: 201, body: json.encode(ticket) }
@@ -86,7 +93,7 @@ fn answer_write(edit tickets: List<FakeTicket>, request: PeerRequest) -> FakeRes
       sent = json.try_decode<FakeComment>(request.body) else return FakeResponse { status: 400 }
       edit ticket = tickets.first_where(each => each.number == number.to_int())
         else return FakeResponse { status: 404 }
-      expect ticket.comments.all(each => each.external_id != sent.external_id)
+      expect may_double or ticket.comments.all(each => each.external_id != sent.external_id)
       comment = FakeComment { ..sent, number: ticket.comments.size + 1 }
       ticket.comments.push(comment)
       FakeResponse { status: 201, body: json.encode(comment) }
