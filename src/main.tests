@@ -485,6 +485,28 @@ test "a doubled comment is reported by every run, until one copy is removed" {
   })
 }
 
+test "a run exits with 0 just if each ticket and comment has one copy that can be found again" {
+  ids = ["acme:2", "acme:3", "acme:3/5", "acme:3/8", "acme:3/9"]
+  with_sample(() => {
+    if each(true, false) {
+      late = each(1..=7)
+      Peers.late_write = late
+      Peers.catches_up_at = late + each(1, 2, 4)
+    } else {
+      Peers.forgotten_id = ids[each(0..ids.size)]
+    }
+
+    exit_code = run_command("move").exit_code
+    var found = List<Text>()
+    for ticket in Peers.target {
+      found.push(ticket.external_id else "none")
+      for comment in ticket.comments { found.push(comment.external_id else "none") }
+    }
+
+    expect exit_code == if found.sorted().join(" ") == ids.join(" ") { 0 } else { 3 }
+  })
+}
+
 // ## Unfinished runs, and faults anywhere
 
 test "only a run after an unfinished one waits" {

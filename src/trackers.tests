@@ -36,6 +36,7 @@ pub shared type Trackers {
   pub replies: List<FakeResponse> = [],  // sent in place of the next writes' own replies
   pub late_write: Int? = none,           // gets a 502, and is held until `catch_up`
   pub held: PeerRequest? = none,
+  pub forgotten_id: Text? = none,  // is in the reply to its creation, but isn't stored
   pub catches_up_at: Int? = none,  // the write that the held one is done just before
 }
 
@@ -68,6 +69,13 @@ pub Trackers is Peers {
     }
 
     reply = answer_write(edit @target, request, may_double: @catches_up_at is not none)
+    for edit ticket in @target {
+      if ticket.external_id == @forgotten_id { ticket.external_id = none }
+      for edit comment in ticket.comments {
+        if comment.external_id == @forgotten_id { comment.external_id = none }
+      }
+    }
+
     if @replies.is_empty() { reply } else { @replies.remove(0) }
   }
 }
