@@ -6,8 +6,8 @@
 - **How late can the new tracker act on a request?** It isn't assumed to recognize a repeated
   request. So after a lost reply the command looks for what it sent, and sends it again only if it's
   still missing after a settling time, which the team sets. A tracker that acts later than that can
-  end up with two copies. The next run stops at a doubled ticket, but doesn't notice a doubled
-  comment.
+  end up with two copies. A run lists the copies again before it ends, and reports any that are
+  doubled by then. One that turns up later is only noticed by another run.
 - **Whose Markdown?** Trackers differ, so texts are read as CommonMark, apart from what "Other
   rules" says. Where the new tracker reads one differently, it may link a `#12` that was left alone.
 
@@ -52,7 +52,8 @@
 - After a repair gets a 5xx or no reply, the run waits for the settling time before it goes on.
 - A creation that stays in doubt is sent at most four times in a run. Then the run stops.
 - A run stops if a rate limit asks for a wait of over an hour, or a repair fails six times.
-- A run stops if the new tracker has two copies of one ticket, or doesn't keep an external id.
+- A run stops if the new tracker starts out with two copies of one ticket, or replies to a creation
+  without its external id.
 - A ticket or a comment that the old tracker lists twice is copied once.
 - SOURCE_URL and TARGET_URL can't be the same address, even with a trailing slash, a default port or
   a host in capitals. Another name for the same host isn't noticed.

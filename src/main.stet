@@ -6,6 +6,7 @@ import error
 import io
 import web
 import ./api
+import ./audit
 import ./config
 import ./failure { Failure }
 import ./mover { Mover }
@@ -56,6 +57,12 @@ claim before report.unresolved(tickets, known) {
   }
 }
 
+claim before audit.problems(_, _, tickets, known) {
+  any Mover.finish_tickets(_, finished, numbers) returned _ {
+    finished == tickets and identical(numbers, known)
+  }
+}
+
 // The next run only skips its wait if this one left no request in doubt.
 claim before once.end_run(_) { Mover.finish_tickets returned _ }
 
@@ -79,9 +86,14 @@ fn set_up(folder: Path) -> (Source, Mover) {
 }
 
 fn run(folder: Path) -> u8 {
-  // It only reports a finished move after both passes.
+  // It only reports a finished move after both passes and the audit, and a clean one just if they
+  // found nothing.
   claim if succeeds {
-    any Mover.finish_tickets(_, _, _) returned conflicts { (result == 0) == conflicts.is_empty() }
+    any Mover.finish_tickets(_, _, _) returned conflicts {
+      any audit.problems(_, _, _, _) returned problems {
+        (result == 0) == (conflicts.is_empty() and problems.is_empty())
+      }
+    }
   }
 
   (old_tracker, move) = set_up(folder) catch e { fail Failure.bad_setup("{e}") }
@@ -93,6 +105,7 @@ fn run(folder: Path) -> u8 {
   once.begin_run(folder, move.setup.settle())
   known = move.create_tickets(tickets)
   conflicts = move.finish_tickets(tickets, known)
+  left_alone = conflicts + audit.problems(move.new_tracker, move.setup.name, tickets, known)
 
   unresolved = report.unresolved(tickets, known)
   io.save("{folder}/numbers.csv", report.numbers_table(known))
@@ -101,8 +114,8 @@ fn run(folder: Path) -> u8 {
 
   Console.print("Tickets moved: {tickets.size}, listed in numbers.csv")
   Console.print("Unresolved references: {unresolved.size}, listed in unresolved.csv")
-  for conflict in conflicts { io.print_error("tracker-move: left alone: {conflict}") }
-  if conflicts.is_empty() { 0 } else { 3 }
+  for message in left_alone { io.print_error("tracker-move: left alone: {message}") }
+  if left_alone.is_empty() { 0 } else { 3 }
 }
 
 fn main() -> u8 {

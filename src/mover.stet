@@ -274,8 +274,6 @@ fn Mover.copy_comments(self, ticket: plan.Ticket, number: Number, known: Numbers
       if comment.body.has_mentions() and not repair.is_same_text(current, body) {
         conflicts.push("comment {comment.old_number} has changed, so check its mentions")
       }
-    } else {
-      conflicts.push("comment {comment.old_number} is missing, and adding it would break the order")
     }
   }
 

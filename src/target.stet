@@ -29,6 +29,10 @@ pub data Listed is Json { number: Number, external_id: Text? }
 
 pub fn Target.tickets(self) -> List<Listed> { api.list<Listed>(@client, "/tickets") }
 
+pub fn Target.comments(self, ticket: Number) -> List<Listed> {
+  api.list<Listed>(@client, "/tickets/{ticket}/comments")
+}
+
 // A request to add something to one of the tracker's lists.
 pub type Creation = ticket(NewTicket) | comment(ticket: Number, NewComment)
 
