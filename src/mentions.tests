@@ -152,6 +152,22 @@ test "a tag that's named in a comment doesn't open an element" {
   expect mentioned("<!-- <code>#2</code> -->\n<pre>#2 <pre></pre> #1") == "1"
 }
 
+test "a code span hides its mentions after a tag that's only talked about" {
+  expect mentioned("The <code> tag breaks in #1: `<code>x</code>` logs `error #2`, as in #3.")
+    == "1 3"
+  expect mentioned("The <pre> tag breaks in #1:\n```\n<pre>#2</pre>\n```\n#3") == "1 3"
+  expect mentioned("{each("Close ", "")}<code> with `</code>`, or it logs `#2`, as in #3.") == "3"
+}
+
+test "a backtick in a comment or a link's title doesn't pair with one outside it" {
+  holder = each("<!-- don`t #1 -->", "a <!-- `#2` #1 ` -->", "[a](/b \"don`t #1\")")
+  expect mentioned("{holder} `#2` #3 `#2`") == "1 3"
+}
+
+test "a closing tag can have spaces before its >" {
+  expect mentioned("a <code>#1</code > #2 <pre>#3</pre\n    > #4") == "2 4"
+}
+
 test "a block of code hides its mentions, and a code span ends with its paragraph" {
   expect mentioned("#1\n```\n#2\n```\n#3\n\n    #4") == "1 3"
   expect mentioned("a ` #1\n\n#2 ` b") == "1 2"
