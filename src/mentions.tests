@@ -168,6 +168,47 @@ test "a closing tag can have spaces before its >" {
   expect mentioned("a <code>#1</code > #2 <pre>#3</pre\n    > #4") == "2 4"
 }
 
+// What can have a backtick or a tag inside it. Each is complete, so it has no effect on later text.
+table Holder  | before: Str  | after: Str {
+  comment     | "<!-- "      | " -->"
+  title       | "[a](/b '"   | "')"
+  bracketed   | "[a](/b ("   | "))"
+  destination | "[a](/"      | ")"
+  attribute   | "<b title='" | "'>"
+  code_span   | "``` "       | " ```"
+}
+
+table Stray    | text: Str {
+  backtick     | "`"
+  backticks    | "``"
+  open_code    | "<code>"
+  close_code   | "</code>"
+  open_pre     | "<pre>"
+  close_pre    | "</pre>"
+  open_comment | "<!--"
+}
+
+type Part = held(Holder, List<Stray>) | named_tag(Bool) | line_break | paragraph_break
+
+test "a code span stays quoted, whatever comes before it" (parts: List<Part>) {
+  var text = "a"
+  for part in parts {
+    text.add(match part {
+      :held(holder, strays) => {
+        inside = strays.map(stray => stray.text).join("-")
+        " {holder.before}{inside}{holder.after}"
+      }
+      :named_tag(is_pre) => if is_pre { " <pre>" } else { " <code>" }
+      :line_break => "\na"
+      :paragraph_break => "\n\na"
+    })
+
+    text.add(" `#2`")
+  }
+
+  expect mentioned("{text} #1") == "1"
+}
+
 test "a block of code hides its mentions, and a code span ends with its paragraph" {
   expect mentioned("#1\n```\n#2\n```\n#3\n\n    #4") == "1 3"
   expect mentioned("a ` #1\n\n#2 ` b") == "1 2"

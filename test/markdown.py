@@ -34,6 +34,7 @@ WORDS = [
     "[§](/page/§)", "[a]( § )", "[a](<a b/§>)", "[a](/a(b)\\)/§ 'see §')", "![§](/§ (see §))",
     "[a](\n/§)", "[a](§ b)", "[a\\](§)", "[a] (§)",
     'a <a href="/§" title="see §">§</a>', "a <img src=/§ alt='§'>", "a <b\nid='/§'>", "a <b §>",
+    '[a](/b "` §")', "[a](/b (`` §))", "a <!-- ` § -->", "a <code>§</code >", "`<code>§</code>`",
 ]
 LINES = [
     "", "", "", "```", "```", "````", "~~~", "``` c §", "~~~ `§`", "---", "a\n===", "* * *", "# §",
