@@ -35,6 +35,10 @@
 - Backticks and fences quote code inside other HTML too, such as `<details>`, even where CommonMark
   wants a blank line first. A fence inside a closed `<pre>` or `<code>` ends with it, unless that
   opens in the middle of a sentence.
+- A `<pre>` or `<code>` that's followed by a space, or that opens again before it's closed, may only
+  be talked about. So it isn't closed if the next closing tag is itself quoted, unless it's a
+  `<pre>` that starts a block. A backtick or a tag in a link's title or an HTML comment only pairs
+  with another there.
 - Links to the old tracker's pages and `@name` mentions stay as they are. Dates, labels and
   attachments aren't copied.
 - Tickets are created in the order of their old numbers. Until a ticket is repaired, all of its

@@ -61,22 +61,24 @@ pub fn starts_block(line: [u8]) -> Bool {
 // Where a text's <pre> and <code> elements, which quote code, open and close.
 pub type CodeElements { kinds: [Element; 2] }
 
-type Element { openings: List<Size>, closings: List<Size>, closing_size: Size }
+type Element { openings: List<Size>, closings: List<Span> }
 
 pub fn CodeElements.of(text: [u8]) -> CodeElements {
   CodeElements { kinds: [Element.named("pre", text), Element.named("code", text)] }
 }
 
 fn Element.named(name: Str, text: [u8]) -> Element {
-  closing = "</{name}>"
-  var openings = List<Size>(), closings = List<Size>()
+  closing = "</{name}"
+  var openings = List<Size>(), closings = List<Span>()
   for at, byte in text {
     if byte != '<' { continue }
     if opens(text[at..], name) { openings.push(at) }
-    if text[at..].starts_with(closing) { closings.push(at) }
+    if not text[at..].starts_with(closing) { continue }
+    last = text.skip(at + closing.size, spaces)
+    if text.get(last) == '>' { closings.push(Span { start: at, end: last + 1 }) }
   }
 
-  Element { openings, closings, closing_size: closing.size }
+  Element { openings, closings }
 }
 
 // Whether the text starts with an opening tag of this name.
@@ -88,16 +90,24 @@ pub fn opens(text: [u8], name: Str) -> Bool {
       or text[1 + name.size].is_space())
 }
 
+const punctuation = ascii_set(",.:;!?)")
+
+// Whether the text starts with a bare tag and a space, as `<code>, which` does.
+pub fn stands_as_word(text: [u8]) -> Bool {
+  name_end = text.skip(1, name_set)
+  text.get(name_end) == '>' and text.get(text.skip(name_end + 1, punctuation)) == ' '
+}
+
 // `is_sure` is false if the element opens again first. Then this opening may be just the tag's name
 // in a sentence, and the closing may be the later one's.
-pub data Closing { end: Size, is_sure: Bool }
+pub data Closing { start: Size, end: Size, is_sure: Bool }
 
-// Returns where an element ends, if one opens at `start` and is closed.
+// Returns an element's closing tag, if one opens at `start` and is closed.
 pub fn CodeElements.closing(self, start: Size) -> Closing? {
   element = try @kinds.first_where(kind => first_from(kind.openings, start) == start)
-  at = try first_from(element.closings, start)
-  reopens = first_from(element.openings, start + 1) is some(next) and next < at
-  Closing { end: at + element.closing_size, is_sure: not reopens }
+  tag = try element.closings.get(element.closings.partition_point(each => each.start < start))
+  reopens = first_from(element.openings, start + 1) is some(next) and next < tag.start
+  Closing { start: tag.start, end: tag.end, is_sure: not reopens }
 }
 
 fn first_from(places: [Size], start: Size) -> Size? {

@@ -1,6 +1,7 @@
 // Finds where the addresses in a Markdown text end. A # in one names a part of a page.
 //
 // Each function's text ends where its block does.
+import ./blocks { Span }
 
 pub const spaces = ascii_set(" \t\r\n")
 
@@ -34,11 +35,12 @@ pub fn autolink_end(text: [u8], start: Size) -> Size? {
   if text[end] == '>' { end + 1 } else { none }
 }
 
-// Returns where the destination ends, if what follows a link's `](` is one, with any title and a
-// `)`.
-pub fn inline_destination_end(text: [u8], start: Size) -> Size? {
-  end = try destination_end(text, text.skip(start, spaces))
-  if text.get(text.skip(title_end(text, end) else end, spaces)) == ')' { end } else { none }
+// Returns where the link's title is, if what follows its `](` is a destination, any title and a
+// `)`. It starts where the destination ends, and is empty if there's no title.
+pub fn inline_title(text: [u8], from: Size) -> Span? {
+  start = try destination_end(text, text.skip(from, spaces))
+  end = title_end(text, start) else start
+  if text.get(text.skip(end, spaces)) == ')' { Span { start, end } } else { none }
 }
 
 // A line such as `[label]: /page "Title"`, which gives a link's destination.

@@ -31,7 +31,10 @@ type Finder {
   text: [u8],
   elements: CodeElements,
   at: Size = 0,
-  is_in_comment: Bool = false,
+  block_start: Size? = none,
+  is_in_part: Bool = false,
+  comment_end: Size = 0,             // of the latest HTML comment
+  doubted: Map<Size, Size> = Map(),  // where an element may open, by where it would close
   found: List<Span> = [],
 }
 
@@ -39,6 +42,7 @@ fn Finder.read_block(edit self, block: Span) {
   text = @text[..block.end]
   if @at <= block.start {
     @at = block.start
+    @block_start = block.start
 
     // A label is rewritten as the links that use it are, so that they still find it.
     while @at < block.end and links.definition_at(text, @at) is some(definition) {
@@ -64,30 +68,48 @@ fn Finder.read_prose(edit self, end: Size) {
     @at = match text[at..] {
       ['\\', '\\' | '`' | '#' | '<' | ']', ..] => at + 2
       ['`', ..] => code_span_end(text, at, last_runs)
-      ['<', '!', '-', '-', ..] => {
-        @is_in_comment = true
-        at + 2
-      }
-      ['-', '-', '>', ..] => {
-        @is_in_comment = false
-        at + 3
-      }
+      ['<', '!', '-', '-', ..] => @read_comment(at + 2, end)
       ['<', ..] => @read_html(text, at) else links.autolink_end(text, at) else at + 1
       [':' | 'w', ..] => address_end(text, at) else at + 1
-      [']', '(', ..] => links.inline_destination_end(text, at + 2) else at + 1
+      [']', '(', ..] => links.inline_title(text, at + 2).map(title => @read_part(title)) else at + 1
       ['=', '"' | '\'', '#', ..] => at + 3  // as in href="#12" or color="#333"
       else => at + 1
     }
   }
 }
 
-// Returns where the code element or the tag at `start` ends, if there is one.
-fn Finder.read_html(edit self, text: [u8], start: Size) -> Size? {
-  // A template's comment may name a tag that the text below it then uses.
-  if @elements.closing(start) is some(closing) and (closing.is_sure or not @is_in_comment) {
-    return closing.end
+// Reads a part whose backticks and tags can't pair with any outside it, and returns where to go on.
+fn Finder.read_part(edit self, part: Span) -> Size {
+  @at = part.start
+  was_in_part = replace(edit @is_in_part, true)
+  @read_prose(part.end)
+  @is_in_part = was_in_part
+  @at
+}
+
+// Returns where to go on after the `<!` that ends at `start`.
+fn Finder.read_comment(edit self, start: Size, end: Size) -> Size {
+  if start > @comment_end {
+    @comment_end = start + (@text[start..].find_bytes("-->") else @text.size - start)
   }
 
+  if @comment_end < end { @read_part(Span { start, end: @comment_end }) } else { start }
+}
+
+// Returns where the code element or the tag at `start` ends, if there is one.
+fn Finder.read_html(edit self, text: [u8], start: Size) -> Size? {
+  if @closing(text, start) is some(closing) {
+    starts_block = start == @block_start and html.opens(text[start..], "pre")
+    if starts_block or closing.is_sure and not html.stands_as_word(text[start..]) {
+      @close_doubted(closing.start)
+      return closing.end
+    }
+
+    // The tag may only be talked about, and its closing quoted. So it's read on as Markdown.
+    _ = @doubted.get_or_insert(closing.start, start)
+  }
+
+  @close_doubted(start)
   tag = try html.tag_at(text, start)
   for caption in tag.captions {
     var at = caption.start
@@ -98,6 +120,21 @@ fn Finder.read_html(edit self, text: [u8], start: Size) -> Size? {
   }
 
   tag.end
+}
+
+// Returns the closing tag that could end an element that opens at `start`.
+fn Finder.closing(self, text: [u8], start: Size) -> html.Closing? {
+  closing = try @elements.closing(start)
+  if @is_in_part and closing.end > text.size { return none }
+
+  // A template's comment may name a tag that the text below it then uses.
+  if closing.is_sure or start >= @comment_end { closing } else { none }
+}
+
+// Reaching a closing tag shows that its element was one after all, and so had no mentions.
+fn Finder.close_doubted(edit self, closing: Size) {
+  opening = @doubted.get(closing) else return
+  @found.truncate(@found.partition_point(digits => digits.start < opening))
 }
 
 // Returns where the web address ends, if what marks one is at `at`.

@@ -159,6 +159,17 @@ test "a code span hides its mentions after a tag that's only talked about" {
   expect mentioned("{each("Close ", "")}<code> with `</code>`, or it logs `#2`, as in #3.") == "3"
 }
 
+test "an element that may only be talked about quotes code if its closing isn't quoted" {
+  expect mentioned("a <code> #1 </code> #2 <pre>#1\n\n#1 <pre>#1</pre> #3") == "2 3"
+  expect mentioned("Close <code>, as in #1, with `</code>`") == "1"
+}
+
+test "a backtick in an element doesn't pair with one outside it" {
+  element = each("<code>`</code>", "<code>#2 in `main'</code>", "<code>#2 C:\\</code>")
+  expect mentioned("a {element} #1 `#2` #3") == "1 3"
+  expect mentioned("<pre> #2 {each("`", "<pre> `", "C:\\")}</pre> #1 `#2`") == "1"
+}
+
 test "a backtick in a comment or a link's title doesn't pair with one outside it" {
   holder = each("<!-- don`t #1 -->", "a <!-- `#2` #1 ` -->", "[a](/b \"don`t #1\")")
   expect mentioned("{holder} `#2` #3 `#2`") == "1 3"
