@@ -66,6 +66,7 @@ def check_awkward_texts(folder):
     bodies = [
         "- " * size + "x" + "\n" * size,
         "> " + "- " * size + "x" + "\n>" * size,
+        "- " * size + "x" + " " * size,
         "\\`` " * size,
         "<code> " * size,
         "<b>\n" * size,
