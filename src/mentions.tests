@@ -229,3 +229,16 @@ test "a block of code hides its mentions, and a code span ends with its paragrap
 test "a title is never a block of code" {
   expect in_title("    #1 `#2`") == [Span { start: 5, end: 6 }]
 }
+
+const repeatable: [Str] = [
+  "- ", "> ", "1. ", " ", "\n", "`", "#", "_", "-", "\\", "<a b='", "<!--", "-->", "<code> ",
+  "<pre>", "</pre ", "](", "](a '", "[a]: ", "www.",
+]
+
+// In quadratic time, any one of these would run past the limit.
+test "a long run of one thing and then of another is read quickly" {
+  first = repeatable[each(0..repeatable.size)]
+  for second in repeatable {
+    _ = in_body("{first.repeat(200_000 / first.size)}x{second.repeat(200_000 / second.size)}")
+  }
+}
