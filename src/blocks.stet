@@ -218,7 +218,7 @@ fn Line.run_length(self, marker: u8) -> Size {
 }
 
 fn Line.has_space_after(self, size: Size) -> Bool { @rest()[size..] is [] | [' ' | '\t', ..] }
-fn Line.ends_after(self, size: Size) -> Bool { @rest()[size..].trim().is_empty() }
+fn Line.ends_after(self, size: Size) -> Bool { @rest()[size..].trim_start().is_empty() }
 
 fn Line.pass_quote_marker(edit self) -> Bool {
   if @marker() != '>' { return false }
