@@ -432,6 +432,14 @@ test "a rate limit is waited out" {
   })
 }
 
+test "a rate limit of exactly an hour is waited out" {
+  with_source(numbered([7]), () => {
+    Peers.rate_limited_write = 1
+    Peers.retry_after = 3600
+    expect run_command("move").exit_code == 0
+  })
+}
+
 test "a rate limit of over an hour stops the run, and the next one carries on" {
   with_sample(() => {
     Peers.rate_limited_write = each(1, 3, 6)  // a ticket, a repair and a comment
