@@ -440,6 +440,18 @@ test "a rate limit of exactly an hour is waited out" {
   })
 }
 
+test "any request waits out a rate limit of up to an hour" {
+  requests = 18  // in a move of the sample
+  with_sample(() => {
+    Peers.rate_limited_request = each(1..=requests)
+    Peers.retry_after = each(1, 3600)
+    start = Clock.monotonic()
+    expect_sample_is_moved()
+    expect (Clock.monotonic() - start).seconds() >= Peers.retry_after
+    expect Peers.requests == requests + 1
+  })
+}
+
 test "a rate limit of over an hour stops the run, and the next one carries on" {
   with_sample(() => {
     Peers.rate_limited_write = each(1, 3, 6)  // a ticket, a repair and a comment

@@ -31,6 +31,8 @@ pub shared type Trackers {
   pub ignores_filter: Bool = false,  // API.md lets a tracker ignore `?external_id=`.
   pub writes: Int = 0,
   pub rate_limited_write: Int? = none,
+  pub requests: Int = 0,
+  pub rate_limited_request: Int? = none,
   pub retry_after: Int = 900,
   pub every_page: Text? = none,          // sent in place of every read's own reply
   pub replies: List<FakeResponse> = [],  // sent in place of the next writes' own replies
@@ -44,12 +46,18 @@ pub fn Trackers.catch_up(edit self) {
   if @held.take() is some(request) { _ = answer_write(edit @target, request, may_double: true) }
 }
 
+fn Trackers.rate_limit(self) -> FakeResponse {
+  FakeResponse { status: 429, headers: [("retry-after", "{@retry_after}")] }
+}
+
 pub Trackers is Peers {
   fn respond(edit self, request: PeerRequest) -> FakeResponse {
     if request.header("authorization") != "Bearer {request.peer}-token" {
       return FakeResponse { status: 401 }
     }
 
+    @requests += 1
+    if @requests == @rate_limited_request { return @rate_limit() }
     if request.route[0] == "GET" {
       if @every_page is some(body) { return FakeResponse { body } }
       filter = if @ignores_filter { none } else { request.query.get("external_id") }
@@ -58,9 +66,7 @@ pub Trackers is Peers {
 
     expect request.peer == "target"  // The old tracker is never changed.
     @writes += 1
-    if @writes == @rate_limited_write {
-      return FakeResponse { status: 429, headers: [("retry-after", "{@retry_after}")] }
-    }
+    if @writes == @rate_limited_write { return @rate_limit() }
 
     if @writes == @catches_up_at { @catch_up() }
     if @writes == @late_write {
