@@ -55,7 +55,8 @@
   the tracker's acting on the repair is overwritten.
 - After a repair gets a 5xx or no reply, the run waits for the settling time before it goes on.
 - A creation that stays in doubt is sent at most four times in a run. Then the run stops.
-- A run stops if a rate limit asks for a wait of over an hour, or a repair fails six times.
+- Rate limits are waited out for up to an hour in all for each request, and longer ones may stop the
+  run. So does a sixth failure of one request, even by a 429. A reply gets 30 seconds.
 - A run stops if the new tracker starts out with two copies of one ticket, or replies to a creation
   without its external id.
 - A ticket or a comment that the old tracker lists twice is copied once.

@@ -8,6 +8,7 @@ import web
 const max_attempts = 6
 const first_delay = 500ms
 const max_delay = 10s
+const timeout = 30s
 pub const max_wait = 1h  // A rate limit's Retry-After can ask for a long wait.
 
 // The same delays as the client's, for a caller that repeats a request itself.
@@ -20,10 +21,10 @@ pub fn patient(take client: web.Client) -> web.Client {
     statuses: [429, 500, 502, 503, 504],
     first_delay,
     max_delay,
-    time_limit: max_wait,
+    time_limit: max_wait + (timeout + max_delay) * max_attempts,  // It counts the attempts too.
   }
 
-  web.Client { ..client, timeout: 30s, retry }
+  web.Client { ..client, timeout, retry }
 }
 
 // Looks past the ways of spelling one URL. Two names for one host can't be told from two hosts.
