@@ -239,6 +239,7 @@ const repeatable: [Str] = [
 test "a long run of one thing and then of another is read quickly" {
   first = repeatable[each(0..repeatable.size)]
   for second in repeatable {
-    _ = in_body("{first.repeat(200_000 / first.size)}x{second.repeat(200_000 / second.size)}")
+    text = "{first.repeat(200_000 / first.size)}x{second.repeat(200_000 / second.size)}"
+    expect in_body(text).is_empty()
   }
 }
