@@ -448,7 +448,10 @@ test "any request waits out a rate limit of up to an hour" {
     start = Clock.monotonic()
     expect_sample_is_moved()
     expect (Clock.monotonic() - start).seconds() >= Peers.retry_after
-    expect Peers.requests == requests + 1
+
+    // A repair's copy is read again too.
+    is_repair = Peers.rate_limited_request is some(9 | 11)
+    expect Peers.requests == requests + if is_repair { 2 } else { 1 }
   })
 }
 
