@@ -159,6 +159,13 @@ pub fn Target.update(self, number: Number, changes: Changes) -> Update {
     }
   }
 
+  // Neither a 5xx nor silence counts as a confirmation.
+  claim if succeeds and result is :done {
+    any web.Http.send(_, _, _) returned answer {
+      web.outcome_of(answer).status() is some(status) and status < 500
+    }
+  }
+
   body = json.encode(changes)
   call = web.Request {
     method: "PATCH",
