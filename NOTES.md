@@ -10,6 +10,22 @@
   doubled by then. One that turns up later is only noticed by another run.
 - **Whose Markdown?** Trackers differ, so texts are read as CommonMark, apart from what "Other
   rules" says. Where the new tracker reads one differently, it may link a `#12` that was left alone.
+  Tables aren't known, so a stray backtick in one row pairs with one in the next.
+- **Is every `#12` in prose a mention?** The numbers in `example.com/#12`, in a color such as `#333`
+  and inside `<style>`, `<script>`, `<kbd>`, `<samp>` or `<tt>` are rewritten, which damages them.
+  Guessing that they aren't mentions would leave `Node.js/#12` pointing at the wrong ticket.
+- **Should two trackers that look alike be refused?** If TARGET_URL is another name for the old
+  tracker, such as `localhost` for `127.0.0.1`, and its token can write, every ticket is copied into
+  the old tracker. The API gives no way to tell. The command could refuse a new tracker that already
+  has the same numbers and titles, which would also refuse one that was seeded on purpose.
+- **Should a rerun undo a removal?** It brings back a ticket, a last comment or a parent link that
+  somebody removed, since it can't tell that from one that was never sent. It would need a record of
+  its own to leave them out. One would also let it refuse a changed `name`, which now copies
+  everything again.
+- **Should a rerun mend a text whose mention has since got a target?** It does only if a title or a
+  body still has all of its mentions marked as old. Any other text keeps its `old no. 40`, is
+  reported as changed though nobody edited it, and drops out of unresolved.csv. Mending it would
+  mean overwriting more than drafts, and editing comments, which the API can't do.
 
 ## Rules that must always hold
 1. Each old ticket becomes exactly one new ticket, even if a reply is lost or the command is killed
