@@ -348,6 +348,86 @@ test "a comment whose mention has since got a target is reported" {
   })
 }
 
+// ## What people remove after a move
+
+// The new tracker numbers from 101, and the tickets have been moved once.
+fn after_move(tickets: [FakeTicket], story: fn()) {
+  Peers.last_number = 100
+  with_source(tickets, () => {
+    expect run_command("move").exit_code == 0
+    story()
+  })
+}
+
+fn remarks(texts: [Str]) -> List<FakeComment> {
+  List.filled_by(texts.size, at => FakeComment { number: at + 1, body: texts[at] })
+}
+
+fn left_alone(outcome: CommandResult) -> List<Text> {
+  outcome.stderr.lines().map(line => "{line.trim_prefix("tracker-move: left alone: ")}")
+}
+
+fn expect_refusal(messages: [Str]) {
+  writes = Peers.writes
+  outcome = run_command("move")
+  expect outcome.exit_code == 2 and Peers.writes == writes
+  for message in messages { expect outcome.stderr.contains(message) }
+}
+
+fn with_three_removals(story: fn()) {
+  tickets = [
+    FakeTicket { number: 1, body: "see #2", comments: remarks(["a #2", "the password is x"]) },
+    FakeTicket { number: 2, title: "Spam" },
+    FakeTicket { number: 3, parent: 1 },
+  ]
+  after_move(tickets, () => {
+    _ = Peers.target[0].comments.pop()
+    Peers.target[2].parent = none
+    _ = Peers.target.remove(1)
+    story()
+  })
+}
+
+test "a removed ticket, comment and parent link stay removed, and every run names them" {
+  with_three_removals(() => {
+    writes = Peers.writes
+    for _ in 0..2 {
+      outcome = run_command("move")
+      expect outcome.exit_code == 3 and Peers.writes == writes
+      expect left_alone(outcome) == [
+        "old ticket 1, now 101: comment 2 has been removed",
+        "old ticket 2, now 102: it has been removed",
+        "old ticket 3, now 103: its parent link has been removed",
+      ]
+      expect read_file("move/numbers.csv") == "old,new\n1,101\n2,102\n3,103\n"
+    }
+  })
+}
+
+test "what's new is copied around what was removed" {
+  with_three_removals(() => {
+    expect run_command("move").exit_code == 3
+    Peers.source[0].comments.push(FakeComment { number: 3, body: "again #2" })
+    Peers.source[1].comments = remarks(["More spam"])
+    Peers.source.push(FakeTicket { number: 4, parent: 2 })
+    writes = Peers.writes
+    expect_failure(3, "old ticket 4, now 104: it has no parent, since 102 has been removed")
+    expect Peers.writes == writes + 2
+    expect bodies(Peers.target[0]) == ["a #102", "again #102"]
+    expect Peers.target.map(ticket => ticket.number) == [101, 103, 104]
+    expect Peers.target[2].parent is none
+  })
+}
+
+test "a tracker that has none of the moved tickets is refused, but a new folder can fill it" {
+  after_move(numbered([1, 2]), () => {
+    Peers.target = []
+    expect_refusal(["start over in a new folder"])
+    write_file("other/move.json", move_json)
+    expect run_command("other").exit_code == 0 and Peers.target.size == 2
+  })
+}
+
 // ## Lost replies and other failures
 
 test "a ticket whose reply is lost or useless is found, and isn't sent again" {

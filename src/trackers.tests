@@ -29,6 +29,7 @@ pub shared type Trackers {
   pub source: List<FakeTicket> = [],
   pub target: List<FakeTicket> = [],
   pub ignores_filter: Bool = false,  // API.md lets a tracker ignore `?external_id=`.
+  pub last_number: Int = 0,          // The new tracker never gives a number twice.
   pub writes: Int = 0,
   pub rate_limited_write: Int? = none,
   pub requests: Int = 0,
@@ -43,7 +44,7 @@ pub shared type Trackers {
 }
 
 pub fn Trackers.catch_up(edit self) {
-  if @held.take() is some(request) { _ = answer_write(edit @target, request, may_double: true) }
+  if @held.take() is some(request) { _ = @answer_write(request, may_double: true) }
 }
 
 fn Trackers.rate_limit(self) -> FakeResponse {
@@ -74,7 +75,7 @@ pub Trackers is Peers {
       return FakeResponse { status: 502 }
     }
 
-    reply = answer_write(edit @target, request, may_double: @catches_up_at is not none)
+    reply = @answer_write(request, may_double: @catches_up_at is not none)
     for edit ticket in @target {
       if ticket.external_id == @forgotten_id { ticket.external_id = none }
       for edit comment in ticket.comments {
@@ -88,24 +89,21 @@ pub Trackers is Peers {
 
 // The new tracker doesn't recognize a repeated request. Nothing may be copied twice, unless a test
 // has made it act later than it promised.
-fn answer_write(
-  edit tickets: List<FakeTicket>,
-  request: PeerRequest,
-  may_double: Bool,
-) -> FakeResponse {
+fn Trackers.answer_write(edit self, request: PeerRequest, may_double: Bool) -> FakeResponse {
   if request.body.contains("REFUSED") { return FakeResponse { status: 422, body: "too rude" } }
   if request.body.contains("BROKEN") { return FakeResponse { status: 500 } }
   match request.route {
     ["POST", "tickets"] => {
       sent = json.try_decode<FakeTicket>(request.body) else return FakeResponse { status: 400 }
-      expect may_double or tickets.all(each => each.external_id != sent.external_id)
-      ticket = FakeTicket { ..sent, number: (tickets.last()?.number else 0) + 1 }
-      tickets.push(ticket)
+      expect may_double or @target.all(each => each.external_id != sent.external_id)
+      @last_number = max(@last_number, @target.last()?.number else 0) + 1
+      ticket = FakeTicket { ..sent, number: @last_number }
+      @target.push(ticket)
       FakeResponse { status: 201, body: json.encode(ticket) }
     }
     ["POST", "tickets", number, "comments"] => {
       sent = json.try_decode<FakeComment>(request.body) else return FakeResponse { status: 400 }
-      edit ticket = tickets.first_where(each => each.number == number.to_int())
+      edit ticket = @target.first_where(each => each.number == number.to_int())
         else return FakeResponse { status: 404 }
       expect may_double or ticket.comments.all(each => each.external_id != sent.external_id)
       comment = FakeComment { ..sent, number: ticket.comments.size + 1 }
@@ -114,7 +112,7 @@ fn answer_write(
     }
     ["PATCH", "tickets", number] => {
       sent = json.try_decode<FakeChanges>(request.body) else return FakeResponse { status: 400 }
-      edit ticket = tickets.first_where(each => each.number == number.to_int())
+      edit ticket = @target.first_where(each => each.number == number.to_int())
         else return FakeResponse { status: 404 }
       if sent.title is some(title) { ticket.title = title }
       if sent.body is some(body) { ticket.body = body }
