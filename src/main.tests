@@ -741,3 +741,119 @@ test "a move matches a simple model" (drawn: List<(Small, Sketch)>) {
     expect read_file("move/unresolved.csv") == unresolved
   })
 }
+
+// ## A model of removals
+
+type Event =
+  | arrives(Small, parent: Small?)
+  | gets_comment(Small)
+  | loses_ticket(Small)
+  | loses_comment(Small, at: Small)
+  | loses_parent(Small)
+
+type Events = List<Event> where it.size <= 4
+type Rounds = List<Events> where it.size <= 3
+
+fn copy_at(old_number: Int) -> Size? {
+  Peers.target.find_where(ticket => ticket.external_id == "acme:{old_number}")
+}
+
+// Returns a name for what the event removed.
+fn happen(event: Event) -> Text? {
+  match event {
+    :arrives(number, parent) => if Peers.source.all(ticket => ticket.number != number) {
+      Peers.source.push(FakeTicket { number, parent })
+    }
+    :gets_comment(number) => {
+      at = try Peers.source.find_where(ticket => ticket.number == number)
+      next = Peers.source[at].comments.size + 1
+      Peers.source[at].comments.push(FakeComment { number: next, body: "{next}" })
+    }
+    :loses_ticket(number) => {
+      _ = Peers.target.remove(try copy_at(number))
+      return "{number}"
+    }
+    :loses_comment(number, place) => {
+      at = try copy_at(number)
+      if place <= Peers.target[at].comments.size {
+        return "{number} comment {Peers.target[at].comments.remove(place - 1).body}"
+      }
+    }
+    :loses_parent(number) => {
+      at = try copy_at(number)
+      if Peers.target[at].parent is not none {
+        Peers.target[at].parent = none
+        return "{number} parent"
+      }
+    }
+  }
+
+  none
+}
+
+test "the new tracker has all that the old one has, but for what people removed" (rounds: Rounds) {
+  set_time_limit(120s)
+  parents: [Int?] = [none, 1, 4]
+  tickets = [1, 2, 3].map(number => FakeTicket {
+    number,
+    parent: parents[number - 1],
+    comments: remarks(["1", "2"]),
+  })
+
+  after_move(tickets, () => {
+    var removed = Set<Text>(), linked = Set.of([2]), news = Map.of([1, 2, 3], n => (n, 100 + n))
+    for events in rounds {
+      for event in events {
+        if happen(event) is some(name) { removed.add(name) }
+      }
+
+      if Peers.target.is_empty() { return expect_refusal(["new folder"]) }
+      outcome = run_command("move")
+      originals = Peers.source.sorted_by(ticket => ticket.number)
+      for ticket in originals {
+        next = 101 + news.size
+        _ = news.get_or_insert(ticket.number, next)
+      }
+
+      var table = "old,new\n", reports = List<Text>()
+      for ticket in originals {
+        number = ticket.number
+        subject = "old ticket {number}, now {news[number]}"
+        table.add("{number},{news[number]}\n")
+        expect (copy_at(number) is none) == removed.has("{number}")
+        at = copy_at(number) else {
+          reports.push("{subject}: it has been removed")
+          continue
+        }
+
+        moved = Peers.target[at]
+        expect bodies(moved)
+          == bodies(ticket).filter(body => not removed.has("{number} comment {body}"))
+        for body in bodies(ticket) {
+          if not bodies(moved).has(body) {
+            reports.push("{subject}: comment {body} has been removed")
+          }
+        }
+
+        var parent = if ticket.parent is some(old_parent) { news.get(old_parent) } else { none }
+        if removed.has("{number} parent") {
+          reports.push("{subject}: its parent link has been removed")
+          parent = none
+        } else if parent is some(wanted) and not linked.has(number) {
+          if Peers.target.any(other => other.number == wanted) {
+            linked.add(number)
+          } else {
+            reports.push("{subject}: it has no parent, since {wanted} has been removed")
+            parent = none
+          }
+        }
+
+        expect moved.parent == parent
+      }
+
+      expect left_alone(outcome) == reports
+      expect outcome.exit_code == if reports.is_empty() { 0 } else { 3 }
+      expect read_file("move/numbers.csv") == table
+    }
+  })
+}
