@@ -18,10 +18,6 @@
   tracker, such as `localhost` for `127.0.0.1`, and its token can write, every ticket is copied into
   the old tracker. The API gives no way to tell. The command could refuse a new tracker that already
   has the same numbers and titles, which would also refuse one that was seeded on purpose.
-- **Should a rerun undo a removal?** It brings back a ticket, a last comment or a parent link that
-  somebody removed, since it can't tell that from one that was never sent. It would need a record of
-  its own to leave them out. One would also let it refuse a changed `name`, which now copies
-  everything again.
 - **Should a rerun mend a text whose mention has since got a target?** It does only if a title or a
   body still has all of its mentions marked as old. Any other text keeps its `old no. 40`, is
   reported as changed though nobody edited it, and drops out of unresolved.csv. Mending it would
@@ -35,7 +31,9 @@
 4. A mention with no known target is marked as an old number, and is listed.
 5. Quoted code, and all other text that isn't a mention, is left as it was written.
 6. Nobody's status or name is guessed: each comes from the team's table.
-7. The old tracker is never changed, and a rerun doesn't overwrite people's edits in the new one.
+7. The old tracker is never changed.
+8. A rerun from the same folder never brings back or overwrites what people removed or edited after
+   a finished move.
 
 ## Other rules
 - A mention is `#` and a number with no leading zero, with no ASCII letter or digit on either side.
@@ -62,10 +60,14 @@
 - A ticket whose parent is unknown is copied without one.
 - A reference is listed once for each title, body or comment that makes it.
 - Anything that the new tracker refuses stops the run. Nothing is skipped.
-- A run after an unfinished one first waits for the settling time.
+- A run first waits for the settling time if the last one stopped after it could have written.
 - Each run reads the old tracker afresh, and copies its new tickets and comments, but not its edits.
-- A rerun brings back a copy or a parent link that somebody removed, except for a comment that would
-  then be out of order, which it reports.
+- A ticket or a comment is in place if it's listed with its external id, and a parent link if it
+  leads to the parent's copy. A removed ticket is named once, without its comments or its own link.
+- A comment that would be out of order among those that remain isn't sent, and is reported.
+- The mentions in a removed text that have no known target stay in unresolved.csv.
+- If a ticket's recorded copy is gone but another is listed, that one takes its place. It doesn't
+  count as a moved ticket in deciding whether all of them are gone.
 - A copy that differs only in its line endings, or in the spaces at its ends, counts as unedited.
   A copy is read again before each attempt to repair it, but an edit made between that reading and
   the tracker's acting on the repair is overwritten.

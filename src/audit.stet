@@ -1,68 +1,102 @@
 // The last look at the new tracker. A run never sends anything twice to a tracker that keeps its
-// promises, but one that acts late or loses an external id can only be caught afterward.
+// promises, but one that acts late or loses an external id can only be caught afterward. This is
+// also where removals are reported, and where the record learns what's in place.
 import ./external_id
 import ./failure { Failure }
+import ./mover { Mover }
 import ./numbers { Number, Numbers }
 import ./plan
+import ./record { Moved }
 import ./repair
-import ./target { Listed, Target }
+import ./target { Listed }
 
 const would_repeat = "isn't listed with its external id, so another run would copy it again"
 
-// Describes each ticket and comment that doesn't have exactly one copy. `name` is the old
-// tracker's.
-pub fn problems(tracker: Target, name: Str, tickets: [plan.Ticket], known: Numbers) -> List<Text> {
-  copies = numbers_by_id(tracker.tickets()) catch e {
+pub data Audit { problems: List<Text> = [], in_place: Map<Number, Moved> = Map() }
+
+// Describes each ticket and comment that doesn't have exactly one copy, and each parent link that
+// a removal keeps off. That includes recorded ones that the old tracker no longer has.
+pub fn check(move: Mover, tickets: [plan.Ticket], known: Numbers) -> Audit {
+  copies = numbers_by_id(move.new_tracker.tickets()) catch e {
     fail Failure.stopped("can't check the new tickets: {e}")
   }
 
-  var found = List<Text>()
-  for ticket in tickets {
-    number = known.get(ticket.old_number) else panic("every ticket has been created")
-    subject = "old ticket {ticket.old_number}, now {number}"
-    listed = copies.get(external_id.of_ticket(name, ticket.old_number))?.keys() else []
+  places = Map.of_pairs(List.filled_by(tickets.size, at => (tickets[at].old_number, at)))
+  var audit = Audit {}
+  for old_number in known.new_by_old.keys().sorted() {
+    number = known.new_by_old[old_number]
+    subject = "old ticket {old_number}, now {number}"
+    listed = copies.get(external_id.of_ticket(move.setup.name, old_number))?.keys() else []
     for other in listed {
       if other != number {
-        found.push("{subject}: ticket {other} is a second copy, so remove it")
+        audit.problems.push("{subject}: ticket {other} is a second copy, so remove it")
       }
     }
 
     if not listed.has(number) {
-      found.push("{subject}: it {would_repeat}")
+      problem = if move.earlier.tickets.has(old_number) { "has been removed" } else { would_repeat }
+      audit.problems.push("{subject}: it {problem}")
       continue
     }
 
-    parts = comment_problems(tracker, name, ticket, number) catch e {
+    var one = CopyAudit { move, old_number, found: Moved { number } }
+    original = if places.get(old_number) is some(at) { tickets.get(at) } else { none }
+    one.check_parent(original?.old_parent, known) catch e {
+      fail Failure.stopped("can't check the parent of {subject}: {e}")
+    }
+
+    one.check_comments(original?.comments.map(comment => comment.old_number) else []) catch e {
       fail Failure.stopped("can't check the comments on {subject}: {e}")
     }
 
-    for part in parts { found.push("{subject}: {part}") }
+    for problem in one.problems { audit.problems.push("{subject}: {problem}") }
+    audit.in_place[old_number] = one.found
   }
 
-  found
+  audit
 }
 
-fn comment_problems(tracker: Target, name: Str, ticket: plan.Ticket, number: Number) -> List<Text> {
-  if ticket.comments.is_empty() { return [] }
-  copies = numbers_by_id(tracker.comments(number))
-  counts = ticket.comments.map(comment => {
-    copies.get(external_id.of_comment(name, ticket.old_number, comment.old_number))?.size else 0
+// The audit of one ticket's copy.
+type CopyAudit { move: read Mover, old_number: Number, found: Moved, problems: List<Text> = [] }
+
+fn CopyAudit.check_parent(edit self, old_parent: Number?, known: Numbers) {
+  wanted = if old_parent is some(parent) { known.get(parent) } else { none }
+  had_parent = @move.earlier.had_parent(@old_number)
+  if wanted is none and not had_parent { return }
+
+  if @move.new_tracker.ticket(@found.number).parent is some(current) {
+    @found.has_parent = current == wanted
+  } else if had_parent {
+    @problems.push("its parent link has been removed")
+  } else if old_parent is some(parent) and @move.removed.has(parent) {
+    @problems.push("it has no parent, since {known.new_by_old[parent]} has been removed")
+  }
+}
+
+// `originals` are the numbers of the ticket's comments in the old tracker.
+fn CopyAudit.check_comments(edit self, originals: [Number]) {
+  recorded = @move.earlier.tickets.get(@old_number)?.comments.keys() else []
+  comments = Set.of(originals + recorded).keys()
+  if comments.is_empty() { return }
+
+  copies = numbers_by_id(@move.new_tracker.comments(@found.number))
+  counts = comments.map(comment => {
+    copies.get(external_id.of_comment(@move.setup.name, @old_number, comment))?.size else 0
   })
 
-  first_to_send = repair.first_to_send(counts.map(count => count > 0))
-  var found = List<Text>()
-  for at, comment in ticket.comments {
+  first_to_send = repair.first_to_send(counts[..originals.size].map(count => count > 0))
+  for at, comment in comments {
+    if counts[at] > 0 { @found.comments.add(comment) }
     problem = match counts[at] {
       1 => continue
+      0 if @move.earlier.had_comment(@old_number, comment) => "has been removed"
       0 if at < first_to_send => "is missing, and adding it would break the order"
       0 => "{would_repeat}"
       else => "has {counts[at]} copies, so keep just one"
     }
 
-    found.push("comment {comment.old_number} {problem}")
+    @problems.push("comment {comment} {problem}")
   }
-
-  found
 }
 
 // Pages that shift while they're read can list one copy twice, so each number counts once.

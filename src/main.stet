@@ -7,11 +7,13 @@ import io
 import web
 import ./api
 import ./audit
-import ./config
+import ./config { Config }
 import ./failure { Failure }
+import ./mix_ups
 import ./mover { Mover }
 import ./once
 import ./plan
+import ./record { Record }
 import ./report
 import ./source { Source }
 import ./target { Target }
@@ -19,12 +21,17 @@ import ./target { Target }
 // Nothing is created except by once.create, and never before an earlier run's requests have
 // settled.
 claim never uses Target.post except [once.create]
-claim before Target.tickets(_) { io.lock returned _ and once.begin_run returned _ }
-claim before once.create(_, _, _) { Target.tickets returned _ }
+claim before Target.tickets(_) { io.lock returned _ and once.await_last_run returned _ }
+claim before once.create(_, _, _) { Target.tickets returned _ and once.begin_run returned _ }
+claim before once.update(_, _, _, _) { once.begin_run returned _ }
+
+// A run that's refused writes nothing.
+claim before once.begin_run(_) { mix_ups.refuse_wiped returned _ }
 
 // The claims in mover.stet cover all that's written to the new tracker.
 claim never uses web.Http except [api.list, Target.ticket, Target.post, Target.update]
-claim never uses once.create except [Mover.create_tickets, Mover.copy_comments]
+claim never uses once.create except [Mover.create_tickets, Mover.send_comments]
+claim never uses Mover.send_comments except [Mover.copy_comments]
 claim never uses Target.update except [once.update]
 claim never uses once.update except [Mover.repair]
 claim never uses Mover.repair except [Mover.finish_tickets]
@@ -41,25 +48,28 @@ claim before plan.translate(threads, setup) {
     and (any config.load(_) returned loaded { identical(loaded, setup) })
 }
 
-claim before Mover.create_tickets(_, tickets) {
-  any plan.translate(_, _) returned planned { planned == tickets }
+claim before Mover.create_tickets(move, tickets, listed) {
+  (any plan.translate(_, _) returned planned { planned == tickets })
+    and (any Target.tickets(_) returned found { found == listed })
+    and (any record.load(_) returned loaded { identical(loaded, move.earlier) })
+    and identical(move.removed, move.earlier.removed(move.setup.name, listed))
 }
 
-claim before Mover.finish_tickets(_, tickets, known) {
-  any Mover.create_tickets(_, created) returned numbers {
-    created == tickets and identical(numbers, known)
+claim before Mover.finish_tickets(move, tickets, known) {
+  any Mover.create_tickets(creator, created, _) returned numbers {
+    identical(creator, move) and tickets == move.remaining(created) and identical(numbers, known)
   }
 }
 
 claim before report.unresolved(tickets, known) {
-  any Mover.create_tickets(_, created) returned numbers {
+  any Mover.create_tickets(_, created, _) returned numbers {
     created == tickets and identical(numbers, known)
   }
 }
 
-claim before audit.problems(_, _, tickets, known) {
-  any Mover.finish_tickets(_, finished, numbers) returned _ {
-    finished == tickets and identical(numbers, known)
+claim before audit.check(move, tickets, known) {
+  any Mover.finish_tickets(finisher, finished, numbers) returned _ {
+    identical(finisher, move) and finished == move.remaining(tickets) and identical(numbers, known)
   }
 }
 
@@ -73,16 +83,17 @@ data Options {
 
 Options is cli.Cli { folder as "FOLDER" }
 
-fn set_up(folder: Path) -> (Source, Mover) {
+fn set_up(folder: Path) -> (Config, Source, Target) {
   setup = config.load(folder)
-  trackers = (Source.from_env(), Mover { new_tracker: Target.from_env(), setup })
+  old_tracker = Source.from_env()
+  new_tracker = Target.from_env()
   if Env.get("SOURCE_URL") is some(from)
       and Env.get("TARGET_URL") is some(to)
       and api.is_same_address(from, to) {
     fail error.other("SOURCE_URL and TARGET_URL are the same")
   }
 
-  trackers
+  (setup, old_tracker, new_tracker)
 }
 
 fn run(folder: Path) -> u8 {
@@ -90,24 +101,41 @@ fn run(folder: Path) -> u8 {
   // found nothing.
   claim if succeeds {
     any Mover.finish_tickets(_, _, _) returned conflicts {
-      any audit.problems(_, _, _, _) returned problems {
-        (result == 0) == (conflicts.is_empty() and problems.is_empty())
+      any audit.check(_, _, _) returned checked {
+        (result == 0) == (conflicts.is_empty() and checked.problems.is_empty())
       }
     }
   }
 
-  (old_tracker, move) = set_up(folder) catch e { fail Failure.bad_setup("{e}") }
+  // What the audit found in place is on record by then.
+  claim if succeeds {
+    any record.load(_) returned earlier {
+      any audit.check(_, _, _) returned checked {
+        any Record.save(saved, _) returned _ { identical(saved, earlier.updated(checked.in_place)) }
+      }
+    }
+  }
+
+  (setup, old_tracker, new_tracker) = set_up(folder) catch e { fail Failure.bad_setup("{e}") }
   _lock = io.lock("{folder}/", 0s) catch io.Error { reason: :busy, .. } {
     fail Failure.stopped("another run is using this folder")
   }
 
-  tickets = plan.translate(old_tracker.threads(), move.setup)
-  once.begin_run(folder, move.setup.settle())
-  known = move.create_tickets(tickets)
-  conflicts = move.finish_tickets(tickets, known)
-  left_alone = conflicts + audit.problems(move.new_tracker, move.setup.name, tickets, known)
+  tickets = plan.translate(old_tracker.threads(), setup)
+  earlier = record.load(folder)
+  once.await_last_run(folder, setup.settle())
+  listed = new_tracker.tickets() catch e { fail Failure.stopped("can't list the new tickets: {e}") }
+  mix_ups.refuse_wiped(earlier, setup.name, listed)
+
+  move = Mover { new_tracker, setup, earlier, removed: earlier.removed(setup.name, listed) }
+  once.begin_run(folder)
+  known = move.create_tickets(tickets, listed)
+  conflicts = move.finish_tickets(move.remaining(tickets), known)
+  checked = audit.check(move, tickets, known)
+  left_alone = conflicts + checked.problems
 
   unresolved = report.unresolved(tickets, known)
+  earlier.updated(checked.in_place).save(folder)
   io.save("{folder}/numbers.csv", report.numbers_table(known))
   io.save("{folder}/unresolved.csv", report.unresolved_table(unresolved, known))
   once.end_run(folder)

@@ -428,6 +428,47 @@ test "a tracker that has none of the moved tickets is refused, but a new folder 
   })
 }
 
+test "a tracker isn't refused while it has a ticket that an unfinished run moved" {
+  after_move(numbered([1]), () => {
+    Peers.source.append([FakeTicket { number: 2 }, FakeTicket { number: 3, title: "REFUSED" }])
+    expect_failure(1, "can't copy old ticket 3")
+    Peers.source[2].title = "Accepted"
+    _ = Peers.target.remove(0)
+    expect_failure(3, "old ticket 1, now 101: it has been removed")
+    expect Peers.target.map(ticket => ticket.number) == [102, 103]
+  })
+}
+
+test "a tracker is refused if its copies are another folder's, and the next run doesn't wait" {
+  after_move(numbered([1]), () => {
+    Peers.target[0].number = 201
+    expect_refusal(["start over in a new folder"])
+    Peers.target[0].number = 101
+    outcome = run_command("move")
+    expect outcome.exit_code == 0 and outcome.stderr == ""
+  })
+}
+
+test "a removal is remembered while the old tracker lacks the original too" {
+  with_three_removals(() => {
+    originals = copy Peers.source
+    Peers.source = []
+    writes = Peers.writes
+    expect left_alone(run_command("move")).size == 3
+    Peers.source = originals
+    expect left_alone(run_command("move")).size == 3 and Peers.writes == writes
+  })
+}
+
+test "a damaged record stops the run" {
+  with_three_removals(() => {
+    write_file("move/record.json", each("", `{"tickets": 1}`))
+    writes = Peers.writes
+    expect_failure(1, "record.json is damaged")
+    expect Peers.writes == writes
+  })
+}
+
 // ## Lost replies and other failures
 
 test "a ticket whose reply is lost or useless is found, and isn't sent again" {
@@ -521,7 +562,7 @@ test "a rate limit of exactly an hour is waited out" {
 }
 
 test "any request waits out a rate limit of up to an hour" {
-  requests = 18  // in a move of the sample
+  requests = 19  // in a move of the sample
   with_sample(() => {
     Peers.rate_limited_request = each(1..=requests)
     Peers.retry_after = each(1, 3600)
@@ -626,6 +667,16 @@ test "whatever fails, another run finishes the move" {
   with_sample(() => {
     _ = simulate(() => run_command("move"))
     expect_sample_is_moved()
+  })
+}
+
+test "whatever fails, no removal is forgotten" {
+  set_time_limit(120s)
+  with_three_removals(() => {
+    writes = Peers.writes
+    _ = simulate(() => run_command("move"))
+    expect left_alone(run_command("move")).count(line => line.ends_with("has been removed")) == 3
+    expect Peers.writes == writes
   })
 }
 

@@ -1,5 +1,5 @@
 // The passes that write to the new tracker. Each does only what's still missing there, so a run
-// carries on where the last one stopped.
+// carries on where the last one stopped. What's missing because somebody removed it stays missing.
 import error
 import ./api
 import ./config { Config }
@@ -8,22 +8,35 @@ import ./failure { Failure }
 import ./numbers { Number, Numbers }
 import ./once
 import ./plan
+import ./record { Record }
 import ./repair
 import ./target { Changes, Creation, Listed, NewComment, NewTicket, Target }
 
-pub data Mover { new_tracker: Target, setup: Config }
+pub data Mover {
+  new_tracker: Target,
+  setup: Config,
+  earlier: Record,
+  removed: Set<Number>,  // the old numbers of the tickets whose copies are gone
+}
 
-// Returns the number of every copy, including those that earlier runs made.
-pub fn Mover.create_tickets(self, tickets: [plan.Ticket]) -> Numbers {
+// Returns the number of every copy, including those that earlier runs made, and those that have
+// been removed since. `listed` is what the new tracker has.
+pub fn Mover.create_tickets(self, tickets: [plan.Ticket], listed: [Listed]) -> Numbers {
   // No ticket is left out.
   claim if succeeds {
     every ticket in tickets { result.get(ticket.old_number) is not none }
   }
 
-  // A ticket's number is that of its copy: one that was listed, or the one that was created for it.
+  claim if succeeds {
+    every old_number, _ in @earlier.tickets { result.get(old_number) is not none }
+  }
+
+  // A ticket's number is that of its copy: one that was listed or recorded, or the one that was
+  // created for it.
   claim if succeeds {
     every old_number, number in result.new_by_old {
-      (any Target.tickets(_) returned listed { @lists_copy(listed, old_number, number) })
+      @lists_copy(listed, old_number, number)
+        or @earlier.tickets.get(old_number)?.number == number
         or (any once.create(_, creation, _) returned given {
           creation.external_id().bytes == ticket_id(@setup.name, old_number) and given == number
         })
@@ -43,8 +56,13 @@ pub fn Mover.create_tickets(self, tickets: [plan.Ticket]) -> Numbers {
 
   // A ticket that has a copy, from an earlier run or from this one, is never created again.
   claim before once.create(_, creation, _) {
-    any Target.tickets(_) returned listed {
-      every item in listed { item.external_id != creation.external_id() }
+    every item in listed { item.external_id != creation.external_id() }
+  }
+
+  // Nor is one whose copy has been removed.
+  claim before once.create(_, creation, _) {
+    every old_number, _ in @earlier.tickets {
+      creation.external_id().bytes != ticket_id(@setup.name, old_number)
     }
   }
 
@@ -54,11 +72,11 @@ pub fn Mover.create_tickets(self, tickets: [plan.Ticket]) -> Numbers {
     }
   }
 
-  var known = @copies_in(@new_tracker.tickets()) catch e {
+  var known = @earlier_copies(listed) catch e {
     fail Failure.stopped("can't list the new tickets: {e}")
   }
 
-  spec listed_copies = known
+  spec earlier_copies = known
 
   for ticket in tickets {
     invariant once.create never failed and every once.create(_, earlier, _) returned _ {
@@ -70,13 +88,11 @@ pub fn Mover.create_tickets(self, tickets: [plan.Ticket]) -> Numbers {
     }
 
     invariant every old_number: Number {
-      known.get(old_number) is not none or listed_copies.get(old_number) is none
+      known.get(old_number) is not none or earlier_copies.get(old_number) is none
     }
 
     if known.get(ticket.old_number) is not none { continue }
-    prove every Target.tickets(_) returned listed {
-      every item in listed { not @lists_copy(listed, ticket.old_number, item.number) }
-    }
+    prove every item in listed { not @lists_copy(listed, ticket.old_number, item.number) }
 
     prove every other: Number {
       if ticket_id(@setup.name, other) == ticket_id(@setup.name, ticket.old_number) {
@@ -101,6 +117,16 @@ spec fn Mover.lists_copy(self, listed: [Listed], old_number: Number, number: Num
       and id.bytes == ticket_id(@setup.name, old_number)
       and item.number == number
   }
+}
+
+// A removed copy keeps its number.
+fn Mover.earlier_copies(self, listed: [Listed]) -> Numbers {
+  var known = @copies_in(listed)
+  for old_number, moved in @earlier.tickets {
+    if known.get(old_number) is none { known.add(old_number, moved.number) }
+  }
+
+  known
 }
 
 fn Mover.copies_in(self, tickets: [Listed]) -> Numbers {
@@ -132,6 +158,11 @@ fn Mover.draft(self, ticket: plan.Ticket) -> NewTicket {
     status: ticket.status,
     author: ticket.author,
   }
+}
+
+// Returns the tickets whose copies haven't been removed.
+pub fn Mover.remaining(self, tickets: [plan.Ticket]) -> List<plan.Ticket> {
+  tickets.filter(ticket => not @removed.has(ticket.old_number))
 }
 
 // Repairs each ticket's mentions, links it to its parent and copies its comments. Returns what had
@@ -172,6 +203,12 @@ pub fn Mover.finish_tickets(self, tickets: [plan.Ticket], known: Numbers) -> Lis
   conflicts
 }
 
+fn Mover.needs(self, ticket: plan.Ticket, current: target.Ticket, known: Numbers) -> repair.Needs {
+  is_parent_removed = ticket.old_parent is some(parent) and @removed.has(parent)
+  may_link = not is_parent_removed and not @earlier.had_parent(ticket.old_number)
+  repair.of_ticket(ticket, current, known, may_link)
+}
+
 fn Mover.repair(self, ticket: plan.Ticket, number: Number, known: Numbers) -> List<Text> {
   // What's sent is what `repair` chose for this copy, from a reading made for that attempt.
   claim before Target.update(_, to, changes) {
@@ -179,7 +216,15 @@ fn Mover.repair(self, ticket: plan.Ticket, number: Number, known: Numbers) -> Li
       and Target.ticket.calls.size == Target.update.calls.size + 1
       and last Target.ticket(_, asked) returned current
       and asked == number
-      and changes == repair.of_ticket(ticket, current, known).changes()
+      and changes == @needs(ticket, current, known).changes()
+  }
+
+  // A parent link is never sent again once it has been in place, or sent to a removed parent.
+  claim before Target.update(_, _, changes) {
+    changes.parent is none
+      or (not @earlier.had_parent(ticket.old_number)
+        and ticket.old_parent is some(parent)
+        and not @removed.has(parent))
   }
 
   // Unless there's nothing to repair or link, what was chosen is confirmed, and what wasn't is
@@ -190,8 +235,8 @@ fn Mover.repair(self, ticket: plan.Ticket, number: Number, known: Numbers) -> Li
         or ticket.new_parent(known) is not none)
       or (last Target.ticket(_, asked) returned current
         and asked == number
-        and result == repair.of_ticket(ticket, current, known).conflicts()
-        and (repair.of_ticket(ticket, current, known).changes() == Changes {}
+        and result == @needs(ticket, current, known).conflicts()
+        and (@needs(ticket, current, known).changes() == Changes {}
           or last Target.update returned :done))
   }
 
@@ -204,7 +249,7 @@ fn Mover.repair(self, ticket: plan.Ticket, number: Number, known: Numbers) -> Li
   // The copy is read afresh for each attempt, so that an edit during a wait isn't overwritten.
   var retries = api.retries()
   loop {
-    needs = repair.of_ticket(ticket, @new_tracker.ticket(number), known)
+    needs = @needs(ticket, @new_tracker.ticket(number), known)
     changes = needs.changes()
     if changes == Changes {} { return needs.conflicts() }
     e = once.update(@new_tracker, number, changes, @setup.settle()) else return needs.conflicts()
@@ -224,9 +269,52 @@ spec fn Mover.resumes_at(self, ticket: plan.Ticket, first: Int, copies: Map<Text
     and every at in first..ticket.comments.size { not @has_copy(ticket, at, copies) }
 }
 
+// Returns the ticket without the comments whose copies have been removed.
+fn Mover.without_removed(self, ticket: plan.Ticket, copies: Map<Text, Text>) -> plan.Ticket {
+  comments = ticket.comments.filter(comment => {
+    not @earlier.had_comment(ticket.old_number, comment.old_number)
+      or copies.has(external_id.of_comment(@setup.name, ticket.old_number, comment.old_number))
+  })
+
+  plan.Ticket { ..ticket, comments }
+}
+
+fn Mover.copy_comments(self, ticket: plan.Ticket, number: Number, known: Numbers) -> List<Text> {
+  // It goes by what this copy has, and leaves out only what has been removed from it.
+  claim before Mover.send_comments(_, kept, to, copies, numbers) {
+    to == number
+      and identical(numbers, known)
+      and kept == @without_removed(ticket, copies)
+      and any Target.comment_bodies(_, asked) returned listed {
+        asked == number and identical(listed, copies)
+      }
+  }
+
+  claim Mover.send_comments.calls.size <= 1
+  claim if succeeds { ticket.comments.is_empty() or Mover.send_comments returned _ }
+
+  // A comment that has been in place is never sent again.
+  claim before once.create(_, creation, _) {
+    any comment in ticket.comments {
+      creation.external_id().bytes == comment_id(@setup.name, ticket.old_number, comment.old_number)
+        and not @earlier.had_comment(ticket.old_number, comment.old_number)
+    }
+  }
+
+  if ticket.comments.is_empty() { return [] }
+  copies = @new_tracker.comment_bodies(number)
+  @send_comments(@without_removed(ticket, copies), number, copies, known)
+}
+
 // Comments are sent once every number is known, so they never need repair. Each is confirmed before
 // the next is sent, which keeps their order.
-fn Mover.copy_comments(self, ticket: plan.Ticket, number: Number, known: Numbers) -> List<Text> {
+fn Mover.send_comments(
+  self,
+  ticket: plan.Ticket,
+  number: Number,
+  copies: Map<Text, Text>,
+  known: Numbers,
+) -> List<Text> {
   // Sending starts after the last comment that has a copy, and goes on one by one, in order. Each
   // is sent to its own ticket, rewritten once.
   claim before once.create(_, creation, _) {
@@ -234,9 +322,7 @@ fn Mover.copy_comments(self, ticket: plan.Ticket, number: Number, known: Numbers
       new.external_id.bytes == comment_id(@setup.name, ticket.old_number, comment.old_number)
         and new.author == comment.author
         and new.body == comment.body.rewritten(known)
-        and any Target.comment_bodies(_, asked) returned copies {
-          asked == number and @resumes_at(ticket, at - once.create.calls.size, copies)
-        }
+        and @resumes_at(ticket, at - once.create.calls.size, copies)
     }
   }
 
@@ -244,15 +330,9 @@ fn Mover.copy_comments(self, ticket: plan.Ticket, number: Number, known: Numbers
   claim before once.create(_, _, _) { once.create never failed }
   claim if succeeds {
     once.create never failed
-      and (ticket.comments.is_empty()
-        or any Target.comment_bodies(_, asked) returned copies {
-          asked == number
-            and @resumes_at(ticket, ticket.comments.size - once.create.calls.size, copies)
-        })
+      and @resumes_at(ticket, ticket.comments.size - once.create.calls.size, copies)
   }
 
-  if ticket.comments.is_empty() { return [] }
-  copies = @new_tracker.comment_bodies(number)
   ids = ticket.comments.map(
     comment => external_id.of_comment(@setup.name, ticket.old_number, comment.old_number)
   )

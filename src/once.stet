@@ -93,14 +93,18 @@ fn wait_out(settle: Duration) {
 fn marker(folder: Path) -> Path { "{folder}/unfinished" }
 
 // Call this before looking at what the new tracker has, with the folder locked.
-pub fn begin_run(folder: Path, settle: Duration) {
-  claim if succeeds { io.save returned _ }
+pub fn await_last_run(folder: Path, settle: Duration) {
   claim if succeeds { io.exists returned false or wait_out(settle) returned _ }
 
   if io.exists(marker(folder)) {
     Log.line("the last run didn't finish, so waiting {settle} for its requests to settle")
     wait_out(settle)
   }
+}
+
+// Call this before writing to the new tracker.
+pub fn begin_run(folder: Path) {
+  claim if succeeds { io.save returned _ }
 
   io.save(marker(folder), "A run is under way, or stopped early. Leave this file here.\n")
 }

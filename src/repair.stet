@@ -18,22 +18,29 @@ pub fn Verdict.new_value(self) -> T? {
 
 pub data Needs { title: Verdict<Text>, body: Verdict<Text>, parent: Verdict<Number> }
 
-pub fn of_ticket(original: plan.Ticket, current: target.Ticket, known: Numbers) -> Needs {
+// `may_link` is false if the copy's parent link, or the parent itself, has been removed.
+pub fn of_ticket(
+  original: plan.Ticket,
+  current: target.Ticket,
+  known: Numbers,
+  may_link: Bool,
+) -> Needs {
   claim result.title == of_text(original.title, current.title, known)
   claim result.body == of_text(original.body, current.body else "", known)
 
   // A copy with no parent gets the copy of its original's, and no other copy gets one.
   claim result.parent.new_value()
-    == if current.parent is none and original.old_parent is some(parent) {
+    == if may_link and current.parent is none and original.old_parent is some(parent) {
       known.new_by_old.get(parent)
     } else {
       none
     }
 
+  is_kept_off = current.parent is none and not may_link
   Needs {
     title: of_text(original.title, current.title, known),
     body: of_text(original.body, current.body else "", known),
-    parent: of_parent(original.new_parent(known), current.parent),
+    parent: if is_kept_off { :keep } else { of_parent(original.new_parent(known), current.parent) },
   }
 }
 

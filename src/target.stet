@@ -1,5 +1,5 @@
 // The new tracker. All that the move creates there has an external id, which says what it's a copy
-// of. So the tracker itself is the record of how far the move has come.
+// of. So the tracker itself shows how far the move has come.
 import error
 import json { Json }
 import system

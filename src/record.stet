@@ -1,0 +1,76 @@
+// The file record.json, in which a folder remembers its earlier runs. The new tracker only shows
+// what's there, so without this a removed copy would look like one that was never sent.
+import io
+import json { Json }
+import ./external_id { ticket_id }
+import ./failure { Failure }
+import ./numbers { Number }
+import ./target { Listed }
+
+// All that was in place when any run finished, by old number.
+pub data Record { tickets: Map<Number, Moved> = Map() }
+
+pub Record is Json { is_saved = true }
+
+// A ticket's copy, and what it had.
+pub data Moved { number: Number, has_parent: Bool = false, comments: Set<Number> = Set() }
+
+fn file(folder: Path) -> Path { "{folder}/record.json" }
+
+pub fn load(folder: Path) -> Record {
+  saved = io.read(file(folder)) catch io.Error { reason: :missing, .. } { return Record {} }
+  json.decode_saved<Record>(saved) catch e { fail Failure.stopped("record.json is damaged: {e}") }
+}
+
+pub fn Record.save(self, folder: Path) { io.save(file(folder), json.encode(self)) }
+
+pub fn Record.had_parent(self, ticket: Number) -> Bool {
+  @tickets.get(ticket) is some(moved) and moved.has_parent
+}
+
+pub fn Record.had_comment(self, ticket: Number, comment: Number) -> Bool {
+  @tickets.get(ticket) is some(moved) and moved.comments.has(comment)
+}
+
+// Returns the old number of each recorded ticket that no longer has a copy. `name` is the old
+// tracker's.
+pub fn Record.removed(self, name: Str, listed: [Listed]) -> Set<Number> {
+  claim every old_number: Number {
+    result.has(old_number)
+      == (@tickets.has(old_number) and not any item in listed {
+        item.external_id is some(id) and id.bytes == ticket_id(name, old_number)
+      })
+  }
+
+  present = Set.of(listed.filter_map(item => external_id.old_number(name, try item.external_id)))
+  Set.of(@tickets.keys()).difference(present)
+}
+
+// Returns the record with what a finished run found in place.
+pub fn Record.updated(self, in_place: Map<Number, Moved>) -> Record {
+  // Nothing is forgotten, and nothing is made up.
+  claim every ticket: Number {
+    result.tickets.has(ticket) == (@tickets.has(ticket) or in_place.has(ticket))
+  }
+
+  claim every ticket: Number {
+    result.had_parent(ticket)
+      == (@had_parent(ticket) or in_place.get(ticket) is some(moved) and moved.has_parent)
+  }
+
+  claim every ticket: Number, comment: Number {
+    result.had_comment(ticket, comment)
+      == (@had_comment(ticket, comment)
+        or in_place.get(ticket) is some(moved) and moved.comments.has(comment))
+  }
+
+  var tickets = copy @tickets
+  for old_number, now in in_place {
+    edit moved = tickets.get_or_insert(old_number, now)
+    moved.number = now.number
+    moved.has_parent = moved.has_parent or now.has_parent
+    moved.comments.add_all(now.comments)
+  }
+
+  Record { tickets }
+}
