@@ -2,7 +2,7 @@
 import tasks
 import server/scenarios {
   Behavior, CommandResult, FakeResponse, Peers, peer_address, read_file, run_command, set_peer,
-  set_peer_behavior, set_peer_deadline, wait, write_file,
+  set_peer_behavior, set_peer_deadline, start_command, wait, wait_for, write_file,
 }
 import ./trackers { FakeComment, FakeTicket, Trackers }
 
@@ -466,6 +466,41 @@ test "a damaged record stops the run" {
     writes = Peers.writes
     expect_failure(1, "record.json is damaged")
     expect Peers.writes == writes
+  })
+}
+
+// ## Mix-ups
+
+fn set_name(name: Str) {
+  write_file("move/move.json", move_json.replace("acme", name))
+}
+
+fn external_ids() -> Text {
+  Peers.target.map(ticket => ticket.external_id else "none").join(" ")
+}
+
+test "another name is refused after a run that was killed" {
+  Peers.last_number = 100
+  with_source(numbered([1, 2]), () => {
+    Peers.replies = [FakeResponse { status: 201, delay_ms: 600_000 }]
+    first = start_command("move")
+    wait_for(10s, () => not Peers.target.is_empty())
+    first.signal(:kill)
+    _ = first.wait_for_exit(1s)
+
+    set_name("Acme")
+    expect_refusal([`"acme"`, `"Acme"`])
+    set_name("acme")
+    expect run_command("move").exit_code == 0 and external_ids() == "acme:1 acme:2"
+  })
+}
+
+test "another name is taken after a run that only stopped for a missing author" {
+  with_source([FakeTicket { number: 1 }, FakeTicket { number: 2, author: "cy" }], () => {
+    expect_refusal([`author "cy"`])
+    Peers.source[1].author = "ann"
+    set_name("Acme")
+    expect run_command("move").exit_code == 0 and external_ids() == "Acme:1 Acme:2"
   })
 }
 
