@@ -504,6 +504,38 @@ test "another name is taken after a run that only stopped for a missing author" 
   })
 }
 
+test "however a run ends, no other name is taken once it has sent anything" {
+  set_time_limit(120s)
+  with_source(numbered([1, 2]), () => {
+    _ = simulate(() => run_command("move"))
+    wait(2m)
+    set_name("Acme")
+    if Peers.writes > 0 { expect_refusal([`"acme"`, `"Acme"`]) }
+  })
+}
+
+test "a name is only held by a folder that has tried to move something" {
+  name = each("Acme", "acme ", "acme:1", "other")
+  with_source(numbered([1]), () => {
+    is_held = each(true, false)
+    match (is_held, each(0..3)) {
+      (true, 0) => {}
+      (true, 1) => Peers.source[0].title = "REFUSED"
+      (true, _) => Peers.target = [FakeTicket { number: 1, external_id: "acme:1" }]
+      (false, 0) => Peers.source = []
+      (false, 1) => set_peer_behavior("source", Behavior { response: :status(401) })
+      (false, _) => set_peer_behavior("target", Behavior { response: :status(401) })
+    }
+
+    _ = run_command("move")
+    for peer in ["source", "target"] { set_peer(peer, :ok) }
+    Peers.source = numbered([1])
+    set_name(name)
+    if is_held { return expect_refusal([`"acme"`, "\"{name}\""]) }
+    expect run_command("move").exit_code == 0 and external_ids() == "{name}:1"
+  })
+}
+
 // ## Lost replies and other failures
 
 test "a ticket whose reply is lost or useless is found, and isn't sent again" {
