@@ -28,6 +28,11 @@ claim before once.update(_, _, _, _) { once.begin_run returned _ }
 // A run that's refused writes nothing.
 claim before once.begin_run(_) { mix_ups.refuse_wiped returned _ }
 
+// Nothing is created until its name is on record.
+claim before Mover.create_tickets(move, tickets, _) {
+  tickets.is_empty() or any Record.save(saved, _) returned _ { saved.name == move.setup.name }
+}
+
 // The claims in mover.stet cover all that's written to the new tracker.
 claim never uses web.Http except [api.list, Target.ticket, Target.post, Target.update]
 claim never uses once.create except [Mover.create_tickets, Mover.send_comments]
@@ -51,8 +56,8 @@ claim before plan.translate(threads, setup) {
 claim before Mover.create_tickets(move, tickets, listed) {
   (any plan.translate(_, _) returned planned { planned == tickets })
     and (any Target.tickets(_) returned found { found == listed })
-    and (any record.load(_) returned loaded { identical(loaded, move.earlier) })
-    and identical(move.removed, move.earlier.removed(move.setup.name, listed))
+    and (any record.load(_, _) returned loaded { identical(loaded, move.earlier) })
+    and identical(move.removed, move.earlier.removed(listed))
 }
 
 claim before Mover.finish_tickets(move, tickets, known) {
@@ -109,9 +114,12 @@ fn run(folder: Path) -> u8 {
 
   // What the audit found in place is on record by then.
   claim if succeeds {
-    any record.load(_) returned earlier {
+    any record.load(_, _) returned earlier {
       any audit.check(_, _, _) returned checked {
-        any Record.save(saved, _) returned _ { identical(saved, earlier.updated(checked.in_place)) }
+        checked.in_place.is_empty()
+          or any Record.save(saved, _) returned _ {
+            identical(saved, earlier.updated(checked.in_place))
+          }
       }
     }
   }
@@ -122,12 +130,13 @@ fn run(folder: Path) -> u8 {
   }
 
   tickets = plan.translate(old_tracker.threads(), setup)
-  earlier = record.load(folder)
+  earlier = record.load(folder, setup.name)
   once.await_last_run(folder, setup.settle())
   listed = new_tracker.tickets() catch e { fail Failure.stopped("can't list the new tickets: {e}") }
-  mix_ups.refuse_wiped(earlier, setup.name, listed)
+  mix_ups.refuse_wiped(earlier, listed)
 
-  move = Mover { new_tracker, setup, earlier, removed: earlier.removed(setup.name, listed) }
+  move = Mover { new_tracker, setup, earlier, removed: earlier.removed(listed) }
+  if not tickets.is_empty() { earlier.save(folder) }  // From here on, the folder keeps its name.
   once.begin_run(folder)
   known = move.create_tickets(tickets, listed)
   conflicts = move.finish_tickets(move.remaining(tickets), known)
@@ -135,7 +144,7 @@ fn run(folder: Path) -> u8 {
   left_alone = conflicts + checked.problems
 
   unresolved = report.unresolved(tickets, known)
-  earlier.updated(checked.in_place).save(folder)
+  if not checked.in_place.is_empty() { earlier.updated(checked.in_place).save(folder) }
   io.save("{folder}/numbers.csv", report.numbers_table(known))
   io.save("{folder}/unresolved.csv", report.unresolved_table(unresolved, known))
   once.end_run(folder)

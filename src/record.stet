@@ -7,8 +7,11 @@ import ./failure { Failure }
 import ./numbers { Number }
 import ./target { Listed }
 
-// All that was in place when any run finished, by old number.
-pub data Record { tickets: Map<Number, Moved> = Map() }
+pub data Record {
+  name: Text,  // of the old tracker, as it is in the copies' external ids
+  // all that was in place when any run finished, by old number
+  tickets: Map<Number, Moved> = Map(),
+}
 
 pub Record is Json { is_saved = true }
 
@@ -17,9 +20,23 @@ pub data Moved { number: Number, has_parent: Bool = false, comments: Set<Number>
 
 fn file(folder: Path) -> Path { "{folder}/record.json" }
 
-pub fn load(folder: Path) -> Record {
-  saved = io.read(file(folder)) catch io.Error { reason: :missing, .. } { return Record {} }
-  json.decode_saved<Record>(saved) catch e { fail Failure.stopped("record.json is damaged: {e}") }
+// Fails if the folder has been used with another name.
+pub fn load(folder: Path, name: Str) -> Record {
+  claim if succeeds { result.name == name }
+
+  saved = io.read(file(folder)) catch io.Error { reason: :missing, .. } { return Record { name } }
+  record = json.decode_saved<Record>(saved) catch e {
+    fail Failure.stopped("record.json is damaged: {e}")
+  }
+
+  if record.name != name {
+    fail Failure.bad_setup(
+      "move.json has the name {json.quote(name)}, but this folder has been used with "
+        + "{json.quote(record.name)}, so change it back"
+    )
+  }
+
+  record
 }
 
 pub fn Record.save(self, folder: Path) { io.save(file(folder), json.encode(self)) }
@@ -32,23 +49,23 @@ pub fn Record.had_comment(self, ticket: Number, comment: Number) -> Bool {
   @tickets.get(ticket) is some(moved) and moved.comments.has(comment)
 }
 
-// Returns the old number of each recorded ticket that no longer has a copy. `name` is the old
-// tracker's.
-pub fn Record.removed(self, name: Str, listed: [Listed]) -> Set<Number> {
+// Returns the old number of each recorded ticket that no longer has a copy.
+pub fn Record.removed(self, listed: [Listed]) -> Set<Number> {
   claim every old_number: Number {
     result.has(old_number)
       == (@tickets.has(old_number) and not any item in listed {
-        item.external_id is some(id) and id.bytes == ticket_id(name, old_number)
+        item.external_id is some(id) and id.bytes == ticket_id(@name, old_number)
       })
   }
 
-  present = Set.of(listed.filter_map(item => external_id.old_number(name, try item.external_id)))
+  present = Set.of(listed.filter_map(item => external_id.old_number(@name, try item.external_id)))
   Set.of(@tickets.keys()).difference(present)
 }
 
 // Returns the record with what a finished run found in place.
 pub fn Record.updated(self, in_place: Map<Number, Moved>) -> Record {
   // Nothing is forgotten, and nothing is made up.
+  claim result.name == @name
   claim every ticket: Number {
     result.tickets.has(ticket) == (@tickets.has(ticket) or in_place.has(ticket))
   }
@@ -72,5 +89,5 @@ pub fn Record.updated(self, in_place: Map<Number, Moved>) -> Record {
     moved.comments.add_all(now.comments)
   }
 
-  Record { tickets }
+  Record { name: @name, tickets }
 }
