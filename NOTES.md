@@ -65,6 +65,8 @@
 - A ticket or a comment is in place if it's listed with its external id, and a parent link if it
   leads to the parent's copy. A removed ticket is named once, without its comments or its own link.
 - A folder also keeps its name once a run has found that all of the tickets already have copies.
+- With no record.json, each ticket in numbers.csv counts as having been in place, and so does its
+  link to a parent that's there too. Lines that aren't two numbers are passed over.
 - A comment that would be out of order among those that remain isn't sent, and is reported.
 - The mentions in a removed text that have no known target stay in unresolved.csv.
 - If a ticket's recorded copy is gone but another is listed, that one takes its place. It doesn't

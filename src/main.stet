@@ -56,7 +56,7 @@ claim before plan.translate(threads, setup) {
 claim before Mover.create_tickets(move, tickets, listed) {
   (any plan.translate(_, _) returned planned { planned == tickets })
     and (any Target.tickets(_) returned found { found == listed })
-    and (any record.load(_, _) returned loaded { identical(loaded, move.earlier) })
+    and (any record.load(_, _, _) returned loaded { identical(loaded, move.earlier) })
     and identical(move.removed, move.earlier.removed(listed))
 }
 
@@ -114,7 +114,7 @@ fn run(folder: Path) -> u8 {
 
   // What the audit found in place is on record by then.
   claim if succeeds {
-    any record.load(_, _) returned earlier {
+    any record.load(_, _, _) returned earlier {
       any audit.check(_, _, _) returned checked {
         checked.in_place.is_empty()
           or any Record.save(saved, _) returned _ {
@@ -130,7 +130,7 @@ fn run(folder: Path) -> u8 {
   }
 
   tickets = plan.translate(old_tracker.threads(), setup)
-  earlier = record.load(folder, setup.name)
+  earlier = record.load(folder, setup.name, tickets)
   once.await_last_run(folder, setup.settle())
   listed = new_tracker.tickets() catch e { fail Failure.stopped("can't list the new tickets: {e}") }
   mix_ups.refuse_wiped(earlier, listed)

@@ -1,8 +1,8 @@
 // These tests run the real main against two fake trackers, on a simulated machine.
 import tasks
 import server/scenarios {
-  Behavior, CommandResult, FakeResponse, Peers, peer_address, read_file, run_command, set_peer,
-  set_peer_behavior, set_peer_deadline, start_command, wait, wait_for, write_file,
+  Behavior, CommandResult, FakeResponse, Peers, peer_address, read_file, remove_file, run_command,
+  set_peer, set_peer_behavior, set_peer_deadline, start_command, wait, wait_for, write_file,
 }
 import ./trackers { FakeComment, FakeTicket, Trackers }
 
@@ -466,6 +466,48 @@ test "a damaged record stops the run" {
     writes = Peers.writes
     expect_failure(1, "record.json is damaged")
     expect Peers.writes == writes
+  })
+}
+
+test "a folder with no record takes its tickets and links from numbers.csv" {
+  with_three_removals(() => {
+    remove_file("move/record.json")
+    for _ in 0..2 {
+      expect left_alone(run_command("move")) == [
+        "old ticket 2, now 102: it has been removed",
+        "old ticket 3, now 103: its parent link has been removed",
+      ]
+    }
+
+    // The comment couldn't be told from a new one, but now it can.
+    expect Peers.target[0].comments.pop()?.body == "the password is x"
+    writes = Peers.writes
+    expect left_alone(run_command("move")).size == 3 and Peers.writes == writes
+  })
+}
+
+test "a folder with no record carries on with what's new" {
+  after_move([FakeTicket { number: 1, parent: 2 }], () => {
+    remove_file("move/record.json")
+    if each(true, false) { remove_file("move/numbers.csv") }
+    Peers.source[0].comments = remarks(["Late"])
+    Peers.source.push(FakeTicket { number: 2 })
+    expect run_command("move").exit_code == 0 and external_ids() == "acme:1 acme:2"
+    expect Peers.target[0].parent == 102 and bodies(Peers.target[0]) == ["Late"]
+  })
+}
+
+test "a folder with no record refuses another name, and a wiped tracker" {
+  after_move(numbered([1, 2]), () => {
+    remove_file("move/record.json")
+    set_name("Acme")
+    expect_refusal([`"acme"`, `"Acme"`])
+    set_name("acme")
+    moved = copy Peers.target
+    Peers.target = []
+    expect_refusal(["start over in a new folder"])
+    Peers.target = moved
+    expect run_command("move").exit_code == 0
   })
 }
 

@@ -5,6 +5,7 @@ import json { Json }
 import ./external_id { ticket_id }
 import ./failure { Failure }
 import ./numbers { Number }
+import ./plan
 import ./target { Listed }
 
 pub data Record {
@@ -21,10 +22,13 @@ pub data Moved { number: Number, has_parent: Bool = false, comments: Set<Number>
 fn file(folder: Path) -> Path { "{folder}/record.json" }
 
 // Fails if the folder has been used with another name.
-pub fn load(folder: Path, name: Str) -> Record {
+pub fn load(folder: Path, name: Str, tickets: [plan.Ticket]) -> Record {
   claim if succeeds { result.name == name }
 
-  saved = io.read(file(folder)) catch io.Error { reason: :missing, .. } { return Record { name } }
+  saved = io.read(file(folder)) catch io.Error { reason: :missing, .. } {
+    return Record { name, tickets: from_numbers_table(folder, tickets) }
+  }
+
   record = json.decode_saved<Record>(saved) catch e {
     fail Failure.stopped("record.json is damaged: {e}")
   }
@@ -37,6 +41,25 @@ pub fn load(folder: Path, name: Str) -> Record {
   }
 
   record
+}
+
+// A version that kept no record left numbers.csv when it finished. By then each ticket there was
+// linked to any parent that's there too. It doesn't show which comments were copied.
+fn from_numbers_table(folder: Path, tickets: [plan.Ticket]) -> Map<Number, Moved> {
+  csv = io.read("{folder}/numbers.csv") catch io.Error { reason: :missing, .. } { return Map() }
+  var moved = Map.of_pairs(csv.utf8_lossy().lines().filter_map(line => parse_row(line)))
+  for ticket in tickets {
+    has_parent = ticket.old_parent is some(parent) and moved.has(parent)
+    if edit moved.get(ticket.old_number) is some(entry) { entry.has_parent = has_parent }
+  }
+
+  moved
+}
+
+fn parse_row(line: Str) -> (Number, Moved)? {
+  (old_cell, new_cell) = line.cut(',')
+  number = try Number.of(try (try new_cell).to_int())
+  (try Number.of(try old_cell.to_int()), Moved { number })
 }
 
 pub fn Record.save(self, folder: Path) { io.save(file(folder), json.encode(self)) }
