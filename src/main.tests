@@ -340,14 +340,6 @@ test "an edited comment is left alone, and is only reported if it has mentions" 
   })
 }
 
-test "a comment whose mention has since got a target is reported" {
-  with_sample(() => {
-    expect_sample_is_moved()
-    Peers.source.push(FakeTicket { number: 40 })
-    expect_failure(3, "comment 5 has changed, so check its mentions")
-  })
-}
-
 // ## What people remove after a move
 
 // The new tracker numbers from 101, and the tickets have been moved once.
@@ -508,6 +500,50 @@ test "a folder with no record refuses another name, and a wiped tracker" {
     expect_refusal(["start over in a new folder"])
     Peers.target = moved
     expect run_command("move").exit_code == 0
+  })
+}
+
+// ## Tickets that turn up late
+
+const unresolved_header = "old_ticket,new_ticket,place,reference\n"
+
+fn with_late_ticket(story: fn()) {
+  tickets = [
+    FakeTicket { number: 1, body: "#2 and #3", comments: remarks(["#3"]) },
+    FakeTicket { number: 2, body: "#3" },
+  ]
+  after_move(tickets, () => {
+    Peers.source.push(FakeTicket { number: 3 })
+    story()
+  })
+}
+
+test "a late ticket's mentions are repaired in a body, and stay listed in a comment" {
+  with_late_ticket(() => {
+    if each(false, true) { remove_file("move/record.json") }
+    writes = Peers.writes
+    for _ in 0..2 {
+      outcome = run_command("move")
+      expect outcome.exit_code == 0 and outcome.stderr == "" and Peers.writes == writes + 3
+      expect outcome.stdout.contains("Unresolved references: 1,")
+      expect Peers.target.map(ticket => ticket.body) == ["#102 and #103", "#103", ""]
+      expect bodies(Peers.target[0]) == ["old no. 3"]
+      expect read_file("move/unresolved.csv") == "{unresolved_header}1,101,comment 1,3\n"
+    }
+  })
+}
+
+test "an edited body isn't repaired for a late ticket until the edit is undone" {
+  edited = each("#102 and old no. 3 too", "old no. 2 and old no. 3", "#102 and #3")
+  with_late_ticket(() => {
+    Peers.target[0].body = edited
+    outcome = run_command("move")
+    expect outcome.exit_code == 3 and Peers.target[0].body == edited
+    expect left_alone(outcome)
+      == ["old ticket 1, now 101: the body has changed, so check its mentions"]
+
+    Peers.target[0].body = "#102 and old no. 3"
+    expect run_command("move").exit_code == 0 and Peers.target[0].body == "#102 and #103"
   })
 }
 
