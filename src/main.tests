@@ -1053,3 +1053,105 @@ test "the new tracker has all that the old one has, but for what people removed"
     }
   })
 }
+
+// ## A model of late tickets and edits
+
+// An edit adds a word, or marks the first mention that has a new number as old again.
+type Edit = adds_word | marks_again
+type Turn { arrivals: Arrivals, edit_at: Small?, edit_kind: Edit, is_cut_short: Bool }
+type Arrivals = List<Small> where it.size <= 2
+type Turns = List<Turn> where it.size <= 3
+
+// The title, the body and the comments of the first ticket's copy.
+fn first_texts() -> List<Text> {
+  [Peers.target[0].title, Peers.target[0].body] + bodies(Peers.target[0])
+}
+
+fn set_first_text(at: Int, text: Text) {
+  match at {
+    0 => Peers.target[0].title = text
+    1 => Peers.target[0].body = text
+    else => Peers.target[0].comments[at - 2].body = text
+  }
+}
+
+fn shown_now(number: Small) -> Text {
+  if copy_at(number) is some(at) { "#{Peers.target[at].number}" } else { "old no. {number}" }
+}
+
+test "each old mark is repaired, listed or reported, and no edit is lost" (
+  words: Words,
+  turns: Turns,
+) {
+  set_time_limit(120s)
+  text = "#6 {spell(words, number => "#{number}")}"
+  places = ["title", "body", "comment 1", "comment 2", "comment 3", "comment 4"]
+  first = FakeTicket {
+    number: 6,
+    title: text.replace("\n", " "),
+    body: text,
+    comments: remarks([text]),
+  }
+
+  after_move([first], () => {
+    var edited = Set<Int>()
+    for turn in turns {
+      if turn.edit_at is some(at) and at <= first_texts().size {
+        was = first_texts()[at - 1]
+        set_first_text(at - 1, match turn.edit_kind {
+          :adds_word => "{was} too"
+          :marks_again => was.replace("#101", "old no. 6")
+        })
+
+        edited.add(at - 1)
+      }
+
+      // A run that's cut short, after its repairs, has one ticket fewer than the next.
+      comments = Peers.source[0].comments.size
+      Peers.source[0].comments.push(FakeComment { number: comments + 1, body: text })
+      earlier = first_texts()
+      for at, number in turn.arrivals {
+        _ = happen(:arrives(number, none))
+        if turn.is_cut_short and at == 0 {
+          Peers.source[0].comments[comments].body = "REFUSED"
+          expect run_command("move").exit_code == 1
+          Peers.source[0].comments[comments].body = text
+        }
+      }
+
+      outcome = run_command("move")
+      wanted = "#101 {spell(words, shown_now)}"
+      var reports = List<Text>(), unresolved = "{unresolved_header}"
+      for at, now in first_texts() {
+        is_kept = edited.has(at) or 2 <= at < earlier.size
+        expect now
+          == if is_kept {
+            earlier[at]
+          } else if at == 0 {
+            wanted.replace("\n", " ")
+          } else {
+            wanted
+          }
+
+        if edited.has(at) {
+          part = if at < 2 { "the {places[at]}" } else { places[at] }
+          reports.push("old ticket 6, now 101: {part} has changed, so check its mentions")
+        }
+
+        for number in Set.of(mentions_in(words)) {
+          is_listed = if edited.has(at) {
+            copy_at(number) is none
+          } else {
+            now.contains("old no. {number}")
+          }
+
+          if is_listed { unresolved.add("6,101,{places[at]},{number}\n") }
+        }
+      }
+
+      expect left_alone(outcome).filter(line => not line.contains("waiting")) == reports
+      expect outcome.exit_code == if reports.is_empty() { 0 } else { 3 }
+      expect read_file("move/unresolved.csv") == unresolved
+    }
+  })
+}
