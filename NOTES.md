@@ -18,17 +18,14 @@
   tracker, such as `localhost` for `127.0.0.1`, and its token can write, every ticket is copied into
   the old tracker. The API gives no way to tell. The command could refuse a new tracker that already
   has the same numbers and titles, which would also refuse one that was seeded on purpose.
-- **Should a rerun mend a text whose mention has since got a target?** It does only if a title or a
-  body still has all of its mentions marked as old. Any other text keeps its `old no. 40`, is
-  reported as changed though nobody edited it, and drops out of unresolved.csv. Mending it would
-  mean overwriting more than drafts, and editing comments, which the API can't do.
 
 ## Rules that must always hold
 1. Each old ticket becomes exactly one new ticket, even if a reply is lost or the command is killed
    and run again.
 2. Each comment is copied once, and comments keep their order.
 3. A mention is rewritten only once, so it never points at the wrong ticket.
-4. A mention with no known target is marked as an old number, and is listed.
+4. A mention with no known target is marked as an old number. Each mention that stays marked is
+   listed, or its text is reported.
 5. Quoted code, and all other text that isn't a mention, is left as it was written.
 6. Nobody's status or name is guessed: each comes from the team's table.
 7. The old tracker is never changed.
@@ -71,6 +68,9 @@
 - The mentions in a removed text that have no known target stay in unresolved.csv.
 - If a ticket's recorded copy is gone but another is listed, that one takes its place. It doesn't
   count as a moved ticket in deciding whether all of them are gone.
+- A text is as the command wrote it if it's the original with some old numbers replaced, each in all
+  of its places. But it's edited if a mark that a finished run saw replaced is back, or if a comment's
+  marks have changed since one saw them. A text that somebody has brought up to date isn't reported.
 - A copy that differs only in its line endings, or in the spaces at its ends, counts as unedited.
   A copy is read again before each attempt to repair it, but an edit made between that reading and
   the tracker's acting on the repair is overwritten.

@@ -66,10 +66,10 @@ claim before Mover.finish_tickets(move, tickets, known) {
   }
 }
 
-claim before report.unresolved(tickets, known) {
-  any Mover.create_tickets(_, created, _) returned numbers {
+claim before report.unresolved(tickets, known, marks) {
+  (any Mover.create_tickets(_, created, _) returned numbers {
     created == tickets and identical(numbers, known)
-  }
+  }) and (any Mover.finish_tickets(_, _, _) returned findings { identical(findings.marks, marks) })
 }
 
 claim before audit.check(move, tickets, known) {
@@ -105,9 +105,9 @@ fn run(folder: Path) -> u8 {
   // It only reports a finished move after both passes and the audit, and a clean one just if they
   // found nothing.
   claim if succeeds {
-    any Mover.finish_tickets(_, _, _) returned conflicts {
+    any Mover.finish_tickets(_, _, _) returned findings {
       any audit.check(_, _, _) returned checked {
-        (result == 0) == (conflicts.is_empty() and checked.problems.is_empty())
+        (result == 0) == (findings.conflicts.is_empty() and checked.problems.is_empty())
       }
     }
   }
@@ -117,8 +117,10 @@ fn run(folder: Path) -> u8 {
     any record.load(_, _, _) returned earlier {
       any audit.check(_, _, _) returned checked {
         checked.in_place.is_empty()
-          or any Record.save(saved, _) returned _ {
-            identical(saved, earlier.updated(checked.in_place))
+          or any Mover.finish_tickets(_, _, _) returned findings {
+            any Record.save(saved, _) returned _ {
+              identical(saved, earlier.updated(checked.in_place, findings.marks))
+            }
           }
       }
     }
@@ -139,12 +141,15 @@ fn run(folder: Path) -> u8 {
   if not tickets.is_empty() { earlier.save(folder) }  // From here on, the folder keeps its name.
   once.begin_run(folder)
   known = move.create_tickets(tickets, listed)
-  conflicts = move.finish_tickets(move.remaining(tickets), known)
+  findings = move.finish_tickets(move.remaining(tickets), known)
   checked = audit.check(move, tickets, known)
-  left_alone = conflicts + checked.problems
+  left_alone = findings.conflicts + checked.problems
 
-  unresolved = report.unresolved(tickets, known)
-  if not checked.in_place.is_empty() { earlier.updated(checked.in_place).save(folder) }
+  unresolved = report.unresolved(tickets, known, findings.marks)
+  if not checked.in_place.is_empty() {
+    earlier.updated(checked.in_place, findings.marks).save(folder)
+  }
+
   io.save("{folder}/numbers.csv", report.numbers_table(known))
   io.save("{folder}/unresolved.csv", report.unresolved_table(unresolved, known))
   once.end_run(folder)

@@ -8,7 +8,7 @@ import ./failure { Failure }
 import ./numbers { Number, Numbers }
 import ./once
 import ./plan
-import ./record { Record }
+import ./record { Marks, Place, Record }
 import ./repair
 import ./target { Changes, Creation, Listed, NewComment, NewTicket, Target }
 
@@ -160,14 +160,16 @@ fn Mover.draft(self, ticket: plan.Ticket) -> NewTicket {
   }
 }
 
+// `conflicts` are what had to be left alone, and `marks` are those in the texts that are unedited.
+pub data Findings { conflicts: List<Text> = [], marks: Marks = Map() }
+
 // Returns the tickets whose copies haven't been removed.
 pub fn Mover.remaining(self, tickets: [plan.Ticket]) -> List<plan.Ticket> {
   tickets.filter(ticket => not @removed.has(ticket.old_number))
 }
 
-// Repairs each ticket's mentions, links it to its parent and copies its comments. Returns what had
-// to be left alone.
-pub fn Mover.finish_tickets(self, tickets: [plan.Ticket], known: Numbers) -> List<Text> {
+// Repairs each ticket's mentions, links it to its parent and copies its comments.
+pub fn Mover.finish_tickets(self, tickets: [plan.Ticket], known: Numbers) -> Findings {
   // Each ticket is finished once, on its own copy, and no failure is passed over.
   claim before Mover.repair(_, ticket, number, numbers) {
     tickets.get(Mover.repair.calls.size) == ticket
@@ -188,35 +190,58 @@ pub fn Mover.finish_tickets(self, tickets: [plan.Ticket], known: Numbers) -> Lis
       and Mover.copy_comments never failed
   }
 
-  var conflicts = List<Text>()
+  var all = Findings {}
   for ticket in tickets {
     number = known.get(ticket.old_number) else panic("every ticket has been created")
-    parts = (@repair(ticket, number, known) + @copy_comments(ticket, number, known)) catch e {
+    parts = [@repair(ticket, number, known), @copy_comments(ticket, number, known)] catch e {
       fail Failure.stopped("can't finish old ticket {ticket.old_number}, now {number}: {e}")
     }
 
     for part in parts {
-      conflicts.push("old ticket {ticket.old_number}, now {number}: {part}")
+      for conflict in part.conflicts {
+        all.conflicts.push("old ticket {ticket.old_number}, now {number}: {conflict}")
+      }
+
+      for place, marked in part.marks { all.marks[place] = marked }
     }
   }
 
-  conflicts
+  all
 }
 
-fn Mover.needs(self, ticket: plan.Ticket, current: target.Ticket, known: Numbers) -> repair.Needs {
+fn Mover.past(self, ticket: plan.Ticket, number: Number) -> repair.Past {
   is_parent_removed = ticket.old_parent is some(parent) and @removed.has(parent)
-  may_link = not is_parent_removed and not @earlier.had_parent(ticket.old_number)
-  repair.of_ticket(ticket, current, known, may_link)
+  repair.Past {
+    may_link: not is_parent_removed and not @earlier.had_parent(ticket.old_number),
+    title_marks: @earlier.marks.get((number, :title)),
+    body_marks: @earlier.marks.get((number, :body)),
+  }
 }
 
-fn Mover.repair(self, ticket: plan.Ticket, number: Number, known: Numbers) -> List<Text> {
+// Returns how a copy stands, once it has been given what it needs.
+fn repaired(ticket: plan.Ticket, number: Number, needs: repair.Needs, known: Numbers) -> Findings {
+  var marks: Marks = Map()
+  if ticket.title.has_mentions() and needs.title is not :conflict {
+    marks[(number, :title)] = Set.of(ticket.title.unresolved(known))
+  }
+
+  if ticket.body.has_mentions() and needs.body is not :conflict {
+    marks[(number, :body)] = Set.of(ticket.body.unresolved(known))
+  }
+
+  Findings { conflicts: needs.conflicts(), marks }
+}
+
+fn Mover.repair(self, ticket: plan.Ticket, number: Number, known: Numbers) -> Findings {
+  spec past = @past(ticket, number)
+
   // What's sent is what `repair` chose for this copy, from a reading made for that attempt.
   claim before Target.update(_, to, changes) {
     to == number
       and Target.ticket.calls.size == Target.update.calls.size + 1
       and last Target.ticket(_, asked) returned current
       and asked == number
-      and changes == @needs(ticket, current, known).changes()
+      and changes == repair.of_ticket(ticket, current, known, past).changes()
   }
 
   // A parent link is never sent again once it has been in place, or sent to a removed parent.
@@ -235,8 +260,8 @@ fn Mover.repair(self, ticket: plan.Ticket, number: Number, known: Numbers) -> Li
         or ticket.new_parent(known) is not none)
       or (last Target.ticket(_, asked) returned current
         and asked == number
-        and result == @needs(ticket, current, known).conflicts()
-        and (@needs(ticket, current, known).changes() == Changes {}
+        and result.conflicts == repair.of_ticket(ticket, current, known, past).conflicts()
+        and (repair.of_ticket(ticket, current, known, past).changes() == Changes {}
           or last Target.update returned :done))
   }
 
@@ -244,15 +269,16 @@ fn Mover.repair(self, ticket: plan.Ticket, number: Number, known: Numbers) -> Li
   claim if succeeds { once.update never failed }
 
   has_mentions = ticket.title.has_mentions() or ticket.body.has_mentions()
-  if not has_mentions and ticket.new_parent(known) is none { return [] }
+  if not has_mentions and ticket.new_parent(known) is none { return Findings {} }
 
   // The copy is read afresh for each attempt, so that an edit during a wait isn't overwritten.
   var retries = api.retries()
   loop {
-    needs = @needs(ticket, @new_tracker.ticket(number), known)
+    needs = repair.of_ticket(ticket, @new_tracker.ticket(number), known, @past(ticket, number))
     changes = needs.changes()
-    if changes == Changes {} { return needs.conflicts() }
-    e = once.update(@new_tracker, number, changes, @setup.settle()) else return needs.conflicts()
+    findings = repaired(ticket, number, needs, known)
+    if changes == Changes {} { return findings }
+    e = once.update(@new_tracker, number, changes, @setup.settle()) else return findings
     if e.wait() > api.max_wait or not retries.wait(e.wait()) { fail e }
   }
 }
@@ -279,7 +305,7 @@ fn Mover.without_removed(self, ticket: plan.Ticket, copies: Map<Text, Text>) -> 
   plan.Ticket { ..ticket, comments }
 }
 
-fn Mover.copy_comments(self, ticket: plan.Ticket, number: Number, known: Numbers) -> List<Text> {
+fn Mover.copy_comments(self, ticket: plan.Ticket, number: Number, known: Numbers) -> Findings {
   // It goes by what this copy has, and leaves out only what has been removed from it.
   claim before Mover.send_comments(_, kept, to, copies, numbers) {
     to == number
@@ -301,20 +327,20 @@ fn Mover.copy_comments(self, ticket: plan.Ticket, number: Number, known: Numbers
     }
   }
 
-  if ticket.comments.is_empty() { return [] }
+  if ticket.comments.is_empty() { return Findings {} }
   copies = @new_tracker.comment_bodies(number)
   @send_comments(@without_removed(ticket, copies), number, copies, known)
 }
 
-// Comments are sent once every number is known, so they never need repair. Each is confirmed before
-// the next is sent, which keeps their order.
+// Comments are sent once every number is known, since they can't be repaired. Each is confirmed
+// before the next is sent, which keeps their order.
 fn Mover.send_comments(
   self,
   ticket: plan.Ticket,
   number: Number,
   copies: Map<Text, Text>,
   known: Numbers,
-) -> List<Text> {
+) -> Findings {
   // Sending starts after the last comment that has a copy, and goes on one by one, in order. Each
   // is sent to its own ticket, rewritten once.
   claim before once.create(_, creation, _) {
@@ -340,22 +366,29 @@ fn Mover.send_comments(
   prove every at, id in ids { copies.has(id) == @has_copy(ticket, at, copies) }
   prove @resumes_at(ticket, first, copies)
 
-  var conflicts = List<Text>()
+  var findings = Findings {}
   for at, comment in ticket.comments {
     invariant once.create never failed and once.create.calls.size == max(at - first, 0)
 
-    body = comment.body.rewritten(known)
+    place = (number, Place.comment(comment.old_number))
     if at >= first {
+      body = comment.body.rewritten(known)
       new = NewComment { external_id: ids[at], author: comment.author, body }
       _ = once.create(@new_tracker, Creation.comment(number, new), @setup.settle()) catch e {
         fail error.other("comment {comment.old_number}: {e}")
       }
-    } else if copies.get(ids[at]) is some(current) {
-      if comment.body.has_mentions() and not repair.is_same_text(current, body) {
-        conflicts.push("comment {comment.old_number} has changed, so check its mentions")
+
+      if comment.body.has_mentions() {
+        findings.marks[place] = Set.of(comment.body.unresolved(known))
+      }
+    } else if comment.body.has_mentions() and copies.get(ids[at]) is some(current) {
+      match repair.marks_in_comment(comment.body, current, known, @earlier.marks.get(place)) {
+        some(marked) => findings.marks[place] = marked
+        none =>
+          findings.conflicts.push("comment {comment.old_number} has changed, so check its mentions")
       }
     }
   }
 
-  conflicts
+  findings
 }

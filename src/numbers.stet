@@ -47,6 +47,24 @@ pub fn Numbers.add(edit self, old_number: Number, new_number: Number) {
   @old_by_new[new_number] = old_number
 }
 
+// Returns the part of the table that has these old numbers.
+pub fn Numbers.only(self, old_numbers: [Number]) -> Numbers {
+  claim result.is_part_of(self)
+
+  var part = Numbers.new()
+  for old_number in old_numbers {
+    new_number = @get(old_number) else continue
+    part.new_by_old[old_number] = new_number
+    part.old_by_new[new_number] = old_number
+  }
+
+  part
+}
+
+pub spec fn Numbers.is_part_of(self, whole: Numbers) -> Bool {
+  every old_number, new_number in @new_by_old { whole.get(old_number) == new_number }
+}
+
 test "each old number is paired with one new number" {
   var numbers = Numbers.new()
   numbers.add(1, 2)

@@ -82,9 +82,8 @@ fn cut(text: Str, mentioned: [Span]) -> Prose {
   Prose { pieces }
 }
 
-fn new_number(digits: Str, numbers: Numbers) -> Number? {
-  numbers.get(try Number.of(try digits.to_int()))
-}
+fn old_number(digits: Str) -> Number? { Number.of(try digits.to_int()) }
+fn new_number(digits: Str, numbers: Numbers) -> Number? { numbers.get(try old_number(digits)) }
 
 // The mark of an old number has no #, so the new tracker can't link it to a ticket of its own.
 pub fn Prose.rewritten(self, numbers: Numbers) -> Text {
@@ -114,6 +113,30 @@ pub fn Prose.draft(self) -> Text {
   claim result.bytes == @pieces.flat_map(piece => as_drafted(piece))
 
   @rewritten(Numbers.new())
+}
+
+// Returns the numbers that `text` was rewritten with, supposing that it's this one, rewritten when
+// only some of them were known. Spaces don't count, since a tracker may have changed them.
+pub fn Prose.guess_numbers(self, text: Str, numbers: Numbers) -> Numbers {
+  claim result.is_part_of(numbers)
+
+  shown = text.bytes.filter(byte => not byte.is_space())
+  var at = 0, used = List<Number>()
+  for piece in @pieces {
+    match piece {
+      :kept(kept) => at += kept.bytes.count(byte => not byte.is_space())
+      :mention(digits) => if shown.get(at) == '#'
+          and old_number(digits) is some(number)
+          and numbers.get(number) is some(new) {
+        used.push(number)
+        at += "#{new}".size
+      } else {
+        at += "oldno.".size + digits.size
+      }
+    }
+  }
+
+  numbers.only(used)
 }
 
 pub fn Prose.has_mentions(self) -> Bool {

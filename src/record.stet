@@ -12,12 +12,19 @@ pub data Record {
   name: Text,  // of the old tracker, as it is in the copies' external ids
   // all that was in place when any run finished, by old number
   tickets: Map<Number, Moved> = Map(),
+  marks: Marks = Map(),  // as the latest finished run that found each text unedited left it
 }
 
 pub Record is Json { is_saved = true }
 
 // A ticket's copy, and what it had.
 pub data Moved { number: Number, has_parent: Bool = false, comments: Set<Number> = Set() }
+
+pub type Place = title | body | comment(Number)
+
+// The digits of the mentions that are marked as old numbers, for each text that has any mentions,
+// by its ticket's new number and its place there.
+pub type Marks = Map<(Number, Place), Set<Text>>
 
 fn file(folder: Path) -> Path { "{folder}/record.json" }
 
@@ -86,7 +93,7 @@ pub fn Record.removed(self, listed: [Listed]) -> Set<Number> {
 }
 
 // Returns the record with what a finished run found in place.
-pub fn Record.updated(self, in_place: Map<Number, Moved>) -> Record {
+pub fn Record.updated(self, in_place: Map<Number, Moved>, marks: Marks) -> Record {
   // Nothing is forgotten, and nothing is made up.
   claim result.name == @name
   claim every ticket: Number {
@@ -112,5 +119,7 @@ pub fn Record.updated(self, in_place: Map<Number, Moved>) -> Record {
     moved.comments.add_all(now.comments)
   }
 
-  Record { name: @name, tickets }
+  var all_marks = copy @marks
+  for place, marked in marks { all_marks[place] = marked }
+  Record { name: @name, tickets, marks: all_marks }
 }

@@ -1,7 +1,7 @@
 // Decides what a ticket's copy still needs, once all of the new numbers are known.
 //
 // The new text always comes from the old tracker's. The copy's own text is only compared, to see
-// whether it's still the draft, so no rerun can rewrite a mention twice.
+// whether it's still as the command wrote it, so no rerun can rewrite a mention twice.
 import ./numbers { Number, Numbers }
 import ./plan
 import ./prose { Prose }
@@ -18,28 +18,34 @@ pub fn Verdict.new_value(self) -> T? {
 
 pub data Needs { title: Verdict<Text>, body: Verdict<Text>, parent: Verdict<Number> }
 
-// `may_link` is false if the copy's parent link, or the parent itself, has been removed.
+// What earlier runs and removals mean for one copy.
+pub data Past {
+  may_link: Bool,  // false if its parent link, or the parent itself, has been removed
+  title_marks: Set<Text>?,
+  body_marks: Set<Text>?,
+}
+
 pub fn of_ticket(
   original: plan.Ticket,
   current: target.Ticket,
   known: Numbers,
-  may_link: Bool,
+  past: Past,
 ) -> Needs {
-  claim result.title == of_text(original.title, current.title, known)
-  claim result.body == of_text(original.body, current.body else "", known)
+  claim result.title == of_text(original.title, current.title, known, past.title_marks)
+  claim result.body == of_text(original.body, current.body else "", known, past.body_marks)
 
   // A copy with no parent gets the copy of its original's, and no other copy gets one.
   claim result.parent.new_value()
-    == if may_link and current.parent is none and original.old_parent is some(parent) {
+    == if past.may_link and current.parent is none and original.old_parent is some(parent) {
       known.new_by_old.get(parent)
     } else {
       none
     }
 
-  is_kept_off = current.parent is none and not may_link
+  is_kept_off = current.parent is none and not past.may_link
   Needs {
-    title: of_text(original.title, current.title, known),
-    body: of_text(original.body, current.body else "", known),
+    title: of_text(original.title, current.title, known, past.title_marks),
+    body: of_text(original.body, current.body else "", known, past.body_marks),
     parent: if is_kept_off { :keep } else { of_parent(original.new_parent(known), current.parent) },
   }
 }
@@ -68,22 +74,69 @@ pub fn Needs.conflicts(self) -> List<Text> {
   conflicts
 }
 
-pub fn of_text(original: Prose, current: Str, known: Numbers) -> Verdict<Text> {
-  // Only a draft is overwritten, and only with the original, rewritten once.
+// `marks` are the mentions that a finished run left marked in this text, if one has seen it.
+pub fn of_text(original: Prose, current: Str, known: Numbers, marks: Set<Text>?) -> Verdict<Text> {
+  // Only what the command wrote is overwritten, and only with the original, rewritten once. An old
+  // mark that a finished run had replaced is somebody's edit.
   claim if result is :set(text) {
-    text == original.rewritten(known) and is_same_text(current, original.draft())
+    text == original.rewritten(known)
+      and written_with(original, current, known) is some(numbers)
+      and (marks is not some(left)
+        or every digits in original.unknown(numbers) { left.has(digits) })
   }
 
-  // A text whose mentions have targets is left alone in silence only if it's already right. A draft
-  // is repaired, and anything else is reported.
+  // A text whose mentions have targets is left alone in silence only if it's already right. What
+  // the command wrote is repaired, and anything else is reported.
   spec is_done = original.rewritten(known) == original.draft()
     or is_same_text(current, original.rewritten(known))
   claim (result is :keep) == is_done
-  claim (result is :set(_)) == (not is_done and is_same_text(current, original.draft()))
+  claim if not is_done
+      and written_with(original, current, known) is some(numbers)
+      and (marks is not some(left)
+        or every digits in original.unknown(numbers) { left.has(digits) }) {
+    result is :set(_)
+  }
 
   wanted = original.rewritten(known)
   if wanted == original.draft() or is_same_text(current, wanted) { return :keep }
-  if is_same_text(current, original.draft()) { :set(wanted) } else { :conflict }
+  numbers = written_with(original, current, known) else return :conflict
+  if marks is some(left) and not original.unresolved(numbers).all(digits => left.has(digits)) {
+    return :conflict
+  }
+
+  :set(wanted)
+}
+
+// Returns the mentions that are marked in a comment's copy, or none if somebody has changed it.
+// `marks` are those that a finished run found there, if one has seen it.
+pub fn marks_in_comment(
+  original: Prose,
+  current: Str,
+  known: Numbers,
+  marks: Set<Text>?,
+) -> Set<Text>? {
+  // The copy is the original with just those marked.
+  claim if result is some(found) {
+    written_with(original, current, known) is some(numbers)
+      and every digits: Text { found.has(digits) == original.unknown(numbers).has(digits) }
+  }
+
+  found = Set.of(original.unresolved(try written_with(original, current, known)))
+  is_up_to_date = is_same_text(current, original.rewritten(known))
+  if marks is none or marks == found or is_up_to_date { found } else { none }
+}
+
+// Returns the numbers that were known when the command wrote `current`, if it could have.
+pub fn written_with(original: Prose, current: Str, known: Numbers) -> Numbers? {
+  claim if result is some(numbers) {
+    numbers.is_part_of(known) and is_same_text(current, original.rewritten(numbers))
+  }
+
+  claim if is_same_text(current, original.draft()) { result is not none }
+
+  if is_same_text(current, original.draft()) { return Numbers.new() }
+  numbers = original.guess_numbers(current, known)
+  if is_same_text(current, original.rewritten(numbers)) { numbers } else { none }
 }
 
 pub fn of_parent(wanted: Number?, current: Number?) -> Verdict<Number> {

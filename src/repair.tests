@@ -1,17 +1,65 @@
-fn verdict(original: Str, current: Str) -> Verdict<Text> {
-  var known = Numbers.new()
-  known.add(1, 2)
-  known.add(2, 3)
-  of_text(Prose.of_body(original), current, known)
+fn known() -> Numbers {
+  var numbers = Numbers.new()
+  numbers.add(1, 2)
+  numbers.add(2, 3)
+  numbers.add(3, 30)
+  numbers
 }
 
-test "only a draft is repaired" {
+fn verdict(original: Str, current: Str, marks: Set<Text>? = none) -> Verdict<Text> {
+  of_text(Prose.of_body(original), current, known(), marks)
+}
+
+test "only what the command wrote is repaired" {
   expect verdict("See #1", "See old no. 1") == :set("See #2")
   expect verdict("See\r\n#1\r\n", "See\nold no. 1") == :set("See\r\n#2\r\n")
   expect verdict("See #1", "See #2") == :keep
   expect verdict("See #1", "See old no. 1, urgent") == :conflict
   expect verdict("See #1", "see old no. 1") == :conflict
   expect verdict("See #9", "Edited") == :keep
+}
+
+test "a text is repaired from any earlier numbers, unless a mark has come back" {
+  expect verdict("#1 #2 #9", "#2 old no. 2 old no. 9") == :set("#2 #3 old no. 9")
+  expect verdict("#1 #2", "#2 old no. 2", Set.of<Text>(["1", "2"])) == :set("#2 #3")
+  expect verdict("#1 #2", "#2 old no. 2", Set.of<Text>(["1"])) == :conflict
+  expect verdict("#1 #1", each("#2 old no. 1", "old no. 1 #2")) == :conflict
+  expect verdict("#1 #2", each("#1 old no. 2", "#22 old no. 2", "#2 oldno.2", "#2")) == :conflict
+}
+
+test "a comment's marks can't change, except by being brought up to date" {
+  original = Prose.of_body("#1 #2 #9")
+  marks = Set.of<Text>(["1", "2", "9"])
+  expect marks_in_comment(original, "old no. 1 old no. 2 old no. 9", known(), marks) == marks
+  expect marks_in_comment(original, "#2 old no. 2 old no. 9", known(), marks) is none
+  expect marks_in_comment(original, "#2 #3 old no. 9", known(), marks)?.keys() == ["9"]
+}
+
+table Token | text: Str {
+  first     | "#1"
+  second    | "#2"
+  third     | "#3"
+  unknown   | "#9"
+  mark      | "old no. 1"
+  hash      | "#"
+  word      | "é"
+  space     | " "
+  newline   | "\n"
+  crlf      | "\r\n"
+  form_feed | "\u{c}"
+  backtick  | "`"
+}
+
+type Old = Int where 1 <= it <= 3
+
+test "whatever the command wrote is recognized" (tokens: List<Token>, olds: List<Old>) {
+  original = Prose.of_body(tokens.map(token => token.text).join(""))
+  numbers = known().only(olds.map(number => Number(number)))
+  written = original.rewritten(numbers)
+  for stored in [written, tidied(written), tidied(written).replace("\n", "\r\n")] {
+    found = written_with(original, stored, known())
+    expect found is some(then) and original.unresolved(then) == original.unresolved(numbers)
+  }
 }
 
 test of_parent {

@@ -2,7 +2,7 @@
 // is a number or a word of our own.
 import ./numbers { Number, Numbers }
 import ./plan
-import ./prose { Prose }
+import ./record { Marks }
 
 pub fn numbers_table(known: Numbers) -> Text {
   var csv = "old,new\n"
@@ -22,8 +22,9 @@ spec fn lists(rows: [Unresolved], old_ticket: Number, place: [u8], reference: [u
   }
 }
 
-// Lists a reference once for each place that makes it.
-pub fn unresolved(tickets: [plan.Ticket], known: Numbers) -> List<Unresolved> {
+// Lists a reference once for each place that makes it. A comment can't be edited, so what's marked
+// in one stays unresolved even once it has a target.
+pub fn unresolved(tickets: [plan.Ticket], known: Numbers, marks: Marks) -> List<Unresolved> {
   // No reference with an unknown target is left out.
   claim every ticket in tickets {
     (if ticket.old_parent is some(parent) and not known.new_by_old.has(parent) {
@@ -47,6 +48,20 @@ pub fn unresolved(tickets: [plan.Ticket], known: Numbers) -> List<Unresolved> {
       }
   }
 
+  // Nor is a mark that was found in a comment.
+  claim every ticket in tickets {
+    every comment in ticket.comments {
+      every digits in marked(ticket, comment, known, marks) {
+        lists(
+          result,
+          ticket.old_number,
+          "comment ".bytes + signed_decimal(comment.old_number),
+          digits,
+        )
+      }
+    }
+  }
+
   var rows = List<Unresolved>()
   for ticket in tickets {
     if ticket.old_parent is some(parent) and ticket.new_parent(known) is none {
@@ -57,23 +72,26 @@ pub fn unresolved(tickets: [plan.Ticket], known: Numbers) -> List<Unresolved> {
       })
     }
 
-    rows.append(unresolved_in(ticket.title, ticket.old_number, "title", known))
-    rows.append(unresolved_in(ticket.body, ticket.old_number, "body", known))
+    rows.append(rows_for(ticket.title.unresolved(known), ticket.old_number, "title"))
+    rows.append(rows_for(ticket.body.unresolved(known), ticket.old_number, "body"))
     for comment in ticket.comments {
-      place = "comment {comment.old_number}"
-      rows.append(unresolved_in(comment.body, ticket.old_number, place, known))
+      references = marked(ticket, comment, known, marks) + comment.body.unresolved(known)
+      rows.append(rows_for(references, ticket.old_number, "comment {comment.old_number}"))
     }
   }
 
   rows
 }
 
-fn unresolved_in(text: Prose, old_ticket: Number, place: Str, known: Numbers) -> List<Unresolved> {
-  claim every digits in text.unknown(known) { lists(result, old_ticket, place, digits) }
+fn marked(ticket: plan.Ticket, comment: plan.Comment, known: Numbers, marks: Marks) -> List<Text> {
+  number = known.get(ticket.old_number) else return []
+  marks.get((number, :comment(comment.old_number)))?.keys() else []
+}
 
-  Set.of(text.unresolved(known))
-    .keys()
-    .map(reference => Unresolved { old_ticket, place, reference })
+fn rows_for(references: [Text], old_ticket: Number, place: Str) -> List<Unresolved> {
+  claim every digits in references { lists(result, old_ticket, place, digits) }
+
+  Set.of(references).keys().map(reference => Unresolved { old_ticket, place, reference })
 }
 
 pub fn unresolved_table(rows: [Unresolved], known: Numbers) -> Text {
