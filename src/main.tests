@@ -614,6 +614,21 @@ test "a name is only held by a folder that has tried to move something" {
   })
 }
 
+test "one tracker that answers at both addresses is refused" {
+  Peers.is_one_tracker = true
+  Peers.target = numbered([1, 2])
+  with_source([], () => expect_refusal(["SOURCE_URL", "TARGET_URL"]))
+}
+
+test "another tracker may give the copies their old numbers" {
+  with_source(numbered([1, 2]), () => {
+    for _ in 0..2 {
+      expect run_command("move").exit_code == 0
+      expect read_file("move/numbers.csv") == "old,new\n1,1\n2,2\n"
+    }
+  })
+}
+
 // ## Lost replies and other failures
 
 test "a ticket whose reply is lost or useless is found, and isn't sent again" {

@@ -30,6 +30,7 @@ pub shared type Trackers {
   pub target: List<FakeTicket> = [],
   pub ignores_filter: Bool = false,  // API.md lets a tracker ignore `?external_id=`.
   pub last_number: Int = 0,          // The new tracker never gives a number twice.
+  pub is_one_tracker: Bool = false,  // The new tracker answers at the old one's address too.
   pub writes: Int = 0,
   pub rate_limited_write: Int? = none,
   pub requests: Int = 0,
@@ -62,7 +63,8 @@ pub Trackers is Peers {
     if request.route[0] == "GET" {
       if @every_page is some(body) { return FakeResponse { body } }
       filter = if @ignores_filter { none } else { request.query.get("external_id") }
-      return answer_read(if request.peer == "source" { @source } else { @target }, request, filter)
+      is_source = request.peer == "source" and not @is_one_tracker
+      return answer_read(if is_source { @source } else { @target }, request, filter)
     }
 
     expect request.peer == "target"  // The old tracker is never changed.
