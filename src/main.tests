@@ -629,6 +629,41 @@ test "another tracker may give the copies their old numbers" {
   })
 }
 
+// What the new tracker has under an old ticket's number.
+type Twin = missing | other_title | own_copy | plain | copy_of_another | from_another_move
+type Twins = List<Twin> where it.size <= 4
+
+test "a tracker is refused just if it seems to have every original" (twins: Twins, has_more: Bool) {
+  set_time_limit(120s)
+  originals = List.filled_by(twins.size, at => FakeTicket {
+    number: at + 1,
+    title: "Is `#1`, not #{at + 20}",
+  })
+
+  for at, twin in twins {
+    original = originals[at]
+    Peers.target.push(match twin {
+      :missing => continue
+      :other_title => FakeTicket { ..original, title: "{original.title}!" }
+      :own_copy => FakeTicket { ..original, external_id: "acme:{at + 1}" }
+      :plain => original
+      :copy_of_another => FakeTicket { ..original, external_id: "acme:{at + 10}" }
+      :from_another_move => FakeTicket { ..original, external_id: "other:{at + 1}" }
+    })
+  }
+
+  if has_more { Peers.target.push(FakeTicket { number: 9 }) }
+  with_source(originals, () => {
+    if twins.is_empty() or twins.any(twin => twin is :missing | :other_title | :own_copy) {
+      expect run_command("move").exit_code == 0
+      return
+    }
+
+    expect_refusal(["SOURCE_URL", "TARGET_URL"])
+    expect read_file("move/record.json") is none
+  })
+}
+
 // ## Lost replies and other failures
 
 test "a ticket whose reply is lost or useless is found, and isn't sent again" {
