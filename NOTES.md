@@ -14,10 +14,6 @@
 - **Is every `#12` in prose a mention?** The numbers in `example.com/#12`, in a color such as `#333`
   and inside `<style>`, `<script>`, `<kbd>`, `<samp>` or `<tt>` are rewritten, which damages them.
   Guessing that they aren't mentions would leave `Node.js/#12` pointing at the wrong ticket.
-- **Should two trackers that look alike be refused?** If TARGET_URL is another name for the old
-  tracker, such as `localhost` for `127.0.0.1`, and its token can write, every ticket is copied into
-  the old tracker. The API gives no way to tell. The command could refuse a new tracker that already
-  has the same numbers and titles, which would also refuse one that was seeded on purpose.
 
 ## Rules that must always hold
 1. Each old ticket becomes exactly one new ticket, even if a reply is lost or the command is killed
@@ -82,4 +78,4 @@
   without its external id.
 - A ticket or a comment that the old tracker lists twice is copied once.
 - SOURCE_URL and TARGET_URL can't be the same address, even with a trailing slash, a default port or
-  a host in capitals. Another name for the same host isn't noticed.
+  a host in capitals. Titles only make two trackers look alike if they're exactly the same.

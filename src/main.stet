@@ -26,7 +26,9 @@ claim before once.create(_, _, _) { Target.tickets returned _ and once.begin_run
 claim before once.update(_, _, _, _) { once.begin_run returned _ }
 
 // A run that's refused writes nothing.
-claim before once.begin_run(_) { mix_ups.refuse_wiped returned _ }
+claim before once.begin_run(_) {
+  mix_ups.refuse_wiped returned _ and mix_ups.refuse_look_alike returned _
+}
 
 // Nothing is created until its name is on record.
 claim before Mover.create_tickets(move, tickets, _) {
@@ -131,11 +133,13 @@ fn run(folder: Path) -> u8 {
     fail Failure.stopped("another run is using this folder")
   }
 
-  tickets = plan.translate(old_tracker.threads(), setup)
+  threads = old_tracker.threads()
+  tickets = plan.translate(threads, setup)
   earlier = record.load(folder, setup.name, tickets)
   once.await_last_run(folder, setup.settle())
   listed = new_tracker.tickets() catch e { fail Failure.stopped("can't list the new tickets: {e}") }
   mix_ups.refuse_wiped(earlier, listed)
+  mix_ups.refuse_look_alike(new_tracker, listed, threads, setup.name)
 
   move = Mover { new_tracker, setup, earlier, removed: earlier.removed(listed) }
   if not tickets.is_empty() { earlier.save(folder) }  // From here on, the folder keeps its name.

@@ -137,7 +137,10 @@ test "a ticket is copied with its status and author translated" {
 }
 
 test "the new tracker's own tickets, and those of another move, are left alone" {
-  others = [FakeTicket { number: 1 }, FakeTicket { number: 2, external_id: "other:1" }]
+  others = [
+    FakeTicket { number: 1, title: "Ours" },
+    FakeTicket { number: 2, external_id: "other:1" },
+  ]
   Peers.target = copy others
   with_source(numbered([1]), () => {
     expect run_command("move").exit_code == 0

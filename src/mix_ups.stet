@@ -4,7 +4,35 @@ import ./external_id
 import ./failure { Failure }
 import ./numbers { Number }
 import ./record { Record }
-import ./target { Listed }
+import ./source { Thread }
+import ./target { Listed, Target }
+
+// Fails if the new tracker seems to be the old one: for each old ticket, it has one with the same
+// number and title that isn't its copy. `name` is the old tracker's.
+pub fn refuse_look_alike(tracker: Target, listed: [Listed], threads: [Thread], name: Str) {
+  originals = Set.of(listed.filter_map(item => {
+    if item.external_id == external_id.of_ticket(name, item.number) {
+      none
+    } else {
+      some(item.number)
+    }
+  }))
+
+  // The titles cost a request each, so they come last.
+  if threads.is_empty() or not threads.all(thread => originals.has(thread.ticket.number)) { return }
+  for thread in threads {
+    twin = tracker.ticket(thread.ticket.number) catch e {
+      fail Failure.stopped("can't read new ticket {thread.ticket.number}: {e}")
+    }
+
+    if twin.title != thread.ticket.title { return }
+  }
+
+  fail Failure.bad_setup(
+    "SOURCE_URL and TARGET_URL seem to be one tracker, since the new one has every old ticket's "
+      + "number and title"
+  )
+}
 
 // Fails if tickets have been moved from this folder, and all of them are gone.
 pub fn refuse_wiped(earlier: Record, listed: [Listed]) {
