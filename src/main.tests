@@ -226,6 +226,19 @@ test "what starts a block of code in a body or a comment doesn't in a title" {
   })
 }
 
+test "code is left alone after a byte-order mark, in a table and in HTML's other code elements" {
+  template = each(
+    "\u{feff}```\n#2\n```\nsee §",
+    "| key | ticket |\n|-|-|\n| ` | § |\n| `#2` | x |",
+    "<style>a\{color:#333\}</style> <samp>#2</samp> §",
+    "Run `cat log\n| grep #2\n| wc` for §",
+  )
+  after_move([FakeTicket { number: 2, body: template.replace("§", "#2") }], () => {
+    expect Peers.target[0].body == template.replace("§", "#101")
+    expect read_file("move/unresolved.csv") == unresolved_header
+  })
+}
+
 test "a rerun leaves people's edits alone, and says so" {
   with_sample(() => {
     expect_sample_is_moved()
