@@ -226,6 +226,61 @@ test "a block of code hides its mentions, and a code span ends with its paragrap
   expect mentioned("- a ` #1\n- #2 ` b") == "1 2"
 }
 
+fn markdown(pieces: [Piece]) -> Text { pieces.map(piece => piece.text).join("") }
+
+table Piece  | text: Str {
+  mention    | "#1"
+  space      | " "
+  indent     | "    "
+  newline    | "\n"
+  backtick   | "`"
+  fence      | "```"
+  quote      | "> "
+  label      | "[x]: "
+  open_code  | "<code>"
+  close_code | "</code>"
+  open_pre   | "<pre>"
+  close_pre  | "</pre>"
+}
+
+test "a byte-order mark changes nothing" (pieces: List<Piece>) {
+  text = markdown(pieces)
+  expect in_body("\u{feff}{text}").map(span => span.start - 3)
+    == in_body(text).map(span => span.start)
+}
+
+test "the other code elements quote just what code does" (pieces: List<Piece>) {
+  text = markdown(pieces)
+  for name in ["script", "STYLE", "kbd", "samp", "tt"] {
+    other = text.replace("code", name)
+    expect mentioned(other) == mentioned(text) and in_title(other).size == in_title(text).size
+  }
+}
+
+type Cell = stray | strays | quoted | mention | divider
+
+test "each row of a table is read as it would be alone" (
+  header: List<Cell>,
+  rows: List<List<Cell>>,
+) {
+  var lines = List<Text>()
+  for at, row in [header] + rows {
+    cells = row.map(cell => match cell {
+      :stray => "`"
+      :strays => "``"
+      :quoted => "`#{at + 100}`"
+      :mention => "#{at + 1}"
+      :divider => "|"
+    })
+
+    lines.push("a {cells.join(" ")} | b")
+  }
+
+  expected = lines.flat_map(line => mentioned(line).words().map(word => "{word}"))
+  lines.insert(1, "|-|-|")
+  expect mentioned(lines.join("\n")) == expected.join(" ")
+}
+
 test "a title is never a block of code" {
   expect in_title("    #1 `#2`") == [Span { start: 5, end: 6 }]
 }

@@ -35,7 +35,10 @@ WORDS = [
     "[a](\n/§)", "[a](§ b)", "[a\\](§)", "[a] (§)",
     'a <a href="/§" title="see §">§</a>', "a <img src=/§ alt='§'>", "a <b\nid='/§'>", "a <b §>",
     '[a](/b "` §")', "[a](/b (`` §))", "a <!-- ` § -->", "a <code>§</code >", "`<code>§</code>`",
+    "<kbd>§</kbd>", "<SAMP>a §</SAMP>", "<tt>§</tt>", "a <style>a{color:§}</style>",
+    "a <script>f(§)</script>",
 ]
+CODE_TAGS = ("pre", "code", "script", "style", "kbd", "samp", "tt")
 LINES = [
     "", "", "", "```", "```", "````", "~~~", "``` c §", "~~~ `§`", "---", "a\n===", "* * *", "# §",
     "[x]: /page/§", "[x]: §", "[x]: <a §> 'a'", "[x]:\n/§", "[x]: § a", "[x] : §", "<!-- § -->",
@@ -47,6 +50,13 @@ def some(choices, most):
     return rng.choices(choices, k=rng.randint(0, most))
 
 
+def table():
+    """Returns a table of one column, since this parser pairs backticks by cell and not by row."""
+    words = [word for word in WORDS if "\n" not in word]
+    rows = [f"| a {' '.join(some(words, 4))} |" for _ in range(rng.randint(1, 4))]
+    return [*some(["a ` §"], 1), rows[0], rng.choice(["|-|", "| :--: |", "--:|"]), *rows[1:]]
+
+
 def part():
     """Returns a few lines."""
     roll = rng.random()
@@ -54,6 +64,9 @@ def part():
         lines = ["<pre>", *some(RAW_LINES, 3), rng.choice(["a</pre>", "§</pre> §"])]
     elif roll < 0.08:
         lines = ["<!--", *some(["", "§", "~~~", "    §"], 3), "-->"]
+    elif roll > 0.92:
+        margin = rng.choice(["", "> "])
+        return ["", *(margin + line for line in table()), ""]
     else:
         line = rng.choice(LINES) if roll < 0.5 else " ".join(some(WORDS, 4))
         lines = ["".join(some(MARGINS, 2)) + each for each in line.split("\n")]
@@ -69,7 +82,8 @@ def part():
 def random_text():
     lines = [line for _ in range(rng.randint(1, 8)) for line in part()]
     numbers = itertools.count(1_000_001)
-    return re.sub("§", lambda _: f"#{next(numbers)}", rng.choice(["\n", "\r\n"]).join(lines))
+    text = rng.choice(["", "", "\ufeff"]) + rng.choice(["\n", "\r\n"]).join(lines)
+    return re.sub("§", lambda _: f"#{next(numbers)}", text)
 
 
 class Prose(html.parser.HTMLParser):
@@ -82,14 +96,14 @@ class Prose(html.parser.HTMLParser):
         self.close()
 
     def handle_starttag(self, tag, attributes):
-        self.code_depth += tag in ("pre", "code")
+        self.code_depth += tag in CODE_TAGS
         self.address = dict(attributes).get("href") or ""
         for name, value in attributes:
             if name in ("alt", "title"):
                 self.handle_data(value)
 
     def handle_endtag(self, tag):
-        self.code_depth = max(self.code_depth - (tag in ("pre", "code")), 0)
+        self.code_depth = max(self.code_depth - (tag in CODE_TAGS), 0)
         self.address = ""
 
     def handle_data(self, text):
@@ -119,7 +133,7 @@ def render(texts, folder):
 
 def check(folder):
     texts = [random_text() for _ in range(COUNT)]
-    pages = render(texts, folder)
+    pages = render([text.removeprefix("\ufeff") for text in texts], folder)
     if pages is None:
         return pathlib.Path(os.environ["SKIP_FILE"]).write_text("it needs Go's rsc.io/markdown")
 

@@ -13,7 +13,7 @@ func main() {
 	if err := json.NewDecoder(os.Stdin).Decode(&texts); err != nil {
 		panic(err)
 	}
-	parser := markdown.Parser{AutoLinkText: true}
+	parser := markdown.Parser{AutoLinkText: true, Table: true}
 	for i, text := range texts {
 		texts[i] = markdown.ToHTML(parser.Parse(text))
 	}
