@@ -1,19 +1,12 @@
 # Notes
 
 ## Open questions
-- **Which two trackers?** SPEC.md names neither, so the command speaks a small JSON API of its own
-  choosing (API.md). A real tracker needs src/source.stet or src/target.stet adapted to it.
-- **How late can the new tracker act on a request?** It isn't assumed to recognize a repeated
-  request. So after a lost reply the command looks for what it sent, and sends it again only if it's
-  still missing after a settling time, which the team sets. A tracker that acts later than that can
-  end up with two copies. A run lists the copies again before it ends, and reports any that are
-  doubled by then. One that turns up later is only noticed by another run.
-- **Whose Markdown?** Trackers differ, so texts are read as CommonMark, apart from what "Other
-  rules" says. Where the new tracker reads one differently, it may link a `#12` that was left alone.
-  Tables aren't known, so a stray backtick in one row pairs with one in the next.
-- **Is every `#12` in prose a mention?** The numbers in `example.com/#12`, in a color such as `#333`
-  and inside `<style>`, `<script>`, `<kbd>`, `<samp>` or `<tt>` are rewritten, which damages them.
-  Guessing that they aren't mentions would leave `Node.js/#12` pointing at the wrong ticket.
+- **Does a table end at another block?** The owner's rule is that it runs up to a blank line. Here it
+  also ends at a fence, a heading, a rule, a list item or a quote, as it does in trackers. Otherwise a
+  code span that runs over lines in one of those would be rewritten.
+- **What if the new tracker gives a removed ticket's number to another?** API.md doesn't rule it out.
+  If the other is a copy, each run stops and says so, since mentions would point at the wrong ticket.
+  If it's somebody's own, that isn't noticed, and mentions of the removed ticket point at it.
 
 ## Rules that must always hold
 1. Each old ticket becomes exactly one new ticket, even if a reply is lost or the command is killed
@@ -32,13 +25,18 @@
 - A mention is `#` and a number with no leading zero, with no ASCII letter or digit on either side.
   `repo#12`, `&#12;`, `\#12`, `href="#12"` (even outside a tag) and a `#` in a web address or a
   link's destination aren't. An underscore between it and a letter doesn't separate them, so `a_#12`
-  isn't one either. A color such as `#333` in plain prose can't be told from one.
+  isn't one either.
 - A web address has `://` in it, starts with `www.` or is in angle brackets, as `<mailto:ann>` is.
-  `example.com/#12` can't be told from `Node.js/#12`, so it has a mention. So can a link's title,
-  and the label of a definition such as `[#12]: /page`. `[^1]: #12` is a footnote, with a mention.
+  A link's title can have a mention, and so can the label of a definition such as `[#12]: /page`.
+  `[^1]: #12` is a footnote, with a mention.
 - In an HTML tag, only a quoted `alt` or `title` can have a mention.
-- Texts are Markdown. Quoted code is a code span, a fenced or indented block, or a closed `<code>`
-  or `<pre>`. A mention in a `>` quotation or an HTML comment is rewritten.
+- Quoted code is a code span, a fenced or indented block, or a closed `<code>` or `<pre>`. What's said
+  here of `<code>` goes for `<script>`, `<style>`, `<kbd>`, `<samp>` and `<tt>` too. A mention in a
+  `>` quotation or an HTML comment is rewritten.
+- A byte-order mark at the start of a text is kept, and hides nothing.
+- In a table, backticks pair only within a row, and a link or a tag can't run past one either. A table
+  is a header row, a row such as `|-|-|` and the lines after them. The two needn't have as many
+  columns, but a header with no `|` only counts above a single column.
 - Backticks and fences quote code inside other HTML too, such as `<details>`, even where CommonMark
   wants a blank line first. A fence inside a closed `<pre>` or `<code>` ends with it, unless that
   opens in the middle of a sentence.
@@ -71,6 +69,7 @@
   A copy is read again before each attempt to repair it, but an edit made between that reading and
   the tracker's acting on the repair is overwritten.
 - After a repair gets a 5xx or no reply, the run waits for the settling time before it goes on.
+- A double that the new tracker makes after a run has ended is only noticed by another run.
 - A creation that stays in doubt is sent at most four times in a run. Then the run stops.
 - Rate limits are waited out for up to an hour in all for each request, and longer ones may stop the
   run. So does a sixth failure of one request, even by a 429. A reply gets 30 seconds.

@@ -1,28 +1,32 @@
 // Tells a Markdown text's paragraphs and headings from its blocks of code, by CommonMark's rules.
 // Whether an indented line is code depends on the quotes and list items around it, so those are
-// followed too. So are HTML's <pre>, <code> and comments, since a line in one can't open a fence.
+// followed too. So are HTML's code elements and comments, since a line in one can't open a fence.
+// A table, which CommonMark lacks, stays part of its paragraph.
 import ./html { CodeElements }
 
 // The bytes from `start` up to `end`.
 pub data Span { start: Size, end: Size }
 
 pub data Layout {
-  blocks: List<Span> = [],   // the paragraphs and headings, in order
-  margins: List<Span> = [],  // the quote markers and indentation between a paragraph's lines
+  blocks: List<Span> = [],      // the paragraphs and headings, in order
+  margins: List<Span> = [],     // the quote markers and indentation between a paragraph's lines
+  row_starts: List<Size> = [],  // of the tables' rows, in order
 }
 
 // The text has to be in lower case.
 pub fn outside_code(text: [u8], elements: CodeElements) -> Layout {
-  var reader = Reader { elements }, start: Size = 0
+  var reader = Reader { elements }
+  var start: Size = if text.starts_with(byte_order_mark) { byte_order_mark.size } else { 0 }
   while start < text.size {
     end = start + (text[start..].find_in(line_breaks) else text.size - start)
     reader.add_line(Line.new(text[..end], start))
     start = if text[end..].starts_with("\r\n") { end + 2 } else { end + 1 }
   }
 
-  Layout { blocks: reader.blocks, margins: reader.margins }
+  Layout { blocks: reader.blocks, margins: reader.margins, row_starts: reader.row_starts }
 }
 
+const byte_order_mark = "\u{feff}"
 const line_breaks = ascii_set("\r\n")
 const digit_set = ascii_set("0123456789")
 const tab_width = 4
@@ -37,13 +41,16 @@ type Leaf = nothing | empty_item | paragraph | comment | fenced(Fence)
 
 type Reader {
   elements: read CodeElements,
-  element_end: Size = 0,     // of the latest <pre> or <code>
+  element_end: Size = 0,  // of the latest code element
   is_in_html: Bool = false,  // whether a line of the open paragraph starts a block of HTML
+  is_in_table: Bool = false,  // whether the rest of the open paragraph is a table
+  last_line: Span = Span { start: 0, end: 0 },  // of the latest block
   containers: List<Container> = [],
   quotes: List<Size> = [],  // where the quotes are in `containers`
   leaf: Leaf = :nothing,
   blocks: List<Span> = [],
   margins: List<Span> = [],
+  row_starts: List<Size> = [],
 }
 
 fn Reader.add_line(edit self, take line: Line) {
@@ -60,7 +67,7 @@ fn Reader.add_line(edit self, take line: Line) {
     return @extend_block(line)
   }
 
-  is_underline = @is_in_paragraph(depth) and line.is_underline()
+  is_underline = @is_in_paragraph(depth) and not @is_in_table and line.is_underline()
   if is_underline or line.is_blank() { return @start(depth, :nothing) }
 
   depth = @open_containers(depth, edit line)
@@ -75,6 +82,11 @@ fn Reader.add_line(edit self, take line: Line) {
   } else if @html_block(line) is some(leaf) {
     @start_block(depth, leaf, line)
   } else {
+    if @leaf is :paragraph and not @is_in_table and line.ends_header(@last_line) {
+      @is_in_table = true
+      @row_starts.push(@last_line.start)
+    }
+
     // A paragraph goes on even if this line leaves out its containers' markers.
     if @leaf is :paragraph { @extend_block(line) } else { @start_block(depth, :paragraph, line) }
     if html.starts_block(line.rest()) { @is_in_html = true }
@@ -99,12 +111,15 @@ fn Reader.html_block(self, line: Line) -> Leaf? {
 fn Reader.start_block(edit self, depth: Size, leaf: Leaf, line: Line) {
   @start(depth, leaf)
   @blocks.push(line.span())
+  @last_line = line.span()
   @follow_elements(line)
 }
 
 fn Reader.extend_block(edit self, line: Line) {
   @blocks[@blocks.size - 1].end = line.text.size
   if line.start < line.at { @margins.push(Span { start: line.start, end: line.at }) }
+  if @is_in_table { @row_starts.push(line.at) }
+  @last_line = line.span()
   @follow_elements(line)
 }
 
@@ -135,6 +150,7 @@ fn Reader.start(edit self, depth: Size, leaf: Leaf) {
   @quotes.truncate(@quotes.partition_point(at => at < depth))
   @leaf = leaf
   @is_in_html = false
+  @is_in_table = false
 }
 
 // Passes the markers of the open containers that the line continues, and returns how many it does.
@@ -275,6 +291,17 @@ fn Line.starts_with_tag(self) -> Bool { @rest() is ['<', 'a'..='z' | '/', ..] }
 fn Line.is_underline(self) -> Bool {
   @marker() is some(marker) and marker is '=' | '-' and @ends_after(@run_length(marker))
 }
+
+// Whether this is a row such as `|-|:-:|`, which makes the line above it a table's header. That
+// only needs a | of its own if there are several columns.
+fn Line.ends_header(self, above: Span) -> Bool {
+  if @marker() is not some('|' | ':' | '-') or not @rest().has('|') { return false }
+  inside = @rest().trim_end().trim_chars("|")
+  inside.split('|').all(cell => is_dashes(cell.trim().trim_chars(":")))
+    and (@text[above.start..above.end].has('|') or not inside.has('|'))
+}
+
+fn is_dashes(text: [u8]) -> Bool { not text.is_empty() and text.all(byte => byte == '-') }
 
 fn Line.is_rule(self) -> Bool {
   marker = @marker() else return false

@@ -58,27 +58,29 @@ pub fn starts_block(line: [u8]) -> Bool {
 
 // ## Elements that quote code
 
-// Where a text's <pre> and <code> elements, which quote code, open and close.
-pub type CodeElements { kinds: [Element; 2] }
+const code_names: [Str] = ["pre", "code", "script", "style", "kbd", "samp", "tt"]
 
-type Element { openings: List<Size>, closings: List<Span> }
+// Where a text's elements that quote code open and close, for each of those names that it has.
+pub type CodeElements { kinds: List<Element> }
+
+type Element { openings: List<Size> = [], closings: List<Span> = [] }
 
 pub fn CodeElements.of(text: [u8]) -> CodeElements {
-  CodeElements { kinds: [Element.named("pre", text), Element.named("code", text)] }
-}
-
-fn Element.named(name: Str, text: [u8]) -> Element {
-  closing = "</{name}"
-  var openings = List<Size>(), closings = List<Span>()
+  var kinds = code_names.map(_ => Element {})
   for at, byte in text {
     if byte != '<' { continue }
-    if opens(text[at..], name) { openings.push(at) }
-    if not text[at..].starts_with(closing) { continue }
-    last = text.skip(at + closing.size, spaces)
-    if text.get(last) == '>' { closings.push(Span { start: at, end: last + 1 }) }
+    start = if text.get(at + 1) == '/' { at + 2 } else { at + 1 }
+    end = text.skip(start, name_set)
+    kind = code_names.find_where(name => name.bytes == text[start..end]) else continue
+    if opens(text[at..], code_names[kind]) { kinds[kind].openings.push(at) }
+    last = text.skip(end, spaces)
+    if start == at + 2 and text.get(last) == '>' {
+      kinds[kind].closings.push(Span { start: at, end: last + 1 })
+    }
   }
 
-  Element { openings, closings }
+  kinds.retain(element => not element.openings.is_empty())
+  CodeElements { kinds }
 }
 
 // Whether the text starts with an opening tag of this name.

@@ -13,7 +13,7 @@ pub fn in_body(text: Str) -> List<Span> {
     for at in margin.start..margin.end { lower[at] = ' ' }
   }
 
-  var finder = Finder { text: lower, elements }
+  var finder = Finder { text: lower, elements, row_starts: layout.row_starts }
   for block in layout.blocks { finder.read_block(block) }
   finder.found
 }
@@ -30,6 +30,7 @@ pub fn in_title(text: Str) -> List<Span> {
 type Finder {
   text: [u8],
   elements: CodeElements,
+  row_starts: [Size] = [],  // of the tables' rows in the blocks that are still to be read
   at: Size = 0,
   block_start: Size? = none,
   is_in_part: Bool = false,
@@ -52,6 +53,12 @@ fn Finder.read_block(edit self, block: Span) {
       if @at > definition.end { break }
       @at = text.skip(@at, links.spaces)
     }
+  }
+
+  // A code span can't run from one row of a table into the next.
+  while @row_starts.first() is some(start) and start < block.end {
+    @read_prose(start)
+    @row_starts = @row_starts[1..]
   }
 
   @read_prose(block.end)

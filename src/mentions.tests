@@ -281,13 +281,28 @@ test "each row of a table is read as it would be alone" (
   expect mentioned(lines.join("\n")) == expected.join(" ")
 }
 
+test "a table starts at its header, and runs to a blank line or another block" {
+  rule = each("|-|-|", "-|-", "| :-- | :-: | ", "|--:|")
+  margin = each("", "> ", "  ")
+  lines = "a ` #1\n`#9` | b `\n{rule}\n#2 `\n===\n` #3\n[x]: #4\n    `#9`".lines()
+  table = lines.map(line => "{margin}{line}").join(each("\n", "\r\n"))
+  expect mentioned("{table}\n{each("\n", "# a\n", "- ", "```\n#9\n```\n")}`a\n#9` #5")
+    == "1 2 3 4 5"
+}
+
+test "a code span runs over lines that only look like a table" {
+  lines =
+    each("a | b\n| c | d |", "a | b\n|-|x|", "a | b\n||", "a | b\n    |-|-|", "a\n|-|-|", "a\n:-:")
+  expect mentioned("`{lines}\n#9` #1") == "1"
+}
+
 test "a title is never a block of code" {
   expect in_title("    #1 `#2`") == [Span { start: 5, end: 6 }]
 }
 
 const repeatable: [Str] = [
   "- ", "> ", "1. ", " ", "\n", "`", "#", "_", "-", "\\", "<a b='", "<!--", "-->", "<code> ",
-  "<pre>", "</pre ", "](", "](a '", "[a]: ", "www.",
+  "<pre>", "</pre ", "](", "](a '", "[a]: ", "www.", "|-", "|-|\n",
 ]
 
 // In quadratic time, any one of these would run past the limit.

@@ -81,6 +81,9 @@ def part():
 
 def random_text():
     lines = [line for _ in range(rng.randint(1, 8)) for line in part()]
+    # When it looks for tables, this parser takes an indented `---` for the row under a header.
+    if any("|" in line for line in lines):
+        lines = [line.replace("---", "___") for line in lines]
     numbers = itertools.count(1_000_001)
     text = rng.choice(["", "", "\ufeff"]) + rng.choice(["\n", "\r\n"]).join(lines)
     return re.sub("§", lambda _: f"#{next(numbers)}", text)

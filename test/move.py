@@ -80,6 +80,7 @@ def check_awkward_texts(folder):
         "<a b='<a b=\"" + "' c='\" d=\"" * size,
         "[a]: b\n" * size,
         "a\n\n" * size,
+        "|-|\n" + "|-|\n| ` |\n" * size,
     ]
     source = Tracker(
         {**COMMON, "number": 10 + i, "body": body + "\n\n#10"} for i, body in enumerate(bodies)

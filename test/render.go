@@ -4,6 +4,7 @@ package main
 import (
 	"encoding/json"
 	"os"
+	"strings"
 
 	"rsc.io/markdown"
 )
@@ -13,8 +14,8 @@ func main() {
 	if err := json.NewDecoder(os.Stdin).Decode(&texts); err != nil {
 		panic(err)
 	}
-	parser := markdown.Parser{AutoLinkText: true, Table: true}
 	for i, text := range texts {
+		parser := markdown.Parser{AutoLinkText: true, Table: strings.Contains(text, "|")}
 		texts[i] = markdown.ToHTML(parser.Parse(text))
 	}
 	json.NewEncoder(os.Stdout).Encode(texts)
