@@ -121,8 +121,34 @@ spec fn Mover.lists_copy(self, listed: [Listed], old_number: Number, number: Num
 
 // A removed copy keeps its number.
 fn Mover.earlier_copies(self, listed: [Listed]) -> Numbers {
+  claim if succeeds {
+    every old_number: Number, number: Number {
+      if @lists_copy(listed, old_number, number) { result.get(old_number) == number }
+    }
+  }
+
+  claim if succeeds {
+    every old_number, number in result.new_by_old {
+      @lists_copy(listed, old_number, number) or @earlier.tickets.get(old_number)?.number == number
+    }
+  }
+
+  claim if succeeds {
+    every old_number, _ in @earlier.tickets { result.get(old_number) is not none }
+  }
+
   var known = @copies_in(listed)
+  spec copies = known
   for old_number, moved in @earlier.tickets {
+    invariant every other: Number {
+      known.get(other)
+        == if copies.get(other) is none and not _rest.has(other) {
+          @earlier.tickets.get(other)?.number
+        } else {
+          copies.get(other)
+        }
+    }
+
     if known.get(old_number) is none { known.add(old_number, moved.number) }
   }
 
@@ -165,6 +191,9 @@ pub data Findings { conflicts: List<Text> = [], marks: Marks = Map() }
 
 // Returns the tickets whose copies haven't been removed.
 pub fn Mover.remaining(self, tickets: [plan.Ticket]) -> List<plan.Ticket> {
+  claim every ticket in result { not @removed.has(ticket.old_number) }
+  claim every ticket in tickets { @removed.has(ticket.old_number) or result.has(ticket) }
+
   tickets.filter(ticket => not @removed.has(ticket.old_number))
 }
 
@@ -297,6 +326,10 @@ spec fn Mover.resumes_at(self, ticket: plan.Ticket, first: Int, copies: Map<Text
 
 // Returns the ticket without the comments whose copies have been removed.
 fn Mover.without_removed(self, ticket: plan.Ticket, copies: Map<Text, Text>) -> plan.Ticket {
+  claim every comment in ticket.comments {
+    @earlier.had_comment(ticket.old_number, comment.old_number) or result.comments.has(comment)
+  }
+
   comments = ticket.comments.filter(comment => {
     not @earlier.had_comment(ticket.old_number, comment.old_number)
       or copies.has(external_id.of_comment(@setup.name, ticket.old_number, comment.old_number))

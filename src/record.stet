@@ -113,6 +113,14 @@ pub fn Record.updated(self, in_place: Map<Number, Moved>, marks: Marks) -> Recor
 
   var tickets = copy @tickets
   for old_number, now in in_place {
+    invariant every ticket: Number, comment: Number {
+      (tickets.get(ticket) is some(moved) and moved.comments.has(comment))
+        == (@had_comment(ticket, comment)
+          or not _rest.has(ticket)
+            and in_place.get(ticket) is some(found)
+            and found.comments.has(comment))
+    }
+
     edit moved = tickets.get_or_insert(old_number, now)
     moved.number = now.number
     moved.has_parent = moved.has_parent or now.has_parent
