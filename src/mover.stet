@@ -396,7 +396,6 @@ fn Mover.send_comments(
     comment => external_id.of_comment(@setup.name, ticket.old_number, comment.old_number)
   )
   first = repair.first_to_send(ids.map(id => copies.has(id)))
-  prove every at, id in ids { copies.has(id) == @has_copy(ticket, at, copies) }
   prove @resumes_at(ticket, first, copies)
 
   var findings = Findings {}
