@@ -239,6 +239,11 @@ pub fn Mover.finish_tickets(self, tickets: [plan.Ticket], known: Numbers) -> Fin
 }
 
 fn Mover.past(self, ticket: plan.Ticket, number: Number) -> repair.Past {
+  // Only a removal keeps a parent link off.
+  claim result.may_link
+    or @earlier.had_parent(ticket.old_number)
+    or ticket.old_parent is some(parent) and @removed.has(parent)
+
   is_parent_removed = ticket.old_parent is some(parent) and @removed.has(parent)
   repair.Past {
     may_link: not is_parent_removed and not @earlier.had_parent(ticket.old_number),

@@ -10,9 +10,8 @@ import ./target { Listed }
 
 pub data Record {
   name: Text,  // of the old tracker, as it is in the copies' external ids
-  // all that was in place when any run finished, by old number
-  tickets: Map<Number, Moved> = Map(),
-  marks: Marks = Map(),  // as the latest finished run that found each text unedited left it
+  tickets: Map<Number, Moved> = Map(),  // what was in place when any run finished, by old number
+  marks: Marks = Map(),  // from the latest finished run that found each text unedited
 }
 
 pub Record is Json { is_saved = true }
@@ -28,7 +27,7 @@ pub type Marks = Map<(Number, Place), Set<Text>>
 
 fn file(folder: Path) -> Path { "{folder}/record.json" }
 
-// Fails if the folder has been used with another name.
+// Fails if the folder has been used with another name. `tickets` only matter if it has no record.
 pub fn load(folder: Path, name: Str, tickets: [plan.Ticket]) -> Record {
   claim if succeeds { result.name == name }
 
