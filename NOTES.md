@@ -1,12 +1,13 @@
 # Notes
 
 ## Open questions
-- **Does a table end at another block?** The owner's rule is that it runs up to a blank line. Here it
-  also ends at a fence, a heading, a rule, a list item or a quote, as it does in trackers. Otherwise a
-  code span that runs over lines in one of those would be rewritten.
-- **What if the new tracker gives a removed ticket's number to another?** API.md doesn't rule it out.
-  If the other is a copy, each run stops and says so, since mentions would point at the wrong ticket.
-  If it's somebody's own, that isn't noticed, and mentions of the removed ticket point at it.
+- **Does a table end at another block?** The owner's rule is that it runs up to a blank line. Here
+  it also ends at a fence, a heading, a rule, a list item or a quote, as it does in trackers.
+  Otherwise a code span that runs over lines in one of those would be rewritten.
+- **What if the new tracker gives a removed ticket's number to another?** API.md doesn't rule it
+  out. If the other is a copy, each run stops and says so, since mentions would point at the wrong
+  ticket. If it's somebody's own, that isn't noticed, and mentions of the removed ticket point at
+  it.
 
 ## Rules that must always hold
 1. Each old ticket becomes exactly one new ticket, even if a reply is lost or the command is killed
@@ -30,13 +31,13 @@
   A link's title can have a mention, and so can the label of a definition such as `[#12]: /page`.
   `[^1]: #12` is a footnote, with a mention.
 - In an HTML tag, only a quoted `alt` or `title` can have a mention.
-- Quoted code is a code span, a fenced or indented block, or a closed `<code>` or `<pre>`. What's said
-  here of `<code>` goes for `<script>`, `<style>`, `<kbd>`, `<samp>` and `<tt>` too. A mention in a
-  `>` quotation or an HTML comment is rewritten.
+- Quoted code is a code span, a fenced or indented block, or a closed `<code>` or `<pre>`. What's
+  said here of `<code>` goes for `<script>`, `<style>`, `<kbd>`, `<samp>` and `<tt>` too. A mention
+  in a `>` quotation or an HTML comment is rewritten.
 - A byte-order mark at the start of a text is kept, and hides nothing.
-- In a table, backticks pair only within a row, and a link or a tag can't run past one either. A table
-  is a header row, a row such as `|-|-|` and the lines after them. The two needn't have as many
-  columns, but a header with no `|` only counts above a single column.
+- In a table, backticks pair only within a row, and a link or a tag can't run past one either. A
+  table is a header row, a row such as `|-|-|` and the lines after them. The two needn't have as
+  many columns, but a header with no `|` only counts above a single column.
 - Backticks and fences quote code inside other HTML too, such as `<details>`, even where CommonMark
   wants a blank line first. A fence inside a closed `<pre>` or `<code>` ends with it, unless that
   opens in the middle of a sentence.
@@ -54,7 +55,7 @@
 - A run first waits for the settling time if the last one stopped after it could have written.
 - Each run reads the old tracker afresh, and copies its new tickets and comments, but not its edits.
 - A ticket or a comment is in place if it's listed with its external id, and a parent link if it
-  leads to the parent's copy. A removed ticket is named once, without its comments or its own link.
+  leads to the parent's copy. A removed ticket's comments and its own link aren't named as well.
 - A folder also keeps its name once a run has found that all of the tickets already have copies.
 - With no record.json, each ticket in numbers.csv counts as having been in place, and so does its
   link to a parent that's there too. Lines that aren't two numbers are passed over.
@@ -63,8 +64,9 @@
 - If a ticket's recorded copy is gone but another is listed, that one takes its place. It doesn't
   count as a moved ticket in deciding whether all of them are gone.
 - A text is as the command wrote it if it's the original with some old numbers replaced, each in all
-  of its places. But it's edited if a mark that a finished run saw replaced is back, or if a comment's
-  marks have changed since one saw them. A text that somebody has brought up to date isn't reported.
+  of its places. But it's edited if a mark that a finished run saw replaced is back, or if a
+  comment's marks have changed since one saw them. A text that somebody has brought up to date isn't
+  reported.
 - A copy that differs only in its line endings, or in the spaces at its ends, counts as unedited.
   A copy is read again before each attempt to repair it, but an edit made between that reading and
   the tracker's acting on the repair is overwritten.
