@@ -1089,14 +1089,6 @@ test "the new tracker has all that the old one has, but for what people removed"
         }
 
         moved = Peers.target[at]
-        expect bodies(moved)
-          == bodies(ticket).filter(body => not removed.has("{number} comment {body}"))
-        for body in bodies(ticket) {
-          if not bodies(moved).has(body) {
-            reports.push("{subject}: comment {body} has been removed")
-          }
-        }
-
         var parent = if ticket.parent is some(old_parent) { news.get(old_parent) } else { none }
         if removed.has("{number} parent") {
           reports.push("{subject}: its parent link has been removed")
@@ -1111,6 +1103,13 @@ test "the new tracker has all that the old one has, but for what people removed"
         }
 
         expect moved.parent == parent
+        expect bodies(moved)
+          == bodies(ticket).filter(body => not removed.has("{number} comment {body}"))
+        for body in bodies(ticket) {
+          if not bodies(moved).has(body) {
+            reports.push("{subject}: comment {body} has been removed")
+          }
+        }
       }
 
       expect left_alone(outcome) == reports
