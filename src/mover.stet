@@ -254,6 +254,8 @@ fn Mover.past(self, ticket: plan.Ticket, number: Number) -> repair.Past {
 
 // Returns how a copy stands, once it has been given what it needs.
 fn repaired(ticket: plan.Ticket, number: Number, needs: repair.Needs, known: Numbers) -> Findings {
+  claim result.conflicts == needs.conflicts()
+
   var marks: Marks = Map()
   if ticket.title.has_mentions() and needs.title is not :conflict {
     marks[(number, :title)] = Set.of(ticket.title.unresolved(known))
@@ -309,6 +311,12 @@ fn Mover.repair(self, ticket: plan.Ticket, number: Number, known: Numbers) -> Fi
   var retries = api.retries()
   loop {
     needs = repair.of_ticket(ticket, @new_tracker.ticket(number), known, @past(ticket, number))
+
+    // Without this step, the claim on what was confirmed takes the longer search.
+    prove last Target.ticket(_, asked) returned current
+      and asked == number
+      and needs == repair.of_ticket(ticket, current, known, past)
+
     changes = needs.changes()
     findings = repaired(ticket, number, needs, known)
     if changes == Changes {} { return findings }
