@@ -1,13 +1,11 @@
 # Notes
 
 ## Open questions
-- **Does a table end at another block?** The owner's rule is that it runs up to a blank line. Here
-  it also ends at a fence, a heading, a rule, a list item or a quote, as it does in trackers.
-  Otherwise a code span that runs over lines in one of those would be rewritten.
-- **What if the new tracker gives a removed ticket's number to another?** API.md doesn't rule it
-  out. If the other is a copy, each run stops and says so, since mentions would point at the wrong
-  ticket. If it's somebody's own, that isn't noticed, and mentions of the removed ticket point at
-  it.
+- **Is an edit reported if the text never needed a repair?** The ticket says "as today", and an
+  edited title or body whose mentions are all unknown isn't. So nor is one that was created as
+  `@ zed`, or with a link to an unknown ticket. Its references are still listed.
+- **Is a comment's link or name listed once its setting is taken out?** Here it is, if it was
+  rewritten or marked, since move.json now gives it as the old text has it.
 
 ## Rules that must always hold
 1. Each old ticket becomes exactly one new ticket, even if a reply is lost or the command is killed
@@ -16,11 +14,16 @@
 3. A mention is rewritten only once, so it never points at the wrong ticket.
 4. A mention with no known target is marked as an old number. Each mention that stays marked is
    listed, or its text is reported.
-5. Quoted code, and all other text that isn't a mention, is left as it was written.
+5. Quoted code is left as it was written. So is all other text, but for mentions, and for ticket
+   links and names while their settings are on.
 6. Nobody's status or name is guessed: each comes from the team's table.
 7. The old tracker is never changed.
 8. A rerun from the same folder never brings back or overwrites what people removed or edited after
    a finished move.
+9. A link or a name is rewritten only once, from the old text, and only to that ticket's copy or
+   that person's entry.
+10. With its setting on, each old address or untranslated name that the command leaves in a copy is
+    listed, or its text is reported.
 
 ## Other rules
 - A mention is `#` and a number with no leading zero, with no ASCII letter or digit on either side.
@@ -36,8 +39,9 @@
   in a `>` quotation or an HTML comment is rewritten.
 - A byte-order mark at the start of a text is kept, and hides nothing.
 - In a table, backticks pair only within a row, and a link or a tag can't run past one either. A
-  table is a header row, a row such as `|-|-|` and the lines after them. The two needn't have as
-  many columns, but a header with no `|` only counts above a single column.
+  table is a header row, a row such as `|-|-|` and the lines after them, up to a blank line or
+  another block. The first two needn't have as many columns, but a header with no `|` only counts
+  above a single column.
 - Backticks and fences quote code inside other HTML too, such as `<details>`, even where CommonMark
   wants a blank line first. A fence inside a closed `<pre>` or `<code>` ends with it, unless that
   opens in the middle of a sentence.
@@ -45,10 +49,20 @@
   be talked about. So it isn't closed if the next closing tag is itself quoted, unless it's a
   `<pre>` that starts a block. A backtick or a tag in a link's title or an HTML comment only pairs
   with another there.
-- Links to the old tracker's pages and `@name` mentions stay as they are. Dates, labels and
-  attachments aren't copied.
+- Dates, labels and attachments aren't copied.
+- An old address may be bare, in angle brackets, the destination of a link, an image or a
+  definition, or a tag's quoted `href` or `src`. One inside another address doesn't count. Its
+  scheme and its host may be in any capitals, but its port and its path have to be as in `site`.
+- A bare address can stand wherever a mention can. It doesn't follow an ASCII letter or digit, or
+  the start of another scheme, as in `git+https`. It ends at a space, a backtick, one of `<>"|` or a
+  bracket that it didn't open, and leaves out any `.,:;!?*_~'` at its end.
+- A ticket link is `site`, `old`, a number with no leading zero, an optional `/`, and an optional
+  tail that starts with `?` or `#`.
+- A name is `@` and the longest run of ASCII letters, digits, `.`, `-` and `_` that starts and ends
+  with a letter or a digit. It can stand wherever a mention can, so `a@ann`, `a_@ann`, `\@ann` and
+  `x="@ann"` have none. There's none before a `/` or a `://`.
 - Tickets are created in the order of their old numbers. Until a ticket is repaired, all of its
-  mentions read as old numbers.
+  mentions read as old numbers, its links are as written, and with `names` all its names are marked.
 - A ticket whose parent is unknown is copied without one.
 - A reference is listed once for each title, body or comment that makes it.
 - Anything that the new tracker refuses stops the run. Nothing is skipped.
@@ -60,13 +74,16 @@
 - With no record.json, each ticket in numbers.csv counts as having been in place, and so does its
   link to a parent that's there too. Lines that aren't two numbers are passed over.
 - A comment that would be out of order among those that remain isn't sent, and is reported.
-- The mentions in a removed text that have no known target stay in unresolved.csv.
+- The references in a removed or edited text that have no known target stay in unresolved.csv.
 - If a ticket's recorded copy is gone but another is listed, that one takes its place. It doesn't
   count as a moved ticket in deciding whether all of them are gone.
 - A text is as the command wrote it if it's the original with some old numbers replaced, each in all
   of its places. But it's edited if a mark that a finished run saw replaced is back, or if a
   comment's marks have changed since one saw them. A text that somebody has brought up to date isn't
   reported.
+- Once a setting has applied to a text, it's only as the command wrote it if it's what was last
+  written, even by a run that didn't finish. After a repair that was never confirmed, both the text
+  before it and the text after it count. A text that a run finds up to date counts as written by it.
 - A copy that differs only in its line endings, or in the spaces at its ends, counts as unedited.
   A copy is read again before each attempt to repair it, but an edit made between that reading and
   the tracker's acting on the repair is overwritten.
