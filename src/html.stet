@@ -4,8 +4,12 @@ import ./links { spaces }
 
 // ## Tags
 
-// `captions` are the quoted values of `alt` and `title`, which are the only prose in a tag.
-pub data Tag { end: Size, captions: List<Span> }
+pub data Tag { end: Size, values: List<Value> }
+
+// The quoted value of an attribute.
+pub type Value =
+  | caption(Span)  // `alt` or `title`, which are the only prose in a tag
+  | address(Span)  // `href` or `src`
 
 const name_set = ascii_set_where(c => c is 'a'..='z' | '0'..='9' | '-')
 const attribute_set = ascii_set_where(c => c is 'a'..='z' | '0'..='9' | '-' | '_' | '.' | ':')
@@ -14,12 +18,12 @@ const value_stops = ascii_set("\"'=<>` \t\r\n")
 // Returns the opening tag at `start`, if it's one by CommonMark's grammar.
 pub fn tag_at(text: [u8], start: Size) -> Tag? {
   if text[start..] is not ['<', 'a'..='z', ..] { return none }
-  var at = text.skip(start + 1, name_set), captions = List<Span>()
+  var at = text.skip(start + 1, name_set), values = List<Value>()
   loop {
     next = text.skip(at, spaces)
     match text[next..] {
-      ['>', ..] => return Tag { end: next + 1, captions }
-      ['/', '>', ..] => return Tag { end: next + 2, captions }
+      ['>', ..] => return Tag { end: next + 1, values }
+      ['/', '>', ..] => return Tag { end: next + 2, values }
       ['a'..='z' | '_' | ':', ..] if next > at => at = text.skip(next, attribute_set)
       else => return none
     }
@@ -31,7 +35,9 @@ pub fn tag_at(text: [u8], start: Size) -> Tag? {
     value = text.skip(equals + 1, spaces)
     if text.get(value) is some(quote) and quote is '"' | '\'' {
       end = value + 1 + try text[value + 1..].find(quote)
-      if name == "alt" or name == "title" { captions.push(Span { start: value + 1, end }) }
+      quoted = Span { start: value + 1, end }
+      if name == "alt" or name == "title" { values.push(:caption(quoted)) }
+      if name == "href" or name == "src" { values.push(:address(quoted)) }
       at = end + 1
     } else {
       at = value + try text[value..].find_in(value_stops)

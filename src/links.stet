@@ -35,16 +35,23 @@ pub fn autolink_end(text: [u8], start: Size) -> Size? {
   if text[end] == '>' { end + 1 } else { none }
 }
 
-// Returns where the link's title is, if what follows its `](` is a destination, any title and a
-// `)`. It starts where the destination ends, and is empty if there's no title.
-pub fn inline_title(text: [u8], from: Size) -> Span? {
-  start = try destination_end(text, text.skip(from, spaces))
-  end = title_end(text, start) else start
-  if text.get(text.skip(end, spaces)) == ')' { Span { start, end } } else { none }
+// The title starts where the destination ends, and is empty if there's none.
+pub data Inline { destination: Span, title: Span }
+
+// Returns the rest of a link, if what follows its `](` is a destination, any title and a `)`.
+pub fn inline_at(text: [u8], from: Size) -> Inline? {
+  start = text.skip(from, spaces)
+  destination = Span { start, end: try destination_end(text, start) }
+  title = Span {
+    start: destination.end,
+    end: title_end(text, destination.end) else destination.end,
+  }
+
+  if text.get(text.skip(title.end, spaces)) == ')' { Inline { destination, title } } else { none }
 }
 
 // A line such as `[label]: /page "Title"`, which gives a link's destination.
-pub data Definition { label_end: Size, destination_end: Size, end: Size }
+pub data Definition { label_end: Size, destination: Span, end: Size }
 
 const blanks = ascii_set(" \t")
 
@@ -57,11 +64,12 @@ pub fn definition_at(text: [u8], start: Size) -> Definition? {
   from = text.skip(label_end + 2, spaces)
   to = try destination_end(text, from)
   if to == from { return none }
+  destination = Span { start: from, end: to }
   if title_end(text, to) is some(end) and ends_line(text, end) {
-    return Definition { label_end, destination_end: to, end }
+    return Definition { label_end, destination, end }
   }
 
-  if ends_line(text, to) { Definition { label_end, destination_end: to, end: to } } else { none }
+  if ends_line(text, to) { Definition { label_end, destination, end: to } } else { none }
 }
 
 fn ends_line(text: [u8], at: Size) -> Bool {

@@ -1,11 +1,16 @@
-// Finds the mentions of tickets, such as #12, in a Markdown text. Those in quoted code or in an
-// address don't count.
+// Finds the references in a Markdown text: mentions such as #12, names such as @ann, and http and
+// https addresses. Those in quoted code or inside an address don't count.
 import ./blocks { Span }
 import ./html { CodeElements }
 import ./links
 
-// Returns where the digits of each mention are, in order.
-pub fn in_body(text: Str) -> List<Span> {
+pub type Kind = mention | name | address
+
+// The bytes of a reference, without a mention's # or a name's @.
+pub data Found { kind: Kind, start: Size, end: Size }
+
+// Returns the references in order. No two overlap.
+pub fn in_body(text: Str) -> List<Found> {
   var lower = text.lower_ascii().into_bytes()
   elements = CodeElements.of(lower)
   layout = blocks.outside_code(lower, elements)
@@ -19,7 +24,7 @@ pub fn in_body(text: Str) -> List<Span> {
 }
 
 // A title can have code spans, but it isn't a block of code or a definition, however it starts.
-pub fn in_title(text: Str) -> List<Span> {
+pub fn in_title(text: Str) -> List<Found> {
   lower = text.lower_ascii()
   var finder = Finder { text: lower, elements: CodeElements.of(lower) }
   finder.read_prose(text.size)
@@ -36,7 +41,7 @@ type Finder {
   is_in_part: Bool = false,
   comment_end: Size = 0,             // of the latest HTML comment
   doubted: Map<Size, Size> = Map(),  // where an element may open, by where it would close
-  found: List<Span> = [],
+  found: List<Found> = [],
 }
 
 fn Finder.read_block(edit self, block: Span) {
@@ -48,7 +53,8 @@ fn Finder.read_block(edit self, block: Span) {
     // A label is rewritten as the links that use it are, so that they still find it.
     while @at < block.end and links.definition_at(text, @at) is some(definition) {
       @read_prose(definition.label_end)
-      @at = max(@at, definition.destination_end)
+      if @at <= definition.destination.start { @add_destination(definition.destination) }
+      @at = max(@at, definition.destination.end)
       @read_prose(definition.end)
       if @at > definition.end { break }
       @at = text.skip(@at, links.spaces)
@@ -71,17 +77,56 @@ fn Finder.read_prose(edit self, end: Size) {
   last_runs = last_backtick_runs(text, @at)
   while @at < end {
     at = @at
-    if text[at] == '#' and mention_at(text, at) is some(digits) { @found.push(digits) }
     @at = match text[at..] {
-      ['\\', '\\' | '`' | '#' | '<' | ']', ..] => at + 2
+      ['\\', '\\' | '`' | '#' | '@' | '<' | ']', ..] => at + 2
       ['`', ..] => code_span_end(text, at, last_runs)
       ['<', '!', '-', '-', ..] => @read_comment(at + 2, end)
-      ['<', ..] => @read_html(text, at) else links.autolink_end(text, at) else at + 1
-      [':' | 'w', ..] => address_end(text, at) else at + 1
-      [']', '(', ..] => links.inline_title(text, at + 2).map(title => @read_part(title)) else at + 1
-      ['=', '"' | '\'', '#', ..] => at + 3  // as in href="#12" or color="#333"
+      ['<', ..] => @read_html(text, at) else @read_autolink(text, at) else at + 1
+      ['#' | '@' | ':' | 'w', ..] => @read_reference(text, at)
+      [']', '(', ..] => @read_link(text, at + 2) else at + 1
+      ['=', '"' | '\'', '#' | '@', ..] => at + 3  // as in href="#12" or color="#333"
       else => at + 1
     }
+  }
+}
+
+// Takes any reference whose #, @ or :// is at `at`, and returns where to go on.
+fn Finder.read_reference(edit self, text: [u8], at: Size) -> Size {
+  if text[at] == '#' and mention_at(text, at) is some(digits) { @found.push(digits) }
+  if text[at] == '@' and name_at(text, at) is some(name) { @found.push(name) }
+  end = address_end(text, at) else return at + 1
+
+  // The dashes of a `-->` aren't part of the address before it.
+  limit = if at < @comment_end { min(end, @comment_end) } else { end }
+  if bare_address(text[..limit], at) is some(address) { @found.push(address) }
+  end
+}
+
+fn Finder.read_autolink(edit self, text: [u8], start: Size) -> Size? {
+  end = try links.autolink_end(text, start)
+  @add_destination(Span { start, end })
+  end
+}
+
+// Returns where to go on, if the `](` that ends at `start` is a link's.
+fn Finder.read_link(edit self, text: [u8], start: Size) -> Size? {
+  link = try links.inline_at(text, start)
+  @add_destination(link.destination)
+  @read_part(link.title)
+}
+
+// A destination may be in angle brackets.
+fn Finder.add_destination(edit self, span: Span) {
+  has_brackets = @text[span.start..span.end].starts_with("<")
+  @add_address(if has_brackets { Span { start: span.start + 1, end: span.end - 1 } } else { span })
+}
+
+// Takes an address that fills the span, but for spaces around it.
+fn Finder.add_address(edit self, span: Span) {
+  start = @text[..span.end].skip(span.start, links.spaces)
+  address = @text[start..span.end].trim_end()
+  if address.starts_with("http://") or address.starts_with("https://") {
+    @found.push(Found { kind: :address, start, end: start + address.size })
   }
 }
 
@@ -118,11 +163,13 @@ fn Finder.read_html(edit self, text: [u8], start: Size) -> Size? {
 
   @close_doubted(start)
   tag = try html.tag_at(text, start)
-  for caption in tag.captions {
-    var at = caption.start
-    while at < caption.end {
-      if text[at] == '#' and mention_at(text, at) is some(digits) { @found.push(digits) }
-      at = address_end(text[..caption.end], at) else at + 1
+  for value in tag.values {
+    match value {
+      :address(address) => @add_address(address)
+      :caption(caption) => {
+        var at = caption.start
+        while at < caption.end { at = @read_reference(text[..caption.end], at) }
+      }
     }
   }
 
@@ -138,10 +185,10 @@ fn Finder.closing(self, text: [u8], start: Size) -> html.Closing? {
   if closing.is_sure or start >= @comment_end { closing } else { none }
 }
 
-// Reaching a closing tag shows that its element was one after all, and so had no mentions.
+// Reaching a closing tag shows that its element was one after all, and so had no references.
 fn Finder.close_doubted(edit self, closing: Size) {
   opening = @doubted.get(closing) else return
-  @found.truncate(@found.partition_point(digits => digits.start < opening))
+  @found.truncate(@found.partition_point(each => each.start < opening))
 }
 
 // Returns where the web address ends, if what marks one is at `at`.
@@ -156,26 +203,49 @@ fn address_end(text: [u8], at: Size) -> Size? {
   if is_address { links.address_end(text, at) } else { none }
 }
 
+const sentence_marks = ascii_set(".,:;!?*_~'")
+
+// Returns the address that the text ends with, if the colon at `colon` follows http or https.
+fn bare_address(text: [u8], colon: Size) -> Found? {
+  before = try (text[..=colon].strip_suffix("https:") else text[..=colon].strip_suffix("http:"))
+  if before is [.., 'a'..='z' | '0'..='9'] | [.., 'a'..='z', '+'] { return none }
+  last = try text.find_last_where(byte => not sentence_marks.has(byte))
+  Found { kind: :address, start: before.size, end: last + 1 }
+}
+
 const digit_set = ascii_set("0123456789")
 
 fn is_alphanumeric(byte: u8) -> Bool { byte.is_letter() or byte.is_digit() }
 
+// Underscores are looked past, since `_#12_` is a mention in italics.
+fn ends_in_word(text: [u8]) -> Bool {
+  text.last_where(byte => byte != '_') is some(last) and is_alphanumeric(last)
+}
+
 // Returns the digits after the # at `hash`, if they make a mention. Those in `repo#12`, `&#12;`,
-// `#12ab` and `#012` don't. Underscores are looked past, since `_#12_` is a mention in italics.
-fn mention_at(text: [u8], hash: Size) -> Span? {
+// `#12ab` and `#012` don't.
+fn mention_at(text: [u8], hash: Size) -> Found? {
   start = hash + 1
   end = text.skip(start, digit_set)
   if end == start or text[start] == '0' { return none }
   if text[..hash].ends_with("&") and text.get(end) == ';' { return none }
-  if text[..hash].last_where(byte => byte != '_') is some(before) and is_alphanumeric(before) {
-    return none
-  }
-
+  if ends_in_word(text[..hash]) { return none }
   if text[end..].first_where(byte => byte != '_') is some(after) and is_alphanumeric(after) {
     return none
   }
 
-  Span { start, end }
+  Found { kind: :mention, start, end }
+}
+
+const name_set = ascii_set_where(c => c is 'a'..='z' | '0'..='9' | '.' | '-' | '_')
+
+// Returns the name after the @ at `sign`. There's none in `bob@ann`, `@ann/tools` or `@https://a`.
+fn name_at(text: [u8], sign: Size) -> Found? {
+  start = sign + 1
+  if not is_alphanumeric(try text.get(start)) or ends_in_word(text[..sign]) { return none }
+  end = 1 + try text[..text.skip(start, name_set)].find_last_where(is_alphanumeric)
+  if text[end..].starts_with("/") or text[end..].starts_with("://") { return none }
+  Found { kind: :name, start, end }
 }
 
 // Returns where the last run of backticks of each length starts. That saves searching the rest of a

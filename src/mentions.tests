@@ -1,6 +1,8 @@
-fn mentioned(text: Str) -> Text {
-  in_body(text).map(span => text[span.start..span.end]).join(" ")
+fn found_as(kind: Kind, text: Str) -> Text {
+  in_body(text).filter(each => each.kind == kind).map(each => text[each.start..each.end]).join(" ")
 }
+
+fn mentioned(text: Str) -> Text { found_as(:mention, text) }
 
 test "a mention is a # and a number, standing alone" {
   expect mentioned("#1") == "1"
@@ -129,7 +131,7 @@ test "what only looks like a definition is prose" {
     "[x]:\n\n#1",
   )
   expect mentioned(text) == "1"
-  expect in_title("[bug]: #1") == [Span { start: 8, end: 9 }]
+  expect in_title("[bug]: #1") == [Found { kind: :mention, start: 8, end: 9 }]
 }
 
 test "the only prose in an HTML tag is its alt and its title" {
@@ -297,12 +299,12 @@ test "a code span runs over lines that only look like a table" {
 }
 
 test "a title is never a block of code" {
-  expect in_title("    #1 `#2`") == [Span { start: 5, end: 6 }]
+  expect in_title("    #1 `#2`") == [Found { kind: :mention, start: 5, end: 6 }]
 }
 
 const repeatable: [Str] = [
   "- ", "> ", "1. ", " ", "\n", "`", "#", "_", "-", "\\", "<a b='", "<!--", "-->", "<code> ",
-  "<pre>", "</pre ", "](", "](a '", "[a]: ", "www.", "|-", "|-|\n",
+  "<pre>", "</pre ", "](", "](a '", "[a]: ", "www.", "|-", "|-|\n", "@", "://",
 ]
 
 // In quadratic time, any one of these would run past the limit.
@@ -310,6 +312,80 @@ test "a long run of one thing and then of another is read quickly" {
   first = repeatable[each(0..repeatable.size)]
   for second in repeatable {
     text = "{first.repeat(200_000 / first.size)}x{second.repeat(200_000 / second.size)}"
-    expect in_body(text).is_empty()
+    has_name = first == "@" and second != "://"
+    expect in_body(text).size == if has_name { 1 } else { 0 }
   }
+}
+
+// ## Names and addresses
+
+test "a name is the longest run that starts and ends with a letter or a digit" {
+  expect found_as(:name, "@ann, (@Bob) @a.b-c_d. _@e_ @f's @7- @@g @h@i @j./ é@ké")
+    == "ann Bob a.b-c_d e f 7 g h j k"
+  expect found_as(:name, each("@", "@ ann", "@_ann", "@.a", "@é", "@a/b", "@a.b/", "@ftp://a"))
+    == ""
+}
+
+const surroundings: [Str] = [
+  " ", "\n", "    ", "a ", "_", "\\", "`", "```", "=\"", "\"", "<code>", "</code>", "[x]: ", "](",
+  ")", "<a title=\"", "<a id=\"", "<a href=\"", "\">", " https://a.b/", " www.a.b/", "<ab:", ">",
+  "<!--", " -->", "§",
+]
+
+test "a name can stand just where a mention can" (picks: List<u8>) {
+  parts = picks.map(pick => surroundings[Int(pick) % surroundings.size])
+  text = parts.join("").replace("a §", "a§").replace("§", "§,")
+  expect in_body(text.replace("§", "@1")).map(each => (each.start, each.kind is :name))
+    == in_body(text.replace("§", "#1")).map(each => (each.start, each.kind is :mention))
+}
+
+test "an address is found in each of its forms" {
+  address = each("https://a.b/1", "HTTP://A.b/c_(d)?e=@f#1")
+  form = each(
+    "§",
+    "(see §).",
+    "**§**, ",
+    "_§_.,:;!?*~'",
+    "done.§",
+    "@§",
+    "|§|",
+    "<§>",
+    "[§](/c)",
+    "![c]( § 'd')",
+    "[c](<§>)",
+    "[c](/d '§')",
+    "> [c]:\n> <§> 'd'",
+    "[^1]: §",
+    "[§]: /c",
+    "<a HREF=' § '>",
+    "<img src=\"§\">",
+    "<img alt='see §.'>",
+    "<!--§-->",
+    "a <!--\n\n§-->",
+  )
+  expect found_as(:address, form.replace("§", address)) == address
+}
+
+test "only a bare address leaves out the marks at its end" {
+  form = each("<§>", "[a](§)", "[a]: §", "<a href='§'>")
+  expect found_as(:address, form.replace("§", "https://a.b/1.")) == "https://a.b/1."
+}
+
+test "an address doesn't count in code, in another address or in the rest of a tag" {
+  form = each(
+    "`§`",
+    "    §",
+    "a <code> [a](§) <a href='§'></code>",
+    "[<code>]: §\n</code>",
+    "ftp://c.d/§",
+    "www.c.d/?to=§",
+    "<mailto:c?body=§>",
+    "[c](/d?§)",
+    "<a href='/d?§'>",
+    "x§",
+    "git+§",
+    "<a href=§>",
+    "<a id='§'>",
+  )
+  expect found_as(:address, form.replace("§", "https://a.b/1")) == ""
 }

@@ -1,17 +1,18 @@
-// A text from the old tracker, cut at its mentions. Rewriting one gives a plain Text, which is
+// A text from the old tracker, cut at its references. Rewriting one gives a plain Text, which is
 // never cut again, so a new number can't be taken for an old one.
-import ./blocks { Span }
-import ./mentions
+import ./mentions { Found }
 import ./numbers { Number, Numbers }
 
 // A mention holds its digits, without the #. They may be too many for any ticket's number.
-type Piece = kept(Text) | mention(Text)
+// A name has no @. An address is any site's, so that a text is cut alike under all settings.
+type Piece = kept(Text) | mention(Text) | name(Text) | address(Text)
 
 pub type Prose { pieces: List<Piece> }
 
 spec fn as_written(piece: Piece) -> [u8] {
   match piece {
-    :kept(text) => text.bytes
+    :kept(text) | :address(text) => text.bytes
+    :name(name) => "@".bytes + name.bytes
     :mention(digits) => "#".bytes + digits.bytes
   }
 }
@@ -26,7 +27,8 @@ spec fn target_of(digits: Str, numbers: Numbers) -> Number? {
 
 spec fn as_moved(piece: Piece, numbers: Numbers) -> [u8] {
   match piece {
-    :kept(text) => text.bytes
+    :kept(text) | :address(text) => text.bytes
+    :name(name) => "@".bytes + name.bytes
     :mention(digits) => match target_of(digits, numbers) {
       some(number) => "#{number}".bytes
       none => "old no. ".bytes + digits.bytes
@@ -36,7 +38,8 @@ spec fn as_moved(piece: Piece, numbers: Numbers) -> [u8] {
 
 spec fn as_drafted(piece: Piece) -> [u8] {
   match piece {
-    :kept(text) => text.bytes
+    :kept(text) | :address(text) => text.bytes
+    :name(name) => "@".bytes + name.bytes
     :mention(digits) => "old no. ".bytes + digits.bytes
   }
 }
@@ -53,29 +56,50 @@ pub fn Prose.of_body(text: Str) -> Prose {
   cut(text, mentions.in_body(text))
 }
 
-fn cut(text: Str, mentioned: [Span]) -> Prose {
-  require every digits in mentioned {
-    1 <= digits.start <= digits.end <= text.size and text[digits.start - 1] == '#'
+fn piece_of(kind: mentions.Kind, held: Str) -> Piece {
+  match kind {
+    :mention => :mention(held)
+    :name => :name(held)
+    :address => :address(held)
+  }
+}
+
+spec fn holds(piece: Piece, kind: mentions.Kind, bytes: [u8]) -> Bool {
+  match piece {
+    :kept(_) => false
+    :mention(held) => kind is :mention and held.bytes == bytes
+    :name(held) => kind is :name and held.bytes == bytes
+    :address(held) => kind is :address and held.bytes == bytes
+  }
+}
+
+fn cut(text: Str, references: [Found]) -> Prose {
+  require every found in references {
+    found.start <= found.end <= text.size and match found.kind {
+      :mention => text.get(found.start - 1) == '#'
+      :name => text.get(found.start - 1) == '@'
+      :address => true
+    }
   }
 
   // Cutting loses nothing, and adds nothing.
   claim result.pieces.flat_map(piece => as_written(piece)) == text.bytes
 
-  // Each mention that was found becomes one, and what's between them is kept.
-  claim result.pieces.size == 2 * mentioned.size + 1
-  claim every at in 0..=mentioned.size { result.pieces[2 * at] is :kept(_) }
-  claim every at, digits in mentioned {
-    result.pieces[2 * at + 1] is :mention(held)
-      and held.bytes == text.bytes[digits.start..digits.end]
+  // Each reference that was found becomes one, and what's between them is kept.
+  claim result.pieces.size == 2 * references.size + 1
+  claim every at in 0..=references.size { result.pieces[2 * at] is :kept(_) }
+  claim every at, found in references {
+    holds(result.pieces[2 * at + 1], found.kind, text.bytes[found.start..found.end])
   }
 
   var pieces = List<Piece>(), done = 0
-  for digits in mentioned {
+  for found in references {
     invariant pieces.flat_map(piece => as_written(piece)) == text.bytes[..done]
 
-    pieces.push(:kept(text[done..digits.start - 1]))
-    pieces.push(:mention(text[digits.start..digits.end]))
-    done = digits.end
+    kept_end = if found.kind is :address { found.start } else { found.start - 1 }
+    pieces.push(:kept(text[done..kept_end]))
+    pieces.push(piece_of(found.kind, text[found.start..found.end]))
+    done = found.end
   }
 
   pieces.push(:kept(text[done..]))
@@ -95,7 +119,8 @@ pub fn Prose.rewritten(self, numbers: Numbers) -> Text {
     invariant text.bytes == @pieces[..at].flat_map(each => as_moved(each, numbers))
 
     match piece {
-      :kept(kept) => text.add(kept)
+      :kept(kept) | :address(kept) => text.add(kept)
+      :name(name) => text.add("@{name}")
       :mention(digits) => if new_number(digits, numbers) is some(number) {
         text.add("#{number}")
       } else {
@@ -124,7 +149,8 @@ pub fn Prose.guess_numbers(self, text: Str, numbers: Numbers) -> Numbers {
   var at = 0, used = List<Number>()
   for piece in @pieces {
     match piece {
-      :kept(kept) => at += kept.bytes.count(byte => not byte.is_space())
+      :kept(kept) | :address(kept) => at += kept.bytes.count(byte => not byte.is_space())
+      :name(name) => at += "@".size + name.size
       :mention(digits) => if shown.get(at) == '#'
           and old_number(digits) is some(number)
           and numbers.get(number) is some(new) {

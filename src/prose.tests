@@ -46,12 +46,26 @@ table Token | text: Str {
   closer    | ")"
   caption   | "<a title=\""
   tag_end   | "\">"
+  sign      | "@"
+  scheme    | "https"
+  link_to   | "https://old.example/tickets/1"
+  href      | "<a href=\""
+}
+
+test "a text with no mention is left alone" (tokens: List<Token>) {
+  plain = tokens.map(token => token.text).join("").replace("#", "")
+  expect Prose.of_body(plain).rewritten(circle()) == plain
+  expect Prose.of_title(plain).rewritten(circle()) == plain
+}
+
+fn mentions_in(text: Str) -> List<Found> {
+  mentions.in_body(text).filter(each => each.kind is :mention)
 }
 
 // This reads the result as the new tracker would, without looking at how it was made.
 test "no old number is left where it would link to a new ticket" (tokens: List<Token>) {
   prose = Prose.of_body(tokens.map(token => token.text).join(""))
   moved = prose.rewritten(circle())
-  expect mentions.in_body(moved).all(span => moved[span.start..span.end] == "2")
-  expect mentions.in_body(prose.draft()).is_empty()
+  expect mentions_in(moved).all(span => moved[span.start..span.end] == "2")
+  expect mentions_in(prose.draft()).is_empty()
 }
