@@ -1,6 +1,9 @@
 // The file move.json, which the team writes.
+import error
 import json { Json }
 import settings
+import system
+import ./sites { Sites }
 
 type Name = Text where not it.is_empty(), "can't be empty"
 
@@ -11,6 +14,8 @@ pub data Config is Json {
   statuses: Map<Text, Text>,
   authors: Map<Text, Text>,
   settle_seconds: Seconds = 60,
+  links: Sites? = none,
+  names: Bool = false,
 }
 
 // The longest that the new tracker can take to act on a request.
@@ -22,4 +27,11 @@ pub fn Config.settle(self) -> Duration {
   Duration.from_seconds(@settle_seconds)
 }
 
-pub fn load(folder: Path) -> Config { settings.json_file<Config>("{folder}/move.json") }
+pub fn load(folder: Path) -> Config {
+  config = settings.json_file<Config>("{folder}/move.json")
+  if config.links?.mistake() is some(mistake) {
+    fail error.other("move.json: {system.unquoted_line(mistake)}")
+  }
+
+  config
+}

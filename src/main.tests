@@ -1220,3 +1220,37 @@ test "each old mark is repaired, listed or reported, and no edit is lost" (
     }
   })
 }
+
+// ## Links and names
+
+const links_on =
+  `"links": {"site": "https://old.example/", "old": "tickets/", "new": "https://new.example/t/"}`
+
+// An empty `links` is left out, and so is `names` if it's false.
+fn configure(links: Str = links_on, names: Bool = true, entries: Str = `"bob": "robert"`) {
+  var fields: List<Text> = [
+    `"name": "acme", "statuses": {"open": "todo"}`,
+    "\"authors\": \{\"ann\": \"bob\", {entries}\}",
+  ]
+  if not links.is_empty() { fields.push(links) }
+  if names { fields.push(`"names": true`) }
+  write_file("move/move.json", "\{{fields.join(", ")}\}")
+}
+
+test "a mistake in links is named, and nothing is written" {
+  (right, wrong, message) = each(
+    ("https://old.example/", "https://old.example", "links.site must end with /"),
+    ("https://old.example/", "old.example/", "links.site must be an http"),
+    ("https://old.example/", "https://", "links.site must be an http"),
+    ("https://new.example/t/", "ftp://new.example/t/", "links.new must be an http"),
+    ("https://new.example/t/", "https://new.example/t /", "links.new must be an http"),
+    ("https://new.example/t/", "http://old.example/t/", "links.new can't be"),
+    (`, "new": "https://new.example/t/"`, "", "links.new"),
+    (`, "old": "tickets/"`, "", "links.old"),
+  )
+  with_source(numbered([1, 2]), () => {
+    configure(links_on.replace(right, wrong))
+    expect_refusal([message])
+    expect Peers.requests == 0 and read_file("move/record.json") is none
+  })
+}
