@@ -6,6 +6,9 @@
   `@ zed`, or with a link to an unknown ticket. Its references are still listed.
 - **Is a comment's link or name listed once its setting is taken out?** Here it is, if it was
   rewritten or marked, since move.json now gives it as the old text has it.
+- **May a mention's mark run into an `@`?** `@#7` becomes `@old no. 7`, as it always has, and
+  `@ann-#7` becomes `@bob-old no. 7`. Either could notify a stranger. A space would prevent it, but
+  the ticket leaves all other text as it was. The mention is listed if it stays marked.
 
 ## Rules that must always hold
 1. Each old ticket becomes exactly one new ticket, even if a reply is lost or the command is killed

@@ -17,6 +17,7 @@ import ./record { Record }
 import ./report
 import ./source { Source }
 import ./target { Target }
+import ./wording { Wording }
 
 // Nothing is created except by once.create, and never before an earlier run's requests have
 // settled.
@@ -62,9 +63,11 @@ claim before Mover.create_tickets(move, tickets, listed) {
     and identical(move.removed, move.earlier.removed(listed))
 }
 
-claim before Mover.finish_tickets(move, tickets, known) {
+claim before Mover.finish_tickets(move, tickets, now) {
   any Mover.create_tickets(creator, created, _) returned numbers {
-    identical(creator, move) and tickets == move.remaining(created) and identical(numbers, known)
+    identical(creator, move)
+      and tickets == move.remaining(created)
+      and identical(numbers, now.numbers)
   }
 }
 
@@ -75,8 +78,10 @@ claim before report.unresolved(tickets, known, marks) {
 }
 
 claim before audit.check(move, tickets, known) {
-  any Mover.finish_tickets(finisher, finished, numbers) returned _ {
-    identical(finisher, move) and finished == move.remaining(tickets) and identical(numbers, known)
+  any Mover.finish_tickets(finisher, finished, now) returned _ {
+    identical(finisher, move)
+      and finished == move.remaining(tickets)
+      and identical(now.numbers, known)
   }
 }
 
@@ -145,7 +150,8 @@ fn run(folder: Path) -> u8 {
   if not tickets.is_empty() { earlier.save(folder) }  // From here on, the folder keeps its name.
   once.begin_run(folder)
   known = move.create_tickets(tickets, listed)
-  findings = move.finish_tickets(move.remaining(tickets), known)
+  now = Wording { numbers: known }
+  findings = move.finish_tickets(move.remaining(tickets), now)
   checked = audit.check(move, tickets, known)
   left_alone = findings.conflicts + checked.problems
 

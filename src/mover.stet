@@ -11,6 +11,7 @@ import ./plan
 import ./record { Marks, Place, Record }
 import ./repair
 import ./target { Changes, Creation, Listed, NewComment, NewTicket, Target }
+import ./wording { Wording }
 
 pub data Mover {
   new_tracker: Target,
@@ -47,8 +48,8 @@ pub fn Mover.create_tickets(self, tickets: [plan.Ticket], listed: [Listed]) -> N
   claim before once.create(_, creation, _) {
     creation is :ticket(new) and any ticket in tickets {
       new.external_id.bytes == ticket_id(@setup.name, ticket.old_number)
-        and new.title == ticket.title.draft()
-        and new.body == ticket.body.draft()
+        and new.title == ticket.title.draft(false)
+        and new.body == ticket.body.draft(false)
         and new.status == ticket.status
         and new.author == ticket.author
     }
@@ -179,8 +180,8 @@ fn Mover.copies_in(self, tickets: [Listed]) -> Numbers {
 fn Mover.draft(self, ticket: plan.Ticket) -> NewTicket {
   NewTicket {
     external_id: external_id.of_ticket(@setup.name, ticket.old_number),
-    title: ticket.title.draft(),
-    body: ticket.body.draft(),
+    title: ticket.title.draft(false),
+    body: ticket.body.draft(false),
     status: ticket.status,
     author: ticket.author,
   }
@@ -198,18 +199,18 @@ pub fn Mover.remaining(self, tickets: [plan.Ticket]) -> List<plan.Ticket> {
 }
 
 // Repairs each ticket's mentions, links it to its parent and copies its comments.
-pub fn Mover.finish_tickets(self, tickets: [plan.Ticket], known: Numbers) -> Findings {
+pub fn Mover.finish_tickets(self, tickets: [plan.Ticket], now: Wording) -> Findings {
   // Each ticket is finished once, on its own copy, and no failure is passed over.
-  claim before Mover.repair(_, ticket, number, numbers) {
+  claim before Mover.repair(_, ticket, number, wording) {
     tickets.get(Mover.repair.calls.size) == ticket
-      and known.get(ticket.old_number) == number
-      and identical(numbers, known)
+      and now.numbers.get(ticket.old_number) == number
+      and identical(wording, now)
   }
 
-  claim before Mover.copy_comments(_, ticket, number, numbers) {
+  claim before Mover.copy_comments(_, ticket, number, wording) {
     tickets.get(Mover.copy_comments.calls.size) == ticket
-      and known.get(ticket.old_number) == number
-      and identical(numbers, known)
+      and now.numbers.get(ticket.old_number) == number
+      and identical(wording, now)
   }
 
   claim if succeeds {
@@ -221,8 +222,8 @@ pub fn Mover.finish_tickets(self, tickets: [plan.Ticket], known: Numbers) -> Fin
 
   var all = Findings {}
   for ticket in tickets {
-    number = known.get(ticket.old_number) else panic("every ticket has been created")
-    parts = [@repair(ticket, number, known), @copy_comments(ticket, number, known)] catch e {
+    number = now.numbers.get(ticket.old_number) else panic("every ticket has been created")
+    parts = [@repair(ticket, number, now), @copy_comments(ticket, number, now)] catch e {
       fail Failure.stopped("can't finish old ticket {ticket.old_number}, now {number}: {e}")
     }
 
@@ -253,22 +254,22 @@ fn Mover.past(self, ticket: plan.Ticket, number: Number) -> repair.Past {
 }
 
 // Returns how a copy stands, once it has been given what it needs.
-fn repaired(ticket: plan.Ticket, number: Number, needs: repair.Needs, known: Numbers) -> Findings {
+fn repaired(ticket: plan.Ticket, number: Number, needs: repair.Needs, now: Wording) -> Findings {
   claim result.conflicts == needs.conflicts()
 
   var marks: Marks = Map()
   if ticket.title.has_mentions() and needs.title is not :conflict {
-    marks[(number, :title)] = Set.of(ticket.title.unresolved(known))
+    marks[(number, :title)] = Set.of(ticket.title.unresolved(now.numbers))
   }
 
   if ticket.body.has_mentions() and needs.body is not :conflict {
-    marks[(number, :body)] = Set.of(ticket.body.unresolved(known))
+    marks[(number, :body)] = Set.of(ticket.body.unresolved(now.numbers))
   }
 
   Findings { conflicts: needs.conflicts(), marks }
 }
 
-fn Mover.repair(self, ticket: plan.Ticket, number: Number, known: Numbers) -> Findings {
+fn Mover.repair(self, ticket: plan.Ticket, number: Number, now: Wording) -> Findings {
   spec past = @past(ticket, number)
 
   // What's sent is what `repair` chose for this copy, from a reading made for that attempt.
@@ -277,7 +278,7 @@ fn Mover.repair(self, ticket: plan.Ticket, number: Number, known: Numbers) -> Fi
       and Target.ticket.calls.size == Target.update.calls.size + 1
       and last Target.ticket(_, asked) returned current
       and asked == number
-      and changes == repair.of_ticket(ticket, current, known, past).changes()
+      and changes == repair.of_ticket(ticket, current, now, past).changes()
   }
 
   // A parent link is never sent again once it has been in place, or sent to a removed parent.
@@ -293,11 +294,11 @@ fn Mover.repair(self, ticket: plan.Ticket, number: Number, known: Numbers) -> Fi
   claim if succeeds {
     not (ticket.title.has_mentions()
         or ticket.body.has_mentions()
-        or ticket.new_parent(known) is not none)
+        or ticket.new_parent(now.numbers) is not none)
       or (last Target.ticket(_, asked) returned current
         and asked == number
-        and result.conflicts == repair.of_ticket(ticket, current, known, past).conflicts()
-        and (repair.of_ticket(ticket, current, known, past).changes() == Changes {}
+        and result.conflicts == repair.of_ticket(ticket, current, now, past).conflicts()
+        and (repair.of_ticket(ticket, current, now, past).changes() == Changes {}
           or last Target.update returned :done))
   }
 
@@ -305,20 +306,20 @@ fn Mover.repair(self, ticket: plan.Ticket, number: Number, known: Numbers) -> Fi
   claim if succeeds { once.update never failed }
 
   has_mentions = ticket.title.has_mentions() or ticket.body.has_mentions()
-  if not has_mentions and ticket.new_parent(known) is none { return Findings {} }
+  if not has_mentions and ticket.new_parent(now.numbers) is none { return Findings {} }
 
   // The copy is read afresh for each attempt, so that an edit during a wait isn't overwritten.
   var retries = api.retries()
   loop {
-    needs = repair.of_ticket(ticket, @new_tracker.ticket(number), known, @past(ticket, number))
+    needs = repair.of_ticket(ticket, @new_tracker.ticket(number), now, @past(ticket, number))
 
     // Without this step, the claim on what was confirmed takes the longer search.
     prove last Target.ticket(_, asked) returned current
       and asked == number
-      and needs == repair.of_ticket(ticket, current, known, past)
+      and needs == repair.of_ticket(ticket, current, now, past)
 
     changes = needs.changes()
-    findings = repaired(ticket, number, needs, known)
+    findings = repaired(ticket, number, needs, now)
     if changes == Changes {} { return findings }
     e = once.update(@new_tracker, number, changes, @setup.settle()) else return findings
     if e.wait() > api.max_wait or not retries.wait(e.wait()) { fail e }
@@ -351,11 +352,11 @@ fn Mover.without_removed(self, ticket: plan.Ticket, copies: Map<Text, Text>) -> 
   plan.Ticket { ..ticket, comments }
 }
 
-fn Mover.copy_comments(self, ticket: plan.Ticket, number: Number, known: Numbers) -> Findings {
+fn Mover.copy_comments(self, ticket: plan.Ticket, number: Number, now: Wording) -> Findings {
   // It goes by what this copy has, and leaves out only what has been removed from it.
-  claim before Mover.send_comments(_, kept, to, copies, numbers) {
+  claim before Mover.send_comments(_, kept, to, copies, wording) {
     to == number
-      and identical(numbers, known)
+      and identical(wording, now)
       and kept == @without_removed(ticket, copies)
       and any Target.comment_bodies(_, asked) returned listed {
         asked == number and identical(listed, copies)
@@ -375,7 +376,7 @@ fn Mover.copy_comments(self, ticket: plan.Ticket, number: Number, known: Numbers
 
   if ticket.comments.is_empty() { return Findings {} }
   copies = @new_tracker.comment_bodies(number)
-  @send_comments(@without_removed(ticket, copies), number, copies, known)
+  @send_comments(@without_removed(ticket, copies), number, copies, now)
 }
 
 // Comments are sent once every number is known, since they can't be repaired. Each is confirmed
@@ -385,7 +386,7 @@ fn Mover.send_comments(
   ticket: plan.Ticket,
   number: Number,
   copies: Map<Text, Text>,
-  known: Numbers,
+  now: Wording,
 ) -> Findings {
   // Sending starts after the last comment that has a copy, and goes on one by one, in order. Each
   // is sent to its own ticket, rewritten once.
@@ -393,7 +394,7 @@ fn Mover.send_comments(
     creation is :comment(to, new) and to == number and any at, comment in ticket.comments {
       new.external_id.bytes == comment_id(@setup.name, ticket.old_number, comment.old_number)
         and new.author == comment.author
-        and new.body == comment.body.rewritten(known)
+        and new.body == comment.body.rewritten(now)
         and @resumes_at(ticket, at - once.create.calls.size, copies)
     }
   }
@@ -417,17 +418,17 @@ fn Mover.send_comments(
 
     place = (number, Place.comment(comment.old_number))
     if at >= first {
-      body = comment.body.rewritten(known)
+      body = comment.body.rewritten(now)
       new = NewComment { external_id: ids[at], author: comment.author, body }
       _ = once.create(@new_tracker, Creation.comment(number, new), @setup.settle()) catch e {
         fail error.other("comment {comment.old_number}: {e}")
       }
 
       if comment.body.has_mentions() {
-        findings.marks[place] = Set.of(comment.body.unresolved(known))
+        findings.marks[place] = Set.of(comment.body.unresolved(now.numbers))
       }
     } else if comment.body.has_mentions() and copies.get(ids[at]) is some(current) {
-      match repair.marks_in_comment(comment.body, current, known, @earlier.marks.get(place)) {
+      match repair.marks_in_comment(comment.body, current, now, @earlier.marks.get(place)) {
         some(marked) => findings.marks[place] = marked
         none =>
           findings.conflicts.push("comment {comment.old_number} has changed, so check its mentions")

@@ -1,7 +1,8 @@
 // A text from the old tracker, cut at its references. Rewriting one gives a plain Text, which is
-// never cut again, so a new number can't be taken for an old one.
+// never cut again, so a new number or name can't be taken for an old one.
 import ./mentions { Found }
 import ./numbers { Number, Numbers }
+import ./wording { Wording }
 
 // A mention holds its digits, without the #. They may be too many for any ticket's number.
 // A name has no @. An address is any site's, so that a text is cut alike under all settings.
@@ -25,22 +26,42 @@ spec fn target_of(digits: Str, numbers: Numbers) -> Number? {
   }
 }
 
-spec fn as_moved(piece: Piece, numbers: Numbers) -> [u8] {
+spec fn copy_linked_by(address: Str, wording: Wording) -> Number? {
+  if wording.links is some(sites) and sites.ticket(address) is some(number) {
+    wording.numbers.new_by_old.get(number)
+  } else {
+    none
+  }
+}
+
+spec fn as_moved(piece: Piece, wording: Wording) -> [u8] {
   match piece {
-    :kept(text) | :address(text) => text.bytes
-    :name(name) => "@".bytes + name.bytes
-    :mention(digits) => match target_of(digits, numbers) {
+    :kept(text) => text.bytes
+    :mention(digits) => match target_of(digits, wording.numbers) {
       some(number) => "#{number}".bytes
       none => "old no. ".bytes + digits.bytes
+    }
+    :name(name) => match wording.names {
+      some(entries) => match entries.get(name) {
+        some(entry) => "@".bytes + entry.bytes
+        none => "@ ".bytes + name.bytes
+      }
+      none => "@".bytes + name.bytes
+    }
+    :address(address) => if wording.links is some(sites)
+        and copy_linked_by(address, wording) is some(number) {
+      sites.new.bytes + signed_decimal(number)
+    } else {
+      address.bytes
     }
   }
 }
 
-spec fn as_drafted(piece: Piece) -> [u8] {
+spec fn as_drafted(piece: Piece, has_names: Bool) -> [u8] {
   match piece {
     :kept(text) | :address(text) => text.bytes
-    :name(name) => "@".bytes + name.bytes
     :mention(digits) => "old no. ".bytes + digits.bytes
+    :name(name) => if has_names { "@ ".bytes + name.bytes } else { "@".bytes + name.bytes }
   }
 }
 
@@ -109,35 +130,45 @@ fn cut(text: Str, references: [Found]) -> Prose {
 fn old_number(digits: Str) -> Number? { Number.of(try digits.to_int()) }
 fn new_number(digits: Str, numbers: Numbers) -> Number? { numbers.get(try old_number(digits)) }
 
-// The mark of an old number has no #, so the new tracker can't link it to a ticket of its own.
-pub fn Prose.rewritten(self, numbers: Numbers) -> Text {
-  // Each mention is looked up once, by its old number, and all else is kept.
-  claim result.bytes == @pieces.flat_map(piece => as_moved(piece, numbers))
+// The mark of an old number has no #, so the new tracker can't link it to a ticket of its own. The
+// space that marks a name does the same for people.
+fn Piece.rewritten(self, wording: Wording) -> Text {
+  claim result.bytes == as_moved(self, wording)
+
+  match self {
+    :kept(text) => text
+    :mention(digits) => {
+      number = new_number(digits, wording.numbers) else return "old no. {digits}"
+      "#{number}"
+    }
+    :name(name) => {
+      entries = wording.names else return "@{name}"
+      entry = entries.get(name) else return "@ {name}"
+      "@{entry}"
+    }
+    :address(address) => wording.new_address(address) else address
+  }
+}
+
+pub fn Prose.rewritten(self, wording: Wording) -> Text {
+  // Each reference is looked up once, as the old text has it, and all else is kept.
+  claim result.bytes == @pieces.flat_map(piece => as_moved(piece, wording))
 
   var text = ""
   for at, piece in @pieces {
-    invariant text.bytes == @pieces[..at].flat_map(each => as_moved(each, numbers))
+    invariant text.bytes == @pieces[..at].flat_map(each => as_moved(each, wording))
 
-    match piece {
-      :kept(kept) | :address(kept) => text.add(kept)
-      :name(name) => text.add("@{name}")
-      :mention(digits) => if new_number(digits, numbers) is some(number) {
-        text.add("#{number}")
-      } else {
-        text.add("old no. {digits}")
-      }
-    }
+    text.add(piece.rewritten(wording))
   }
 
   text
 }
 
-// A ticket is created with all of its mentions marked as old numbers. Left as they were, they would
-// link to, and notify, whichever tickets have those numbers in the new tracker.
-pub fn Prose.draft(self) -> Text {
-  claim result.bytes == @pieces.flat_map(piece => as_drafted(piece))
+// Returns the text that a ticket is created with.
+pub fn Prose.draft(self, has_names: Bool) -> Text {
+  claim result.bytes == @pieces.flat_map(piece => as_drafted(piece, has_names))
 
-  @rewritten(Numbers.new())
+  @rewritten(Wording.draft(none, has_names))
 }
 
 // Returns the numbers that `text` was rewritten with, supposing that it's this one, rewritten when
@@ -166,8 +197,8 @@ pub fn Prose.guess_numbers(self, text: Str, numbers: Numbers) -> Numbers {
 }
 
 pub fn Prose.has_mentions(self) -> Bool {
-  // A text without any never needs repair.
-  claim result or every numbers: Numbers { @rewritten(numbers) == @draft() }
+  // A text without any never needs repair, unless a setting applies to it.
+  claim result or every numbers: Numbers { @rewritten(Wording { numbers }) == @draft(false) }
 
   @pieces.any(piece => piece is :mention(_))
 }
@@ -194,4 +225,52 @@ pub fn Prose.unresolved(self, numbers: Numbers) -> List<Text> {
   }
 
   unknown
+}
+
+// Whether it's a mention, or a link or a name whose setting is on, and has no target.
+spec fn dangles(piece: Piece, wording: Wording) -> Bool {
+  match piece {
+    :kept(_) => false
+    :mention(digits) => target_of(digits, wording.numbers) is none
+    :name(name) => wording.names is some(entries) and not entries.has(name)
+    :address(address) => wording.is_old(address) and copy_linked_by(address, wording) is none
+  }
+}
+
+spec fn as_listed(piece: Piece) -> [u8] {
+  if piece is :mention(digits) { digits.bytes } else { as_written(piece) }
+}
+
+fn Piece.to_list(self, written: Wording, now: Wording) -> Text? {
+  claim (result is not none)
+    == (dangles(self, now) or as_moved(self, written) != as_moved(self, now))
+  claim if result is some(reference) { reference.bytes == as_listed(self) }
+
+  (reference, is_unknown) = match self {
+    :kept(_) => return none
+    :mention(digits) => ("{digits}", new_number(digits, now.numbers) is none)
+    :name(name) => ("@{name}", now.names is some(entries) and not entries.has(name))
+    :address(address) => ("{address}", now.is_old(address) and now.new_address(address) is none)
+  }
+
+  if is_unknown or @rewritten(written) != @rewritten(now) { reference } else { none }
+}
+
+// Returns the references to list for a copy that has the wording `written`, in order.
+pub fn Prose.to_list(self, written: Wording, now: Wording) -> List<Text> {
+  // It has just those with no target, and those that don't read as they now should.
+  claim every piece in @pieces {
+    if dangles(piece, now) or as_moved(piece, written) != as_moved(piece, now) {
+      any reference in result { reference.bytes == as_listed(piece) }
+    }
+  }
+
+  claim every reference in result {
+    any piece in @pieces {
+      reference.bytes == as_listed(piece)
+        and (dangles(piece, now) or as_moved(piece, written) != as_moved(piece, now))
+    }
+  }
+
+  @pieces.filter_map(piece => piece.to_list(written, now))
 }

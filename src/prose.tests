@@ -1,3 +1,5 @@
+import ./sites { Sites }
+
 // Each new number is also an old one, so rewriting a mention twice would show.
 fn circle() -> Numbers {
   var numbers = Numbers.new()
@@ -7,19 +9,22 @@ fn circle() -> Numbers {
   numbers
 }
 
+fn no_settings() -> Wording { Wording { numbers: circle() } }
+
 test "a mention is rewritten once" {
-  expect Prose.of_body("#1, #2 and #3; #1 again").rewritten(circle()) == "#2, #3 and #1; #2 again"
+  expect Prose.of_body("#1, #2 and #3; #1 again").rewritten(no_settings())
+    == "#2, #3 and #1; #2 again"
 }
 
 test "a mention with no known target is marked and listed" {
   prose = Prose.of_body("é #12 #1 #99999999999999999999")
-  expect prose.rewritten(circle()) == "é old no. 12 #2 old no. 99999999999999999999"
+  expect prose.rewritten(no_settings()) == "é old no. 12 #2 old no. 99999999999999999999"
   expect prose.unresolved(circle()) == ["12", "99999999999999999999"]
 }
 
 test "a text with no # is left alone" (text: Text) {
   plain = text.replace("#", "")
-  expect Prose.of_body(plain).rewritten(circle()) == plain
+  expect Prose.of_body(plain).rewritten(no_settings()) == plain
 }
 
 table Token | text: Str {
@@ -54,8 +59,8 @@ table Token | text: Str {
 
 test "a text with no mention is left alone" (tokens: List<Token>) {
   plain = tokens.map(token => token.text).join("").replace("#", "")
-  expect Prose.of_body(plain).rewritten(circle()) == plain
-  expect Prose.of_title(plain).rewritten(circle()) == plain
+  expect Prose.of_body(plain).rewritten(no_settings()) == plain
+  expect Prose.of_title(plain).rewritten(no_settings()) == plain
 }
 
 fn mentions_in(text: Str) -> List<Found> {
@@ -65,7 +70,57 @@ fn mentions_in(text: Str) -> List<Found> {
 // This reads the result as the new tracker would, without looking at how it was made.
 test "no old number is left where it would link to a new ticket" (tokens: List<Token>) {
   prose = Prose.of_body(tokens.map(token => token.text).join(""))
-  moved = prose.rewritten(circle())
+  moved = prose.rewritten(no_settings())
   expect mentions_in(moved).all(span => moved[span.start..span.end] == "2")
-  expect mentions_in(prose.draft()).is_empty()
+  expect mentions_in(prose.draft(false)).is_empty()
+}
+
+// ## Links and names
+
+fn both_settings() -> Wording {
+  Wording {
+    numbers: circle(),
+    links: Sites {
+      site: "https://old.example/",
+      old_path: "tickets/",
+      new: "https://new.example/",
+    },
+    names: Map.of_pairs<Text, Text>([("ann", "bob"), ("bob", "robert"), ("cy", "cy")]),
+  }
+}
+
+test "a link and a name are rewritten once, or else listed" {
+  prose = Prose.of_body("@ann @zed http://old.example/tickets/1#c, #9 http://old.example/tickets/9")
+  now = both_settings()
+  expect prose.rewritten(now)
+    == "@bob @ zed https://new.example/2, old no. 9 http://old.example/tickets/9"
+  expect prose.to_list(now, now) == ["@zed", "9", "http://old.example/tickets/9"]
+}
+
+test "a draft has its links as written and its names marked" {
+  prose = Prose.of_body("@ann https://old.example/tickets/1")
+  expect prose.draft(true) == "@ ann https://old.example/tickets/1"
+}
+
+test "what was written in another wording is listed if it would now read differently" {
+  prose = Prose.of_body("#1 @ann @cy https://old.example/tickets/1 https://a.example/")
+  differences: List<Text> = ["@ann", "https://old.example/tickets/1"]
+  expect prose.to_list(no_settings(), both_settings()) == differences
+  expect prose.to_list(both_settings(), no_settings()) == differences
+}
+
+// The mark then reads as the name `old`. NOTES.md asks the owner about that.
+test "an @ that stands just before a mention is kept" {
+  expect Prose.of_body("@#7").rewritten(both_settings()) == "@old no. 7"
+}
+
+test "no old name is left, and each old address that's left is listed" (tokens: List<Token>) {
+  prose = Prose.of_body(tokens.map(token => token.text).join(""))
+  now = both_settings()
+  moved = prose.rewritten(now)
+  for found in mentions.in_body(moved) {
+    reference = moved[found.start..found.end]
+    expect found.kind is not :name or moved[found.start..].starts_with("old no. ")
+    expect not now.is_old(reference) or prose.to_list(now, now).has(reference)
+  }
 }

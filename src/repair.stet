@@ -6,6 +6,7 @@ import ./numbers { Number, Numbers }
 import ./plan
 import ./prose { Prose }
 import ./target { Changes }
+import ./wording { Wording }
 
 pub type Verdict<T: Copy> =
   | keep
@@ -25,28 +26,27 @@ pub data Past {
   body_marks: Set<Text>?,
 }
 
-pub fn of_ticket(
-  original: plan.Ticket,
-  current: target.Ticket,
-  known: Numbers,
-  past: Past,
-) -> Needs {
-  claim result.title == of_text(original.title, current.title, known, past.title_marks)
-  claim result.body == of_text(original.body, current.body else "", known, past.body_marks)
+pub fn of_ticket(original: plan.Ticket, current: target.Ticket, now: Wording, past: Past) -> Needs {
+  claim result.title == of_text(original.title, current.title, now, past.title_marks)
+  claim result.body == of_text(original.body, current.body else "", now, past.body_marks)
 
   // A copy with no parent gets the copy of its original's, and no other copy gets one.
   claim result.parent.new_value()
     == if past.may_link and current.parent is none and original.old_parent is some(parent) {
-      known.new_by_old.get(parent)
+      now.numbers.new_by_old.get(parent)
     } else {
       none
     }
 
   is_kept_off = current.parent is none and not past.may_link
   Needs {
-    title: of_text(original.title, current.title, known, past.title_marks),
-    body: of_text(original.body, current.body else "", known, past.body_marks),
-    parent: if is_kept_off { :keep } else { of_parent(original.new_parent(known), current.parent) },
+    title: of_text(original.title, current.title, now, past.title_marks),
+    body: of_text(original.body, current.body else "", now, past.body_marks),
+    parent: if is_kept_off {
+      :keep
+    } else {
+      of_parent(original.new_parent(now.numbers), current.parent)
+    },
   }
 }
 
@@ -75,31 +75,31 @@ pub fn Needs.conflicts(self) -> List<Text> {
 }
 
 // `marks` are the mentions that a finished run left marked in this text, if one has seen it.
-pub fn of_text(original: Prose, current: Str, known: Numbers, marks: Set<Text>?) -> Verdict<Text> {
+pub fn of_text(original: Prose, current: Str, now: Wording, marks: Set<Text>?) -> Verdict<Text> {
   // Only what the command wrote is overwritten, and only with the original, rewritten once. An old
   // mark that a finished run had replaced is somebody's edit.
   claim if result is :set(text) {
-    text == original.rewritten(known)
-      and written_with(original, current, known) is some(numbers)
+    text == original.rewritten(now)
+      and written_with(original, current, now.numbers) is some(numbers)
       and (marks is not some(left)
         or every digits in original.unknown(numbers) { left.has(digits) })
   }
 
   // A text whose mentions have targets is left alone in silence only if it's already right. What
   // the command wrote is repaired, and anything else is reported.
-  spec is_done = original.rewritten(known) == original.draft()
-    or is_same_text(current, original.rewritten(known))
+  spec is_done = original.rewritten(now) == original.draft(false)
+    or is_same_text(current, original.rewritten(now))
   claim (result is :keep) == is_done
   claim if not is_done
-      and written_with(original, current, known) is some(numbers)
+      and written_with(original, current, now.numbers) is some(numbers)
       and (marks is not some(left)
         or every digits in original.unknown(numbers) { left.has(digits) }) {
     result is :set(_)
   }
 
-  wanted = original.rewritten(known)
-  if wanted == original.draft() or is_same_text(current, wanted) { return :keep }
-  numbers = written_with(original, current, known) else return :conflict
+  wanted = original.rewritten(now)
+  if wanted == original.draft(false) or is_same_text(current, wanted) { return :keep }
+  numbers = written_with(original, current, now.numbers) else return :conflict
   if marks is some(left) and not original.unresolved(numbers).all(digits => left.has(digits)) {
     return :conflict
   }
@@ -112,31 +112,31 @@ pub fn of_text(original: Prose, current: Str, known: Numbers, marks: Set<Text>?)
 pub fn marks_in_comment(
   original: Prose,
   current: Str,
-  known: Numbers,
+  now: Wording,
   marks: Set<Text>?,
 ) -> Set<Text>? {
   // The copy is the original with just those marked.
   claim if result is some(found) {
-    written_with(original, current, known) is some(numbers)
+    written_with(original, current, now.numbers) is some(numbers)
       and every digits: Text { found.has(digits) == original.unknown(numbers).has(digits) }
   }
 
-  found = Set.of(original.unresolved(try written_with(original, current, known)))
-  is_up_to_date = is_same_text(current, original.rewritten(known))
+  found = Set.of(original.unresolved(try written_with(original, current, now.numbers)))
+  is_up_to_date = is_same_text(current, original.rewritten(now))
   if marks is none or marks == found or is_up_to_date { found } else { none }
 }
 
 // Returns the numbers that were known when the command wrote `current`, if it could have.
 pub fn written_with(original: Prose, current: Str, known: Numbers) -> Numbers? {
   claim if result is some(numbers) {
-    numbers.is_part_of(known) and is_same_text(current, original.rewritten(numbers))
+    numbers.is_part_of(known) and is_same_text(current, original.rewritten(Wording { numbers }))
   }
 
-  claim if is_same_text(current, original.draft()) { result is not none }
+  claim if is_same_text(current, original.draft(false)) { result is not none }
 
-  if is_same_text(current, original.draft()) { return Numbers.new() }
+  if is_same_text(current, original.draft(false)) { return Numbers.new() }
   numbers = original.guess_numbers(current, known)
-  if is_same_text(current, original.rewritten(numbers)) { numbers } else { none }
+  if is_same_text(current, original.rewritten(Wording { numbers })) { numbers } else { none }
 }
 
 pub fn of_parent(wanted: Number?, current: Number?) -> Verdict<Number> {

@@ -6,8 +6,10 @@ fn known() -> Numbers {
   numbers
 }
 
+fn no_settings() -> Wording { Wording { numbers: known() } }
+
 fn verdict(original: Str, current: Str, marks: Set<Text>? = none) -> Verdict<Text> {
-  of_text(Prose.of_body(original), current, known(), marks)
+  of_text(Prose.of_body(original), current, no_settings(), marks)
 }
 
 test "only what the command wrote is repaired" {
@@ -30,9 +32,9 @@ test "a text is repaired from any earlier numbers, unless a mark has come back" 
 test "a comment's marks can't change, except by being brought up to date" {
   original = Prose.of_body("#1 #2 #9")
   marks = Set.of<Text>(["1", "2", "9"])
-  expect marks_in_comment(original, "old no. 1 old no. 2 old no. 9", known(), marks) == marks
-  expect marks_in_comment(original, "#2 old no. 2 old no. 9", known(), marks) is none
-  expect marks_in_comment(original, "#2 #3 old no. 9", known(), marks)?.keys() == ["9"]
+  expect marks_in_comment(original, "old no. 1 old no. 2 old no. 9", no_settings(), marks) == marks
+  expect marks_in_comment(original, "#2 old no. 2 old no. 9", no_settings(), marks) is none
+  expect marks_in_comment(original, "#2 #3 old no. 9", no_settings(), marks)?.keys() == ["9"]
 }
 
 table Token | text: Str {
@@ -55,7 +57,7 @@ type Old = Int where 1 <= it <= 3
 test "whatever the command wrote is recognized" (tokens: List<Token>, olds: List<Old>) {
   original = Prose.of_body(tokens.map(token => token.text).join(""))
   numbers = known().only(olds.map(number => Number(number)))
-  written = original.rewritten(numbers)
+  written = original.rewritten(Wording { numbers })
   for stored in [written, tidied(written), tidied(written).replace("\n", "\r\n")] {
     found = written_with(original, stored, known())
     expect found is some(then) and original.unresolved(then) == original.unresolved(numbers)
