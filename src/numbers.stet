@@ -9,6 +9,19 @@ pub type Numbers {
   // No two old tickets share a new number.
   claim every old_number, new_number in @new_by_old { @old_by_new.get(new_number) == old_number }
 
+pub Numbers is StandIn {
+  fn stand_in(self) -> Map<Number, Number> { copy @new_by_old }
+
+  fn from_stand_in(take new_by_old: Map<Number, Number>) -> Numbers? {
+    var numbers = Numbers.new()
+    for old_number, new_number in new_by_old {
+      numbers.add(old_number, new_number) catch _ { return none }
+    }
+
+    numbers
+  }
+}
+
 pub type Clash =
   | two_copies(old_number: Number, first: Number, second: Number)
   | shared_copy(new_number: Number, first: Number, second: Number)

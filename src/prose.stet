@@ -203,6 +203,40 @@ pub fn Prose.has_mentions(self) -> Bool {
   @pieces.any(piece => piece is :mention(_))
 }
 
+// Whether it has an old address or a name whose setting is on.
+pub fn Prose.uses_settings(self, wording: Wording) -> Bool {
+  // Any other text reads as it would with neither setting.
+  claim result or @rewritten(wording) == @rewritten(Wording { numbers: wording.numbers })
+
+  @pieces.any(piece => match piece {
+    :kept(_) | :mention(_) => false
+    :name(_) => wording.names is not none
+    :address(address) => wording.is_old(address)
+  })
+}
+
+// Returns the wording without the numbers, entries and settings that this text doesn't use.
+pub fn Prose.part_of(self, wording: Wording) -> Wording {
+  var old_numbers = List<Number>(), entries = Map<Text, Text>(), uses_links = false
+  for piece in @pieces {
+    match piece {
+      :kept(_) => {}
+      :mention(digits) => if old_number(digits) is some(number) { old_numbers.push(number) }
+      :name(name) => if wording.names?.get(name) is some(entry) { entries[name] = entry }
+      :address(address) => {
+        if wording.is_old(address) { uses_links = true }
+        if wording.linked_ticket(address) is some(number) { old_numbers.push(number) }
+      }
+    }
+  }
+
+  Wording {
+    numbers: wording.numbers.only(old_numbers),
+    links: if uses_links { wording.links } else { none },
+    names: if wording.names is none { none } else { some(entries) },
+  }
+}
+
 // The digits of each mention with no known target.
 pub spec fn Prose.unknown(self, numbers: Numbers) -> [Text] {
   @pieces.filter_map(piece => if piece is :mention(digits) and target_of(digits, numbers) is none {

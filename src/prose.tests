@@ -124,3 +124,10 @@ test "no old name is left, and each old address that's left is listed" (tokens: 
     expect not now.is_old(reference) or prose.to_list(now, now).has(reference)
   }
 }
+
+test "a text reads the same in its own part of a wording" (tokens: List<Token>) {
+  prose = Prose.of_body("@ann " + tokens.map(token => token.text).join(""))
+  for wording in [no_settings(), both_settings()] {
+    expect prose.rewritten(prose.part_of(wording)) == prose.rewritten(wording)
+  }
+}
