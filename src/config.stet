@@ -3,7 +3,9 @@ import error
 import json { Json }
 import settings
 import system
+import ./numbers { Numbers }
 import ./sites { Sites }
+import ./wording { Wording }
 
 type Name = Text where not it.is_empty(), "can't be empty"
 
@@ -25,6 +27,18 @@ pub fn Config.settle(self) -> Duration {
     or 1_000_000_000_000 <= result.seconds() < @settle_seconds
 
   Duration.from_seconds(@settle_seconds)
+}
+
+// How texts should read, once these numbers are known.
+pub fn Config.wording(self, numbers: Numbers) -> Wording {
+  claim identical(result.numbers, numbers) and result.links == @links
+  claim if result.names is some(entries) {
+    @names and identical(entries, @authors)
+  } else {
+    not @names
+  }
+
+  Wording { numbers, links: @links, names: if @names { some(@authors) } else { none } }
 }
 
 pub fn load(folder: Path) -> Config {

@@ -9,6 +9,7 @@ import ./api
 import ./audit
 import ./config { Config }
 import ./failure { Failure }
+import ./journal { Journal }
 import ./mix_ups
 import ./mover { Mover }
 import ./once
@@ -17,7 +18,6 @@ import ./record { Record }
 import ./report
 import ./source { Source }
 import ./target { Target }
-import ./wording { Wording }
 
 // Nothing is created except by once.create, and never before an earlier run's requests have
 // settled.
@@ -32,7 +32,7 @@ claim before once.begin_run(_) {
 }
 
 // Nothing is created until its name is on record.
-claim before Mover.create_tickets(move, tickets, _) {
+claim before Mover.create_tickets(move, tickets, _, _) {
   tickets.is_empty() or any Record.save(saved, _) returned _ { saved.name == move.setup.name }
 }
 
@@ -56,29 +56,30 @@ claim before plan.translate(threads, setup) {
     and (any config.load(_) returned loaded { identical(loaded, setup) })
 }
 
-claim before Mover.create_tickets(move, tickets, listed) {
+claim before Mover.create_tickets(move, tickets, listed, _) {
   (any plan.translate(_, _) returned planned { planned == tickets })
     and (any Target.tickets(_) returned found { found == listed })
     and (any record.load(_, _, _) returned loaded { identical(loaded, move.earlier) })
     and identical(move.removed, move.earlier.removed(listed))
 }
 
-claim before Mover.finish_tickets(move, tickets, now) {
-  any Mover.create_tickets(creator, created, _) returned numbers {
+claim before Mover.finish_tickets(move, tickets, now, _) {
+  any Mover.create_tickets(creator, created, _, _) returned numbers {
     identical(creator, move)
       and tickets == move.remaining(created)
-      and identical(numbers, now.numbers)
+      and identical(now, move.setup.wording(numbers))
   }
 }
 
-claim before report.unresolved(tickets, known, marks) {
-  (any Mover.create_tickets(_, created, _) returned numbers {
-    created == tickets and identical(numbers, known)
-  }) and (any Mover.finish_tickets(_, _, _) returned findings { identical(findings.marks, marks) })
+claim before report.unresolved(tickets, now, leftovers) {
+  (any Mover.create_tickets(_, created, _, _) returned _ { created == tickets })
+    and (any Mover.finish_tickets(_, _, wording, _) returned findings {
+      identical(wording, now) and identical(findings.leftovers, leftovers)
+    })
 }
 
 claim before audit.check(move, tickets, known) {
-  any Mover.finish_tickets(finisher, finished, now) returned _ {
+  any Mover.finish_tickets(finisher, finished, now, _) returned _ {
     identical(finisher, move)
       and finished == move.remaining(tickets)
       and identical(now.numbers, known)
@@ -112,7 +113,7 @@ fn run(folder: Path) -> u8 {
   // It only reports a finished move after both passes and the audit, and a clean one just if they
   // found nothing.
   claim if succeeds {
-    any Mover.finish_tickets(_, _, _) returned findings {
+    any Mover.finish_tickets(_, _, _, _) returned findings {
       any audit.check(_, _, _) returned checked {
         (result == 0) == (findings.conflicts.is_empty() and checked.problems.is_empty())
       }
@@ -124,7 +125,7 @@ fn run(folder: Path) -> u8 {
     any record.load(_, _, _) returned earlier {
       any audit.check(_, _, _) returned checked {
         checked.in_place.is_empty()
-          or any Mover.finish_tickets(_, _, _) returned findings {
+          or any Mover.finish_tickets(_, _, _, _) returned findings {
             any Record.save(saved, _) returned _ {
               identical(saved, earlier.updated(checked.in_place, findings.marks))
             }
@@ -141,6 +142,7 @@ fn run(folder: Path) -> u8 {
   threads = old_tracker.threads()
   tickets = plan.translate(threads, setup)
   earlier = record.load(folder, setup.name, tickets)
+  var journal = Journal.load(folder)
   once.await_last_run(folder, setup.settle())
   listed = new_tracker.tickets() catch e { fail Failure.stopped("can't list the new tickets: {e}") }
   mix_ups.refuse_wiped(earlier, listed)
@@ -149,13 +151,13 @@ fn run(folder: Path) -> u8 {
   move = Mover { new_tracker, setup, earlier, removed: earlier.removed(listed) }
   if not tickets.is_empty() { earlier.save(folder) }  // From here on, the folder keeps its name.
   once.begin_run(folder)
-  known = move.create_tickets(tickets, listed)
-  now = Wording { numbers: known }
-  findings = move.finish_tickets(move.remaining(tickets), now)
+  known = move.create_tickets(tickets, listed, edit journal)
+  now = setup.wording(known)
+  findings = move.finish_tickets(move.remaining(tickets), now, edit journal)
   checked = audit.check(move, tickets, known)
   left_alone = findings.conflicts + checked.problems
 
-  unresolved = report.unresolved(tickets, known, findings.marks)
+  unresolved = report.unresolved(tickets, now, findings.leftovers)
   if not checked.in_place.is_empty() {
     earlier.updated(checked.in_place, findings.marks).save(folder)
   }

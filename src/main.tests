@@ -1254,3 +1254,230 @@ test "a mistake in links is named, and nothing is written" {
     expect Peers.requests == 0 and read_file("move/record.json") is none
   })
 }
+
+// The old tickets are `first` and number 2, and both settings are on.
+fn with_settings(first: FakeTicket, story: fn()) {
+  Peers.last_number = 100
+  with_source([FakeTicket { ..first, number: 1 }, FakeTicket { number: 2 }], () => {
+    configure()
+    story()
+  })
+}
+
+fn as_body_and_comment(text: Str) -> FakeTicket {
+  FakeTicket { body: text, comments: remarks([text]) }
+}
+
+// Each row is a place and a reference in the first ticket.
+fn expect_run(rows: [Str], exit_code: Int = 0) {
+  outcome = run_command("move")
+  expect outcome.exit_code == exit_code
+  expect outcome.stdout.contains("Unresolved references: {rows.size},")
+  expect read_file("move/unresolved.csv")
+    == unresolved_header + rows.map(row => "1,101,{row}\n").join("")
+}
+
+fn expect_body(original: Str, moved: Str, rows: [Str] = []) {
+  with_settings(FakeTicket { body: original }, () => {
+    expect_run(rows)
+    expect Peers.target[0].body == moved
+  })
+}
+
+test "a link to a ticket leads to its copy" {
+  (original, moved) = each(
+    (
+      "See https://old.example/tickets/2, or **http://OLD.example/tickets/2/**.",
+      "See https://new.example/t/102, or **https://new.example/t/102**.",
+    ),
+    (
+      `[#2](https://old.example/tickets/2#comment-3 "see #1") <https://old.example/tickets/1?x=1>`,
+      `[#102](https://new.example/t/102 "see #101") <https://new.example/t/101>`,
+    ),
+    (
+      `[https://old.example/tickets/2](https://old.example/tickets/2) <a href="https://old.example/tickets/2#1">it</a>`,
+      `[https://new.example/t/102](https://new.example/t/102) <a href="https://new.example/t/102">it</a>`,
+    ),
+    ("[it]: https://old.example/tickets/2", "[it]: https://new.example/t/102"),
+  )
+  expect_body(original, moved)
+}
+
+test "a name becomes its entry, and any other is marked and listed" {
+  expect_body("_@ann_ and @ann's and @ann.lee", "_@bob_ and @bob's and @ ann.lee", [
+    "body,@ann.lee",
+  ])
+}
+
+// Stops a run at one of its writes, which isn't carried out.
+fn run_until_write(write: Int) -> CommandResult {
+  Peers.rate_limited_write = Peers.writes + write
+  Peers.retry_after = 7200
+  outcome = run_command("move")
+  Peers.rate_limited_write = none
+  outcome
+}
+
+test "a ticket is created with its links as written and its names marked" {
+  title = "https://old.example/tickets/1"
+  with_settings(FakeTicket { title, body: "@ann, cc @bob. (@zed) @Ann @zed" }, () => {
+    expect run_until_write(3).exit_code == 1
+    expect first_texts() == [title, "@ ann, cc @ bob. (@ zed) @ Ann @ zed"]
+    expect_run(["body,@zed", "body,@Ann"])
+    expect first_texts() == ["https://new.example/t/101", "@bob, cc @robert. (@ zed) @ Ann @ zed"]
+  })
+}
+
+test "what's quoted, or only looks like an old address or a name, is left alone" {
+  (start, last_word, moved) = each(
+    (
+      "`https://old.example/tickets/2 @ann` https://old.example.org/tickets/2 https://archive.example/https://old.example/tickets/2",
+      "#2",
+      "#102",
+    ),
+    (
+      `bob@ann.example \@ann @ann/tools https://x.example/@ann [x](/@ann) <code>@ann</code>`,
+      "@ann",
+      "@bob",
+    ),
+  )
+  expect_body("{start} {last_word}", "{start} {moved}")
+}
+
+test "any other old address stays, and is listed" {
+  rest = "https://old.example/tickets/9. ![log](https://old.example/tickets/2/log.png) "
+    + "https://old.example/search?q=a,b"
+  expect_body("#9 {rest}", "old no. 9 {rest}", [
+    "body,9",
+    "body,https://old.example/tickets/9",
+    "body,https://old.example/tickets/2/log.png",
+    `body,"https://old.example/search?q=a,b"`,
+  ])
+}
+
+test "a quote or a line break in an address is quoted in the list" {
+  text = "<a href='http://OLD.example/\"a\"\nb'>"
+  expect_body(text, text, ["body,\"http://OLD.example/\"\"a\"\"\nb\""])
+}
+
+test "settings that are added repair a body once, and list what a comment has" {
+  with_settings(as_body_and_comment("#2 https://old.example/tickets/2 @ann"), () => {
+    configure("", false)
+    expect_run([])
+    plain = "#102 https://old.example/tickets/2 @ann"
+    expect first_texts() == ["Title", plain, plain] and read_file("move/journal.jsonl") is none
+
+    configure()
+    writes = Peers.writes
+    rows: [Str] = ["comment 1,https://old.example/tickets/2", "comment 1,@ann"]
+    for _ in 0..2 {
+      expect_run(rows)
+      expect first_texts() == ["Title", "#102 https://new.example/t/102 @bob", plain]
+      expect Peers.writes == writes + 1
+    }
+
+    Peers.target[0].body = plain
+    expect_failure(3, "old ticket 1, now 101: the body has changed")
+    expect Peers.writes == writes + 1
+  })
+}
+
+test "a late ticket and a late entry are repaired in a body, and stay listed in a comment" {
+  with_settings(as_body_and_comment("https://old.example/tickets/3 @zed"), () => {
+    rows: [Str] = [
+      "body,https://old.example/tickets/3",
+      "body,@zed",
+      "comment 1,https://old.example/tickets/3",
+      "comment 1,@zed",
+    ]
+    expect_run(rows)
+    marked = "https://old.example/tickets/3 @ zed"
+    expect first_texts() == ["Title", marked, marked]
+
+    Peers.source.push(FakeTicket { number: 3 })
+    configure(entries: `"bob": "robert", "zed": "z.k"`)
+    expect_run(rows[2..])
+    expect first_texts() == ["Title", "https://new.example/t/103 @z.k", marked]
+  })
+}
+
+fn with_two_mistakes(story: fn()) {
+  text = "https://old.example/tickets/2 @bob"
+  with_settings(FakeTicket { title: text, comments: remarks([text]) }, () => {
+    configure(links_on.replace("/t/", "/x/"), entries: `"bob": "robret"`)
+    story()
+  })
+}
+
+const mistaken = "https://new.example/x/102 @robret"
+const corrected = "https://new.example/t/102 @robert"
+const mistaken_rows: [Str] = ["comment 1,https://old.example/tickets/2", "comment 1,@bob"]
+
+test "mistakes that a killed run made are repaired in a title, and listed in a comment" {
+  with_two_mistakes(() => {
+    lost = FakeResponse { status: 0 }
+    Peers.replies = [
+      lost,
+      lost,
+      FakeResponse { status: 204 },
+      FakeResponse { status: 201, delay_ms: 600_000 },
+    ]
+    first = start_command("move")
+    wait_for(10s, () => Peers.writes == 4)
+    first.signal(:kill)
+    _ = first.wait_for_exit(1s)
+    expect first_texts() == [mistaken, "", mistaken]
+
+    configure()
+    expect_run(mistaken_rows)
+    expect first_texts() == [corrected, "", mistaken]
+  })
+}
+
+test "a link to a removed ticket leads to the number that it had" {
+  with_settings(FakeTicket { body: "https://old.example/tickets/2" }, () => {
+    configure("", false)
+    expect_run([])
+    _ = Peers.target.pop()
+    configure()
+    expect_run([], exit_code: 3)
+    expect Peers.target[0].body == "https://new.example/t/102"
+  })
+}
+
+test "a name that somebody marked by hand isn't taken for a draft" {
+  with_settings(FakeTicket { body: "@ann" }, () => {
+    configure("", false)
+    expect_run([])
+    Peers.target[0].body = "@ ann"
+    configure()
+    expect_run([], exit_code: 3)
+    expect Peers.target[0].body == "@ ann"
+  })
+}
+
+test "an edit isn't undone for having once been what move.json gave" {
+  has_names = each(true, false)
+  edited = if has_names { "@ann" } else { "@bob" }
+  with_settings(FakeTicket { body: "@ann" }, () => {
+    configure(names: has_names)
+    expect_run([])
+    Peers.target[0].body = edited
+    configure(names: not has_names)
+    expect_run([])
+    write_file("move/move.json", move_json.replace(`"name"`, `"names": true, "name"`))
+    expect_run([], exit_code: 3)
+    expect Peers.target[0].body == edited
+  })
+}
+
+test "a new folder takes over the texts that it finds up to date" {
+  with_two_mistakes(() => {
+    expect_run([])
+    for name in ["record.json", "numbers.csv", "journal.jsonl"] { remove_file("move/{name}") }
+    expect_run([])
+    configure()
+    expect_run(mistaken_rows)
+    expect first_texts() == [corrected, "", mistaken]
+  })
+}

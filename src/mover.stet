@@ -5,11 +5,13 @@ import ./api
 import ./config { Config }
 import ./external_id { comment_id, ticket_id }
 import ./failure { Failure }
+import ./journal { Journal }
 import ./numbers { Number, Numbers }
 import ./once
 import ./plan
+import ./prose { Prose }
 import ./record { Marks, Place, Record }
-import ./repair
+import ./repair { History }
 import ./target { Changes, Creation, Listed, NewComment, NewTicket, Target }
 import ./wording { Wording }
 
@@ -22,7 +24,12 @@ pub data Mover {
 
 // Returns the number of every copy, including those that earlier runs made, and those that have
 // been removed since. `listed` is what the new tracker has.
-pub fn Mover.create_tickets(self, tickets: [plan.Ticket], listed: [Listed]) -> Numbers {
+pub fn Mover.create_tickets(
+  self,
+  tickets: [plan.Ticket],
+  listed: [Listed],
+  edit journal: Journal,
+) -> Numbers {
   // No ticket is left out.
   claim if succeeds {
     every ticket in tickets { result.get(ticket.old_number) is not none }
@@ -48,8 +55,8 @@ pub fn Mover.create_tickets(self, tickets: [plan.Ticket], listed: [Listed]) -> N
   claim before once.create(_, creation, _) {
     creation is :ticket(new) and any ticket in tickets {
       new.external_id.bytes == ticket_id(@setup.name, ticket.old_number)
-        and new.title == ticket.title.draft(false)
-        and new.body == ticket.body.draft(false)
+        and new.title == ticket.title.draft(@setup.names)
+        and new.body == ticket.body.draft(@setup.names)
         and new.status == ticket.status
         and new.author == ticket.author
     }
@@ -103,6 +110,7 @@ pub fn Mover.create_tickets(self, tickets: [plan.Ticket], listed: [Listed]) -> N
       external_id.ids_differ(@setup.name, other, ticket.old_number)
     }
 
+    @note_draft(ticket, edit journal)
     creation = Creation.ticket(@draft(ticket))
     known.add(ticket.old_number, once.create(@new_tracker, creation, @setup.settle())) catch e {
       fail Failure.stopped("can't copy old ticket {ticket.old_number}: {e}")
@@ -180,15 +188,27 @@ fn Mover.copies_in(self, tickets: [Listed]) -> Numbers {
 fn Mover.draft(self, ticket: plan.Ticket) -> NewTicket {
   NewTicket {
     external_id: external_id.of_ticket(@setup.name, ticket.old_number),
-    title: ticket.title.draft(false),
-    body: ticket.body.draft(false),
+    title: ticket.title.draft(@setup.names),
+    body: ticket.body.draft(@setup.names),
     status: ticket.status,
     author: ticket.author,
   }
 }
 
-// `conflicts` are what had to be left alone, and `marks` are those in the texts that are unedited.
-pub data Findings { conflicts: List<Text> = [], marks: Marks = Map() }
+fn Mover.note_draft(self, ticket: plan.Ticket, edit journal: Journal) {
+  draft = Wording.draft(@setup.links, @setup.names)
+  journal.note(ticket.old_number, :title, ticket.title, draft)
+  journal.note(ticket.old_number, :body, ticket.body, draft)
+}
+
+pub data Findings {
+  conflicts: List<Text> = [],  // what had to be left alone
+  marks: Marks = Map(),        // in the texts that are unedited
+  leftovers: Leftovers = Map(),
+}
+
+// The references to list for each unedited comment, by its ticket's new number and its place there.
+pub type Leftovers = Map<(Number, Place), List<Text>>
 
 // Returns the tickets whose copies haven't been removed.
 pub fn Mover.remaining(self, tickets: [plan.Ticket]) -> List<plan.Ticket> {
@@ -198,16 +218,21 @@ pub fn Mover.remaining(self, tickets: [plan.Ticket]) -> List<plan.Ticket> {
   tickets.filter(ticket => not @removed.has(ticket.old_number))
 }
 
-// Repairs each ticket's mentions, links it to its parent and copies its comments.
-pub fn Mover.finish_tickets(self, tickets: [plan.Ticket], now: Wording) -> Findings {
+// Repairs each ticket's references, links it to its parent and copies its comments.
+pub fn Mover.finish_tickets(
+  self,
+  tickets: [plan.Ticket],
+  now: Wording,
+  edit journal: Journal,
+) -> Findings {
   // Each ticket is finished once, on its own copy, and no failure is passed over.
-  claim before Mover.repair(_, ticket, number, wording) {
+  claim before Mover.repair(_, ticket, number, wording, _) {
     tickets.get(Mover.repair.calls.size) == ticket
       and now.numbers.get(ticket.old_number) == number
       and identical(wording, now)
   }
 
-  claim before Mover.copy_comments(_, ticket, number, wording) {
+  claim before Mover.copy_comments(_, ticket, number, wording, _) {
     tickets.get(Mover.copy_comments.calls.size) == ticket
       and now.numbers.get(ticket.old_number) == number
       and identical(wording, now)
@@ -223,7 +248,10 @@ pub fn Mover.finish_tickets(self, tickets: [plan.Ticket], now: Wording) -> Findi
   var all = Findings {}
   for ticket in tickets {
     number = now.numbers.get(ticket.old_number) else panic("every ticket has been created")
-    parts = [@repair(ticket, number, now), @copy_comments(ticket, number, now)] catch e {
+    parts = [
+      @repair(ticket, number, now, edit journal),
+      @copy_comments(ticket, number, now, edit journal),
+    ] catch e {
       fail Failure.stopped("can't finish old ticket {ticket.old_number}, now {number}: {e}")
     }
 
@@ -233,13 +261,26 @@ pub fn Mover.finish_tickets(self, tickets: [plan.Ticket], now: Wording) -> Findi
       }
 
       for place, marked in part.marks { all.marks[place] = marked }
+      for comment, references in part.leftovers { all.leftovers[comment] = references }
     }
   }
 
   all
 }
 
-fn Mover.past(self, ticket: plan.Ticket, number: Number) -> repair.Past {
+fn Mover.history(
+  self,
+  old_number: Number,
+  number: Number,
+  place: Place,
+  journal: Journal,
+) -> History {
+  wordings =
+    journal.wordings(old_number, place) else return :plain(@earlier.marks.get((number, place)))
+  :noted(wordings)
+}
+
+fn Mover.past(self, ticket: plan.Ticket, number: Number, journal: Journal) -> repair.Past {
   // Only a removal keeps a parent link off.
   claim result.may_link
     or @earlier.had_parent(ticket.old_number)
@@ -248,8 +289,8 @@ fn Mover.past(self, ticket: plan.Ticket, number: Number) -> repair.Past {
   is_parent_removed = ticket.old_parent is some(parent) and @removed.has(parent)
   repair.Past {
     may_link: not is_parent_removed and not @earlier.had_parent(ticket.old_number),
-    title_marks: @earlier.marks.get((number, :title)),
-    body_marks: @earlier.marks.get((number, :body)),
+    title: @history(ticket.old_number, number, :title, journal),
+    body: @history(ticket.old_number, number, :body, journal),
   }
 }
 
@@ -269,8 +310,54 @@ fn repaired(ticket: plan.Ticket, number: Number, needs: repair.Needs, now: Wordi
   Findings { conflicts: needs.conflicts(), marks }
 }
 
-fn Mover.repair(self, ticket: plan.Ticket, number: Number, now: Wording) -> Findings {
-  spec past = @past(ticket, number)
+// Until a repair is confirmed, the copy may have the text from before it or the one from after.
+fn note_attempt(ticket: plan.Ticket, needs: repair.Needs, now: Wording, edit journal: Journal) {
+  if needs.title is :set(rewrite) {
+    journal.note(ticket.old_number, :title, ticket.title, now, rewrite.replacing)
+  }
+
+  if needs.body is :set(rewrite) {
+    journal.note(ticket.old_number, :body, ticket.body, now, rewrite.replacing)
+  }
+}
+
+fn Mover.note_repaired(
+  self,
+  ticket: plan.Ticket,
+  needs: repair.Needs,
+  now: Wording,
+  edit journal: Journal,
+) {
+  if needs.title is not :conflict { @note_found(ticket, :title, ticket.title, now, edit journal) }
+  if needs.body is not :conflict { @note_found(ticket, :body, ticket.body, now, edit journal) }
+}
+
+// Notes a copy's wording, unless it got that from somebody's edit, which a later change of settings
+// mustn't undo. A ticket that's new to this folder is taken to be as another folder wrote it.
+fn Mover.note_found(
+  self,
+  ticket: plan.Ticket,
+  place: Place,
+  text: Prose,
+  found: Wording,
+  edit journal: Journal,
+) {
+  was_sent = match journal.wordings(ticket.old_number, place) {
+    some(wordings) => wordings.any(sent => text.rewritten(sent) == text.rewritten(found))
+    none => not @earlier.tickets.has(ticket.old_number)
+  }
+
+  if was_sent { journal.note(ticket.old_number, place, text, found) }
+}
+
+fn Mover.repair(
+  self,
+  ticket: plan.Ticket,
+  number: Number,
+  now: Wording,
+  edit journal: Journal,
+) -> Findings {
+  spec on_entry = @past(ticket, number, old journal)
 
   // What's sent is what `repair` chose for this copy, from a reading made for that attempt.
   claim before Target.update(_, to, changes) {
@@ -278,7 +365,7 @@ fn Mover.repair(self, ticket: plan.Ticket, number: Number, now: Wording) -> Find
       and Target.ticket.calls.size == Target.update.calls.size + 1
       and last Target.ticket(_, asked) returned current
       and asked == number
-      and changes == repair.of_ticket(ticket, current, now, past).changes()
+      and changes == repair.of_ticket(ticket, current, now, on_entry).changes()
   }
 
   // A parent link is never sent again once it has been in place, or sent to a removed parent.
@@ -292,26 +379,28 @@ fn Mover.repair(self, ticket: plan.Ticket, number: Number, now: Wording) -> Find
   // Unless there's nothing to repair or link, what was chosen is confirmed, and what wasn't is
   // reported.
   claim if succeeds {
-    not (ticket.title.has_mentions()
-        or ticket.body.has_mentions()
+    not (repair.has_references(ticket.title, now, on_entry.title)
+        or repair.has_references(ticket.body, now, on_entry.body)
         or ticket.new_parent(now.numbers) is not none)
       or (last Target.ticket(_, asked) returned current
         and asked == number
-        and result.conflicts == repair.of_ticket(ticket, current, now, past).conflicts()
-        and (repair.of_ticket(ticket, current, now, past).changes() == Changes {}
+        and result.conflicts == repair.of_ticket(ticket, current, now, on_entry).conflicts()
+        and (repair.of_ticket(ticket, current, now, on_entry).changes() == Changes {}
           or last Target.update returned :done))
   }
 
   // No repair is left in doubt.
   claim if succeeds { once.update never failed }
 
-  has_mentions = ticket.title.has_mentions() or ticket.body.has_mentions()
-  if not has_mentions and ticket.new_parent(now.numbers) is none { return Findings {} }
+  past = @past(ticket, number, journal)
+  has_references = repair.has_references(ticket.title, now, past.title)
+    or repair.has_references(ticket.body, now, past.body)
+  if not has_references and ticket.new_parent(now.numbers) is none { return Findings {} }
 
   // The copy is read afresh for each attempt, so that an edit during a wait isn't overwritten.
   var retries = api.retries()
   loop {
-    needs = repair.of_ticket(ticket, @new_tracker.ticket(number), now, @past(ticket, number))
+    needs = repair.of_ticket(ticket, @new_tracker.ticket(number), now, past)
 
     // Without this step, the claim on what was confirmed takes the longer search.
     prove last Target.ticket(_, asked) returned current
@@ -319,10 +408,16 @@ fn Mover.repair(self, ticket: plan.Ticket, number: Number, now: Wording) -> Find
       and needs == repair.of_ticket(ticket, current, now, past)
 
     changes = needs.changes()
-    findings = repaired(ticket, number, needs, now)
-    if changes == Changes {} { return findings }
-    e = once.update(@new_tracker, number, changes, @setup.settle()) else return findings
-    if e.wait() > api.max_wait or not retries.wait(e.wait()) { fail e }
+    if changes != Changes {} {
+      note_attempt(ticket, needs, now, edit journal)
+      if once.update(@new_tracker, number, changes, @setup.settle()) is some(e) {
+        if e.wait() > api.max_wait or not retries.wait(e.wait()) { fail e }
+        continue
+      }
+    }
+
+    @note_repaired(ticket, needs, now, edit journal)
+    return repaired(ticket, number, needs, now)
   }
 }
 
@@ -352,9 +447,15 @@ fn Mover.without_removed(self, ticket: plan.Ticket, copies: Map<Text, Text>) -> 
   plan.Ticket { ..ticket, comments }
 }
 
-fn Mover.copy_comments(self, ticket: plan.Ticket, number: Number, now: Wording) -> Findings {
+fn Mover.copy_comments(
+  self,
+  ticket: plan.Ticket,
+  number: Number,
+  now: Wording,
+  edit journal: Journal,
+) -> Findings {
   // It goes by what this copy has, and leaves out only what has been removed from it.
-  claim before Mover.send_comments(_, kept, to, copies, wording) {
+  claim before Mover.send_comments(_, kept, to, copies, wording, _) {
     to == number
       and identical(wording, now)
       and kept == @without_removed(ticket, copies)
@@ -376,7 +477,24 @@ fn Mover.copy_comments(self, ticket: plan.Ticket, number: Number, now: Wording) 
 
   if ticket.comments.is_empty() { return Findings {} }
   copies = @new_tracker.comment_bodies(number)
-  @send_comments(@without_removed(ticket, copies), number, copies, now)
+  @send_comments(@without_removed(ticket, copies), number, copies, now, edit journal)
+}
+
+// Adds a comment whose copy has the wording `written`.
+fn Findings.add_comment(
+  edit self,
+  number: Number,
+  comment: plan.Comment,
+  written: Wording,
+  now: Wording,
+) {
+  place = (number, Place.comment(comment.old_number))
+  if comment.body.has_mentions() {
+    @marks[place] = Set.of(comment.body.unresolved(written.numbers))
+  }
+
+  references = comment.body.to_list(written, now)
+  if not references.is_empty() { @leftovers[place] = references }
 }
 
 // Comments are sent once every number is known, since they can't be repaired. Each is confirmed
@@ -387,6 +505,7 @@ fn Mover.send_comments(
   number: Number,
   copies: Map<Text, Text>,
   now: Wording,
+  edit journal: Journal,
 ) -> Findings {
   // Sending starts after the last comment that has a copy, and goes on one by one, in order. Each
   // is sent to its own ticket, rewritten once.
@@ -416,22 +535,24 @@ fn Mover.send_comments(
   for at, comment in ticket.comments {
     invariant once.create never failed and once.create.calls.size == max(at - first, 0)
 
-    place = (number, Place.comment(comment.old_number))
     if at >= first {
+      journal.note(ticket.old_number, :comment(comment.old_number), comment.body, now)
       body = comment.body.rewritten(now)
       new = NewComment { external_id: ids[at], author: comment.author, body }
       _ = once.create(@new_tracker, Creation.comment(number, new), @setup.settle()) catch e {
         fail error.other("comment {comment.old_number}: {e}")
       }
 
-      if comment.body.has_mentions() {
-        findings.marks[place] = Set.of(comment.body.unresolved(now.numbers))
-      }
-    } else if comment.body.has_mentions() and copies.get(ids[at]) is some(current) {
-      match repair.marks_in_comment(comment.body, current, now, @earlier.marks.get(place)) {
-        some(marked) => findings.marks[place] = marked
-        none =>
-          findings.conflicts.push("comment {comment.old_number} has changed, so check its mentions")
+      findings.add_comment(number, comment, now, now)
+    } else if copies.get(ids[at]) is some(current) {
+      place = Place.comment(comment.old_number)
+      history = @history(ticket.old_number, number, place, journal)
+      if not repair.has_references(comment.body, now, history) { continue }
+      if repair.comment_wording(comment.body, current, now, history) is some(written) {
+        @note_found(ticket, place, comment.body, written, edit journal)
+        findings.add_comment(number, comment, written, now)
+      } else {
+        findings.conflicts.push("comment {comment.old_number} has changed, so check its mentions")
       }
     }
   }

@@ -1,7 +1,7 @@
 // Decides what a ticket's copy still needs, once all of the new numbers are known.
 //
 // The new text always comes from the old tracker's. The copy's own text is only compared, to see
-// whether it's still as the command wrote it, so no rerun can rewrite a mention twice.
+// whether it's still as the command wrote it, so no rerun can rewrite anything twice.
 import ./numbers { Number, Numbers }
 import ./plan
 import ./prose { Prose }
@@ -17,18 +17,26 @@ pub fn Verdict.new_value(self) -> T? {
   if self is :set(value) { value } else { none }
 }
 
-pub data Needs { title: Verdict<Text>, body: Verdict<Text>, parent: Verdict<Number> }
+// `replacing` is the wording that the copy has until then.
+pub data Rewrite { text: Text, replacing: Wording }
+
+pub data Needs { title: Verdict<Rewrite>, body: Verdict<Rewrite>, parent: Verdict<Number> }
 
 // What earlier runs and removals mean for one copy.
 pub data Past {
   may_link: Bool,  // false if its parent link, or the parent itself, has been removed
-  title_marks: Set<Text>?,
-  body_marks: Set<Text>?,
+  title: History,
+  body: History,
 }
 
+// What's known of how the command last wrote a text. If it isn't in the journal, that was with
+// neither setting, and `marks` are the mentions that a finished run left marked, if one has seen
+// it.
+pub type History = noted(List<Wording>) | plain(marks: Set<Text>?)
+
 pub fn of_ticket(original: plan.Ticket, current: target.Ticket, now: Wording, past: Past) -> Needs {
-  claim result.title == of_text(original.title, current.title, now, past.title_marks)
-  claim result.body == of_text(original.body, current.body else "", now, past.body_marks)
+  claim result.title == of_text(original.title, current.title, now, past.title)
+  claim result.body == of_text(original.body, current.body else "", now, past.body)
 
   // A copy with no parent gets the copy of its original's, and no other copy gets one.
   claim result.parent.new_value()
@@ -40,8 +48,8 @@ pub fn of_ticket(original: plan.Ticket, current: target.Ticket, now: Wording, pa
 
   is_kept_off = current.parent is none and not past.may_link
   Needs {
-    title: of_text(original.title, current.title, now, past.title_marks),
-    body: of_text(original.body, current.body else "", now, past.body_marks),
+    title: of_text(original.title, current.title, now, past.title),
+    body: of_text(original.body, current.body else "", now, past.body),
     parent: if is_kept_off {
       :keep
     } else {
@@ -51,11 +59,21 @@ pub fn of_ticket(original: plan.Ticket, current: target.Ticket, now: Wording, pa
 }
 
 pub fn Needs.changes(self) -> Changes {
-  claim every text: Text { (result.title == text) == (@title == :set(text)) }
-  claim every text: Text { (result.body == text) == (@body == :set(text)) }
+  claim every text: Text {
+    (result.title == text) == (@title is :set(rewrite) and rewrite.text == text)
+  }
+
+  claim every text: Text {
+    (result.body == text) == (@body is :set(rewrite) and rewrite.text == text)
+  }
+
   claim every parent: Number { (result.parent == parent) == (@parent == :set(parent)) }
 
-  Changes { title: @title.new_value(), body: @body.new_value(), parent: @parent.new_value() }
+  Changes {
+    title: @title.new_value()?.text,
+    body: @body.new_value()?.text,
+    parent: @parent.new_value(),
+  }
 }
 
 pub fn Needs.conflicts(self) -> List<Text> {
@@ -74,56 +92,95 @@ pub fn Needs.conflicts(self) -> List<Text> {
   conflicts
 }
 
-// `marks` are the mentions that a finished run left marked in this text, if one has seen it.
-pub fn of_text(original: Prose, current: Str, now: Wording, marks: Set<Text>?) -> Verdict<Text> {
-  // Only what the command wrote is overwritten, and only with the original, rewritten once. An old
-  // mark that a finished run had replaced is somebody's edit.
-  claim if result is :set(text) {
-    text == original.rewritten(now)
-      and written_with(original, current, now.numbers) is some(numbers)
-      and (marks is not some(left)
-        or every digits in original.unknown(numbers) { left.has(digits) })
+// Whether a text's copy has to be looked at.
+pub fn has_references(original: Prose, now: Wording, history: History) -> Bool {
+  original.has_mentions() or original.uses_settings(now) or history is :noted(_)
+}
+
+pub fn of_text(original: Prose, current: Str, now: Wording, history: History) -> Verdict<Rewrite> {
+  // Only what the command wrote is overwritten, and only with the original, rewritten once.
+  claim if result is :set(rewrite) {
+    rewrite.text == original.rewritten(now)
+      and is_same_text(current, original.rewritten(rewrite.replacing))
+      and is_unedited(original, current, now.numbers, history)
   }
 
-  // A text whose mentions have targets is left alone in silence only if it's already right. What
+  // A text that has ever needed a repair is left alone in silence only if it's already right. What
   // the command wrote is repaired, and anything else is reported.
-  spec is_done = original.rewritten(now) == original.draft(false)
-    or is_same_text(current, original.rewritten(now))
+  spec is_done =
+    stays_a_draft(original, now, history) or is_same_text(current, original.rewritten(now))
   claim (result is :keep) == is_done
-  claim if not is_done
-      and written_with(original, current, now.numbers) is some(numbers)
-      and (marks is not some(left)
-        or every digits in original.unknown(numbers) { left.has(digits) }) {
+  claim if not is_done and is_unedited(original, current, now.numbers, history) {
     result is :set(_)
   }
 
-  wanted = original.rewritten(now)
-  if wanted == original.draft(false) or is_same_text(current, wanted) { return :keep }
-  numbers = written_with(original, current, now.numbers) else return :conflict
-  if marks is some(left) and not original.unresolved(numbers).all(digits => left.has(digits)) {
-    return :conflict
-  }
+  // Nothing is missed by not looking at a text with no references.
+  claim has_references(original, now, history) or result is :keep
 
-  :set(wanted)
+  wanted = original.rewritten(now)
+  if is_same_text(current, wanted) or stays_a_draft(original, now, history) { return :keep }
+  replacing = last_wording(original, current, now.numbers, history) else return :conflict
+  :set(Rewrite { text: wanted, replacing })
 }
 
-// Returns the mentions that are marked in a comment's copy, or none if somebody has changed it.
-// `marks` are those that a finished run found there, if one has seen it.
-pub fn marks_in_comment(
-  original: Prose,
-  current: Str,
-  now: Wording,
-  marks: Set<Text>?,
-) -> Set<Text>? {
-  // The copy is the original with just those marked.
-  claim if result is some(found) {
-    written_with(original, current, now.numbers) is some(numbers)
-      and every digits: Text { found.has(digits) == original.unknown(numbers).has(digits) }
+// Whether the text should read as a draft does, and the command left it that way.
+fn stays_a_draft(original: Prose, now: Wording, history: History) -> Bool {
+  draft = original.draft(now.names is not none)
+  original.rewritten(now) == draft and match history {
+    :noted(wordings) => wordings.all(wording => original.rewritten(wording) == draft)
+    :plain(_) => original.draft(false) == draft
+  }
+}
+
+// An old mark that a finished run had replaced is somebody's edit.
+spec fn is_unedited(original: Prose, current: Str, known: Numbers, history: History) -> Bool {
+  match history {
+    :noted(wordings) => any wording in wordings {
+      is_same_text(current, original.rewritten(wording))
+    }
+    :plain(marks) => written_with(original, current, known) is some(numbers)
+      and (marks is not some(left)
+        or every digits in original.unknown(numbers) { left.has(digits) })
+  }
+}
+
+// Returns the wording of a copy that's as the command last wrote it.
+pub fn last_wording(original: Prose, current: Str, known: Numbers, history: History) -> Wording? {
+  claim (result is not none) == is_unedited(original, current, known, history)
+  claim if result is some(wording) { is_same_text(current, original.rewritten(wording)) }
+
+  match history {
+    :noted(wordings) =>
+      wordings.first_where(wording => is_same_text(current, original.rewritten(wording)))
+    :plain(marks) => {
+      numbers = try written_with(original, current, known)
+      if marks is some(left) and not original.unresolved(numbers).all(digits => left.has(digits)) {
+        return none
+      }
+
+      Wording { numbers }
+    }
+  }
+}
+
+// Returns the wording of a comment's copy, or none if somebody has changed it, other than by
+// bringing it up to date.
+pub fn comment_wording(original: Prose, current: Str, now: Wording, history: History) -> Wording? {
+  // The copy is the original in just that wording.
+  claim if result is some(wording) { is_same_text(current, original.rewritten(wording)) }
+
+  // One that's as the journal says it was sent never counts as changed.
+  claim if history is :noted(_) and is_unedited(original, current, now.numbers, history) {
+    result is not none
   }
 
-  found = Set.of(original.unresolved(try written_with(original, current, now.numbers)))
-  is_up_to_date = is_same_text(current, original.rewritten(now))
-  if marks is none or marks == found or is_up_to_date { found } else { none }
+  if is_same_text(current, original.rewritten(now)) { return original.part_of(now) }
+  wording = try last_wording(original, current, now.numbers, history)
+  if history is :plain(some(marks)) and marks != Set.of(original.unresolved(wording.numbers)) {
+    return none
+  }
+
+  wording
 }
 
 // Returns the numbers that were known when the command wrote `current`, if it could have.

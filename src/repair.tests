@@ -9,7 +9,11 @@ fn known() -> Numbers {
 fn no_settings() -> Wording { Wording { numbers: known() } }
 
 fn verdict(original: Str, current: Str, marks: Set<Text>? = none) -> Verdict<Text> {
-  of_text(Prose.of_body(original), current, no_settings(), marks)
+  match of_text(Prose.of_body(original), current, no_settings(), :plain(marks)) {
+    :keep => :keep
+    :set(rewrite) => :set(rewrite.text)
+    :conflict => :conflict
+  }
 }
 
 test "only what the command wrote is repaired" {
@@ -29,12 +33,17 @@ test "a text is repaired from any earlier numbers, unless a mark has come back" 
   expect verdict("#1 #2", each("#1 old no. 2", "#22 old no. 2", "#2 oldno.2", "#2")) == :conflict
 }
 
+fn marks_in_comment(original: Prose, current: Str, marks: Set<Text>) -> Set<Text>? {
+  wording = try comment_wording(original, current, no_settings(), :plain(marks))
+  Set.of(original.to_list(wording, no_settings()))
+}
+
 test "a comment's marks can't change, except by being brought up to date" {
   original = Prose.of_body("#1 #2 #9")
   marks = Set.of<Text>(["1", "2", "9"])
-  expect marks_in_comment(original, "old no. 1 old no. 2 old no. 9", no_settings(), marks) == marks
-  expect marks_in_comment(original, "#2 old no. 2 old no. 9", no_settings(), marks) is none
-  expect marks_in_comment(original, "#2 #3 old no. 9", no_settings(), marks)?.keys() == ["9"]
+  expect marks_in_comment(original, "old no. 1 old no. 2 old no. 9", marks) == marks
+  expect marks_in_comment(original, "#2 old no. 2 old no. 9", marks) is none
+  expect marks_in_comment(original, "#2 #3 old no. 9", marks)?.keys() == ["9"]
 }
 
 table Token | text: Str {

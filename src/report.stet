@@ -1,8 +1,9 @@
-// The tables that a finished move leaves in its folder, as CSV. No cell needs quoting, since each
-// is a number or a word of our own.
+// The tables that a finished move leaves in its folder, as CSV.
+import csv { add_exact_row }
+import ./mover { Leftovers }
 import ./numbers { Number, Numbers }
 import ./plan
-import ./record { Marks }
+import ./wording { Wording }
 
 pub fn numbers_table(known: Numbers) -> Text {
   var csv = "old,new\n"
@@ -13,7 +14,7 @@ pub fn numbers_table(known: Numbers) -> Text {
   csv
 }
 
-// `reference` is the old number that `place`, in the ticket, refers to.
+// `reference` is the old number, address or @name that `place`, in the ticket, has.
 pub data Unresolved { old_ticket: Number, place: Text, reference: Text }
 
 spec fn lists(rows: [Unresolved], old_ticket: Number, place: [u8], reference: [u8]) -> Bool {
@@ -22,41 +23,41 @@ spec fn lists(rows: [Unresolved], old_ticket: Number, place: [u8], reference: [u
   }
 }
 
-// Lists a reference once for each place that makes it. A comment can't be edited, so what's marked
-// in one stays unresolved even once it has a target.
-pub fn unresolved(tickets: [plan.Ticket], known: Numbers, marks: Marks) -> List<Unresolved> {
+// Lists a reference once for each place that makes it. A comment can't be edited, so what's out of
+// date in one stays unresolved even once it has a target.
+pub fn unresolved(tickets: [plan.Ticket], now: Wording, leftovers: Leftovers) -> List<Unresolved> {
   // No reference with an unknown target is left out.
   claim every ticket in tickets {
-    (if ticket.old_parent is some(parent) and not known.new_by_old.has(parent) {
+    (if ticket.old_parent is some(parent) and not now.numbers.new_by_old.has(parent) {
       lists(result, ticket.old_number, "parent", signed_decimal(parent))
     })
-      and (every digits in ticket.title.unknown(known) {
-        lists(result, ticket.old_number, "title", digits)
+      and (every reference in ticket.title.to_list(now, now) {
+        lists(result, ticket.old_number, "title", reference)
       })
-      and (every digits in ticket.body.unknown(known) {
-        lists(result, ticket.old_number, "body", digits)
+      and (every reference in ticket.body.to_list(now, now) {
+        lists(result, ticket.old_number, "body", reference)
       })
       and every comment in ticket.comments {
-        every digits in comment.body.unknown(known) {
+        every reference in comment.body.to_list(now, now) {
           lists(
             result,
             ticket.old_number,
             "comment ".bytes + signed_decimal(comment.old_number),
-            digits,
+            reference,
           )
         }
       }
   }
 
-  // Nor is a mark that was found in a comment.
+  // Nor is one that was found to be out of date in a comment.
   claim every ticket in tickets {
     every comment in ticket.comments {
-      every digits in marked(ticket, comment, known, marks) {
+      every reference in left_in(ticket, comment, now, leftovers) {
         lists(
           result,
           ticket.old_number,
           "comment ".bytes + signed_decimal(comment.old_number),
-          digits,
+          reference,
         )
       }
     }
@@ -64,7 +65,7 @@ pub fn unresolved(tickets: [plan.Ticket], known: Numbers, marks: Marks) -> List<
 
   var rows = List<Unresolved>()
   for ticket in tickets {
-    if ticket.old_parent is some(parent) and ticket.new_parent(known) is none {
+    if ticket.old_parent is some(parent) and ticket.new_parent(now.numbers) is none {
       rows.push(Unresolved {
         old_ticket: ticket.old_number,
         place: "parent",
@@ -72,10 +73,10 @@ pub fn unresolved(tickets: [plan.Ticket], known: Numbers, marks: Marks) -> List<
       })
     }
 
-    rows.append(rows_for(ticket.title.unresolved(known), ticket.old_number, "title"))
-    rows.append(rows_for(ticket.body.unresolved(known), ticket.old_number, "body"))
+    rows.append(rows_for(ticket.title.to_list(now, now), ticket.old_number, "title"))
+    rows.append(rows_for(ticket.body.to_list(now, now), ticket.old_number, "body"))
     for comment in ticket.comments {
-      references = marked(ticket, comment, known, marks) + comment.body.unresolved(known)
+      references = left_in(ticket, comment, now, leftovers) + comment.body.to_list(now, now)
       rows.append(rows_for(references, ticket.old_number, "comment {comment.old_number}"))
     }
   }
@@ -83,13 +84,18 @@ pub fn unresolved(tickets: [plan.Ticket], known: Numbers, marks: Marks) -> List<
   rows
 }
 
-fn marked(ticket: plan.Ticket, comment: plan.Comment, known: Numbers, marks: Marks) -> List<Text> {
-  number = known.get(ticket.old_number) else return []
-  marks.get((number, :comment(comment.old_number)))?.keys() else []
+fn left_in(
+  ticket: plan.Ticket,
+  comment: plan.Comment,
+  now: Wording,
+  leftovers: Leftovers,
+) -> List<Text> {
+  number = now.numbers.get(ticket.old_number) else return []
+  leftovers.get((number, :comment(comment.old_number))) else []
 }
 
 fn rows_for(references: [Text], old_ticket: Number, place: Str) -> List<Unresolved> {
-  claim every digits in references { lists(result, old_ticket, place, digits) }
+  claim every reference in references { lists(result, old_ticket, place, reference) }
 
   Set.of(references).keys().map(reference => Unresolved { old_ticket, place, reference })
 }
@@ -97,7 +103,13 @@ fn rows_for(references: [Text], old_ticket: Number, place: Str) -> List<Unresolv
 pub fn unresolved_table(rows: [Unresolved], known: Numbers) -> Text {
   var csv = "old_ticket,new_ticket,place,reference\n"
   for row in rows {
-    csv.add("{row.old_ticket},{known.new_by_old[row.old_ticket]},{row.place},{row.reference}\n")
+    cells: List<Text> = [
+      "{row.old_ticket}",
+      "{known.new_by_old[row.old_ticket]}",
+      row.place,
+      row.reference,
+    ]
+    add_exact_row(edit csv, cells, ',', :lf)
   }
 
   csv
