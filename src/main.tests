@@ -1481,3 +1481,150 @@ test "a new folder takes over the texts that it finds up to date" {
     expect first_texts() == [corrected, "", mistaken]
   })
 }
+
+test "whatever fails under mistaken settings, another run mends or lists it" {
+  set_time_limit(120s)
+  with_two_mistakes(() => {
+    _ = simulate(() => run_command("move"))
+    wait(2m)
+    has_comment = Peers.target.any(ticket => not ticket.comments.is_empty())
+    configure()
+    expect_run(if has_comment { mistaken_rows } else { [] })
+    expect first_texts() == [corrected, "", if has_comment { mistaken } else { corrected }]
+  })
+}
+
+test "whatever fails while settings are corrected, they can then be taken out" {
+  set_time_limit(120s)
+  with_two_mistakes(() => {
+    expect_run([])
+    configure()
+    _ = simulate(() => run_command("move"))
+    configure("", false)
+    expect_run(mistaken_rows)
+    expect first_texts() == [Peers.source[0].title, "", mistaken]
+  })
+}
+
+// ## A model of changing settings
+
+table Linking | setting: Str {
+  off         | ""
+  right       | `"links": {"site": "https://a.b/", "old": "", "new": "https://right.b/"}`
+  wrong_new   | `"links": {"site": "https://a.b/", "old": "", "new": "https://wrong.b/"}`
+  wrong_site  | `"links": {"site": "https://c.b/", "old": "", "new": "https://right.b/"}`
+}
+
+type Naming = off | lacks_zed | right | wrong
+
+// Old ticket 3 turns up late.
+table Reference | original: Str      | listed: Str {
+  mention       | "#3"               | "3"
+  link          | "https://a.b/2#c"  | "https://a.b/2#c"
+  late_link     | "https://a.b/3"    | "https://a.b/3"
+  page          | "https://a.b/wiki" | "https://a.b/wiki"
+  ann           | "@ann"             | "@ann"
+  zed           | "@zed"             | "@zed"
+}
+
+type World { linking: Linking, naming: Naming, has_third: Bool }
+
+// Returns how the reference should read, and whether it's unresolved.
+fn World.show(self, reference: Reference) -> (Text, Bool) {
+  has_links = @linking is :right | :wrong_new
+  new = if @linking is :right { "https://right.b/" } else { "https://wrong.b/" }
+  match reference {
+    :mention => if @has_third { ("#103", false) } else { ("old no. 3", true) }
+    :link if has_links => ("{new}102", false)
+    :late_link if has_links and @has_third => ("{new}103", false)
+    :link | :late_link | :page => (reference.original, has_links)
+    :ann | :zed if @naming is :off => (reference.original, false)
+    :ann => ("@bob", false)
+    :zed => if @naming is :lacks_zed { ("@ zed", true) } else { ("@{@naming.name}", false) }
+  }
+}
+
+fn World.text(self, references: [Reference]) -> Text {
+  references.map(reference => @show(reference).0).join(" ")
+}
+
+// After the run, somebody may give one text the form that it would have in another world.
+type Stage { world: World, stops_at: Small?, edited: (Small, World)? }
+type Stages = List<Stage> where it.size <= 4
+type References = List<Reference> where it.size <= 4
+
+test "each link and name is repaired, listed or reported, and no edit is lost" (
+  drawn: References,
+  stages: Stages,
+) {
+  set_time_limit(120s)
+  text = "#2 {drawn.map(reference => reference.original).join(" ")}"
+  places = ["title", "body", "comment 1", "comment 2", "comment 3", "comment 4"]
+  with_settings(FakeTicket { title: text, body: text }, () => {
+    var sent = List<Text>(), worlds = List<World>()  // of the command's last write to each text
+    for turn, stage in stages {
+      if stage.world.has_third { _ = happen(:arrives(3, none)) }
+      world = World { ..stage.world, has_third: Peers.source.size == 3 }
+      author = if world.naming is :lacks_zed { "cy" } else { "zed" }
+      configure(
+        world.linking.setting,
+        world.naming is not :off,
+        "\"{author}\": \"{world.naming.name}\"",
+      )
+      Peers.source[0].comments.push(FakeComment { number: turn + 1, body: text })
+
+      earlier = if Peers.target.is_empty() { List<Text>() } else { first_texts() }
+      outcome = if stage.stops_at is some(write) {
+        run_until_write(write)
+      } else {
+        run_command("move")
+      }
+
+      if Peers.target.is_empty() { continue }
+      for at, now in first_texts() {
+        if at >= earlier.size {
+          sent.push(now)
+          worlds.push(world)
+          expect at < 2 or now == "#102 {world.text(drawn)}"
+        } else if now != earlier[at] {
+          expect at < 2 and earlier[at] == sent[at] and now == "#102 {world.text(drawn)}"
+          sent[at] = now
+        }
+      }
+
+      if stage.stops_at is none or outcome.exit_code != 1 {
+        var reports = List<Text>(), unresolved = "{unresolved_header}"
+        for at, now in first_texts() {
+          is_edited = now != sent[at]
+          if now != "#102 {world.text(drawn)}" {
+            expect is_edited or at >= 2
+            part = if at < 2 { "the {places[at]}" } else { places[at] }
+            if is_edited {
+              reports.push("old ticket 1, now 101: {part} has changed, so check its mentions")
+            }
+          }
+
+          for reference in Set.of(drawn) {
+            (wanted, is_unresolved) = world.show(reference)
+            is_stale = at >= 2 and not is_edited and worlds[at].show(reference).0 != wanted
+            if is_unresolved or is_stale {
+              unresolved.add("1,101,{places[at]},{reference.listed}\n")
+            }
+          }
+        }
+
+        expect left_alone(outcome).filter(line => not line.contains("waiting")) == reports
+        expect outcome.exit_code == if reports.is_empty() { 0 } else { 3 }
+        expect read_file("move/unresolved.csv") == unresolved
+      }
+
+      // Edits to mentions have a model of their own, above.
+      if stage.edited is some((at, other))
+          and at <= sent.size
+          and sent[at - 1].starts_with("#102") {
+        has_third = sent[at - 1].contains("103")
+        set_first_text(at - 1, "#102 {World { ..other, has_third }.text(drawn)}")
+      }
+    }
+  })
+}
