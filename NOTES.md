@@ -87,7 +87,8 @@
 - Once a setting has applied to a text, it's only as the command wrote it if it's what was last
   written, even by a run that didn't finish. After a repair that was never confirmed, both the text
   before it and the text after it count. Links and names that somebody brought up to date are an
-  edit, which is reported once move.json gives something else. In a new folder they aren't.
+  edit, which is reported once move.json gives something else. But a folder's first run takes what
+  it finds up to date for the command's own.
 - A copy that differs only in its line endings, or in the spaces at its ends, counts as unedited.
   A copy is read again before each attempt to repair it, but an edit made between that reading and
   the tracker's acting on the repair is overwritten.

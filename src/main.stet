@@ -148,7 +148,14 @@ fn run(folder: Path) -> u8 {
   mix_ups.refuse_wiped(earlier, listed)
   mix_ups.refuse_look_alike(new_tracker, listed, threads, setup.name)
 
-  move = Mover { new_tracker, setup, earlier, removed: earlier.removed(listed) }
+  move = Mover {
+    new_tracker,
+    setup,
+    earlier,
+    removed: earlier.removed(listed),
+    is_new_folder: record.is_new(folder),
+  }
+
   if not tickets.is_empty() { earlier.save(folder) }  // From here on, the folder keeps its name.
   once.begin_run(folder)
   known = move.create_tickets(tickets, listed, edit journal)

@@ -1471,6 +1471,19 @@ test "an edit isn't undone for having once been what move.json gave" {
   })
 }
 
+test "nor is an edit undone that was made before any run had finished" {
+  with_settings(FakeTicket { body: "@ann" }, () => {
+    configure("", false)
+    expect run_until_write(2).exit_code == 1
+    Peers.target[0].body = "@bob"
+    for has_names in [true, false] {
+      configure("", has_names)
+      expect_run([])
+      expect Peers.target[0].body == "@bob"
+    }
+  })
+}
+
 test "a new folder takes over the texts that it finds up to date" {
   with_two_mistakes(() => {
     expect_run([])

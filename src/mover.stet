@@ -20,6 +20,7 @@ pub data Mover {
   setup: Config,
   earlier: Record,
   removed: Set<Number>,  // the old numbers of the tickets whose copies are gone
+  is_new_folder: Bool,
 }
 
 // Returns the number of every copy, including those that earlier runs made, and those that have
@@ -333,7 +334,7 @@ fn Mover.note_repaired(
 }
 
 // Notes a copy's wording, unless it got that from somebody's edit, which a later change of settings
-// mustn't undo. A ticket that's new to this folder is taken to be as another folder wrote it.
+// mustn't undo. A new folder can't tell, and takes it that another folder sent it.
 fn Mover.note_found(
   self,
   ticket: plan.Ticket,
@@ -344,7 +345,7 @@ fn Mover.note_found(
 ) {
   was_sent = match journal.wordings(ticket.old_number, place) {
     some(wordings) => wordings.any(sent => text.rewritten(sent) == text.rewritten(found))
-    none => not @earlier.tickets.has(ticket.old_number)
+    none => @is_new_folder
   }
 
   if was_sent { journal.note(ticket.old_number, place, text, found) }

@@ -27,6 +27,11 @@ pub type Marks = Map<(Number, Place), Set<Text>>
 
 fn file(folder: Path) -> Path { "{folder}/record.json" }
 
+// Whether no run from this folder has tried to move anything.
+pub fn is_new(folder: Path) -> Bool {
+  not io.exists(file(folder)) and not io.exists("{folder}/numbers.csv")
+}
+
 // Fails if the folder has been used with another name. `tickets` only matter if it has no record.
 pub fn load(folder: Path, name: Str, tickets: [plan.Ticket]) -> Record {
   claim if succeeds { result.name == name }
