@@ -6,7 +6,6 @@ import http.server
 import json
 import os
 import pathlib
-import shutil
 import subprocess
 import sys
 import tempfile
@@ -87,8 +86,9 @@ class Handler(http.server.BaseHTTPRequestHandler):
         pass
 
 
-def start_move(program, folder, source, target):
-    shutil.copy(pathlib.Path(__file__).with_name("move.json"), folder)
+def start_move(program, folder, source, target, **more_config):
+    config = json.loads(pathlib.Path(__file__).with_name("move.json").read_text())
+    pathlib.Path(folder, "move.json").write_text(json.dumps({**config, **more_config}))
     settings = {
         "SOURCE_URL": source.url,
         "SOURCE_TOKEN": "placeholder-token",

@@ -24,7 +24,11 @@ from trackers import Tracker, start_move
 COUNT = int(os.environ.get("TEXTS", 5000))
 rng = random.Random(int(os.environ.get("SEED", 1)))
 
-# Each § becomes a # and a number of its own, which no ticket has.
+LINKS = {"site": "https://old.example/", "old": "", "new": "https://new.example/"}
+LINK = re.compile(r"https://old\.example/1\?\d+")
+
+# Each § becomes a # and a number of its own, which no ticket has, and then an @ and that number.
+# Each ¶ becomes a link to ticket 1, with a tail of its own.
 MARGINS = [" ", "  ", "   ", "    ", "\t", ">", "> ", "- ", "* ", "1. ", "1) ", "-\t", "-     "]
 WORDS = [
     "§", "§", "§", "a (§)", "**§**", "_§_", "§,§", "word", "é", "`", "``", "```", "\\`", "\\\\",
@@ -37,6 +41,8 @@ WORDS = [
     '[a](/b "` §")', "[a](/b (`` §))", "a <!-- ` § -->", "a <code>§</code >", "`<code>§</code>`",
     "<kbd>§</kbd>", "<SAMP>a §</SAMP>", "<tt>§</tt>", "a <style>a{color:§}</style>",
     "a <script>f(§)</script>",
+    "¶", "(**¶**).", "<¶>", "[¶](¶)", "![a](<¶> 'see ¶')", 'a <a href="¶">a</a>', "a <img src='¶'>",
+    "`¶`", "<code>¶</code>", "a <b id='¶'>",
 ]
 CODE_TAGS = ("pre", "code", "script", "style", "kbd", "samp", "tt")
 LINES = [
@@ -86,6 +92,7 @@ def random_text():
         lines = [line.replace("---", "___") for line in lines]
     numbers = itertools.count(1_000_001)
     text = rng.choice(["", "", "\ufeff"]) + rng.choice(["\n", "\r\n"]).join(lines)
+    text = re.sub("¶", lambda _: f"https://old.example/1?{next(numbers)}", text)
     return re.sub("§", lambda _: f"#{next(numbers)}", text)
 
 
@@ -94,7 +101,7 @@ class Prose(html.parser.HTMLParser):
 
     def __init__(self, page):
         super().__init__()
-        self.parts, self.code_depth, self.address = [], 0, ""
+        self.parts, self.links, self.code_depth, self.address = [], [], 0, ""
         self.feed(page)
         self.close()
 
@@ -104,6 +111,8 @@ class Prose(html.parser.HTMLParser):
         for name, value in attributes:
             if name in ("alt", "title"):
                 self.handle_data(value)
+            if name in ("href", "src") and self.code_depth == 0:
+                self.links += LINK.findall(value)
 
     def handle_endtag(self, tag):
         self.code_depth = max(self.code_depth - (tag in CODE_TAGS), 0)
@@ -112,6 +121,7 @@ class Prose(html.parser.HTMLParser):
     def handle_data(self, text):
         if self.code_depth == 0:
             self.parts += [n for n in re.findall(r"#\d+", text) if not self.address.endswith(n)]
+            self.links += LINK.findall(text)
 
     handle_comment = handle_data
 
@@ -140,16 +150,31 @@ def check(folder):
     if pages is None:
         return pathlib.Path(os.environ["SKIP_FILE"]).write_text("it needs Go's rsc.io/markdown")
 
+    found = [Prose(page) for page in pages]
+    marks = [{mention: f"old no. {mention[1:]}" for mention in prose.parts} for prose in found]
+    compare(folder / "mentions", texts, marks)
+
+    changes = [
+        {f"@{mention[1:]}": f"@ {mention[1:]}" for mention in prose.parts}
+        | {link: "https://new.example/1" for link in prose.links}
+        for prose in found
+    ]
+    with_names = [re.sub(r"#(?=\d)", "@", text) for text in texts]
+    compare(folder / "settings", with_names, changes, links=LINKS, names=True)
+
+
+def compare(folder, texts, changes, **config):
     common = {"title": "Title", "status": "open", "author": "ann"}
     source = Tracker({**common, "number": at + 1, "body": text} for at, text in enumerate(texts))
     target = Tracker()
-    assert start_move(os.environ["PROGRAM"], folder, source, target).wait() == 0
+    folder.mkdir()
+    assert start_move(os.environ["PROGRAM"], folder, source, target, **config).wait() == 0
 
     wrong = []
-    for text, page, ticket in zip(texts, pages, target.tickets, strict=True):
+    for text, replacements, ticket in zip(texts, changes, target.tickets, strict=True):
         expected = text
-        for mention in Prose(page).parts:
-            expected = expected.replace(mention, f"old no. {mention[1:]}")
+        for before, after in replacements.items():
+            expected = expected.replace(before, after)
         if ticket["body"] != expected:
             wrong.append(f"expected {expected!r}\n     got {ticket['body']!r}")
     assert not wrong, "\n".join([f"{len(wrong)} texts differ", *sorted(wrong, key=len)[:20]])

@@ -13,6 +13,7 @@ from trackers import Tracker, start_move
 PROGRAM = os.environ["PROGRAM"]
 COUNT = int(os.environ.get("TICKETS", 2000))
 COMMON = {"title": "Title", "status": "open", "author": "ann"}
+LINKS = {"site": "https://old.example/", "old": "t/", "new": "https://new.example/"}
 
 
 def ring(number_of):
@@ -94,6 +95,71 @@ def check_awkward_texts(folder):
     assert [ticket["body"] for ticket in target.tickets] == [body + "\n\n#1" for body in bodies]
 
 
-for check in (check_lost_replies_and_kills, check_awkward_texts):
+def check_corrected_settings(folder):
+    """A run with mistaken settings is killed halfway through its repairs."""
+    def text(i, start, name):
+        return f"See {start}{i % COUNT + 1}, @{name}. " + "Some words. " * 80
+
+    numbers = range(1, COUNT + 1)
+    originals = [text(i, "https://old.example/t/", "bob") for i in numbers]
+    source = Tracker(
+        {**COMMON, "number": i, "body": body, "comments": [{**COMMON, "number": 1, "body": body}]}
+        for i, body in zip(numbers, originals)
+    )
+    target = Tracker()
+    writes = itertools.count(1)
+    half = COUNT // 2
+
+    def loses_reply():
+        is_last = next(writes) == COUNT + 2 * half + 1
+        if is_last:
+            run.kill()
+        return is_last
+
+    target.loses_reply = loses_reply
+    for new, exit_code in (("https://wrong.example/", -9), (LINKS["new"], 0)):
+        run = start_move(PROGRAM, folder, source, target, links={**LINKS, "new": new}, names=True)
+        assert run.wait() == exit_code
+
+    right = [text(i, LINKS["new"], "robert") for i in numbers]
+    comments = [text(i, "https://wrong.example/", "robert") for i in numbers[:half]] + right[half:]
+    assert essentials(target.tickets) == [
+        (i, body, None, [comment]) for i, body, comment in zip(numbers, right, comments)
+    ]
+    assert pathlib.Path(folder, "unresolved.csv").read_text().splitlines()[1:] == [
+        f"{i},{i},comment 1,https://old.example/t/{i + 1}" for i in numbers[:half]
+    ]
+
+
+def check_many_links_and_names(folder):
+    size = 200_000
+    pages = " ".join(f"https://old.example/t/{i + 100}" for i in range(size))
+    names = " ".join(f"@u{i}" for i in range(size))
+    moved = {
+        "@bob " * size: "@robert " * size,
+        "[a](http://old.example/t/10#c)" * size: "[a](https://new.example/1)" * size,
+        "https://old.example/t/10" + "." * size: "https://new.example/1" + "." * size,
+        "_" * size + "@bob" + "_" * size: "_" * size + "@robert" + "_" * size,
+        "https://" * size: "https://" * size,
+        pages: pages,
+        names: names.replace("@", "@ "),
+    }
+    source = Tracker({**COMMON, "number": 10 + i, "body": body} for i, body in enumerate(moved))
+    target = Tracker()
+    run = start_move(PROGRAM, folder, source, target, links=LINKS, names=True)
+    try:
+        assert run.wait(timeout=30) == 0
+    finally:
+        run.kill()
+    assert [ticket["body"] for ticket in target.tickets] == list(moved.values())
+    assert pathlib.Path(folder, "unresolved.csv").read_text().count("\n") == 1 + 2 * size
+
+
+for check in (
+    check_lost_replies_and_kills,
+    check_awkward_texts,
+    check_corrected_settings,
+    check_many_links_and_names,
+):
     with tempfile.TemporaryDirectory(dir=".") as temporary:
         check(temporary)
