@@ -60,6 +60,7 @@ claim before Mover.create_tickets(move, tickets, listed, _) {
   (any plan.translate(_, _) returned planned { planned == tickets })
     and (any Target.tickets(_) returned found { found == listed })
     and (any record.load(_, _, _) returned loaded { identical(loaded, move.earlier) })
+    and (any config.load(_) returned loaded { identical(loaded, move.setup) })
     and identical(move.removed, move.earlier.removed(listed))
 }
 

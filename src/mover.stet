@@ -63,6 +63,12 @@ pub fn Mover.create_tickets(
     }
   }
 
+  // It's in the journal first.
+  claim before once.create(_, creation, _) {
+    last Mover.note_draft(_, noted, _) returned _
+      and creation.external_id().bytes == ticket_id(@setup.name, noted.old_number)
+  }
+
   // A ticket that has a copy, from an earlier run or from this one, is never created again.
   claim before once.create(_, creation, _) {
     every item in listed { item.external_id != creation.external_id() }
@@ -390,6 +396,14 @@ fn Mover.repair(
           or last Target.update returned :done))
   }
 
+  // A repair is in the journal before it's sent.
+  claim before once.update(_, _, changes, _) {
+    last note_attempt(noted, chosen, used, _) returned _
+      and noted == ticket
+      and chosen.changes() == changes
+      and identical(used, now)
+  }
+
   // No repair is left in doubt.
   claim if succeeds { once.update never failed }
 
@@ -401,6 +415,8 @@ fn Mover.repair(
   // The copy is read afresh for each attempt, so that an edit during a wait isn't overwritten.
   var retries = api.retries()
   loop {
+    invariant once.update never failed
+
     needs = repair.of_ticket(ticket, @new_tracker.ticket(number), now, past)
 
     // Without this step, the claim on what was confirmed takes the longer search.
@@ -517,6 +533,13 @@ fn Mover.send_comments(
         and new.body == comment.body.rewritten(now)
         and @resumes_at(ticket, at - once.create.calls.size, copies)
     }
+  }
+
+  // Each is in the journal first.
+  claim before once.create(_, creation, _) {
+    last Journal.note(_, _, _, text, used, _) returned _
+      and creation is :comment(_, new)
+      and new.body == text.rewritten(used)
   }
 
   // None is sent while an earlier one is in doubt, and none of them is left out.

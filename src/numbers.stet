@@ -63,6 +63,7 @@ pub fn Numbers.add(edit self, old_number: Number, new_number: Number) {
 // Returns the part of the table that has these old numbers.
 pub fn Numbers.only(self, old_numbers: [Number]) -> Numbers {
   claim result.is_part_of(self)
+  claim every old_number in old_numbers { result.get(old_number) == @get(old_number) }
 
   var part = Numbers.new()
   for old_number in old_numbers {

@@ -215,26 +215,52 @@ pub fn Prose.uses_settings(self, wording: Wording) -> Bool {
   })
 }
 
-// Returns the wording without the numbers, entries and settings that this text doesn't use.
-pub fn Prose.part_of(self, wording: Wording) -> Wording {
-  var old_numbers = List<Number>(), entries = Map<Text, Text>(), uses_links = false
-  for piece in @pieces {
-    match piece {
-      :kept(_) => {}
-      :mention(digits) => if old_number(digits) is some(number) { old_numbers.push(number) }
-      :name(name) => if wording.names?.get(name) is some(entry) { entries[name] = entry }
-      :address(address) => {
-        if wording.is_old(address) { uses_links = true }
-        if wording.linked_ticket(address) is some(number) { old_numbers.push(number) }
-      }
+fn Piece.old_ticket(self, wording: Wording) -> Number? {
+  match self {
+    :kept(_) | :name(_) => none
+    :mention(digits) => old_number(digits)
+    :address(address) => wording.linked_ticket(address)
+  }
+}
+
+fn Prose.numbers_used(self, wording: Wording) -> Numbers {
+  claim every piece in @pieces {
+    if piece.old_ticket(wording) is some(number) {
+      result.get(number) == wording.numbers.get(number)
     }
   }
 
-  Wording {
-    numbers: wording.numbers.only(old_numbers),
-    links: if uses_links { wording.links } else { none },
-    names: if wording.names is none { none } else { some(entries) },
+  wording.numbers.only(@pieces.filter_map(piece => piece.old_ticket(wording)))
+}
+
+fn Prose.entries_used(self, entries: Map<Text, Text>) -> Map<Text, Text> {
+  claim every piece in @pieces {
+    if piece is :name(name) { result.get(name) == entries.get(name) }
   }
+
+  var used = Map<Text, Text>()
+  for piece in @pieces {
+    invariant every name, entry in used { entries.get(name) == entry }
+
+    if piece is :name(name) and entries.get(name) is some(entry) { used[name] = entry }
+  }
+
+  used
+}
+
+// Returns the wording without the numbers, entries and settings that this text doesn't use.
+pub fn Prose.part_of(self, wording: Wording) -> Wording {
+  claim @rewritten(result) == @rewritten(wording)
+
+  uses_links = @pieces.any(piece => piece is :address(address) and wording.is_old(address))
+  part = Wording {
+    numbers: @numbers_used(wording),
+    links: if uses_links { wording.links } else { none },
+    names: if wording.names is some(entries) { some(@entries_used(entries)) } else { none },
+  }
+
+  prove every piece in @pieces { as_moved(piece, part) == as_moved(piece, wording) }
+  part
 }
 
 // The digits of each mention with no known target.

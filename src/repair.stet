@@ -174,7 +174,8 @@ pub fn comment_wording(original: Prose, current: Str, now: Wording, history: His
     result is not none
   }
 
-  if is_same_text(current, original.rewritten(now)) { return original.part_of(now) }
+  up_to_date = original.part_of(now)
+  if is_same_text(current, original.rewritten(up_to_date)) { return up_to_date }
   wording = try last_wording(original, current, now.numbers, history)
   if history is :plain(some(marks)) and marks != Set.of(original.unresolved(wording.numbers)) {
     return none
