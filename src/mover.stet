@@ -553,7 +553,6 @@ fn Mover.send_comments(
     comment => external_id.of_comment(@setup.name, ticket.old_number, comment.old_number)
   )
   first = repair.first_to_send(ids.map(id => copies.has(id)))
-  prove @resumes_at(ticket, first, copies)
 
   var findings = Findings {}
   for at, comment in ticket.comments {

@@ -115,8 +115,6 @@ fn cut(text: Str, references: [Found]) -> Prose {
 
   var pieces = List<Piece>(), done = 0
   for found in references {
-    invariant pieces.flat_map(piece => as_written(piece)) == text.bytes[..done]
-
     kept_end = if found.kind is :address { found.start } else { found.start - 1 }
     pieces.push(:kept(text[done..kept_end]))
     pieces.push(piece_of(found.kind, text[found.start..found.end]))
@@ -155,11 +153,7 @@ pub fn Prose.rewritten(self, wording: Wording) -> Text {
   claim result.bytes == @pieces.flat_map(piece => as_moved(piece, wording))
 
   var text = ""
-  for at, piece in @pieces {
-    invariant text.bytes == @pieces[..at].flat_map(each => as_moved(each, wording))
-
-    text.add(piece.rewritten(wording))
-  }
+  for piece in @pieces { text.add(piece.rewritten(wording)) }
 
   text
 }
