@@ -89,6 +89,8 @@
   before it and the text after it count. Links and names that somebody brought up to date are an
   edit, which is reported once move.json gives something else. But a folder's first run takes what
   it finds up to date for the command's own.
+- A line of journal.jsonl that can't be read is passed over, so its text may be reported as edited.
+- A copy whose original is no longer in the old tracker is neither repaired nor listed.
 - A copy that differs only in its line endings, or in the spaces at its ends, counts as unedited.
   A copy is read again before each attempt to repair it, but an edit made between that reading and
   the tracker's acting on the repair is overwritten.
