@@ -218,6 +218,7 @@ fn Piece.old_ticket(self, wording: Wording) -> Number? {
 }
 
 fn Prose.numbers_used(self, wording: Wording) -> Numbers {
+  claim result.is_part_of(wording.numbers)
   claim every piece in @pieces {
     if piece.old_ticket(wording) is some(number) {
       result.get(number) == wording.numbers.get(number)
@@ -245,6 +246,7 @@ fn Prose.entries_used(self, entries: Map<Text, Text>) -> Map<Text, Text> {
 // Returns the wording without the numbers, entries and settings that this text doesn't use.
 pub fn Prose.part_of(self, wording: Wording) -> Wording {
   claim @rewritten(result) == @rewritten(wording)
+  claim result.numbers.is_part_of(wording.numbers)
 
   uses_links = @pieces.any(piece => piece is :address(address) and wording.is_old(address))
   part = Wording {

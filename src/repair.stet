@@ -125,6 +125,20 @@ pub fn of_text(original: Prose, current: Str, now: Wording, history: History) ->
 
 // Whether the text should read as a draft does, and the command left it that way.
 fn stays_a_draft(original: Prose, now: Wording, history: History) -> Bool {
+  // Nothing in such a text has a target, and no repair of it is due.
+  claim if result {
+    original.rewritten(now) == original.draft(now.names is not none) and match history {
+      :noted(wordings) => every wording in wordings {
+        original.rewritten(wording) == original.rewritten(now)
+      }
+      :plain(_) => original.draft(false) == original.rewritten(now)
+    }
+  }
+
+  claim if now.names is none and history is :plain(_) {
+    result == (original.rewritten(now) == original.draft(false))
+  }
+
   draft = original.draft(now.names is not none)
   original.rewritten(now) == draft and match history {
     :noted(wordings) => wordings.all(wording => original.rewritten(wording) == draft)
@@ -168,6 +182,11 @@ pub fn last_wording(original: Prose, current: Str, known: Numbers, history: Hist
 pub fn comment_wording(original: Prose, current: Str, now: Wording, history: History) -> Wording? {
   // The copy is the original in just that wording.
   claim if result is some(wording) { is_same_text(current, original.rewritten(wording)) }
+
+  // Unless the journal says otherwise, its new numbers are the right ones.
+  claim if result is some(wording) and history is :plain(_) {
+    wording.numbers.is_part_of(now.numbers)
+  }
 
   // One that's as the journal says it was sent never counts as changed.
   claim if history is :noted(_) and is_unedited(original, current, now.numbers, history) {
