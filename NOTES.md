@@ -85,7 +85,7 @@
   comment's marks have changed since one saw them. A text that somebody has brought up to date isn't
   reported.
 - Once a setting has applied to a text, it's only as the command wrote it if it's what was last
-  written, even by a run that didn't finish. After a repair that was never confirmed, both the text
+  written, even by a run that didn't finish. If a run ended with a repair in doubt, both the text
   before it and the text after it count. Links and names that somebody brought up to date are an
   edit, which is reported once move.json gives something else. But a folder's first run takes what
   it finds up to date for the command's own.

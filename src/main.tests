@@ -1484,6 +1484,20 @@ test "nor is an edit undone that was made before any run had finished" {
   })
 }
 
+test "nor is an edit undone that does what a repair was turned away from doing" {
+  is_refused = each(true, false)
+  entry = if is_refused { "REFUSED" } else { "robert" }
+  with_settings(FakeTicket { body: "@bob" }, () => {
+    configure(entries: "\"bob\": \"{entry}\"")
+    outcome = if is_refused { run_command("move") } else { run_until_write(3) }
+    expect outcome.exit_code == 1
+    Peers.target[0].body = "@{entry}"
+    configure(entries: `"bob": "rob"`)
+    expect_run([], exit_code: 3)
+    expect Peers.target[0].body == "@{entry}"
+  })
+}
+
 test "a new folder takes over the texts that it finds up to date" {
   with_two_mistakes(() => {
     expect_run([])

@@ -328,6 +328,16 @@ fn note_attempt(ticket: plan.Ticket, needs: repair.Needs, now: Wording, edit jou
   }
 }
 
+fn note_not_done(ticket: plan.Ticket, needs: repair.Needs, edit journal: Journal) {
+  if needs.title is :set(rewrite) {
+    journal.note(ticket.old_number, :title, ticket.title, rewrite.replacing)
+  }
+
+  if needs.body is :set(rewrite) {
+    journal.note(ticket.old_number, :body, ticket.body, rewrite.replacing)
+  }
+}
+
 fn Mover.note_repaired(
   self,
   ticket: plan.Ticket,
@@ -404,8 +414,11 @@ fn Mover.repair(
       and identical(used, now)
   }
 
-  // No repair is left in doubt.
-  claim if succeeds { once.update never failed }
+  // No repair is left in doubt, and no refusal is passed over.
+  claim if succeeds {
+    once.update never failed
+      and every once.update(_, _, _, _) returned answer { answer is not :refused(_) }
+  }
 
   past = @past(ticket, number, journal)
   has_references = repair.has_references(ticket.title, now, past.title)
@@ -416,6 +429,7 @@ fn Mover.repair(
   var retries = api.retries()
   loop {
     invariant once.update never failed
+      and every once.update(_, _, _, _) returned answer { answer is not :refused(_) }
 
     needs = repair.of_ticket(ticket, @new_tracker.ticket(number), now, past)
 
@@ -427,7 +441,10 @@ fn Mover.repair(
     changes = needs.changes()
     if changes != Changes {} {
       note_attempt(ticket, needs, now, edit journal)
-      if once.update(@new_tracker, number, changes, @setup.settle()) is some(e) {
+      outcome = once.update(@new_tracker, number, changes, @setup.settle())
+      if outcome is :refused(_) | :try_again(_) { note_not_done(ticket, needs, edit journal) }
+      if outcome is :refused(e) { fail e }
+      if outcome is :try_again(e) | :in_doubt(e) {
         if e.wait() > api.max_wait or not retries.wait(e.wait()) { fail e }
         continue
       }

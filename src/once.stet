@@ -6,7 +6,7 @@ import error
 import io
 import tasks
 import ./numbers { Number }
-import ./target { Changes, Creation, Target }
+import ./target { Changes, Creation, Target, Update }
 
 const max_attempts = 4
 
@@ -64,22 +64,20 @@ fn find_settled(tracker: Target, creation: Creation, settle: Duration) -> Number
   tracker.find(creation)
 }
 
-// Sends the changes once, and returns the reason if they weren't confirmed. By then they can no
-// longer take effect, so they can't undo an edit that's made later.
-pub fn update(tracker: Target, number: Number, changes: Changes, settle: Duration) -> error.Error? {
+// Sends the changes once. If they're in doubt, it waits until they can no longer take effect, so
+// that they can't undo an edit that's made later.
+pub fn update(tracker: Target, number: Number, changes: Changes, settle: Duration) -> Update {
   claim if succeeds {
     after Target.update(_, _, _) returned :in_doubt(_) { wait_out(settle) returned _ }
   }
 
-  match tracker.update(number, changes) {
-    :done => none
-    :try_again(e) => e
-    :in_doubt(e) => {
-      Log.line("the repair of new ticket {number} wasn't confirmed, so looking again in {settle}")
-      wait_out(settle)
-      e
-    }
+  outcome = tracker.update(number, changes)
+  if outcome is :in_doubt(_) {
+    Log.line("the repair of new ticket {number} wasn't confirmed, so looking again in {settle}")
+    wait_out(settle)
   }
+
+  outcome
 }
 
 fn wait_out(settle: Duration) {

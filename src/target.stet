@@ -144,7 +144,7 @@ pub fn Target.ticket(self, number: Number) -> Ticket {
 // A field that's none isn't sent, and stays as it is.
 pub data Changes is Json { title: Text? = none, body: Text? = none, parent: Number? = none }
 
-pub type Update = done | try_again(error.Error) | in_doubt(error.Error)
+pub type Update = done | refused(error.Error) | try_again(error.Error) | in_doubt(error.Error)
 
 // The client doesn't wait and repeat this, since somebody may edit the ticket during the wait.
 pub fn Target.update(self, number: Number, changes: Changes) -> Update {
@@ -184,7 +184,11 @@ pub fn Target.update(self, number: Number, changes: Changes) -> Update {
       :in_doubt(e)
     }
     :give_up(e, _) => {
-      report_refusal(sent)
+      report_refusal(sent) catch reason {
+        if sent.shows_not_done() { return :refused(reason) }
+        fail reason
+      }
+
       fail e
     }
   }
