@@ -1,14 +1,11 @@
 # Notes
 
 ## Open questions
-- **Is an edit reported if the text never needed a repair?** The ticket says "as today", and an
-  edited title or body whose mentions are all unknown isn't. So nor is one that was created as
-  `@ zed`, or with a link to an unknown ticket. Its references are still listed.
-- **Is a comment's link or name listed once its setting is taken out?** Here it is, if it was
-  rewritten or marked, since move.json now gives it as the old text has it.
-- **May a mention's mark run into an `@`?** `@#7` becomes `@old no. 7`, as it always has, and
-  `@ann-#7` becomes `@bob-old no. 7`. Either could notify a stranger. A space would prevent it, but
-  the ticket leaves all other text as it was. The mention is listed if it stays marked.
+- **Should a refused comment hold back the later ones on its ticket?** The ticket says to go on past
+  it, and to try it again in each rerun. But a comment can only be added at the end, so doing both
+  would break rule 2. Here the later ones are copied, and once one of them has a copy, the refused
+  one is named by each run but isn't tried again. Holding them back would let a raised limit or a
+  corrected author bring them all over, but an empty comment would keep the rest off for good.
 
 ## Rules that must always hold
 1. Each old ticket becomes exactly one new ticket, even if a reply is lost or the command is killed
@@ -27,6 +24,9 @@
    that person's entry.
 10. With its setting on, each old address or untranslated name that the command leaves in a copy is
     listed, or its text is reported.
+11. A comment that's refused with 400, 413 or 422 never keeps another ticket from being finished.
+12. No comment is left out in silence: a run that finishes names each one that has no copy, or its
+    removed ticket.
 
 ## Other rules
 - A mention is `#` and a number with no leading zero, with no ASCII letter or digit on either side.
@@ -68,7 +68,10 @@
   mentions read as old numbers, its links are as written, and with `names` all its names are marked.
 - A ticket whose parent is unknown is copied without one.
 - A reference is listed once for each title, body or comment that makes it.
-- Anything that the new tracker refuses stops the run. Nothing is skipped.
+- A comment that the new tracker answers with 400, 413 or 422 is skipped for that run, even if the
+  reply breaks off. Any other refusal stops the run.
+- A skipped comment is named at once, so a run that stops later has named it too. The tracker's
+  reason is the first 300 characters of its reply, quoted, and isn't kept for later runs.
 - A run first waits for the settling time if the last one stopped after it could have written.
 - Each run reads the old tracker afresh, and copies its new tickets and comments, but not its edits.
 - A ticket or a comment is in place if it's listed with its external id, and a parent link if it
@@ -80,6 +83,9 @@
 - The references in a removed or edited text that have no known target stay in unresolved.csv.
 - If a ticket's recorded copy is gone but another is listed, that one takes its place. It doesn't
   count as a moved ticket in deciding whether all of them are gone.
+- An edit to a title or a body that never needed a repair isn't reported. That's one whose mentions
+  are all unknown, or that was created as `@ zed` or with a link to an unknown ticket.
+- Once its setting is taken out, a comment's link or name is listed if it was rewritten or marked.
 - A text is as the command wrote it if it's the original with some old numbers replaced, each in all
   of its places. But it's edited if a mark that a finished run saw replaced is back, or if a
   comment's marks have changed since one saw them. A text that somebody has brought up to date isn't
