@@ -3,7 +3,7 @@
 // also where removals are reported, and where the record learns what's in place.
 import ./external_id
 import ./failure { Failure }
-import ./mover { Mover }
+import ./mover { Mover, Skipped }
 import ./numbers { Number, Numbers }
 import ./plan
 import ./record { Moved }
@@ -15,8 +15,9 @@ const would_repeat = "isn't listed with its external id, so another run would co
 pub data Audit { problems: List<Text> = [], in_place: Map<Number, Moved> = Map() }
 
 // Describes each ticket and comment that doesn't have exactly one copy, and each parent link that
-// a removal keeps off. That includes recorded ones that the old tracker no longer has.
-pub fn check(move: Mover, tickets: [plan.Ticket], known: Numbers) -> Audit {
+// a removal keeps off. That includes recorded ones that the old tracker no longer has. It leaves
+// out the comments that this run `skipped`, which have been named already.
+pub fn check(move: Mover, tickets: [plan.Ticket], known: Numbers, skipped: Skipped) -> Audit {
   copies = numbers_by_id(move.new_tracker.tickets()) catch e {
     fail Failure.stopped("can't check the new tickets: {e}")
   }
@@ -45,7 +46,8 @@ pub fn check(move: Mover, tickets: [plan.Ticket], known: Numbers) -> Audit {
       fail Failure.stopped("can't check the parent of {subject}: {e}")
     }
 
-    one.check_comments(original?.comments.map(comment => comment.old_number) else []) catch e {
+    comments = original?.comments.map(comment => comment.old_number) else []
+    one.check_comments(comments, skipped) catch e {
       fail Failure.stopped("can't check the comments on {subject}: {e}")
     }
 
@@ -74,7 +76,7 @@ fn CopyAudit.check_parent(edit self, old_parent: Number?, known: Numbers) {
 }
 
 // `originals` are the numbers of the ticket's comments in the old tracker.
-fn CopyAudit.check_comments(edit self, originals: [Number]) {
+fn CopyAudit.check_comments(edit self, originals: [Number], skipped: Skipped) {
   recorded = @move.earlier.tickets.get(@old_number)?.comments.keys() else []
   comments = Set.of(originals + recorded).keys()
   if comments.is_empty() { return }
@@ -89,6 +91,7 @@ fn CopyAudit.check_comments(edit self, originals: [Number]) {
     if counts[at] > 0 { @found.comments.add(comment) }
     problem = match counts[at] {
       1 => continue
+      0 if skipped.has((@old_number, comment)) => continue
       0 if @move.earlier.had_comment(@old_number, comment) => "has been removed"
       0 if at < first_to_send => "is missing, and adding it would break the order"
       0 => "{would_repeat}"

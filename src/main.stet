@@ -79,11 +79,12 @@ claim before report.unresolved(tickets, now, leftovers) {
     })
 }
 
-claim before audit.check(move, tickets, known) {
-  any Mover.finish_tickets(finisher, finished, now, _) returned _ {
+claim before audit.check(move, tickets, known, skipped) {
+  any Mover.finish_tickets(finisher, finished, now, _) returned findings {
     identical(finisher, move)
       and finished == move.remaining(tickets)
       and identical(now.numbers, known)
+      and identical(findings.skipped, skipped)
   }
 }
 
@@ -115,8 +116,11 @@ fn run(folder: Path) -> u8 {
   // found nothing.
   claim if succeeds {
     any Mover.finish_tickets(_, _, _, _) returned findings {
-      any audit.check(_, _, _) returned checked {
-        (result == 0) == (findings.conflicts.is_empty() and checked.problems.is_empty())
+      any audit.check(_, _, _, _) returned checked {
+        (result == 0)
+          == (findings.conflicts.is_empty()
+            and findings.skipped.is_empty()
+            and checked.problems.is_empty())
       }
     }
   }
@@ -124,7 +128,7 @@ fn run(folder: Path) -> u8 {
   // What the audit found in place is on record by then.
   claim if succeeds {
     any record.load(_, _, _) returned earlier {
-      any audit.check(_, _, _) returned checked {
+      any audit.check(_, _, _, _) returned checked {
         checked.in_place.is_empty()
           or any Mover.finish_tickets(_, _, _, _) returned findings {
             any Record.save(saved, _) returned _ {
@@ -162,7 +166,7 @@ fn run(folder: Path) -> u8 {
   known = move.create_tickets(tickets, listed, edit journal)
   now = setup.wording(known)
   findings = move.finish_tickets(move.remaining(tickets), now, edit journal)
-  checked = audit.check(move, tickets, known)
+  checked = audit.check(move, tickets, known, findings.skipped)
   left_alone = findings.conflicts + checked.problems
 
   unresolved = report.unresolved(tickets, now, findings.leftovers)
@@ -177,7 +181,7 @@ fn run(folder: Path) -> u8 {
   Console.print("Tickets moved: {tickets.size}, listed in numbers.csv")
   Console.print("Unresolved references: {unresolved.size}, listed in unresolved.csv")
   for message in left_alone { io.print_error("tracker-move: left alone: {message}") }
-  if left_alone.is_empty() { 0 } else { 3 }
+  if left_alone.is_empty() and findings.skipped.is_empty() { 0 } else { 3 }
 }
 
 fn main() -> u8 {

@@ -322,9 +322,9 @@ test "a refused repair stops the run with the tracker's reason" {
 
 fn bodies(ticket: FakeTicket) -> List<Text> { ticket.comments.map(comment => comment.body) }
 
-test "a refused comment holds back the later ones" {
+test "a forbidden comment holds back the later ones" {
   with_sample(() => {
-    Peers.source[1].comments[1].body = "REFUSED"
+    Peers.source[1].comments[1].body = "FORBIDDEN"
     expect_failure(1, "can't finish old ticket 3, now 2: comment 5: ")
     expect bodies(Peers.target[1]) == ["+1"]
 
@@ -353,6 +353,141 @@ test "an edited comment is left alone, and is only reported if it has mentions" 
     Peers.target[1].comments[1].body = "Edited"
     expect_failure(3, "comment 5 has changed, so check its mentions")
     expect bodies(Peers.target[1]) == ["Edited", "Edited", "+1"]
+  })
+}
+
+// ## Refused comments
+
+const long = "x".repeat(30)
+
+// The new tracker numbers from 101, and refuses a comment of over 20 bytes.
+fn with_limit(tickets: [FakeTicket], story: fn()) {
+  Peers.last_number = 100
+  Peers.comment_limit = 20
+  with_source(tickets, story)
+}
+
+// Returns tickets from number 1 up, with these comments.
+fn threads(comments: [List<Text>]) -> List<FakeTicket> {
+  List.filled_by(comments.size, at => FakeTicket {
+    number: at + 1,
+    comments: remarks(comments[at].map(body => body[..])),
+  })
+}
+
+fn skipped(ticket: Int, comment: Int, status: Int, quoted_reason: Str) -> Text {
+  "tracker-move: skipped: old ticket {ticket}, now {100 + ticket}: comment {comment}: "
+    + "the new tracker refused it with status {status}: {quoted_reason}\n"
+}
+
+fn too_long(ticket: Int, comment: Int) -> Text {
+  skipped(ticket, comment, 422, `"{\"error\": \"too long\"}"`)
+}
+
+fn expect_finish(exit_code: Int, stderr: Str) {
+  outcome = run_command("move")
+  expect outcome.exit_code == exit_code and outcome.stderr == stderr
+}
+
+fn with_long_comment(story: fn()) {
+  tickets = [
+    FakeTicket { number: 1, body: "see #2", comments: remarks(["a", long]) },
+    FakeTicket { number: 2, body: "see #1", parent: 1, comments: remarks(["b #1"]) },
+  ]
+  with_limit(tickets, story)
+}
+
+test "a refused comment is skipped and named, and the move is finished" {
+  with_long_comment(() => {
+    expect_finish(3, too_long(1, 2))
+    expect Peers.target.map(ticket => (ticket.body, ticket.parent))
+      == [("see #102", none), ("see #101", some(101))]
+    expect Peers.target.map(bodies) == [["a"], ["b #101"]]
+    expect Peers.sent_comments == ["a", long, "b #101"]
+    expect read_file("move/numbers.csv") == "old,new\n1,101\n2,102\n"
+  })
+}
+
+test "each rerun tries a refused comment again, until it's accepted" {
+  with_long_comment(() => {
+    expect_finish(3, too_long(1, 2))
+    writes = Peers.writes
+    start = Clock.monotonic()
+    expect_finish(3, too_long(1, 2))
+    expect Clock.monotonic() - start < 1s
+    expect Peers.writes == writes + 1 and Peers.sent_comments[3..] == [long]
+
+    Peers.comment_limit = none
+    for _ in 0..2 {
+      expect_finish(0, "")
+      expect bodies(Peers.target[0]) == ["a", long] and Peers.writes == writes + 2
+    }
+  })
+}
+
+test "each refused comment is named with its own status" {
+  with_limit(threads([["a"], ["b"], ["c"], ["d"]]), () => {
+    Peers.comment_refusals = [400, 413, 422]
+    expect_finish(
+      3,
+      skipped(1, 1, 400, `"{}"`) + skipped(2, 1, 413, `"{}"`) + skipped(3, 1, 422, `"{}"`),
+    )
+    expect Peers.target.map(bodies) == [[], [], [], ["d"]]
+  })
+}
+
+test "a refused comment's references are listed, and a rerun rewrites it afresh" {
+  with_limit(threads([["#9 #2 {long}"], []]), () => {
+    expect_run(["comment 1,9"], exit_code: 3)
+    Peers.source.push(FakeTicket { number: 9 })
+    Peers.comment_limit = none
+    expect_run([])
+    expect bodies(Peers.target[0]) == ["#103 #102 {long}"]
+  })
+}
+
+test "a comment that's refused after a sending was in doubt isn't sent a third time" {
+  with_limit(threads([[long], ["b"]]), () => {
+    Peers.comment_refusals = [500]
+    start = Clock.monotonic()
+    outcome = run_command("move")
+    expect outcome.exit_code == 3 and Clock.monotonic() - start >= 1m
+    expect outcome.stderr.lines().size == 2 and outcome.stderr.ends_with(too_long(1, 1))
+    expect Peers.sent_comments == [long, long, "b"] and Peers.target.map(bodies) == [[], ["b"]]
+  })
+}
+
+test "any other refusal of a comment stops the run" {
+  status = each(401, 403, 404, 409, 415)
+  with_limit(threads([["a", "b"], ["c"]]), () => {
+    Peers.comment_refusals = [status]
+    expect_failure(1, "now 101: comment 1: the new tracker refused it with status {status}")
+    expect Peers.sent_comments == ["a"]
+  })
+}
+
+test "a ticket or a repair stops the run with a status that a comment is skipped for" {
+  status = each(400, 413, 422)
+  is_repair = each(false, true)
+  with_limit([FakeTicket { number: 1, body: "#1", comments: remarks(["a"]) }], () => {
+    Peers.replies = [FakeResponse { status }]
+    if is_repair { Peers.replies.insert(0, FakeResponse { status: 0 }) }
+    task = if is_repair { "finish old ticket 1, now 101" } else { "copy old ticket 1" }
+    expect_failure(1, "can't {task}: the new tracker refused it with status {status}")
+    expect Peers.sent_comments.is_empty()
+  })
+}
+
+test "the comments after a refused one are copied, and then it's never sent out of order" {
+  with_limit(threads([["a", long, "c", "{long}!"]]), () => {
+    expect_finish(3, too_long(1, 2) + too_long(1, 4))
+    expect bodies(Peers.target[0]) == ["a", "c"]
+
+    Peers.comment_limit = none
+    outcome = run_command("move")
+    expect outcome.exit_code == 3 and bodies(Peers.target[0]) == ["a", "c", "{long}!"]
+    expect left_alone(outcome)
+      == ["old ticket 1, now 101: comment 2 is missing, and adding it would break the order"]
   })
 }
 
@@ -1178,7 +1313,7 @@ test "each old mark is repaired, listed or reported, and no edit is lost" (
       for at, number in turn.arrivals {
         _ = happen(:arrives(number, none))
         if turn.is_cut_short and at == 0 {
-          Peers.source[0].comments[comments].body = "REFUSED"
+          Peers.source[0].comments[comments].body = "FORBIDDEN"
           expect run_command("move").exit_code == 1
           Peers.source[0].comments[comments].body = text
         }

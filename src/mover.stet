@@ -1,6 +1,7 @@
 // The passes that write to the new tracker. Each does only what's still missing there, so a run
 // carries on where the last one stopped. What's missing because somebody removed it stays missing.
 import error
+import io
 import ./api
 import ./config { Config }
 import ./external_id { comment_id, ticket_id }
@@ -12,7 +13,7 @@ import ./plan
 import ./prose { Prose }
 import ./record { Marks, Place, Record }
 import ./repair { History }
-import ./target { Changes, Creation, Listed, NewComment, NewTicket, Target }
+import ./target { Changes, Creation, Listed, NewComment, NewTicket, Refusal, Target }
 import ./wording { Wording }
 
 pub data Mover {
@@ -212,7 +213,11 @@ pub data Findings {
   conflicts: List<Text> = [],  // what had to be left alone
   marks: Marks = Map(),        // in the texts that are unedited
   leftovers: Leftovers = Map(),
+  skipped: Skipped = Set(),
 }
+
+// The comments that were refused in this run, each as its ticket's old number and its own.
+pub type Skipped = Set<(Number, Number)>
 
 // The references to list for each unedited comment, by its ticket's new number and its place there.
 pub type Leftovers = Map<(Number, Place), List<Text>>
@@ -269,6 +274,7 @@ pub fn Mover.finish_tickets(
 
       for place, marked in part.marks { all.marks[place] = marked }
       for comment, references in part.leftovers { all.leftovers[comment] = references }
+      all.skipped.add_all(part.skipped)
     }
   }
 
@@ -531,8 +537,17 @@ fn Findings.add_comment(
   if not references.is_empty() { @leftovers[place] = references }
 }
 
-// Comments are sent once every number is known, since they can't be repaired. Each is confirmed
-// before the next is sent, which keeps their order.
+// This can't wait for the end of the run. If the run stopped after copying a later comment, no
+// other would send this one, and the reason would never be seen.
+fn name_skipped(old_ticket: Number, number: Number, comment: Number, refusal: Refusal) {
+  io.print_error(
+    "tracker-move: skipped: old ticket {old_ticket}, now {number}: comment {comment}: {refusal}"
+  )
+}
+
+// Comments are sent once every number is known, since they can't be repaired. Each is confirmed or
+// refused before the next is sent, which keeps their order. For the same reason, a rerun only tries
+// a refused one again while no later one has a copy.
 fn Mover.send_comments(
   self,
   ticket: plan.Ticket,
@@ -580,6 +595,12 @@ fn Mover.send_comments(
       body = comment.body.rewritten(now)
       new = NewComment { external_id: ids[at], author: comment.author, body }
       _ = once.create(@new_tracker, Creation.comment(number, new), @setup.settle()) catch e {
+        if e is Refusal(refusal) and refusal.is_about_content() {
+          name_skipped(ticket.old_number, number, comment.old_number, refusal)
+          findings.skipped.add((ticket.old_number, comment.old_number))
+          continue
+        }
+
         fail error.other("comment {comment.old_number}: {e}")
       }
 

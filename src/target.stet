@@ -86,13 +86,23 @@ pub fn Target.post(self, creation: Creation) -> Outcome {
   :created(created.number)
 }
 
-// Fails with the start of the tracker's own words for a 4xx, since they say what to mend.
+// A 4xx. `reason` is the start of the tracker's own words, since they say what to mend.
+pub data Refusal { status: u16, reason: Text }
+
+pub Refusal is Shown {
+  fn text(self) -> LogLine {
+    "the new tracker refused it with status {@status}: {system.unquoted_line(json.quote(@reason))}"
+  }
+}
+
+// Whether it's about what was sent, so that other requests may still be accepted.
+pub fn Refusal.is_about_content(self) -> Bool { @status is 400 | 413 | 422 }
+
+// A reply that broke off has its status, but no reason.
 fn report_refusal(sent: web.SendResult) {
-  if sent is :response(response) and 400 <= response.status <= 499 {
-    reason = json.quote(response.lossy_text().first_chars(300))
-    fail error.other(
-      "the new tracker refused it with status {response.status}: {system.unquoted_line(reason)}"
-    )
+  if sent.status() is some(status) and 400 <= status <= 499 {
+    words = if sent is :response(response) { response.lossy_text() } else { "" }
+    fail Refusal { status, reason: words.first_chars(300) }
   }
 }
 
@@ -144,7 +154,7 @@ pub fn Target.ticket(self, number: Number) -> Ticket {
 // A field that's none isn't sent, and stays as it is.
 pub data Changes is Json { title: Text? = none, body: Text? = none, parent: Number? = none }
 
-pub type Update = done | refused(error.Error) | try_again(error.Error) | in_doubt(error.Error)
+pub type Update = done | refused(Refusal) | try_again(error.Error) | in_doubt(error.Error)
 
 // The client doesn't wait and repeat this, since somebody may edit the ticket during the wait.
 pub fn Target.update(self, number: Number, changes: Changes) -> Update {

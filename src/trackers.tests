@@ -40,8 +40,11 @@ pub shared type Trackers {
   pub replies: List<FakeResponse> = [],  // sent in place of the next writes' own replies
   pub late_write: Int? = none,           // gets a 502, and is held until `catch_up`
   pub held: PeerRequest? = none,
-  pub forgotten_id: Text? = none,  // is in the reply to its creation, but isn't stored
-  pub catches_up_at: Int? = none,  // the write that the held one is done just before
+  pub forgotten_id: Text? = none,        // is in the reply to its creation, but isn't stored
+  pub catches_up_at: Int? = none,        // the write that the held one is done just before
+  pub comment_limit: Int? = none,        // in bytes
+  pub sent_comments: List<Text> = [],    // the body of each, whatever became of it
+  pub comment_refusals: List<Int> = [],  // the statuses that the next comments get, to no effect
 }
 
 pub fn Trackers.catch_up(edit self) {
@@ -93,6 +96,7 @@ pub Trackers is Peers {
 // has made it act later than it promised.
 fn Trackers.answer_write(edit self, request: PeerRequest, may_double: Bool) -> FakeResponse {
   if request.body.contains("REFUSED") { return FakeResponse { status: 422, body: "too rude" } }
+  if request.body.contains("FORBIDDEN") { return FakeResponse { status: 403 } }
   if request.body.contains("BROKEN") { return FakeResponse { status: 500 } }
   match request.route {
     ["POST", "tickets"] => {
@@ -108,6 +112,15 @@ fn Trackers.answer_write(edit self, request: PeerRequest, may_double: Bool) -> F
       edit ticket = @target.first_where(each => each.number == number.to_int())
         else return FakeResponse { status: 404 }
       expect may_double or ticket.comments.all(each => each.external_id != sent.external_id)
+      @sent_comments.push(sent.body)
+      if not @comment_refusals.is_empty() {
+        return FakeResponse { status: @comment_refusals.remove(0) }
+      }
+
+      if @comment_limit is some(limit) and sent.body.size > limit {
+        return FakeResponse { status: 422, body: `{"error": "too long"}` }
+      }
+
       comment = FakeComment { ..sent, number: ticket.comments.size + 1 }
       ticket.comments.push(comment)
       FakeResponse { status: 201, body: json.encode(comment) }
