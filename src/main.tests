@@ -491,6 +491,107 @@ test "the comments after a refused one are copied, and then it's never sent out 
   })
 }
 
+test "a run that stops later has still named a refused comment" {
+  with_limit(threads([[long, "b", "FORBIDDEN"]]), () => expect_failure(1, too_long(1, 1)))
+}
+
+test "a refusal is named on one line, whatever the tracker's reason" {
+  reason = each("", "a\nb\r\n", "\u{1b}[2J\u{2028}", "é\n".repeat(5000))
+  with_limit(threads([[long]]), () => {
+    created = FakeResponse { status: 201, body: `{"number": 101, "external_id": "acme:1"}` }
+    Peers.replies = [created, FakeResponse { status: 400, body: reason }]
+    outcome = run_command("move")
+    expect outcome.exit_code == 3 and outcome.stderr.lines().size == 1
+    expect outcome.stderr.starts_with(skipped(1, 1, 400, "").trim())
+  })
+}
+
+test "a comment that's accepted at last counts as sent with the settings of that run" {
+  with_two_mistakes(() => {
+    Peers.comment_limit = 20
+    expect_run([], exit_code: 3)
+    Peers.comment_limit = none
+    configure()
+    for _ in 0..2 {
+      expect_run([])
+      expect first_texts() == [corrected, "", corrected]
+    }
+  })
+}
+
+test "a new folder copies a refused comment in its place, once the later copies are removed" {
+  with_limit(threads([["a", long, "c"]]), () => {
+    expect_finish(3, too_long(1, 2))
+    Peers.comment_limit = none
+    _ = Peers.target[0].comments.pop()
+    write_file("other/move.json", move_json)
+    expect run_command("other").exit_code == 0 and bodies(Peers.target[0]) == ["a", long, "c"]
+  })
+}
+
+test "whatever fails, a refused comment is named, and nothing is doubled or out of order" {
+  set_time_limit(120s)
+  with_limit(threads([[long, "b", "{long}!"]]), () => {
+    _ = simulate(() => run_command("move"))
+    wait(2m)
+    is_passed = Peers.target.any(ticket => not ticket.comments.is_empty())
+    Peers.comment_limit = none
+    if is_passed {
+      expect_failure(3, "comment 1 is missing")
+      expect bodies(Peers.target[0]) == ["b", "{long}!"]
+    } else {
+      expect run_command("move").exit_code == 0
+      expect bodies(Peers.target[0]) == [long, "b", "{long}!"]
+    }
+  })
+}
+
+// Before each run, the limit changes, and each of two tickets gets comments of these sizes.
+type Day { limit: Small, first: Sizes, second: Sizes }
+type Sizes = List<Small> where it.size <= 3
+type Days = List<Day> where it.size <= 3
+
+test "each comment is copied in order or named, as the limit changes" (days: Days) {
+  set_time_limit(120s)
+  with_limit(threads([[], []]), () => {
+    var copied: List<List<Int>> = [[], []]  // the old numbers of each ticket's copied comments
+    for day in days {
+      Peers.comment_limit = day.limit
+      Peers.sent_comments = []
+      var sent = List<Text>(), refusals = "", gaps = ""
+      for at, sizes in [day.first, day.second] {
+        for size in sizes {
+          number = Peers.source[at].comments.size + 1
+          Peers.source[at].comments.push(FakeComment { number, body: "{number}".repeat(size) })
+        }
+
+        for comment in Peers.source[at].comments {
+          if copied[at].has(comment.number) { continue }
+          if copied[at].any(other => other > comment.number) {
+            gaps.add("tracker-move: left alone: old ticket {at + 1}, now {at + 101}: ")
+            gaps.add("comment {comment.number} is missing, and adding it would break the order\n")
+            continue
+          }
+
+          sent.push(comment.body)
+          if comment.body.size <= day.limit {
+            copied[at].push(comment.number)
+          } else {
+            refusals.add(too_long(at + 1, comment.number))
+          }
+        }
+      }
+
+      expect_finish(if (refusals + gaps).is_empty() { 0 } else { 3 }, refusals + gaps)
+      expect Peers.sent_comments == sent
+      for at, ticket in Peers.source {
+        expect bodies(Peers.target[at])
+          == ticket.comments.filter(each => copied[at].has(each.number)).map(each => each.body)
+      }
+    }
+  })
+}
+
 // ## What people remove after a move
 
 // The new tracker numbers from 101, and the tickets have been moved once.
