@@ -22,6 +22,7 @@ class Tracker(http.server.ThreadingHTTPServer):
         self.by_number = {ticket["number"]: ticket for ticket in self.tickets}
         self.url = f"http://127.0.0.1:{self.server_port}"
         self.loses_reply = lambda: False  # asked after each write
+        self.refuses = lambda request: False  # asked before a POST is read, and may answer it
         threading.Thread(target=self.serve_forever, daemon=True).start()
 
 
@@ -55,6 +56,8 @@ class Handler(http.server.BaseHTTPRequestHandler):
         self.reply({"items": items, "next": str(end) if end < len(found) else None})
 
     def do_POST(self):
+        if self.server.refuses(self):
+            return
         items = self.resource()
         item = {**self.read_json(), "number": len(items) + 1}
         items.append(item)
@@ -75,9 +78,9 @@ class Handler(http.server.BaseHTTPRequestHandler):
         else:
             self.reply(value)
 
-    def reply(self, value):
+    def reply(self, value, status=200):
         body = json.dumps(value).encode()
-        self.send_response(200)
+        self.send_response(status)
         self.send_header("Content-Length", str(len(body)))
         self.end_headers()
         self.wfile.write(body)
@@ -86,7 +89,7 @@ class Handler(http.server.BaseHTTPRequestHandler):
         pass
 
 
-def start_move(program, folder, source, target, **more_config):
+def start_move(program, folder, source, target, stderr=None, **more_config):
     config = json.loads(pathlib.Path(__file__).with_name("move.json").read_text())
     pathlib.Path(folder, "move.json").write_text(json.dumps({**config, **more_config}))
     settings = {
@@ -95,7 +98,7 @@ def start_move(program, folder, source, target, **more_config):
         "TARGET_URL": target.url,
         "TARGET_TOKEN": "placeholder-token",
     }
-    return subprocess.Popen([program, folder], env={**os.environ, **settings})
+    return subprocess.Popen([program, folder], env={**os.environ, **settings}, stderr=stderr)
 
 
 def demo(program):

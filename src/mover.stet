@@ -595,7 +595,7 @@ fn Mover.send_comments(
       body = comment.body.rewritten(now)
       new = NewComment { external_id: ids[at], author: comment.author, body }
       _ = once.create(@new_tracker, Creation.comment(number, new), @setup.settle()) catch e {
-        if e is Refusal(refusal) and refusal.is_about_content() {
+        if e is Refusal(refusal) and target.blames_content(refusal.status) {
           name_skipped(ticket.old_number, number, comment.old_number, refusal)
           findings.skipped.add((ticket.old_number, comment.old_number))
           continue

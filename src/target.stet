@@ -72,7 +72,10 @@ pub fn Target.post(self, creation: Creation) -> Outcome {
   call = web.Request { method: "POST", body: :json(creation.body()), max_body: system.no_limit }
   sent = @client.send(creation.list(), call)
   if sent.status() is some(status) and status >= 500 { return :in_doubt("status {status}") }
+
+  // The client is in doubt if a refusal's reply breaks off, but API.md lets the status decide.
   was_refused = sent.shows_not_done()
+    or creation is :comment(_, _) and sent.status() is some(status) and blames_content(status)
   if was_refused { report_refusal(sent) }
   created = sent.require_success(call).parse_json<Listed>() catch e {
     if was_refused { fail e }
@@ -95,8 +98,8 @@ pub Refusal is Shown {
   }
 }
 
-// Whether it's about what was sent, so that other requests may still be accepted.
-pub fn Refusal.is_about_content(self) -> Bool { @status is 400 | 413 | 422 }
+// Whether a refusal is about what was sent, so that other requests may still be accepted.
+pub fn blames_content(status: u16) -> Bool { status is 400 | 413 | 422 }
 
 // A reply that broke off has its status, but no reason.
 fn report_refusal(sent: web.SendResult) {

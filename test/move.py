@@ -3,6 +3,7 @@
 import itertools
 import os
 import pathlib
+import subprocess
 import sys
 import tempfile
 
@@ -155,11 +156,77 @@ def check_many_links_and_names(folder):
     assert pathlib.Path(folder, "unresolved.csv").read_text().count("\n") == 1 + 2 * size
 
 
+def finish(folder, source, target):
+    """Returns the exit code and the lines of standard error."""
+    run = start_move(PROGRAM, folder, source, target, stderr=subprocess.PIPE)
+    lines = run.communicate()[1].decode().splitlines()
+    return run.returncode, lines
+
+
+def is_long_comment(request):
+    return request.path.endswith("/comments") and int(request.headers["Content-Length"]) > 500
+
+
+def skipped(number, status, reason):
+    return (
+        f"tracker-move: skipped: old ticket {number}, now {number}: comment 2: "
+        f'the new tracker refused it with status {status}: "{reason}"'
+    )
+
+
+def threads(count, texts):
+    comments = [{**COMMON, "number": n + 1, "body": text} for n, text in enumerate(texts)]
+    return [{**COMMON, "number": i + 1, "body": "", "comments": comments} for i in range(count)]
+
+
+def check_many_refusals(folder):
+    def refuses(request):
+        if is_long_comment(request):
+            request.read_json()
+            request.reply({}, 422)
+            return True
+
+    source, target = Tracker(threads(COUNT, ["a", "x" * 1000])), Tracker()
+    target.refuses = refuses
+    assert finish(folder, source, target) == (3, [skipped(i + 1, 422, "{}") for i in range(COUNT)])
+    assert essentials(target.tickets) == essentials(threads(COUNT, ["a"]))
+
+    target.refuses = lambda request: False
+    assert finish(folder, source, target) == (0, [])
+    assert essentials(target.tickets) == essentials(source.tickets)
+
+
+def check_abrupt_refusals(folder):
+    """The first huge comment is refused unread, and the reply to the second breaks off."""
+    def refuses(request):
+        if not is_long_comment(request):
+            return False
+        if request.path == "/tickets/1/comments":
+            request.reply({}, 413)
+        else:
+            request.read_json()
+            request.wfile.write(b"HTTP/1.1 413 Too Large\r\nContent-Length: 99\r\n\r\ntoo")
+        request.close_connection = True
+        return True
+
+    source, target = Tracker(threads(2, ["a", "x" * 20_000_000, "c"])), Tracker()
+    target.refuses = refuses
+    assert finish(folder, source, target) == (3, [
+        skipped(1, 413, "{}"),
+        "client: a server responded with 413, but the connection was closed or broken before the "
+        "body's end",
+        skipped(2, 413, ""),
+    ])
+    assert essentials(target.tickets) == essentials(threads(2, ["a", "c"]))
+
+
 for check in (
     check_lost_replies_and_kills,
     check_awkward_texts,
     check_corrected_settings,
     check_many_links_and_names,
+    check_many_refusals,
+    check_abrupt_refusals,
 ):
     with tempfile.TemporaryDirectory(dir=".") as temporary:
         check(temporary)
