@@ -75,8 +75,19 @@ fn CopyAudit.check_parent(edit self, old_parent: Number?, known: Numbers) {
   }
 }
 
+spec fn CopyAudit.accounts_for(self, comment: Number, skipped: Skipped) -> Bool {
+  @found.comments.has(comment)
+    or skipped.has((@old_number, comment))
+    or any problem in @problems { problem.bytes.starts_with("comment {comment} ".bytes) }
+}
+
 // `originals` are the numbers of the ticket's comments in the old tracker.
 fn CopyAudit.check_comments(edit self, originals: [Number], skipped: Skipped) {
+  // Each comment was found to have a copy, was skipped or is named.
+  claim if succeeds {
+    every comment in originals { @accounts_for(comment, skipped) }
+  }
+
   recorded = @move.earlier.tickets.get(@old_number)?.comments.keys() else []
   comments = Set.of(originals + recorded).keys()
   if comments.is_empty() { return }
@@ -88,6 +99,8 @@ fn CopyAudit.check_comments(edit self, originals: [Number], skipped: Skipped) {
 
   first_to_send = repair.first_to_send(counts[..originals.size].map(count => count > 0))
   for at, comment in comments {
+    invariant every done in comments[..at] { @accounts_for(done, skipped) }
+
     if counts[at] > 0 { @found.comments.add(comment) }
     problem = match counts[at] {
       1 => continue

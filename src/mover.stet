@@ -257,6 +257,14 @@ pub fn Mover.finish_tickets(
       and Mover.copy_comments never failed
   }
 
+  // Just the comments that were skipped count as skipped.
+  claim if succeeds {
+    every pair: (Number, Number) {
+      result.skipped.has(pair)
+        == any Mover.copy_comments(_, _, _, _, _) returned part { part.skipped.has(pair) }
+    }
+  }
+
   var all = Findings {}
   for ticket in tickets {
     number = now.numbers.get(ticket.old_number) else panic("every ticket has been created")
@@ -309,7 +317,7 @@ fn Mover.past(self, ticket: plan.Ticket, number: Number, journal: Journal) -> re
 
 // Returns how a copy stands, once it has been given what it needs.
 fn repaired(ticket: plan.Ticket, number: Number, needs: repair.Needs, now: Wording) -> Findings {
-  claim result.conflicts == needs.conflicts()
+  claim result.conflicts == needs.conflicts() and result.skipped.is_empty()
 
   var marks: Marks = Map()
   if ticket.title.has_mentions() and needs.title is not :conflict {
@@ -412,6 +420,8 @@ fn Mover.repair(
           or last Target.update returned :done))
   }
 
+  claim if succeeds { result.skipped.is_empty() }
+
   // A repair is in the journal before it's sent.
   claim before once.update(_, _, changes, _) {
     last note_attempt(noted, chosen, used, _) returned _
@@ -507,6 +517,15 @@ fn Mover.copy_comments(
   claim Mover.send_comments.calls.size <= 1
   claim if succeeds { ticket.comments.is_empty() or Mover.send_comments returned _ }
 
+  // It passes on just what was skipped.
+  claim if succeeds {
+    if ticket.comments.is_empty() {
+      result.skipped.is_empty()
+    } else {
+      last Mover.send_comments returned sent and identical(sent, result)
+    }
+  }
+
   // A comment that has been in place is never sent again.
   claim before once.create(_, creation, _) {
     any comment in ticket.comments {
@@ -545,6 +564,12 @@ fn name_skipped(old_ticket: Number, number: Number, comment: Number, refusal: Re
   )
 }
 
+spec fn only_content_was_refused() -> Bool {
+  every once.create(_, _, _) failed e {
+    e is Refusal(refusal) and refusal.status is 400 | 413 | 422
+  }
+}
+
 // Comments are sent once every number is known, since they can't be repaired. Each is confirmed or
 // refused before the next is sent, which keeps their order. For the same reason, a rerun only tries
 // a refused one again while no later one has a copy.
@@ -575,10 +600,32 @@ fn Mover.send_comments(
   }
 
   // None is sent while an earlier one is in doubt, and none of them is left out.
-  claim before once.create(_, _, _) { once.create never failed }
+  claim before once.create(_, _, _) { only_content_was_refused() }
   claim if succeeds {
-    once.create never failed
+    only_content_was_refused()
       and @resumes_at(ticket, ticket.comments.size - once.create.calls.size, copies)
+  }
+
+  // A 400, 413 or 422 is never what stops it.
+  claim if fails { Journal.note failed _ or not only_content_was_refused() }
+
+  // Each comment that's refused is named with its refusal, and counts as skipped. No other does.
+  claim if succeeds {
+    after once.create(_, creation, _) failed e {
+      any name_skipped(old_ticket, to, comment, named) returned _ {
+        creation.external_id().bytes == comment_id(@setup.name, old_ticket, comment)
+          and old_ticket == ticket.old_number
+          and to == number
+          and (e is Refusal(refusal) and refusal == named)
+          and result.skipped.has((old_ticket, comment))
+      }
+    }
+  }
+
+  claim if succeeds {
+    every pair in result.skipped {
+      any name_skipped(old_ticket, _, comment, _) returned _ { pair == (old_ticket, comment) }
+    }
   }
 
   ids = ticket.comments.map(
@@ -588,7 +635,7 @@ fn Mover.send_comments(
 
   var findings = Findings {}
   for at, comment in ticket.comments {
-    invariant once.create never failed and once.create.calls.size == max(at - first, 0)
+    invariant only_content_was_refused() and once.create.calls.size == max(at - first, 0)
 
     if at >= first {
       journal.note(ticket.old_number, :comment(comment.old_number), comment.body, now)

@@ -6,7 +6,7 @@ import error
 import io
 import tasks
 import ./numbers { Number }
-import ./target { Changes, Creation, Target, Update }
+import ./target { Changes, Creation, Refusal, Target, Update }
 
 const max_attempts = 4
 
@@ -30,6 +30,13 @@ pub fn create(tracker: Target, creation: Creation, settle: Duration) -> Number {
     (every Target.post(_, _) returned outcome { outcome is :in_doubt(_) })
       and (every Target.find(_, _) returned found { found is none })
       and Target.find never failed
+  }
+
+  // Nor once it's refused, and it only fails with a refusal that the last sending got.
+  claim before Target.post(_, _) { Target.post never failed }
+  claim (fails Refusal(_)) == Target.post failed Refusal(_)
+  claim if fails Refusal(refusal) {
+    any Target.post(_, _) failed Refusal(given) { given == refusal }
   }
 
   // It only returns a number that the tracker gave.
