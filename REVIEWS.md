@@ -76,3 +76,76 @@ I saw each of these. They follow README.md or NOTES.md, but could hurt.
   characters that ends in `#2` would fit once rewritten. But it's created with `old no. 2`, which is
   refused, so no later ticket is moved.
 - **An edit made just as a repair arrives is overwritten,** with exit code 0.
+
+## 2027-01-07, at 0f99c4c
+A second review, with stand-in trackers as above. I looked where the first hadn't: steady rate
+limits, forms of `Retry-After`, redirects, https, URLs with a path or a query, signals, a reply that
+takes over 30 seconds, broken pages, numbers up to 2^63, odd bytes in texts and refusals, a cut
+journal, trackers that tidy what they store, changes between runs, and 45 more texts. A move of
+40,000 tickets with links and names, and its rerun, were neither slow nor large. Nothing panicked.
+
+### Bugs, worst first
+**1. Under a strict rate limit, no repair gets through, so the move never finishes.** Old 1 reads
+`see #2`, and old 2 reads `see #1`. The new tracker accepts one request a second, and answers any
+other with 429 and `Retry-After: 1`.
+
+The move should finish, since API.md has a 429 retried after its `Retry-After`, and this tracker
+accepts any request that's sent then. But after each wait, the tracker got a GET, and at once a
+PATCH, which it refused. After six of those, the run exited with 1:
+`can't finish old ticket 1, now 101: the peer is busy`. Two reruns did the same. Both copies still
+read `see old no. …`, and no comment was copied. A limit of one request in 10 seconds, with bursts
+of 5 and an exact `Retry-After`, did the same. NOTES.md lets a sixth failure stop a run, but here no
+rerun gets any further.
+
+**2. If 429s have no `Retry-After`, the run gives up after about 25 seconds, and a rate-limited old
+tracker can never be read.** The old tracker has 300 tickets. It accepts 5 requests a second, in
+bursts of up to 5, and answers any other with a bare 429.
+
+By NOTES.md, rate limits are waited out for up to an hour, or until one request's sixth failure, so
+this should take a minute or two. The run exited with 1 at the first 429 for ticket 129's comments:
+
+    client: not retried, because a site keeps failing and its retry budget is used up (see Retry.budget)
+    tracker-move: can't list the comments on old ticket 129: the peer is busy: 429
+
+Two reruns stopped at tickets 133 and 127, and nothing was ever copied. Limits of 1 and 2 requests a
+second did the same, and so did `Retry-After: 0`. A new tracker with such a limit stopped a run too.
+
+**3. A refused comment can be copied out of order, without warning.** Old 1 has the comments 1,
+LONG, and 2, `second`. LONG gets a 422, and `second` is copied. Then comment 2 is deleted from the
+old tracker, and the limit is raised. Its copy is still there, so by rule 2, and by NOTES.md's rule
+on a comment that would be out of order, LONG should be reported and not sent. The rerun left 101
+with `second` and then LONG, named nothing and exited with 0.
+
+**4. A copy that the tracker has only tidied is taken for edited, and is never repaired.**
+
+| Old body | What the new tracker does to it |
+|-|-|
+| `10%\r50%\r100%\nsee #2`, as in a pasted log | turns each line ending into `\n` |
+| `log\r\r\nsee #2` | turns `\r\n` into `\n` |
+| `see #2` and a no-break space, or two U+3000 spaces and `见 #2` | trims it, as Python's `strip` does |
+
+NOTES.md says that a copy that differs only in its line endings, or in the spaces at its ends,
+counts as unedited, so each should read `#102`. Each kept `old no. 2`, and every run exited with 3
+and said `the body has changed`. README.md does speak of ASCII whitespace, so the last row may be
+meant.
+
+### For the owner to decide
+I saw each of these. They follow README.md or NOTES.md, or need a tracker that misbehaves, but could
+hurt.
+
+- **A second project that's moved under the same `name` is mixed into the first.** README.md warns
+  of it, but copying move.json to a new folder is enough. The second project's tickets 1 and 2 were
+  never created, numbers.csv gave them the first project's copies, and one of their comments was
+  added to an unrelated ticket. The titles all differed, and the run exited with 0.
+- **"Has two copies, 102 and 103, so remove one" doesn't say which.** 102 had the comments and the
+  parent, and 103 was a late double. Once 102 was removed, 103 got neither, and other tickets still
+  mentioned `#102`. Each rerun reported that, and none mended it.
+- **A parent link that didn't take isn't reported.** The tracker answered the PATCH with 200, but
+  dropped `parent`. The run and its rerun exited with 0 and named nothing, though the final check
+  reads each parent. A link that somebody removes during the run isn't named either.
+- **A link's query is dropped even if it names a file.** `![img](https://old.example/tickets/2?attachment=5)`
+  becomes `![img](https://new.example/t/102)`, and the old address isn't listed.
+- **More mentions that stay `#2`, unlisted:** one in a footnote's indented second paragraph, and one
+  in a table's cell between two others that each have a lone backtick.
+- **Addresses with no scheme.** `old.example/tickets/2` is neither rewritten nor listed, and
+  `medium.com/@ann` becomes `medium.com/@ann.lee`.
