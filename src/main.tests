@@ -1539,6 +1539,54 @@ test "a link to a ticket leads to its copy" {
   expect_body(original, moved)
 }
 
+fn with_sites(text: Str) -> Text {
+  text.replace("§O", "https://old.example/tickets/").replace("§N", "https://new.example/t/")
+}
+
+// Moves a text as a body and a comment. §O and §N stand for the starts of old and new links.
+fn expect_copies(original: Str, moved: Str, listed: Str? = none, more_entries: Str = "") {
+  with_settings(as_body_and_comment(with_sites(original)), () => {
+    write_file(
+      "move/move.json",
+      move_json
+        .replace(`"name"`, "{links_on}, \"names\": true, \"name\"")
+        .replace(`"robert"`, "\"robert\"{more_entries}"),
+    )
+
+    var rows = List<Text>()
+    if listed is some(cell) {
+      rows = ["body,{with_sites(cell)}", "comment 1,{with_sites(cell)}"]
+    }
+
+    for _ in 0..2 {
+      expect_run(rows.map(row => row[..]))
+      expect first_texts() == ["Title", with_sites(moved), with_sites(moved)]
+    }
+  })
+}
+
+test "a bare address ends before punctuation outside ASCII, and no other address does" {
+  (original, moved) = each(
+    (
+      "详见§O2#note_3，升级前必须先备份数据库。另见#2。",
+      "详见§N102，升级前必须先备份数据库。另见#102。",
+    ),
+    ("See §O2#c3—never deploy this", "See §N102—never deploy this"),
+    ("“§O2” and §O2’s fix", "“§N102” and §N102’s fix"),
+    ("https://x.example/a。见#2", "https://x.example/a。见#102"),
+    ("§O2#comment:3, §O1?a=1&b=x.y#note-4.", "§N102, §N101."),
+    ("[it](§O2#第3条，备份) <§O1?q=a,b>", "[it](§N102) <§N101>"),
+    ("https://x.example/wiki/日本語#2", "https://x.example/wiki/日本語#2"),
+  )
+  expect_copies(original, moved)
+}
+
+test "a bare link whose tail may have words in it stays, and is listed whole" {
+  text = each("§O2#c3升级前", "§O2#c3...never", "§O2#c3--never", "§O1#c1,§O2#c4")
+  cell = if text.has(',') { "\"{text}\"" } else { "{text}" }
+  expect_copies(text, text, cell)
+}
+
 test "a name becomes its entry, and any other is marked and listed" {
   expect_body("_@ann_ and @ann's and @ann.lee", "_@bob_ and @bob's and @ ann.lee", [
     "body,@ann.lee",
