@@ -1,3 +1,4 @@
+import unicode
 import ./sites { Sites }
 
 // Each new number is also an old one, so rewriting a mention twice would show.
@@ -129,5 +130,54 @@ test "a text reads the same in its own part of a wording" (tokens: List<Token>) 
   prose = Prose.of_body("@ann " + tokens.map(token => token.text).join(""))
   for wording in [no_settings(), both_settings()] {
     expect prose.rewritten(prose.part_of(wording)) == prose.rewritten(wording)
+  }
+}
+
+// ## What follows a bare link
+
+const tail_chars = "abcdefghijklmnopqrstuvwxyzABCDEFGHIJKLMNOPQRSTUVWXYZ0123456789#?=&%+_-.:"
+
+// The text is a link to ticket 1 and then `rest`, which has no references.
+fn expect_only_a_tail_is_lost(rest: Str) {
+  text = "https://old.example/tickets/1{rest}"
+  now = Wording { ..both_settings(), names: none }
+  for prose in [Prose.of_body(text), Prose.of_title(text)] {
+    moved = prose.rewritten(now)
+    kept = moved.strip_prefix("https://new.example/2") else {
+      expect moved == text and prose.to_list(now, now).size == 1
+      continue
+    }
+
+    expect rest.ends_with(kept)
+    lost = rest[..rest.size - kept.size].trim_prefix("/")
+    expect lost.bytes is [] | ['#' | '?', ..] and lost.bytes.all(byte => tail_chars.bytes.has(byte))
+    expect not lost.contains("..") and not lost.contains("--")
+  }
+}
+
+const likely_chars = "aZ0#?=&%+_-.:/,;!'*~()[]<>\"`|\\ \n，。—’“é见→".char_list()
+
+type Letter = likely(u8) | unlikely(Char)
+
+test "no text is lost with a bare link, beyond a plain tail" (letters: List<Letter>) {
+  var words = ""
+  for letter in letters {
+    words.push_char(match letter {
+      :likely(pick) => likely_chars[Int(pick) % likely_chars.size]
+      :unlikely(char) => if char.is_digit() { '0' } else { char }  // so that there's no mention
+    })
+  }
+
+  for start in ["", "#", "?", "/#c", "#c.", "?a-"] { expect_only_a_tail_is_lost("{start}{words}") }
+}
+
+test "outside ASCII, just spaces and punctuation end a bare address" {
+  now = both_settings()
+  for code in 0x80..0x2_0000 {
+    char = Char.of(u32(code)) else continue
+    text = "https://old.example/tickets/1#c{char}#1"
+    is_end = char.is_space() or unicode.category(char).label.starts_with("P")
+    expect Prose.of_body(text).rewritten(now)
+      == if is_end { "https://new.example/2{char}#2" } else { text }
   }
 }
