@@ -27,6 +27,8 @@
 11. A comment that's refused with 400, 413 or 422 never keeps another ticket from being finished.
 12. No comment is left out in silence: a run that finishes names each one that has no copy, or its
     removed ticket.
+13. No text is lost with a bare link, beyond a tail that has nothing but ASCII letters, digits and
+    `#?=&%+_-.:`, and no `..` or `--`.
 
 ## Other rules
 - A mention is `#` and a number with no leading zero, with no ASCII letter or digit on either side.
@@ -57,8 +59,9 @@
   definition, or a tag's quoted `href` or `src`. One inside another address doesn't count. Its
   scheme and its host may be in any capitals, but its port and its path have to be as in `site`.
 - A bare address can stand wherever a mention can. It doesn't follow an ASCII letter or digit, or
-  the start of another scheme, as in `git+https`. It ends at a space, a backtick, one of `<>"|` or a
-  bracket that it didn't open, and leaves out any `.,:;!?*_~'` at its end.
+  the start of another scheme, as in `git+https`. It ends at a space, a backtick, one of `<>"|`, a
+  bracket that it didn't open or any punctuation outside ASCII (Unicode's category P), and leaves
+  out any `.,:;!?*_~'` at its end. An address in a link's text or title, or in an `alt`, is bare.
 - A ticket link is `site`, `old`, a number with no leading zero, an optional `/`, and an optional
   tail that starts with `?` or `#`.
 - A name is `@` and the longest run of ASCII letters, digits, `.`, `-` and `_` that starts and ends

@@ -1,6 +1,7 @@
 // Finds where the addresses in a Markdown text end. A # in one names a part of a page.
 //
 // Each function's text ends where its block does.
+import unicode
 import ./blocks { Span }
 
 pub const spaces = ascii_set(" \t\r\n")
@@ -13,11 +14,16 @@ pub fn address_end(text: [u8], start: Size) -> Size {
       '(' | '[' => depth += 1
       ')' | ']' if depth > 0 => depth -= 1
       ')' | ']' | '<' | '>' | '"' | '`' | '|' => return at
-      else => if text.decode_char(at) is some((char, _)) and char.is_space() { return at }
+      else => if text.decode_char(at) is some((char, _)) and ends_address(char) { return at }
     }
   }
 
   text.size
+}
+
+// Punctuation outside ASCII often has no space after it, as in Chinese or at a dash.
+fn ends_address(char: Char) -> Bool {
+  char.is_space() or Int(char) >= 0x80 and unicode.category(char).label.starts_with("P")
 }
 
 const scheme_set = ascii_set_where(c => c is 'a'..='z' | 'A'..='Z' | '0'..='9' | '+' | '.' | '-')

@@ -4,7 +4,8 @@ import ./blocks { Span }
 import ./html { CodeElements }
 import ./links
 
-pub type Kind = mention | name | address
+// An address is bare if no brackets or quotes show where it ends.
+pub type Kind = mention | name | address(is_bare: Bool)
 
 // The bytes of a reference, without a mention's # or a name's @.
 pub data Found { kind: Kind, start: Size, end: Size }
@@ -126,7 +127,7 @@ fn Finder.add_address(edit self, span: Span) {
   start = @text[..span.end].skip(span.start, links.spaces)
   address = @text[start..span.end].trim_end()
   if address.starts_with("http://") or address.starts_with("https://") {
-    @found.push(Found { kind: :address, start, end: start + address.size })
+    @found.push(Found { kind: :address(is_bare: false), start, end: start + address.size })
   }
 }
 
@@ -210,7 +211,7 @@ fn bare_address(text: [u8], colon: Size) -> Found? {
   before = try (text[..=colon].strip_suffix("https:") else text[..=colon].strip_suffix("http:"))
   if before is [.., 'a'..='z' | '0'..='9'] | [.., 'a'..='z', '+'] { return none }
   last = try text.find_last_where(byte => not sentence_marks.has(byte))
-  Found { kind: :address, start: before.size, end: last + 1 }
+  Found { kind: :address(is_bare: true), start: before.size, end: last + 1 }
 }
 
 const digit_set = ascii_set("0123456789")

@@ -2,6 +2,11 @@ fn found_as(kind: Kind, text: Str) -> Text {
   in_body(text).filter(each => each.kind == kind).map(each => text[each.start..each.end]).join(" ")
 }
 
+fn addresses(text: Str) -> Text {
+  found = in_body(text).filter(each => each.kind is :address(_))
+  found.map(each => text[each.start..each.end]).join(" ")
+}
+
 fn mentioned(text: Str) -> Text { found_as(:mention, text) }
 
 test "a mention is a # and a number, standing alone" {
@@ -363,12 +368,20 @@ test "an address is found in each of its forms" {
     "<!--§-->",
     "a <!--\n\n§-->",
   )
-  expect found_as(:address, form.replace("§", address)) == address
+  expect addresses(form.replace("§", address)) == address
 }
 
 test "only a bare address leaves out the marks at its end" {
   form = each("<§>", "[a](§)", "[a]: §", "<a href='§'>")
-  expect found_as(:address, form.replace("§", "https://a.b/1.")) == "https://a.b/1."
+  expect addresses(form.replace("§", "https://a.b/1.")) == "https://a.b/1."
+}
+
+test "an address is bare unless brackets or quotes show where it ends" {
+  enclosed = each("<§>", "[a](§)", "![a](<§>)", "[a]: §", "<a href='§'>")
+  expect found_as(:address(is_bare: false), enclosed.replace("§", "https://a.b/，1"))
+    == "https://a.b/，1"
+  bare = each("§", "(§)", "[§](/a)", "[a](/b '§')", "<img alt='§'>", "<!--§-->")
+  expect found_as(:address(is_bare: true), bare.replace("§", "https://a.b/，1")) == "https://a.b/"
 }
 
 test "an address doesn't count in code, in another address or in the rest of a tag" {
@@ -387,5 +400,5 @@ test "an address doesn't count in code, in another address or in the rest of a t
     "<a href=§>",
     "<a id='§'>",
   )
-  expect found_as(:address, form.replace("§", "https://a.b/1")) == ""
+  expect addresses(form.replace("§", "https://a.b/1")) == ""
 }

@@ -6,13 +6,13 @@ import ./wording { Wording }
 
 // A mention holds its digits, without the #. They may be too many for any ticket's number.
 // A name has no @. An address is any site's, so that a text is cut alike under all settings.
-type Piece = kept(Text) | mention(Text) | name(Text) | address(Text)
+type Piece = kept(Text) | mention(Text) | name(Text) | address(Text, is_bare: Bool)
 
 pub type Prose { pieces: List<Piece> }
 
 spec fn as_written(piece: Piece) -> [u8] {
   match piece {
-    :kept(text) | :address(text) => text.bytes
+    :kept(text) | :address(text, _) => text.bytes
     :name(name) => "@".bytes + name.bytes
     :mention(digits) => "#".bytes + digits.bytes
   }
@@ -26,8 +26,8 @@ spec fn target_of(digits: Str, numbers: Numbers) -> Number? {
   }
 }
 
-spec fn copy_linked_by(address: Str, wording: Wording) -> Number? {
-  if wording.links is some(sites) and sites.ticket(address) is some(number) {
+spec fn copy_linked_by(address: Str, is_bare: Bool, wording: Wording) -> Number? {
+  if wording.links is some(sites) and sites.ticket(address, is_bare) is some(number) {
     wording.numbers.new_by_old.get(number)
   } else {
     none
@@ -48,8 +48,8 @@ spec fn as_moved(piece: Piece, wording: Wording) -> [u8] {
       }
       none => "@".bytes + name.bytes
     }
-    :address(address) => if wording.links is some(sites)
-        and copy_linked_by(address, wording) is some(number) {
+    :address(address, is_bare) => if wording.links is some(sites)
+        and copy_linked_by(address, is_bare, wording) is some(number) {
       sites.new.bytes + signed_decimal(number)
     } else {
       address.bytes
@@ -59,7 +59,7 @@ spec fn as_moved(piece: Piece, wording: Wording) -> [u8] {
 
 spec fn as_drafted(piece: Piece, has_names: Bool) -> [u8] {
   match piece {
-    :kept(text) | :address(text) => text.bytes
+    :kept(text) | :address(text, _) => text.bytes
     :mention(digits) => "old no. ".bytes + digits.bytes
     :name(name) => if has_names { "@ ".bytes + name.bytes } else { "@".bytes + name.bytes }
   }
@@ -81,7 +81,7 @@ fn piece_of(kind: mentions.Kind, held: Str) -> Piece {
   match kind {
     :mention => :mention(held)
     :name => :name(held)
-    :address => :address(held)
+    :address(is_bare) => :address(held, is_bare)
   }
 }
 
@@ -90,7 +90,7 @@ spec fn holds(piece: Piece, kind: mentions.Kind, bytes: [u8]) -> Bool {
     :kept(_) => false
     :mention(held) => kind is :mention and held.bytes == bytes
     :name(held) => kind is :name and held.bytes == bytes
-    :address(held) => kind is :address and held.bytes == bytes
+    :address(held, is_bare) => kind == :address(is_bare) and held.bytes == bytes
   }
 }
 
@@ -99,7 +99,7 @@ fn cut(text: Str, references: [Found]) -> Prose {
     found.start <= found.end <= text.size and match found.kind {
       :mention => text.get(found.start - 1) == '#'
       :name => text.get(found.start - 1) == '@'
-      :address => true
+      :address(_) => true
     }
   }
 
@@ -115,7 +115,7 @@ fn cut(text: Str, references: [Found]) -> Prose {
 
   var pieces = List<Piece>(), done = 0
   for found in references {
-    kept_end = if found.kind is :address { found.start } else { found.start - 1 }
+    kept_end = if found.kind is :address(_) { found.start } else { found.start - 1 }
     pieces.push(:kept(text[done..kept_end]))
     pieces.push(piece_of(found.kind, text[found.start..found.end]))
     done = found.end
@@ -144,7 +144,7 @@ fn Piece.rewritten(self, wording: Wording) -> Text {
       entry = entries.get(name) else return "@ {name}"
       "@{entry}"
     }
-    :address(address) => wording.new_address(address) else address
+    :address(address, is_bare) => wording.new_address(address, is_bare) else address
   }
 }
 
@@ -174,7 +174,7 @@ pub fn Prose.guess_numbers(self, text: Str, numbers: Numbers) -> Numbers {
   var at = 0, used = List<Number>()
   for piece in @pieces {
     match piece {
-      :kept(kept) | :address(kept) => at += kept.bytes.count(byte => not byte.is_space())
+      :kept(kept) | :address(kept, _) => at += kept.bytes.count(byte => not byte.is_space())
       :name(name) => at += "@".size + name.size
       :mention(digits) => if shown.get(at) == '#'
           and old_number(digits) is some(number)
@@ -205,7 +205,7 @@ pub fn Prose.uses_settings(self, wording: Wording) -> Bool {
   @pieces.any(piece => match piece {
     :kept(_) | :mention(_) => false
     :name(_) => wording.names is not none
-    :address(address) => wording.is_old(address)
+    :address(address, _) => wording.is_old(address)
   })
 }
 
@@ -213,7 +213,7 @@ fn Piece.old_ticket(self, wording: Wording) -> Number? {
   match self {
     :kept(_) | :name(_) => none
     :mention(digits) => old_number(digits)
-    :address(address) => wording.linked_ticket(address)
+    :address(address, is_bare) => wording.linked_ticket(address, is_bare)
   }
 }
 
@@ -248,7 +248,7 @@ pub fn Prose.part_of(self, wording: Wording) -> Wording {
   claim @rewritten(result) == @rewritten(wording)
   claim result.numbers.is_part_of(wording.numbers)
 
-  uses_links = @pieces.any(piece => piece is :address(address) and wording.is_old(address))
+  uses_links = @pieces.any(piece => piece is :address(address, _) and wording.is_old(address))
   part = Wording {
     numbers: @numbers_used(wording),
     links: if uses_links { wording.links } else { none },
@@ -289,7 +289,8 @@ spec fn dangles(piece: Piece, wording: Wording) -> Bool {
     :kept(_) => false
     :mention(digits) => target_of(digits, wording.numbers) is none
     :name(name) => wording.names is some(entries) and not entries.has(name)
-    :address(address) => wording.is_old(address) and copy_linked_by(address, wording) is none
+    :address(address, is_bare) =>
+      wording.is_old(address) and copy_linked_by(address, is_bare, wording) is none
   }
 }
 
@@ -306,7 +307,8 @@ fn Piece.to_list(self, written: Wording, now: Wording) -> Text? {
     :kept(_) => return none
     :mention(digits) => ("{digits}", new_number(digits, now.numbers) is none)
     :name(name) => ("@{name}", now.names is some(entries) and not entries.has(name))
-    :address(address) => ("{address}", now.is_old(address) and now.new_address(address) is none)
+    :address(address, is_bare) =>
+      ("{address}", now.is_old(address) and now.new_address(address, is_bare) is none)
   }
 
   if is_unknown or @rewritten(written) != @rewritten(now) { reference } else { none }

@@ -45,10 +45,22 @@ fn Sites.page(self, address: Str) -> Text? {
 pub fn Sites.is_old(self, address: Str) -> Bool { @page(address) is not none }
 
 // Returns the old number, if the address is a link to a ticket.
-pub fn Sites.ticket(self, address: Str) -> Number? {
+pub fn Sites.ticket(self, address: Str, is_bare: Bool) -> Number? {
   page = try @page(address)
   rest = try page.strip_prefix(try @old_path)
-  digits = rest.cut('#').0.cut('?').0.trim_suffix("/")
+  tail_start = rest.find_in(tail_marks) else rest.size
+  if is_bare and not is_plain(rest[tail_start..]) { return none }
+  digits = rest[..tail_start].trim_suffix("/")
   if digits.bytes is not ['1'..='9', ..] { return none }
   Number.of(try digits.to_int())
+}
+
+const tail_marks = ascii_set("#?")
+const tail_punctuation = ascii_set("#?=&%+_-.:")
+
+// A link's tail is dropped, and a bare one may have run on into the words after it.
+fn is_plain(tail: [u8]) -> Bool {
+  tail.all(byte => byte.is_letter() or byte.is_digit() or tail_punctuation.has(byte))
+    and not tail.contains("..")
+    and not tail.contains("--")
 }

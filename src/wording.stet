@@ -15,14 +15,16 @@ pub fn Wording.draft(links: Sites?, has_names: Bool) -> Wording {
 }
 
 // Returns the old number, if the address is a link to a ticket.
-pub fn Wording.linked_ticket(self, address: Str) -> Number? { (try @links).ticket(address) }
+pub fn Wording.linked_ticket(self, address: Str, is_bare: Bool) -> Number? {
+  (try @links).ticket(address, is_bare)
+}
 
 pub fn Wording.is_old(self, address: Str) -> Bool {
   @links is some(sites) and sites.is_old(address)
 }
 
 // Returns the address of the copy, if this is a link to a ticket that's known.
-pub fn Wording.new_address(self, address: Str) -> Text? {
-  number = try @numbers.get(try @linked_ticket(address))
+pub fn Wording.new_address(self, address: Str, is_bare: Bool) -> Text? {
+  number = try @numbers.get(try @linked_ticket(address, is_bare))
   "{(try @links).new}{number}"
 }
