@@ -916,6 +916,44 @@ test "a tracker is refused just if it seems to have every original" (twins: Twin
   })
 }
 
+fn titled(titles: [Str]) -> List<FakeTicket> {
+  List.filled_by(titles.size, at => FakeTicket { number: at + 1, title: titles[at] })
+}
+
+fn run_from_new_folder(folder: Str, settings: Str = move_json) -> CommandResult {
+  write_file("{folder}/move.json", settings)
+  run_command(folder)
+}
+
+test "a second project is refused under the first one's name, and moved under its own" {
+  after_move(titled(["alpha", "beta"]), () => {
+    Peers.source = titled(["gamma", "delta", "epsilon"])
+    Peers.source[0].comments = remarks(["Hi"])
+    writes = Peers.writes
+    outcome = run_from_new_folder("web")
+    expect outcome.exit_code == 2 and Peers.writes == writes
+    for part in [`"gamma"`, `"alpha"`, "another name", "earlier folder"] {
+      expect outcome.stderr.contains(part)
+    }
+
+    outcome_as_web = run_from_new_folder("web", move_json.replace("acme", "acme-web"))
+    expect outcome_as_web.exit_code == 0 and outcome_as_web.stderr == ""
+    expect read_file("web/numbers.csv") == "old,new\n1,103\n2,104\n3,105\n"
+    expect Peers.target.map(bodies) == [[], [], ["Hi"], [], []]
+  })
+}
+
+test "only a new folder is refused for titles, and only if over half of them differ" {
+  after_move(titled(["a", "b", "after #1", "d"]), () => {
+    writes = Peers.writes
+    for at in [0, 1] { Peers.target[at].title = "Retitled" }
+    expect run_from_new_folder("second").exit_code == 0
+    Peers.target[3].title = "Retitled"
+    expect run_from_new_folder("third").exit_code == 2
+    expect run_command("move").exit_code == 0 and Peers.writes == writes
+  })
+}
+
 // ## Lost replies and other failures
 
 test "a ticket whose reply is lost or useless is found, and isn't sent again" {
