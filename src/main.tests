@@ -954,6 +954,89 @@ test "only a new folder is refused for titles, and only if over half of them dif
   })
 }
 
+const old_title = "#§1 §O§1 @ann, #9"
+
+// What the new tracker may have under an old ticket's external id. §1 and §2 are its two numbers.
+table Claimant | title: Str                         | is_ours: Bool {
+  draft        | "old no. §1 §O§1 @ ann, old no. 9" | true
+  repaired     | "#§2 §N§2 @bob, old no. 9"         | true
+  no_settings  | "#§2 §O§1 @ann, old no. 9"         | true
+  no_entry_yet | "#§2 §N§2 @ ann, old no. 9"        | true
+  padded       | " #§2 §N§2 @bob, old no. 9\r\n"    | true
+  unrelated    | "alpha"                            | false
+  longer       | "#§2 §N§2 @bob, old no. 9!"        | false
+  shorter      | "#§2 §N§2 @bob"                    | false
+  other_ticket | "#§21 §N§2 @bob, old no. 9"        | false
+  other_link   | "#§2 §N1§2 @bob, old no. 9"        | false
+  other_person | "#§2 §N§2 @bobby, old no. 9"       | false
+}
+
+type Claimants = List<Claimant?> where it.size <= 5
+
+test "a new folder is refused just if most of its tickets' copies are somebody else's" (
+  claimants: Claimants,
+) {
+  set_time_limit(120s)
+  for at, claimant in claimants {
+    title = with_sites((claimant else continue).title)
+    Peers.target.push(FakeTicket {
+      number: 101 + at,
+      external_id: "acme:{at + 1}",
+      title: title.replace("§1", "{at + 1}").replace("§2", "{101 + at}"),
+    })
+  }
+
+  // These aren't copies of its tickets, so they don't count.
+  Peers.target.push(FakeTicket { number: 201, external_id: "acme:7" })
+  Peers.target.push(FakeTicket { number: 202, external_id: "other:1" })
+  originals = List.filled_by(claimants.size, at => FakeTicket {
+    number: at + 1,
+    title: with_sites(old_title).replace("§1", "{at + 1}"),
+    comments: remarks(["Hi"]),
+  })
+
+  with_source(originals, () => {
+    configure()
+    found = claimants.filter_map(claimant => claimant)
+    if found.count(each => not each.is_ours) <= found.count(each => each.is_ours) {
+      // A title that the command could have written may still be out of date.
+      is_reported = found.any(each => not each.is_ours or each is :draft | :no_entry_yet)
+      expect run_command("move").exit_code == if is_reported { 3 } else { 0 }
+      expect Peers.sent_comments.size == originals.size
+      return
+    }
+
+    for _ in 0..2 { expect_refusal(["another name"]) }
+    for name in ["record.json", "journal.jsonl", "numbers.csv", "unfinished"] {
+      expect read_file("move/{name}") is none
+    }
+  })
+}
+
+test "whatever fails, a second project is never mixed into the first" {
+  set_time_limit(120s)
+  Peers.target = [FakeTicket { number: 101, external_id: "acme:1", title: "alpha" }]
+  with_source([FakeTicket { number: 1, title: "gamma", comments: remarks(["Hi"]) }], () => {
+    _ = simulate(() => run_command("move"))
+    expect_refusal(["another name"])
+    expect Peers.writes == 0
+  })
+}
+
+test "nor is it after a run that found no tickets, or if one of the first one's is doubled" {
+  Peers.target = [FakeTicket { number: 101, external_id: "acme:1", title: "alpha" }]
+  with_source([], () => {
+    if each(true, false) {
+      expect run_command("move").exit_code == 0
+    } else {
+      Peers.target.push(FakeTicket { number: 102, external_id: "acme:1", title: "alpha" })
+    }
+
+    Peers.source = titled(["gamma"])
+    expect_refusal(["another name"])
+  })
+}
+
 // ## Lost replies and other failures
 
 test "a ticket whose reply is lost or useless is found, and isn't sent again" {
