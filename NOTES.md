@@ -29,6 +29,7 @@
     removed ticket.
 13. No text is lost with a bare link, beyond a tail that has nothing but ASCII letters, digits and
     `#?=&%+_-.:`, and no `..` or `--`.
+14. A run that's refused changes neither tracker.
 
 ## Other rules
 - A mention is `#` and a number with no leading zero, with no ASCII letter or digit on either side.
@@ -80,6 +81,11 @@
 - A ticket or a comment is in place if it's listed with its external id, and a parent link if it
   leads to the parent's copy. A removed ticket's comments and its own link aren't named as well.
 - A folder also keeps its name once a run has found that all of the tickets already have copies.
+- A folder is new until it has record.json, or a ticket in numbers.csv.
+- In looking for another project, a title that the command could have written is the old one, with
+  each mention marked or given its listed copy's number, each link as written or as `links` gives
+  it, and each name as written, marked or as `authors` gives it. Both copies of a doubled ticket
+  count.
 - With no record.json, each ticket in numbers.csv counts as having been in place, and so does its
   link to a parent that's there too. Lines that aren't two numbers are passed over.
 - A comment that would be out of order among those that remain isn't sent, and is reported.

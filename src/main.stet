@@ -26,9 +26,14 @@ claim before Target.tickets(_) { io.lock returned _ and once.await_last_run retu
 claim before once.create(_, _, _) { Target.tickets returned _ and once.begin_run returned _ }
 claim before once.update(_, _, _, _) { once.begin_run returned _ }
 
-// A run that's refused writes nothing.
-claim before once.begin_run(_) {
-  mix_ups.refuse_wiped returned _ and mix_ups.refuse_look_alike returned _
+// A run that's refused writes nothing, and doesn't keep the name.
+claim before once.begin_run(_) { found_no_mix_up() }
+claim before Record.save(_, _) { found_no_mix_up() }
+
+spec fn found_no_mix_up() -> Bool {
+  mix_ups.refuse_wiped returned _
+    and mix_ups.refuse_look_alike returned _
+    and (record.is_new returned false or mix_ups.refuse_other_project returned _)
 }
 
 // Nothing is created until its name is on record.
@@ -152,14 +157,12 @@ fn run(folder: Path) -> u8 {
   listed = new_tracker.tickets() catch e { fail Failure.stopped("can't list the new tickets: {e}") }
   mix_ups.refuse_wiped(earlier, listed)
   mix_ups.refuse_look_alike(new_tracker, listed, threads, setup.name)
-
-  move = Mover {
-    new_tracker,
-    setup,
-    earlier,
-    removed: earlier.removed(listed),
-    is_new_folder: record.is_new(folder),
+  is_new_folder = record.is_new(folder, earlier)
+  if is_new_folder {
+    mix_ups.refuse_other_project(new_tracker, listed, threads, setup)
   }
+
+  move = Mover { new_tracker, setup, earlier, removed: earlier.removed(listed), is_new_folder }
 
   if not tickets.is_empty() { earlier.save(folder) }  // From here on, the folder keeps its name.
   once.begin_run(folder)

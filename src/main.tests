@@ -887,9 +887,11 @@ type Twins = List<Twin> where it.size <= 4
 
 test "a tracker is refused just if it seems to have every original" (twins: Twins, has_more: Bool) {
   set_time_limit(120s)
+
+  // A copy only has its original's title if that has no mention.
   originals = List.filled_by(twins.size, at => FakeTicket {
     number: at + 1,
-    title: "Is `#1`, not #{at + 20}",
+    title: if twins[at] is :own_copy { "Is `#1`" } else { "Is `#1`, not #{at + 20}" },
   })
 
   for at, twin in twins {
@@ -1023,13 +1025,12 @@ test "whatever fails, a second project is never mixed into the first" {
   })
 }
 
-test "nor is it after a run that found no tickets, or if one of the first one's is doubled" {
-  Peers.target = [FakeTicket { number: 101, external_id: "acme:1", title: "alpha" }]
+test "nor is it after a run that found nothing at all, or if one of the first one's is doubled" {
   with_source([], () => {
-    if each(true, false) {
-      expect run_command("move").exit_code == 0
-    } else {
-      Peers.target.push(FakeTicket { number: 102, external_id: "acme:1", title: "alpha" })
+    is_doubled = each(false, true)
+    if not is_doubled { expect run_command("move").exit_code == 0 }
+    for number in 101..=if is_doubled { 102 } else { 101 } {
+      Peers.target.push(FakeTicket { number, external_id: "acme:1", title: "alpha" })
     }
 
     Peers.source = titled(["gamma"])

@@ -1,11 +1,15 @@
 // Refuses a new tracker that can't be the one that was meant, before anything is written to it.
 import json
+import ./config { Config }
 import ./external_id
 import ./failure { Failure }
-import ./numbers { Number }
+import ./numbers { Number, Numbers }
+import ./prose { Prose }
 import ./record { Record }
+import ./repair { tidied }
 import ./source { Thread }
 import ./target { Listed, Target }
+import ./wording { Wording }
 
 // Fails if the new tracker seems to be the old one: for each old ticket, it has one with the same
 // number and title that isn't its copy. `name` is the old tracker's.
@@ -21,17 +25,64 @@ pub fn refuse_look_alike(tracker: Target, listed: [Listed], threads: [Thread], n
   // The titles cost a request each, so they come last.
   if threads.is_empty() or not threads.all(thread => originals.has(thread.ticket.number)) { return }
   for thread in threads {
-    twin = tracker.ticket(thread.ticket.number) catch e {
-      fail Failure.stopped("can't read new ticket {thread.ticket.number}: {e}")
-    }
-
-    if twin.title != thread.ticket.title { return }
+    if read_title(tracker, thread.ticket.number) != thread.ticket.title { return }
   }
 
   fail Failure.bad_setup(
     "SOURCE_URL and TARGET_URL seem to be one tracker, since the new one has every old ticket's "
       + "number and title"
   )
+}
+
+fn read_title(tracker: Target, number: Number) -> Text {
+  ticket = tracker.ticket(number) catch e {
+    fail Failure.stopped("can't read new ticket {number}: {e}")
+  }
+
+  ticket.title
+}
+
+// Fails if another project seems to have been moved under this name: over half of the tickets'
+// copies have a title that the command couldn't have given them.
+pub fn refuse_other_project(tracker: Target, listed: [Listed], threads: [Thread], setup: Config) {
+  titles = Map.of(threads, thread => (thread.ticket.number, thread.ticket.title))
+  var known = Numbers.new(), copies = Map<Number, Number>()  // old numbers, by their new ones
+  for item in listed {
+    old_number = external_id.old_number(setup.name, item.external_id else continue) else continue
+    if titles.has(old_number) { copies[item.number] = old_number }
+    known.add(old_number, item.number) catch _ {}  // A run that goes on is stopped by the clash.
+  }
+
+  // An earlier run may have known fewer tickets and people, or had either setting off.
+  wordings = [
+    Wording {},
+    Wording.draft(none, has_names: true),
+    Wording { numbers: known, links: setup.links, names: setup.authors },
+  ]
+
+  var ours = 0, others = List<Text>()
+  for number, old_number in copies {
+    // The titles cost a request each, so it stops once the rest can't change the answer.
+    if 2 * ours >= copies.size or 2 * others.size > copies.size { break }
+    original = titles[old_number]
+    title = read_title(tracker, number)
+    if Prose.of_title(tidied(original)).could_read_as(tidied(title), wordings) {
+      ours += 1
+    } else {
+      others.push(
+        "old ticket {old_number} is {json.quote(original)}, but new ticket {number} is "
+          + json.quote(title)
+      )
+    }
+  }
+
+  if 2 * others.size > copies.size {
+    fail Failure.bad_setup(
+      "another project seems to have been moved as {json.quote(setup.name)}, since most of the "
+        + "copies have other titles ({others[0]}), so choose another name in move.json, or use the "
+        + "earlier folder"
+    )
+  }
 }
 
 // Fails if tickets have been moved from this folder, and all of them are gone.

@@ -190,6 +190,25 @@ pub fn Prose.guess_numbers(self, text: Str, numbers: Numbers) -> Numbers {
   numbers.only(used)
 }
 
+// Whether `text` is this one, with each of its references in any one of the wordings.
+pub fn Prose.could_read_as(self, text: [u8], wordings: [Wording]) -> Bool {
+  // One form can be the start of another, as @ann is of @ann.lee, so each is followed up.
+  var ends = Set.of<Size>([0])
+  for piece in @pieces {
+    forms = wordings.map(wording => piece.rewritten(wording))
+    var next = Set<Size>()
+    for at in ends {
+      for form in forms {
+        if text[at..].starts_with(form) { next.add(at + form.size) }
+      }
+    }
+
+    ends = next
+  }
+
+  ends.has(text.size)
+}
+
 pub fn Prose.has_mentions(self) -> Bool {
   // A text without any never needs repair, unless a setting applies to it.
   claim result or every numbers: Numbers { @rewritten(Wording { numbers }) == @draft(false) }

@@ -133,6 +133,17 @@ test "a text reads the same in its own part of a wording" (tokens: List<Token>) 
   }
 }
 
+test "a text could read as any mix of its wordings, and as nothing else" {
+  prose = Prose.of_title("#1 #2 @ann.")
+  names = Map.of_pairs<Text, Text>([("ann", "ann.lee")])
+  wordings = [Wording {}, Wording { numbers: circle(), names }]
+  mixed = "{each("#2", "old no. 1")} {each("#3", "old no. 2")} {each("@ann", "@ann.lee")}."
+  expect prose.could_read_as(mixed, wordings)
+  for other in ["", "#1 #2 @ann.", "#3 #2 @ann.", "#2 #3 @ann.lee", "#2 #3 @ann.."] {
+    expect not prose.could_read_as(other, wordings)
+  }
+}
+
 // ## What follows a bare link
 
 const tail_chars = "abcdefghijklmnopqrstuvwxyzABCDEFGHIJKLMNOPQRSTUVWXYZ0123456789#?=&%+_-.:"

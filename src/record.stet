@@ -27,9 +27,9 @@ pub type Marks = Map<(Number, Place), Set<Text>>
 
 fn file(folder: Path) -> Path { "{folder}/record.json" }
 
-// Whether no run from this folder has tried to move anything.
-pub fn is_new(folder: Path) -> Bool {
-  not io.exists(file(folder)) and not io.exists("{folder}/numbers.csv")
+// Whether no run from this folder has tried to move anything. `loaded` is what `load` gave for it.
+pub fn is_new(folder: Path, loaded: Record) -> Bool {
+  loaded.tickets.is_empty() and not io.exists(file(folder))
 }
 
 // Fails if the folder has been used with another name. `tickets` only matter if it has no record.

@@ -238,7 +238,7 @@ pub fn is_same_text(a: Str, b: Str) -> Bool {
   tidied(a) == tidied(b)
 }
 
-fn tidied(text: Str) -> Text {
+pub fn tidied(text: Str) -> Text {
   claim visible(result) == visible(text)
 
   proof utf8_chars_trimmed(text, char => is_visible(char))
