@@ -4,7 +4,7 @@ import server/scenarios {
   Behavior, CommandResult, FakeResponse, Peers, peer_address, read_file, remove_file, run_command,
   set_peer, set_peer_behavior, set_peer_deadline, start_command, wait, wait_for, write_file,
 }
-import ./trackers { FakeComment, FakeTicket, Trackers }
+import ./trackers { FakeComment, FakeTicket, Hint, Limit, Trackers }
 
 with scenarios
 with Peers = Trackers {}
@@ -1171,6 +1171,52 @@ test "a tracker that drops the external id stops the run" {
     Peers.replies = [FakeResponse { status: 201, body: `{"number": 1}` }]
     expect_failure(1, "didn't keep the external_id of number 1")
     expect Peers.writes == 1
+  })
+}
+
+// ## Steady rate limits
+
+fn with_pair(story: fn()) {
+  Peers.last_number = 100
+  tickets = [
+    FakeTicket { number: 1, body: "see #2", comments: remarks(["a", "b"]) },
+    FakeTicket { number: 2, body: "see #1", parent: 1 },
+  ]
+  with_source(tickets, story)
+}
+
+test "a new tracker that takes one request a second is filled in one run" {
+  hint = each(Hint.seconds(1), Hint.seconds(0), Hint.nothing)
+  Peers.limits["target"] = Limit { interval: 1s, hint }
+  with_pair(() => {
+    expect_finish(0, "")
+    expect Peers.target.map(ticket => (ticket.body, ticket.parent))
+      == [("see #102", none), ("see #101", some(101))]
+    expect Peers.target.map(bodies) == [["a", "b"], []]
+  })
+}
+
+test "an edit that's made during the wait for a lone 429 is kept and reported" {
+  with_pair(() => {
+    Peers.rate_limited_write = 3
+    Peers.retry_after = 10
+    _ = tasks.all(
+      () => expect_failure(3, "old ticket 1, now 101: the body has changed"),
+      () => {
+        _ = tasks.sleep(9s)
+        Peers.target[0].body = "Edited"
+      },
+    )
+    expect Peers.target[0].body == "Edited"
+  })
+}
+
+test "an old tracker that takes five requests a second is read in one run" {
+  set_time_limit(120s)
+  Peers.limits["source"] = Limit { interval: 200ms, burst: 5 }
+  with_source(numbered(List.filled_by(300, at => at + 1)), () => {
+    expect_finish(0, "")
+    expect Peers.target.size == 300
   })
 }
 

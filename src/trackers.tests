@@ -25,6 +25,34 @@ pub FakeTicket is Json { skip comments }
 
 data FakeChanges is Json { title: Text?, body: Text?, parent: Int? }
 
+// What a 429's Retry-After says.
+pub type Hint = time_left | seconds(Int) | nothing
+
+// A steady rate limit, of one request in each interval, in bursts of up to `burst`.
+pub data Limit {
+  interval: Duration,
+  burst: Int = 1,
+  hint: Hint = :nothing,
+  paid_until: Moment = Moment.epoch(),  // when a whole burst is next allowed
+}
+
+// Counts a request, or returns the 429 for it.
+fn Limit.refusal(edit self, request: PeerRequest) -> FakeResponse? {
+  time_left = @paid_until - @interval * (@burst - 1) - request.at
+  if time_left <= 0s {
+    @paid_until = max(@paid_until, request.at) + @interval
+    return none
+  }
+
+  seconds = match @hint {
+    :time_left => time_left.ms().ceil_div(1000)
+    :seconds(seconds) => seconds
+    :nothing => return FakeResponse { status: 429 }
+  }
+
+  FakeResponse { status: 429, headers: [("retry-after", "{seconds}")] }
+}
+
 pub shared type Trackers {
   pub source: List<FakeTicket> = [],
   pub target: List<FakeTicket> = [],
@@ -36,6 +64,7 @@ pub shared type Trackers {
   pub requests: Int = 0,
   pub rate_limited_request: Int? = none,
   pub retry_after: Int = 900,
+  pub limits: Map<Text, Limit> = Map(),  // by peer
   pub every_page: Text? = none,          // sent in place of every read's own reply
   pub replies: List<FakeResponse> = [],  // sent in place of the next writes' own replies
   pub late_write: Int? = none,           // gets a 502, and is held until `catch_up`
@@ -63,6 +92,10 @@ pub Trackers is Peers {
 
     @requests += 1
     if @requests == @rate_limited_request { return @rate_limit() }
+    if edit @limits.get(request.peer) is some(limit) {
+      if limit.refusal(request) is some(reply) { return reply }
+    }
+
     if request.route[0] == "GET" {
       if @every_page is some(body) { return FakeResponse { body } }
       filter = if @ignores_filter { none } else { request.query.get("external_id") }
