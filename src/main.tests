@@ -4,7 +4,7 @@ import server/scenarios {
   Behavior, CommandResult, FakeResponse, Peers, peer_address, read_file, remove_file, run_command,
   set_peer, set_peer_behavior, set_peer_deadline, start_command, wait, wait_for, write_file,
 }
-import ./trackers { FakeComment, FakeTicket, Hint, Limit, Trackers }
+import ./trackers { FakeComment, FakeTicket, Hint, Limit, Limiter, Trackers }
 
 with scenarios
 with Peers = Trackers {}
@@ -1217,6 +1217,84 @@ test "an old tracker that takes five requests a second is read in one run" {
   with_source(numbered(List.filled_by(300, at => at + 1)), () => {
     expect_finish(0, "")
     expect Peers.target.size == 300
+  })
+}
+
+type Tenths = Int where 1 <= it <= 100
+
+// An interval of up to 10 seconds.
+type SteadyLimit { tenths: Tenths, burst: Small, limiter: Limiter, hint: Small }
+
+const hints: List<Hint> = [:time_left, :nothing, :seconds(0), :seconds(1), :seconds(10)]
+
+fn SteadyLimit.limit(self) -> Limit {
+  Limit { interval: 100ms * @tenths, burst: @burst, limiter: @limiter, hint: hints[@hint - 1] }
+}
+
+test "any steady limits only slow a move" (source: SteadyLimit?, target: SteadyLimit?) {
+  set_time_limit(120s)
+  if source is some(steady) { Peers.limits["source"] = steady.limit() }
+  if target is some(steady) { Peers.limits["target"] = steady.limit() }
+  with_sample(() => {
+    expect_sample_is_moved()
+    expect Peers.writes == 7 and Peers.longest_gap < 12s
+  })
+}
+
+test "so do the strictest, even if the allowance only comes back each minute or hour" {
+  set_time_limit(120s)
+  (limiter, burst) = each((Limiter.bucket, 1), (:punitive, 1), (:window, 1), (:window, 6))
+  hint = hints[each(0..hints.size)]
+  Peers.limits["source"] = Limit { interval: 10s, burst, limiter, hint }
+  Peers.limits["target"] = Limit { interval: 10s, burst, limiter, hint }
+  with_sample(() => {
+    expect_sample_is_moved()
+    paid_until = Moment.from_ms(Clock.now().ms().round_up(3_600_000))  // The hour's is used up.
+    Peers.limits["source"] = Limit { interval: 10s, burst: 360, limiter: :window, hint, paid_until }
+    expect_sample_is_moved()
+    expect Peers.writes == 7 and Peers.longest_gap < 12s
+  })
+}
+
+test "a lone 429 adds nothing to the time between reading a copy and repairing it" {
+  with_sample(() => {
+    Peers.rate_limited_request = each(1..=19)
+    Peers.retry_after = each(0, 1, 900)
+    expect_sample_is_moved()
+    expect Peers.longest_gap < 100ms
+  })
+}
+
+test "a tracker that never lets up stops the run, after about an hour" {
+  set_time_limit(120s)
+  hint = each(Hint.nothing, Hint.seconds(0), Hint.seconds(600))
+  with_sample(() => {
+    peer = each("source", "target")
+    burst = if peer == "source" { 1 } else { each(1..=7) }  // It then refuses each kind of request.
+    Peers.limits[peer] = Limit { interval: 24h, burst, hint }
+    start = Clock.monotonic()
+    expect run_command("move").exit_code == 1 and 1h <= Clock.monotonic() - start < 70m
+    Peers.limits = Map()
+    expect_sample_is_moved()
+  })
+}
+
+test "so does one that only ever turns a repair away" {
+  set_time_limit(120s)
+  Peers.target = [FakeTicket { number: 1, external_id: "acme:7", body: "BUSY old no. 7" }]
+  with_source([FakeTicket { number: 7, body: "BUSY #7" }], () => {
+    start = Clock.monotonic()
+    expect_failure(1, "can't finish old ticket 7, now 1: the peer is busy")
+    expect 1h <= Clock.monotonic() - start < 70m
+  })
+}
+
+test "a steady limit doubles and reorders nothing, whatever else fails" {
+  set_time_limit(120s)
+  Peers.limits["target"] = Limit { interval: 1s }
+  with_sample(() => {
+    _ = simulate(() => run_command("move"))
+    expect_sample_is_moved()
   })
 }
 

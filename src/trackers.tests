@@ -28,24 +28,38 @@ data FakeChanges is Json { title: Text?, body: Text?, parent: Int? }
 // What a 429's Retry-After says.
 pub type Hint = time_left | seconds(Int) | nothing
 
+pub type Limiter =
+  | bucket    // The allowance comes back a request at a time.
+  | window    // All of it comes back at once.
+  | punitive  // It's a bucket, which a refused request empties.
+
 // A steady rate limit, of one request in each interval, in bursts of up to `burst`.
 pub data Limit {
   interval: Duration,
   burst: Int = 1,
   hint: Hint = :nothing,
+  limiter: Limiter = :bucket,
   paid_until: Moment = Moment.epoch(),  // when a whole burst is next allowed
 }
 
 // Counts a request, or returns the 429 for it.
 fn Limit.refusal(edit self, request: PeerRequest) -> FakeResponse? {
-  time_left = @paid_until - @interval * (@burst - 1) - request.at
-  if time_left <= 0s {
-    @paid_until = max(@paid_until, request.at) + @interval
+  period = @interval * @burst
+  start = if @limiter is :window {
+    Moment.from_ms(request.at.ms() - request.at.ms() % period.ms())
+  } else {
+    request.at
+  }
+
+  if @paid_until + @interval <= start + period {
+    @paid_until = max(@paid_until, start) + @interval
     return none
   }
 
+  if @limiter is :punitive { @paid_until = start + period }
+  opens_at = if @limiter is :window { start + period } else { @paid_until + @interval - period }
   seconds = match @hint {
-    :time_left => time_left.ms().ceil_div(1000)
+    :time_left => (opens_at - request.at).ms().ceil_div(1000)
     :seconds(seconds) => seconds
     :nothing => return FakeResponse { status: 429 }
   }
@@ -64,6 +78,8 @@ pub shared type Trackers {
   pub requests: Int = 0,
   pub rate_limited_request: Int? = none,
   pub retry_after: Int = 900,
+  pub read_at: Moment = Moment.epoch(),  // of the latest read
+  pub longest_gap: Duration = 0s,  // from a read to a repair that's carried out
   pub limits: Map<Text, Limit> = Map(),  // by peer
   pub every_page: Text? = none,          // sent in place of every read's own reply
   pub replies: List<FakeResponse> = [],  // sent in place of the next writes' own replies
@@ -97,6 +113,7 @@ pub Trackers is Peers {
     }
 
     if request.route[0] == "GET" {
+      @read_at = request.at
       if @every_page is some(body) { return FakeResponse { body } }
       filter = if @ignores_filter { none } else { request.query.get("external_id") }
       is_source = request.peer == "source" and not @is_one_tracker
@@ -130,6 +147,7 @@ pub Trackers is Peers {
 fn Trackers.answer_write(edit self, request: PeerRequest, may_double: Bool) -> FakeResponse {
   if request.body.contains("REFUSED") { return FakeResponse { status: 422, body: "too rude" } }
   if request.body.contains("FORBIDDEN") { return FakeResponse { status: 403 } }
+  if request.body.contains("BUSY") { return FakeResponse { status: 429 } }
   if request.body.contains("BROKEN") { return FakeResponse { status: 500 } }
   match request.route {
     ["POST", "tickets"] => {
@@ -162,6 +180,7 @@ fn Trackers.answer_write(edit self, request: PeerRequest, may_double: Bool) -> F
       sent = json.try_decode<FakeChanges>(request.body) else return FakeResponse { status: 400 }
       edit ticket = @target.first_where(each => each.number == number.to_int())
         else return FakeResponse { status: 404 }
+      @longest_gap = max(@longest_gap, request.at - @read_at)
       if sent.title is some(title) { ticket.title = title }
       if sent.body is some(body) { ticket.body = body }
       if sent.parent is some(parent) { ticket.parent = parent }
