@@ -29,5 +29,6 @@ A list comes in pages, as `{"items": […], "next": "CURSOR"}`. The next page is
   works, only more slowly.
 - A list shows everything that the tracker has created.
 - The tracker never reuses a ticket's number, even after that ticket is removed.
-- A 4xx other than 408 means that nothing was done. A 429 is retried after its `Retry-After`.
+- A 4xx other than 408 means that nothing was done. A 429 is retried, no sooner than any
+  `Retry-After` says.
 - After a 5xx or no reply, the request has taken effect within `settle_seconds`, or never will.

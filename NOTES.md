@@ -30,6 +30,8 @@
 13. No text is lost with a bare link, beyond a tail that has nothing but ASCII letters, digits and
     `#?=&%+_-.:`, and no `..` or `--`.
 14. A run that's refused changes neither tracker.
+15. A rate limit never doubles or reorders anything, and a steady one, of at least one request in 10
+    seconds, never keeps a move from finishing.
 
 ## Other rules
 - A mention is `#` and a number with no leading zero, with no ASCII letter or digit on either side.
@@ -112,8 +114,10 @@
 - After a repair gets a 5xx or no reply, the run waits for the settling time before it goes on.
 - A double that the new tracker makes after a run has ended is only noticed by another run.
 - A creation that stays in doubt is sent at most four times in a run. Then the run stops.
-- Rate limits are waited out for up to an hour in all for each request, and longer ones may stop the
-  run. So does a sixth failure of one request, even by a 429. A reply gets 30 seconds.
+- After a 429, the wait starts at half a second and doubles up to 20 seconds, unless `Retry-After`
+  asks for longer.
+- A sixth failure of one request stops the run. A 429 isn't a failure, and a read or a creation
+  counts afresh after one. A reply gets 30 seconds.
 - A run stops if the new tracker starts out with two copies of one ticket, or replies to a creation
   without its external id.
 - A ticket or a comment that the old tracker lists twice is copied once.

@@ -3,6 +3,7 @@ import backoff { Backoff }
 import error
 import json { Json }
 import system
+import tasks
 import web
 
 const max_attempts = 6
@@ -10,21 +11,74 @@ const first_delay = 500ms
 const max_delay = 10s
 const timeout = 30s
 pub const max_wait = 1h  // A rate limit's Retry-After can ask for a long wait.
+const time_limit = max_wait + (timeout + max_delay) * max_attempts  // It counts the attempts too.
+const strictest_interval = 10s  // A steady limit has to allow one request in this time.
 
 // The same delays as the client's, for a caller that repeats a request itself.
 pub fn retries() -> Backoff { Backoff.new(max_attempts, first_delay, max_delay) }
 
 // Adds the waits and retries. The client repeats a POST only if it certainly wasn't carried out.
+// It leaves a 429 to `send`, since it would count that as a failure, and soon give up.
 pub fn patient(take client: web.Client) -> web.Client {
   retry = web.Retry {
     max_attempts,
-    statuses: [429, 500, 502, 503, 504],
+    statuses: [500, 502, 503, 504],
     first_delay,
     max_delay,
-    time_limit: max_wait + (timeout + max_delay) * max_attempts,  // It counts the attempts too.
+    time_limit,
   }
 
   web.Client { ..client, timeout, retry }
+}
+
+// The 429s that one request has had, and how long it has waited for them.
+pub type RateLimit { refusals: Int = 0, waited: Duration = 0s }
+
+pub fn RateLimit.new() -> RateLimit { RateLimit {} }
+
+// Call this after a 429, with what its Retry-After asks for. Returns false if it's time to give up.
+pub fn RateLimit.wait(edit self, asked: Duration) -> Bool {
+  @refusals += 1
+  delay = max(asked, backoff.delay_after(@refusals, first_delay, strictest_interval * 2))
+  @waited += delay
+  @waited <= time_limit and tasks.sleep(delay) is :woke
+}
+
+// Call this between a read and the write that rests on it. Under a strict limit, the read uses up
+// the allowance each time, so the write only gets through after a pause. But an edit that's made in
+// the pause is lost, so it starts short, and a lone 429 doesn't cause one.
+pub fn RateLimit.make_room(edit self) {
+  pause = match @refusals {
+    0 | 1 => return
+    2 => 1s
+    3 => 4s
+    else => strictest_interval + 1s
+  }
+
+  @waited += pause
+  if tasks.sleep(pause) is not :woke { fail error.other("the wait was interrupted") }
+}
+
+// Sends the request again for as long as it's turned away by a rate limit that may still let up.
+pub fn send(client: web.Client, path: Url, call: web.Request) -> web.SendResult {
+  claim before web.Client.send(_, _, sent) { identical(sent, call) }
+  claim never uses web.Http except [web.Client.send]
+
+  var limit = RateLimit.new()
+  loop {
+    sent = client.send(path, call)
+    if sent.status() != 429 { return sent }
+    (:busy(e) | :retry(e) | :outcome_unknown(e)) = web.verdict(call, sent) else return sent
+    if not limit.wait(e.wait()) { return sent }
+  }
+}
+
+pub fn get<T: Json + Owned>(client: web.Client, path: Url) -> T {
+  claim before web.Client.send(_, _, call) { call.method == "GET" }
+  claim never uses web.Http except [web.Client.send]
+
+  call = web.Request { max_body: system.no_limit }
+  send(client, path, call).require_success(call).parse_json<T>()
 }
 
 // Looks past the ways of spelling one URL. Two names for one host can't be told from two hosts.
@@ -53,13 +107,12 @@ Page<T: Json> is Json
 
 // Returns the items on every page of a list.
 pub fn list<T: Json + Owned>(client: web.Client, path: Url) -> List<T> {
-  claim before web.Client.request(_, _, call) { call.method == "GET" }
-  claim never uses web.Http except [web.Client.request]
+  claim before web.Client.send(_, _, call) { call.method == "GET" }
+  claim never uses web.Http except [web.Client.send]
 
   var items = List<T>(), cursors = Set<Text>(), address: Url = path
   loop {
-    response = client.request(address, web.Request { max_body: system.no_limit })
-    Page { items: more, next } = response.parse_json<Page<T>>()
+    Page { items: more, next } = get<Page<T>>(client, address)
     items.append(more)
     cursor = next else return items
     if cursors.has(cursor) { fail error.other("its pages go round in a circle") }

@@ -1272,7 +1272,10 @@ test "a tracker that never lets up stops the run, after about an hour" {
     peer = each("source", "target")
     burst = if peer == "source" { 1 } else { each(1..=7) }  // It then refuses each kind of request.
     Peers.limits[peer] = Limit { interval: 24h, burst, hint }
-    start = Clock.monotonic()
+
+    // A repair has its own wait, before the next reading of its copy waits for an hour.
+    earlier_wait = if burst is 4 | 6 and hint is :seconds(seconds) { 1s * seconds } else { 0s }
+    start = Clock.monotonic() + earlier_wait
     expect run_command("move").exit_code == 1 and 1h <= Clock.monotonic() - start < 70m
     Peers.limits = Map()
     expect_sample_is_moved()

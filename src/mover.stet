@@ -442,7 +442,7 @@ fn Mover.repair(
   if not has_references and ticket.new_parent(now.numbers) is none { return Findings {} }
 
   // The copy is read afresh for each attempt, so that an edit during a wait isn't overwritten.
-  var retries = api.retries()
+  var retries = api.retries(), limit = api.RateLimit.new()
   loop {
     invariant once.update never failed
       and every once.update(_, _, _, _) returned answer { answer is not :refused(_) }
@@ -456,11 +456,20 @@ fn Mover.repair(
 
     changes = needs.changes()
     if changes != Changes {} {
+      limit.make_room()
       note_attempt(ticket, needs, now, edit journal)
       outcome = once.update(@new_tracker, number, changes, @setup.settle())
-      if outcome is :refused(_) | :try_again(_) { note_not_done(ticket, needs, edit journal) }
+      if outcome is :refused(_) | :rate_limited(_) | :not_sent(_) {
+        note_not_done(ticket, needs, edit journal)
+      }
+
       if outcome is :refused(e) { fail e }
-      if outcome is :try_again(e) | :in_doubt(e) {
+      if outcome is :rate_limited(e) {
+        if not limit.wait(e.wait()) { fail e }
+        continue
+      }
+
+      if outcome is :not_sent(e) | :in_doubt(e) {
         if e.wait() > api.max_wait or not retries.wait(e.wait()) { fail e }
         continue
       }

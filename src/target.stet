@@ -62,7 +62,7 @@ pub type Outcome = created(Number) | in_doubt(LogLine)
 // Fails if the request was refused or couldn't be sent. Any 5xx leaves a doubt, even one that asks
 // for a retry, since a gateway may send it after passing the request on.
 pub fn Target.post(self, creation: Creation) -> Outcome {
-  // The client's own retries only follow a try that wasn't sent, or that got a 429.
+  // Retries only follow a try that wasn't sent, or that got a 429.
   claim before web.Http.send(_, _, _) {
     every web.Http.send(_, _, _) returned answer {
       web.outcome_of(answer) is :not_sent(_) or web.outcome_of(answer).status() == 429
@@ -70,7 +70,7 @@ pub fn Target.post(self, creation: Creation) -> Outcome {
   }
 
   call = web.Request { method: "POST", body: :json(creation.body()), max_body: system.no_limit }
-  sent = @client.send(creation.list(), call)
+  sent = api.send(@client, creation.list(), call)
   if sent.status() is some(status) and status >= 500 { return :in_doubt("status {status}") }
 
   // The client is in doubt if a refusal's reply breaks off, but API.md lets the status decide.
@@ -147,17 +147,21 @@ pub fn Target.comment_bodies(self, ticket: Number) -> Map<Text, Text> {
 pub data Ticket is Json { title: Text, body: Text?, parent: Number? }
 
 pub fn Target.ticket(self, number: Number) -> Ticket {
-  claim before web.Client.request(_, _, call) { call.method == "GET" }
-  claim never uses web.Http except [web.Client.request]
+  claim before web.Client.send(_, _, call) { call.method == "GET" }
+  claim never uses web.Http except [web.Client.send]
 
-  call = web.Request { max_body: system.no_limit }
-  @client.request("/tickets/{number}", call).parse_json<Ticket>()
+  api.get<Ticket>(@client, "/tickets/{number}")
 }
 
 // A field that's none isn't sent, and stays as it is.
 pub data Changes is Json { title: Text? = none, body: Text? = none, parent: Number? = none }
 
-pub type Update = done | refused(Refusal) | try_again(error.Error) | in_doubt(error.Error)
+pub type Update =
+  | done
+  | refused(Refusal)
+  | rate_limited(error.Error)
+  | not_sent(error.Error)
+  | in_doubt(error.Error)
 
 // The client doesn't wait and repeat this, since somebody may edit the ticket during the wait.
 pub fn Target.update(self, number: Number, changes: Changes) -> Update {
@@ -166,7 +170,7 @@ pub fn Target.update(self, number: Number, changes: Changes) -> Update {
   claim before web.Client.send(_, _, call) { call.effect is :once }
 
   // It only asks for another try if this one wasn't sent, or got a 429.
-  claim if succeeds and result is :try_again(_) {
+  claim if succeeds and result is :rate_limited(_) | :not_sent(_) {
     every web.Http.send(_, _, _) returned answer {
       web.outcome_of(answer) is :not_sent(_) or web.outcome_of(answer).status() == 429
     }
@@ -188,11 +192,12 @@ pub fn Target.update(self, number: Number, changes: Changes) -> Update {
   }
 
   sent = @client.send("/tickets/{number}", call)
-  was_not_done = sent is :not_sent(_) or sent.status() == 429
   match web.verdict(call, sent) {
     :done(_) => :done
-    :retry(e) | :busy(e) | :outcome_unknown(e) => if was_not_done {
-      :try_again(e)
+    :retry(e) | :busy(e) | :outcome_unknown(e) => if sent.status() == 429 {
+      :rate_limited(e)
+    } else if sent is :not_sent(_) {
+      :not_sent(e)
     } else {
       :in_doubt(e)
     }

@@ -79,7 +79,7 @@ pub shared type Trackers {
   pub rate_limited_request: Int? = none,
   pub retry_after: Int = 900,
   pub read_at: Moment = Moment.epoch(),  // of the latest read
-  pub longest_gap: Duration = 0s,  // from a read to a repair that's carried out
+  pub longest_gap: Duration = 0s,        // from a read to a repair that's carried out
   pub limits: Map<Text, Limit> = Map(),  // by peer
   pub every_page: Text? = none,          // sent in place of every read's own reply
   pub replies: List<FakeResponse> = [],  // sent in place of the next writes' own replies
