@@ -1836,6 +1836,12 @@ test "a bare link whose tail may have words in it stays, and is listed whole" {
   expect_copies(text, text, cell)
 }
 
+test "a body may start by talking about a tag" {
+  rest = "tags lose text, see §\n\n```\nfoo</code>\n```\n\nAlso §\n\n```\n#2 0xdead\n```"
+  text = "{each("The ", "")}<code> {rest}"
+  expect_copies(text.replace("§", "#2"), text.replace("§", "#102"))
+}
+
 test "a name becomes its entry, and any other is marked and listed" {
   expect_body("_@ann_ and @ann's and @ann.lee", "_@bob_ and @bob's and @ ann.lee", [
     "body,@ann.lee",
