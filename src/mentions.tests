@@ -171,6 +171,29 @@ test "an element that may only be talked about quotes code if its closing isn't 
   expect mentioned("Close <code>, as in #1, with `</code>`") == "1"
 }
 
+// Each has a #1 in prose or a #2 in code, and § is a closing tag.
+table Block      | text: Str {
+  paragraph      | "a #1"
+  item           | "- #1"
+  fence          | "```\n#2\n```"
+  closing_fence  | "```\n#2§\n#2\n```"
+  closing_tildes | "~~~\n§ #2\n\n~~~"
+  closing_quote  | "> ```\n> #2 §\n> ```"
+  closing_indent | "a #1\n\nb\n\n    #2 §"
+  closing_span   | "a `#2 §` #1"
+}
+
+test "a tag that's talked about is just a word, wherever it is in its line" (blocks: List<Block>) {
+  for name in ["code", "script", "kbd", "pre"] {
+    for line in ["§ #1", "§, #1", "> § #1", "- § #1", "<b>a</b> § #1", "a § #1", "a § #1 <b>"] {
+      if name == "pre" and not line.contains("a") { continue }  // It would start a block.
+      below = blocks.map(block => "\n\n{block.text}").join("").replace("§", "</{name}>")
+      text = "{line.replace("§", "<{name}>")}{below}"
+      expect mentioned(text) == List.filled(text.count("#1"), "1").join(" ")
+    }
+  }
+}
+
 test "a backtick in an element doesn't pair with one outside it" {
   element = each("<code>`</code>", "<code>#2 in `main'</code>", "<code>#2 C:\\</code>")
   expect mentioned("a {element} #1 `#2` #3") == "1 3"
