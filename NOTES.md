@@ -54,9 +54,10 @@
   wants a blank line first. A fence inside a closed `<pre>` or `<code>` ends with it, unless that
   opens in the middle of a sentence.
 - A `<pre>` or `<code>` that's followed by a space, or that opens again before it's closed, may only
-  be talked about. So it isn't closed if the next closing tag is itself quoted, unless it's a
-  `<pre>` that starts a block. A backtick or a tag in a link's title or an HTML comment only pairs
-  with another there.
+  be talked about, wherever it is in its line. So it isn't closed if the next closing tag is itself
+  quoted, unless it's a `<pre>` that starts a block. The space doesn't count after a tag with
+  attributes, or after a `<pre>` that directly follows another tag. A backtick or a tag in a link's
+  title or an HTML comment only pairs with another there.
 - Dates, labels and attachments aren't copied.
 - An old address may be bare, in angle brackets, the destination of a link, an image or a
   definition, or a tag's quoted `href` or `src`. One inside another address doesn't count. Its

@@ -136,7 +136,9 @@ fn Reader.follow_elements(edit self, line: Line) {
     if byte != '<' or at < @element_end { continue }
     if first_backtick < offset < last_backtick or rest[..offset].ends_with("\\") { continue }
     closing = @elements.closing(at) else continue
-    if closing.is_sure or offset == 0 and html.opens(rest, "pre") { @element_end = closing.end }
+    if closing.is_sure(line.text, at) or offset == 0 and html.opens(rest, "pre") {
+      @element_end = closing.end
+    }
   }
 }
 

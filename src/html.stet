@@ -100,22 +100,30 @@ pub fn opens(text: [u8], name: Str) -> Bool {
 
 const punctuation = ascii_set(",.:;!?)")
 
-// Whether the text starts with a bare tag and a space, as `<code>, which` does.
-pub fn stands_as_word(text: [u8]) -> Bool {
-  name_end = text.skip(1, name_set)
+// Whether the tag at `start` is bare and has a space after it, as in `<code>, which`. A <pre> right
+// after another tag, as in `<details><pre> 1 + 2`, is markup whose code starts with a space.
+fn stands_as_word(text: [u8], start: Size) -> Bool {
+  if text[..start].ends_with(">") and opens(text[start..], "pre") { return false }
+  name_end = text.skip(start + 1, name_set)
   text.get(name_end) == '>' and text.get(text.skip(name_end + 1, punctuation)) == ' '
 }
 
-// `is_sure` is false if the element opens again first. Then this opening may be just the tag's name
-// in a sentence, and the closing may be the later one's.
-pub data Closing { start: Size, end: Size, is_sure: Bool }
+// If the element `reopens` first, this opening may be just the tag's name in a sentence, and the
+// closing may be the later one's.
+pub data Closing { start: Size, end: Size, reopens: Bool }
+
+// Whether the tag at `opening` is more than talked about. If the reader of blocks and the reader of
+// prose differed on that, every later fence could be read inside out.
+pub fn Closing.is_sure(self, text: [u8], opening: Size) -> Bool {
+  not @reopens and not stands_as_word(text, opening)
+}
 
 // Returns an element's closing tag, if one opens at `start` and is closed.
 pub fn CodeElements.closing(self, start: Size) -> Closing? {
   element = try @kinds.first_where(kind => first_from(kind.openings, start) == start)
   tag = try element.closings.get(element.closings.partition_point(each => each.start < start))
   reopens = first_from(element.openings, start + 1) is some(next) and next < tag.start
-  Closing { start: tag.start, end: tag.end, is_sure: not reopens }
+  Closing { start: tag.start, end: tag.end, reopens }
 }
 
 fn first_from(places: [Size], start: Size) -> Size? {

@@ -153,7 +153,7 @@ fn Finder.read_comment(edit self, start: Size, end: Size) -> Size {
 fn Finder.read_html(edit self, text: [u8], start: Size) -> Size? {
   if @closing(text, start) is some(closing) {
     starts_block = start == @block_start and html.opens(text[start..], "pre")
-    if starts_block or closing.is_sure and not html.stands_as_word(text[start..]) {
+    if starts_block or closing.is_sure(text, start) {
       @close_doubted(closing.start)
       return closing.end
     }
@@ -183,7 +183,7 @@ fn Finder.closing(self, text: [u8], start: Size) -> html.Closing? {
   if @is_in_part and closing.end > text.size { return none }
 
   // A template's comment may name a tag that the text below it then uses.
-  if closing.is_sure or start >= @comment_end { closing } else { none }
+  if closing.reopens and start < @comment_end { none } else { closing }
 }
 
 // Reaching a closing tag shows that its element was one after all, and so had no references.

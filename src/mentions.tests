@@ -52,6 +52,7 @@ test "nothing in a closed pre or code starts a block" {
     ("<pre><code>", "</code></pre>"),
     ("<code>", "</code>"),
     ("<details><pre>#1", "</pre></details>"),
+    ("<details><pre> #1", "</pre></details>"),
     ("Run `it`: <pre>", "</pre>"),
   )
   inside = each("```", "~~~\n#1", "\n```\n\n    #1", "- a")
