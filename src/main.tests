@@ -1848,6 +1848,16 @@ test "a name becomes its entry, and any other is marked and listed" {
   ])
 }
 
+test "an accented letter is part of a name, or of the word before an @" {
+  original = "@annémarie josé@example.com 请@ann看一下 @ann’s"
+  rest = "josé@example.com 请@ann.lee看一下 @ann.lee’s"
+  if each(false, true) {
+    expect_copies(original, "@am {rest}", more_entries: `, "annémarie": "am"`)
+  } else {
+    expect_copies(original, "@ annémarie {rest}", "@annémarie")
+  }
+}
+
 // Stops a run at one of its writes, which isn't carried out.
 fn run_until_write(write: Int) -> CommandResult {
   Peers.rate_limited_write = Peers.writes + write
