@@ -355,6 +355,26 @@ test "a name is the longest run that starts and ends with a letter or a digit" {
     == ""
 }
 
+fn is_accented(code: Int) -> Bool {
+  0xc0 <= code <= 0x24f and code != Int('×') and code != Int('÷')
+    or 0x300 <= code <= 0x36f
+    or 0x1e00 <= code <= 0x1eff
+}
+
+test "to a name, an accented Latin letter is a letter, and any other script is a gap" {
+  forms = ["@§", "@a§b", "@a§", "@a.§.", "@§-a", "§@a", "§__@a", "@a§/", "@§://", "@a§@b", "a§_@§"]
+  for code in 0x80..0x1_1000 {
+    char = Char.of(u32(code)) else continue
+    stand_in = if is_accented(code) { "x" } else { "," }
+    for form in forms {
+      expect found_as(:name, form.replace("§", "{char}"))
+        == found_as(:name, form.replace("§", stand_in)).replace("x", "{char}")
+    }
+
+    expect mentioned("{char}#1{char}") == "1"
+  }
+}
+
 const surroundings: [Str] = [
   " ", "\n", "    ", "a ", "_", "\\", "`", "```", "=\"", "\"", "<code>", "</code>", "[x]: ", "](",
   ")", "<a title=\"", "<a id=\"", "<a href=\"", "\">", " https://a.b/", " www.a.b/", "<ab:", ">",
