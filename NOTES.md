@@ -68,9 +68,11 @@
   out any `.,:;!?*_~'` at its end. An address in a link's text or title, or in an `alt`, is bare.
 - A ticket link is `site`, `old`, a number with no leading zero, an optional `/`, and an optional
   tail that starts with `?` or `#`.
-- A name is `@` and the longest run of ASCII letters, digits, `.`, `-` and `_` that starts and ends
-  with a letter or a digit. It can stand wherever a mention can, so `a@ann`, `a_@ann`, `\@ann` and
+- A name is `@` and the longest run of letters, digits, `.`, `-` and `_` that starts and ends with a
+  letter or a digit. It can stand wherever a mention can, so `a@ann`, `a_@ann`, `\@ann` and
   `x="@ann"` have none. There's none before a `/` or a `://`.
+- In a name, and before its `@`, a letter is an ASCII or an accented Latin one: U+00C0 to U+024F but
+  for `×` and `÷`, U+0300 to U+036F, and U+1E00 to U+1EFF.
 - Tickets are created in the order of their old numbers. Until a ticket is repaired, all of its
   mentions read as old numbers, its links are as written, and with `names` all its names are marked.
 - A ticket whose parent is unknown is copied without one.

@@ -238,13 +238,36 @@ fn mention_at(text: [u8], hash: Size) -> Found? {
   Found { kind: :mention, start, end }
 }
 
-const name_set = ascii_set_where(c => c is 'a'..='z' | '0'..='9' | '.' | '-' | '_')
+// Names have accented Latin letters too. Other scripts may put no space between a name and a word.
+fn is_letter_or_digit(char: Char) -> Bool {
+  match char {
+    '×' | '÷' => false
+    'a'..='z' | '0'..='9' => true
+    '\u{c0}'..='\u{24f}' | '\u{300}'..='\u{36f}' | '\u{1e00}'..='\u{1eff}' => true
+    else => false
+  }
+}
+
+// This looks past underscores, as `ends_in_word` does, and the later bytes of a character.
+fn ends_in_latin_word(text: [u8]) -> Bool {
+  last = text.find_last_where(byte => byte is not '_' | 0x80..=0xbf) else return false
+  text.decode_char(last) is some((char, _)) and is_letter_or_digit(char)
+}
 
 // Returns the name after the @ at `sign`. There's none in `bob@ann`, `@ann/tools` or `@https://a`.
 fn name_at(text: [u8], sign: Size) -> Found? {
   start = sign + 1
-  if not is_alphanumeric(try text.get(start)) or ends_in_word(text[..sign]) { return none }
-  end = 1 + try text[..text.skip(start, name_set)].find_last_where(is_alphanumeric)
+  if not is_letter_or_digit((try text.decode_char(start)).0) or ends_in_latin_word(text[..sign]) {
+    return none
+  }
+
+  var at = start, end = start
+  while text.decode_char(at) is some((char, size))
+      and (is_letter_or_digit(char) or char is '.' | '-' | '_') {
+    at += size
+    if is_letter_or_digit(char) { end = at }
+  }
+
   if text[end..].starts_with("/") or text[end..].starts_with("://") { return none }
   Found { kind: :name, start, end }
 }

@@ -349,9 +349,9 @@ test "a long run of one thing and then of another is read quickly" {
 // ## Names and addresses
 
 test "a name is the longest run that starts and ends with a letter or a digit" {
-  expect found_as(:name, "@ann, (@Bob) @a.b-c_d. _@e_ @f's @7- @@g @h@i @j./ é@ké")
+  expect found_as(:name, "@ann, (@Bob) @a.b-c_d. _@e_ @f's @7- @@g @h@i @j./ 见@k见")
     == "ann Bob a.b-c_d e f 7 g h j k"
-  expect found_as(:name, each("@", "@ ann", "@_ann", "@.a", "@é", "@a/b", "@a.b/", "@ftp://a"))
+  expect found_as(:name, each("@", "@ ann", "@_ann", "@.a", "@见", "@a/b", "@a.b/", "@ftp://a"))
     == ""
 }
 
