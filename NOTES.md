@@ -1,11 +1,7 @@
 # Notes
 
 ## Open questions
-- **Should a refused comment hold back the later ones on its ticket?** The ticket says to go on past
-  it, and to try it again in each rerun. But a comment can only be added at the end, so doing both
-  would break rule 2. Here the later ones are copied, and once one of them has a copy, the refused
-  one is named by each run but isn't tried again. Holding them back would let a raised limit or a
-  corrected author bring them all over, but an empty comment would keep the rest off for good.
+None.
 
 ## Rules that must always hold
 1. Each old ticket becomes exactly one new ticket, even if a reply is lost or the command is killed
