@@ -59,6 +59,19 @@ pub fn RateLimit.make_room(edit self) {
   if tasks.sleep(pause) is not :woke { fail error.other("the wait was interrupted") }
 }
 
+// Whether the client only repeats a POST that never left.
+pub spec fn repeats_only_unsent(client: web.Client) -> Bool {
+  // An idempotency key would let it repeat others.
+  client.headers.is_empty() and client.retry is some(retry) and not retry.statuses.has(429)
+}
+
+spec fn is_plain_post(client: web.Client, call: web.Request) -> Bool {
+  repeats_only_unsent(client)
+    and call.method == "POST"
+    and call.effect is :by_method
+    and call.headers.is_empty()
+}
+
 // Sends the request again for as long as it's turned away by a rate limit that may still let up.
 pub fn send(client: web.Client, path: Url, call: web.Request) -> web.SendResult {
   claim before web.Client.send(_, _, sent) { identical(sent, call) }
@@ -66,6 +79,12 @@ pub fn send(client: web.Client, path: Url, call: web.Request) -> web.SendResult 
 
   var limit = RateLimit.new()
   loop {
+    invariant if is_plain_post(client, call) {
+      every web.Http.send(_, _, _) returned answer {
+        web.outcome_of(answer) is :not_sent(_) or web.outcome_of(answer).status() == 429
+      }
+    }
+
     sent = client.send(path, call)
     if sent.status() != 429 { return sent }
     (:busy(e) | :retry(e) | :outcome_unknown(e)) = web.verdict(call, sent) else return sent

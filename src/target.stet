@@ -8,7 +8,7 @@ import ./api
 import ./numbers { Number }
 
 pub type Target { client: web.Client }
-  claim @client.headers.is_empty()  // An idempotency key would let the client repeat a POST.
+  claim api.repeats_only_unsent(@client)
 
 pub fn Target.from_env() -> Target {
   Target { client: api.patient(web.from_env(url: "TARGET_URL", bearer: "TARGET_TOKEN")) }
