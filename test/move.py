@@ -142,6 +142,9 @@ def check_many_links_and_names(folder):
         "https://old.example/t/10" + "." * size: "https://new.example/1" + "." * size,
         "_" * size + "@bob" + "_" * size: "_" * size + "@robert" + "_" * size,
         "https://" * size: "https://" * size,
+        "http://old.example/t/10#c，见" * size: "https://new.example/1，见" * size,
+        "http://old.example/t/10#" + "c." * size + "见": "http://old.example/t/10#" + "c." * size + "见",
+        "é_" * size + "@bob @" + "é." * size: "é_" * size + "@bob @ " + "é." * size,
         pages: pages,
         names: names.replace("@", "@ "),
     }
@@ -153,7 +156,24 @@ def check_many_links_and_names(folder):
     finally:
         run.kill()
     assert [ticket["body"] for ticket in target.tickets] == list(moved.values())
-    assert pathlib.Path(folder, "unresolved.csv").read_text().count("\n") == 1 + 2 * size
+    assert pathlib.Path(folder, "unresolved.csv").read_text().count("\n") == 3 + 2 * size
+
+
+def check_new_folders(folder):
+    """The copies of a project with half of the titles are taken over, but not with one fewer."""
+    def project(changed):
+        titles = ["#1 @bob " * 100_000] + [f"After #{i}, @bob" for i in range(1, COUNT)]
+        return Tracker(
+            {**COMMON, "number": i + 1, "title": "Other" if i >= COUNT - changed else title}
+            for i, title in enumerate(titles)
+        )
+
+    target = Tracker()
+    for changed, exit_code in ((0, 0), (COUNT // 2, 0), (COUNT // 2 + 1, 2)):
+        own = pathlib.Path(folder, str(changed))
+        own.mkdir()
+        assert start_move(PROGRAM, own, project(changed), target, names=True).wait() == exit_code
+        assert len(target.tickets) == COUNT
 
 
 def finish(folder, source, target):
@@ -225,6 +245,7 @@ for check in (
     check_awkward_texts,
     check_corrected_settings,
     check_many_links_and_names,
+    check_new_folders,
     check_many_refusals,
     check_abrupt_refusals,
 ):
