@@ -1,33 +1,24 @@
 # Notes
 
-## Open questions
-None.
-
 ## Rules that must always hold
-1. Each old ticket becomes exactly one new ticket, even if a reply is lost or the command is killed
-   and run again.
-2. Each comment is copied once, and comments keep their order.
-3. A mention is rewritten only once, so it never points at the wrong ticket.
+1. Each old ticket becomes exactly one new ticket, and each comment is copied once and in order,
+   even if a reply is lost, a request is rate limited, or the command is killed and run again.
+2. No comment is left out in silence: a run that finishes names each one that has no copy, or its
+   removed ticket.
+3. A mention, a link or a name is rewritten only once, from the old text, and only to that ticket's
+   copy or that person's entry.
 4. A mention with no known target is marked as an old number. Each mention that stays marked is
-   listed, or its text is reported.
+   listed, or its text is reported. With its setting on, so is each old address or untranslated name
+   that the command leaves in a copy.
 5. Quoted code is left as it was written. So is all other text, but for mentions, and for ticket
-   links and names while their settings are on.
+   links and names while their settings are on. A bare link loses no more than a tail that has
+   nothing but ASCII letters, digits and `#?=&%+_-.:`, and no `..` or `--`.
 6. Nobody's status or name is guessed: each comes from the team's table.
-7. The old tracker is never changed.
+7. The old tracker is never changed, and a run that's refused doesn't change the new one either.
 8. A rerun from the same folder never brings back or overwrites what people removed or edited after
    a finished move.
-9. A link or a name is rewritten only once, from the old text, and only to that ticket's copy or
-   that person's entry.
-10. With its setting on, each old address or untranslated name that the command leaves in a copy is
-    listed, or its text is reported.
-11. A comment that's refused with 400, 413 or 422 never keeps another ticket from being finished.
-12. No comment is left out in silence: a run that finishes names each one that has no copy, or its
-    removed ticket.
-13. No text is lost with a bare link, beyond a tail that has nothing but ASCII letters, digits and
-    `#?=&%+_-.:`, and no `..` or `--`.
-14. A run that's refused changes neither tracker.
-15. A rate limit never doubles or reorders anything, and a steady one, of at least one request in 10
-    seconds, never keeps a move from finishing.
+9. A comment that's refused with 400, 413 or 422 never keeps another ticket from being finished.
+10. A steady rate limit, of at least one request in 10 seconds, never keeps a move from finishing.
 
 ## Other rules
 - A mention is `#` and a number with no leading zero, with no ASCII letter or digit on either side.
