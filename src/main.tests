@@ -9,6 +9,19 @@ import ./trackers { FakeComment, FakeTicket, Hint, Limit, Limiter, Trackers }
 with scenarios
 with Peers = Trackers {}
 
+// ## Old tickets
+
+fn numbered(numbers: [Int]) -> List<FakeTicket> { numbers.map(number => FakeTicket { number }) }
+
+fn remarks(texts: [Str]) -> List<FakeComment> {
+  List.filled_by(texts.size, at => FakeComment { number: at + 1, body: texts[at] })
+}
+
+// With so few numbers, tickets often mention each other, and old and new numbers overlap.
+type Small = Int where 1 <= it <= 5
+
+// ## move.json
+
 const move_json = """
   \{
     "name": "acme",
@@ -17,6 +30,39 @@ const move_json = """
   \}
   """
 
+fn set_name(name: Str) {
+  write_file("move/move.json", move_json.replace("acme", name))
+}
+
+fn set_settle_seconds(seconds: Int) {
+  write_file(
+    "move/move.json",
+    move_json.replace(`"name"`, "\"settle_seconds\": {seconds}, \"name\""),
+  )
+}
+
+const links_on =
+  `"links": {"site": "https://old.example/", "old": "tickets/", "new": "https://new.example/t/"}`
+
+// An empty `links` is left out, and so is `names` if it's false.
+fn configure(links: Str = links_on, names: Bool = true, entries: Str = `"bob": "robert"`) {
+  var fields: List<Text> = [
+    `"name": "acme", "statuses": {"open": "todo"}`,
+    "\"authors\": \{\"ann\": \"bob\", {entries}\}",
+  ]
+  if not links.is_empty() { fields.push(links) }
+  if names { fields.push(`"names": true`) }
+  write_file("move/move.json", "\{{fields.join(", ")}\}")
+}
+
+// In `text`, §O and §N stand for the starts of old and new links.
+fn spell_links(text: Str) -> Text {
+  text.replace("§O", "https://old.example/tickets/").replace("§N", "https://new.example/t/")
+}
+
+// ## Setting the scene
+
+// The old tracker has these tickets, and the folder `move` is new.
 fn with_source(tickets: [FakeTicket], story: fn()) {
   Peers.source = copy tickets
   variables: [Str] = [
@@ -34,19 +80,122 @@ fn with_source(tickets: [FakeTicket], story: fn()) {
   )
 }
 
-fn numbered(numbers: [Int]) -> List<FakeTicket> { numbers.map(number => FakeTicket { number }) }
-
-fn set_settle_seconds(seconds: Int) {
-  write_file(
-    "move/move.json",
-    move_json.replace(`"name"`, "\"settle_seconds\": {seconds}, \"name\""),
-  )
+// The same, but the new tracker numbers from 101, so that its numbers stand out from the old ones.
+fn with_copies_from_101(tickets: [FakeTicket], story: fn()) {
+  Peers.last_number = 100
+  with_source(tickets, story)
 }
 
-fn expect_failure(exit_code: Int, message: Str) {
+// The new tracker numbers from 101, and the tickets have been moved once.
+fn after_move(tickets: [FakeTicket], story: fn()) {
+  with_copies_from_101(tickets, () => {
+    expect run_command("move").exit_code == 0
+    story()
+  })
+}
+
+// The old tickets are `first` and number 2, and both settings are on.
+fn with_settings(first: FakeTicket, story: fn()) {
+  with_copies_from_101([FakeTicket { ..first, number: 1 }, FakeTicket { number: 2 }], () => {
+    configure()
+    story()
+  })
+}
+
+// ## Running the command once
+
+// Standard error has the message somewhere in it.
+fn expect_run_says(exit_code: Int, message: Str) {
   outcome = run_command("move")
   expect outcome.exit_code == exit_code
   expect outcome.stderr.contains(message)
+}
+
+// Standard error is exactly this.
+fn expect_run_says_only(exit_code: Int, stderr: Str) {
+  outcome = run_command("move")
+  expect outcome.exit_code == exit_code and outcome.stderr == stderr
+}
+
+// unresolved.csv has just these rows, each a place and a reference in old ticket 1, now 101.
+fn expect_run_lists(rows: [Str], exit_code: Int = 0) {
+  outcome = run_command("move")
+  expect outcome.exit_code == exit_code
+  expect outcome.stdout.contains("Unresolved references: {rows.size},")
+  expect read_file("move/unresolved.csv")
+    == unresolved_header + rows.map(row => "1,101,{row}\n").join("")
+}
+
+// It exits with 2 and writes nothing, and standard error has each of the messages.
+fn expect_run_is_refused(messages: [Str]) {
+  writes = Peers.writes
+  outcome = run_command("move")
+  expect outcome.exit_code == 2 and Peers.writes == writes
+  for message in messages { expect outcome.stderr.contains(message) }
+}
+
+// Stops a run at one of its writes, which isn't carried out.
+fn run_until_write(write: Int) -> CommandResult {
+  Peers.rate_limited_write = Peers.writes + write
+  Peers.retry_after = 7200
+  outcome = run_command("move")
+  Peers.rate_limited_write = none
+  outcome
+}
+
+fn run_from_new_folder(folder: Str, settings: Str = move_json) -> CommandResult {
+  write_file("{folder}/move.json", settings)
+  run_command(folder)
+}
+
+// ## What it left
+
+const unresolved_header = "old_ticket,new_ticket,place,reference\n"
+
+// The lines of standard error, without the start that those of a finished run share.
+fn left_alone(outcome: CommandResult) -> List<Text> {
+  outcome.stderr.lines().map(line => "{line.trim_prefix("tracker-move: left alone: ")}")
+}
+
+fn bodies(ticket: FakeTicket) -> List<Text> { ticket.comments.map(comment => comment.body) }
+
+// The title, the body and the comments of the first ticket's copy.
+fn first_texts() -> List<Text> {
+  [Peers.target[0].title, Peers.target[0].body] + bodies(Peers.target[0])
+}
+
+fn external_ids() -> Text {
+  Peers.target.map(ticket => ticket.external_id else "none").join(" ")
+}
+
+// ## A sample move
+
+// Old tickets 2 and 3 become 1 and 2, so a mention that's rewritten twice ends up wrong.
+fn with_sample(story: fn()) {
+  comments = [
+    FakeComment { number: 8, body: "+1" },
+    FakeComment { number: 5, author: "bob", body: "See #2 and #40" },
+    FakeComment { number: 9, body: "+1" },
+  ]
+  tickets = [
+    FakeTicket { number: 2, title: "Part of #3", body: "Unlike `#3` and #1", parent: 3 },
+    FakeTicket { number: 3, body: "Needs #2, and is #3", parent: 99, comments },
+  ]
+  with_source(tickets, story)
+}
+
+// The fakes check at each call that nothing is copied twice.
+fn expect_sample_is_moved() {
+  expect run_command("move").exit_code == 0
+  expect Peers.target.map(ticket => (ticket.title, ticket.body, ticket.parent)) == [
+    ("Part of #2", "Unlike `#3` and old no. 1", some(2)),
+    ("Title", "Needs #1, and is #2", none),
+  ]
+  expect Peers.target[1].comments.map(comment => "{comment.author}: {comment.body}")
+    == ["ann.lee: +1", "robert: See #1 and old no. 40", "ann.lee: +1"]
+  expect read_file("move/numbers.csv") == "old,new\n2,1\n3,2\n"
+  expect read_file("move/unresolved.csv")
+    == "old_ticket,new_ticket,place,reference\n2,1,body,1\n3,2,parent,99\n3,2,comment 5,40\n"
 }
 
 // ## Reading the old tracker
@@ -78,7 +227,7 @@ test "all that the table lacks is listed before anything is copied" {
     FakeTicket { number: 2, author: "dee" },
   ]
   with_source(tickets, () => {
-    expect_failure(2, "no entry for:\n  status \"won't fix\"\n  author \"cy\"\n  author \"dee\"\n")
+    expect_run_says(2, "no entry for:\n  status \"won't fix\"\n  author \"cy\"\n  author \"dee\"\n")
     expect Peers.writes == 0
   })
 }
@@ -86,7 +235,7 @@ test "all that the table lacks is listed before anything is copied" {
 test "a mistake in move.json is refused" {
   with_source([], () => {
     write_file("move/move.json", move_json.replace("authors", "writers"))
-    expect_failure(2, `"move/move.json":4: the name at column 3`)
+    expect_run_says(2, `"move/move.json":4: the name at column 3`)
   })
 }
 
@@ -101,13 +250,13 @@ test "an old tracker that can't be read stops the run" {
         Behavior { body: `{"items": [], "next": "again"}` },
       ),
     )
-    expect_failure(1, "can't list the old tickets")
+    expect_run_says(1, "can't list the old tickets")
   })
 }
 
 test "pages that go round in a circle stop the run" {
   Peers.every_page = `{"items": [], "next": "again"}`
-  with_source([], () => expect_failure(1, "its pages go round in a circle"))
+  with_source([], () => expect_run_says(1, "its pages go round in a circle"))
 }
 
 test "a tracker isn't moved into itself" {
@@ -152,7 +301,7 @@ test "the new tracker's own tickets, and those of another move, are left alone" 
 test "a refused ticket stops the run, and the next run carries on" {
   with_source(numbered([1, 2, 3]), () => {
     Peers.source[1].title = "REFUSED"
-    expect_failure(
+    expect_run_says(
       1,
       `can't copy old ticket 2: the new tracker refused it with status 422: "too rude"`,
     )
@@ -166,38 +315,10 @@ test "a refused ticket stops the run, and the next run carries on" {
 
 test "two copies of one ticket are reported" {
   Peers.target = [4, 6].map(number => FakeTicket { number, external_id: "acme:1" })
-  with_source(numbered([1]), () => expect_failure(1, "old ticket 1 has two copies, 4 and 6"))
+  with_source(numbered([1]), () => expect_run_says(1, "old ticket 1 has two copies, 4 and 6"))
 }
 
 // ## Mentions and parents
-
-// Old tickets 2 and 3 become 1 and 2, so a mention that's rewritten twice ends up wrong.
-fn with_sample(story: fn()) {
-  comments = [
-    FakeComment { number: 8, body: "+1" },
-    FakeComment { number: 5, author: "bob", body: "See #2 and #40" },
-    FakeComment { number: 9, body: "+1" },
-  ]
-  tickets = [
-    FakeTicket { number: 2, title: "Part of #3", body: "Unlike `#3` and #1", parent: 3 },
-    FakeTicket { number: 3, body: "Needs #2, and is #3", parent: 99, comments },
-  ]
-  with_source(tickets, story)
-}
-
-// The fakes check at each call that nothing is copied twice.
-fn expect_sample_is_moved() {
-  expect run_command("move").exit_code == 0
-  expect Peers.target.map(ticket => (ticket.title, ticket.body, ticket.parent)) == [
-    ("Part of #2", "Unlike `#3` and old no. 1", some(2)),
-    ("Title", "Needs #1, and is #2", none),
-  ]
-  expect Peers.target[1].comments.map(comment => "{comment.author}: {comment.body}")
-    == ["ann.lee: +1", "robert: See #1 and old no. 40", "ann.lee: +1"]
-  expect read_file("move/numbers.csv") == "old,new\n2,1\n3,2\n"
-  expect read_file("move/unresolved.csv")
-    == "old_ticket,new_ticket,place,reference\n2,1,body,1\n3,2,parent,99\n3,2,comment 5,40\n"
-}
 
 test "tickets that mention each other are repaired, and a second run writes nothing" {
   with_sample(() => {
@@ -260,7 +381,7 @@ test "an edit that's made while a repair waits for the rate limit is left alone"
   with_sample(() => {
     Peers.rate_limited_write = 3
     _ = tasks.all(
-      () => expect_failure(3, "old ticket 2, now 1: the title has changed"),
+      () => expect_run_says(3, "old ticket 2, now 1: the title has changed"),
       () => {
         _ = tasks.sleep(5m)
         Peers.target[0].title = "Edited"
@@ -302,7 +423,7 @@ test "a repair whose reply is lost or useless is finished in the same run" {
 test "a repair that keeps failing is sent six times, and then the run stops" {
   Peers.target = [FakeTicket { number: 1, external_id: "acme:7", body: "BROKEN old no. 7" }]
   with_source([FakeTicket { number: 7, body: "BROKEN #7" }], () => {
-    expect_failure(1, "can't finish old ticket 7, now 1")
+    expect_run_says(1, "can't finish old ticket 7, now 1")
     expect Peers.writes == 6
   })
 }
@@ -314,18 +435,16 @@ test "a refused repair stops the run with the tracker's reason" {
       FakeResponse { status: 0 },
       FakeResponse { status: 409, body: "no such parent" },
     ]
-    expect_failure(1, `now 1: the new tracker refused it with status 409: "no such parent"`)
+    expect_run_says(1, `now 1: the new tracker refused it with status 409: "no such parent"`)
   })
 }
 
 // ## Comments
 
-fn bodies(ticket: FakeTicket) -> List<Text> { ticket.comments.map(comment => comment.body) }
-
 test "a forbidden comment holds back the later ones" {
   with_sample(() => {
     Peers.source[1].comments[1].body = "FORBIDDEN"
-    expect_failure(1, "can't finish old ticket 3, now 2: comment 5: ")
+    expect_run_says(1, "can't finish old ticket 3, now 2: comment 5: ")
     expect bodies(Peers.target[1]) == ["+1"]
 
     Peers.target[1].comments.push(FakeComment { number: 2, body: "Hello from here" })
@@ -340,7 +459,7 @@ test "a comment is never sent out of order" {
     expect_sample_is_moved()
     Peers.source[1].comments.insert(1, FakeComment { number: 20, body: "Early" })
     Peers.source[1].comments.push(FakeComment { number: 21, body: "Late" })
-    expect_failure(3, "comment 20 is missing, and adding it would break the order")
+    expect_run_says(3, "comment 20 is missing, and adding it would break the order")
     expect bodies(Peers.target[1]) == ["+1", "See #1 and old no. 40", "+1", "Late"]
   })
 }
@@ -351,7 +470,7 @@ test "an edited comment is left alone, and is only reported if it has mentions" 
     Peers.target[1].comments[0].body = "Edited"
     expect run_command("move").exit_code == 0
     Peers.target[1].comments[1].body = "Edited"
-    expect_failure(3, "comment 5 has changed, so check its mentions")
+    expect_run_says(3, "comment 5 has changed, so check its mentions")
     expect bodies(Peers.target[1]) == ["Edited", "Edited", "+1"]
   })
 }
@@ -362,9 +481,8 @@ const long = "x".repeat(30)
 
 // The new tracker numbers from 101, and refuses a comment of over 20 bytes.
 fn with_limit(tickets: [FakeTicket], story: fn()) {
-  Peers.last_number = 100
   Peers.comment_limit = 20
-  with_source(tickets, story)
+  with_copies_from_101(tickets, story)
 }
 
 // Returns tickets from number 1 up, with these comments.
@@ -384,11 +502,6 @@ fn too_long(ticket: Int, comment: Int) -> Text {
   skipped(ticket, comment, 422, `"{\"error\": \"too long\"}"`)
 }
 
-fn expect_finish(exit_code: Int, stderr: Str) {
-  outcome = run_command("move")
-  expect outcome.exit_code == exit_code and outcome.stderr == stderr
-}
-
 fn with_long_comment(story: fn()) {
   tickets = [
     FakeTicket { number: 1, body: "see #2", comments: remarks(["a", long]) },
@@ -399,7 +512,7 @@ fn with_long_comment(story: fn()) {
 
 test "a refused comment is skipped and named, and the move is finished" {
   with_long_comment(() => {
-    expect_finish(3, too_long(1, 2))
+    expect_run_says_only(3, too_long(1, 2))
     expect Peers.target.map(ticket => (ticket.body, ticket.parent))
       == [("see #102", none), ("see #101", some(101))]
     expect Peers.target.map(bodies) == [["a"], ["b #101"]]
@@ -410,16 +523,16 @@ test "a refused comment is skipped and named, and the move is finished" {
 
 test "each rerun tries a refused comment again, until it's accepted" {
   with_long_comment(() => {
-    expect_finish(3, too_long(1, 2))
+    expect_run_says_only(3, too_long(1, 2))
     writes = Peers.writes
     start = Clock.monotonic()
-    expect_finish(3, too_long(1, 2))
+    expect_run_says_only(3, too_long(1, 2))
     expect Clock.monotonic() - start < 1s
     expect Peers.writes == writes + 1 and Peers.sent_comments[3..] == [long]
 
     Peers.comment_limit = none
     for _ in 0..2 {
-      expect_finish(0, "")
+      expect_run_says_only(0, "")
       expect bodies(Peers.target[0]) == ["a", long] and Peers.writes == writes + 2
     }
   })
@@ -428,7 +541,7 @@ test "each rerun tries a refused comment again, until it's accepted" {
 test "each refused comment is named with its own status" {
   with_limit(threads([["a"], ["b"], ["c"], ["d"]]), () => {
     Peers.comment_refusals = [400, 413, 422]
-    expect_finish(
+    expect_run_says_only(
       3,
       skipped(1, 1, 400, `"{}"`) + skipped(2, 1, 413, `"{}"`) + skipped(3, 1, 422, `"{}"`),
     )
@@ -438,10 +551,10 @@ test "each refused comment is named with its own status" {
 
 test "a refused comment's references are listed, and a rerun rewrites it afresh" {
   with_limit(threads([["#9 #2 {long}"], []]), () => {
-    expect_run(["comment 1,9"], exit_code: 3)
+    expect_run_lists(["comment 1,9"], exit_code: 3)
     Peers.source.push(FakeTicket { number: 9 })
     Peers.comment_limit = none
-    expect_run([])
+    expect_run_lists([])
     expect bodies(Peers.target[0]) == ["#103 #102 {long}"]
   })
 }
@@ -461,7 +574,7 @@ test "any other refusal of a comment stops the run" {
   status = each(401, 403, 404, 409, 415)
   with_limit(threads([["a", "b"], ["c"]]), () => {
     Peers.comment_refusals = [status]
-    expect_failure(1, "now 101: comment 1: the new tracker refused it with status {status}")
+    expect_run_says(1, "now 101: comment 1: the new tracker refused it with status {status}")
     expect Peers.sent_comments == ["a"]
   })
 }
@@ -473,14 +586,14 @@ test "a ticket or a repair stops the run with a status that a comment is skipped
     Peers.replies = [FakeResponse { status }]
     if is_repair { Peers.replies.insert(0, FakeResponse { status: 0 }) }
     task = if is_repair { "finish old ticket 1, now 101" } else { "copy old ticket 1" }
-    expect_failure(1, "can't {task}: the new tracker refused it with status {status}")
+    expect_run_says(1, "can't {task}: the new tracker refused it with status {status}")
     expect Peers.sent_comments.is_empty()
   })
 }
 
 test "the comments after a refused one are copied, and then it's never sent out of order" {
   with_limit(threads([["a", long, "c", "{long}!"]]), () => {
-    expect_finish(3, too_long(1, 2) + too_long(1, 4))
+    expect_run_says_only(3, too_long(1, 2) + too_long(1, 4))
     expect bodies(Peers.target[0]) == ["a", "c"]
 
     Peers.comment_limit = none
@@ -492,7 +605,7 @@ test "the comments after a refused one are copied, and then it's never sent out 
 }
 
 test "a run that stops later has still named a refused comment" {
-  with_limit(threads([[long, "b", "FORBIDDEN"]]), () => expect_failure(1, too_long(1, 1)))
+  with_limit(threads([[long, "b", "FORBIDDEN"]]), () => expect_run_says(1, too_long(1, 1)))
 }
 
 test "a refusal is named on one line, whatever the tracker's reason" {
@@ -509,11 +622,11 @@ test "a refusal is named on one line, whatever the tracker's reason" {
 test "a comment that's accepted at last counts as sent with the settings of that run" {
   with_two_mistakes(() => {
     Peers.comment_limit = 20
-    expect_run([], exit_code: 3)
+    expect_run_lists([], exit_code: 3)
     Peers.comment_limit = none
     configure()
     for _ in 0..2 {
-      expect_run([])
+      expect_run_lists([])
       expect first_texts() == [corrected, "", corrected]
     }
   })
@@ -521,7 +634,7 @@ test "a comment that's accepted at last counts as sent with the settings of that
 
 test "a new folder copies a refused comment in its place, once the later copies are removed" {
   with_limit(threads([["a", long, "c"]]), () => {
-    expect_finish(3, too_long(1, 2))
+    expect_run_says_only(3, too_long(1, 2))
     Peers.comment_limit = none
     _ = Peers.target[0].comments.pop()
     write_file("other/move.json", move_json)
@@ -537,7 +650,7 @@ test "whatever fails, a refused comment is named, and nothing is doubled or out 
     is_passed = Peers.target.any(ticket => not ticket.comments.is_empty())
     Peers.comment_limit = none
     if is_passed {
-      expect_failure(3, "comment 1 is missing")
+      expect_run_says(3, "comment 1 is missing")
       expect bodies(Peers.target[0]) == ["b", "{long}!"]
     } else {
       expect run_command("move").exit_code == 0
@@ -582,7 +695,7 @@ test "each comment is copied in order or named, as the limit changes" (days: Day
         }
       }
 
-      expect_finish(if (refusals + gaps).is_empty() { 0 } else { 3 }, refusals + gaps)
+      expect_run_says_only(if (refusals + gaps).is_empty() { 0 } else { 3 }, refusals + gaps)
       expect Peers.sent_comments == sent
       for at, ticket in Peers.source {
         expect bodies(Peers.target[at])
@@ -593,30 +706,6 @@ test "each comment is copied in order or named, as the limit changes" (days: Day
 }
 
 // ## What people remove after a move
-
-// The new tracker numbers from 101, and the tickets have been moved once.
-fn after_move(tickets: [FakeTicket], story: fn()) {
-  Peers.last_number = 100
-  with_source(tickets, () => {
-    expect run_command("move").exit_code == 0
-    story()
-  })
-}
-
-fn remarks(texts: [Str]) -> List<FakeComment> {
-  List.filled_by(texts.size, at => FakeComment { number: at + 1, body: texts[at] })
-}
-
-fn left_alone(outcome: CommandResult) -> List<Text> {
-  outcome.stderr.lines().map(line => "{line.trim_prefix("tracker-move: left alone: ")}")
-}
-
-fn expect_refusal(messages: [Str]) {
-  writes = Peers.writes
-  outcome = run_command("move")
-  expect outcome.exit_code == 2 and Peers.writes == writes
-  for message in messages { expect outcome.stderr.contains(message) }
-}
 
 fn with_three_removals(story: fn()) {
   tickets = [
@@ -655,7 +744,7 @@ test "what's new is copied around what was removed" {
     Peers.source[1].comments = remarks(["More spam"])
     Peers.source.push(FakeTicket { number: 4, parent: 2 })
     writes = Peers.writes
-    expect_failure(3, "old ticket 4, now 104: it has no parent, since 102 has been removed")
+    expect_run_says(3, "old ticket 4, now 104: it has no parent, since 102 has been removed")
     expect Peers.writes == writes + 2
     expect bodies(Peers.target[0]) == ["a #102", "again #102"]
     expect Peers.target.map(ticket => ticket.number) == [101, 103, 104]
@@ -666,7 +755,7 @@ test "what's new is copied around what was removed" {
 test "a tracker that has none of the moved tickets is refused, but a new folder can fill it" {
   after_move(numbered([1, 2]), () => {
     Peers.target = []
-    expect_refusal(["start over in a new folder"])
+    expect_run_is_refused(["start over in a new folder"])
     write_file("other/move.json", move_json)
     expect run_command("other").exit_code == 0 and Peers.target.size == 2
   })
@@ -675,10 +764,10 @@ test "a tracker that has none of the moved tickets is refused, but a new folder 
 test "a tracker isn't refused while it has a ticket that an unfinished run moved" {
   after_move(numbered([1]), () => {
     Peers.source.append([FakeTicket { number: 2 }, FakeTicket { number: 3, title: "REFUSED" }])
-    expect_failure(1, "can't copy old ticket 3")
+    expect_run_says(1, "can't copy old ticket 3")
     Peers.source[2].title = "Accepted"
     _ = Peers.target.remove(0)
-    expect_failure(3, "old ticket 1, now 101: it has been removed")
+    expect_run_says(3, "old ticket 1, now 101: it has been removed")
     expect Peers.target.map(ticket => ticket.number) == [102, 103]
   })
 }
@@ -686,7 +775,7 @@ test "a tracker isn't refused while it has a ticket that an unfinished run moved
 test "a tracker is refused if its copies are another folder's, and the next run doesn't wait" {
   after_move(numbered([1]), () => {
     Peers.target[0].number = 201
-    expect_refusal(["start over in a new folder"])
+    expect_run_is_refused(["start over in a new folder"])
     Peers.target[0].number = 101
     outcome = run_command("move")
     expect outcome.exit_code == 0 and outcome.stderr == ""
@@ -708,7 +797,7 @@ test "a damaged record stops the run" {
   with_three_removals(() => {
     write_file("move/record.json", each("", `{"tickets": 1}`))
     writes = Peers.writes
-    expect_failure(1, "record.json is damaged")
+    expect_run_says(1, "record.json is damaged")
     expect Peers.writes == writes
   })
 }
@@ -745,19 +834,17 @@ test "a folder with no record refuses another name, and a wiped tracker" {
   after_move(numbered([1, 2]), () => {
     remove_file("move/record.json")
     set_name("Acme")
-    expect_refusal([`"acme"`, `"Acme"`])
+    expect_run_is_refused([`"acme"`, `"Acme"`])
     set_name("acme")
     moved = copy Peers.target
     Peers.target = []
-    expect_refusal(["start over in a new folder"])
+    expect_run_is_refused(["start over in a new folder"])
     Peers.target = moved
     expect run_command("move").exit_code == 0
   })
 }
 
 // ## Tickets that turn up late
-
-const unresolved_header = "old_ticket,new_ticket,place,reference\n"
 
 fn with_late_ticket(story: fn()) {
   tickets = [
@@ -801,17 +888,8 @@ test "an edited body isn't repaired for a late ticket until the edit is undone" 
 
 // ## Mix-ups
 
-fn set_name(name: Str) {
-  write_file("move/move.json", move_json.replace("acme", name))
-}
-
-fn external_ids() -> Text {
-  Peers.target.map(ticket => ticket.external_id else "none").join(" ")
-}
-
 test "another name is refused after a run that was killed" {
-  Peers.last_number = 100
-  with_source(numbered([1, 2]), () => {
+  with_copies_from_101(numbered([1, 2]), () => {
     Peers.replies = [FakeResponse { status: 201, delay_ms: 600_000 }]
     first = start_command("move")
     wait_for(10s, () => not Peers.target.is_empty())
@@ -819,7 +897,7 @@ test "another name is refused after a run that was killed" {
     _ = first.wait_for_exit(1s)
 
     set_name("Acme")
-    expect_refusal([`"acme"`, `"Acme"`])
+    expect_run_is_refused([`"acme"`, `"Acme"`])
     set_name("acme")
     expect run_command("move").exit_code == 0 and external_ids() == "acme:1 acme:2"
   })
@@ -827,7 +905,7 @@ test "another name is refused after a run that was killed" {
 
 test "another name is taken after a run that only stopped for a missing author" {
   with_source([FakeTicket { number: 1 }, FakeTicket { number: 2, author: "cy" }], () => {
-    expect_refusal([`author "cy"`])
+    expect_run_is_refused([`author "cy"`])
     Peers.source[1].author = "ann"
     set_name("Acme")
     expect run_command("move").exit_code == 0 and external_ids() == "Acme:1 Acme:2"
@@ -840,7 +918,7 @@ test "however a run ends, no other name is taken once it has sent anything" {
     _ = simulate(() => run_command("move"))
     wait(2m)
     set_name("Acme")
-    if Peers.writes > 0 { expect_refusal([`"acme"`, `"Acme"`]) }
+    if Peers.writes > 0 { expect_run_is_refused([`"acme"`, `"Acme"`]) }
   })
 }
 
@@ -861,7 +939,7 @@ test "a name is only held by a folder that has tried to move something" {
     for peer in ["source", "target"] { set_peer(peer, :ok) }
     Peers.source = numbered([1])
     set_name(name)
-    if is_held { return expect_refusal([`"acme"`, "\"{name}\""]) }
+    if is_held { return expect_run_is_refused([`"acme"`, "\"{name}\""]) }
     expect run_command("move").exit_code == 0 and external_ids() == "{name}:1"
   })
 }
@@ -869,7 +947,7 @@ test "a name is only held by a folder that has tried to move something" {
 test "one tracker that answers at both addresses is refused" {
   Peers.is_one_tracker = true
   Peers.target = numbered([1, 2])
-  with_source([], () => expect_refusal(["SOURCE_URL", "TARGET_URL"]))
+  with_source([], () => expect_run_is_refused(["SOURCE_URL", "TARGET_URL"]))
 }
 
 test "another tracker may give the copies their old numbers" {
@@ -913,18 +991,13 @@ test "a tracker is refused just if it seems to have every original" (twins: Twin
       return
     }
 
-    expect_refusal(["SOURCE_URL", "TARGET_URL"])
+    expect_run_is_refused(["SOURCE_URL", "TARGET_URL"])
     expect read_file("move/record.json") is none
   })
 }
 
 fn titled(titles: [Str]) -> List<FakeTicket> {
   List.filled_by(titles.size, at => FakeTicket { number: at + 1, title: titles[at] })
-}
-
-fn run_from_new_folder(folder: Str, settings: Str = move_json) -> CommandResult {
-  write_file("{folder}/move.json", settings)
-  run_command(folder)
 }
 
 test "a second project is refused under the first one's name, and moved under its own" {
@@ -980,7 +1053,7 @@ test "a new folder is refused just if most of its tickets' copies are somebody e
 ) {
   set_time_limit(120s)
   for at, claimant in claimants {
-    title = with_sites((claimant else continue).title)
+    title = spell_links((claimant else continue).title)
     Peers.target.push(FakeTicket {
       number: 101 + at,
       external_id: "acme:{at + 1}",
@@ -993,7 +1066,7 @@ test "a new folder is refused just if most of its tickets' copies are somebody e
   Peers.target.push(FakeTicket { number: 202, external_id: "other:1" })
   originals = List.filled_by(claimants.size, at => FakeTicket {
     number: at + 1,
-    title: with_sites(old_title).replace("§1", "{at + 1}"),
+    title: spell_links(old_title).replace("§1", "{at + 1}"),
     comments: remarks(["Hi"]),
   })
 
@@ -1008,7 +1081,7 @@ test "a new folder is refused just if most of its tickets' copies are somebody e
       return
     }
 
-    for _ in 0..2 { expect_refusal(["another name"]) }
+    for _ in 0..2 { expect_run_is_refused(["another name"]) }
     for name in ["record.json", "journal.jsonl", "numbers.csv", "unfinished"] {
       expect read_file("move/{name}") is none
     }
@@ -1020,7 +1093,7 @@ test "whatever fails, a second project is never mixed into the first" {
   Peers.target = [FakeTicket { number: 101, external_id: "acme:1", title: "alpha" }]
   with_source([FakeTicket { number: 1, title: "gamma", comments: remarks(["Hi"]) }], () => {
     _ = simulate(() => run_command("move"))
-    expect_refusal(["another name"])
+    expect_run_is_refused(["another name"])
     expect Peers.writes == 0
   })
 }
@@ -1034,7 +1107,7 @@ test "nor is it after a run that found nothing at all, or if one of the first on
     }
 
     Peers.source = titled(["gamma"])
-    expect_refusal(["another name"])
+    expect_run_is_refused(["another name"])
   })
 }
 
@@ -1075,7 +1148,7 @@ test "another ticket isn't taken for one that never arrived" {
     FakeTicket { number: 3, external_id: "ACME:1" },
   ]
   with_source([FakeTicket { number: 1, title: "BROKEN" }], () => {
-    expect_failure(1, "can't copy old ticket 1: it failed 4 times")
+    expect_run_says(1, "can't copy old ticket 1: it failed 4 times")
   })
 }
 
@@ -1092,7 +1165,7 @@ test "a copy is found whatever the old tracker is called" {
 test "a ticket that never arrives is sent four times, a minute apart" {
   with_source([FakeTicket { number: 1, title: "BROKEN" }], () => {
     start = Clock.monotonic()
-    expect_failure(1, "can't copy old ticket 1: it failed 4 times: status 500")
+    expect_run_says(1, "can't copy old ticket 1: it failed 4 times: status 500")
     expect Peers.writes == 4 and 4m <= Clock.monotonic() - start < 5m
   })
 }
@@ -1107,7 +1180,7 @@ test "the settling time is the team's, for a ticket, a comment and the run after
     set_settle_seconds(seconds)
     for waits in [4, 5] {  // The second run also waits before it starts.
       start = Clock.monotonic()
-      expect_failure(1, "it failed 4 times")
+      expect_run_says(1, "it failed 4 times")
       expect (Clock.monotonic() - start).seconds() == waits * seconds
     }
   })
@@ -1162,14 +1235,14 @@ test "a tracker that gives two tickets one number stops the run" {
       body: "\{\"number\": 1, \"external_id\": \"{id}\"\}",
     })
 
-    expect_failure(1, "gave the number 1 to both old tickets 7 and 8")
+    expect_run_says(1, "gave the number 1 to both old tickets 7 and 8")
   })
 }
 
 test "a tracker that drops the external id stops the run" {
   with_source(numbered([7, 8]), () => {
     Peers.replies = [FakeResponse { status: 201, body: `{"number": 1}` }]
-    expect_failure(1, "didn't keep the external_id of number 1")
+    expect_run_says(1, "didn't keep the external_id of number 1")
     expect Peers.writes == 1
   })
 }
@@ -1177,19 +1250,18 @@ test "a tracker that drops the external id stops the run" {
 // ## Steady rate limits
 
 fn with_pair(story: fn()) {
-  Peers.last_number = 100
   tickets = [
     FakeTicket { number: 1, body: "see #2", comments: remarks(["a", "b"]) },
     FakeTicket { number: 2, body: "see #1", parent: 1 },
   ]
-  with_source(tickets, story)
+  with_copies_from_101(tickets, story)
 }
 
 test "a new tracker that takes one request a second is filled in one run" {
   hint = each(Hint.seconds(1), Hint.seconds(0), Hint.nothing)
   Peers.limits["target"] = Limit { interval: 1s, hint }
   with_pair(() => {
-    expect_finish(0, "")
+    expect_run_says_only(0, "")
     expect Peers.target.map(ticket => (ticket.body, ticket.parent))
       == [("see #102", none), ("see #101", some(101))]
     expect Peers.target.map(bodies) == [["a", "b"], []]
@@ -1201,7 +1273,7 @@ test "an edit that's made during the wait for a lone 429 is kept and reported" {
     Peers.rate_limited_write = 3
     Peers.retry_after = 10
     _ = tasks.all(
-      () => expect_failure(3, "old ticket 1, now 101: the body has changed"),
+      () => expect_run_says(3, "old ticket 1, now 101: the body has changed"),
       () => {
         _ = tasks.sleep(9s)
         Peers.target[0].body = "Edited"
@@ -1215,7 +1287,7 @@ test "an old tracker that takes five requests a second is read in one run" {
   set_time_limit(120s)
   Peers.limits["source"] = Limit { interval: 200ms, burst: 5 }
   with_source(numbered(List.filled_by(300, at => at + 1)), () => {
-    expect_finish(0, "")
+    expect_run_says_only(0, "")
     expect Peers.target.size == 300
   })
 }
@@ -1287,7 +1359,7 @@ test "so does one that only ever turns a repair away" {
   Peers.target = [FakeTicket { number: 1, external_id: "acme:7", body: "BUSY old no. 7" }]
   with_source([FakeTicket { number: 7, body: "BUSY #7" }], () => {
     start = Clock.monotonic()
-    expect_failure(1, "can't finish old ticket 7, now 1: the peer is busy")
+    expect_run_says(1, "can't finish old ticket 7, now 1: the peer is busy")
     expect 1h <= Clock.monotonic() - start < 70m
   })
 }
@@ -1307,7 +1379,7 @@ test "a ticket that's doubled by a late request is reported by the run that sent
   with_source(numbered([7]), () => {
     Peers.late_write = 1
     Peers.catches_up_at = 2
-    expect_failure(3, "old ticket 7, now 2: ticket 1 is a second copy, so remove it")
+    expect_run_says(3, "old ticket 7, now 2: ticket 1 is a second copy, so remove it")
     expect read_file("move/numbers.csv") == "old,new\n7,2\n"
   })
 }
@@ -1317,7 +1389,7 @@ test "a doubled comment is reported by every run, until one copy is removed" {
     Peers.late_write = 2
     Peers.catches_up_at = 3
     for _ in 0..2 {
-      expect_failure(3, "now 1: comment 4 has 2 copies, so keep just one")
+      expect_run_says(3, "now 1: comment 4 has 2 copies, so keep just one")
     }
 
     _ = Peers.target[0].comments.pop()
@@ -1412,8 +1484,6 @@ test "a slow tracker that ignores the filter gets nothing twice" {
 
 // ## A model of the whole move
 
-// With so few numbers, tickets often mention each other, and old and new numbers overlap.
-type Small = Int where 1 <= it <= 5
 type Word = plain | mention(Small) | quoted(Small) | fenced(Small)
 type Words = List<Word> where it.size <= 4
 type Remarks = List<Words> where it.size <= 3
@@ -1554,7 +1624,7 @@ test "the new tracker has all that the old one has, but for what people removed"
         if happen(event) is some(name) { removed.add(name) }
       }
 
-      if Peers.target.is_empty() { return expect_refusal(["new folder"]) }
+      if Peers.target.is_empty() { return expect_run_is_refused(["new folder"]) }
       outcome = run_command("move")
       originals = Peers.source.sorted_by(ticket => ticket.number)
       for ticket in originals {
@@ -1611,11 +1681,6 @@ type Edit = adds_word | marks_again
 type Turn { arrivals: Arrivals, edit_at: Small?, edit_kind: Edit, is_cut_short: Bool }
 type Arrivals = List<Small> where it.size <= 2
 type Turns = List<Turn> where it.size <= 3
-
-// The title, the body and the comments of the first ticket's copy.
-fn first_texts() -> List<Text> {
-  [Peers.target[0].title, Peers.target[0].body] + bodies(Peers.target[0])
-}
 
 fn set_first_text(at: Int, text: Text) {
   match at {
@@ -1708,20 +1773,6 @@ test "each old mark is repaired, listed or reported, and no edit is lost" (
 
 // ## Links and names
 
-const links_on =
-  `"links": {"site": "https://old.example/", "old": "tickets/", "new": "https://new.example/t/"}`
-
-// An empty `links` is left out, and so is `names` if it's false.
-fn configure(links: Str = links_on, names: Bool = true, entries: Str = `"bob": "robert"`) {
-  var fields: List<Text> = [
-    `"name": "acme", "statuses": {"open": "todo"}`,
-    "\"authors\": \{\"ann\": \"bob\", {entries}\}",
-  ]
-  if not links.is_empty() { fields.push(links) }
-  if names { fields.push(`"names": true`) }
-  write_file("move/move.json", "\{{fields.join(", ")}\}")
-}
-
 test "a mistake in links is named, and nothing is written" {
   (right, wrong, message) = each(
     ("https://old.example/", "https://old.example", "links.site must end with /"),
@@ -1735,17 +1786,8 @@ test "a mistake in links is named, and nothing is written" {
   )
   with_source(numbered([1, 2]), () => {
     configure(links_on.replace(right, wrong))
-    expect_refusal([message])
+    expect_run_is_refused([message])
     expect Peers.requests == 0 and read_file("move/record.json") is none
-  })
-}
-
-// The old tickets are `first` and number 2, and both settings are on.
-fn with_settings(first: FakeTicket, story: fn()) {
-  Peers.last_number = 100
-  with_source([FakeTicket { ..first, number: 1 }, FakeTicket { number: 2 }], () => {
-    configure()
-    story()
   })
 }
 
@@ -1753,18 +1795,9 @@ fn as_body_and_comment(text: Str) -> FakeTicket {
   FakeTicket { body: text, comments: remarks([text]) }
 }
 
-// Each row is a place and a reference in the first ticket.
-fn expect_run(rows: [Str], exit_code: Int = 0) {
-  outcome = run_command("move")
-  expect outcome.exit_code == exit_code
-  expect outcome.stdout.contains("Unresolved references: {rows.size},")
-  expect read_file("move/unresolved.csv")
-    == unresolved_header + rows.map(row => "1,101,{row}\n").join("")
-}
-
 fn expect_body(original: Str, moved: Str, rows: [Str] = []) {
   with_settings(FakeTicket { body: original }, () => {
-    expect_run(rows)
+    expect_run_lists(rows)
     expect Peers.target[0].body == moved
   })
 }
@@ -1788,13 +1821,9 @@ test "a link to a ticket leads to its copy" {
   expect_body(original, moved)
 }
 
-fn with_sites(text: Str) -> Text {
-  text.replace("§O", "https://old.example/tickets/").replace("§N", "https://new.example/t/")
-}
-
 // Moves a text as a body and a comment. §O and §N stand for the starts of old and new links.
 fn expect_copies(original: Str, moved: Str, listed: Str? = none, more_entries: Str = "") {
-  with_settings(as_body_and_comment(with_sites(original)), () => {
+  with_settings(as_body_and_comment(spell_links(original)), () => {
     write_file(
       "move/move.json",
       move_json
@@ -1804,12 +1833,12 @@ fn expect_copies(original: Str, moved: Str, listed: Str? = none, more_entries: S
 
     var rows = List<Text>()
     if listed is some(cell) {
-      rows = ["body,{with_sites(cell)}", "comment 1,{with_sites(cell)}"]
+      rows = ["body,{spell_links(cell)}", "comment 1,{spell_links(cell)}"]
     }
 
     for _ in 0..2 {
-      expect_run(rows.map(row => row[..]))
-      expect first_texts() == ["Title", with_sites(moved), with_sites(moved)]
+      expect_run_lists(rows.map(row => row[..]))
+      expect first_texts() == ["Title", spell_links(moved), spell_links(moved)]
     }
   })
 }
@@ -1858,21 +1887,12 @@ test "an accented letter is part of a name, or of the word before an @" {
   }
 }
 
-// Stops a run at one of its writes, which isn't carried out.
-fn run_until_write(write: Int) -> CommandResult {
-  Peers.rate_limited_write = Peers.writes + write
-  Peers.retry_after = 7200
-  outcome = run_command("move")
-  Peers.rate_limited_write = none
-  outcome
-}
-
 test "a ticket is created with its links as written and its names marked" {
   title = "https://old.example/tickets/1"
   with_settings(FakeTicket { title, body: "@ann, cc @bob. (@zed) @Ann @zed" }, () => {
     expect run_until_write(3).exit_code == 1
     expect first_texts() == [title, "@ ann, cc @ bob. (@ zed) @ Ann @ zed"]
-    expect_run(["body,@zed", "body,@Ann"])
+    expect_run_lists(["body,@zed", "body,@Ann"])
     expect first_texts() == ["https://new.example/t/101", "@bob, cc @robert. (@ zed) @ Ann @ zed"]
   })
 }
@@ -1912,7 +1932,7 @@ test "a quote or a line break in an address is quoted in the list" {
 test "settings that are added repair a body once, and list what a comment has" {
   with_settings(as_body_and_comment("#2 https://old.example/tickets/2 @ann"), () => {
     configure("", false)
-    expect_run([])
+    expect_run_lists([])
     plain = "#102 https://old.example/tickets/2 @ann"
     expect first_texts() == ["Title", plain, plain] and read_file("move/journal.jsonl") is none
 
@@ -1920,13 +1940,13 @@ test "settings that are added repair a body once, and list what a comment has" {
     writes = Peers.writes
     rows: [Str] = ["comment 1,https://old.example/tickets/2", "comment 1,@ann"]
     for _ in 0..2 {
-      expect_run(rows)
+      expect_run_lists(rows)
       expect first_texts() == ["Title", "#102 https://new.example/t/102 @bob", plain]
       expect Peers.writes == writes + 1
     }
 
     Peers.target[0].body = plain
-    expect_failure(3, "old ticket 1, now 101: the body has changed")
+    expect_run_says(3, "old ticket 1, now 101: the body has changed")
     expect Peers.writes == writes + 1
   })
 }
@@ -1939,13 +1959,13 @@ test "a late ticket and a late entry are repaired in a body, and stay listed in 
       "comment 1,https://old.example/tickets/3",
       "comment 1,@zed",
     ]
-    expect_run(rows)
+    expect_run_lists(rows)
     marked = "https://old.example/tickets/3 @ zed"
     expect first_texts() == ["Title", marked, marked]
 
     Peers.source.push(FakeTicket { number: 3 })
     configure(entries: `"bob": "robert", "zed": "z.k"`)
-    expect_run(rows[2..])
+    expect_run_lists(rows[2..])
     expect first_texts() == ["Title", "https://new.example/t/103 @z.k", marked]
   })
 }
@@ -1978,7 +1998,7 @@ test "mistakes that a killed run made are repaired in a title, and listed in a c
     expect first_texts() == [mistaken, "", mistaken]
 
     configure()
-    expect_run(mistaken_rows)
+    expect_run_lists(mistaken_rows)
     expect first_texts() == [corrected, "", mistaken]
   })
 }
@@ -1986,10 +2006,10 @@ test "mistakes that a killed run made are repaired in a title, and listed in a c
 test "a link to a removed ticket leads to the number that it had" {
   with_settings(FakeTicket { body: "https://old.example/tickets/2" }, () => {
     configure("", false)
-    expect_run([])
+    expect_run_lists([])
     _ = Peers.target.pop()
     configure()
-    expect_run([], exit_code: 3)
+    expect_run_lists([], exit_code: 3)
     expect Peers.target[0].body == "https://new.example/t/102"
   })
 }
@@ -1997,10 +2017,10 @@ test "a link to a removed ticket leads to the number that it had" {
 test "a name that somebody marked by hand isn't taken for a draft" {
   with_settings(FakeTicket { body: "@ann" }, () => {
     configure("", false)
-    expect_run([])
+    expect_run_lists([])
     Peers.target[0].body = "@ ann"
     configure()
-    expect_run([], exit_code: 3)
+    expect_run_lists([], exit_code: 3)
     expect Peers.target[0].body == "@ ann"
   })
 }
@@ -2010,12 +2030,12 @@ test "an edit isn't undone for having once been what move.json gave" {
   edited = if has_names { "@ann" } else { "@bob" }
   with_settings(FakeTicket { body: "@ann" }, () => {
     configure(names: has_names)
-    expect_run([])
+    expect_run_lists([])
     Peers.target[0].body = edited
     configure(names: not has_names)
-    expect_run([])
+    expect_run_lists([])
     write_file("move/move.json", move_json.replace(`"name"`, `"names": true, "name"`))
-    expect_run([], exit_code: 3)
+    expect_run_lists([], exit_code: 3)
     expect Peers.target[0].body == edited
   })
 }
@@ -2027,7 +2047,7 @@ test "nor is an edit undone that was made before any run had finished" {
     Peers.target[0].body = "@bob"
     for has_names in [true, false] {
       configure("", has_names)
-      expect_run([])
+      expect_run_lists([])
       expect Peers.target[0].body == "@bob"
     }
   })
@@ -2042,18 +2062,18 @@ test "nor is an edit undone that does what a repair was turned away from doing" 
     expect outcome.exit_code == 1
     Peers.target[0].body = "@{entry}"
     configure(entries: `"bob": "rob"`)
-    expect_run([], exit_code: 3)
+    expect_run_lists([], exit_code: 3)
     expect Peers.target[0].body == "@{entry}"
   })
 }
 
 test "a new folder takes over the texts that it finds up to date" {
   with_two_mistakes(() => {
-    expect_run([])
+    expect_run_lists([])
     for name in ["record.json", "numbers.csv", "journal.jsonl"] { remove_file("move/{name}") }
-    expect_run([])
+    expect_run_lists([])
     configure()
-    expect_run(mistaken_rows)
+    expect_run_lists(mistaken_rows)
     expect first_texts() == [corrected, "", mistaken]
   })
 }
@@ -2065,7 +2085,7 @@ test "whatever fails under mistaken settings, another run mends or lists it" {
     wait(2m)
     has_comment = Peers.target.any(ticket => not ticket.comments.is_empty())
     configure()
-    expect_run(if has_comment { mistaken_rows } else { [] })
+    expect_run_lists(if has_comment { mistaken_rows } else { [] })
     expect first_texts() == [corrected, "", if has_comment { mistaken } else { corrected }]
   })
 }
@@ -2073,11 +2093,11 @@ test "whatever fails under mistaken settings, another run mends or lists it" {
 test "whatever fails while settings are corrected, they can then be taken out" {
   set_time_limit(120s)
   with_two_mistakes(() => {
-    expect_run([])
+    expect_run_lists([])
     configure()
     _ = simulate(() => run_command("move"))
     configure("", false)
-    expect_run(mistaken_rows)
+    expect_run_lists(mistaken_rows)
     expect first_texts() == [Peers.source[0].title, "", mistaken]
   })
 }
