@@ -1,4 +1,5 @@
 // These tests run the real main against two fake trackers, on a simulated machine.
+import json { Json }
 import tasks
 import server/scenarios {
   Behavior, CommandResult, FakeResponse, Peers, peer_address, read_file, remove_file, run_command,
@@ -22,37 +23,38 @@ type Small = Int where 1 <= it <= 5
 
 // ## move.json
 
-const move_json = """
-  \{
-    "name": "acme",
-    "statuses": \{"open": "todo", "fixed": "done"\},
-    "authors": \{"ann": "ann.lee", "bob": "robert"\}
-  \}
-  """
-
-fn set_name(name: Str) {
-  write_file("move/move.json", move_json.replace("acme", name))
+// These aren't the program's own types, so that a slip in its JSON shows. A field that's none is
+// left out.
+data MoveJson is Json {
+  name: Text = "acme",
+  statuses: Map<Text, Text> = Map.of_pairs([("open", "todo"), ("fixed", "done")]),
+  authors: Map<Text, Text> = Map.of_pairs([("ann", "ann.lee"), ("bob", "robert")]),
+  settle_seconds: Int? = none,
+  links: Links? = none,
+  names: Bool? = none,
 }
 
-fn set_settle_seconds(seconds: Int) {
-  write_file(
-    "move/move.json",
-    move_json.replace(`"name"`, "\"settle_seconds\": {seconds}, \"name\""),
-  )
+data Links { site: Text, old_path: Text?, new: Text? }
+
+Links is Json { old_path as "old" }
+
+const usual_links = Links {
+  site: "https://old.example/",
+  old_path: "tickets/",
+  new: "https://new.example/t/",
 }
 
-const links_on =
-  `"links": {"site": "https://old.example/", "old": "tickets/", "new": "https://new.example/t/"}`
+const no_settings = MoveJson {}
+const both_settings = MoveJson { links: usual_links, names: true }
 
-// An empty `links` is left out, and so is `names` if it's false.
-fn configure(links: Str = links_on, names: Bool = true, entries: Str = `"bob": "robert"`) {
-  var fields: List<Text> = [
-    `"name": "acme", "statuses": {"open": "todo"}`,
-    "\"authors\": \{\"ann\": \"bob\", {entries}\}",
-  ]
-  if not links.is_empty() { fields.push(links) }
-  if names { fields.push(`"names": true`) }
-  write_file("move/move.json", "\{{fields.join(", ")}\}")
+fn MoveJson.with_author(take self, name: Str, entry: Str) -> MoveJson {
+  var changed = self
+  changed.authors[name] = entry
+  changed
+}
+
+fn configure(move_json: MoveJson, folder: Str = "move") {
+  write_file("{folder}/move.json", json.encode(move_json))
 }
 
 // In `text`, §O and §N stand for the starts of old and new links.
@@ -75,7 +77,7 @@ fn with_source(tickets: [FakeTicket], story: fn()) {
     main,
     autostart: false,
     settings: variables,
-    files: [("move/move.json", move_json)],
+    files: [("move/move.json", json.encode(no_settings))],
     story,
   )
 }
@@ -97,7 +99,7 @@ fn after_move(tickets: [FakeTicket], story: fn()) {
 // The old tickets are `first` and number 2, and both settings are on.
 fn with_settings(first: FakeTicket, story: fn()) {
   with_copies_from_101([FakeTicket { ..first, number: 1 }, FakeTicket { number: 2 }], () => {
-    configure()
+    configure(both_settings)
     story()
   })
 }
@@ -143,8 +145,8 @@ fn run_until_write(write: Int) -> CommandResult {
   outcome
 }
 
-fn run_from_new_folder(folder: Str, settings: Str = move_json) -> CommandResult {
-  write_file("{folder}/move.json", settings)
+fn run_from_new_folder(folder: Str, move_json: MoveJson = no_settings) -> CommandResult {
+  configure(move_json, folder)
   run_command(folder)
 }
 
@@ -234,7 +236,8 @@ test "all that the table lacks is listed before anything is copied" {
 
 test "a mistake in move.json is refused" {
   with_source([], () => {
-    write_file("move/move.json", move_json.replace("authors", "writers"))
+    lines = [`{`, `  "name": "acme",`, `  "statuses": {},`, `  "writers": {}`, `}`]
+    write_file("move/move.json", lines.join("\n"))
     expect_run_says(2, `"move/move.json":4: the name at column 3`)
   })
 }
@@ -624,7 +627,7 @@ test "a comment that's accepted at last counts as sent with the settings of that
     Peers.comment_limit = 20
     expect_run_lists([], exit_code: 3)
     Peers.comment_limit = none
-    configure()
+    configure(both_settings)
     for _ in 0..2 {
       expect_run_lists([])
       expect first_texts() == [corrected, "", corrected]
@@ -637,8 +640,8 @@ test "a new folder copies a refused comment in its place, once the later copies 
     expect_run_says_only(3, too_long(1, 2))
     Peers.comment_limit = none
     _ = Peers.target[0].comments.pop()
-    write_file("other/move.json", move_json)
-    expect run_command("other").exit_code == 0 and bodies(Peers.target[0]) == ["a", long, "c"]
+    expect run_from_new_folder("other").exit_code == 0
+    expect bodies(Peers.target[0]) == ["a", long, "c"]
   })
 }
 
@@ -756,8 +759,7 @@ test "a tracker that has none of the moved tickets is refused, but a new folder 
   after_move(numbered([1, 2]), () => {
     Peers.target = []
     expect_run_is_refused(["start over in a new folder"])
-    write_file("other/move.json", move_json)
-    expect run_command("other").exit_code == 0 and Peers.target.size == 2
+    expect run_from_new_folder("other").exit_code == 0 and Peers.target.size == 2
   })
 }
 
@@ -833,9 +835,9 @@ test "a folder with no record carries on with what's new" {
 test "a folder with no record refuses another name, and a wiped tracker" {
   after_move(numbered([1, 2]), () => {
     remove_file("move/record.json")
-    set_name("Acme")
+    configure(MoveJson { name: "Acme" })
     expect_run_is_refused([`"acme"`, `"Acme"`])
-    set_name("acme")
+    configure(MoveJson { name: "acme" })
     moved = copy Peers.target
     Peers.target = []
     expect_run_is_refused(["start over in a new folder"])
@@ -896,9 +898,9 @@ test "another name is refused after a run that was killed" {
     first.signal(:kill)
     _ = first.wait_for_exit(1s)
 
-    set_name("Acme")
+    configure(MoveJson { name: "Acme" })
     expect_run_is_refused([`"acme"`, `"Acme"`])
-    set_name("acme")
+    configure(MoveJson { name: "acme" })
     expect run_command("move").exit_code == 0 and external_ids() == "acme:1 acme:2"
   })
 }
@@ -907,7 +909,7 @@ test "another name is taken after a run that only stopped for a missing author" 
   with_source([FakeTicket { number: 1 }, FakeTicket { number: 2, author: "cy" }], () => {
     expect_run_is_refused([`author "cy"`])
     Peers.source[1].author = "ann"
-    set_name("Acme")
+    configure(MoveJson { name: "Acme" })
     expect run_command("move").exit_code == 0 and external_ids() == "Acme:1 Acme:2"
   })
 }
@@ -917,7 +919,7 @@ test "however a run ends, no other name is taken once it has sent anything" {
   with_source(numbered([1, 2]), () => {
     _ = simulate(() => run_command("move"))
     wait(2m)
-    set_name("Acme")
+    configure(MoveJson { name: "Acme" })
     if Peers.writes > 0 { expect_run_is_refused([`"acme"`, `"Acme"`]) }
   })
 }
@@ -938,7 +940,7 @@ test "a name is only held by a folder that has tried to move something" {
     _ = run_command("move")
     for peer in ["source", "target"] { set_peer(peer, :ok) }
     Peers.source = numbered([1])
-    set_name(name)
+    configure(MoveJson { name })
     if is_held { return expect_run_is_refused([`"acme"`, "\"{name}\""]) }
     expect run_command("move").exit_code == 0 and external_ids() == "{name}:1"
   })
@@ -1011,7 +1013,7 @@ test "a second project is refused under the first one's name, and moved under it
       expect outcome.stderr.contains(part)
     }
 
-    outcome_as_web = run_from_new_folder("web", move_json.replace("acme", "acme-web"))
+    outcome_as_web = run_from_new_folder("web", MoveJson { name: "acme-web" })
     expect outcome_as_web.exit_code == 0 and outcome_as_web.stderr == ""
     expect read_file("web/numbers.csv") == "old,new\n1,103\n2,104\n3,105\n"
     expect Peers.target.map(bodies) == [[], [], ["Hi"], [], []]
@@ -1032,18 +1034,18 @@ test "only a new folder is refused for titles, and only if over half of them dif
 const old_title = "#§1 §O§1 @ann, #9"
 
 // What the new tracker may have under an old ticket's external id. §1 and §2 are its two numbers.
-table Claimant | title: Str                         | is_ours: Bool {
-  draft        | "old no. §1 §O§1 @ ann, old no. 9" | true
-  repaired     | "#§2 §N§2 @bob, old no. 9"         | true
-  no_settings  | "#§2 §O§1 @ann, old no. 9"         | true
-  no_entry_yet | "#§2 §N§2 @ ann, old no. 9"        | true
-  padded       | " #§2 §N§2 @bob, old no. 9\r\n"    | true
-  unrelated    | "alpha"                            | false
-  longer       | "#§2 §N§2 @bob, old no. 9!"        | false
-  shorter      | "#§2 §N§2 @bob"                    | false
-  other_ticket | "#§21 §N§2 @bob, old no. 9"        | false
-  other_link   | "#§2 §N1§2 @bob, old no. 9"        | false
-  other_person | "#§2 §N§2 @bobby, old no. 9"       | false
+table Claimant | title: Str                          | is_ours: Bool {
+  draft        | "old no. §1 §O§1 @ ann, old no. 9"  | true
+  repaired     | "#§2 §N§2 @ann.lee, old no. 9"      | true
+  no_settings  | "#§2 §O§1 @ann, old no. 9"          | true
+  no_entry_yet | "#§2 §N§2 @ ann, old no. 9"         | true
+  padded       | " #§2 §N§2 @ann.lee, old no. 9\r\n" | true
+  unrelated    | "alpha"                             | false
+  longer       | "#§2 §N§2 @ann.lee, old no. 9!"     | false
+  shorter      | "#§2 §N§2 @ann.lee"                 | false
+  other_ticket | "#§21 §N§2 @ann.lee, old no. 9"     | false
+  other_link   | "#§2 §N1§2 @ann.lee, old no. 9"     | false
+  other_person | "#§2 §N§2 @ann.leeds, old no. 9"    | false
 }
 
 type Claimants = List<Claimant?> where it.size <= 5
@@ -1071,7 +1073,7 @@ test "a new folder is refused just if most of its tickets' copies are somebody e
   })
 
   with_source(originals, () => {
-    configure()
+    configure(both_settings)
     found = claimants.filter_map(claimant => claimant)
     if found.count(each => not each.is_ours) <= found.count(each => each.is_ours) {
       // A title that the command could have written may still be out of date.
@@ -1155,7 +1157,7 @@ test "another ticket isn't taken for one that never arrived" {
 test "a copy is found whatever the old tracker is called" {
   name = each("a&b=c", "a b+c", "a:1", "a/b?#", "%41é")
   with_source(numbered([7]), () => {
-    write_file("move/move.json", move_json.replace("acme", name))
+    configure(MoveJson { name })
     Peers.replies = [FakeResponse { status: 0 }]
     expect run_command("move").exit_code == 0 and run_command("move").exit_code == 0
     expect Peers.writes == 1 and Peers.target[0].external_id == "{name}:7"
@@ -1177,7 +1179,7 @@ test "the settling time is the team's, for a ticket, a comment and the run after
     FakeTicket { number: 1, comments: [FakeComment { number: 1, body: "BROKEN" }] },
   )
   with_source([ticket], () => {
-    set_settle_seconds(seconds)
+    configure(MoveJson { settle_seconds: seconds })
     for waits in [4, 5] {  // The second run also waits before it starts.
       start = Clock.monotonic()
       expect_run_says(1, "it failed 4 times")
@@ -1473,7 +1475,7 @@ test "a slow tracker that ignores the filter gets nothing twice" {
   set_time_limit(120s)
   Peers.ignores_filter = true
   with_sample(() => {
-    set_settle_seconds(600)
+    configure(MoveJson { settle_seconds: 600 })
     set_peer_deadline("target", 600s)
     set_peer("target", :flaky(30))
     _ = simulate(only: [], () => run_command("move"))
@@ -1774,18 +1776,18 @@ test "each old mark is repaired, listed or reported, and no edit is lost" (
 // ## Links and names
 
 test "a mistake in links is named, and nothing is written" {
-  (right, wrong, message) = each(
-    ("https://old.example/", "https://old.example", "links.site must end with /"),
-    ("https://old.example/", "old.example/", "links.site must be an http"),
-    ("https://old.example/", "https://", "links.site must be an http"),
-    ("https://new.example/t/", "ftp://new.example/t/", "links.new must be an http"),
-    ("https://new.example/t/", "https://new.example/t /", "links.new must be an http"),
-    ("https://new.example/t/", "http://old.example/t/", "links.new can't be"),
-    (`, "new": "https://new.example/t/"`, "", "links.new"),
-    (`, "old": "tickets/"`, "", "links.old"),
+  (links, message) = each(
+    (Links { ..usual_links, site: "https://old.example" }, "links.site must end with /"),
+    (Links { ..usual_links, site: "old.example/" }, "links.site must be an http"),
+    (Links { ..usual_links, site: "https://" }, "links.site must be an http"),
+    (Links { ..usual_links, new: "ftp://new.example/t/" }, "links.new must be an http"),
+    (Links { ..usual_links, new: "https://new.example/t /" }, "links.new must be an http"),
+    (Links { ..usual_links, new: "http://old.example/t/" }, "links.new can't be"),
+    (Links { ..usual_links, new: none }, "links.new"),
+    (Links { ..usual_links, old_path: none }, "links.old"),
   )
   with_source(numbered([1, 2]), () => {
-    configure(links_on.replace(right, wrong))
+    configure(MoveJson { ..both_settings, links })
     expect_run_is_refused([message])
     expect Peers.requests == 0 and read_file("move/record.json") is none
   })
@@ -1795,10 +1797,25 @@ fn as_body_and_comment(text: Str) -> FakeTicket {
   FakeTicket { body: text, comments: remarks([text]) }
 }
 
-fn expect_body(original: Str, moved: Str, rows: [Str] = []) {
-  with_settings(FakeTicket { body: original }, () => {
-    expect_run_lists(rows)
-    expect Peers.target[0].body == moved
+// Here a name that's rewritten twice shows, since ann's entry is also somebody's old name.
+const chained_names = both_settings.with_author("ann", "bob")
+
+// Moves a text as a body and a comment, and then runs again. `listed` has the cells that
+// unresolved.csv should give each of the two.
+fn expect_rewritten(
+  original: Str,
+  moved: Str,
+  listed: [Str] = [],
+  move_json: MoveJson = both_settings,
+) {
+  with_settings(as_body_and_comment(spell_links(original)), () => {
+    configure(move_json)
+    rows =
+      ["body", "comment 1"].flat_map(place => listed.map(cell => "{place},{spell_links(cell)}"))
+    for _ in 0..2 {
+      expect_run_lists(rows.map(row => row[..]))
+      expect first_texts() == ["Title", spell_links(moved), spell_links(moved)]
+    }
   })
 }
 
@@ -1818,29 +1835,7 @@ test "a link to a ticket leads to its copy" {
     ),
     ("[it]: https://old.example/tickets/2", "[it]: https://new.example/t/102"),
   )
-  expect_body(original, moved)
-}
-
-// Moves a text as a body and a comment. §O and §N stand for the starts of old and new links.
-fn expect_copies(original: Str, moved: Str, listed: Str? = none, more_entries: Str = "") {
-  with_settings(as_body_and_comment(spell_links(original)), () => {
-    write_file(
-      "move/move.json",
-      move_json
-        .replace(`"name"`, "{links_on}, \"names\": true, \"name\"")
-        .replace(`"robert"`, "\"robert\"{more_entries}"),
-    )
-
-    var rows = List<Text>()
-    if listed is some(cell) {
-      rows = ["body,{spell_links(cell)}", "comment 1,{spell_links(cell)}"]
-    }
-
-    for _ in 0..2 {
-      expect_run_lists(rows.map(row => row[..]))
-      expect first_texts() == ["Title", spell_links(moved), spell_links(moved)]
-    }
-  })
+  expect_rewritten(original, moved)
 }
 
 test "a bare address ends before punctuation outside ASCII, and no other address does" {
@@ -1856,40 +1851,44 @@ test "a bare address ends before punctuation outside ASCII, and no other address
     ("[it](§O2#第3条，备份) <§O1?q=a,b>", "[it](§N102) <§N101>"),
     ("https://x.example/wiki/日本語#2", "https://x.example/wiki/日本語#2"),
   )
-  expect_copies(original, moved)
+  expect_rewritten(original, moved)
 }
 
 test "a bare link whose tail may have words in it stays, and is listed whole" {
   text = each("§O2#c3升级前", "§O2#c3...never", "§O2#c3--never", "§O1#c1,§O2#c4")
   cell = if text.has(',') { "\"{text}\"" } else { "{text}" }
-  expect_copies(text, text, cell)
+  expect_rewritten(text, text, [cell])
 }
 
 test "a body may start by talking about a tag" {
   rest = "tags lose text, see §\n\n```\nfoo</code>\n```\n\nAlso §\n\n```\n#2 0xdead\n```"
   text = "{each("The ", "")}<code> {rest}"
-  expect_copies(text.replace("§", "#2"), text.replace("§", "#102"))
+  expect_rewritten(text.replace("§", "#2"), text.replace("§", "#102"))
 }
 
 test "a name becomes its entry, and any other is marked and listed" {
-  expect_body("_@ann_ and @ann's and @ann.lee", "_@bob_ and @bob's and @ ann.lee", [
-    "body,@ann.lee",
-  ])
+  original = "_@ann_ and @ann's and @ann.lee"
+  expect_rewritten(original, "_@bob_ and @bob's and @ ann.lee", ["@ann.lee"], chained_names)
 }
 
 test "an accented letter is part of a name, or of the word before an @" {
   original = "@annémarie josé@example.com 请@ann看一下 @ann’s"
   rest = "josé@example.com 请@ann.lee看一下 @ann.lee’s"
   if each(false, true) {
-    expect_copies(original, "@am {rest}", more_entries: `, "annémarie": "am"`)
+    expect_rewritten(
+      original,
+      "@am {rest}",
+      move_json: both_settings.with_author("annémarie", "am"),
+    )
   } else {
-    expect_copies(original, "@ annémarie {rest}", "@annémarie")
+    expect_rewritten(original, "@ annémarie {rest}", ["@annémarie"])
   }
 }
 
 test "a ticket is created with its links as written and its names marked" {
   title = "https://old.example/tickets/1"
   with_settings(FakeTicket { title, body: "@ann, cc @bob. (@zed) @Ann @zed" }, () => {
+    configure(chained_names)
     expect run_until_write(3).exit_code == 1
     expect first_texts() == [title, "@ ann, cc @ bob. (@ zed) @ Ann @ zed"]
     expect_run_lists(["body,@zed", "body,@Ann"])
@@ -1907,36 +1906,36 @@ test "what's quoted, or only looks like an old address or a name, is left alone"
     (
       `bob@ann.example \@ann @ann/tools https://x.example/@ann [x](/@ann) <code>@ann</code>`,
       "@ann",
-      "@bob",
+      "@ann.lee",
     ),
   )
-  expect_body("{start} {last_word}", "{start} {moved}")
+  expect_rewritten("{start} {last_word}", "{start} {moved}")
 }
 
 test "any other old address stays, and is listed" {
   rest = "https://old.example/tickets/9. ![log](https://old.example/tickets/2/log.png) "
     + "https://old.example/search?q=a,b"
-  expect_body("#9 {rest}", "old no. 9 {rest}", [
-    "body,9",
-    "body,https://old.example/tickets/9",
-    "body,https://old.example/tickets/2/log.png",
-    `body,"https://old.example/search?q=a,b"`,
+  expect_rewritten("#9 {rest}", "old no. 9 {rest}", [
+    "9",
+    "https://old.example/tickets/9",
+    "https://old.example/tickets/2/log.png",
+    `"https://old.example/search?q=a,b"`,
   ])
 }
 
 test "a quote or a line break in an address is quoted in the list" {
   text = "<a href='http://OLD.example/\"a\"\nb'>"
-  expect_body(text, text, ["body,\"http://OLD.example/\"\"a\"\"\nb\""])
+  expect_rewritten(text, text, ["\"http://OLD.example/\"\"a\"\"\nb\""])
 }
 
 test "settings that are added repair a body once, and list what a comment has" {
   with_settings(as_body_and_comment("#2 https://old.example/tickets/2 @ann"), () => {
-    configure("", false)
+    configure(no_settings)
     expect_run_lists([])
     plain = "#102 https://old.example/tickets/2 @ann"
     expect first_texts() == ["Title", plain, plain] and read_file("move/journal.jsonl") is none
 
-    configure()
+    configure(chained_names)
     writes = Peers.writes
     rows: [Str] = ["comment 1,https://old.example/tickets/2", "comment 1,@ann"]
     for _ in 0..2 {
@@ -1964,7 +1963,7 @@ test "a late ticket and a late entry are repaired in a body, and stay listed in 
     expect first_texts() == ["Title", marked, marked]
 
     Peers.source.push(FakeTicket { number: 3 })
-    configure(entries: `"bob": "robert", "zed": "z.k"`)
+    configure(both_settings.with_author("zed", "z.k"))
     expect_run_lists(rows[2..])
     expect first_texts() == ["Title", "https://new.example/t/103 @z.k", marked]
   })
@@ -1973,7 +1972,8 @@ test "a late ticket and a late entry are repaired in a body, and stay listed in 
 fn with_two_mistakes(story: fn()) {
   text = "https://old.example/tickets/2 @bob"
   with_settings(FakeTicket { title: text, comments: remarks([text]) }, () => {
-    configure(links_on.replace("/t/", "/x/"), entries: `"bob": "robret"`)
+    links = Links { ..usual_links, new: "https://new.example/x/" }
+    configure(MoveJson { ..both_settings, links }.with_author("bob", "robret"))
     story()
   })
 }
@@ -1997,7 +1997,7 @@ test "mistakes that a killed run made are repaired in a title, and listed in a c
     _ = first.wait_for_exit(1s)
     expect first_texts() == [mistaken, "", mistaken]
 
-    configure()
+    configure(both_settings)
     expect_run_lists(mistaken_rows)
     expect first_texts() == [corrected, "", mistaken]
   })
@@ -2005,10 +2005,10 @@ test "mistakes that a killed run made are repaired in a title, and listed in a c
 
 test "a link to a removed ticket leads to the number that it had" {
   with_settings(FakeTicket { body: "https://old.example/tickets/2" }, () => {
-    configure("", false)
+    configure(no_settings)
     expect_run_lists([])
     _ = Peers.target.pop()
-    configure()
+    configure(both_settings)
     expect_run_lists([], exit_code: 3)
     expect Peers.target[0].body == "https://new.example/t/102"
   })
@@ -2016,10 +2016,10 @@ test "a link to a removed ticket leads to the number that it had" {
 
 test "a name that somebody marked by hand isn't taken for a draft" {
   with_settings(FakeTicket { body: "@ann" }, () => {
-    configure("", false)
+    configure(no_settings)
     expect_run_lists([])
     Peers.target[0].body = "@ ann"
-    configure()
+    configure(both_settings)
     expect_run_lists([], exit_code: 3)
     expect Peers.target[0].body == "@ ann"
   })
@@ -2027,14 +2027,14 @@ test "a name that somebody marked by hand isn't taken for a draft" {
 
 test "an edit isn't undone for having once been what move.json gave" {
   has_names = each(true, false)
-  edited = if has_names { "@ann" } else { "@bob" }
+  edited = if has_names { "@ann" } else { "@ann.lee" }
   with_settings(FakeTicket { body: "@ann" }, () => {
-    configure(names: has_names)
+    configure(MoveJson { ..both_settings, names: has_names })
     expect_run_lists([])
     Peers.target[0].body = edited
-    configure(names: not has_names)
+    configure(MoveJson { ..both_settings, names: not has_names })
     expect_run_lists([])
-    write_file("move/move.json", move_json.replace(`"name"`, `"names": true, "name"`))
+    configure(MoveJson { names: true }.with_author("ann", "annie"))
     expect_run_lists([], exit_code: 3)
     expect Peers.target[0].body == edited
   })
@@ -2042,13 +2042,13 @@ test "an edit isn't undone for having once been what move.json gave" {
 
 test "nor is an edit undone that was made before any run had finished" {
   with_settings(FakeTicket { body: "@ann" }, () => {
-    configure("", false)
+    configure(no_settings)
     expect run_until_write(2).exit_code == 1
-    Peers.target[0].body = "@bob"
+    Peers.target[0].body = "@ann.lee"
     for has_names in [true, false] {
-      configure("", has_names)
+      configure(MoveJson { names: has_names })
       expect_run_lists([])
-      expect Peers.target[0].body == "@bob"
+      expect Peers.target[0].body == "@ann.lee"
     }
   })
 }
@@ -2057,11 +2057,11 @@ test "nor is an edit undone that does what a repair was turned away from doing" 
   is_refused = each(true, false)
   entry = if is_refused { "REFUSED" } else { "robert" }
   with_settings(FakeTicket { body: "@bob" }, () => {
-    configure(entries: "\"bob\": \"{entry}\"")
+    configure(both_settings.with_author("bob", entry))
     outcome = if is_refused { run_command("move") } else { run_until_write(3) }
     expect outcome.exit_code == 1
     Peers.target[0].body = "@{entry}"
-    configure(entries: `"bob": "rob"`)
+    configure(both_settings.with_author("bob", "rob"))
     expect_run_lists([], exit_code: 3)
     expect Peers.target[0].body == "@{entry}"
   })
@@ -2072,7 +2072,7 @@ test "a new folder takes over the texts that it finds up to date" {
     expect_run_lists([])
     for name in ["record.json", "numbers.csv", "journal.jsonl"] { remove_file("move/{name}") }
     expect_run_lists([])
-    configure()
+    configure(both_settings)
     expect_run_lists(mistaken_rows)
     expect first_texts() == [corrected, "", mistaken]
   })
@@ -2084,7 +2084,7 @@ test "whatever fails under mistaken settings, another run mends or lists it" {
     _ = simulate(() => run_command("move"))
     wait(2m)
     has_comment = Peers.target.any(ticket => not ticket.comments.is_empty())
-    configure()
+    configure(both_settings)
     expect_run_lists(if has_comment { mistaken_rows } else { [] })
     expect first_texts() == [corrected, "", if has_comment { mistaken } else { corrected }]
   })
@@ -2094,9 +2094,9 @@ test "whatever fails while settings are corrected, they can then be taken out" {
   set_time_limit(120s)
   with_two_mistakes(() => {
     expect_run_lists([])
-    configure()
+    configure(both_settings)
     _ = simulate(() => run_command("move"))
-    configure("", false)
+    configure(no_settings)
     expect_run_lists(mistaken_rows)
     expect first_texts() == [Peers.source[0].title, "", mistaken]
   })
@@ -2104,12 +2104,7 @@ test "whatever fails while settings are corrected, they can then be taken out" {
 
 // ## A model of changing settings
 
-table Linking | setting: Str {
-  off         | ""
-  right       | `"links": {"site": "https://a.b/", "old": "", "new": "https://right.b/"}`
-  wrong_new   | `"links": {"site": "https://a.b/", "old": "", "new": "https://wrong.b/"}`
-  wrong_site  | `"links": {"site": "https://c.b/", "old": "", "new": "https://right.b/"}`
-}
+type Linking = off | right | wrong_new | wrong_site
 
 type Naming = off | lacks_zed | right | wrong
 
@@ -2125,6 +2120,19 @@ table Reference | original: Str      | listed: Str {
 
 type World { linking: Linking, naming: Naming, has_third: Bool }
 
+fn World.move_json(self) -> MoveJson {
+  right = Links { site: "https://a.b/", old_path: "", new: "https://right.b/" }
+  links: Links? = match @linking {
+    :off => none
+    :right => right
+    :wrong_new => Links { ..right, new: "https://wrong.b/" }
+    :wrong_site => Links { ..right, site: "https://c.b/" }
+  }
+
+  author = if @naming is :lacks_zed { "cy" } else { "zed" }
+  MoveJson { links, names: @naming is not :off }.with_author(author, @naming.name)
+}
+
 // Returns how the reference should read, and whether it's unresolved.
 fn World.show(self, reference: Reference) -> (Text, Bool) {
   has_links = @linking is :right | :wrong_new
@@ -2135,7 +2143,7 @@ fn World.show(self, reference: Reference) -> (Text, Bool) {
     :late_link if has_links and @has_third => ("{new}103", false)
     :link | :late_link | :page => (reference.original, has_links)
     :ann | :zed if @naming is :off => (reference.original, false)
-    :ann => ("@bob", false)
+    :ann => ("@ann.lee", false)
     :zed => if @naming is :lacks_zed { ("@ zed", true) } else { ("@{@naming.name}", false) }
   }
 }
@@ -2161,12 +2169,7 @@ test "each link and name is repaired, listed or reported, and no edit is lost" (
     for turn, stage in stages {
       if stage.world.has_third { _ = happen(:arrives(3, none)) }
       world = World { ..stage.world, has_third: Peers.source.size == 3 }
-      author = if world.naming is :lacks_zed { "cy" } else { "zed" }
-      configure(
-        world.linking.setting,
-        world.naming is not :off,
-        "\"{author}\": \"{world.naming.name}\"",
-      )
+      configure(world.move_json())
       Peers.source[0].comments.push(FakeComment { number: turn + 1, body: text })
 
       earlier = if Peers.target.is_empty() { List<Text>() } else { first_texts() }
