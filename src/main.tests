@@ -222,7 +222,7 @@ test "a comment that's listed twice is copied once, where it's first listed" {
   })
 }
 
-test "all that the table lacks is listed before anything is copied" {
+test "all that move.json lacks is listed before anything is copied" {
   comments = [FakeComment { number: 1, author: "cy", body: "" }]
   tickets = [
     FakeTicket { number: 1, status: "won't fix", author: "dee", comments },
@@ -573,7 +573,7 @@ test "a comment that's refused after a sending was in doubt isn't sent a third t
   })
 }
 
-test "any other refusal of a comment stops the run" {
+test "a comment that's refused with a status other than 400, 413 or 422 stops the run" {
   status = each(401, 403, 404, 409, 415)
   with_limit(threads([["a", "b"], ["c"]]), () => {
     Peers.comment_refusals = [status]
@@ -667,7 +667,7 @@ type Day { limit: Small, first: Sizes, second: Sizes }
 type Sizes = List<Small> where it.size <= 3
 type Days = List<Day> where it.size <= 3
 
-test "each comment is copied in order or named, as the limit changes" (days: Days) {
+test "each comment is copied in order or named, as the limit on size changes" (days: Days) {
   set_time_limit(120s)
   with_limit(threads([[], []]), () => {
     var copied: List<List<Int>> = [[], []]  // the old numbers of each ticket's copied comments
@@ -952,7 +952,7 @@ test "one tracker that answers at both addresses is refused" {
   with_source([], () => expect_run_is_refused(["SOURCE_URL", "TARGET_URL"]))
 }
 
-test "another tracker may give the copies their old numbers" {
+test "a new tracker that gives the copies their old numbers isn't taken for the old one" {
   with_source(numbered([1, 2]), () => {
     for _ in 0..2 {
       expect run_command("move").exit_code == 0
@@ -1100,7 +1100,7 @@ test "whatever fails, a second project is never mixed into the first" {
   })
 }
 
-test "nor is it after a run that found nothing at all, or if one of the first one's is doubled" {
+test "a second project is refused even after a run that found nothing, or with a doubled copy" {
   with_source([], () => {
     is_doubled = each(false, true)
     if not is_doubled { expect run_command("move").exit_code == 0 }
@@ -1188,7 +1188,7 @@ test "the settling time is the team's, for a ticket, a comment and the run after
   })
 }
 
-test "a rate limit is waited out" {
+test "any write waits out a Retry-After of a quarter of an hour" {
   with_sample(() => {
     Peers.rate_limited_write = each(1..=7)
     start = Clock.monotonic()
@@ -1305,7 +1305,7 @@ fn SteadyLimit.limit(self) -> Limit {
   Limit { interval: 100ms * @tenths, burst: @burst, limiter: @limiter, hint: hints[@hint - 1] }
 }
 
-test "any steady limits only slow a move" (source: SteadyLimit?, target: SteadyLimit?) {
+test "steady rate limits only slow a move" (source: SteadyLimit?, target: SteadyLimit?) {
   set_time_limit(120s)
   if source is some(steady) { Peers.limits["source"] = steady.limit() }
   if target is some(steady) { Peers.limits["target"] = steady.limit() }
@@ -1315,7 +1315,7 @@ test "any steady limits only slow a move" (source: SteadyLimit?, target: SteadyL
   })
 }
 
-test "so do the strictest, even if the allowance only comes back each minute or hour" {
+test "the strictest limits only slow a move, even if they only let up each minute or hour" {
   set_time_limit(120s)
   (limiter, burst) = each((Limiter.bucket, 1), (:punitive, 1), (:window, 1), (:window, 6))
   hint = hints[each(0..hints.size)]
@@ -1339,7 +1339,7 @@ test "a lone 429 adds nothing to the time between reading a copy and repairing i
   })
 }
 
-test "a tracker that never lets up stops the run, after about an hour" {
+test "a rate limit that never lets up stops the run, after about an hour" {
   set_time_limit(120s)
   hint = each(Hint.nothing, Hint.seconds(0), Hint.seconds(600))
   with_sample(() => {
@@ -1356,7 +1356,7 @@ test "a tracker that never lets up stops the run, after about an hour" {
   })
 }
 
-test "so does one that only ever turns a repair away" {
+test "a repair that gets nothing but 429s stops the run, after about an hour" {
   set_time_limit(120s)
   Peers.target = [FakeTicket { number: 1, external_id: "acme:7", body: "BUSY old no. 7" }]
   with_source([FakeTicket { number: 7, body: "BUSY #7" }], () => {
@@ -1912,7 +1912,7 @@ test "what's quoted, or only looks like an old address or a name, is left alone"
   expect_rewritten("{start} {last_word}", "{start} {moved}")
 }
 
-test "any other old address stays, and is listed" {
+test "an old address that isn't a link to a known ticket stays, and is listed" {
   rest = "https://old.example/tickets/9. ![log](https://old.example/tickets/2/log.png) "
     + "https://old.example/search?q=a,b"
   expect_rewritten("#9 {rest}", "old no. 9 {rest}", [
@@ -2040,7 +2040,7 @@ test "an edit isn't undone for having once been what move.json gave" {
   })
 }
 
-test "nor is an edit undone that was made before any run had finished" {
+test "an edit isn't undone for having been made before any run had finished" {
   with_settings(FakeTicket { body: "@ann" }, () => {
     configure(no_settings)
     expect run_until_write(2).exit_code == 1
@@ -2053,7 +2053,7 @@ test "nor is an edit undone that was made before any run had finished" {
   })
 }
 
-test "nor is an edit undone that does what a repair was turned away from doing" {
+test "an edit isn't undone for doing what a repair was turned away from doing" {
   is_refused = each(true, false)
   entry = if is_refused { "REFUSED" } else { "robert" }
   with_settings(FakeTicket { body: "@bob" }, () => {
@@ -2078,7 +2078,7 @@ test "a new folder takes over the texts that it finds up to date" {
   })
 }
 
-test "whatever fails under mistaken settings, another run mends or lists it" {
+test "whatever fails under mistaken settings, another run mends or lists the mistakes" {
   set_time_limit(120s)
   with_two_mistakes(() => {
     _ = simulate(() => run_command("move"))

@@ -280,7 +280,7 @@ test "a byte-order mark changes nothing" (pieces: List<Piece>) {
     == in_body(text).map(span => span.start)
 }
 
-test "the other code elements quote just what code does" (pieces: List<Piece>) {
+test "script, style, kbd, samp and tt quote just what a code element does" (pieces: List<Piece>) {
   text = markdown(pieces)
   for name in ["script", "STYLE", "kbd", "samp", "tt"] {
     other = text.replace("code", name)

@@ -110,7 +110,7 @@ test "what was written in another wording is listed if it would now read differe
   expect prose.to_list(both_settings(), no_settings()) == differences
 }
 
-// The mark then reads as the name `old`. NOTES.md asks the owner about that.
+// The mark then reads as the name `old`. README.md lists that among its limits.
 test "an @ that stands just before a mention is kept" {
   expect Prose.of_body("@#7").rewritten(both_settings()) == "@old no. 7"
 }
