@@ -170,7 +170,7 @@ fn external_ids() -> Text {
   Peers.target.map(ticket => ticket.external_id else "none").join(" ")
 }
 
-// ## A sample move
+// ## Sample moves
 
 // Old tickets 2 and 3 become 1 and 2, so a mention that's rewritten twice ends up wrong.
 fn with_sample(story: fn()) {
@@ -198,6 +198,19 @@ fn expect_sample_is_moved() {
   expect read_file("move/numbers.csv") == "old,new\n2,1\n3,2\n"
   expect read_file("move/unresolved.csv")
     == "old_ticket,new_ticket,place,reference\n2,1,body,1\n3,2,parent,99\n3,2,comment 5,40\n"
+}
+
+// A comment that's too long for a tracker whose `comment_limit` is `short_limit`.
+const long = "x".repeat(30)
+const short_limit = 20
+
+// Old tickets 1 and 2 mention each other, and become 101 and 102.
+fn with_pair(story: fn()) {
+  tickets = [
+    FakeTicket { number: 1, body: "see #2", comments: remarks(["a", long]) },
+    FakeTicket { number: 2, body: "see #1", parent: 1, comments: remarks(["b #1"]) },
+  ]
+  with_copies_from_101(tickets, story)
 }
 
 // ## Reading the old tracker
@@ -480,11 +493,9 @@ test "an edited comment is left alone, and is only reported if it has mentions" 
 
 // ## Refused comments
 
-const long = "x".repeat(30)
-
-// The new tracker numbers from 101, and refuses a comment of over 20 bytes.
-fn with_limit(tickets: [FakeTicket], story: fn()) {
-  Peers.comment_limit = 20
+// The new tracker numbers from 101, and refuses a long comment.
+fn with_comment_limit(tickets: [FakeTicket], story: fn()) {
+  Peers.comment_limit = short_limit
   with_copies_from_101(tickets, story)
 }
 
@@ -505,16 +516,9 @@ fn too_long(ticket: Int, comment: Int) -> Text {
   skipped(ticket, comment, 422, `"{\"error\": \"too long\"}"`)
 }
 
-fn with_long_comment(story: fn()) {
-  tickets = [
-    FakeTicket { number: 1, body: "see #2", comments: remarks(["a", long]) },
-    FakeTicket { number: 2, body: "see #1", parent: 1, comments: remarks(["b #1"]) },
-  ]
-  with_limit(tickets, story)
-}
-
 test "a refused comment is skipped and named, and the move is finished" {
-  with_long_comment(() => {
+  Peers.comment_limit = short_limit
+  with_pair(() => {
     expect_run_says_only(3, too_long(1, 2))
     expect Peers.target.map(ticket => (ticket.body, ticket.parent))
       == [("see #102", none), ("see #101", some(101))]
@@ -525,7 +529,8 @@ test "a refused comment is skipped and named, and the move is finished" {
 }
 
 test "each rerun tries a refused comment again, until it's accepted" {
-  with_long_comment(() => {
+  Peers.comment_limit = short_limit
+  with_pair(() => {
     expect_run_says_only(3, too_long(1, 2))
     writes = Peers.writes
     start = Clock.monotonic()
@@ -542,7 +547,7 @@ test "each rerun tries a refused comment again, until it's accepted" {
 }
 
 test "each refused comment is named with its own status" {
-  with_limit(threads([["a"], ["b"], ["c"], ["d"]]), () => {
+  with_comment_limit(threads([["a"], ["b"], ["c"], ["d"]]), () => {
     Peers.comment_refusals = [400, 413, 422]
     expect_run_says_only(
       3,
@@ -553,7 +558,7 @@ test "each refused comment is named with its own status" {
 }
 
 test "a refused comment's references are listed, and a rerun rewrites it afresh" {
-  with_limit(threads([["#9 #2 {long}"], []]), () => {
+  with_comment_limit(threads([["#9 #2 {long}"], []]), () => {
     expect_run_lists(["comment 1,9"], exit_code: 3)
     Peers.source.push(FakeTicket { number: 9 })
     Peers.comment_limit = none
@@ -563,7 +568,7 @@ test "a refused comment's references are listed, and a rerun rewrites it afresh"
 }
 
 test "a comment that's refused after a sending was in doubt isn't sent a third time" {
-  with_limit(threads([[long], ["b"]]), () => {
+  with_comment_limit(threads([[long], ["b"]]), () => {
     Peers.comment_refusals = [500]
     start = Clock.monotonic()
     outcome = run_command("move")
@@ -575,7 +580,7 @@ test "a comment that's refused after a sending was in doubt isn't sent a third t
 
 test "a comment that's refused with a status other than 400, 413 or 422 stops the run" {
   status = each(401, 403, 404, 409, 415)
-  with_limit(threads([["a", "b"], ["c"]]), () => {
+  with_comment_limit(threads([["a", "b"], ["c"]]), () => {
     Peers.comment_refusals = [status]
     expect_run_says(1, "now 101: comment 1: the new tracker refused it with status {status}")
     expect Peers.sent_comments == ["a"]
@@ -585,7 +590,7 @@ test "a comment that's refused with a status other than 400, 413 or 422 stops th
 test "a ticket or a repair stops the run with a status that a comment is skipped for" {
   status = each(400, 413, 422)
   is_repair = each(false, true)
-  with_limit([FakeTicket { number: 1, body: "#1", comments: remarks(["a"]) }], () => {
+  with_comment_limit([FakeTicket { number: 1, body: "#1", comments: remarks(["a"]) }], () => {
     Peers.replies = [FakeResponse { status }]
     if is_repair { Peers.replies.insert(0, FakeResponse { status: 0 }) }
     task = if is_repair { "finish old ticket 1, now 101" } else { "copy old ticket 1" }
@@ -595,7 +600,7 @@ test "a ticket or a repair stops the run with a status that a comment is skipped
 }
 
 test "the comments after a refused one are copied, and then it's never sent out of order" {
-  with_limit(threads([["a", long, "c", "{long}!"]]), () => {
+  with_comment_limit(threads([["a", long, "c", "{long}!"]]), () => {
     expect_run_says_only(3, too_long(1, 2) + too_long(1, 4))
     expect bodies(Peers.target[0]) == ["a", "c"]
 
@@ -608,12 +613,12 @@ test "the comments after a refused one are copied, and then it's never sent out 
 }
 
 test "a run that stops later has still named a refused comment" {
-  with_limit(threads([[long, "b", "FORBIDDEN"]]), () => expect_run_says(1, too_long(1, 1)))
+  with_comment_limit(threads([[long, "b", "FORBIDDEN"]]), () => expect_run_says(1, too_long(1, 1)))
 }
 
 test "a refusal is named on one line, whatever the tracker's reason" {
   reason = each("", "a\nb\r\n", "\u{1b}[2J\u{2028}", "é\n".repeat(5000))
-  with_limit(threads([[long]]), () => {
+  with_comment_limit(threads([[long]]), () => {
     created = FakeResponse { status: 201, body: `{"number": 101, "external_id": "acme:1"}` }
     Peers.replies = [created, FakeResponse { status: 400, body: reason }]
     outcome = run_command("move")
@@ -624,7 +629,7 @@ test "a refusal is named on one line, whatever the tracker's reason" {
 
 test "a comment that's accepted at last counts as sent with the settings of that run" {
   with_two_mistakes(() => {
-    Peers.comment_limit = 20
+    Peers.comment_limit = short_limit
     expect_run_lists([], exit_code: 3)
     Peers.comment_limit = none
     configure(both_settings)
@@ -636,7 +641,7 @@ test "a comment that's accepted at last counts as sent with the settings of that
 }
 
 test "a new folder copies a refused comment in its place, once the later copies are removed" {
-  with_limit(threads([["a", long, "c"]]), () => {
+  with_comment_limit(threads([["a", long, "c"]]), () => {
     expect_run_says_only(3, too_long(1, 2))
     Peers.comment_limit = none
     _ = Peers.target[0].comments.pop()
@@ -647,7 +652,7 @@ test "a new folder copies a refused comment in its place, once the later copies 
 
 test "whatever fails, a refused comment is named, and nothing is doubled or out of order" {
   set_time_limit(120s)
-  with_limit(threads([[long, "b", "{long}!"]]), () => {
+  with_comment_limit(threads([[long, "b", "{long}!"]]), () => {
     _ = simulate(() => run_command("move"))
     wait(2m)
     is_passed = Peers.target.any(ticket => not ticket.comments.is_empty())
@@ -669,7 +674,7 @@ type Days = List<Day> where it.size <= 3
 
 test "each comment is copied in order or named, as the limit on size changes" (days: Days) {
   set_time_limit(120s)
-  with_limit(threads([[], []]), () => {
+  with_comment_limit(threads([[], []]), () => {
     var copied: List<List<Int>> = [[], []]  // the old numbers of each ticket's copied comments
     for day in days {
       Peers.comment_limit = day.limit
@@ -1251,14 +1256,6 @@ test "a tracker that drops the external id stops the run" {
 
 // ## Steady rate limits
 
-fn with_pair(story: fn()) {
-  tickets = [
-    FakeTicket { number: 1, body: "see #2", comments: remarks(["a", "b"]) },
-    FakeTicket { number: 2, body: "see #1", parent: 1 },
-  ]
-  with_copies_from_101(tickets, story)
-}
-
 test "a new tracker that takes one request a second is filled in one run" {
   hint = each(Hint.seconds(1), Hint.seconds(0), Hint.nothing)
   Peers.limits["target"] = Limit { interval: 1s, hint }
@@ -1266,7 +1263,7 @@ test "a new tracker that takes one request a second is filled in one run" {
     expect_run_says_only(0, "")
     expect Peers.target.map(ticket => (ticket.body, ticket.parent))
       == [("see #102", none), ("see #101", some(101))]
-    expect Peers.target.map(bodies) == [["a", "b"], []]
+    expect Peers.target.map(bodies) == [["a", long], ["b #101"]]
   })
 }
 
