@@ -12,14 +12,14 @@ with Peers = Trackers {}
 
 // ## Old tickets
 
-fn numbered(numbers: [Int]) -> List<FakeTicket> { numbers.map(number => FakeTicket { number }) }
+pub fn numbered(numbers: [Int]) -> List<FakeTicket> { numbers.map(number => FakeTicket { number }) }
 
 fn remarks(texts: [Str]) -> List<FakeComment> {
   List.filled_by(texts.size, at => FakeComment { number: at + 1, body: texts[at] })
 }
 
 // With so few numbers, tickets often mention each other, and old and new numbers overlap.
-type Small = Int where 1 <= it <= 5
+pub type Small = Int where 1 <= it <= 5
 
 // ## move.json
 
@@ -65,7 +65,7 @@ fn spell_links(text: Str) -> Text {
 // ## Setting the scene
 
 // The old tracker has these tickets, and the folder `move` is new.
-fn with_source(tickets: [FakeTicket], story: fn()) {
+pub fn with_source(tickets: [FakeTicket], story: fn()) {
   Peers.source = copy tickets
   variables: [Str] = [
     "SOURCE_URL={peer_address("source")}",
@@ -107,14 +107,14 @@ fn with_settings(first: FakeTicket, story: fn()) {
 // ## Running the command once
 
 // Standard error has the message somewhere in it.
-fn expect_run_says(exit_code: Int, message: Str) {
+pub fn expect_run_says(exit_code: Int, message: Str) {
   outcome = run_command("move")
   expect outcome.exit_code == exit_code
   expect outcome.stderr.contains(message)
 }
 
 // Standard error is exactly this.
-fn expect_run_says_only(exit_code: Int, stderr: Str) {
+pub fn expect_run_says_only(exit_code: Int, stderr: Str) {
   outcome = run_command("move")
   expect outcome.exit_code == exit_code and outcome.stderr == stderr
 }
@@ -159,7 +159,7 @@ fn left_alone(outcome: CommandResult) -> List<Text> {
   outcome.stderr.lines().map(line => "{line.trim_prefix("tracker-move: left alone: ")}")
 }
 
-fn bodies(ticket: FakeTicket) -> List<Text> { ticket.comments.map(comment => comment.body) }
+pub fn bodies(ticket: FakeTicket) -> List<Text> { ticket.comments.map(comment => comment.body) }
 
 // The title, the body and the comments of the first ticket's copy.
 fn first_texts() -> List<Text> {
@@ -173,7 +173,7 @@ fn external_ids() -> Text {
 // ## Sample moves
 
 // Old tickets 2 and 3 become 1 and 2, so a mention that's rewritten twice ends up wrong.
-fn with_sample(story: fn()) {
+pub fn with_sample(story: fn()) {
   comments = [
     FakeComment { number: 8, body: "+1" },
     FakeComment { number: 5, author: "bob", body: "See #2 and #40" },
@@ -187,7 +187,7 @@ fn with_sample(story: fn()) {
 }
 
 // The fakes check at each call that nothing is copied twice.
-fn expect_sample_is_moved() {
+pub fn expect_sample_is_moved() {
   expect run_command("move").exit_code == 0
   expect Peers.target.map(ticket => (ticket.title, ticket.body, ticket.parent)) == [
     ("Part of #2", "Unlike `#3` and old no. 1", some(2)),
@@ -201,11 +201,11 @@ fn expect_sample_is_moved() {
 }
 
 // A comment that's too long for a tracker whose `comment_limit` is `short_limit`.
-const long = "x".repeat(30)
+pub const long = "x".repeat(30)
 const short_limit = 20
 
 // Old tickets 1 and 2 mention each other, and become 101 and 102.
-fn with_pair(story: fn()) {
+pub fn with_pair(story: fn()) {
   tickets = [
     FakeTicket { number: 1, body: "see #2", comments: remarks(["a", long]) },
     FakeTicket { number: 2, body: "see #1", parent: 1, comments: remarks(["b #1"]) },
@@ -390,20 +390,6 @@ test "a rerun leaves people's edits alone, and says so" {
       "tracker-move: left alone: old ticket 2, now 1: it has been given another parent",
       "tracker-move: left alone: old ticket 3, now 2: the body has changed, so check its mentions",
     ]
-  })
-}
-
-test "an edit that's made while a repair waits for the rate limit is left alone" {
-  with_sample(() => {
-    Peers.rate_limited_write = 3
-    _ = tasks.all(
-      () => expect_run_says(3, "old ticket 2, now 1: the title has changed"),
-      () => {
-        _ = tasks.sleep(5m)
-        Peers.target[0].title = "Edited"
-      },
-    )
-    expect (Peers.target[0].title, Peers.target[0].parent) == ("Edited", some(2))
   })
 }
 
@@ -1193,48 +1179,6 @@ test "the settling time is the team's, for a ticket, a comment and the run after
   })
 }
 
-test "any write waits out a Retry-After of a quarter of an hour" {
-  with_sample(() => {
-    Peers.rate_limited_write = each(1..=7)
-    start = Clock.monotonic()
-    expect_sample_is_moved()
-    expect Clock.monotonic() - start >= 15m
-  })
-}
-
-test "a rate limit of exactly an hour is waited out" {
-  with_source(numbered([7]), () => {
-    Peers.rate_limited_write = 1
-    Peers.retry_after = 3600
-    expect run_command("move").exit_code == 0
-  })
-}
-
-test "any request waits out a rate limit of up to an hour" {
-  requests = 19  // in a move of the sample
-  with_sample(() => {
-    Peers.rate_limited_request = each(1..=requests)
-    Peers.retry_after = each(1, 3600)
-    start = Clock.monotonic()
-    expect_sample_is_moved()
-    expect (Clock.monotonic() - start).seconds() >= Peers.retry_after
-
-    // A repair's copy is read again too.
-    is_repair = Peers.rate_limited_request is some(9 | 11)
-    expect Peers.requests == requests + if is_repair { 2 } else { 1 }
-  })
-}
-
-test "a rate limit of over an hour stops the run, and the next one carries on" {
-  with_sample(() => {
-    Peers.rate_limited_write = each(1, 3, 6)  // a ticket, a repair and a comment
-    Peers.retry_after = 7200
-    start = Clock.monotonic()
-    expect run_command("move").exit_code == 1 and Clock.monotonic() - start < 1m
-    expect_sample_is_moved()
-  })
-}
-
 test "a tracker that gives two tickets one number stops the run" {
   with_source(numbered([7, 8]), () => {
     Peers.replies = ["acme:7", "acme:8"].map(id => FakeResponse {
@@ -1251,124 +1195,6 @@ test "a tracker that drops the external id stops the run" {
     Peers.replies = [FakeResponse { status: 201, body: `{"number": 1}` }]
     expect_run_says(1, "didn't keep the external_id of number 1")
     expect Peers.writes == 1
-  })
-}
-
-// ## Steady rate limits
-
-test "a new tracker that takes one request a second is filled in one run" {
-  hint = each(Hint.seconds(1), Hint.seconds(0), Hint.nothing)
-  Peers.limits["target"] = Limit { interval: 1s, hint }
-  with_pair(() => {
-    expect_run_says_only(0, "")
-    expect Peers.target.map(ticket => (ticket.body, ticket.parent))
-      == [("see #102", none), ("see #101", some(101))]
-    expect Peers.target.map(bodies) == [["a", long], ["b #101"]]
-  })
-}
-
-test "an edit that's made during the wait for a lone 429 is kept and reported" {
-  with_pair(() => {
-    Peers.rate_limited_write = 3
-    Peers.retry_after = 10
-    _ = tasks.all(
-      () => expect_run_says(3, "old ticket 1, now 101: the body has changed"),
-      () => {
-        _ = tasks.sleep(9s)
-        Peers.target[0].body = "Edited"
-      },
-    )
-    expect Peers.target[0].body == "Edited"
-  })
-}
-
-test "an old tracker that takes five requests a second is read in one run" {
-  set_time_limit(120s)
-  Peers.limits["source"] = Limit { interval: 200ms, burst: 5 }
-  with_source(numbered(List.filled_by(300, at => at + 1)), () => {
-    expect_run_says_only(0, "")
-    expect Peers.target.size == 300
-  })
-}
-
-type Tenths = Int where 1 <= it <= 100
-
-// An interval of up to 10 seconds.
-type SteadyLimit { tenths: Tenths, burst: Small, limiter: Limiter, hint: Small }
-
-const hints: List<Hint> = [:time_left, :nothing, :seconds(0), :seconds(1), :seconds(10)]
-
-fn SteadyLimit.limit(self) -> Limit {
-  Limit { interval: 100ms * @tenths, burst: @burst, limiter: @limiter, hint: hints[@hint - 1] }
-}
-
-test "steady rate limits only slow a move" (source: SteadyLimit?, target: SteadyLimit?) {
-  set_time_limit(120s)
-  if source is some(steady) { Peers.limits["source"] = steady.limit() }
-  if target is some(steady) { Peers.limits["target"] = steady.limit() }
-  with_sample(() => {
-    expect_sample_is_moved()
-    expect Peers.writes == 7 and Peers.longest_gap < 12s
-  })
-}
-
-test "the strictest limits only slow a move, even if they only let up each minute or hour" {
-  set_time_limit(120s)
-  (limiter, burst) = each((Limiter.bucket, 1), (:punitive, 1), (:window, 1), (:window, 6))
-  hint = hints[each(0..hints.size)]
-  Peers.limits["source"] = Limit { interval: 10s, burst, limiter, hint }
-  Peers.limits["target"] = Limit { interval: 10s, burst, limiter, hint }
-  with_sample(() => {
-    expect_sample_is_moved()
-    paid_until = Moment.from_ms(Clock.now().ms().round_up(3_600_000))  // The hour's is used up.
-    Peers.limits["source"] = Limit { interval: 10s, burst: 360, limiter: :window, hint, paid_until }
-    expect_sample_is_moved()
-    expect Peers.writes == 7 and Peers.longest_gap < 12s
-  })
-}
-
-test "a lone 429 adds nothing to the time between reading a copy and repairing it" {
-  with_sample(() => {
-    Peers.rate_limited_request = each(1..=19)
-    Peers.retry_after = each(0, 1, 900)
-    expect_sample_is_moved()
-    expect Peers.longest_gap < 100ms
-  })
-}
-
-test "a rate limit that never lets up stops the run, after about an hour" {
-  set_time_limit(120s)
-  hint = each(Hint.nothing, Hint.seconds(0), Hint.seconds(600))
-  with_sample(() => {
-    peer = each("source", "target")
-    burst = if peer == "source" { 1 } else { each(1..=7) }  // It then refuses each kind of request.
-    Peers.limits[peer] = Limit { interval: 24h, burst, hint }
-
-    // A repair has its own wait, before the next reading of its copy waits for an hour.
-    earlier_wait = if burst is 4 | 6 and hint is :seconds(seconds) { 1s * seconds } else { 0s }
-    start = Clock.monotonic() + earlier_wait
-    expect run_command("move").exit_code == 1 and 1h <= Clock.monotonic() - start < 70m
-    Peers.limits = Map()
-    expect_sample_is_moved()
-  })
-}
-
-test "a repair that gets nothing but 429s stops the run, after about an hour" {
-  set_time_limit(120s)
-  Peers.target = [FakeTicket { number: 1, external_id: "acme:7", body: "BUSY old no. 7" }]
-  with_source([FakeTicket { number: 7, body: "BUSY #7" }], () => {
-    start = Clock.monotonic()
-    expect_run_says(1, "can't finish old ticket 7, now 1: the peer is busy")
-    expect 1h <= Clock.monotonic() - start < 70m
-  })
-}
-
-test "a steady limit doubles and reorders nothing, whatever else fails" {
-  set_time_limit(120s)
-  Peers.limits["target"] = Limit { interval: 1s }
-  with_sample(() => {
-    _ = simulate(() => run_command("move"))
-    expect_sample_is_moved()
   })
 }
 
@@ -1786,7 +1612,7 @@ test "a mistake in links is named, and nothing is written" {
   with_source(numbered([1, 2]), () => {
     configure(MoveJson { ..both_settings, links })
     expect_run_is_refused([message])
-    expect Peers.requests == 0 and read_file("move/record.json") is none
+    expect Peers.requests.is_empty() and read_file("move/record.json") is none
   })
 }
 

@@ -75,7 +75,7 @@ pub shared type Trackers {
   pub is_one_tracker: Bool = false,  // The new tracker answers at the old one's address too.
   pub writes: Int = 0,
   pub rate_limited_write: Int? = none,
-  pub requests: Int = 0,
+  pub requests: List<Text> = [],  // such as "target PATCH /tickets/1"
   pub rate_limited_request: Int? = none,
   pub retry_after: Int = 900,
   pub read_at: Moment = Moment.epoch(),  // of the latest read
@@ -106,8 +106,8 @@ pub Trackers is Peers {
       return FakeResponse { status: 401 }
     }
 
-    @requests += 1
-    if @requests == @rate_limited_request { return @rate_limit() }
+    @requests.push("{request.peer} {request.route[0]} /{request.route[1..].join("/")}")
+    if @requests.size == @rate_limited_request { return @rate_limit() }
     if edit @limits.get(request.peer) is some(limit) {
       if limit.refusal(request) is some(reply) { return reply }
     }
