@@ -18,6 +18,10 @@ pub fn remarks(texts: [Str]) -> List<FakeComment> {
   List.filled_by(texts.size, at => FakeComment { number: at + 1, body: texts[at] })
 }
 
+pub fn as_body_and_comment(text: Str) -> FakeTicket {
+  FakeTicket { body: text, comments: remarks([text]) }
+}
+
 // With so few numbers, tickets often mention each other, and old and new numbers overlap.
 pub type Small = Int where 1 <= it <= 5
 
@@ -38,14 +42,17 @@ pub data Links { site: Text, old_path: Text?, new: Text? }
 
 Links is Json { old_path as "old" }
 
-const usual_links = Links {
+pub const usual_links = Links {
   site: "https://old.example/",
   old_path: "tickets/",
   new: "https://new.example/t/",
 }
 
-const no_settings = MoveJson {}
-const both_settings = MoveJson { links: usual_links, names: true }
+pub const no_settings = MoveJson {}
+pub const both_settings = MoveJson { links: usual_links, names: true }
+
+// Here a name that's rewritten twice shows, since ann's entry is also somebody's old name.
+pub const chained_names = both_settings.with_author("ann", "bob")
 
 pub fn MoveJson.with_author(take self, name: Str, entry: Str) -> MoveJson {
   var changed = self
@@ -58,7 +65,7 @@ pub fn configure(move_json: MoveJson, folder: Str = "move") {
 }
 
 // In `text`, §O and §N stand for the starts of old and new links.
-fn spell_links(text: Str) -> Text {
+pub fn spell_links(text: Str) -> Text {
   text.replace("§O", "https://old.example/tickets/").replace("§N", "https://new.example/t/")
 }
 
@@ -120,7 +127,7 @@ pub fn expect_run_says_only(exit_code: Int, stderr: Str) {
 }
 
 // unresolved.csv has just these rows, each a place and a reference in old ticket 1, now 101.
-fn expect_run_lists(rows: [Str], exit_code: Int = 0) {
+pub fn expect_run_lists(rows: [Str], exit_code: Int = 0) {
   outcome = run_command("move")
   expect outcome.exit_code == exit_code
   expect outcome.stdout.contains("Unresolved references: {rows.size},")
@@ -202,7 +209,7 @@ pub fn expect_sample_is_moved() {
 
 // A comment that's too long for a tracker whose `comment_limit` is `short_limit`.
 pub const long = "x".repeat(30)
-const short_limit = 20
+pub const short_limit = 20
 
 // Old tickets 1 and 2 mention each other, and become 101 and 102.
 pub fn with_pair(story: fn()) {
@@ -610,19 +617,6 @@ test "a refusal is named on one line, whatever the tracker's reason" {
     outcome = run_command("move")
     expect outcome.exit_code == 3 and outcome.stderr.lines().size == 1
     expect outcome.stderr.starts_with(skipped(1, 1, 400, "").trim())
-  })
-}
-
-test "a comment that's accepted at last counts as sent with the settings of that run" {
-  with_two_mistakes(() => {
-    Peers.comment_limit = short_limit
-    expect_run_lists([], exit_code: 3)
-    Peers.comment_limit = none
-    configure(both_settings)
-    for _ in 0..2 {
-      expect_run_lists([])
-      expect first_texts() == [corrected, "", corrected]
-    }
   })
 }
 
@@ -1304,334 +1298,5 @@ test "a slow tracker that ignores the filter gets nothing twice" {
     _ = simulate(only: [], () => run_command("move"))
     set_peer("target", :ok)
     expect_sample_is_moved()
-  })
-}
-
-// ## Links and names
-
-test "a mistake in links is named, and nothing is written" {
-  (links, message) = each(
-    (Links { ..usual_links, site: "https://old.example" }, "links.site must end with /"),
-    (Links { ..usual_links, site: "old.example/" }, "links.site must be an http"),
-    (Links { ..usual_links, site: "https://" }, "links.site must be an http"),
-    (Links { ..usual_links, new: "ftp://new.example/t/" }, "links.new must be an http"),
-    (Links { ..usual_links, new: "https://new.example/t /" }, "links.new must be an http"),
-    (Links { ..usual_links, new: "http://old.example/t/" }, "links.new can't be"),
-    (Links { ..usual_links, new: none }, "links.new"),
-    (Links { ..usual_links, old_path: none }, "links.old"),
-  )
-  with_source(numbered([1, 2]), () => {
-    configure(MoveJson { ..both_settings, links })
-    expect_run_is_refused([message])
-    expect Peers.requests.is_empty() and read_file("move/record.json") is none
-  })
-}
-
-fn as_body_and_comment(text: Str) -> FakeTicket {
-  FakeTicket { body: text, comments: remarks([text]) }
-}
-
-// Here a name that's rewritten twice shows, since ann's entry is also somebody's old name.
-const chained_names = both_settings.with_author("ann", "bob")
-
-// Moves a text as a body and a comment, and then runs again. `listed` has the cells that
-// unresolved.csv should give each of the two.
-fn expect_rewritten(
-  original: Str,
-  moved: Str,
-  listed: [Str] = [],
-  move_json: MoveJson = both_settings,
-) {
-  with_settings(as_body_and_comment(spell_links(original)), () => {
-    configure(move_json)
-    rows =
-      ["body", "comment 1"].flat_map(place => listed.map(cell => "{place},{spell_links(cell)}"))
-    for _ in 0..2 {
-      expect_run_lists(rows.map(row => row[..]))
-      expect first_texts() == ["Title", spell_links(moved), spell_links(moved)]
-    }
-  })
-}
-
-test "a link to a ticket leads to its copy" {
-  (original, moved) = each(
-    (
-      "See https://old.example/tickets/2, or **http://OLD.example/tickets/2/**.",
-      "See https://new.example/t/102, or **https://new.example/t/102**.",
-    ),
-    (
-      `[#2](https://old.example/tickets/2#comment-3 "see #1") <https://old.example/tickets/1?x=1>`,
-      `[#102](https://new.example/t/102 "see #101") <https://new.example/t/101>`,
-    ),
-    (
-      `[https://old.example/tickets/2](https://old.example/tickets/2) <a href="https://old.example/tickets/2#1">it</a>`,
-      `[https://new.example/t/102](https://new.example/t/102) <a href="https://new.example/t/102">it</a>`,
-    ),
-    ("[it]: https://old.example/tickets/2", "[it]: https://new.example/t/102"),
-  )
-  expect_rewritten(original, moved)
-}
-
-test "a bare address ends before punctuation outside ASCII, and no other address does" {
-  (original, moved) = each(
-    (
-      "详见§O2#note_3，升级前必须先备份数据库。另见#2。",
-      "详见§N102，升级前必须先备份数据库。另见#102。",
-    ),
-    ("See §O2#c3—never deploy this", "See §N102—never deploy this"),
-    ("“§O2” and §O2’s fix", "“§N102” and §N102’s fix"),
-    ("https://x.example/a。见#2", "https://x.example/a。见#102"),
-    ("§O2#comment:3, §O1?a=1&b=x.y#note-4.", "§N102, §N101."),
-    ("[it](§O2#第3条，备份) <§O1?q=a,b>", "[it](§N102) <§N101>"),
-    ("https://x.example/wiki/日本語#2", "https://x.example/wiki/日本語#2"),
-  )
-  expect_rewritten(original, moved)
-}
-
-test "a bare link whose tail may have words in it stays, and is listed whole" {
-  text = each("§O2#c3升级前", "§O2#c3...never", "§O2#c3--never", "§O1#c1,§O2#c4")
-  cell = if text.has(',') { "\"{text}\"" } else { "{text}" }
-  expect_rewritten(text, text, [cell])
-}
-
-test "a body may start by talking about a tag" {
-  rest = "tags lose text, see §\n\n```\nfoo</code>\n```\n\nAlso §\n\n```\n#2 0xdead\n```"
-  text = "{each("The ", "")}<code> {rest}"
-  expect_rewritten(text.replace("§", "#2"), text.replace("§", "#102"))
-}
-
-test "a name becomes its entry, and any other is marked and listed" {
-  original = "_@ann_ and @ann's and @ann.lee"
-  expect_rewritten(original, "_@bob_ and @bob's and @ ann.lee", ["@ann.lee"], chained_names)
-}
-
-test "an accented letter is part of a name, or of the word before an @" {
-  original = "@annémarie josé@example.com 请@ann看一下 @ann’s"
-  rest = "josé@example.com 请@ann.lee看一下 @ann.lee’s"
-  if each(false, true) {
-    expect_rewritten(
-      original,
-      "@am {rest}",
-      move_json: both_settings.with_author("annémarie", "am"),
-    )
-  } else {
-    expect_rewritten(original, "@ annémarie {rest}", ["@annémarie"])
-  }
-}
-
-test "a ticket is created with its links as written and its names marked" {
-  title = "https://old.example/tickets/1"
-  with_settings(FakeTicket { title, body: "@ann, cc @bob. (@zed) @Ann @zed" }, () => {
-    configure(chained_names)
-    expect run_until_write(3).exit_code == 1
-    expect first_texts() == [title, "@ ann, cc @ bob. (@ zed) @ Ann @ zed"]
-    expect_run_lists(["body,@zed", "body,@Ann"])
-    expect first_texts() == ["https://new.example/t/101", "@bob, cc @robert. (@ zed) @ Ann @ zed"]
-  })
-}
-
-test "what's quoted, or only looks like an old address or a name, is left alone" {
-  (start, last_word, moved) = each(
-    (
-      "`https://old.example/tickets/2 @ann` https://old.example.org/tickets/2 https://archive.example/https://old.example/tickets/2",
-      "#2",
-      "#102",
-    ),
-    (
-      `bob@ann.example \@ann @ann/tools https://x.example/@ann [x](/@ann) <code>@ann</code>`,
-      "@ann",
-      "@ann.lee",
-    ),
-  )
-  expect_rewritten("{start} {last_word}", "{start} {moved}")
-}
-
-test "an old address that isn't a link to a known ticket stays, and is listed" {
-  rest = "https://old.example/tickets/9. ![log](https://old.example/tickets/2/log.png) "
-    + "https://old.example/search?q=a,b"
-  expect_rewritten("#9 {rest}", "old no. 9 {rest}", [
-    "9",
-    "https://old.example/tickets/9",
-    "https://old.example/tickets/2/log.png",
-    `"https://old.example/search?q=a,b"`,
-  ])
-}
-
-test "a quote or a line break in an address is quoted in the list" {
-  text = "<a href='http://OLD.example/\"a\"\nb'>"
-  expect_rewritten(text, text, ["\"http://OLD.example/\"\"a\"\"\nb\""])
-}
-
-test "settings that are added repair a body once, and list what a comment has" {
-  with_settings(as_body_and_comment("#2 https://old.example/tickets/2 @ann"), () => {
-    configure(no_settings)
-    expect_run_lists([])
-    plain = "#102 https://old.example/tickets/2 @ann"
-    expect first_texts() == ["Title", plain, plain] and read_file("move/journal.jsonl") is none
-
-    configure(chained_names)
-    writes = Peers.writes
-    rows: [Str] = ["comment 1,https://old.example/tickets/2", "comment 1,@ann"]
-    for _ in 0..2 {
-      expect_run_lists(rows)
-      expect first_texts() == ["Title", "#102 https://new.example/t/102 @bob", plain]
-      expect Peers.writes == writes + 1
-    }
-
-    Peers.target[0].body = plain
-    expect_run_says(3, "old ticket 1, now 101: the body has changed")
-    expect Peers.writes == writes + 1
-  })
-}
-
-test "a late ticket and a late entry are repaired in a body, and stay listed in a comment" {
-  with_settings(as_body_and_comment("https://old.example/tickets/3 @zed"), () => {
-    rows: [Str] = [
-      "body,https://old.example/tickets/3",
-      "body,@zed",
-      "comment 1,https://old.example/tickets/3",
-      "comment 1,@zed",
-    ]
-    expect_run_lists(rows)
-    marked = "https://old.example/tickets/3 @ zed"
-    expect first_texts() == ["Title", marked, marked]
-
-    Peers.source.push(FakeTicket { number: 3 })
-    configure(both_settings.with_author("zed", "z.k"))
-    expect_run_lists(rows[2..])
-    expect first_texts() == ["Title", "https://new.example/t/103 @z.k", marked]
-  })
-}
-
-fn with_two_mistakes(story: fn()) {
-  text = "https://old.example/tickets/2 @bob"
-  with_settings(FakeTicket { title: text, comments: remarks([text]) }, () => {
-    links = Links { ..usual_links, new: "https://new.example/x/" }
-    configure(MoveJson { ..both_settings, links }.with_author("bob", "robret"))
-    story()
-  })
-}
-
-const mistaken = "https://new.example/x/102 @robret"
-const corrected = "https://new.example/t/102 @robert"
-const mistaken_rows: [Str] = ["comment 1,https://old.example/tickets/2", "comment 1,@bob"]
-
-test "mistakes that a killed run made are repaired in a title, and listed in a comment" {
-  with_two_mistakes(() => {
-    lost = FakeResponse { status: 0 }
-    Peers.replies = [
-      lost,
-      lost,
-      FakeResponse { status: 204 },
-      FakeResponse { status: 201, delay_ms: 600_000 },
-    ]
-    first = start_command("move")
-    wait_for(10s, () => Peers.writes == 4)
-    first.signal(:kill)
-    _ = first.wait_for_exit(1s)
-    expect first_texts() == [mistaken, "", mistaken]
-
-    configure(both_settings)
-    expect_run_lists(mistaken_rows)
-    expect first_texts() == [corrected, "", mistaken]
-  })
-}
-
-test "a link to a removed ticket leads to the number that it had" {
-  with_settings(FakeTicket { body: "https://old.example/tickets/2" }, () => {
-    configure(no_settings)
-    expect_run_lists([])
-    _ = Peers.target.pop()
-    configure(both_settings)
-    expect_run_lists([], exit_code: 3)
-    expect Peers.target[0].body == "https://new.example/t/102"
-  })
-}
-
-test "a name that somebody marked by hand isn't taken for a draft" {
-  with_settings(FakeTicket { body: "@ann" }, () => {
-    configure(no_settings)
-    expect_run_lists([])
-    Peers.target[0].body = "@ ann"
-    configure(both_settings)
-    expect_run_lists([], exit_code: 3)
-    expect Peers.target[0].body == "@ ann"
-  })
-}
-
-test "an edit isn't undone for having once been what move.json gave" {
-  has_names = each(true, false)
-  edited = if has_names { "@ann" } else { "@ann.lee" }
-  with_settings(FakeTicket { body: "@ann" }, () => {
-    configure(MoveJson { ..both_settings, names: has_names })
-    expect_run_lists([])
-    Peers.target[0].body = edited
-    configure(MoveJson { ..both_settings, names: not has_names })
-    expect_run_lists([])
-    configure(MoveJson { names: true }.with_author("ann", "annie"))
-    expect_run_lists([], exit_code: 3)
-    expect Peers.target[0].body == edited
-  })
-}
-
-test "an edit isn't undone for having been made before any run had finished" {
-  with_settings(FakeTicket { body: "@ann" }, () => {
-    configure(no_settings)
-    expect run_until_write(2).exit_code == 1
-    Peers.target[0].body = "@ann.lee"
-    for has_names in [true, false] {
-      configure(MoveJson { names: has_names })
-      expect_run_lists([])
-      expect Peers.target[0].body == "@ann.lee"
-    }
-  })
-}
-
-test "an edit isn't undone for doing what a repair was turned away from doing" {
-  is_refused = each(true, false)
-  entry = if is_refused { "REFUSED" } else { "robert" }
-  with_settings(FakeTicket { body: "@bob" }, () => {
-    configure(both_settings.with_author("bob", entry))
-    outcome = if is_refused { run_command("move") } else { run_until_write(3) }
-    expect outcome.exit_code == 1
-    Peers.target[0].body = "@{entry}"
-    configure(both_settings.with_author("bob", "rob"))
-    expect_run_lists([], exit_code: 3)
-    expect Peers.target[0].body == "@{entry}"
-  })
-}
-
-test "a new folder takes over the texts that it finds up to date" {
-  with_two_mistakes(() => {
-    expect_run_lists([])
-    for name in ["record.json", "numbers.csv", "journal.jsonl"] { remove_file("move/{name}") }
-    expect_run_lists([])
-    configure(both_settings)
-    expect_run_lists(mistaken_rows)
-    expect first_texts() == [corrected, "", mistaken]
-  })
-}
-
-test "whatever fails under mistaken settings, another run mends or lists the mistakes" {
-  set_time_limit(120s)
-  with_two_mistakes(() => {
-    _ = simulate(() => run_command("move"))
-    wait(2m)
-    has_comment = Peers.target.any(ticket => not ticket.comments.is_empty())
-    configure(both_settings)
-    expect_run_lists(if has_comment { mistaken_rows } else { [] })
-    expect first_texts() == [corrected, "", if has_comment { mistaken } else { corrected }]
-  })
-}
-
-test "whatever fails while settings are corrected, they can then be taken out" {
-  set_time_limit(120s)
-  with_two_mistakes(() => {
-    expect_run_lists([])
-    configure(both_settings)
-    _ = simulate(() => run_command("move"))
-    configure(no_settings)
-    expect_run_lists(mistaken_rows)
-    expect first_texts() == [Peers.source[0].title, "", mistaken]
   })
 }
