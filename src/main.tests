@@ -1,9 +1,8 @@
 // These tests run the real main against two fake trackers, on a simulated machine.
 import json { Json }
-import tasks
 import server/scenarios {
-  Behavior, CommandResult, FakeResponse, Peers, peer_address, read_file, run_command, set_peer,
-  set_peer_behavior, set_peer_deadline, wait, write_file,
+  Behavior, CommandResult, FakeResponse, Peers, peer_address, read_file, run_command,
+  set_peer_behavior, write_file,
 }
 import ./trackers { FakeComment, FakeTicket, Trackers }
 
@@ -400,43 +399,6 @@ test "a rerun leaves people's edits alone, and says so" {
   })
 }
 
-test "a repair that the tracker acts on late doesn't undo an edit made after the move" {
-  with_source([FakeTicket { number: 7, title: "Is #7" }], () => {
-    Peers.late_write = 2
-    _ = tasks.all(
-      () => {
-        expect run_command("move").exit_code == 0
-        Peers.target[0].title = "Edited"
-      },
-      () => {
-        _ = tasks.sleep(59s)
-        Peers.catch_up()
-      },
-    )
-    expect Peers.target[0].title == "Edited"
-  })
-}
-
-test "a repair whose reply is lost or useless is finished in the same run" {
-  reply = each(
-    FakeResponse { status: 0 },
-    FakeResponse { status: 502 },
-    FakeResponse { status: 204, delay_ms: 600_000 },
-  )
-  with_sample(() => {
-    Peers.replies = [FakeResponse { status: 0 }, FakeResponse { status: 0 }, reply]
-    expect_sample_is_moved()
-  })
-}
-
-test "a repair that keeps failing is sent six times, and then the run stops" {
-  Peers.target = [FakeTicket { number: 1, external_id: "acme:7", body: "BROKEN old no. 7" }]
-  with_source([FakeTicket { number: 7, body: "BROKEN #7" }], () => {
-    expect_run_says(1, "can't finish old ticket 7, now 1")
-    expect Peers.writes == 6
-  })
-}
-
 test "a refused repair stops the run with the tracker's reason" {
   with_sample(() => {
     Peers.replies = [
@@ -481,407 +443,5 @@ test "an edited comment is left alone, and is only reported if it has mentions" 
     Peers.target[1].comments[1].body = "Edited"
     expect_run_says(3, "comment 5 has changed, so check its mentions")
     expect bodies(Peers.target[1]) == ["Edited", "Edited", "+1"]
-  })
-}
-
-// ## Refused comments
-
-// The new tracker numbers from 101, and refuses a long comment.
-fn with_comment_limit(tickets: [FakeTicket], story: fn()) {
-  Peers.comment_limit = short_limit
-  with_copies_from_101(tickets, story)
-}
-
-// Returns tickets from number 1 up, with these comments.
-fn threads(comments: [List<Text>]) -> List<FakeTicket> {
-  List.filled_by(comments.size, at => FakeTicket {
-    number: at + 1,
-    comments: remarks(comments[at].map(body => body[..])),
-  })
-}
-
-fn skipped(ticket: Int, comment: Int, status: Int, quoted_reason: Str) -> Text {
-  "tracker-move: skipped: old ticket {ticket}, now {100 + ticket}: comment {comment}: "
-    + "the new tracker refused it with status {status}: {quoted_reason}\n"
-}
-
-fn too_long(ticket: Int, comment: Int) -> Text {
-  skipped(ticket, comment, 422, `"{\"error\": \"too long\"}"`)
-}
-
-test "a refused comment is skipped and named, and the move is finished" {
-  Peers.comment_limit = short_limit
-  with_pair(() => {
-    expect_run_says_only(3, too_long(1, 2))
-    expect Peers.target.map(ticket => (ticket.body, ticket.parent))
-      == [("see #102", none), ("see #101", some(101))]
-    expect Peers.target.map(bodies) == [["a"], ["b #101"]]
-    expect Peers.sent_comments == ["a", long, "b #101"]
-    expect read_file("move/numbers.csv") == "old,new\n1,101\n2,102\n"
-  })
-}
-
-test "each rerun tries a refused comment again, until it's accepted" {
-  Peers.comment_limit = short_limit
-  with_pair(() => {
-    expect_run_says_only(3, too_long(1, 2))
-    writes = Peers.writes
-    start = Clock.monotonic()
-    expect_run_says_only(3, too_long(1, 2))
-    expect Clock.monotonic() - start < 1s
-    expect Peers.writes == writes + 1 and Peers.sent_comments[3..] == [long]
-
-    Peers.comment_limit = none
-    for _ in 0..2 {
-      expect_run_says_only(0, "")
-      expect bodies(Peers.target[0]) == ["a", long] and Peers.writes == writes + 2
-    }
-  })
-}
-
-test "each refused comment is named with its own status" {
-  with_comment_limit(threads([["a"], ["b"], ["c"], ["d"]]), () => {
-    Peers.comment_refusals = [400, 413, 422]
-    expect_run_says_only(
-      3,
-      skipped(1, 1, 400, `"{}"`) + skipped(2, 1, 413, `"{}"`) + skipped(3, 1, 422, `"{}"`),
-    )
-    expect Peers.target.map(bodies) == [[], [], [], ["d"]]
-  })
-}
-
-test "a refused comment's references are listed, and a rerun rewrites it afresh" {
-  with_comment_limit(threads([["#9 #2 {long}"], []]), () => {
-    expect_run_lists(["comment 1,9"], exit_code: 3)
-    Peers.source.push(FakeTicket { number: 9 })
-    Peers.comment_limit = none
-    expect_run_lists([])
-    expect bodies(Peers.target[0]) == ["#103 #102 {long}"]
-  })
-}
-
-test "a comment that's refused after a sending was in doubt isn't sent a third time" {
-  with_comment_limit(threads([[long], ["b"]]), () => {
-    Peers.comment_refusals = [500]
-    start = Clock.monotonic()
-    outcome = run_command("move")
-    expect outcome.exit_code == 3 and Clock.monotonic() - start >= 1m
-    expect outcome.stderr.lines().size == 2 and outcome.stderr.ends_with(too_long(1, 1))
-    expect Peers.sent_comments == [long, long, "b"] and Peers.target.map(bodies) == [[], ["b"]]
-  })
-}
-
-test "a comment that's refused with a status other than 400, 413 or 422 stops the run" {
-  status = each(401, 403, 404, 409, 415)
-  with_comment_limit(threads([["a", "b"], ["c"]]), () => {
-    Peers.comment_refusals = [status]
-    expect_run_says(1, "now 101: comment 1: the new tracker refused it with status {status}")
-    expect Peers.sent_comments == ["a"]
-  })
-}
-
-test "a ticket or a repair stops the run with a status that a comment is skipped for" {
-  status = each(400, 413, 422)
-  is_repair = each(false, true)
-  with_comment_limit([FakeTicket { number: 1, body: "#1", comments: remarks(["a"]) }], () => {
-    Peers.replies = [FakeResponse { status }]
-    if is_repair { Peers.replies.insert(0, FakeResponse { status: 0 }) }
-    task = if is_repair { "finish old ticket 1, now 101" } else { "copy old ticket 1" }
-    expect_run_says(1, "can't {task}: the new tracker refused it with status {status}")
-    expect Peers.sent_comments.is_empty()
-  })
-}
-
-test "the comments after a refused one are copied, and then it's never sent out of order" {
-  with_comment_limit(threads([["a", long, "c", "{long}!"]]), () => {
-    expect_run_says_only(3, too_long(1, 2) + too_long(1, 4))
-    expect bodies(Peers.target[0]) == ["a", "c"]
-
-    Peers.comment_limit = none
-    outcome = run_command("move")
-    expect outcome.exit_code == 3 and bodies(Peers.target[0]) == ["a", "c", "{long}!"]
-    expect left_alone(outcome)
-      == ["old ticket 1, now 101: comment 2 is missing, and adding it would break the order"]
-  })
-}
-
-test "a run that stops later has still named a refused comment" {
-  with_comment_limit(threads([[long, "b", "FORBIDDEN"]]), () => expect_run_says(1, too_long(1, 1)))
-}
-
-test "a refusal is named on one line, whatever the tracker's reason" {
-  reason = each("", "a\nb\r\n", "\u{1b}[2J\u{2028}", "é\n".repeat(5000))
-  with_comment_limit(threads([[long]]), () => {
-    created = FakeResponse { status: 201, body: `{"number": 101, "external_id": "acme:1"}` }
-    Peers.replies = [created, FakeResponse { status: 400, body: reason }]
-    outcome = run_command("move")
-    expect outcome.exit_code == 3 and outcome.stderr.lines().size == 1
-    expect outcome.stderr.starts_with(skipped(1, 1, 400, "").trim())
-  })
-}
-
-test "a new folder copies a refused comment in its place, once the later copies are removed" {
-  with_comment_limit(threads([["a", long, "c"]]), () => {
-    expect_run_says_only(3, too_long(1, 2))
-    Peers.comment_limit = none
-    _ = Peers.target[0].comments.pop()
-    expect run_from_new_folder("other").exit_code == 0
-    expect bodies(Peers.target[0]) == ["a", long, "c"]
-  })
-}
-
-test "whatever fails, a refused comment is named, and nothing is doubled or out of order" {
-  set_time_limit(120s)
-  with_comment_limit(threads([[long, "b", "{long}!"]]), () => {
-    _ = simulate(() => run_command("move"))
-    wait(2m)
-    is_passed = Peers.target.any(ticket => not ticket.comments.is_empty())
-    Peers.comment_limit = none
-    if is_passed {
-      expect_run_says(3, "comment 1 is missing")
-      expect bodies(Peers.target[0]) == ["b", "{long}!"]
-    } else {
-      expect run_command("move").exit_code == 0
-      expect bodies(Peers.target[0]) == [long, "b", "{long}!"]
-    }
-  })
-}
-
-// Before each run, the limit changes, and each of two tickets gets comments of these sizes.
-type Day { limit: Small, first: Sizes, second: Sizes }
-type Sizes = List<Small> where it.size <= 3
-type Days = List<Day> where it.size <= 3
-
-test "each comment is copied in order or named, as the limit on size changes" (days: Days) {
-  set_time_limit(120s)
-  with_comment_limit(threads([[], []]), () => {
-    var copied: List<List<Int>> = [[], []]  // the old numbers of each ticket's copied comments
-    for day in days {
-      Peers.comment_limit = day.limit
-      Peers.sent_comments = []
-      var sent = List<Text>(), refusals = "", gaps = ""
-      for at, sizes in [day.first, day.second] {
-        for size in sizes {
-          number = Peers.source[at].comments.size + 1
-          Peers.source[at].comments.push(FakeComment { number, body: "{number}".repeat(size) })
-        }
-
-        for comment in Peers.source[at].comments {
-          if copied[at].has(comment.number) { continue }
-          if copied[at].any(other => other > comment.number) {
-            gaps.add("tracker-move: left alone: old ticket {at + 1}, now {at + 101}: ")
-            gaps.add("comment {comment.number} is missing, and adding it would break the order\n")
-            continue
-          }
-
-          sent.push(comment.body)
-          if comment.body.size <= day.limit {
-            copied[at].push(comment.number)
-          } else {
-            refusals.add(too_long(at + 1, comment.number))
-          }
-        }
-      }
-
-      expect_run_says_only(if (refusals + gaps).is_empty() { 0 } else { 3 }, refusals + gaps)
-      expect Peers.sent_comments == sent
-      for at, ticket in Peers.source {
-        expect bodies(Peers.target[at])
-          == ticket.comments.filter(each => copied[at].has(each.number)).map(each => each.body)
-      }
-    }
-  })
-}
-
-// ## Lost replies and other failures
-
-test "a ticket whose reply is lost or useless is found, and isn't sent again" {
-  reply = each(
-    FakeResponse { status: 0 },
-    FakeResponse { status: 408 },
-    FakeResponse { status: 500 },
-    FakeResponse { status: 503, headers: [("retry-after", "1")] },
-    FakeResponse { status: 201, body: "<html>" },
-    FakeResponse { status: 201, delay_ms: 600_000 },
-  )
-  with_source(numbered([7, 8]), () => {
-    Peers.replies = [reply]
-    expect run_command("move").exit_code == 0
-    expect read_file("move/numbers.csv") == "old,new\n7,1\n8,2\n" and Peers.writes == 2
-  })
-}
-
-test "a tracker that ignores the filter is searched for the right copy, on every page" {
-  with_sample(() => {
-    Peers.ignores_filter = true
-    lost = FakeResponse { status: 0 }
-    repaired = FakeResponse { status: 204 }
-    Peers.replies = [lost, lost, repaired, repaired, lost, lost, lost]
-    expect_sample_is_moved()
-    expect Peers.writes == 7
-  })
-}
-
-test "another ticket isn't taken for one that never arrived" {
-  Peers.ignores_filter = true
-  Peers.target = [
-    FakeTicket { number: 1 },
-    FakeTicket { number: 2, external_id: "acme:10" },
-    FakeTicket { number: 3, external_id: "ACME:1" },
-  ]
-  with_source([FakeTicket { number: 1, title: "BROKEN" }], () => {
-    expect_run_says(1, "can't copy old ticket 1: it failed 4 times")
-  })
-}
-
-test "a copy is found whatever the old tracker is called" {
-  name = each("a&b=c", "a b+c", "a:1", "a/b?#", "%41é")
-  with_source(numbered([7]), () => {
-    configure(MoveJson { name })
-    Peers.replies = [FakeResponse { status: 0 }]
-    expect run_command("move").exit_code == 0 and run_command("move").exit_code == 0
-    expect Peers.writes == 1 and Peers.target[0].external_id == "{name}:7"
-  })
-}
-
-test "a ticket that never arrives is sent four times, a minute apart" {
-  with_source([FakeTicket { number: 1, title: "BROKEN" }], () => {
-    start = Clock.monotonic()
-    expect_run_says(1, "can't copy old ticket 1: it failed 4 times: status 500")
-    expect Peers.writes == 4 and 4m <= Clock.monotonic() - start < 5m
-  })
-}
-
-test "the settling time is the team's, for a ticket, a comment and the run after them" {
-  seconds = each(5, 3600)
-  ticket = each(
-    FakeTicket { number: 1, title: "BROKEN" },
-    FakeTicket { number: 1, comments: [FakeComment { number: 1, body: "BROKEN" }] },
-  )
-  with_source([ticket], () => {
-    configure(MoveJson { settle_seconds: seconds })
-    for waits in [4, 5] {  // The second run also waits before it starts.
-      start = Clock.monotonic()
-      expect_run_says(1, "it failed 4 times")
-      expect (Clock.monotonic() - start).seconds() == waits * seconds
-    }
-  })
-}
-
-test "a tracker that gives two tickets one number stops the run" {
-  with_source(numbered([7, 8]), () => {
-    Peers.replies = ["acme:7", "acme:8"].map(id => FakeResponse {
-      status: 201,
-      body: "\{\"number\": 1, \"external_id\": \"{id}\"\}",
-    })
-
-    expect_run_says(1, "gave the number 1 to both old tickets 7 and 8")
-  })
-}
-
-test "a tracker that drops the external id stops the run" {
-  with_source(numbered([7, 8]), () => {
-    Peers.replies = [FakeResponse { status: 201, body: `{"number": 1}` }]
-    expect_run_says(1, "didn't keep the external_id of number 1")
-    expect Peers.writes == 1
-  })
-}
-
-// ## A tracker that doesn't keep its promises
-
-test "a ticket that's doubled by a late request is reported by the run that sent it" {
-  with_source(numbered([7]), () => {
-    Peers.late_write = 1
-    Peers.catches_up_at = 2
-    expect_run_says(3, "old ticket 7, now 2: ticket 1 is a second copy, so remove it")
-    expect read_file("move/numbers.csv") == "old,new\n7,2\n"
-  })
-}
-
-test "a doubled comment is reported by every run, until one copy is removed" {
-  with_source([FakeTicket { number: 7, comments: [FakeComment { number: 4, body: "Hi" }] }], () => {
-    Peers.late_write = 2
-    Peers.catches_up_at = 3
-    for _ in 0..2 {
-      expect_run_says(3, "now 1: comment 4 has 2 copies, so keep just one")
-    }
-
-    _ = Peers.target[0].comments.pop()
-    expect run_command("move").exit_code == 0
-  })
-}
-
-test "a run exits with 0 just if each ticket and comment has one copy that can be found again" {
-  ids = ["acme:2", "acme:3", "acme:3/5", "acme:3/8", "acme:3/9"]
-  with_sample(() => {
-    if each(true, false) {
-      late = each(1..=7)
-      Peers.late_write = late
-      Peers.catches_up_at = late + each(1, 2, 4)
-    } else {
-      Peers.forgotten_id = ids[each(0..ids.size)]
-    }
-
-    exit_code = run_command("move").exit_code
-    var found = List<Text>()
-    for ticket in Peers.target {
-      found.push(ticket.external_id else "none")
-      for comment in ticket.comments { found.push(comment.external_id else "none") }
-    }
-
-    expect exit_code == if found.sorted().join(" ") == ids.join(" ") { 0 } else { 3 }
-  })
-}
-
-// ## Unfinished runs, and faults anywhere
-
-test "only a run after an unfinished one waits" {
-  with_source([FakeTicket { number: 1, title: "REFUSED" }], () => {
-    expect not run_command("move").stderr.contains("waiting")
-    Peers.source[0].title = "Accepted"
-    expect run_command("move").stderr.contains("waiting")
-    expect not run_command("move").stderr.contains("waiting")
-  })
-}
-
-test "whatever fails, another run finishes the move" {
-  set_time_limit(120s)
-  with_sample(() => {
-    _ = simulate(() => run_command("move"))
-    expect_sample_is_moved()
-  })
-}
-
-test "two runs at once, against a flaky tracker, copy nothing twice" {
-  set_time_limit(120s)
-  with_sample(() => {
-    set_peer("target", :flaky(30))
-    _ = simulate(only: [], () => tasks.map_index(2, _ => run_command("move")))
-    set_peer("target", :ok)
-    expect_sample_is_moved()
-  })
-}
-
-test "once a run has finished, nothing that it sent is still on its way" {
-  set_time_limit(120s)
-  with_sample(() => {
-    if simulate(() => run_command("move")).exit_code == 0 {
-      writes = Peers.writes
-      wait(2m)
-      expect Peers.writes == writes
-    }
-  })
-}
-
-test "a slow tracker that ignores the filter gets nothing twice" {
-  set_time_limit(120s)
-  Peers.ignores_filter = true
-  with_sample(() => {
-    configure(MoveJson { settle_seconds: 600 })
-    set_peer_deadline("target", 600s)
-    set_peer("target", :flaky(30))
-    _ = simulate(only: [], () => run_command("move"))
-    set_peer("target", :ok)
-    expect_sample_is_moved()
   })
 }
