@@ -90,6 +90,8 @@ pub shared type Trackers {
   pub comment_limit: Int? = none,        // in bytes
   pub sent_comments: List<Text> = [],    // the body of each, whatever became of it
   pub comment_refusals: List<Int> = [],  // the statuses that the next comments get, to no effect
+  pub sent_repairs: List<Text> = [],     // the JSON of each, whatever became of it
+  pub repair_refusals: List<Int> = [],   // the statuses that the next repairs get, to no effect
 }
 
 pub fn Trackers.catch_up(edit self) {
@@ -180,6 +182,11 @@ fn Trackers.answer_write(edit self, request: PeerRequest, may_double: Bool) -> F
       sent = json.try_decode<FakeChanges>(request.body) else return FakeResponse { status: 400 }
       edit ticket = @target.first_where(each => each.number == number.to_int())
         else return FakeResponse { status: 404 }
+      @sent_repairs.push(request.body)
+      if not @repair_refusals.is_empty() {
+        return FakeResponse { status: @repair_refusals.remove(0) }
+      }
+
       @longest_gap = max(@longest_gap, request.at - @read_at)
       if sent.title is some(title) { ticket.title = title }
       if sent.body is some(body) { ticket.body = body }

@@ -4,8 +4,8 @@ import server/scenarios {
   set_peer_behavior, write_file,
 }
 import ../main {
-  after_move, bodies, expect_run_says, expect_sample_is_moved, numbered, unresolved_header,
-  with_sample, with_source,
+  after_move, bodies, expect_run_lists, expect_run_says, expect_sample_is_moved, numbered,
+  unresolved_header, with_sample, with_settings, with_source,
 }
 import ../trackers { FakeComment, FakeTicket, Trackers }
 
@@ -141,6 +141,15 @@ test "tickets that mention each other are repaired, and a second run writes noth
     writes = Peers.writes
     expect_sample_is_moved()
     expect Peers.writes == writes
+  })
+}
+
+test "parents that go round in a circle are linked" {
+  with_settings(FakeTicket { parent: 2 }, () => {
+    Peers.source[1].parent = 1
+    Peers.source.push(FakeTicket { number: 3, parent: 3 })
+    expect_run_lists([])
+    expect Peers.target.map(ticket => ticket.parent) == [some(102), some(101), some(103)]
   })
 }
 

@@ -3,7 +3,7 @@ import tasks
 import server/scenarios { Peers, run_command }
 import ../main {
   Small, bodies, expect_run_says, expect_run_says_only, expect_sample_is_moved, long, numbered,
-  with_pair, with_sample, with_source,
+  with_pair, with_sample, with_settings, with_source,
 }
 import ../trackers { FakeTicket, Hint, Limit, Limiter, Trackers }
 
@@ -49,7 +49,7 @@ test "a move of the sample sends just the requests that it needs" {
   })
 }
 
-// ## A lone 429
+// ## Occasional 429s
 
 test "any write waits out a Retry-After of a quarter of an hour" {
   with_sample(() => {
@@ -128,6 +128,16 @@ test "a lone 429 adds nothing to the time between reading a copy and repairing i
     Peers.retry_after = each(0, 1, 900)
     expect_sample_is_moved()
     expect Peers.longest_gap < 100ms
+  })
+}
+
+test "each attempt at a repair follows a reading of its own, through 429s and failures" {
+  with_settings(FakeTicket { body: "#1" }, () => {
+    Peers.repair_refusals = [429, 500, 429, 500]
+    expect run_command("move").exit_code == 0 and Peers.target[0].body == "#101"
+    requests = Peers.requests.filter(request => request.ends_with("/101"))
+    expect requests.map(request => "{request}\n").join("")
+      == "target GET /tickets/101\ntarget PATCH /tickets/101\n".repeat(5)
   })
 }
 

@@ -1,13 +1,17 @@
 // Runs from a folder whose move has already finished.
 import server/scenarios { Peers, read_file, remove_file, run_command, write_file }
 import ../main {
-  MoveJson, after_move, bodies, configure, expect_run_is_refused, expect_run_says, external_ids,
-  left_alone, numbered, remarks, run_from_new_folder, unresolved_header,
+  MoveJson, after_move, bodies, both_settings, configure, expect_run_is_refused, expect_run_lists,
+  expect_run_says, expect_run_says_only, external_ids, first_texts, left_alone, numbered, remarks,
+  run_from_new_folder, unresolved_header, with_settings,
 }
 import ../trackers { FakeComment, FakeTicket, Trackers }
 
 with scenarios
 with Peers = Trackers {}
+
+const body_has_changed =
+  "tracker-move: left alone: old ticket 1, now 101: the body has changed, so check its mentions\n"
 
 // ## What people remove after a move
 
@@ -96,6 +100,17 @@ test "a removal is remembered while the old tracker lacks the original too" {
   })
 }
 
+test "another copy takes a removed one's place, and a mention of the removed one is reported" {
+  with_settings(FakeTicket { body: "#2" }, () => {
+    expect_run_lists([])
+    Peers.target[1].number = 107
+    writes = Peers.writes
+    expect_run_says_only(3, body_has_changed)
+    expect Peers.writes == writes and Peers.target[0].body == "#102"
+    expect read_file("move/numbers.csv") == "old,new\n1,101\n2,107\n"
+  })
+}
+
 test "a damaged record stops the run" {
   with_three_removals(() => {
     write_file("move/record.json", each("", `{"tickets": 1}`))
@@ -119,6 +134,21 @@ test "a folder with no record takes its tickets and links from numbers.csv" {
     expect Peers.target[0].comments.pop()?.body == "the password is x"
     writes = Peers.writes
     expect left_alone(run_command("move")).size == 3 and Peers.writes == writes
+  })
+}
+
+test "numbers.csv stands in for the record even with CR LF and a line of junk" {
+  with_settings(FakeTicket {}, () => {
+    expect_run_lists([])
+    remove_file("move/record.json")
+    _ = Peers.target.pop()
+    write_file("move/numbers.csv", "old,new\r\n1,101\r\njunk\r\n2,102\r\n")
+    writes = Peers.writes
+    expect_run_says_only(
+      3,
+      "tracker-move: left alone: old ticket 2, now 102: it has been removed\n",
+    )
+    expect Peers.writes == writes
   })
 }
 
@@ -196,5 +226,73 @@ test "an edited body isn't repaired for a late ticket until the edit is undone" 
 
     Peers.target[0].body = "#102 and old no. 3"
     expect run_command("move").exit_code == 0 and Peers.target[0].body == "#102 and #103"
+  })
+}
+
+test "a title and a parent are repaired for a late ticket, though the body has been edited" {
+  with_settings(FakeTicket { title: "#3 @ann", body: "#3 @ann", parent: 3 }, () => {
+    expect_run_lists(["parent,3", "title,3", "body,3"])
+    Peers.target[0].body = "mine"
+    Peers.source.push(FakeTicket { number: 3 })
+    Peers.sent_repairs = []
+    expect_run_says_only(3, body_has_changed)
+    expect Peers.target.map(ticket => ticket.number) == [101, 102, 103]
+    expect Peers.sent_repairs == [`{"title":"#103 @ann.lee","parent":103}`]
+    expect read_file("move/unresolved.csv") == unresolved_header
+  })
+}
+
+// What a released version left after the first run below. Such a folder has to go on working.
+const saved_files: List<(Text, Text)> = [
+  (
+    "journal.jsonl",
+    `{"old_ticket":1,"place":"body","wordings":[{"numbers":[],"names":{}}]}` + "\n",
+  ),
+  ("numbers.csv", "old,new\n1,101\n2,102\n"),
+  (
+    "record.json",
+    `{"name":"acme","tickets":[[1,{"number":101,"has_parent":false,"comments":[]}],`
+      + `[2,{"number":102,"has_parent":false,"comments":[]}]],`
+      + `"marks":[[[101,"title"],["3"]],[[101,"body"],["3"]]]}`,
+  ),
+]
+
+test "a title that's known by its marks and a body that the journal follows get one repair" {
+  with_settings(FakeTicket { title: "#2 #3", body: "#3 @zed" }, () => {
+    expect_run_lists(["title,3", "body,3", "body,@zed"])
+    expect first_texts() == ["#102 old no. 3", "old no. 3 @ zed"]
+    for (name, contents) in saved_files { expect read_file("move/{name}") == contents }
+
+    Peers.source.push(FakeTicket { number: 3 })
+    configure(both_settings.with_author("zed", "z.k"))
+    Peers.sent_repairs = []
+    expect_run_lists([])
+    expect Peers.sent_repairs == [`{"title":"#102 #103","body":"#103 @z.k"}`]
+  })
+}
+
+// ## Changes in the old tracker
+
+test "a deleted original's copy is neither repaired nor listed, and can still be mentioned" {
+  with_settings(FakeTicket { body: "#9" }, () => {
+    Peers.source[1].body = "#1"
+    expect_run_lists(["body,9"])
+    _ = Peers.source.remove(0)
+    Peers.source[0].comments = remarks(["#1"])
+    Peers.source.push(FakeTicket { number: 9 })
+    expect_run_lists([])
+    expect Peers.target.map(ticket => ticket.body) == ["old no. 9", "#101", ""]
+    expect bodies(Peers.target[1]) == ["#101"]
+    expect read_file("move/numbers.csv") == "old,new\n1,101\n2,102\n9,103\n"
+  })
+}
+
+test "edits to originals with no references are neither copied nor reported" {
+  with_settings(FakeTicket { title: "a", body: "b", comments: remarks(["c"]) }, () => {
+    expect_run_lists([])
+    Peers.source[0] = FakeTicket { number: 1, title: "d", body: "e", comments: remarks(["f"]) }
+    writes = Peers.writes
+    expect_run_says_only(0, "")
+    expect Peers.writes == writes and first_texts() == ["a", "b", "c"]
   })
 }
