@@ -41,7 +41,7 @@ claim before Mover.create_tickets(move, tickets, _, _) {
   tickets.is_empty() or any Record.save(saved, _) returned _ { saved.name == move.setup.name }
 }
 
-// The claims in mover.stet cover all that's written to the new tracker.
+// The claims in mover.stet and its parts cover all that's written to the new tracker.
 claim never uses web.Http except [api.list, Target.ticket, Target.post, Target.update]
 claim never uses once.create except [Mover.create_tickets, Mover.send_comments]
 claim never uses Mover.send_comments except [Mover.copy_comments]

@@ -1,0 +1,132 @@
+// Gives a ticket's copy its final title and body, and its parent. ../repair.stet decides what those
+// are, and whether the copy may be overwritten.
+part of mover
+
+fn Mover.repair(
+  self,
+  ticket: plan.Ticket,
+  number: Number,
+  now: Wording,
+  edit journal: Journal,
+) -> Findings {
+  spec on_entry = @past(ticket, number, old journal)
+
+  // What's sent is what `repair` chose for this copy, from a reading made for that attempt.
+  claim before Target.update(_, to, changes) {
+    to == number
+      and Target.ticket.calls.size == Target.update.calls.size + 1
+      and last Target.ticket(_, asked) returned current
+      and asked == number
+      and changes == repair.of_ticket(ticket, current, now, on_entry).changes()
+  }
+
+  // A parent link is never sent again once it has been in place, or sent to a removed parent.
+  claim before Target.update(_, _, changes) {
+    changes.parent is none
+      or (not @earlier.had_parent(ticket.old_number)
+        and ticket.old_parent is some(parent)
+        and not @removed.has(parent))
+  }
+
+  // Unless there's nothing to repair or link, what was chosen is confirmed, and what wasn't is
+  // reported.
+  claim if succeeds {
+    not (repair.has_references(ticket.title, now, on_entry.title)
+        or repair.has_references(ticket.body, now, on_entry.body)
+        or ticket.new_parent(now.numbers) is not none)
+      or (last Target.ticket(_, asked) returned current
+        and asked == number
+        and result.conflicts == repair.of_ticket(ticket, current, now, on_entry).conflicts()
+        and (repair.of_ticket(ticket, current, now, on_entry).changes() == Changes {}
+          or last Target.update returned :done))
+  }
+
+  claim if succeeds { result.skipped.is_empty() }
+
+  // A repair is in the journal before it's sent.
+  claim before once.update(_, _, changes, _) {
+    last note_attempt(noted, chosen, used, _) returned _
+      and noted == ticket
+      and chosen.changes() == changes
+      and identical(used, now)
+  }
+
+  // No repair is left in doubt, and no refusal is passed over.
+  claim if succeeds {
+    once.update never failed
+      and every once.update(_, _, _, _) returned answer { answer is not :refused(_) }
+  }
+
+  past = @past(ticket, number, journal)
+  has_references = repair.has_references(ticket.title, now, past.title)
+    or repair.has_references(ticket.body, now, past.body)
+  if not has_references and ticket.new_parent(now.numbers) is none { return Findings {} }
+
+  // The copy is read afresh for each attempt, so that an edit during a wait isn't overwritten.
+  var retries = api.retries(), limit = api.RateLimit.new()
+  loop {
+    invariant once.update never failed
+      and every once.update(_, _, _, _) returned answer { answer is not :refused(_) }
+
+    needs = repair.of_ticket(ticket, @new_tracker.ticket(number), now, past)
+
+    // Without this step, the claim on what was confirmed takes the longer search.
+    prove last Target.ticket(_, asked) returned current
+      and asked == number
+      and needs == repair.of_ticket(ticket, current, now, past)
+
+    changes = needs.changes()
+    if changes != Changes {} {
+      limit.make_room()
+      note_attempt(ticket, needs, now, edit journal)
+      outcome = once.update(@new_tracker, number, changes, @setup.settle())
+      if outcome is :refused(_) | :rate_limited(_) | :not_sent(_) {
+        note_not_done(ticket, needs, edit journal)
+      }
+
+      if outcome is :refused(e) { fail e }
+      if outcome is :rate_limited(e) {
+        if not limit.wait(e.wait()) { fail e }
+        continue
+      }
+
+      if outcome is :not_sent(e) | :in_doubt(e) {
+        if e.wait() > api.max_wait or not retries.wait(e.wait()) { fail e }
+        continue
+      }
+    }
+
+    @note_repaired(ticket, needs, now, edit journal)
+    return repaired(ticket, number, needs, now)
+  }
+}
+
+fn Mover.past(self, ticket: plan.Ticket, number: Number, journal: Journal) -> repair.Past {
+  // Only a removal keeps a parent link off.
+  claim result.may_link
+    or @earlier.had_parent(ticket.old_number)
+    or ticket.old_parent is some(parent) and @removed.has(parent)
+
+  is_parent_removed = ticket.old_parent is some(parent) and @removed.has(parent)
+  repair.Past {
+    may_link: not is_parent_removed and not @earlier.had_parent(ticket.old_number),
+    title: @history(ticket.old_number, number, :title, journal),
+    body: @history(ticket.old_number, number, :body, journal),
+  }
+}
+
+// Returns how a copy stands, once it has been given what it needs.
+fn repaired(ticket: plan.Ticket, number: Number, needs: repair.Needs, now: Wording) -> Findings {
+  claim result.conflicts == needs.conflicts() and result.skipped.is_empty()
+
+  var marks: Marks = Map()
+  if ticket.title.has_mentions() and needs.title is not :conflict {
+    marks[(number, :title)] = Set.of(ticket.title.unresolved(now.numbers))
+  }
+
+  if ticket.body.has_mentions() and needs.body is not :conflict {
+    marks[(number, :body)] = Set.of(ticket.body.unresolved(now.numbers))
+  }
+
+  Findings { conflicts: needs.conflicts(), marks }
+}
