@@ -3,6 +3,7 @@ import csv { add_exact_row }
 import ./mover { Leftovers }
 import ./numbers { Number, Numbers }
 import ./plan
+import ./record { Place }
 import ./wording { Wording }
 
 pub fn numbers_table(known: Numbers) -> Text {
@@ -14,12 +15,31 @@ pub fn numbers_table(known: Numbers) -> Text {
   csv
 }
 
-// `reference` is the old number, address or @name that `place`, in the ticket, has.
-pub data Unresolved { old_ticket: Number, place: Text, reference: Text }
+// What makes a reference in a ticket.
+pub type Referrer = parent | text(Place)
 
-spec fn lists(rows: [Unresolved], old_ticket: Number, place: [u8], reference: [u8]) -> Bool {
+fn Referrer.label(self) -> Text {
+  claim result.bytes == match self {
+    :parent => "parent".bytes
+    :text(:title) => "title".bytes
+    :text(:body) => "body".bytes
+    :text(:comment(number)) => "comment ".bytes + signed_decimal(number)
+  }
+
+  match self {
+    :parent => "parent"
+    :text(:title) => "title"
+    :text(:body) => "body"
+    :text(:comment(number)) => "comment {number}"
+  }
+}
+
+// `reference` is an old number, an address or an @name.
+pub data Unresolved { old_ticket: Number, referrer: Referrer, reference: Text }
+
+spec fn lists(rows: [Unresolved], old_ticket: Number, referrer: Referrer, reference: [u8]) -> Bool {
   any row in rows {
-    row.old_ticket == old_ticket and row.place.bytes == place and row.reference.bytes == reference
+    row.old_ticket == old_ticket and row.referrer == referrer and row.reference.bytes == reference
   }
 }
 
@@ -29,22 +49,17 @@ pub fn unresolved(tickets: [plan.Ticket], now: Wording, leftovers: Leftovers) ->
   // No reference with an unknown target is left out.
   claim every ticket in tickets {
     (if ticket.old_parent is some(parent) and not now.numbers.new_by_old.has(parent) {
-      lists(result, ticket.old_number, "parent", signed_decimal(parent))
+      lists(result, ticket.old_number, :parent, signed_decimal(parent))
     })
       and (every reference in ticket.title.to_list(now, now) {
-        lists(result, ticket.old_number, "title", reference)
+        lists(result, ticket.old_number, :text(:title), reference)
       })
       and (every reference in ticket.body.to_list(now, now) {
-        lists(result, ticket.old_number, "body", reference)
+        lists(result, ticket.old_number, :text(:body), reference)
       })
       and every comment in ticket.comments {
         every reference in comment.body.to_list(now, now) {
-          lists(
-            result,
-            ticket.old_number,
-            "comment ".bytes + signed_decimal(comment.old_number),
-            reference,
-          )
+          lists(result, ticket.old_number, :text(:comment(comment.old_number)), reference)
         }
       }
   }
@@ -53,12 +68,7 @@ pub fn unresolved(tickets: [plan.Ticket], now: Wording, leftovers: Leftovers) ->
   claim every ticket in tickets {
     every comment in ticket.comments {
       every reference in left_in(ticket, comment, now, leftovers) {
-        lists(
-          result,
-          ticket.old_number,
-          "comment ".bytes + signed_decimal(comment.old_number),
-          reference,
-        )
+        lists(result, ticket.old_number, :text(:comment(comment.old_number)), reference)
       }
     }
   }
@@ -68,16 +78,16 @@ pub fn unresolved(tickets: [plan.Ticket], now: Wording, leftovers: Leftovers) ->
     if ticket.old_parent is some(parent) and ticket.new_parent(now.numbers) is none {
       rows.push(Unresolved {
         old_ticket: ticket.old_number,
-        place: "parent",
+        referrer: :parent,
         reference: "{parent}",
       })
     }
 
-    rows.append(rows_for(ticket.title.to_list(now, now), ticket.old_number, "title"))
-    rows.append(rows_for(ticket.body.to_list(now, now), ticket.old_number, "body"))
+    rows.append(rows_for(ticket.title.to_list(now, now), ticket.old_number, :title))
+    rows.append(rows_for(ticket.body.to_list(now, now), ticket.old_number, :body))
     for comment in ticket.comments {
       references = left_in(ticket, comment, now, leftovers) + comment.body.to_list(now, now)
-      rows.append(rows_for(references, ticket.old_number, "comment {comment.old_number}"))
+      rows.append(rows_for(references, ticket.old_number, :comment(comment.old_number)))
     }
   }
 
@@ -94,10 +104,11 @@ fn left_in(
   leftovers.get((number, :comment(comment.old_number))) else []
 }
 
-fn rows_for(references: [Text], old_ticket: Number, place: Str) -> List<Unresolved> {
-  claim every reference in references { lists(result, old_ticket, place, reference) }
+fn rows_for(references: [Text], old_ticket: Number, place: Place) -> List<Unresolved> {
+  claim every reference in references { lists(result, old_ticket, :text(place), reference) }
 
-  Set.of(references).keys().map(reference => Unresolved { old_ticket, place, reference })
+  referrer = Referrer.text(place)
+  Set.of(references).keys().map(reference => Unresolved { old_ticket, referrer, reference })
 }
 
 pub fn unresolved_table(rows: [Unresolved], known: Numbers) -> Text {
@@ -106,7 +117,7 @@ pub fn unresolved_table(rows: [Unresolved], known: Numbers) -> Text {
     cells: List<Text> = [
       "{row.old_ticket}",
       "{known.new_by_old[row.old_ticket]}",
-      row.place,
+      row.referrer.label(),
       row.reference,
     ]
     add_exact_row(edit csv, cells, ',', :lf)
