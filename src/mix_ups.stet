@@ -6,7 +6,7 @@ import ./failure { Failure }
 import ./numbers { Number, Numbers }
 import ./prose { Prose }
 import ./record { Record }
-import ./repair { tidied }
+import ./same_text { tidied }
 import ./source { Thread }
 import ./target { Listed, Target }
 import ./wording { Wording }

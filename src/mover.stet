@@ -8,13 +8,14 @@ import ./api
 import ./config { Config }
 import ./external_id { comment_id, ticket_id }
 import ./failure { Failure }
+import ./history { History }
 import ./journal { Journal }
 import ./numbers { Number, Numbers }
 import ./once
 import ./plan
 import ./prose { Prose }
 import ./record { Marks, Place, Record }
-import ./repair { History }
+import ./repair
 import ./target { Changes, Creation, Listed, NewComment, NewTicket, Refusal, Target }
 import ./wording { Wording }
 

@@ -1,10 +1,4 @@
-fn known() -> Numbers {
-  var numbers = Numbers.new()
-  numbers.add(1, 2)
-  numbers.add(2, 3)
-  numbers.add(3, 30)
-  numbers
-}
+import ./history { known }
 
 fn no_settings() -> Wording { Wording { numbers: known() } }
 
@@ -46,33 +40,6 @@ test "a comment's marks can't change, except by being brought up to date" {
   expect marks_in_comment(original, "#2 #3 old no. 9", marks)?.keys() == ["9"]
 }
 
-table Token | text: Str {
-  first     | "#1"
-  second    | "#2"
-  third     | "#3"
-  unknown   | "#9"
-  mark      | "old no. 1"
-  hash      | "#"
-  word      | "é"
-  space     | " "
-  newline   | "\n"
-  crlf      | "\r\n"
-  form_feed | "\u{c}"
-  backtick  | "`"
-}
-
-type Old = Int where 1 <= it <= 3
-
-test "whatever the command wrote is recognized" (tokens: List<Token>, olds: List<Old>) {
-  original = Prose.of_body(tokens.map(token => token.text).join(""))
-  numbers = known().only(olds.map(number => Number(number)))
-  written = original.rewritten(Wording { numbers })
-  for stored in [written, tidied(written), tidied(written).replace("\n", "\r\n")] {
-    found = written_with(original, stored, known())
-    expect found is some(then) and original.unresolved(then) == original.unresolved(numbers)
-  }
-}
-
 test of_parent {
   none, none => :keep
   none, 4    => :keep
@@ -86,23 +53,4 @@ test "comments are sent from after the last one that has a copy" {
   expect first_to_send([false, false]) == 0
   expect first_to_send([true, false]) == 1
   expect first_to_send([false, true, false]) == 2
-}
-
-test "a copy is unedited only if it differs in its line endings, or in the spaces at its ends" {
-  expect is_same_text("a\nb c", each("a\nb c", "a\r\nb c", " \ta\nb c\r\n\n"))
-  expect not is_same_text(
-    "a\nb c",
-    each(
-      "A\nb c",
-      "a b c",
-      "ab c",
-      "a\n\nb c",
-      "a \nb c",
-      "a\n b c",
-      "a\nb  c",
-      "a\nb c.",
-      "a\nb",
-      "",
-    ),
-  )
 }
