@@ -10,16 +10,66 @@
 //   it's sent. A new ticket has no number by then, so these go by the old one.
 //
 // The folders that are in use have both files, so neither shape can give way to the other.
-import ./numbers { Numbers }
+import ./journal { Journal }
+import ./numbers { Number, Numbers }
+import ./passage { Passage }
 import ./prose { Prose }
+import ./record { Marks, Record }
 import ./same_text { is_same_text }
 import ./wording { Wording }
+
+// ## All of a folder's texts
+
+pub type Histories {
+  journal: Journal,
+  recorded: read Marks,
+  is_new_folder: Bool,
+  pub readonly new_marks: Marks = Map(),  // for the record, if this run finishes
+}
+
+pub fn Histories.load(folder: Path, earlier: Record, is_new_folder: Bool) -> Histories {
+  Histories { journal: Journal.load(folder), recorded: earlier.marks, is_new_folder }
+}
+
+// `number` is that of its ticket's copy.
+pub fn Histories.get(self, passage: Passage, number: Number) -> History {
+  wordings = @journal.wordings(passage.old_ticket, passage.place)
+    else return :plain(@recorded.get((number, passage.place)))
+  :noted(wordings)
+}
+
+// Notes that the copy is to have this wording, or else still has the one that it's `replacing`.
+pub fn Histories.note(edit self, passage: Passage, wording: Wording, replacing: Wording? = none) {
+  claim fails == Journal.note failed _
+  claim if succeeds {
+    any Journal.note(_, _, _, text, used, _) returned _ {
+      text == passage.text and identical(used, wording)
+    }
+  }
+
+  @journal.note(passage.old_ticket, passage.place, passage.text, wording, replacing)
+}
+
+// Notes that the copy has been found to have this wording, or has just been given it.
+pub fn Histories.confirm(edit self, passage: Passage, number: Number, wording: Wording) {
+  if @could_have_sent(passage, wording) { @note(passage, wording) }
+  if passage.text.has_mentions() {
+    @new_marks[(number, passage.place)] = Set.of(passage.text.unresolved(wording.numbers))
+  }
+}
+
+// A copy may have got its wording from somebody's edit, which a later change of settings mustn't
+// undo. A new folder can't tell, and takes it that another folder sent it.
+fn Histories.could_have_sent(self, passage: Passage, found: Wording) -> Bool {
+  wordings = @journal.wordings(passage.old_ticket, passage.place) else return @is_new_folder
+  wordings.any(sent => passage.text.rewritten(sent) == passage.text.rewritten(found))
+}
 
 // ## One text
 
 pub type History =
   | noted(List<Wording>)      // It was last written in one of these.
-  | plain(marks: Set<Text>?)  // It has none until a finished run has seen it.
+  | plain(marks: Set<Text>?)  // The marks are none until a finished run has seen it.
 
 pub fn History.has_had_settings(self) -> Bool { self is :noted(_) }
 

@@ -27,7 +27,7 @@ type Old = Int where 1 <= it <= 3
 
 test "whatever the command wrote is recognized" (tokens: List<Token>, olds: List<Old>) {
   original = Prose.of_body(tokens.map(token => token.text).join(""))
-  numbers = known().only(olds.map(number => numbers.Number(number)))
+  numbers = known().only(olds.map(number => Number(number)))
   written = original.rewritten(Wording { numbers })
   for stored in [written, tidied(written), tidied(written).replace("\n", "\r\n")] {
     found = written_with(original, stored, known())

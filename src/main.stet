@@ -9,7 +9,7 @@ import ./api
 import ./audit
 import ./config { Config }
 import ./failure { Failure }
-import ./journal { Journal }
+import ./history { Histories }
 import ./mix_ups
 import ./mover { Mover }
 import ./once
@@ -59,6 +59,10 @@ claim before once.wait_out(settle) {
 claim before plan.translate(threads, setup) {
   (any Source.threads(_) returned found { found == threads })
     and (any config.load(_) returned loaded { identical(loaded, setup) })
+}
+
+claim before Histories.load(_, earlier, _) {
+  any record.load(_, _, _) returned loaded { identical(loaded, earlier) }
 }
 
 claim before Mover.create_tickets(move, tickets, listed, _) {
@@ -135,9 +139,9 @@ fn run(folder: Path) -> u8 {
     any record.load(_, _, _) returned earlier {
       any audit.check(_, _, _, _) returned checked {
         checked.in_place.is_empty()
-          or any Mover.finish_tickets(_, _, _, _) returned findings {
+          or any Mover.finish_tickets(_, _, _, histories) returned _ {
             any Record.save(saved, _) returned _ {
-              identical(saved, earlier.updated(checked.in_place, findings.marks))
+              identical(saved, earlier.updated(checked.in_place, histories.new_marks))
             }
           }
       }
@@ -152,29 +156,29 @@ fn run(folder: Path) -> u8 {
   threads = old_tracker.threads()
   tickets = plan.translate(threads, setup)
   earlier = record.load(folder, setup.name, tickets)
-  var journal = Journal.load(folder)
+  is_new_folder = record.is_new(folder, earlier)
+  var histories = Histories.load(folder, earlier, is_new_folder)
   once.await_last_run(folder, setup.settle())
   listed = new_tracker.tickets() catch e { fail Failure.stopped("can't list the new tickets: {e}") }
   mix_ups.refuse_wiped(earlier, listed)
   mix_ups.refuse_look_alike(new_tracker, listed, threads, setup.name)
-  is_new_folder = record.is_new(folder, earlier)
   if is_new_folder {
     mix_ups.refuse_other_project(new_tracker, listed, threads, setup)
   }
 
-  move = Mover { new_tracker, setup, earlier, removed: earlier.removed(listed), is_new_folder }
+  move = Mover { new_tracker, setup, earlier, removed: earlier.removed(listed) }
 
   if not tickets.is_empty() { earlier.save(folder) }  // From here on, the folder keeps its name.
   once.begin_run(folder)
-  known = move.create_tickets(tickets, listed, edit journal)
+  known = move.create_tickets(tickets, listed, edit histories)
   now = setup.wording(known)
-  findings = move.finish_tickets(move.remaining(tickets), now, edit journal)
+  findings = move.finish_tickets(move.remaining(tickets), now, edit histories)
   checked = audit.check(move, tickets, known, findings.skipped)
   left_alone = findings.conflicts + checked.problems
 
   unresolved = report.unresolved(tickets, now, findings.leftovers)
   if not checked.in_place.is_empty() {
-    earlier.updated(checked.in_place, findings.marks).save(folder)
+    earlier.updated(checked.in_place, histories.new_marks).save(folder)
   }
 
   io.save("{folder}/numbers.csv", report.numbers_table(known))

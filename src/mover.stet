@@ -8,13 +8,12 @@ import ./api
 import ./config { Config }
 import ./external_id { comment_id, ticket_id }
 import ./failure { Failure }
-import ./history { History }
-import ./journal { Journal }
+import ./history { Histories }
 import ./numbers { Number, Numbers }
 import ./once
+import ./passage { Passage }
 import ./plan
-import ./prose { Prose }
-import ./record { Marks, Place, Record }
+import ./record { Place, Record }
 import ./repair
 import ./target { Changes, Creation, Listed, NewComment, NewTicket, Refusal, Target }
 import ./wording { Wording }
@@ -24,18 +23,10 @@ pub data Mover {
   setup: Config,
   earlier: Record,
   removed: Set<Number>,  // the old numbers of the tickets whose copies are gone
-  is_new_folder: Bool,
-}
-
-fn Mover.note_draft(self, ticket: plan.Ticket, edit journal: Journal) {
-  draft = Wording.draft(@setup.links, @setup.names)
-  journal.note(ticket.old_number, :title, ticket.title, draft)
-  journal.note(ticket.old_number, :body, ticket.body, draft)
 }
 
 pub data Findings {
   conflicts: List<Text> = [],  // what had to be left alone
-  marks: Marks = Map(),        // in the texts that are unedited
   leftovers: Leftovers = Map(),
   skipped: Skipped = Set(),
 }
@@ -59,7 +50,7 @@ pub fn Mover.finish_tickets(
   self,
   tickets: [plan.Ticket],
   now: Wording,
-  edit journal: Journal,
+  edit histories: Histories,
 ) -> Findings {
   // Each ticket is finished once, on its own copy, and no failure is passed over.
   claim before Mover.repair(_, ticket, number, wording, _) {
@@ -93,8 +84,8 @@ pub fn Mover.finish_tickets(
   for ticket in tickets {
     number = now.numbers.get(ticket.old_number) else panic("every ticket has been created")
     parts = [
-      @repair(ticket, number, now, edit journal),
-      @copy_comments(ticket, number, now, edit journal),
+      @repair(ticket, number, now, edit histories),
+      @copy_comments(ticket, number, now, edit histories),
     ] catch e {
       fail Failure.stopped("can't finish old ticket {ticket.old_number}, now {number}: {e}")
     }
@@ -104,73 +95,10 @@ pub fn Mover.finish_tickets(
         all.conflicts.push("old ticket {ticket.old_number}, now {number}: {conflict}")
       }
 
-      for place, marked in part.marks { all.marks[place] = marked }
       for comment, references in part.leftovers { all.leftovers[comment] = references }
       all.skipped.add_all(part.skipped)
     }
   }
 
   all
-}
-
-fn Mover.history(
-  self,
-  old_number: Number,
-  number: Number,
-  place: Place,
-  journal: Journal,
-) -> History {
-  wordings =
-    journal.wordings(old_number, place) else return :plain(@earlier.marks.get((number, place)))
-  :noted(wordings)
-}
-
-// Until a repair is confirmed, the copy may have the text from before it or the one from after.
-fn note_attempt(ticket: plan.Ticket, needs: repair.Needs, now: Wording, edit journal: Journal) {
-  if needs.title is :set(rewrite) {
-    journal.note(ticket.old_number, :title, ticket.title, now, rewrite.replacing)
-  }
-
-  if needs.body is :set(rewrite) {
-    journal.note(ticket.old_number, :body, ticket.body, now, rewrite.replacing)
-  }
-}
-
-fn note_not_done(ticket: plan.Ticket, needs: repair.Needs, edit journal: Journal) {
-  if needs.title is :set(rewrite) {
-    journal.note(ticket.old_number, :title, ticket.title, rewrite.replacing)
-  }
-
-  if needs.body is :set(rewrite) {
-    journal.note(ticket.old_number, :body, ticket.body, rewrite.replacing)
-  }
-}
-
-fn Mover.note_repaired(
-  self,
-  ticket: plan.Ticket,
-  needs: repair.Needs,
-  now: Wording,
-  edit journal: Journal,
-) {
-  if needs.title is not :conflict { @note_found(ticket, :title, ticket.title, now, edit journal) }
-  if needs.body is not :conflict { @note_found(ticket, :body, ticket.body, now, edit journal) }
-}
-
-// Notes a copy's wording, unless it got that from somebody's edit, which a later change of settings
-// mustn't undo. A new folder can't tell, and takes it that another folder sent it.
-fn Mover.note_found(
-  self,
-  ticket: plan.Ticket,
-  place: Place,
-  text: Prose,
-  found: Wording,
-  edit journal: Journal,
-) {
-  was_sent = match journal.wordings(ticket.old_number, place) {
-    some(wordings) => wordings.any(sent => text.rewritten(sent) == text.rewritten(found))
-    none => @is_new_folder
-  }
-
-  if was_sent { journal.note(ticket.old_number, place, text, found) }
 }

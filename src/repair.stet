@@ -4,6 +4,7 @@
 // whether it's still as the command wrote it, so no rerun can rewrite anything twice.
 import ./history { History }
 import ./numbers { Number }
+import ./passage { Passage }
 import ./plan
 import ./prose { Prose }
 import ./same_text { is_same_text }
@@ -53,6 +54,12 @@ pub fn of_ticket(original: plan.Ticket, current: target.Ticket, now: Wording, pa
       of_parent(original.new_parent(now.numbers), current.parent)
     },
   }
+}
+
+// Returns the ticket's title and its body, each with what its copy needs.
+pub fn Needs.of_texts(self, original: plan.Ticket) -> [(Passage, read Verdict<Rewrite>); 2] {
+  [title, body] = Passage.title_and_body(original)
+  [(title, @title), (body, @body)]
 }
 
 pub fn Needs.changes(self) -> Changes {

@@ -7,7 +7,7 @@ fn Mover.copy_comments(
   ticket: plan.Ticket,
   number: Number,
   now: Wording,
-  edit journal: Journal,
+  edit histories: Histories,
 ) -> Findings {
   // It goes by what this copy has, and leaves out only what has been removed from it.
   claim before Mover.send_comments(_, kept, to, copies, wording, _) {
@@ -41,7 +41,7 @@ fn Mover.copy_comments(
 
   if ticket.comments.is_empty() { return Findings {} }
   copies = @new_tracker.comment_bodies(number)
-  @send_comments(@without_removed(ticket, copies), number, copies, now, edit journal)
+  @send_comments(@without_removed(ticket, copies), number, copies, now, edit histories)
 }
 
 // Returns the ticket without the comments whose copies have been removed.
@@ -67,10 +67,6 @@ fn Findings.add_comment(
   now: Wording,
 ) {
   place = (number, Place.comment(comment.old_number))
-  if comment.body.has_mentions() {
-    @marks[place] = Set.of(comment.body.unresolved(written.numbers))
-  }
-
   references = comment.body.to_list(written, now)
   if not references.is_empty() { @leftovers[place] = references }
 }
@@ -102,7 +98,7 @@ fn Mover.send_comments(
   number: Number,
   copies: Map<Text, Text>,
   now: Wording,
-  edit journal: Journal,
+  edit histories: Histories,
 ) -> Findings {
   // Sending starts after the last comment that has a copy, and goes on one by one, in order. Each
   // is sent to its own ticket, rewritten once.
@@ -117,9 +113,9 @@ fn Mover.send_comments(
 
   // Each is in the journal first.
   claim before once.create(_, creation, _) {
-    last Journal.note(_, _, _, text, used, _) returned _
+    last Histories.note(_, noted, used, _) returned _
       and creation is :comment(_, new)
-      and new.body == text.rewritten(used)
+      and new.body == noted.text.rewritten(used)
   }
 
   // None is sent while an earlier one is in doubt, and none of them is left out.
@@ -130,7 +126,7 @@ fn Mover.send_comments(
   }
 
   // A 400, 413 or 422 is never what stops it.
-  claim if fails { Journal.note failed _ or not only_content_was_refused() }
+  claim if fails { Histories.note failed _ or not only_content_was_refused() }
 
   // Each comment that's refused is named with its refusal, and counts as skipped. No other does.
   claim if succeeds {
@@ -160,8 +156,9 @@ fn Mover.send_comments(
   for at, comment in ticket.comments {
     invariant only_content_was_refused() and once.create.calls.size == max(at - first, 0)
 
+    passage = Passage.of_comment(ticket.old_number, comment)
     if at >= first {
-      journal.note(ticket.old_number, :comment(comment.old_number), comment.body, now)
+      histories.note(passage, now)
       body = comment.body.rewritten(now)
       new = NewComment { external_id: ids[at], author: comment.author, body }
       _ = once.create(@new_tracker, Creation.comment(number, new), @setup.settle()) catch e {
@@ -174,13 +171,13 @@ fn Mover.send_comments(
         fail error.other("comment {comment.old_number}: {e}")
       }
 
+      histories.confirm(passage, number, now)
       findings.add_comment(number, comment, now, now)
     } else if copies.get(ids[at]) is some(current) {
-      place = Place.comment(comment.old_number)
-      history = @history(ticket.old_number, number, place, journal)
+      history = histories.get(passage, number)
       if not repair.has_references(comment.body, now, history) { continue }
       if repair.comment_wording(comment.body, current, now, history) is some(written) {
-        @note_found(ticket, place, comment.body, written, edit journal)
+        histories.confirm(passage, number, written)
         findings.add_comment(number, comment, written, now)
       } else {
         findings.conflicts.push("comment {comment.old_number} has changed, so check its mentions")

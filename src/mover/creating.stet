@@ -7,7 +7,7 @@ pub fn Mover.create_tickets(
   self,
   tickets: [plan.Ticket],
   listed: [Listed],
-  edit journal: Journal,
+  edit histories: Histories,
 ) -> Numbers {
   // No ticket is left out.
   claim if succeeds {
@@ -95,7 +95,7 @@ pub fn Mover.create_tickets(
       external_id.ids_differ(@setup.name, other, ticket.old_number)
     }
 
-    @note_draft(ticket, edit journal)
+    @note_draft(ticket, edit histories)
     creation = Creation.ticket(@draft(ticket))
     known.add(ticket.old_number, once.create(@new_tracker, creation, @setup.settle())) catch e {
       fail Failure.stopped("can't copy old ticket {ticket.old_number}: {e}")
@@ -178,4 +178,9 @@ fn Mover.draft(self, ticket: plan.Ticket) -> NewTicket {
     status: ticket.status,
     author: ticket.author,
   }
+}
+
+fn Mover.note_draft(self, ticket: plan.Ticket, edit histories: Histories) {
+  draft = Wording.draft(@setup.links, @setup.names)
+  for passage in Passage.title_and_body(ticket) { histories.note(passage, draft) }
 }

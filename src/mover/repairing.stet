@@ -7,9 +7,9 @@ fn Mover.repair(
   ticket: plan.Ticket,
   number: Number,
   now: Wording,
-  edit journal: Journal,
+  edit histories: Histories,
 ) -> Findings {
-  spec on_entry = @past(ticket, number, old journal)
+  spec on_entry = @past(ticket, number, old histories)
 
   // What's sent is what `repair` chose for this copy, from a reading made for that attempt.
   claim before Target.update(_, to, changes) {
@@ -57,7 +57,7 @@ fn Mover.repair(
       and every once.update(_, _, _, _) returned answer { answer is not :refused(_) }
   }
 
-  past = @past(ticket, number, journal)
+  past = @past(ticket, number, histories)
   has_references = repair.has_references(ticket.title, now, past.title)
     or repair.has_references(ticket.body, now, past.body)
   if not has_references and ticket.new_parent(now.numbers) is none { return Findings {} }
@@ -78,10 +78,10 @@ fn Mover.repair(
     changes = needs.changes()
     if changes != Changes {} {
       limit.make_room()
-      note_attempt(ticket, needs, now, edit journal)
+      note_attempt(ticket, needs, now, edit histories)
       outcome = once.update(@new_tracker, number, changes, @setup.settle())
       if outcome is :refused(_) | :rate_limited(_) | :not_sent(_) {
-        note_not_done(ticket, needs, edit journal)
+        note_not_done(ticket, needs, edit histories)
       }
 
       if outcome is :refused(e) { fail e }
@@ -96,37 +96,38 @@ fn Mover.repair(
       }
     }
 
-    @note_repaired(ticket, needs, now, edit journal)
-    return repaired(ticket, number, needs, now)
+    for (passage, verdict) in needs.of_texts(ticket) {
+      if verdict is not :conflict { histories.confirm(passage, number, now) }
+    }
+
+    return Findings { conflicts: needs.conflicts() }
   }
 }
 
-fn Mover.past(self, ticket: plan.Ticket, number: Number, journal: Journal) -> repair.Past {
+fn Mover.past(self, ticket: plan.Ticket, number: Number, histories: Histories) -> repair.Past {
   // Only a removal keeps a parent link off.
   claim result.may_link
     or @earlier.had_parent(ticket.old_number)
     or ticket.old_parent is some(parent) and @removed.has(parent)
 
   is_parent_removed = ticket.old_parent is some(parent) and @removed.has(parent)
+  [title, body] = Passage.title_and_body(ticket)
   repair.Past {
     may_link: not is_parent_removed and not @earlier.had_parent(ticket.old_number),
-    title: @history(ticket.old_number, number, :title, journal),
-    body: @history(ticket.old_number, number, :body, journal),
+    title: histories.get(title, number),
+    body: histories.get(body, number),
   }
 }
 
-// Returns how a copy stands, once it has been given what it needs.
-fn repaired(ticket: plan.Ticket, number: Number, needs: repair.Needs, now: Wording) -> Findings {
-  claim result.conflicts == needs.conflicts() and result.skipped.is_empty()
-
-  var marks: Marks = Map()
-  if ticket.title.has_mentions() and needs.title is not :conflict {
-    marks[(number, :title)] = Set.of(ticket.title.unresolved(now.numbers))
+// Until a repair is confirmed, the copy may have the text from before it or the one from after.
+fn note_attempt(ticket: plan.Ticket, needs: repair.Needs, now: Wording, edit histories: Histories) {
+  for (passage, verdict) in needs.of_texts(ticket) {
+    if verdict is :set(rewrite) { histories.note(passage, now, rewrite.replacing) }
   }
+}
 
-  if ticket.body.has_mentions() and needs.body is not :conflict {
-    marks[(number, :body)] = Set.of(ticket.body.unresolved(now.numbers))
+fn note_not_done(ticket: plan.Ticket, needs: repair.Needs, edit histories: Histories) {
+  for (passage, verdict) in needs.of_texts(ticket) {
+    if verdict is :set(rewrite) { histories.note(passage, rewrite.replacing) }
   }
-
-  Findings { conflicts: needs.conflicts(), marks }
 }
