@@ -1,5 +1,8 @@
 // The passes that write to the new tracker. Each does only what's still missing there, so a run
 // carries on where the last one stopped. What's missing because somebody removed it stays missing.
+//
+// The first pass is in mover/creating.stet. The second is here, and its steps are in the other
+// parts.
 part mover/creating, mover/repairing, mover/comments
 
 import error
@@ -13,7 +16,7 @@ import ./numbers { Number, Numbers }
 import ./once
 import ./passage { Passage }
 import ./plan
-import ./record { Place, Record }
+import ./record { Record }
 import ./repair
 import ./target { Changes, Creation, Listed, NewComment, NewTicket, Refusal, Target }
 import ./wording { Wording }
@@ -25,18 +28,6 @@ pub data Mover {
   removed: Set<Number>,  // the old numbers of the tickets whose copies are gone
 }
 
-pub data Findings {
-  conflicts: List<Text> = [],  // what had to be left alone
-  leftovers: Leftovers = Map(),
-  skipped: Skipped = Set(),
-}
-
-// The comments that were refused in this run, each as its ticket's old number and its own.
-pub type Skipped = Set<(Number, Number)>
-
-// The references to list for each unedited comment, by its ticket's new number and its place there.
-pub type Leftovers = Map<(Number, Place), List<Text>>
-
 // Returns the tickets whose copies haven't been removed.
 pub fn Mover.remaining(self, tickets: [plan.Ticket]) -> List<plan.Ticket> {
   claim every ticket in result { not @removed.has(ticket.old_number) }
@@ -44,6 +35,22 @@ pub fn Mover.remaining(self, tickets: [plan.Ticket]) -> List<plan.Ticket> {
 
   tickets.filter(ticket => not @removed.has(ticket.old_number))
 }
+
+// What the second pass found, in all of the tickets.
+pub data Findings {
+  conflicts: List<Text> = [],  // what had to be left alone
+  leftovers: Leftovers = Map(),
+  skipped: Skipped = Set(),
+}
+
+// The old numbers of a ticket, and of a comment on it.
+pub type CommentKey = (Number, Number)
+
+// The references to list for each unedited comment that an earlier run sent.
+pub type Leftovers = Map<CommentKey, List<Text>>
+
+// The comments that were refused in this run.
+pub type Skipped = Set<CommentKey>
 
 // Repairs each ticket's references, links it to its parent and copies its comments.
 pub fn Mover.finish_tickets(
@@ -74,31 +81,35 @@ pub fn Mover.finish_tickets(
 
   // Just the comments that were skipped count as skipped.
   claim if succeeds {
-    every pair: (Number, Number) {
-      result.skipped.has(pair)
-        == any Mover.copy_comments(_, _, _, _, _) returned part { part.skipped.has(pair) }
+    every key: CommentKey {
+      result.skipped.has(key)
+        == any Mover.copy_comments(_, ticket, _, _, _) returned comments {
+          key.0 == ticket.old_number and comments.skipped.has(key.1)
+        }
     }
   }
 
-  var all = Findings {}
+  var findings = Findings {}
   for ticket in tickets {
-    number = now.numbers.get(ticket.old_number) else panic("every ticket has been created")
-    parts = [
+    old_number = ticket.old_number
+    number = now.numbers.get(old_number) else panic("every ticket has been created")
+    (conflicts, comments) = (
       @repair(ticket, number, now, edit histories),
       @copy_comments(ticket, number, now, edit histories),
-    ] catch e {
-      fail Failure.stopped("can't finish old ticket {ticket.old_number}, now {number}: {e}")
+    ) catch e {
+      fail Failure.stopped("can't finish old ticket {old_number}, now {number}: {e}")
     }
 
-    for part in parts {
-      for conflict in part.conflicts {
-        all.conflicts.push("old ticket {ticket.old_number}, now {number}: {conflict}")
-      }
-
-      for comment, references in part.leftovers { all.leftovers[comment] = references }
-      all.skipped.add_all(part.skipped)
+    for conflict in conflicts + comments.checked.conflicts {
+      findings.conflicts.push("old ticket {old_number}, now {number}: {conflict}")
     }
+
+    for comment, references in comments.checked.leftovers {
+      findings.leftovers[(old_number, comment)] = references
+    }
+
+    for comment in comments.skipped { findings.skipped.add((old_number, comment)) }
   }
 
-  all
+  findings
 }

@@ -67,7 +67,7 @@ pub fn unresolved(tickets: [plan.Ticket], now: Wording, leftovers: Leftovers) ->
   // Nor is one that was found to be out of date in a comment.
   claim every ticket in tickets {
     every comment in ticket.comments {
-      every reference in left_in(ticket, comment, now, leftovers) {
+      every reference in left_in(ticket, comment, leftovers) {
         lists(result, ticket.old_number, :text(:comment(comment.old_number)), reference)
       }
     }
@@ -86,7 +86,7 @@ pub fn unresolved(tickets: [plan.Ticket], now: Wording, leftovers: Leftovers) ->
     rows.append(rows_for(ticket.title.to_list(now, now), ticket.old_number, :title))
     rows.append(rows_for(ticket.body.to_list(now, now), ticket.old_number, :body))
     for comment in ticket.comments {
-      references = left_in(ticket, comment, now, leftovers) + comment.body.to_list(now, now)
+      references = left_in(ticket, comment, leftovers) + comment.body.to_list(now, now)
       rows.append(rows_for(references, ticket.old_number, :comment(comment.old_number)))
     }
   }
@@ -94,14 +94,8 @@ pub fn unresolved(tickets: [plan.Ticket], now: Wording, leftovers: Leftovers) ->
   rows
 }
 
-fn left_in(
-  ticket: plan.Ticket,
-  comment: plan.Comment,
-  now: Wording,
-  leftovers: Leftovers,
-) -> List<Text> {
-  number = now.numbers.get(ticket.old_number) else return []
-  leftovers.get((number, :comment(comment.old_number))) else []
+fn left_in(ticket: plan.Ticket, comment: plan.Comment, leftovers: Leftovers) -> List<Text> {
+  leftovers.get((ticket.old_number, comment.old_number)) else []
 }
 
 fn rows_for(references: [Text], old_ticket: Number, place: Place) -> List<Unresolved> {

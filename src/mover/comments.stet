@@ -2,13 +2,18 @@
 // repaired.
 part of mover
 
+// What became of one ticket's comments. Here each goes by its old number alone.
+type CopiedComments { checked: CheckedComments = CheckedComments {}, skipped: Set<Number> = Set() }
+
+type CheckedComments { conflicts: List<Text> = [], leftovers: Map<Number, List<Text>> = Map() }
+
 fn Mover.copy_comments(
   self,
   ticket: plan.Ticket,
   number: Number,
   now: Wording,
   edit histories: Histories,
-) -> Findings {
+) -> CopiedComments {
   // It goes by what this copy has, and leaves out only what has been removed from it.
   claim before Mover.send_comments(_, kept, to, copies, wording, _) {
     to == number
@@ -27,8 +32,13 @@ fn Mover.copy_comments(
     if ticket.comments.is_empty() {
       result.skipped.is_empty()
     } else {
-      last Mover.send_comments returned sent and identical(sent, result)
+      last Mover.send_comments returned sent and identical(sent, result.skipped)
     }
+  }
+
+  // Checking the earlier copies only stops it if the journal can't be written.
+  claim if fails {
+    Target.comment_bodies failed _ or Histories.note failed _ or Mover.send_comments failed _
   }
 
   // A comment that has been in place is never sent again.
@@ -39,10 +49,48 @@ fn Mover.copy_comments(
     }
   }
 
-  if ticket.comments.is_empty() { return Findings {} }
+  if ticket.comments.is_empty() { return CopiedComments {} }
   copies = @new_tracker.comment_bodies(number)
-  @send_comments(@without_removed(ticket, copies), number, copies, now, edit histories)
+  checked = @check_comments(ticket, number, copies, now, edit histories)
+  skipped = @send_comments(@without_removed(ticket, copies), number, copies, now, edit histories)
+  CopiedComments { checked, skipped }
 }
+
+fn Mover.id_of(self, ticket: plan.Ticket, comment: plan.Comment) -> Text {
+  external_id.of_comment(@setup.name, ticket.old_number, comment.old_number)
+}
+
+// ## Those that have copies
+
+// A copy can't be brought up to date, so this only finds out what to list or report.
+fn Mover.check_comments(
+  self,
+  ticket: plan.Ticket,
+  number: Number,
+  copies: Map<Text, Text>,
+  now: Wording,
+  edit histories: Histories,
+) -> CheckedComments {
+  var checked = CheckedComments {}
+  for comment in ticket.comments {
+    current = copies.get(@id_of(ticket, comment)) else continue
+    passage = Passage.of_comment(ticket.old_number, comment)
+    history = histories.get(passage, number)
+    if not repair.has_references(comment.body, now, history) { continue }
+    written = repair.comment_wording(comment.body, current, now, history) else {
+      checked.conflicts.push("comment {comment.old_number} has changed, so check its mentions")
+      continue
+    }
+
+    histories.confirm(passage, number, written)
+    references = comment.body.to_list(written, now)
+    if not references.is_empty() { checked.leftovers[comment.old_number] = references }
+  }
+
+  checked
+}
+
+// ## Those that are still to be sent
 
 // Returns the ticket without the comments whose copies have been removed.
 fn Mover.without_removed(self, ticket: plan.Ticket, copies: Map<Text, Text>) -> plan.Ticket {
@@ -52,23 +100,10 @@ fn Mover.without_removed(self, ticket: plan.Ticket, copies: Map<Text, Text>) -> 
 
   comments = ticket.comments.filter(comment => {
     not @earlier.had_comment(ticket.old_number, comment.old_number)
-      or copies.has(external_id.of_comment(@setup.name, ticket.old_number, comment.old_number))
+      or copies.has(@id_of(ticket, comment))
   })
 
   plan.Ticket { ..ticket, comments }
-}
-
-// Adds a comment whose copy has the wording `written`.
-fn Findings.add_comment(
-  edit self,
-  number: Number,
-  comment: plan.Comment,
-  written: Wording,
-  now: Wording,
-) {
-  place = (number, Place.comment(comment.old_number))
-  references = comment.body.to_list(written, now)
-  if not references.is_empty() { @leftovers[place] = references }
 }
 
 spec fn Mover.has_copy(self, ticket: plan.Ticket, at: Int, copies: Map<Text, Text>) -> Bool {
@@ -89,9 +124,9 @@ spec fn only_content_was_refused() -> Bool {
   }
 }
 
-// Comments are sent once every number is known, since they can't be repaired. Each is confirmed or
-// refused before the next is sent, which keeps their order. For the same reason, a rerun only tries
-// a refused one again while no later one has a copy.
+// Returns the old numbers of those that were refused. Each is confirmed or refused before the next
+// is sent, which keeps their order. For the same reason, a rerun only tries a refused one again
+// while no later one has a copy.
 fn Mover.send_comments(
   self,
   ticket: plan.Ticket,
@@ -99,7 +134,7 @@ fn Mover.send_comments(
   copies: Map<Text, Text>,
   now: Wording,
   edit histories: Histories,
-) -> Findings {
+) -> Set<Number> {
   // Sending starts after the last comment that has a copy, and goes on one by one, in order. Each
   // is sent to its own ticket, rewritten once.
   claim before once.create(_, creation, _) {
@@ -136,56 +171,45 @@ fn Mover.send_comments(
           and old_ticket == ticket.old_number
           and to == number
           and (e is Refusal(refusal) and refusal == named)
-          and result.skipped.has((old_ticket, comment))
+          and result.has(comment)
       }
     }
   }
 
   claim if succeeds {
-    every pair in result.skipped {
-      any name_skipped(old_ticket, _, comment, _) returned _ { pair == (old_ticket, comment) }
+    every skipped in result {
+      any name_skipped(old_ticket, _, comment, _) returned _ {
+        old_ticket == ticket.old_number and comment == skipped
+      }
     }
   }
 
-  ids = ticket.comments.map(
-    comment => external_id.of_comment(@setup.name, ticket.old_number, comment.old_number)
-  )
+  ids = ticket.comments.map(comment => @id_of(ticket, comment))
   first = repair.first_to_send(ids.map(id => copies.has(id)))
 
-  var findings = Findings {}
-  for at, comment in ticket.comments {
-    invariant only_content_was_refused() and once.create.calls.size == max(at - first, 0)
+  var skipped = Set<Number>()
+  for at in first..ticket.comments.size {
+    invariant only_content_was_refused() and once.create.calls.size == at - first
 
+    comment = ticket.comments[at]
     passage = Passage.of_comment(ticket.old_number, comment)
-    if at >= first {
-      histories.note(passage, now)
-      body = comment.body.rewritten(now)
-      new = NewComment { external_id: ids[at], author: comment.author, body }
-      _ = once.create(@new_tracker, Creation.comment(number, new), @setup.settle()) catch e {
-        if e is Refusal(refusal) and target.blames_content(refusal.status) {
-          name_skipped(ticket.old_number, number, comment.old_number, refusal)
-          findings.skipped.add((ticket.old_number, comment.old_number))
-          continue
-        }
-
-        fail error.other("comment {comment.old_number}: {e}")
+    histories.note(passage, now)
+    body = comment.body.rewritten(now)
+    new = NewComment { external_id: ids[at], author: comment.author, body }
+    _ = once.create(@new_tracker, Creation.comment(number, new), @setup.settle()) catch e {
+      if e is Refusal(refusal) and target.blames_content(refusal.status) {
+        name_skipped(ticket.old_number, number, comment.old_number, refusal)
+        skipped.add(comment.old_number)
+        continue
       }
 
-      histories.confirm(passage, number, now)
-      findings.add_comment(number, comment, now, now)
-    } else if copies.get(ids[at]) is some(current) {
-      history = histories.get(passage, number)
-      if not repair.has_references(comment.body, now, history) { continue }
-      if repair.comment_wording(comment.body, current, now, history) is some(written) {
-        histories.confirm(passage, number, written)
-        findings.add_comment(number, comment, written, now)
-      } else {
-        findings.conflicts.push("comment {comment.old_number} has changed, so check its mentions")
-      }
+      fail error.other("comment {comment.old_number}: {e}")
     }
+
+    histories.confirm(passage, number, now)
   }
 
-  findings
+  skipped
 }
 
 // This can't wait for the end of the run. If the run stopped after copying a later comment, no

@@ -2,13 +2,14 @@
 // are, and whether the copy may be overwritten.
 part of mover
 
+// Returns what had to be left alone.
 fn Mover.repair(
   self,
   ticket: plan.Ticket,
   number: Number,
   now: Wording,
   edit histories: Histories,
-) -> Findings {
+) -> List<Text> {
   spec on_entry = @past(ticket, number, old histories)
 
   // What's sent is what `repair` chose for this copy, from a reading made for that attempt.
@@ -36,12 +37,10 @@ fn Mover.repair(
         or ticket.new_parent(now.numbers) is not none)
       or (last Target.ticket(_, asked) returned current
         and asked == number
-        and result.conflicts == repair.of_ticket(ticket, current, now, on_entry).conflicts()
+        and result == repair.of_ticket(ticket, current, now, on_entry).conflicts()
         and (repair.of_ticket(ticket, current, now, on_entry).changes() == Changes {}
           or last Target.update returned :done))
   }
-
-  claim if succeeds { result.skipped.is_empty() }
 
   // A repair is in the journal before it's sent.
   claim before once.update(_, _, changes, _) {
@@ -60,7 +59,7 @@ fn Mover.repair(
   past = @past(ticket, number, histories)
   has_references = repair.has_references(ticket.title, now, past.title)
     or repair.has_references(ticket.body, now, past.body)
-  if not has_references and ticket.new_parent(now.numbers) is none { return Findings {} }
+  if not has_references and ticket.new_parent(now.numbers) is none { return [] }
 
   // The copy is read afresh for each attempt, so that an edit during a wait isn't overwritten.
   var retries = api.retries(), limit = api.RateLimit.new()
@@ -100,7 +99,7 @@ fn Mover.repair(
       if verdict is not :conflict { histories.confirm(passage, number, now) }
     }
 
-    return Findings { conflicts: needs.conflicts() }
+    return needs.conflicts()
   }
 }
 
