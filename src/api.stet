@@ -1,63 +1,9 @@
 // What the two trackers' APIs have in common.
-import backoff { Backoff }
 import error
 import json { Json }
 import system
-import tasks
 import web
-
-const max_attempts = 6
-const first_delay = 500ms
-const max_delay = 10s
-const timeout = 30s
-pub const max_wait = 1h  // A rate limit's Retry-After can ask for a long wait.
-const time_limit = max_wait + (timeout + max_delay) * max_attempts  // It counts the attempts too.
-const strictest_interval = 10s  // A steady limit has to allow one request in this time.
-
-// The same delays as the client's, for a caller that repeats a request itself.
-pub fn retries() -> Backoff { Backoff.new(max_attempts, first_delay, max_delay) }
-
-// Adds the waits and retries. The client repeats a POST only if it certainly wasn't carried out.
-// It leaves a 429 to `send`, since it would count that as a failure, and soon give up.
-pub fn patient(take client: web.Client) -> web.Client {
-  retry = web.Retry {
-    max_attempts,
-    statuses: [500, 502, 503, 504],
-    first_delay,
-    max_delay,
-    time_limit,
-  }
-
-  web.Client { ..client, timeout, retry }
-}
-
-// The 429s that one request has had, and how long it has waited for them.
-pub type RateLimit { refusals: Int = 0, waited: Duration = 0s }
-
-pub fn RateLimit.new() -> RateLimit { RateLimit {} }
-
-// Call this after a 429, with what its Retry-After asks for. Returns false if it's time to give up.
-pub fn RateLimit.wait(edit self, asked: Duration) -> Bool {
-  @refusals += 1
-  delay = max(asked, backoff.delay_after(@refusals, first_delay, strictest_interval * 2))
-  @waited += delay
-  @waited <= time_limit and tasks.sleep(delay) is :woke
-}
-
-// Call this between a read and the write that rests on it. Under a strict limit, the read uses up
-// the allowance each time, so the write only gets through after a pause. But an edit that's made in
-// the pause is lost, so it starts short, and a lone 429 doesn't cause one.
-pub fn RateLimit.make_room(edit self) {
-  pause = match @refusals {
-    0 | 1 => return
-    2 => 1s
-    3 => 4s
-    else => strictest_interval + 1s
-  }
-
-  @waited += pause
-  if tasks.sleep(pause) is not :woke { fail error.other("the wait was interrupted") }
-}
+import ./patience { Patience }
 
 // Whether the client only repeats a POST that never left.
 pub spec fn repeats_only_unsent(client: web.Client) -> Bool {
@@ -77,7 +23,7 @@ pub fn send(client: web.Client, path: Url, call: web.Request) -> web.SendResult 
   claim before web.Client.send(_, _, sent) { identical(sent, call) }
   claim never uses web.Http except [web.Client.send]
 
-  var limit = RateLimit.new()
+  var patience = Patience.new()
   loop {
     invariant if is_plain_post(client, call) {
       every web.Http.send(_, _, _) returned answer {
@@ -88,7 +34,7 @@ pub fn send(client: web.Client, path: Url, call: web.Request) -> web.SendResult 
     sent = client.send(path, call)
     if sent.status() != 429 { return sent }
     (:busy(e) | :retry(e) | :outcome_unknown(e)) = web.verdict(call, sent) else return sent
-    if not limit.wait(e.wait()) { return sent }
+    if not patience.wait_after_429(e.wait()) { return sent }
   }
 }
 

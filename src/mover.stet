@@ -7,7 +7,6 @@ part mover/creating, mover/repairing, mover/comments
 
 import error
 import io
-import ./api
 import ./config { Config }
 import ./external_id { comment_id, ticket_id }
 import ./failure { Failure }
@@ -15,10 +14,11 @@ import ./history { Histories }
 import ./numbers { Number, Numbers }
 import ./once
 import ./passage { Passage }
+import ./patience { Patience }
 import ./plan
 import ./record { Record }
 import ./repair
-import ./target { Changes, Creation, Listed, NewComment, NewTicket, Refusal, Target }
+import ./target { Changes, Creation, Listed, NewComment, NewTicket, Refusal, Target, Update }
 import ./wording { Wording }
 
 pub data Mover {

@@ -8,7 +8,7 @@ import tasks
 import ./numbers { Number }
 import ./target { Changes, Creation, Refusal, Target, Update }
 
-const max_attempts = 4
+const max_sendings = 4  // of a creation that stays in doubt
 
 // Returns the number of what was created. The caller has seen that it wasn't there before.
 pub fn create(tracker: Target, creation: Creation, settle: Duration) -> Number {
@@ -45,7 +45,7 @@ pub fn create(tracker: Target, creation: Creation, settle: Duration) -> Number {
       or (last Target.find returned some(number) and number == result)
   }
 
-  var attempt = 1
+  var sendings = 1
   loop {
     cause = match tracker.post(creation) {
       :created(number) => return number
@@ -56,8 +56,8 @@ pub fn create(tracker: Target, creation: Creation, settle: Duration) -> Number {
     if tracker.find(creation) is some(number) { return number }
     Log.line("{creation.external_id()} wasn't confirmed ({cause}), so looking again in {settle}")
     if find_settled(tracker, creation, settle) is some(number) { return number }
-    if attempt == max_attempts { fail error.other("it failed {attempt} times: {cause}") }
-    attempt += 1
+    if sendings == max_sendings { fail error.other("it failed {sendings} times: {cause}") }
+    sendings += 1
   }
 }
 

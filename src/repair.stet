@@ -62,6 +62,10 @@ pub fn Needs.of_texts(self, original: plan.Ticket) -> [(Passage, read Verdict<Re
   [(title, @title), (body, @body)]
 }
 
+pub fn Needs.has_changes(self) -> Bool {
+  @title is :set(_) or @body is :set(_) or @parent is :set(_)
+}
+
 pub fn Needs.changes(self) -> Changes {
   claim every text: Text {
     (result.title == text) == (@title is :set(rewrite) and rewrite.text == text)

@@ -4,11 +4,13 @@ import web
 import ./api
 import ./failure { Failure }
 import ./numbers { Number }
+import ./patience
 
 pub type Source { client: web.Client }
 
 pub fn Source.from_env() -> Source {
-  Source { client: api.patient(web.from_env(url: "SOURCE_URL", bearer: "SOURCE_TOKEN")) }
+  client = web.from_env(url: "SOURCE_URL", bearer: "SOURCE_TOKEN")
+  Source { client: patience.with_retries(client) }
 }
 
 pub data Ticket is Json {

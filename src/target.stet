@@ -6,12 +6,14 @@ import system
 import web
 import ./api
 import ./numbers { Number }
+import ./patience
 
 pub type Target { client: web.Client }
   claim api.repeats_only_unsent(@client)
 
 pub fn Target.from_env() -> Target {
-  Target { client: api.patient(web.from_env(url: "TARGET_URL", bearer: "TARGET_TOKEN")) }
+  client = web.from_env(url: "TARGET_URL", bearer: "TARGET_TOKEN")
+  Target { client: patience.with_retries(client) }
 }
 
 pub data NewTicket is Json {

@@ -61,46 +61,12 @@ fn Mover.repair(
     or repair.has_references(ticket.body, now, past.body)
   if not has_references and ticket.new_parent(now.numbers) is none { return [] }
 
-  // The copy is read afresh for each attempt, so that an edit during a wait isn't overwritten.
-  var retries = api.retries(), limit = api.RateLimit.new()
-  loop {
-    invariant once.update never failed
-      and every once.update(_, _, _, _) returned answer { answer is not :refused(_) }
-
-    needs = repair.of_ticket(ticket, @new_tracker.ticket(number), now, past)
-
-    // Without this step, the claim on what was confirmed takes the longer search.
-    prove last Target.ticket(_, asked) returned current
-      and asked == number
-      and needs == repair.of_ticket(ticket, current, now, past)
-
-    changes = needs.changes()
-    if changes != Changes {} {
-      limit.make_room()
-      note_attempt(ticket, needs, now, edit histories)
-      outcome = once.update(@new_tracker, number, changes, @setup.settle())
-      if outcome is :refused(_) | :rate_limited(_) | :not_sent(_) {
-        note_not_done(ticket, needs, edit histories)
-      }
-
-      if outcome is :refused(e) { fail e }
-      if outcome is :rate_limited(e) {
-        if not limit.wait(e.wait()) { fail e }
-        continue
-      }
-
-      if outcome is :not_sent(e) | :in_doubt(e) {
-        if e.wait() > api.max_wait or not retries.wait(e.wait()) { fail e }
-        continue
-      }
-    }
-
-    for (passage, verdict) in needs.of_texts(ticket) {
-      if verdict is not :conflict { histories.confirm(passage, number, now) }
-    }
-
-    return needs.conflicts()
+  needs = @read_and_write(ticket, number, past, now, edit histories)
+  for (passage, verdict) in needs.of_texts(ticket) {
+    if verdict is not :conflict { histories.confirm(passage, number, now) }
   }
+
+  needs.conflicts()
 }
 
 fn Mover.past(self, ticket: plan.Ticket, number: Number, histories: Histories) -> repair.Past {
@@ -116,6 +82,48 @@ fn Mover.past(self, ticket: plan.Ticket, number: Number, histories: Histories) -
     title: histories.get(title, number),
     body: histories.get(body, number),
   }
+}
+
+// Returns what the copy needed, once it has that. Each attempt reads the copy afresh and then
+// writes it, so that an edit during a wait isn't overwritten.
+fn Mover.read_and_write(
+  self,
+  ticket: plan.Ticket,
+  number: Number,
+  past: repair.Past,
+  now: Wording,
+  edit histories: Histories,
+) -> repair.Needs {
+  var patience = Patience.new()
+  loop {
+    invariant once.update never failed
+      and every once.update(_, _, _, _) returned answer { answer is not :refused(_) }
+
+    needs = repair.of_ticket(ticket, @new_tracker.ticket(number), now, past)
+    if not needs.has_changes() { return needs }
+    patience.make_room()
+    match @write(ticket, number, needs, now, edit histories) {
+      :done => return needs
+      :refused(refusal) => fail refusal
+      :rate_limited(e) => if not patience.wait_after_429(e.wait()) { fail e }
+      :not_sent(e) | :in_doubt(e) => if not patience.wait_after_failure(e.wait()) { fail e }
+    }
+  }
+}
+
+// Sends a repair once, and keeps the histories true whatever becomes of it.
+fn Mover.write(
+  self,
+  ticket: plan.Ticket,
+  number: Number,
+  needs: repair.Needs,
+  now: Wording,
+  edit histories: Histories,
+) -> Update {
+  note_attempt(ticket, needs, now, edit histories)
+  outcome = once.update(@new_tracker, number, needs.changes(), @setup.settle())
+  if outcome is not :done | :in_doubt(_) { note_not_done(ticket, needs, edit histories) }
+  outcome
 }
 
 // Until a repair is confirmed, the copy may have the text from before it or the one from after.
