@@ -65,6 +65,8 @@ spec fn as_drafted(piece: Piece, has_names: Bool) -> [u8] {
   }
 }
 
+// ## Cutting
+
 pub fn Prose.of_title(text: Str) -> Prose {
   claim result.pieces.flat_map(piece => as_written(piece)) == text.bytes
 
@@ -125,20 +127,23 @@ fn cut(text: Str, references: [Found]) -> Prose {
   Prose { pieces }
 }
 
+// ## Rewriting
+
 fn old_number(digits: Str) -> Number? { Number.of(try digits.to_int()) }
 fn new_number(digits: Str, numbers: Numbers) -> Number? { numbers.get(try old_number(digits)) }
 
-// The mark of an old number has no #, so the new tracker can't link it to a ticket of its own. The
-// space that marks a name does the same for people.
+// The mark of an old number has no #, so the new tracker can't link it to a ticket of its own.
+fn spell_mention(digits: Str, new: Number?) -> Text {
+  if new is some(number) { "#{number}" } else { "old no. {digits}" }
+}
+
+// The space that marks a name keeps the new tracker from taking it for one of its own people.
 fn Piece.rewritten(self, wording: Wording) -> Text {
   claim result.bytes == as_moved(self, wording)
 
   match self {
     :kept(text) => text
-    :mention(digits) => {
-      number = new_number(digits, wording.numbers) else return "old no. {digits}"
-      "#{number}"
-    }
+    :mention(digits) => spell_mention(digits, new_number(digits, wording.numbers))
     :name(name) => {
       entries = wording.names else return "@{name}"
       entry = entries.get(name) else return "@ {name}"
@@ -165,49 +170,7 @@ pub fn Prose.draft(self, has_names: Bool) -> Text {
   @rewritten(Wording.draft(none, has_names))
 }
 
-// Returns the numbers that `text` was rewritten with, supposing that it's this one, rewritten when
-// only some of them were known. Spaces don't count, since a tracker may have changed them.
-pub fn Prose.guess_numbers(self, text: Str, numbers: Numbers) -> Numbers {
-  claim result.is_part_of(numbers)
-
-  shown = text.bytes.filter(byte => not byte.is_space())
-  var at = 0, used = List<Number>()
-  for piece in @pieces {
-    match piece {
-      :kept(kept) | :address(kept, _) => at += kept.bytes.count(byte => not byte.is_space())
-      :name(name) => at += "@".size + name.size
-      :mention(digits) => if shown.get(at) == '#'
-          and old_number(digits) is some(number)
-          and numbers.get(number) is some(new) {
-        used.push(number)
-        at += "#{new}".size
-      } else {
-        at += "oldno.".size + digits.size
-      }
-    }
-  }
-
-  numbers.only(used)
-}
-
-// Whether `text` is this one, with each of its references in any one of the wordings.
-pub fn Prose.could_read_as(self, text: [u8], wordings: [Wording]) -> Bool {
-  // One form can be the start of another, as @ann is of @ann.lee, so each is followed up.
-  var ends = Set.of<Size>([0])
-  for piece in @pieces {
-    forms = wordings.map(wording => piece.rewritten(wording))
-    var next = Set<Size>()
-    for at in ends {
-      for form in forms {
-        if text[at..].starts_with(form) { next.add(at + form.size) }
-      }
-    }
-
-    ends = next
-  }
-
-  ends.has(text.size)
-}
+// ## What a text depends on
 
 pub fn Prose.has_mentions(self) -> Bool {
   // A text without any never needs repair, unless a setting applies to it.
@@ -277,6 +240,8 @@ pub fn Prose.part_of(self, wording: Wording) -> Wording {
   prove every piece in @pieces { as_moved(piece, part) == as_moved(piece, wording) }
   part
 }
+
+// ## What has no target
 
 // The digits of each mention with no known target.
 pub spec fn Prose.unknown(self, numbers: Numbers) -> [Text] {
@@ -350,4 +315,54 @@ pub fn Prose.to_list(self, written: Wording, now: Wording) -> List<Text> {
   }
 
   @pieces.filter_map(piece => piece.to_list(written, now))
+}
+
+// ## Recognizing a rewritten text
+//
+// Both of these follow a copy piece by piece, spelled as `rewritten` would. Neither can stand in
+// for the other. A repair needs the one wording that a copy has, and checks a guess at it by
+// rewriting. A new folder knows no wording, and only needs a yes or a no for any mix of several.
+
+fn size_without_spaces(text: Str) -> Size { text.bytes.count(byte => not byte.is_space()) }
+
+// Returns the numbers that `text` was rewritten with, supposing that it's this one, rewritten with
+// neither setting when only some of them were known. Spaces don't count, since a tracker may have
+// changed them.
+pub fn Prose.guess_numbers(self, text: Str, numbers: Numbers) -> Numbers {
+  claim result.is_part_of(numbers)
+
+  shown = text.bytes.filter(byte => not byte.is_space())
+  var at = 0, used = List<Number>()
+  for piece in @pieces {
+    if piece is :mention(digits)
+        and shown.get(at) == '#'
+        and old_number(digits) is some(number)
+        and numbers.get(number) is some(new) {
+      used.push(number)
+      at += spell_mention(digits, new).size
+    } else {
+      at += size_without_spaces(piece.rewritten(Wording {}))
+    }
+  }
+
+  numbers.only(used)
+}
+
+// Whether `text` is this one, with each of its references in any one of the wordings.
+pub fn Prose.could_read_as(self, text: [u8], wordings: [Wording]) -> Bool {
+  // One form can be the start of another, as @ann is of @ann.lee, so each is followed up.
+  var ends = Set.of<Size>([0])
+  for piece in @pieces {
+    forms = wordings.map(wording => piece.rewritten(wording))
+    var next = Set<Size>()
+    for at in ends {
+      for form in forms {
+        if text[at..].starts_with(form) { next.add(at + form.size) }
+      }
+    }
+
+    ends = next
+  }
+
+  ends.has(text.size)
 }
