@@ -1,6 +1,6 @@
 // A text from the old tracker, cut at its references. Rewriting one gives a plain Text, which is
 // never cut again, so a new number or name can't be taken for an old one.
-import ./mentions { Found }
+import ./markdown/mentions { Found }
 import ./numbers { Number, Numbers }
 import ./wording { Wording }
 

@@ -1,10 +1,9 @@
-// Finds where the addresses in a Markdown text end. A # in one names a part of a page.
+// Reads Markdown's forms of link, to find where each address ends. A # in one names a part of a
+// page. Which addresses are the old tracker's is up to ../sites.stet.
 //
 // Each function's text ends where its block does.
 import unicode
-import ./blocks { Span }
-
-pub const spaces = ascii_set(" \t\r\n")
+import ./scanning { Span, spaces }
 
 // Returns where a web address in plain prose ends, given a place inside it.
 pub fn address_end(text: [u8], start: Size) -> Size {

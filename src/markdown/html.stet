@@ -1,6 +1,5 @@
 // Finds the HTML in a Markdown text, which has to be in lower case.
-import ./blocks { Span }
-import ./links { spaces }
+import ./scanning { Span, spaces }
 
 // ## Tags
 

@@ -3,9 +3,7 @@
 // followed too. So are HTML's code elements and comments, since a line in one can't open a fence.
 // A table, which CommonMark lacks, stays part of its paragraph.
 import ./html { CodeElements }
-
-// The bytes from `start` up to `end`.
-pub data Span { start: Size, end: Size }
+import ./scanning { Span, digit_set }
 
 pub data Layout {
   blocks: List<Span> = [],      // the paragraphs and headings, in order
@@ -28,7 +26,6 @@ pub fn outside_code(text: [u8], elements: CodeElements) -> Layout {
 
 const byte_order_mark = "\u{feff}"
 const line_breaks = ascii_set("\r\n")
-const digit_set = ascii_set("0123456789")
 const tab_width = 4
 const code_indent = 4
 

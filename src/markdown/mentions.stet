@@ -1,8 +1,9 @@
 // Finds the references in a Markdown text: mentions such as #12, names such as @ann, and http and
 // https addresses. Those in quoted code or inside an address don't count.
-import ./blocks { Span }
+import ./blocks
 import ./html { CodeElements }
-import ./links
+import ./link_syntax
+import ./scanning { Span, digit_set, spaces }
 
 // An address is bare if no brackets or quotes show where it ends.
 pub type Kind = mention | name | address(is_bare: Bool)
@@ -52,13 +53,13 @@ fn Finder.read_block(edit self, block: Span) {
     @block_start = block.start
 
     // A label is rewritten as the links that use it are, so that they still find it.
-    while @at < block.end and links.definition_at(text, @at) is some(definition) {
+    while @at < block.end and link_syntax.definition_at(text, @at) is some(definition) {
       @read_prose(definition.label_end)
       if @at <= definition.destination.start { @add_destination(definition.destination) }
       @at = max(@at, definition.destination.end)
       @read_prose(definition.end)
       if @at > definition.end { break }
-      @at = text.skip(@at, links.spaces)
+      @at = text.skip(@at, spaces)
     }
   }
 
@@ -104,14 +105,14 @@ fn Finder.read_reference(edit self, text: [u8], at: Size) -> Size {
 }
 
 fn Finder.read_autolink(edit self, text: [u8], start: Size) -> Size? {
-  end = try links.autolink_end(text, start)
+  end = try link_syntax.autolink_end(text, start)
   @add_destination(Span { start, end })
   end
 }
 
 // Returns where to go on, if the `](` that ends at `start` is a link's.
 fn Finder.read_link(edit self, text: [u8], start: Size) -> Size? {
-  link = try links.inline_at(text, start)
+  link = try link_syntax.inline_at(text, start)
   @add_destination(link.destination)
   @read_part(link.title)
 }
@@ -124,7 +125,7 @@ fn Finder.add_destination(edit self, span: Span) {
 
 // Takes an address that fills the span, but for spaces around it.
 fn Finder.add_address(edit self, span: Span) {
-  start = @text[..span.end].skip(span.start, links.spaces)
+  start = @text[..span.end].skip(span.start, spaces)
   address = @text[start..span.end].trim_end()
   if address.starts_with("http://") or address.starts_with("https://") {
     @found.push(Found { kind: :address(is_bare: false), start, end: start + address.size })
@@ -201,7 +202,7 @@ fn address_end(text: [u8], at: Size) -> Size? {
     else => false
   }
 
-  if is_address { links.address_end(text, at) } else { none }
+  if is_address { link_syntax.address_end(text, at) } else { none }
 }
 
 const sentence_marks = ascii_set(".,:;!?*_~'")
@@ -213,8 +214,6 @@ fn bare_address(text: [u8], colon: Size) -> Found? {
   last = try text.find_last_where(byte => not sentence_marks.has(byte))
   Found { kind: :address(is_bare: true), start: before.size, end: last + 1 }
 }
-
-const digit_set = ascii_set("0123456789")
 
 fn is_alphanumeric(byte: u8) -> Bool { byte.is_letter() or byte.is_digit() }
 
