@@ -133,9 +133,7 @@ fn Reader.follow_elements(edit self, line: Line) {
     if byte != '<' or at < @element_end { continue }
     if first_backtick < offset < last_backtick or rest[..offset].ends_with("\\") { continue }
     closing = @elements.closing(at) else continue
-    if closing.is_sure(line.text, at) or offset == 0 and html.opens(rest, "pre") {
-      @element_end = closing.end
-    }
+    if closing.is_sure(line.text, at, is_block_start: offset == 0) { @element_end = closing.end }
   }
 }
 

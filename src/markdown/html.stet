@@ -111,9 +111,11 @@ fn stands_as_word(text: [u8], start: Size) -> Bool {
 // closing may be the later one's.
 pub data Closing { start: Size, end: Size, reopens: Bool }
 
-// Whether the tag at `opening` is more than talked about. If the reader of blocks and the reader of
-// prose differed on that, every later fence could be read inside out.
-pub fn Closing.is_sure(self, text: [u8], opening: Size) -> Bool {
+// Whether the tag at `opening` is more than talked about, as a <pre> that starts a block always is.
+// If the reader of blocks and the reader of prose differed on that, every later fence could be read
+// inside out.
+pub fn Closing.is_sure(self, text: [u8], opening: Size, is_block_start: Bool) -> Bool {
+  if is_block_start and opens(text[opening..], "pre") { return true }
   not @reopens and not stands_as_word(text, opening)
 }
 

@@ -6,7 +6,7 @@ import unicode
 import ./scanning { Span, spaces }
 
 // Returns where a web address in plain prose ends, given a place inside it.
-pub fn address_end(text: [u8], start: Size) -> Size {
+pub fn bare_address_end(text: [u8], start: Size) -> Size {
   var depth = 0
   for at in start..text.size {
     match text[at] {

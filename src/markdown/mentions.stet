@@ -96,7 +96,8 @@ fn Finder.read_prose(edit self, end: Size) {
 fn Finder.read_reference(edit self, text: [u8], at: Size) -> Size {
   if text[at] == '#' and mention_at(text, at) is some(digits) { @found.push(digits) }
   if text[at] == '@' and name_at(text, at) is some(name) { @found.push(name) }
-  end = address_end(text, at) else return at + 1
+  if not marks_address(text, at) { return at + 1 }
+  end = link_syntax.bare_address_end(text, at)
 
   // The dashes of a `-->` aren't part of the address before it.
   limit = if at < @comment_end { min(end, @comment_end) } else { end }
@@ -153,8 +154,7 @@ fn Finder.read_comment(edit self, start: Size, end: Size) -> Size {
 // Returns where the code element or the tag at `start` ends, if there is one.
 fn Finder.read_html(edit self, text: [u8], start: Size) -> Size? {
   if @closing(text, start) is some(closing) {
-    starts_block = start == @block_start and html.opens(text[start..], "pre")
-    if starts_block or closing.is_sure(text, start) {
+    if closing.is_sure(text, start, is_block_start: start == @block_start) {
       @close_doubted(closing.start)
       return closing.end
     }
@@ -193,16 +193,14 @@ fn Finder.close_doubted(edit self, closing: Size) {
   @found.truncate(@found.partition_point(each => each.start < opening))
 }
 
-// Returns where the web address ends, if what marks one is at `at`.
-fn address_end(text: [u8], at: Size) -> Size? {
-  is_address = match text[at..] {
+// Whether what marks a bare address, its :// or its www., is at `at`.
+fn marks_address(text: [u8], at: Size) -> Bool {
+  match text[at..] {
     [':', '/', '/', ..] => true
-    ['w', 'w', 'w', '.', next, ..] =>
-      (is_alphanumeric(next) or next >= 0x80) and not text[..at].last_items(1).any(is_alphanumeric)
+    ['w', 'w', 'w', '.', next, ..] => (is_ascii_alphanumeric(next) or next >= 0x80)
+      and not text[..at].last_items(1).any(is_ascii_alphanumeric)
     else => false
   }
-
-  if is_address { link_syntax.address_end(text, at) } else { none }
 }
 
 const sentence_marks = ascii_set(".,:;!?*_~'")
@@ -215,11 +213,11 @@ fn bare_address(text: [u8], colon: Size) -> Found? {
   Found { kind: :address(is_bare: true), start: before.size, end: last + 1 }
 }
 
-fn is_alphanumeric(byte: u8) -> Bool { byte.is_letter() or byte.is_digit() }
+fn is_ascii_alphanumeric(byte: u8) -> Bool { byte.is_letter() or byte.is_digit() }
 
 // Underscores are looked past, since `_#12_` is a mention in italics.
-fn ends_in_word(text: [u8]) -> Bool {
-  text.last_where(byte => byte != '_') is some(last) and is_alphanumeric(last)
+fn ends_in_ascii_word(text: [u8]) -> Bool {
+  text.last_where(byte => byte != '_') is some(last) and is_ascii_alphanumeric(last)
 }
 
 // Returns the digits after the # at `hash`, if they make a mention. Those in `repo#12`, `&#12;`,
@@ -229,8 +227,8 @@ fn mention_at(text: [u8], hash: Size) -> Found? {
   end = text.skip(start, digit_set)
   if end == start or text[start] == '0' { return none }
   if text[..hash].ends_with("&") and text.get(end) == ';' { return none }
-  if ends_in_word(text[..hash]) { return none }
-  if text[end..].first_where(byte => byte != '_') is some(after) and is_alphanumeric(after) {
+  if ends_in_ascii_word(text[..hash]) { return none }
+  if text[end..].first_where(byte => byte != '_') is some(after) and is_ascii_alphanumeric(after) {
     return none
   }
 
@@ -238,7 +236,7 @@ fn mention_at(text: [u8], hash: Size) -> Found? {
 }
 
 // Names have accented Latin letters too. Other scripts may put no space between a name and a word.
-fn is_letter_or_digit(char: Char) -> Bool {
+fn is_latin_alphanumeric(char: Char) -> Bool {
   match char {
     '×' | '÷' => false
     'a'..='z' | '0'..='9' => true
@@ -247,24 +245,25 @@ fn is_letter_or_digit(char: Char) -> Bool {
   }
 }
 
-// This looks past underscores, as `ends_in_word` does, and the later bytes of a character.
+// This looks past underscores, as `ends_in_ascii_word` does, and the later bytes of a character.
 fn ends_in_latin_word(text: [u8]) -> Bool {
   last = text.find_last_where(byte => byte is not '_' | 0x80..=0xbf) else return false
-  text.decode_char(last) is some((char, _)) and is_letter_or_digit(char)
+  text.decode_char(last) is some((char, _)) and is_latin_alphanumeric(char)
 }
 
 // Returns the name after the @ at `sign`. There's none in `bob@ann`, `@ann/tools` or `@https://a`.
 fn name_at(text: [u8], sign: Size) -> Found? {
   start = sign + 1
-  if not is_letter_or_digit((try text.decode_char(start)).0) or ends_in_latin_word(text[..sign]) {
+  if not is_latin_alphanumeric((try text.decode_char(start)).0)
+      or ends_in_latin_word(text[..sign]) {
     return none
   }
 
   var at = start, end = start
   while text.decode_char(at) is some((char, size))
-      and (is_letter_or_digit(char) or char is '.' | '-' | '_') {
+      and (is_latin_alphanumeric(char) or char is '.' | '-' | '_') {
     at += size
-    if is_letter_or_digit(char) { end = at }
+    if is_latin_alphanumeric(char) { end = at }
   }
 
   if text[end..].starts_with("/") or text[end..].starts_with("://") { return none }
