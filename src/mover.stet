@@ -80,17 +80,12 @@ pub fn Mover.finish_tickets(
   }
 
   // Just the comments that were skipped count as skipped.
-  claim if succeeds {
-    every key: CommentKey {
-      result.skipped.has(key)
-        == any Mover.copy_comments(_, ticket, _, _, _) returned comments {
-          key.0 == ticket.old_number and comments.skipped.has(key.1)
-        }
-    }
-  }
+  claim if succeeds { has_just_the_skipped(result) }
 
   var findings = Findings {}
   for ticket in tickets {
+    invariant has_just_the_skipped(findings)
+
     old_number = ticket.old_number
     number = now.numbers.get(old_number) else panic("every ticket has been created")
     (conflicts, comments) = (
@@ -104,12 +99,38 @@ pub fn Mover.finish_tickets(
       findings.conflicts.push("old ticket {old_number}, now {number}: {conflict}")
     }
 
-    for comment, references in comments.checked.leftovers {
-      findings.leftovers[(old_number, comment)] = references
-    }
-
-    for comment in comments.skipped { findings.skipped.add((old_number, comment)) }
+    findings.add_comments(old_number, comments)
   }
 
   findings
+}
+
+spec fn has_just_the_skipped(findings: Findings) -> Bool {
+  every key: CommentKey {
+    findings.skipped.has(key)
+      == any Mover.copy_comments(_, ticket, _, _, _) returned comments {
+        key.0 == ticket.old_number and comments.skipped.has(key.1)
+      }
+  }
+}
+
+fn Findings.add_comments(edit self, old_ticket: Number, comments: CopiedComments) {
+  claim every key: CommentKey {
+    @skipped.has(key)
+      == ((old @skipped).has(key) or key.0 == old_ticket and comments.skipped.has(key.1))
+  }
+
+  for comment, references in comments.checked.leftovers {
+    @leftovers[(old_ticket, comment)] = references
+  }
+
+  for comment in comments.skipped {
+    invariant every key: CommentKey {
+      @skipped.has(key)
+        == ((old @skipped).has(key)
+          or key.0 == old_ticket and comments.skipped.has(key.1) and not _rest.has(key.1))
+    }
+
+    @skipped.add((old_ticket, comment))
+  }
 }
