@@ -80,12 +80,17 @@ pub fn Mover.finish_tickets(
   }
 
   // Just the comments that were skipped count as skipped.
-  claim if succeeds { has_just_the_skipped(result) }
+  claim if succeeds {
+    every key: CommentKey {
+      result.skipped.has(key)
+        == any Mover.copy_comments(_, ticket, _, _, _) returned comments {
+          key.0 == ticket.old_number and comments.skipped.has(key.1)
+        }
+    }
+  }
 
   var findings = Findings {}
   for ticket in tickets {
-    invariant has_just_the_skipped(findings)
-
     old_number = ticket.old_number
     number = now.numbers.get(old_number) else panic("every ticket has been created")
     (conflicts, comments) = (
@@ -103,15 +108,6 @@ pub fn Mover.finish_tickets(
   }
 
   findings
-}
-
-spec fn has_just_the_skipped(findings: Findings) -> Bool {
-  every key: CommentKey {
-    findings.skipped.has(key)
-      == any Mover.copy_comments(_, ticket, _, _, _) returned comments {
-        key.0 == ticket.old_number and comments.skipped.has(key.1)
-      }
-  }
 }
 
 fn Findings.add_comments(edit self, old_ticket: Number, comments: CopiedComments) {
