@@ -50,9 +50,14 @@ pub fn Histories.note(edit self, passage: Passage, wording: Wording, replacing: 
   @journal.note(passage.old_ticket, passage.place, passage.text, wording, replacing)
 }
 
-// Notes that the copy has been found to have this wording, or has just been given it.
+// Notes that the copy has been found to have this wording, or has been repaired to it.
 pub fn Histories.confirm(edit self, passage: Passage, number: Number, wording: Wording) {
   if @could_have_sent(passage, wording) { @note(passage, wording) }
+  @confirm_noted(passage, number, wording)
+}
+
+// The same, but quicker, for the wording that has just been noted and sent.
+pub fn Histories.confirm_noted(edit self, passage: Passage, number: Number, wording: Wording) {
   if passage.text.has_mentions() {
     @new_marks[(number, passage.place)] = Set.of(passage.text.unresolved(wording.numbers))
   }

@@ -133,7 +133,7 @@ fn old_number(digits: Str) -> Number? { Number.of(try digits.to_int()) }
 fn new_number(digits: Str, numbers: Numbers) -> Number? { numbers.get(try old_number(digits)) }
 
 // The mark of an old number has no #, so the new tracker can't link it to a ticket of its own.
-fn spell_mention(digits: Str, new: Number?) -> Text {
+inline fn spell_mention(digits: Str, new: Number?) -> Text {
   if new is some(number) { "#{number}" } else { "old no. {digits}" }
 }
 
@@ -319,9 +319,10 @@ pub fn Prose.to_list(self, written: Wording, now: Wording) -> List<Text> {
 
 // ## Recognizing a rewritten text
 //
-// Both of these follow a copy piece by piece, spelled as `rewritten` would. Neither can stand in
-// for the other. A repair needs the one wording that a copy has, and checks a guess at it by
-// rewriting. A new folder knows no wording, and only needs a yes or a no for any mix of several.
+// Both of these follow a copy piece by piece, with each mention as `spell_mention` has it. Neither
+// can stand in for the other. A repair needs the one wording that a copy has, and checks a guess at
+// it by rewriting. A new folder knows no wording, and only needs a yes or a no for any mix of
+// several.
 
 fn size_without_spaces(text: Str) -> Size { text.bytes.count(byte => not byte.is_space()) }
 
@@ -334,14 +335,14 @@ pub fn Prose.guess_numbers(self, text: Str, numbers: Numbers) -> Numbers {
   shown = text.bytes.filter(byte => not byte.is_space())
   var at = 0, used = List<Number>()
   for piece in @pieces {
-    if piece is :mention(digits)
-        and shown.get(at) == '#'
-        and old_number(digits) is some(number)
-        and numbers.get(number) is some(new) {
-      used.push(number)
-      at += spell_mention(digits, new).size
-    } else {
-      at += size_without_spaces(piece.rewritten(Wording {}))
+    match piece {
+      :kept(kept) | :address(kept, _) => at += size_without_spaces(kept)
+      :name(name) => at += "@".size + name.size
+      :mention(digits) => {
+        new = if shown.get(at) == '#' { new_number(digits, numbers) } else { none }
+        if new is not none and old_number(digits) is some(number) { used.push(number) }
+        at += size_without_spaces(spell_mention(digits, new))
+      }
     }
   }
 

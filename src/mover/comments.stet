@@ -206,7 +206,7 @@ fn Mover.send_comments(
       fail error.other("comment {comment.old_number}: {e}")
     }
 
-    histories.confirm(passage, number, now)
+    histories.confirm_noted(passage, number, now)
   }
 
   skipped
