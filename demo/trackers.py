@@ -117,7 +117,13 @@ def demo(program):
         start_move(program, folder, source, target).wait()
         for name in ["numbers.csv", "unresolved.csv"]:
             print(f"\n{name}\n{pathlib.Path(folder, name).read_text()}", end="")
-    print("\nThe new tracker now has:", *map(json.dumps, target.tickets), sep="\n")
+    print("\nThe new tracker now has:")
+    for ticket in target.tickets:
+        parent = f", parent #{ticket['parent']}" if "parent" in ticket else ""
+        print(f"#{ticket['number']} {ticket['title']} ({ticket['status']}{parent})")
+        for text in [ticket, *ticket.get("comments", [])]:
+            if text["body"]:
+                print(f"  {text['author']}: {text['body']}")
 
 
 if __name__ == "__main__":
